@@ -1,0 +1,42 @@
+// Starting a memoir, and correcting the year that it's counted from.
+import calls { Edit }
+import server/backend { Tx, User }
+import ../share/years { Year }
+import ./access
+import ./calendar
+import ./state { Memoir, State }
+
+const oldest_age = 120
+
+export query is_started(user: User, db: State) -> Bool { access.has_memoir(db, user) }
+
+export mutation start(user: User, edit db: State, edit tx: Tx, birth_year: Year) {
+  if access.has_memoir(db, user) { fail calls.invalid("You've already started your memoir.") }
+  check_birth_year(birth_year, tx.now)
+  db.memoirs.insert(user.id, Memoir { birth_year })
+}
+
+export query my_birth_year(user: User, db: State) -> Year? {
+  if access.has_memoir(db, user) { access.storyteller(db, user).memoir.birth_year } else { none }
+}
+
+export mutation correct_birth_year(
+  user: User,
+  edit db: State,
+  edit tx: Tx,
+  change: Edit<Year>,
+) -> Year {
+  memoir = access.storyteller(db, user).memoir
+  birth_year = change.over(memoir.birth_year)
+  check_birth_year(birth_year, tx.now)
+  db.memoirs.put(user.id, Memoir { ..memoir, birth_year })
+  birth_year
+}
+
+fn check_birth_year(birth_year: Year, now: Moment) {
+  age = calendar.this_year(now) - birth_year
+  if age < 0 { fail calls.invalid("That year hasn't come yet.") }
+  if age > oldest_age {
+    fail calls.invalid("That would make you {age}. Please check the year.")
+  }
+}
