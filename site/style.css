@@ -34,3 +34,6 @@ input.year { width: 7rem }
 .sign-in-again > .row { order: -1 }
 .sign-in-again::backdrop { background: var(--background) }
 fieldset[name=code] { display: contents }
+
+/* The family */
+.family-link input { flex: 1 1 16rem; width: auto }

@@ -2,7 +2,7 @@ import calls { Edit }
 import server/access_test { Customer }
 import server/scenarios
 import ./account { joined }
-import ./cast { grandmother }
+import ./cast { grandmother, relative_of }
 import ./main { play }
 import ./memoirs
 
@@ -12,6 +12,9 @@ test "each route keeps families apart" with scenarios {
   access_test.run(play, set_up_family, [
     :shared("/_calls/account/join"),
     :shared("/_calls/reset/*"),
+    // These work for whoever has her link.
+    :shared_input("/_calls/family/invitation", "memoir_id"),
+    :shared_input("/_calls/family/ask_to_join", "memoir_id"),
   ])
 }
 
@@ -20,5 +23,6 @@ fn set_up_family(name: Str) -> Customer {
   (author, signed_out) = (grandmother(name), joined("old-{name}"))
   expect signed_out.post("/_calls/sign_out", "").status() == 204
   _ = author.send(Server.memoirs.correct_birth_year(Edit.of(1942, 1941)))
-  Customer { people: [author], refused: [(signed_out, "/_calls/account/my_name")] }
+  (relative, _) = relative_of(author, "kin-{name}")
+  Customer { people: [author, relative], refused: [(signed_out, "/_calls/account/my_name")] }
 }

@@ -1,6 +1,7 @@
 // The people in the scenes, and the things that they often do.
 import server/scenarios { TestClient }
 import ./account { joined }
+import ./family
 import ./memoirs
 
 // Scenes take place in 2027, so she's 85.
@@ -8,4 +9,15 @@ pub fn grandmother(name: Str) -> TestClient {
   client = joined(name)
   client.send(Server.memoirs.start(1942))
   client
+}
+
+pub fn memoir_of(author: TestClient) -> Text { author.send(Server.family.mine()).memoir_id }
+
+// Returns someone whom she has let in, and their id.
+pub fn relative_of(author: TestClient, name: Str) -> (TestClient, Text) {
+  client = joined(name)
+  client.send(Server.family.ask_to_join(memoir_of(author)))
+  id = copy author.send(Server.family.mine()).asking[0].id
+  author.send(Server.family.let_in(id))
+  (client, id)
 }

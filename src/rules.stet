@@ -9,3 +9,10 @@ pub fn own_name(before: State, after: State, user_id: Str) -> Bool {
 pub fn own_memoir(before: State, after: State, user_id: Str) -> Bool {
   after.memoirs.all_changes(before.memoirs, (id, _, _) => id == user_id)
 }
+
+// All that anyone else can do is ask, once, in their own name.
+pub fn she_decides_her_family(before: State, after: State, user_id: Str) -> Bool {
+  after.memberships.all_changes(before.memberships, (key, was, now) => {
+    if was is none { key.1 == user_id and now?.standing == :asking } else { key.0 == user_id }
+  })
+}

@@ -13,9 +13,25 @@ pub type UserName = Text
 // An account has at most one memoir, so a memoir's id is its storyteller's.
 pub data Memoir { birth_year: Year }
 
+// Someone who was turned away or removed keeps their row, so that they can't go on asking.
+pub type Standing = asking | member | turned_away
+
+// The storyteller is shown the confirmed address, since anyone can call themselves by any name.
+pub data Membership { email: Text, standing: Standing }
+
+pub data MembershipIndexes { person: store.Index<Text> }
+
+pub MembershipIndexes is store.Indexes<(Text, Text), Membership> {
+  fn add_keys(edit self, key: (Text, Text), _membership: Membership) { @person.add(key.1) }
+}
+
 pub type State {
   pub names: store.Table<Text, UserName> = store.Table(),  // by user
   pub memoirs: store.Table<Text, Memoir> = store.Table(),  // by storyteller
+
+  // By storyteller and relative.
+  pub memberships: store.Table<(Text, Text), Membership, store.InMemory, MembershipIndexes> =
+    store.Table(),
 }
 
 pub State is store.Tables
@@ -35,7 +51,7 @@ pub State is saved_state.Stored {
   // shows that no mutation can break its rule. The tests themselves are in rules.stet.
   fn rules(before: State, after: State, edit tx: saved_state.Tx) {
     // A new table won't compile until it's listed here, as a reminder to give it a rule.
-    State { names: _, memoirs: _ } = after
+    State { names: _, memoirs: _, memberships: _ } = after
 
     tx.guard_rule("nobody sets someone else's name", rules.own_name(before, after, tx.user_id))
 
@@ -44,5 +60,11 @@ pub State is saved_state.Stored {
       rules.own_memoir(before, after, tx.user_id),
     )
     proved require kept_own_memoir
+
+    kept_family = tx.keeps_rule(
+      "only the storyteller decides who is in her family",
+      rules.she_decides_her_family(before, after, tx.user_id),
+    )
+    proved require kept_family
   }
 }

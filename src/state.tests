@@ -1,10 +1,14 @@
 // These tests break each rule in `State.rules` on purpose. The mutations never do, so nothing else
 // would notice if a rule were weakened or removed.
 
-// Rose has a memoir.
+fn membership(standing: Standing) -> Membership { Membership { email: "", standing } }
+
+// Rose has a memoir. Lena is in her family, and Max has asked to be.
 fn sample() -> State {
   var db = State {}
   db.memoirs.insert("rose", Memoir { birth_year: 1942 })
+  db.memberships.insert(("rose", "lena"), membership(:member))
+  db.memberships.insert(("rose", "max"), membership(:asking))
   db
 }
 
@@ -27,4 +31,14 @@ test "only its storyteller changes a memoir" {
   expect broken_by("rose", db => db.memoirs.put("rose", younger)) is none
   expect broken_by("lena", db => db.memoirs.put("rose", younger))
     == "only its storyteller changes a memoir"
+}
+
+test "only the storyteller decides who is in her family" {
+  rule = "only the storyteller decides who is in her family"
+  (asking, member) = (membership(:asking), membership(:member))
+  expect broken_by("rose", db => db.memberships.put(("rose", "max"), member)) is none
+  expect broken_by("eve", db => db.memberships.put(("rose", "eve"), asking)) is none
+  expect broken_by("eve", db => db.memberships.put(("rose", "eve"), member)) == rule
+  expect broken_by("eve", db => db.memberships.put(("rose", "ida"), asking)) == rule
+  expect broken_by(each("max", "lena"), db => db.memberships.put(("rose", "max"), member)) == rule
 }

@@ -3,7 +3,9 @@ import calls { CallError }
 import site
 import ./layout { Layout }
 import ./account_screen
+import ./family_screen
 import ./home_screen
+import ./join_screen
 import ./reset_screens
 import ./sign_in { Welcome }
 

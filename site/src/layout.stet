@@ -1,10 +1,12 @@
 // What the screens share.
 import avatar { Avatar }
 import icons { Icon }
+import router
 import widgets/dialog
 import widgets/menus
 import widgets/toasts
 import ../../src/account
+import ../../src/family
 import ../../src/memoirs
 import ./sign_in { SignInAgain }
 
@@ -28,16 +30,40 @@ pub view Doorstep(children: view()) in Layout { <main class="flow narrow">childr
 // Goes around the screens that need one.
 pub view Shell(children: view()) in Layout {
   live name = await Server.account.my_name()
+  live has_memoir = await Server.memoirs.is_started()
+  live asking_count = await Server.family.asking_count()
 
   task live { await Server.follow_changes() }
 
   <div class="shell">
     <header>
       <a class="brand" href="/"><Icon name={icons.feather}/>"One Memory Each Week"</a>
+      if @has_memoir {
+        <nav>
+          <NavLink href="/" section=""><Icon name={icons.sun}/>"This week"</NavLink>
+          <NavLink href="/family" section="family">
+            <Icon name={icons.users}/>
+            "Family"
+            if @asking_count > 0 {
+              <span class="badge primary" aria-label="{@asking_count} asking to join">
+                {@asking_count}
+              </span>
+            }
+          </NavLink>
+        </nav>
+      }
       <AccountMenu name={@name}/>
     </header>
     <main class="flow">children()</main>
   </div>
+}
+
+view NavLink(section: Str, children: view(), ...a) {
+  live is_current = (router.segments().first() else "") == section
+
+  <a aria-current={if @is_current { "page" }} ...>
+    children()
+  </a>
 }
 
 view AccountMenu(name: Str) {

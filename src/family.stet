@@ -1,0 +1,80 @@
+// Who is in a storyteller's family. People ask by her link, and she decides.
+import calls
+import unicode
+import server/backend { Tx, User }
+import ./access
+import ./account
+import ./state { Membership, Standing, State }
+
+// ## For whoever has the link
+
+// Someone who was turned away is told no more than that they've asked.
+pub type Progress = own_memoir | not_asked | asked | let_in
+pub data Invitation { storyteller: Text, progress: Progress }
+
+export query invitation(user: User, db: State, memoir_id: Text) -> Invitation {
+  Invitation {
+    storyteller: access.invited_by(db, memoir_id),
+    progress: match access.own_standing(db, user, memoir_id) {
+      none => if memoir_id == user.id { :own_memoir } else { :not_asked }
+      some(:asking) | some(:turned_away) => :asked
+      some(:member) => :let_in
+    },
+  }
+}
+
+export mutation ask_to_join(user: User, edit db: State, edit tx: Tx, memoir_id: Text) {
+  _ = access.invited_by(db, memoir_id)
+  if memoir_id == user.id { fail calls.invalid("This is your own memoir.") }
+  if access.own_standing(db, user, memoir_id) is not none { return }
+
+  email = tx.members.get(user.id)?.name else panic("a caller has an account")
+  db.memberships.insert((memoir_id, user.id), Membership { email, standing: :asking })
+}
+
+// ## For the storyteller
+
+pub data Person { key id: Text, name: Text, email: Text }
+
+pub data Family {
+  memoir_id: Text,
+  asking: List<Person>,
+  members: List<Person>,
+  turned_away: List<Person>,
+}
+
+export query mine(user: User, db: State) -> Family {
+  author = access.storyteller(db, user)
+  Family {
+    memoir_id: author.id,
+    asking: people(db, author, :asking),
+    members: people(db, author, :member),
+    turned_away: people(db, author, :turned_away),
+  }
+}
+
+export query asking_count(user: User, db: State) -> Int {
+  if not access.has_memoir(db, user) { return 0 }
+  people(db, access.storyteller(db, user), :asking).size
+}
+
+export mutation let_in(user: User, edit db: State, person_id: Text) {
+  membership = access.storyteller(db, user).membership(db, person_id)
+  db.memberships.put((user.id, person_id), Membership { ..membership, standing: :member })
+}
+
+export mutation turn_away(user: User, edit db: State, person_id: Text) {
+  membership = access.storyteller(db, user).membership(db, person_id)
+  db.memberships.put((user.id, person_id), Membership { ..membership, standing: :turned_away })
+}
+
+// Lists those who have this standing, by name.
+pub fn people(db: State, author: access.Storyteller, standing: Standing) -> List<Person> {
+  var found = List<Person>()
+  for id, membership in author.memberships(db) {
+    if membership.standing != standing { continue }
+    found.push(Person { id, name: account.name_of(db, id), email: membership.email })
+  }
+
+  found.sorted_by(person => unicode.lower(person.name))
+}
