@@ -2,16 +2,22 @@
 // user themselves.
 import calls
 import server/backend { User }
-import ./state { Membership, Memoir, Standing, State }
+import server/private_rows { Reader }
+import ./state { Membership, Memoir, Memory, Standing, State }
+import ./timeline { Entry, Timeline }
+
+pub data DatedMemory { id: Text, memory: Memory, date: Entry }
 
 // ## The storyteller
 
 // A caller who has a memoir, and is working on it. Only this module can make one.
-pub check Storyteller { pub readonly id: Text, pub readonly memoir: Memoir }
+pub check Storyteller { pub readonly id: Text, pub readonly memoir: Memoir, reader: Reader }
 
 pub fn storyteller(db: State, user: User) -> Storyteller {
+  claim if succeeds { result.id == user.id and result.reader.owner == user.id }
+
   memoir = db.memoirs.get(user.id) else fail calls.not_found("You haven't started a memoir.")
-  Storyteller { id: user.id, memoir }
+  Storyteller { id: user.id, memoir, reader: private_rows.read_as(user.id) }
 }
 
 pub fn has_memoir(db: State, user: User) -> Bool { db.memoirs.has(user.id) }
@@ -25,6 +31,10 @@ pub fn Storyteller.membership(self, db: State, person_id: Str) -> Membership {
   db.memberships.get((@id, person_id))
     else fail calls.not_found("That person hasn't asked to join your family.")
 }
+
+pub fn Storyteller.timeline(self, db: State) -> Timeline { timeline_for(db, @reader) }
+
+pub fn Storyteller.memories(self, db: State) -> List<DatedMemory> { memories_for(db, @reader) }
 
 // ## Whoever has her link
 
@@ -42,4 +52,21 @@ pub fn own_standing(db: State, user: User, memoir_id: Str) -> Standing? {
 pub fn memoirs_where(db: State, user: User, standing: Standing) -> List<Text> {
   rows = db.memberships.all_with_key(it => it.person, user.id).to_list()
   rows.filter(((_, row)) => row.standing == standing).map(((key, _)) => key.0)
+}
+
+// ## Looking inside private rows
+
+fn timeline_for(db: State, reader: Reader) -> Timeline {
+  stored = db.timelines.get(reader.owner) else return Timeline {}
+  stored.read(reader) else panic("a timeline belongs to its storyteller")
+}
+
+// Lists all of a memoir's memories, in the order that they were written.
+fn memories_for(db: State, reader: Reader) -> List<DatedMemory> {
+  dates = timeline_for(db, reader)
+  db.memories.all().under(reader.owner).to_list().map(((key, stored)) => DatedMemory {
+    id: key.1,
+    memory: stored.read(reader) else panic("a memory belongs to its storyteller"),
+    date: dates.entry(key.1),
+  })
 }

@@ -2,7 +2,7 @@ import calls { Edit }
 import server/access_test { Customer }
 import server/scenarios
 import ./account { joined }
-import ./cast { grandmother, relative_of }
+import ./cast { grandmother, relative_of, remember, years_after }
 import ./main { play }
 import ./memoirs
 
@@ -23,6 +23,8 @@ fn set_up_family(name: Str) -> Customer {
   (author, signed_out) = (grandmother(name), joined("old-{name}"))
   expect signed_out.post("/_calls/sign_out", "").status() == 204
   _ = author.send(Server.memoirs.correct_birth_year(Edit.of(1942, 1941)))
-  (relative, _) = relative_of(author, "kin-{name}")
+  (relative, relative_id) = relative_of(author, "kin-{name}")
+  move = remember(author, "The move of {name}", :in_year(1960), [relative_id])
+  _ = remember(author, "The shop of {name}", years_after(2, move))
   Customer { people: [author, relative], refused: [(signed_out, "/_calls/account/my_name")] }
 }

@@ -2,7 +2,9 @@
 import server/scenarios { TestClient }
 import ./account { joined }
 import ./family
+import ./dates { Relation, When }
 import ./memoirs
+import ./memories { Details }
 
 // Scenes take place in 2027, so she's 85.
 pub fn grandmother(name: Str) -> TestClient {
@@ -20,4 +22,21 @@ pub fn relative_of(author: TestClient, name: Str) -> (TestClient, Text) {
   id = copy author.send(Server.family.mine()).asking[0].id
   author.send(Server.family.let_in(id))
   (client, id)
+}
+
+pub fn details(title: Str, when: When, readers: [Text] = []) -> Details {
+  Details { title, text: "All about {title}.", when, readers }
+}
+
+// Returns the memory's id.
+pub fn remember(author: TestClient, title: Str, when: When, readers: [Text] = []) -> Text {
+  author.send(Server.memories.write(details(title, when, readers)))
+}
+
+pub fn years_after(years: Int, anchor_id: Str) -> When {
+  :relative(Relation { years, direction: :after, anchor_id: Text(anchor_id) })
+}
+
+pub fn years_before(years: Int, anchor_id: Str) -> When {
+  :relative(Relation { years, direction: :before, anchor_id: Text(anchor_id) })
 }

@@ -1,6 +1,14 @@
 // The tests behind `State.rules`. Each says whether a change from `before` to `after` is allowed.
 // They share no code with the mutations, so that one slip can't be in both.
+import server/private_rows { Private }
 import ./state { State }
+
+// The claim in main.stet stops anything but `State.rules` from reaching this.
+fn inside<T>(stored: Private<T>) -> read T {
+  from stored
+
+  stored.read(private_rows.read_as(stored.owner)) else panic("that's its owner")
+}
 
 pub fn own_name(before: State, after: State, user_id: Str) -> Bool {
   after.names.all_changes(before.names, (id, _, _) => id == user_id)
@@ -15,4 +23,38 @@ pub fn she_decides_her_family(before: State, after: State, user_id: Str) -> Bool
   after.memberships.all_changes(before.memberships, (key, was, now) => {
     if was is none { key.1 == user_id and now?.standing == :asking } else { key.0 == user_id }
   })
+}
+
+pub fn own_memories(before: State, after: State, user_id: Str) -> Bool {
+  after.memories.all_changes(before.memories, (key, _, now) => {
+    key.0 == user_id and (now is none or now?.owner == user_id)
+  })
+    and after.timelines.all_changes(before.timelines, (id, _, now) => {
+      id == user_id and now?.owner == user_id
+    })
+}
+
+// This can be broken by choosing a stranger, or by removing someone who is still a reader.
+pub fn readers_are_family(before: State, after: State) -> Bool {
+  after.memories.all_changes(before.memories, (key, _, now) => {
+    stored = now else return true
+    inside(stored).readers.all(id => after.memberships.get((key.0, id))?.standing == :member)
+  })
+    and after.memberships.all_changes(before.memberships, (key, was, now) => {
+      has_left = was?.standing == :member and now?.standing != :member
+      not has_left
+        or after.memories.all().under(key.0).values().all(it => not inside(it).readers.has(key.1))
+    })
+}
+
+pub fn dates_match(before: State, after: State) -> Bool {
+  after.memories.all_changes(before.memories, (key, was, now) => {
+    (was is none) == (now is none) or dates_match_in(after, key.0)
+  }) and after.timelines.all_changes(before.timelines, (id, _, _) => dates_match_in(after, id))
+}
+
+fn dates_match_in(db: State, memoir_id: Str) -> Bool {
+  dated = db.timelines.get(memoir_id).map(stored => inside(stored).entries.keys()) else []
+  dated.size == db.memories.count_under(memoir_id)
+    and dated.all(id => db.memories.has((memoir_id, id)))
 }

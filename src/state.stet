@@ -1,10 +1,12 @@
 // What the server saves, and the rules that every change follows. Rows are held in memory, and each
 // change is synced to a log on disk before the reply is sent.
 import server/members
+import server/private_rows { Private }
 import server/saved_state
 import server/store
 import ../share/years { Year }
 import ./rules
+import ./timeline { Timeline }
 
 // A form shows the message that follows each `where`.
 pub type UserName = Text
@@ -25,6 +27,16 @@ pub MembershipIndexes is store.Indexes<(Text, Text), Membership> {
   fn add_keys(edit self, key: (Text, Text), _membership: Membership) { @person.add(key.1) }
 }
 
+pub type Title = Text
+  where not it.is_blank() and it.char_count() <= 120, "Give it a title, of up to 120 characters."
+
+pub type Story = Text
+  where not it.is_blank() and it.char_count() <= 50_000, "Write something, up to 50,000 characters."
+
+// Its date is in the memoir's Timeline. `readers` has the ids of the relatives that she chose.
+pub data Memory { title: Title, text: Story, readers: List<Text>, written_at: Moment }
+
+// A Private row's owner is the storyteller, and only access.stet and the rules can look inside it.
 pub type State {
   pub names: store.Table<Text, UserName> = store.Table(),  // by user
   pub memoirs: store.Table<Text, Memoir> = store.Table(),  // by storyteller
@@ -32,6 +44,10 @@ pub type State {
   // By storyteller and relative.
   pub memberships: store.Table<(Text, Text), Membership, store.InMemory, MembershipIndexes> =
     store.Table(),
+
+  // By storyteller and id. The ids sort in the order that the memories were written.
+  pub memories: store.Table<(Text, Text), Private<Memory>> = store.Table(),
+  pub timelines: store.Table<Text, Private<Timeline>> = store.Table(),  // by storyteller
 }
 
 pub State is store.Tables
@@ -51,7 +67,7 @@ pub State is saved_state.Stored {
   // shows that no mutation can break its rule. The tests themselves are in rules.stet.
   fn rules(before: State, after: State, edit tx: saved_state.Tx) {
     // A new table won't compile until it's listed here, as a reminder to give it a rule.
-    State { names: _, memoirs: _, memberships: _ } = after
+    State { names: _, memoirs: _, memberships: _, memories: _, timelines: _ } = after
 
     tx.guard_rule("nobody sets someone else's name", rules.own_name(before, after, tx.user_id))
 
@@ -66,5 +82,14 @@ pub State is saved_state.Stored {
       rules.she_decides_her_family(before, after, tx.user_id),
     )
     proved require kept_family
+
+    kept_own_memories = tx.keeps_rule(
+      "only the storyteller writes, dates, changes or deletes her memories",
+      rules.own_memories(before, after, tx.user_id),
+    )
+    proved require kept_own_memories
+
+    tx.guard_rule("a memory's readers are in the family", rules.readers_are_family(before, after))
+    tx.guard_rule("every memory has a date, and no others do", rules.dates_match(before, after))
   }
 }

@@ -3,12 +3,29 @@
 
 fn membership(standing: Standing) -> Membership { Membership { email: "", standing } }
 
-// Rose has a memoir. Lena is in her family, and Max has asked to be.
+fn memory_for(readers: [Text], owner: Str = "rose") -> Private<Memory> {
+  Private(owner, Memory {
+    title: "The move",
+    text: "We went.",
+    readers,
+    written_at: Moment.epoch(),
+  })
+}
+
+fn dates_for(id: Str, year: Year = 1960) -> Private<Timeline> {
+  dates = Timeline {}.with_new(id, :in_year(year), 2027) catch _ { panic("that's a fair year") }
+  Private("rose", dates)
+}
+
+// Rose has a memoir. Lena is in her family, and Max has asked to be. She has written one
+// memory, which Lena may read.
 fn sample() -> State {
   var db = State {}
   db.memoirs.insert("rose", Memoir { birth_year: 1942 })
   db.memberships.insert(("rose", "lena"), membership(:member))
   db.memberships.insert(("rose", "max"), membership(:asking))
+  db.memories.insert(("rose", "move"), memory_for(["lena"]))
+  db.timelines.insert("rose", dates_for("move"))
   db
 }
 
@@ -41,4 +58,30 @@ test "only the storyteller decides who is in her family" {
   expect broken_by("eve", db => db.memberships.put(("rose", "eve"), member)) == rule
   expect broken_by("eve", db => db.memberships.put(("rose", "ida"), asking)) == rule
   expect broken_by(each("max", "lena"), db => db.memberships.put(("rose", "max"), member)) == rule
+}
+
+test "only the storyteller writes, dates, changes or deletes her memories" {
+  rule = "only the storyteller writes, dates, changes or deletes her memories"
+  key = ("rose", "move")
+  expect broken_by("rose", db => db.memories.put(key, memory_for([]))) is none
+  expect broken_by("rose", db => db.timelines.put("rose", dates_for("move", 1961))) is none
+  expect broken_by("lena", db => db.memories.put(key, memory_for([], each("rose", "lena")))) == rule
+  expect broken_by("rose", db => db.memories.put(key, memory_for([], "lena"))) == rule
+  expect broken_by("lena", db => db.memories.remove(key)) == rule
+  expect broken_by("lena", db => db.timelines.put("rose", dates_for("move", 1961))) == rule
+}
+
+test "a memory's readers are in the family" {
+  rule = "a memory's readers are in the family"
+  outsider = each("max", "eve")
+  expect broken_by("rose", db => db.memories.put(("rose", "move"), memory_for([outsider]))) == rule
+  expect broken_by("rose", db => db.memberships.put(("rose", "lena"), membership(:turned_away)))
+    == rule
+}
+
+test "every memory has a date, and no others do" {
+  rule = "every memory has a date, and no others do"
+  expect broken_by("rose", db => db.memories.put(("rose", "shop"), memory_for([]))) == rule
+  expect broken_by("rose", db => db.memories.remove(("rose", "move"))) == rule
+  expect broken_by("rose", db => db.timelines.put("rose", dates_for("shop"))) == rule
 }

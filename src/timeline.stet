@@ -40,6 +40,8 @@ pub fn Timeline.moves_with(self, id: Str, origin: Str) -> Bool {
   decreases @entries.get(id)?.depth else 0
 
   if id == origin { return true }
+
+  // allow(deep-input): a chain is no longer than a memoir, which memories.stet limits.
   @entries.get(id)?.dating is some(:relative(offset)) and @moves_with(offset.anchor, origin)
 }
 

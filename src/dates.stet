@@ -1,0 +1,28 @@
+// A memory's date as the storyteller gives it, and what she's told when it can't be right.
+import calls
+import ../share/years { Year }
+import ./timeline { Dating, Offset, Refusal }
+
+pub type Distance = Int where 0 <= it <= 400, "Enter a number of years, or 0 for the same year."
+pub type Direction = after | before
+pub data Relation { years: Distance, direction: Direction = :after, anchor_id: Text? = none }
+pub type When = in_year(Year) | relative(Relation)
+
+pub fn to_dating(when: When) -> Dating {
+  match when {
+    :in_year(year) => :in_year(year)
+    :relative(relation) => {
+      anchor = relation.anchor_id else fail calls.invalid("Choose the memory to count from.")
+      years = if relation.direction is :after { relation.years } else { -relation.years }
+      :relative(Offset { anchor, years })
+    }
+  }
+}
+
+pub fn explain(refusal: Refusal) -> calls.CallError {
+  calls.invalid(match refusal {
+    :unknown_anchor => "The memory that you're counting from has been deleted. Choose another."
+    :circular => "A memory can't be dated from itself, or from one that's dated from it."
+    :out_of_range(_) => "That would put this memory in the future, or before 1800."
+  })
+}

@@ -1,0 +1,83 @@
+// Writing memories down.
+import calls
+import server/backend { Tx, User }
+import server/private_rows { Private }
+import ./access { Storyteller }
+import ./calendar
+import ./dates { When }
+import ./family
+import ./state { Memory, State }
+
+pub type Title = state.Title
+pub type Story = state.Story
+
+// All that she fills in. `readers` has the ids of relatives.
+pub data Details { title: Title, text: Story, when: When, readers: List<Text> }
+
+// That's a memory a week for 38 years. Each new date saves the whole timeline, so it needs a limit.
+const max_memories = 2_000
+
+pub data Anchor { key id: Text, title: Text, year: Int }
+
+// What she can date a memory from, and whom she can choose to read it.
+pub data Choices { birth_year: Int, anchors: List<Anchor>, relatives: List<family.Person> }
+
+export query choices(user: User, db: State) -> Choices {
+  author = access.storyteller(db, user)
+  anchors = author.memories(db)
+    .map(dated => Anchor { id: dated.id, title: dated.memory.title, year: dated.date.year })
+
+  Choices {
+    birth_year: author.memoir.birth_year,
+    anchors: anchors.sorted_by(anchor => anchor.year),
+    relatives: family.people(db, author, :member),
+  }
+}
+
+// Returns the new memory's id.
+export mutation write(user: User, edit db: State, edit tx: Tx, details: Details) -> Text {
+  author = access.storyteller(db, user)
+  if db.memories.count_under(author.id) >= max_memories {
+    fail calls.invalid("A memoir holds {max_memories.with_commas()} memories, and yours is full.")
+  }
+
+  id = tx.new_id()
+  dating = dates.to_dating(details.when)
+  timeline = author.timeline(db).with_new(id, dating, calendar.this_year(tx.now)) catch refusal {
+    fail dates.explain(refusal)
+  }
+
+  memory = Memory {
+    title: details.title,
+    text: details.text,
+    readers: check_readers(db, author, details.readers),
+    written_at: tx.now,
+  }
+
+  db.memories.insert((author.id, id), Private(author.id, memory))
+  db.timelines.put(author.id, Private(author.id, timeline))
+  id
+}
+
+// Returns each of them once, in a fixed order.
+fn check_readers(db: State, author: Storyteller, chosen: [Text]) -> List<Text> {
+  members = family.people(db, author, :member).map(person => person.id)
+  if not chosen.all(id => members.has(id)) {
+    fail calls.invalid("One of the readers you chose is no longer in your family.")
+  }
+
+  members.filter(id => chosen.has(id)).sorted()
+}
+
+pub fn remove_reader(edit db: State, author: Storyteller, reader_id: Str) {
+  for dated in author.memories(db) {
+    invariant every key: (Text, Text) {
+      db.memories.row(key) == old db.memories.row(key)
+        or (key.0 == author.id and db.memories.row(key)?.owner == author.id)
+    }
+
+    if not dated.memory.readers.has(reader_id) { continue }
+    readers = dated.memory.readers.filter(id => id != reader_id)
+    db.memories.put((author.id, dated.id), Private(author.id, Memory { ..dated.memory, readers }))
+  }
+}
