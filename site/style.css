@@ -37,3 +37,51 @@ fieldset[name=code] { display: contents }
 
 /* The family */
 .family-link input { flex: 1 1 16rem; width: auto }
+
+/* A memory keeps every space and line that she typed. */
+.story, .book h3 { white-space: pre-wrap; overflow-wrap: anywhere }
+.story { font-family: var(--font-book); font-size: 1.2rem; line-height: 1.65 }
+
+/* Writing */
+.memory-form { max-width: none; gap: 1.5rem }
+.memory-form textarea { min-height: 15rem; max-height: none; padding: 0.9rem 1rem }
+.memory-form legend { font-family: var(--font-book); font-size: 1.3rem; font-weight: 500 }
+.memory-form fieldset > .row { gap: 0.6rem 1.5rem }
+.memory-form fieldset > .row:has(button) { gap: 0.6rem }
+.relation { display: grid; grid-template-columns: 9rem 9rem 1fr; gap: 0.75rem; align-items: start }
+.relation > div { display: grid; gap: calc(var(--spacing) * 1.5) }
+.year-meant:empty { position: absolute }
+
+@media (width < 42rem) {
+  .relation { grid-template-columns: 1fr 1fr }
+  .relation > :last-child { grid-column: 1 / -1 }
+}
+
+/* A book */
+.book { display: grid; grid-template-columns: minmax(0, 38rem); justify-content: center; gap: 3.5rem }
+.cover { display: grid; gap: 0.9rem; justify-items: center; text-align: center }
+.cover > svg { width: 2.2rem; height: 2.2rem; color: var(--primary-text) }
+.cover h1 { font-size: clamp(2rem, 6vw, 2.9rem); line-height: 1.1 }
+.dedication { font: italic 1.25rem var(--font-book); color: var(--muted-foreground) }
+.contents { display: flex; flex-wrap: wrap; justify-content: center; gap: 0.4rem 1.3rem; margin-top: 0.8rem; font-family: var(--font-book); font-size: 1.05rem }
+.chapter { display: grid; grid-template-columns: minmax(0, 1fr); gap: 2.4rem }
+.chapter, .chapter article { scroll-margin-top: 5.5rem }
+.chapter > h2 { display: flex; align-items: center; gap: 1.2rem; font-size: 1.7rem; font-style: italic; color: var(--primary-text) }
+.chapter > h2::before, .chapter > h2::after { content: ""; flex: 1; border-top: 1px solid var(--border) }
+.chapter article > * + * { margin-top: 0.5rem }
+.chapter h3 { font-size: 1.55rem; font-weight: 500; line-height: 1.2 }
+.dateline { font-size: 0.9rem; color: var(--muted-foreground); overflow-wrap: anywhere }
+.readers { display: inline-flex; align-items: center; gap: 0.45rem; font-size: 0.9rem; color: var(--muted-foreground) }
+
+@media screen {
+  .book { padding: 3.5rem clamp(1rem, 4vw, 3rem); background: var(--card); border: 1px solid var(--border); border-radius: var(--radius); box-shadow: 0 1px 2px #0000000d, 0 12px 32px -16px #3b1d1026 }
+}
+
+@media print {
+  .screen-only, .shell > header { display: none }
+  .book, .chapter { display: block }
+  .cover { padding-top: 8cm }
+  .chapter { break-before: page }
+  .chapter article { margin-top: 2rem }
+  .chapter h2, .chapter h3, .dateline { break-after: avoid }
+}

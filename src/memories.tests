@@ -1,6 +1,8 @@
+import test_tabs { becomes_true, css, role, wait }
 import server/scenarios { TestClient }
 import ./cast { grandmother, memoir_of, relative_of, remember, years_after, years_before }
 import ./main { play }
+import ./books
 
 fn years(author: TestClient) -> List<Text> {
   author.send(Server.memories.choices()).anchors.map(anchor => "{anchor.year} {anchor.title}")
@@ -45,5 +47,69 @@ test "a relative can't write in her memoir" with scenarios {
     (lena, _) = relative_of(grandmother("Rose"), "Lena")
     expect remember(lena, "Forged", :in_year(1960)) fails e
       and e.message == "You haven't started a memoir."
+  })
+}
+
+// ## Through the page
+
+test "she writes a memory, counts its date from another, and ticks a reader"
+    with scenarios, test_tabs {
+  play(() => {
+    rose = grandmother("Rose")
+    _ = (relative_of(rose, "Lena"), relative_of(rose, "Max"))
+    _ = remember(rose, "The move", :in_year(1960))
+    tab = rose.open_tab("/write")
+    tab.type("Your memory", "We sold buttons.")
+    tab.type("A title for it", "The shop")
+    tab.click("Count from another memory")
+    tab.type("How many years", "2")
+    tab.type("Which memory", "mov")
+    tab.click(role(:option, "The move (1960)"))
+    expect tab.is_visible("That's 1962, the year you turned 20.")
+    tab.type("Before or after", "before")
+    expect tab.is_visible("That's 1958, the year you turned 16.")
+    tab.click("Tick everyone")
+    tab.click("Max")
+    tab.click("Save this memory")
+
+    tab.visit("/book")
+    expect years(rose) == ["1958 The shop", "1960 The move"]
+    expect tab.texts(css(".readers")) == ["For Lena", "Only you"]
+  })
+}
+
+test "what she has typed outlasts a mistake, a reload and a lost reply" with scenarios, test_tabs {
+  play(() => {
+    rose = grandmother("Rose")
+    tab = rose.open_tab("/write")
+    tab.type("Your memory", "We sold buttons.")
+    tab.type("A title for it", "The shop")
+    tab.type("Year", "2062")
+    tab.click("Save this memory")
+    expect tab.is_visible("That would put this memory in the future, or before 1800.")
+
+    tab.reload()
+    expect tab.value("Your memory") == "We sold buttons."
+    tab.type("Year", "1962")
+    tab.set_network(:lost_reply(1))
+    tab.click("Save this memory")
+    expect becomes_true(1m, () => tab.address() == "/")
+    expect years(rose) == ["1962 The shop"]
+  })
+}
+
+test "a reader who is removed while she writes is dropped from the form" with scenarios, test_tabs {
+  play(() => {
+    rose = grandmother("Rose")
+    ((_, max), _) = (relative_of(rose, "Max"), relative_of(rose, "Lena"))
+    tab = rose.open_tab("/write")
+    tab.type("Your memory", "We sold buttons.")
+    tab.type("A title for it", "The shop")
+    tab.type("Year", "1962")
+    tab.click("Tick everyone")
+    rose.send(Server.family.turn_away(max))
+    wait(5s)
+    tab.click("Save this memory")
+    expect rose.send(Server.books.mine()).pages.map(own => own.readers) == [["Lena"]]
   })
 }

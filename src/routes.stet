@@ -3,6 +3,7 @@ import server/backend
 import server/http
 import ./account
 import ./account_mail
+import ./books
 import ./family
 import ./memoirs
 import ./memories
@@ -19,6 +20,7 @@ pub fn config() -> http.Config {
 // A file's add_routes serves its queries and mutations.
 pub fn add(edit router: backend.Router) {
   account.add_routes(edit router)
+  books.add_routes(edit router)
   family.add_routes(edit router)
   memoirs.add_routes(edit router)
   memories.add_routes(edit router)

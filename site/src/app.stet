@@ -6,8 +6,10 @@ import ./account_screen
 import ./family_screen
 import ./home_screen
 import ./join_screen
+import ./own_book_screen
 import ./reset_screens
 import ./sign_in { Welcome }
+import ./write_screen
 
 const config = site.Config {}
 

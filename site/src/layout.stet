@@ -1,5 +1,6 @@
 // What the screens share.
 import avatar { Avatar }
+import drafts
 import icons { Icon }
 import router
 import widgets/dialog
@@ -41,6 +42,7 @@ pub view Shell(children: view()) in Layout {
       if @has_memoir {
         <nav>
           <NavLink href="/" section=""><Icon name={icons.sun}/>"This week"</NavLink>
+          <NavLink href="/book" section="book"><Icon name={icons.book_open}/>"Your book"</NavLink>
           <NavLink href="/family" section="family">
             <Icon name={icons.users}/>
             "Family"
@@ -54,7 +56,10 @@ pub view Shell(children: view()) in Layout {
       }
       <AccountMenu name={@name}/>
     </header>
-    <main class="flow">children()</main>
+    <main class="flow">
+      children()
+      <drafts.UnsavedDrafts/>
+    </main>
   </div>
 }
 

@@ -1,0 +1,46 @@
+// Where the storyteller writes a new memory.
+import drafts
+import editing { Draft }
+import router
+import widgets/toasts
+import ../../src/dates { When }
+import ../../src/memories { Choices, Details }
+import ./layout { Shell }
+import ./memory_fields { MemoryFields }
+
+view WriteScreen() at "/write" in Shell {
+  live choices = await Server.memories.choices()
+
+  <title>"Write a memory"</title>
+  <h1>"What's on your mind?"</h1>
+  <NewMemoryForm choices={@choices}/>
+}
+
+// Only a whole date can choose a case, so this gives one and then blanks its year.
+fn ask_for_year(edit when: Draft<When>) {
+  when.set(:in_year(2000))
+  editing.enter(edit when.in_year, "")
+}
+
+view NewMemoryForm(choices: Choices) {
+  var draft = Draft<Details>.blank().preset((edit new) => ask_for_year(edit new.when))
+
+  <form
+    class="card memory-form"
+    edits={edit @draft}
+    key={1}
+    on.submit={
+      _ = await Server.memories.write(form)
+      form.reset()
+      toasts.show("It's in your book.", kind: :success)
+      router.push("/")
+    }
+  >
+    <MemoryFields draft={edit @draft} choices={choices}/>
+    <drafts.Autosave name="new memory"/>
+    <footer>
+      <button class="primary">"Save this memory"</button>
+      <a class="button ghost" href="/">"Finish later"</a>
+    </footer>
+  </form>
+}

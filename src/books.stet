@@ -1,0 +1,52 @@
+// Memories in the order that they were lived.
+import server/backend { User }
+import ./access { DatedMemory }
+import ./account
+import ./state { State }
+
+// `counted_from` is a phrase such as "2 years after “The move”".
+pub data Page { title: Text, text: Text, year: Int, counted_from: Text? }
+
+// ## The storyteller's own book
+
+pub data OwnPage { key id: Text, page: Page, readers: List<Text> }  // The readers are names.
+pub data OwnBook { storyteller: Text, birth_year: Int, pages: List<OwnPage> }
+
+export query mine(user: User, db: State) -> OwnBook {
+  author = access.storyteller(db, user)
+  memories = in_life_order(author.memories(db))
+  OwnBook {
+    storyteller: account.name_of(db, author.id),
+    birth_year: author.memoir.birth_year,
+    pages: memories.map(dated => OwnPage {
+      id: dated.id,
+      page: page_for(dated, memories),
+      readers: dated.memory.readers.map(id => account.name_of(db, id)).sorted(),
+    }),
+  }
+}
+
+// ## Pages
+
+// The sort is stable, so memories of the same year stay in the order that they were written.
+fn in_life_order(memories: [DatedMemory]) -> List<DatedMemory> {
+  memories.sorted_by(dated => dated.date.year)
+}
+
+fn page_for(dated: DatedMemory, book: [DatedMemory]) -> Page {
+  Page {
+    title: dated.memory.title,
+    text: dated.memory.text,
+    year: dated.date.year,
+    counted_from: counted_from(dated, book),
+  }
+}
+
+// An anchor is only named if it's in the same book, since its title is as private as its text.
+fn counted_from(dated: DatedMemory, book: [DatedMemory]) -> Text? {
+  :relative(offset) = dated.date.dating else return none
+  title = (try book.first_where(other => other.id == offset.anchor)).memory.title
+  if offset.years == 0 { return "the same year as “{title}”" }
+  direction = if offset.years > 0 { "after" } else { "before" }
+  "{offset.years.abs().with_noun("year", "years")} {direction} “{title}”"
+}
