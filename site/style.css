@@ -85,3 +85,7 @@ fieldset[name=code] { display: contents }
   .chapter article { margin-top: 2rem }
   .chapter h2, .chapter h3, .dateline { break-after: avoid }
 }
+
+/* Correcting a date */
+.followers { display: grid; gap: 0.4rem }
+.followers ul { margin: 0; padding-inline-start: 1.2rem }

@@ -36,6 +36,12 @@ pub fn Storyteller.timeline(self, db: State) -> Timeline { timeline_for(db, @rea
 
 pub fn Storyteller.memories(self, db: State) -> List<DatedMemory> { memories_for(db, @reader) }
 
+pub fn Storyteller.memory(self, db: State, id: Str) -> DatedMemory {
+  stored = db.memories.get((@id, id)) else fail calls.not_found("That memory has been deleted.")
+  memory = stored.read(@reader) else panic("a memory belongs to its storyteller")
+  DatedMemory { id, memory, date: @timeline(db).entry(id) }
+}
+
 // ## Whoever has her link
 
 // A memoir's id can't be guessed, and all that it opens is her name.

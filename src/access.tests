@@ -3,6 +3,7 @@ import server/access_test { Customer }
 import server/scenarios
 import ./account { joined }
 import ./cast { grandmother, relative_of, remember, years_after }
+import ./memories { Details }
 import ./main { play }
 import ./memoirs
 
@@ -26,5 +27,11 @@ fn set_up_family(name: Str) -> Customer {
   (relative, relative_id) = relative_of(author, "kin-{name}")
   move = remember(author, "The move of {name}", :in_year(1960), [relative_id])
   _ = remember(author, "The shop of {name}", years_after(2, move))
+  saved = author.send(Server.memories.open(move)).saved.details
+  _ = author.send(Server.memories.correct(move, Edit.of(saved, Details {
+    ..saved,
+    when: :in_year(1961),
+  })))
+
   Customer { people: [author, relative], refused: [(signed_out, "/_calls/account/my_name")] }
 }

@@ -40,3 +40,8 @@ pub fn years_after(years: Int, anchor_id: Str) -> When {
 pub fn years_before(years: Int, anchor_id: Str) -> When {
   :relative(Relation { years, direction: :before, anchor_id: Text(anchor_id) })
 }
+
+// Lists each memory's year and title.
+pub fn life_of(author: TestClient) -> List<Text> {
+  author.send(Server.memories.choices()).anchors.map(anchor => "{anchor.year} {anchor.title}")
+}

@@ -19,10 +19,27 @@ pub fn to_dating(when: When) -> Dating {
   }
 }
 
-pub fn explain(refusal: Refusal) -> calls.CallError {
+pub fn to_when(dating: Dating) -> When {
+  claim to_dating(result) == dating
+
+  match dating {
+    :in_year(year) => :in_year(year)
+    :relative(offset) => :relative(Relation {
+      years: offset.years.abs(),
+      direction: if offset.years < 0 { :before } else { :after },
+      anchor_id: offset.anchor,
+    })
+  }
+}
+
+// `title_of` names a memory that the change would move.
+pub fn explain(
+  refusal: Refusal,
+  title_of: fn(Str) -> Text fails calls.CallError,
+) -> calls.CallError {
   calls.invalid(match refusal {
     :unknown_anchor => "The memory that you're counting from has been deleted. Choose another."
     :circular => "A memory can't be dated from itself, or from one that's dated from it."
-    :out_of_range(_) => "That would put this memory in the future, or before 1800."
+    :out_of_range(id) => "That would put “{title_of(id)}” in the future, or before 1800."
   })
 }

@@ -1,8 +1,8 @@
-// Writing memories down.
-import calls
+// Writing memories down, correcting them and deleting them.
+import calls { Edit, Seen }
 import server/backend { Tx, User }
 import server/private_rows { Private }
-import ./access { Storyteller }
+import ./access { DatedMemory, Storyteller }
 import ./calendar
 import ./dates { When }
 import ./family
@@ -24,15 +24,20 @@ pub data Choices { birth_year: Int, anchors: List<Anchor>, relatives: List<famil
 
 export query choices(user: User, db: State) -> Choices {
   author = access.storyteller(db, user)
-  anchors = author.memories(db)
-    .map(dated => Anchor { id: dated.id, title: dated.memory.title, year: dated.date.year })
-
   Choices {
     birth_year: author.memoir.birth_year,
-    anchors: anchors.sorted_by(anchor => anchor.year),
+    anchors: anchors(author.memories(db)),
     relatives: family.people(db, author, :member),
   }
 }
+
+fn anchors(memories: [DatedMemory]) -> List<Anchor> {
+  memories
+    .map(dated => Anchor { id: dated.id, title: dated.memory.title, year: dated.date.year })
+    .sorted_by(anchor => anchor.year)
+}
+
+// ## A new memory
 
 // Returns the new memory's id.
 export mutation write(user: User, edit db: State, edit tx: Tx, details: Details) -> Text {
@@ -44,7 +49,7 @@ export mutation write(user: User, edit db: State, edit tx: Tx, details: Details)
   id = tx.new_id()
   dating = dates.to_dating(details.when)
   timeline = author.timeline(db).with_new(id, dating, calendar.this_year(tx.now)) catch refusal {
-    fail dates.explain(refusal)
+    fail dates.explain(refusal, _ => details.title)
   }
 
   memory = Memory {
@@ -58,6 +63,66 @@ export mutation write(user: User, edit db: State, edit tx: Tx, details: Details)
   db.timelines.put(author.id, Private(author.id, timeline))
   id
 }
+
+// ## A saved memory
+
+pub data Saved { key id: Text, details: Details }
+
+// `followers` are the other memories that would move with this one.
+pub data Opened { saved: Saved, year: Int, followers: List<Anchor> }
+
+fn details_of(dated: DatedMemory) -> Details {
+  Memory { title, text, readers, .. } = dated.memory
+  Details { title, text, when: dates.to_when(dated.date.dating), readers }
+}
+
+export query open(user: User, db: State, id: Text) -> Opened {
+  author = access.storyteller(db, user)
+  (dated, timeline) = (author.memory(db, id), author.timeline(db))
+  followers = author.memories(db).filter(it => it.id != id and timeline.moves_with(it.id, id))
+  Opened {
+    saved: Saved { id, details: details_of(dated) },
+    year: dated.date.year,
+    followers: anchors(followers),
+  }
+}
+
+export mutation correct(
+  user: User,
+  edit db: State,
+  edit tx: Tx,
+  id: Text,
+  change: Edit<Details>,
+) -> Details {
+  author = access.storyteller(db, user)
+  dated = author.memory(db, id)
+  Details { title, text, when, readers } = change.over(details_of(dated))
+
+  memory = Memory { ..dated.memory, title, text, readers: check_readers(db, author, readers) }
+  db.memories.put((author.id, id), Private(author.id, memory))
+
+  dating = dates.to_dating(when)
+  if dating != dated.date.dating {
+    this_year = calendar.this_year(tx.now)
+    timeline = author.timeline(db).with_correction(id, dating, this_year) catch refusal {
+      fail dates.explain(refusal, moved => author.memory(db, moved).memory.title)
+    }
+
+    db.timelines.put(author.id, Private(author.id, timeline))
+  }
+
+  details_of(author.memory(db, id))
+}
+
+export mutation delete(user: User, edit db: State, seen: Seen<Saved>) {
+  author = access.storyteller(db, user)
+  id = seen.value.id
+  seen.check_unchanged(Saved { id, details: details_of(author.memory(db, id)) })
+  db.timelines.put(author.id, Private(author.id, author.timeline(db).without(id)))
+  db.memories.remove((author.id, id))
+}
+
+// ## Readers
 
 // Returns each of them once, in a fixed order.
 fn check_readers(db: State, author: Storyteller, chosen: [Text]) -> List<Text> {

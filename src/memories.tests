@@ -1,12 +1,8 @@
 import test_tabs { becomes_true, css, role, wait }
 import server/scenarios { TestClient }
-import ./cast { grandmother, memoir_of, relative_of, remember, years_after, years_before }
+import ./cast { grandmother, life_of, memoir_of, relative_of, remember, years_after, years_before }
 import ./main { play }
 import ./books
-
-fn years(author: TestClient) -> List<Text> {
-  author.send(Server.memories.choices()).anchors.map(anchor => "{anchor.year} {anchor.title}")
-}
 
 test "she dates memories by year, or before or after another" with scenarios {
   play(() => {
@@ -14,7 +10,7 @@ test "she dates memories by year, or before or after another" with scenarios {
     move = remember(rose, "Move", :in_year(1960))
     shop = remember(rose, "Shop", years_after(2, move))
     _ = remember(rose, "Dog", years_before(5, shop))
-    expect years(rose) == ["1957 Dog", "1960 Move", "1962 Shop"]
+    expect life_of(rose) == ["1957 Dog", "1960 Move", "1962 Shop"]
   })
 }
 
@@ -24,10 +20,10 @@ test "a date in the future is refused, however it's given" with scenarios {
     today = remember(rose, "Today", :in_year(2027))
     for when in [When.in_year(2028), years_after(1, today), years_before(228, today)] {
       expect remember(rose, "Never", when) fails e
-        and e.message == "That would put this memory in the future, or before 1800."
+        and e.message == "That would put “Never” in the future, or before 1800."
     }
 
-    expect years(rose) == ["2027 Today"]
+    expect life_of(rose) == ["2027 Today"]
   })
 }
 
@@ -38,7 +34,7 @@ test "she can't count from another's memory, or choose a reader outside her fami
     expect remember(rose, "Mine", years_after(1, eves)) fails e and e.message.contains("deleted")
     expect remember(rose, "Mine", :in_year(1950), [memoir_of(eve)]) fails e
       and e.message == "One of the readers you chose is no longer in your family."
-    expect years(rose).is_empty()
+    expect life_of(rose).is_empty()
   })
 }
 
@@ -73,7 +69,7 @@ test "she writes a memory, counts its date from another, and ticks a reader"
     tab.click("Save this memory")
 
     tab.visit("/book")
-    expect years(rose) == ["1958 The shop", "1960 The move"]
+    expect life_of(rose) == ["1958 The shop", "1960 The move"]
     expect tab.texts(css(".readers")) == ["For Lena", "Only you"]
   })
 }
@@ -86,7 +82,7 @@ test "what she has typed outlasts a mistake, a reload and a lost reply" with sce
     tab.type("A title for it", "The shop")
     tab.type("Year", "2062")
     tab.click("Save this memory")
-    expect tab.is_visible("That would put this memory in the future, or before 1800.")
+    expect tab.is_visible("That would put “The shop” in the future, or before 1800.")
 
     tab.reload()
     expect tab.value("Your memory") == "We sold buttons."
@@ -94,7 +90,7 @@ test "what she has typed outlasts a mistake, a reload and a lost reply" with sce
     tab.set_network(:lost_reply(1))
     tab.click("Save this memory")
     expect becomes_true(1m, () => tab.address() == "/")
-    expect years(rose) == ["1962 The shop"]
+    expect life_of(rose) == ["1962 The shop"]
   })
 }
 

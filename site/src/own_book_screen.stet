@@ -39,5 +39,9 @@ view Margin(own: OwnPage) {
         "For {locale.list(own.readers)}"
       }
     </span>
+    <a class="button ghost small end" href="/book/{own.id}" aria-label="Change {own.page.title}">
+      <Icon name={icons.pencil}/>
+      "Change"
+    </a>
   </footer>
 }

@@ -1,0 +1,110 @@
+// Where the storyteller corrects a memory, its date or its readers, or deletes it.
+import calls
+import drafts
+import editing { Draft }
+import router
+import widgets/dialog
+import widgets/toasts
+import ../../src/memories { Anchor, Choices, Opened }
+import ./layout { Shell }
+import ./memory_fields { MemoryFields, year_meant }
+
+view EditScreen(id: Text) at "/book/{id}" in Shell {
+  live opened = await Server.memories.open(id)
+  live choices = await Server.memories.choices()
+
+  // Counting from this memory, or from one that moves with it, would make a circle.
+  live anchors = @choices.anchors.filter(
+    it => it.id != id and not @opened.followers.any(other => other.id == it.id)
+  )
+
+  <title>"Change a memory"</title>
+  <header>
+    <h1>"Change a memory"</h1>
+    <DeleteButton opened={@opened}/>
+  </header>
+  <EditForm opened={@opened} choices={Choices { ..@choices, anchors: @anchors }}/>
+}
+
+view EditForm(opened: Opened, choices: Choices) {
+  var draft = Draft.of(opened.saved.details)
+  live shift = (year_meant(@draft.when.value(), choices.anchors) else opened.year) - opened.year
+
+  <form
+    class="card memory-form"
+    edits={edit @draft}
+    key={opened.saved.id}
+    on.submit={
+      await Server.memories.correct(opened.saved.id, form)
+      toasts.show("Your changes have been saved.", kind: :success)
+      router.return_to("/book")
+    }
+  >
+    <MemoryFields draft={edit @draft} choices={choices}>
+      if not opened.followers.is_empty() {
+        <Followers followers={opened.followers} shift={@shift}/>
+      }
+    </MemoryFields>
+    <drafts.Autosave name="changes"/>
+    <footer>
+      <button class="primary">"Save the changes"</button>
+      <button
+        type="button"
+        class="ghost"
+        on.click={
+          form.reset()
+          router.return_to("/book")
+        }
+      >
+        "Cancel"
+      </button>
+    </footer>
+  </form>
+}
+
+// Shows what a new date would do to the other memories, before she saves it.
+view Followers(followers: [Anchor], shift: Int) {
+  <div class="alert followers" class.warning={shift != 0}>
+    <strong>
+      if shift == 0 { "These are dated from this memory:" } else { "These will move with it:" }
+    </strong>
+    <ul>
+      for follower in followers {
+        <li>
+          if shift == 0 {
+            "{follower.title}, {follower.year}"
+          } else {
+            "{follower.title}, from {follower.year} to {follower.year + shift}"
+          }
+        </li>
+      }
+    </ul>
+  </div>
+}
+
+view DeleteButton(opened: Opened) {
+  live decision = calls.deciding_on(opened.saved)
+  live reassurance = if opened.followers.is_empty() {
+    ""
+  } else {
+    " The memories dated from it will keep their years."
+  }
+
+  <button
+    class="ghost"
+    on.click={
+      is_sure = await dialog.confirm(
+        "Delete “{opened.saved.details.title}”?",
+        detail: "It will leave everyone's book, and can't be brought back.{@reassurance}",
+        accept: "Delete it",
+        is_destructive: true,
+      )
+      if is_sure {
+        await Server.memories.delete(@decision.seen)
+        router.replace("/book")
+      }
+    }
+  >
+    "Delete this memory"
+  </button>
+}
