@@ -89,3 +89,12 @@ fieldset[name=code] { display: contents }
 /* Correcting a date */
 .followers { display: grid; gap: 0.4rem }
 .followers ul { margin: 0; padding-inline-start: 1.2rem }
+
+/* The bookshelf */
+.shelf { display: grid; grid-template-columns: repeat(auto-fill, minmax(min(15rem, 100%), 1fr)); gap: 2rem; margin: 0; padding: 0; list-style: none }
+.shelf li { display: grid; gap: 0.8rem }
+.volume { display: grid; gap: 0.5rem; place-content: center; justify-items: center; min-height: 19rem; padding: 2rem 1.5rem 2rem 2.2rem; text-align: center; text-decoration: none; font-family: var(--font-book); color: #fbf0dc; background: linear-gradient(90deg, #0004 0, #0001 0.7rem, #fff2 0.8rem, #0000 1.1rem), #742c46; border-radius: 0.25rem 0.7rem 0.7rem 0.25rem; box-shadow: 0 14px 24px -14px #3b1d10aa; transition: translate 0.15s }
+.volume:hover { translate: 0 -3px }
+.volume svg { width: 1.8rem; height: 1.8rem }
+.volume strong { font-size: 2rem; font-weight: 500; line-height: 1.1; overflow-wrap: anywhere }
+.volume small { margin-top: 1rem; font-size: 1rem; font-style: italic; color: inherit }

@@ -42,6 +42,33 @@ pub fn Storyteller.memory(self, db: State, id: Str) -> DatedMemory {
   DatedMemory { id, memory, date: @timeline(db).entry(id) }
 }
 
+// ## A relative
+
+// A caller who is in the family of this memoir's storyteller. The Reader stays in this module, so
+// all that a relative's queries can get is what the methods below return.
+pub check Relative { pub readonly id: Text, pub readonly memoir: Memoir, reader: Reader }
+
+pub fn relative(db: State, user: User, memoir_id: Str) -> Relative {
+  claim if succeeds {
+    result.id == user.id
+      and result.reader.owner == memoir_id
+      and db.memberships.row((memoir_id, user.id))?.standing == :member
+  }
+
+  if own_standing(db, user, memoir_id) != :member {
+    fail calls.not_found("There's no book for you here.")
+  }
+
+  memoir = db.memoirs.get(memoir_id) else panic("a family belongs to a memoir")
+  Relative { id: user.id, memoir, reader: private_rows.read_as(memoir_id) }
+}
+
+pub fn Relative.memoir_id(self) -> Str { @reader.owner }
+
+pub fn Relative.memories(self, db: State) -> List<DatedMemory> {
+  memories_for(db, @reader).filter(dated => dated.memory.readers.has(@id))
+}
+
 // ## Whoever has her link
 
 // A memoir's id can't be guessed, and all that it opens is her name.
@@ -54,10 +81,10 @@ pub fn own_standing(db: State, user: User, memoir_id: Str) -> Standing? {
   db.memberships.get((memoir_id, user.id))?.standing
 }
 
-// The memoirs in whose families the user has this standing.
-pub fn memoirs_where(db: State, user: User, standing: Standing) -> List<Text> {
+// The user's standing in each family that they've asked to join, by memoir.
+pub fn own_standings(db: State, user: User) -> Map<Text, Standing> {
   rows = db.memberships.all_with_key(it => it.person, user.id).to_list()
-  rows.filter(((_, row)) => row.standing == standing).map(((key, _)) => key.0)
+  Map.of(rows, ((key, row)) => (key.0, row.standing))
 }
 
 // ## Looking inside private rows

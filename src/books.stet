@@ -26,6 +26,49 @@ export query mine(user: User, db: State) -> OwnBook {
   }
 }
 
+// ## A relative's book
+
+// This has no ids, since their gaps would show that other memories exist. `latest` is the position
+// of the one that was written last.
+pub data Book { storyteller: Text, birth_year: Int, pages: List<Page>, latest: Int? }
+
+export query read(user: User, db: State, memoir_id: Text) -> Book {
+  reader = access.relative(db, user, memoir_id)
+  memories = in_life_order(reader.memories(db))
+  Book {
+    storyteller: account.name_of(db, memoir_id),
+    birth_year: reader.memoir.birth_year,
+    pages: memories.map(dated => page_for(dated, memories)),
+    latest: latest_position(memories),
+  }
+}
+
+fn latest_position(memories: [DatedMemory]) -> Int? {
+  latest = try memories.max_by(dated => dated.memory.written_at)
+  memories.find_where(dated => dated.id == latest.id)
+}
+
+pub data Cover { key memoir_id: Text, storyteller: Text, memory_count: Int }
+
+// `asked` names the storytellers who haven't let the user in.
+pub data Shelf { books: List<Cover>, asked: List<Text> }
+
+export query shelf(user: User, db: State) -> Shelf {
+  var shelf = Shelf { books: [], asked: [] }
+  for memoir_id, standing in access.own_standings(db, user) {
+    storyteller = account.name_of(db, memoir_id)
+    if standing is :member {
+      memory_count = access.relative(db, user, memoir_id).memories(db).size
+      shelf.books.push(Cover { memoir_id, storyteller, memory_count })
+    } else {
+      shelf.asked.push(storyteller)
+    }
+  }
+
+  shelf.books.sort_by(cover => copy cover.storyteller)
+  shelf
+}
+
 // ## Pages
 
 // The sort is stable, so memories of the same year stay in the order that they were written.

@@ -1,7 +1,10 @@
-import test_tabs { css }
-import server/scenarios
-import ./cast { grandmother, relative_of, remember, years_after, years_before }
+import calls { Edit }
+import test_tabs { becomes_true, css }
+import server/scenarios { TestClient, anonymous, kill, start }
+import ./account { joined }
+import ./cast { details, grandmother, memoir_of, relative_of, remember, years_after, years_before }
 import ./main { play }
+import ./family
 
 test "her book runs in life order, in a chapter for each decade" with scenarios, test_tabs {
   play(() => {
@@ -32,5 +35,108 @@ test "her book runs in life order, in a chapter for each decade" with scenarios,
     ]
     expect tab.texts(css(".readers"))
       == ["For Lena", "Only you", "For Lena and Sam", "For Sam", "Only you"]
+  })
+}
+
+test "each relative's book has just the memories chosen for them" with scenarios, test_tabs {
+  play(() => {
+    rose = grandmother("Rose")
+    ((lena, lena_id), (max, max_id)) = (relative_of(rose, "Lena"), relative_of(rose, "Max"))
+    affair = remember(rose, "The affair", :in_year(1966), [lena_id])
+    _ = remember(rose, "Paris", years_after(2, affair), [lena_id, max_id])
+    _ = remember(rose, "School", :in_year(1949), [lena_id])
+    _ = remember(rose, "Only mine", :in_year(1950))
+
+    (lenas, maxs) = (lena.open_tab("/"), max.open_tab("/"))
+    expect lenas.texts(css(".volume small")) == ["3 memories for you"]
+    expect maxs.texts(css(".volume small")) == ["1 memory for you"]
+    lenas.click(css(".volume"))
+    expect lenas.texts(css(".chapter h3")) == ["School", "The affair", "Paris"]
+    expect lenas.is_visible("1968 · age 26 · 2 years after “The affair”")
+    expect lenas.attribute("Newest: School", "href") == "#memory-1"
+
+    // Max learns the year, but not what it's counted from.
+    maxs.click(css(".volume"))
+    expect maxs.texts(css(".chapter h3, .dateline")) == ["1968 · age 26", "Paris"]
+    expect not maxs.received_text().contains("affair")
+  })
+}
+
+test "a memory reaches its reader exactly as written, after a restart too"
+    with scenarios, test_tabs {
+  play(() => {
+    rose = grandmother("Rose")
+    (lena, lena_id) = relative_of(rose, "Lena")
+    (title, text) =
+      (" *Oma's*  <i>", "\n  Two  spaces,\ta tab\n\n\n<b>&amp;</b> _e\u{301}_ é 🌹 -- \"ok\" \n")
+    hers = rose.open_tab("/write")
+    hers.type("Your memory", text)
+    hers.type("A title for it", title)
+    hers.type("Year", "1950")
+    hers.click("Lena")
+    hers.click("Save this memory")
+
+    // Correcting the date sends the text through the form a second time.
+    hers.visit("/book/{rose.send(Server.books.mine()).pages[0].id}")
+    hers.type("Year", "1951")
+    hers.click("Save the changes")
+    kill()
+    start([])
+
+    expect lena.send(Server.books.read(memoir_of(rose))).pages
+        .map(it => (it.title, it.text, it.year))
+      == [(title, text, 1951)]
+    theirs = lena.open_tab("/books/{memoir_of(rose)}")
+    expect theirs.has_text(css(".story"), "<b>&amp;</b>")
+      and theirs.count(css(".book b, .book i")) == 0
+  })
+}
+
+test "a memory leaves an open book when she unticks its reader" with scenarios, test_tabs {
+  play(() => {
+    rose = grandmother("Rose")
+    (lena, lena_id) = relative_of(rose, "Lena")
+    move = remember(rose, "The move", :in_year(1960), [lena_id])
+    theirs = lena.open_tab("/books/{memoir_of(rose)}")
+    expect theirs.is_visible("The move")
+    hers = rose.open_tab("/book/{move}")
+    hers.click("Keep it to myself")
+    hers.click("Save the changes")
+    expect becomes_true(3s, () => theirs.count(css(".chapter")) == 0)
+  })
+}
+
+test "only her family has a book, and someone who comes back starts with an empty one"
+    with scenarios {
+  play(() => {
+    rose = grandmother("Rose")
+    ((sam, sam_id), asking, stranger) = (relative_of(rose, "Sam"), joined("Max"), joined("Eve"))
+    _ = remember(rose, "The move", :in_year(1960), [sam_id])
+    asking.send(Server.family.ask_to_join(memoir_of(rose)))
+    rose.send(Server.family.turn_away(sam_id))
+
+    reading = Server.books.read(memoir_of(rose))
+    for outsider in [copy sam, asking, stranger] {
+      expect outsider.send(reading) fails e and e.message == "There's no book for you here."
+      expect outsider.send(Server.books.shelf()).books.is_empty()
+    }
+
+    expect anonymous().send(reading) fails e and e.kind is :signed_out
+    rose.send(Server.family.let_in(sam_id))
+    expect sam.send(reading).pages.is_empty()
+  })
+}
+
+test "someone in two families has a separate book from each" with scenarios, test_tabs {
+  play(() => {
+    (rose, ida) = (grandmother("Rose"), grandmother("Ida"))
+    (lena, lena_id) = relative_of(rose, "Lena")
+    lena.send(Server.family.ask_to_join(memoir_of(ida)))
+    expect lena.open_tab("/").is_visible("You've asked to join Ida's family.")
+
+    ida.send(Server.family.let_in(lena_id))
+    _ = remember(ida, "The farm", :in_year(1950), [lena_id])
+    expect lena.open_tab("/books").texts(css(".volume strong, .volume small"))
+      == ["Ida", "1 memory for you", "Rose", "0 memories for you"]
   })
 }

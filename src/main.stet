@@ -17,7 +17,11 @@ import ./routes
 import ./state { database }
 
 // Only these can look inside a saved memory or its date. This doesn't cover a copy of one.
-claim never uses private_rows.read_as except [access.storyteller, state.State.rules]
+claim never uses private_rows.read_as except [
+  access.storyteller,
+  access.relative,
+  state.State.rules,
+]
 
 fn main() {
   system.private_file_modes()  // so that this machine's other users can't read what it saves

@@ -3,12 +3,14 @@ import calls { CallError }
 import site
 import ./layout { Layout }
 import ./account_screen
+import ./book_screen
 import ./edit_screen
 import ./family_screen
 import ./home_screen
 import ./join_screen
 import ./own_book_screen
 import ./reset_screens
+import ./shelf_screen
 import ./sign_in { Welcome }
 import ./write_screen
 

@@ -1,11 +1,30 @@
 // The first screen.
+import ../../src/books
 import ../../src/memoirs
 import ./layout { Field, Shell }
+import ./shelf_screen { Bookshelf }
 
 view HomeScreen() at "/" in Shell {
   live has_memoir = await Server.memoirs.is_started()
+  live shelf = await Server.books.shelf()
 
-  if @has_memoir { <h1>"Your memoir"</h1> } else { <StartMemoir/> }
+  if @has_memoir {
+    <h1>"Your memoir"</h1>
+  } else if @shelf.books.is_empty() and @shelf.asked.is_empty() {
+    <h1>"Welcome"</h1>
+    <div class="columns">
+      <StartMemoir/>
+      <div class="card stack">
+        <h2>"Here for someone else's story?"</h2>
+        <p class="muted">
+          "Ask them for their family link, and open it. If they haven't begun, help them to create an account of their own, so that it's they who choose the readers."
+        </p>
+      </div>
+    </div>
+  } else {
+    <Bookshelf shelf={@shelf}/>
+    <details><summary>"Start a memoir of your own"</summary><StartMemoir/></details>
+  }
 }
 
 view StartMemoir() {

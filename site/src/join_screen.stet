@@ -23,6 +23,9 @@ view JoinScreen(memoir_id: Text) at "/join/{memoir_id}" in Shell {
       :asked => <p class="lead" role="status">"You've asked to join. Now it's up to {@name}."</p>
       :let_in => {
         <p class="lead" role="status">"You're in the family."</p>
+        <footer class="row">
+          <a class="button primary" href="/books/{memoir_id}">"Open your book"</a>
+        </footer>
       }
       :own_memoir => {
         <p class="lead">

@@ -7,6 +7,7 @@ import widgets/dialog
 import widgets/menus
 import widgets/toasts
 import ../../src/account
+import ../../src/books
 import ../../src/family
 import ../../src/memoirs
 import ./sign_in { SignInAgain }
@@ -33,27 +34,19 @@ pub view Shell(children: view()) in Layout {
   live name = await Server.account.my_name()
   live has_memoir = await Server.memoirs.is_started()
   live asking_count = await Server.family.asking_count()
+  live shelf = await Server.books.shelf()
 
   task live { await Server.follow_changes() }
 
   <div class="shell">
     <header>
       <a class="brand" href="/"><Icon name={icons.feather}/>"One Memory Each Week"</a>
-      if @has_memoir {
-        <nav>
-          <NavLink href="/" section=""><Icon name={icons.sun}/>"This week"</NavLink>
-          <NavLink href="/book" section="book"><Icon name={icons.book_open}/>"Your book"</NavLink>
-          <NavLink href="/family" section="family">
-            <Icon name={icons.users}/>
-            "Family"
-            if @asking_count > 0 {
-              <span class="badge primary" aria-label="{@asking_count} asking to join">
-                {@asking_count}
-              </span>
-            }
-          </NavLink>
-        </nav>
-      }
+      <nav>
+        if @has_memoir { <StorytellerLinks asking_count={@asking_count}/> }
+        if not @shelf.books.is_empty() {
+          <NavLink href="/books" section="books"><Icon name={icons.library}/>"Bookshelf"</NavLink>
+        }
+      </nav>
       <AccountMenu name={@name}/>
     </header>
     <main class="flow">
@@ -61,6 +54,18 @@ pub view Shell(children: view()) in Layout {
       <drafts.UnsavedDrafts/>
     </main>
   </div>
+}
+
+view StorytellerLinks(asking_count: Int) {
+  <NavLink href="/" section=""><Icon name={icons.sun}/>"This week"</NavLink>
+  <NavLink href="/book" section="book"><Icon name={icons.book_open}/>"Your book"</NavLink>
+  <NavLink href="/family" section="family">
+    <Icon name={icons.users}/>
+    "Family"
+    if asking_count > 0 {
+      <span class="badge primary" aria-label="{asking_count} asking to join">{asking_count}</span>
+    }
+  </NavLink>
 }
 
 view NavLink(section: Str, children: view(), ...a) {

@@ -1,0 +1,26 @@
+// A relative's personal book.
+import ../../src/account
+import ../../src/books
+import ./book_pages { BookPages, PrintButton }
+import ./layout { Shell }
+
+view BookScreen(memoir_id: Text) at "/books/{memoir_id}" in Shell {
+  live book = await Server.books.read(memoir_id)
+  live reader = await Server.account.my_name()
+
+  <title>"The memories of {@book.storyteller}"</title>
+  <div class="row screen-only">
+    if @book.latest is some(position) and @book.pages.size > 1 {
+      <a class="newest" href="#memory-{position + 1}">"Newest: {@book.pages[position].title}"</a>
+    }
+    <span class="end"><PrintButton/></span>
+  </div>
+  <BookPages
+    storyteller={@book.storyteller}
+    dedication="For {@reader}"
+    birth_year={@book.birth_year}
+    pages={@book.pages}
+  >
+    <p class="empty">"The memories that {@book.storyteller} chooses for you will appear here."</p>
+  </BookPages>
+}

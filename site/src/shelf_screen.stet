@@ -1,0 +1,36 @@
+// The books that a relative has, one from each family that they're in.
+import icons { Icon }
+import ../../src/books { Cover, Shelf }
+import ./layout { Shell }
+
+view ShelfScreen() at "/books" in Shell {
+  live shelf = await Server.books.shelf()
+
+  <title>"Your bookshelf"</title>
+  <Bookshelf shelf={@shelf}/>
+}
+
+pub view Bookshelf(shelf: Shelf) {
+  <h1>"Your bookshelf"</h1>
+  for i, name in shelf.asked key i {
+    <p class="alert">"You've asked to join {name}'s family."</p>
+  }
+  if not shelf.books.is_empty() {
+    <ul class="shelf">
+      for cover in shelf.books { <Volume cover={cover}/> }
+    </ul>
+  } else if shelf.asked.is_empty() {
+    <p class="empty">"When someone lets you into their family, your book will be here."</p>
+  }
+}
+
+view Volume(cover: Cover) {
+  <li>
+    <a class="volume" href="/books/{cover.memoir_id}">
+      <Icon name={icons.feather}/>
+      <span>"The memories of"</span>
+      <strong>{cover.storyteller}</strong>
+      <small>"{cover.memory_count.with_noun("memory", "memories")} for you"</small>
+    </a>
+  </li>
+}
