@@ -96,10 +96,30 @@ fn timeline_for(db: State, reader: Reader) -> Timeline {
 
 // Lists all of a memoir's memories, in the order that they were written.
 fn memories_for(db: State, reader: Reader) -> List<DatedMemory> {
+  claim every dated in result {
+    saved_memory(db, reader.owner, dated.id) == dated.memory
+      and saved_date(db, reader.owner, dated.id) == dated.date
+  }
+
+  claim every id: Text {
+    if saved_memory(db, reader.owner, id) is not none {
+      any dated in result { dated.id == id }
+    }
+  }
+
   dates = timeline_for(db, reader)
   db.memories.all().under(reader.owner).to_list().map(((key, stored)) => DatedMemory {
     id: key.1,
     memory: stored.read(reader) else panic("a memory belongs to its storyteller"),
     date: dates.entry(key.1),
   })
+}
+
+// Claims read what's saved through these two, which are never run.
+pub spec fn saved_memory(db: State, memoir_id: Str, id: Str) -> Memory? {
+  (try db.memories.row((memoir_id, id))).read(private_rows.read_as(memoir_id))
+}
+
+pub spec fn saved_date(db: State, memoir_id: Str, id: Str) -> Entry? {
+  (try (try db.timelines.row(memoir_id)).read(private_rows.read_as(memoir_id))).entries.get(id)
 }

@@ -33,6 +33,31 @@ export query mine(user: User, db: State) -> OwnBook {
 pub data Book { storyteller: Text, birth_year: Int, pages: List<Page>, latest: Int? }
 
 export query read(user: User, db: State, memoir_id: Text) -> Book {
+  claim if succeeds {
+    db.memberships.row((memoir_id, user.id))?.standing == :member
+  }
+
+  // Each page is a memory that was chosen for this reader, and none of those is left out.
+  claim if succeeds {
+    every page in result.pages {
+      any id: Text {
+        is_chosen(db, memoir_id, id, user.id) and is_copy(page, db, memoir_id, id)
+      }
+    }
+  }
+
+  claim if succeeds {
+    every id: Text {
+      if is_chosen(db, memoir_id, id, user.id) {
+        any page in result.pages { is_copy(page, db, memoir_id, id) }
+      }
+    }
+  }
+
+  claim if succeeds {
+    every i in 1..result.pages.size { result.pages[i - 1].year <= result.pages[i].year }
+  }
+
   reader = access.relative(db, user, memoir_id)
   memories = in_life_order(reader.memories(db))
   Book {
@@ -41,6 +66,17 @@ export query read(user: User, db: State, memoir_id: Text) -> Book {
     pages: memories.map(dated => page_for(dated, memories)),
     latest: latest_position(memories),
   }
+}
+
+spec fn is_chosen(db: State, memoir_id: Str, id: Str, reader_id: Str) -> Bool {
+  access.saved_memory(db, memoir_id, id) is some(memory) and memory.readers.has(reader_id)
+}
+
+spec fn is_copy(page: Page, db: State, memoir_id: Str, id: Str) -> Bool {
+  access.saved_memory(db, memoir_id, id) is some(memory)
+    and page.title == memory.title
+    and page.text == memory.text
+    and access.saved_date(db, memoir_id, id)?.year == page.year
 }
 
 fn latest_position(memories: [DatedMemory]) -> Int? {
