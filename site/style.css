@@ -98,3 +98,7 @@ fieldset[name=code] { display: contents }
 .volume svg { width: 1.8rem; height: 1.8rem }
 .volume strong { font-size: 2rem; font-weight: 500; line-height: 1.1; overflow-wrap: anywhere }
 .volume small { margin-top: 1rem; font-size: 1rem; font-style: italic; color: inherit }
+
+/* One relative's memories */
+.selection label { flex: 1; display: flex; align-items: center; gap: 1rem; cursor: pointer }
+.selection label > div { display: grid; min-width: 0; overflow-wrap: anywhere }

@@ -4,7 +4,7 @@ import unicode
 import server/backend { Tx, User }
 import ./access
 import ./account
-import ./memories
+import ./sharing
 import ./state { Membership, Standing, State }
 
 // ## For whoever has the link
@@ -68,7 +68,7 @@ export mutation turn_away(user: User, edit db: State, person_id: Text) {
   author = access.storyteller(db, user)
   membership = author.membership(db, person_id)
   db.memberships.put((user.id, person_id), Membership { ..membership, standing: :turned_away })
-  memories.remove_reader(edit db, author, person_id)
+  sharing.remove_reader(edit db, author, person_id)
 }
 
 // Lists those who have this standing, by name.

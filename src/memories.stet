@@ -2,10 +2,11 @@
 import calls { Edit, Seen }
 import server/backend { Tx, User }
 import server/private_rows { Private }
-import ./access { DatedMemory, Storyteller }
+import ./access { DatedMemory }
 import ./calendar
 import ./dates { When }
 import ./family
+import ./sharing
 import ./state { Memory, State }
 
 pub type Title = state.Title
@@ -55,7 +56,7 @@ export mutation write(user: User, edit db: State, edit tx: Tx, details: Details)
   memory = Memory {
     title: details.title,
     text: details.text,
-    readers: check_readers(db, author, details.readers),
+    readers: sharing.check_readers(db, author, details.readers),
     written_at: tx.now,
   }
 
@@ -98,7 +99,13 @@ export mutation correct(
   dated = author.memory(db, id)
   Details { title, text, when, readers } = change.over(details_of(dated))
 
-  memory = Memory { ..dated.memory, title, text, readers: check_readers(db, author, readers) }
+  memory = Memory {
+    ..dated.memory,
+    title,
+    text,
+    readers: sharing.check_readers(db, author, readers),
+  }
+
   db.memories.put((author.id, id), Private(author.id, memory))
 
   dating = dates.to_dating(when)
@@ -120,29 +127,4 @@ export mutation delete(user: User, edit db: State, seen: Seen<Saved>) {
   seen.check_unchanged(Saved { id, details: details_of(author.memory(db, id)) })
   db.timelines.put(author.id, Private(author.id, author.timeline(db).without(id)))
   db.memories.remove((author.id, id))
-}
-
-// ## Readers
-
-// Returns each of them once, in a fixed order.
-fn check_readers(db: State, author: Storyteller, chosen: [Text]) -> List<Text> {
-  members = family.people(db, author, :member).map(person => person.id)
-  if not chosen.all(id => members.has(id)) {
-    fail calls.invalid("One of the readers you chose is no longer in your family.")
-  }
-
-  members.filter(id => chosen.has(id)).sorted()
-}
-
-pub fn remove_reader(edit db: State, author: Storyteller, reader_id: Str) {
-  for dated in author.memories(db) {
-    invariant every key: (Text, Text) {
-      db.memories.row(key) == old db.memories.row(key)
-        or (key.0 == author.id and db.memories.row(key)?.owner == author.id)
-    }
-
-    if not dated.memory.readers.has(reader_id) { continue }
-    readers = dated.memory.readers.filter(id => id != reader_id)
-    db.memories.put((author.id, dated.id), Private(author.id, Memory { ..dated.memory, readers }))
-  }
 }

@@ -10,6 +10,7 @@ import ./home_screen
 import ./join_screen
 import ./own_book_screen
 import ./reset_screens
+import ./sharing_screen
 import ./shelf_screen
 import ./sign_in { Welcome }
 import ./write_screen

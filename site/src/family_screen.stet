@@ -27,7 +27,16 @@ view FamilyScreen() at "/family" in Shell {
   } else {
     <ul class="list members">
       for person in @mine.members {
-        <PersonRow person={person}><Remove person={person}/></PersonRow>
+        <PersonRow person={person}>
+          <a
+            class="button"
+            href="/family/{person.id}"
+            aria-label="Choose memories for {person.name}"
+          >
+            "Choose memories"
+          </a>
+          <Remove person={person}/>
+        </PersonRow>
       }
     </ul>
   }

@@ -1,0 +1,80 @@
+import calls { Edit }
+import test_tabs { css }
+import server/scenarios { TestClient }
+import ./books
+import ./cast { grandmother, memoir_of, relative_of, remember }
+import ./main { play }
+import ./memories { Details }
+import ./memoirs
+
+fn titles(reader: TestClient, author: TestClient) -> List<Text> {
+  reader.send(Server.books.read(memoir_of(author))).pages.map(page => page.title)
+}
+
+test "a newcomer has nothing until she ticks memories for them" with scenarios, test_tabs {
+  play(() => {
+    rose = grandmother("Rose")
+    ((lena, lena_id), (_, sam_id)) = (relative_of(rose, "Lena"), relative_of(rose, "Sam"))
+    _ = remember(rose, "Wedding", :in_year(1965), [lena_id, sam_id])
+    _ = remember(rose, "Quarrel", :in_year(1970), [lena_id])
+    _ = remember(rose, "Secret", :in_year(1960))
+    (max, _) = relative_of(rose, "Max")
+    expect titles(max, rose).is_empty()
+
+    tab = rose.open_tab("/family")
+    tab.click("Choose memories for Max")
+    expect tab.texts(css(".selection small")) == [
+      "1960 · No other relative can read it",
+      "1965 · Lena and Sam can read it",
+      "1970 · Lena can read it",
+    ]
+    tab.click("Tick what everyone else can read")
+    expect tab.has_text(css("dialog"), "“Wedding”")
+    tab.click("Add to their book")
+    expect titles(max, rose) == ["Wedding"]
+
+    tab.click("Quarrel")
+    expect tab.is_visible("It has 2 of your 3 memories. Each tick is saved at once.")
+    tab.click("Wedding")
+    expect titles(max, rose) == ["Quarrel"] and titles(lena, rose) == ["Wedding", "Quarrel"]
+  })
+}
+
+test "catching up never gives away what she keeps to herself" with scenarios {
+  play(() => {
+    rose = grandmother("Rose")
+    (lena, lena_id) = relative_of(rose, "Lena")
+    secret = remember(rose, "Secret", :in_year(1960))
+    expect rose.send(Server.sharing.for_relative(lena_id)).missed.is_empty()
+    expect rose.send(Server.sharing.catch_up(lena_id, Seen.of([secret]))) fails e
+      and e.code == "changed_elsewhere"
+    expect titles(lena, rose).is_empty()
+  })
+}
+
+test "a relative can't tick a memory, and she can't tick one for someone removed" with scenarios {
+  play(() => {
+    rose = grandmother("Rose")
+    (lena, lena_id) = relative_of(rose, "Lena")
+    lena.send(Server.memoirs.start(1990))
+    ticking = Server.sharing.choose(remember(rose, "Secret", :in_year(1960)), lena_id, true)
+    expect lena.send(ticking) fails e and e.kind is :not_found
+
+    rose.send(Server.family.turn_away(lena_id))
+    expect rose.send(ticking) fails e
+      and e.message == "One of the readers you chose is no longer in your family."
+  })
+}
+
+test "a form that was opened earlier can't put back a reader she has unticked" with scenarios {
+  play(() => {
+    rose = grandmother("Rose")
+    (lena, lena_id) = relative_of(rose, "Lena")
+    id = remember(rose, "Quarrel", :in_year(1970), [lena_id])
+    opened = rose.send(Server.memories.open(id)).saved.details
+    rose.send(Server.sharing.choose(id, lena_id, false))
+    late = Edit.of(opened, Details { ..opened, title: "A quarrel" })
+    expect rose.send(Server.memories.correct(id, late)) fails e and e.code == "changed_elsewhere"
+    expect titles(lena, rose).is_empty()
+  })
+}
