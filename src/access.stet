@@ -3,7 +3,7 @@
 import calls
 import server/backend { User }
 import server/private_rows { Reader }
-import ./state { Membership, Memoir, Memory, Standing, State }
+import ./state { Membership, Memoir, Memory, Question, Standing, State }
 import ./timeline { Entry, Timeline }
 
 pub data DatedMemory { id: Text, memory: Memory, date: Entry }
@@ -42,6 +42,10 @@ pub fn Storyteller.memory(self, db: State, id: Str) -> DatedMemory {
   DatedMemory { id, memory, date: @timeline(db).entry(id) }
 }
 
+pub fn Storyteller.questions(self, db: State) -> List<(Text, Question)> {
+  questions_for(db, @reader)
+}
+
 // ## A relative
 
 // A caller who is in the family of this memoir's storyteller. The Reader stays in this module, so
@@ -67,6 +71,19 @@ pub fn Relative.memoir_id(self) -> Str { @reader.owner }
 
 pub fn Relative.memories(self, db: State) -> List<DatedMemory> {
   memories_for(db, @reader).filter(dated => dated.memory.readers.has(@id))
+}
+
+// A relative sees only the questions that they asked.
+pub fn Relative.questions(self, db: State) -> List<(Text, Question)> {
+  questions_for(db, @reader).filter(((_, question)) => question.asker_id == @id)
+}
+
+pub fn Relative.question(self, db: State, id: Str) -> Question {
+  if question_for(db, @reader, id) is some(question) and question.asker_id == @id {
+    return question
+  }
+
+  fail calls.not_found("That question has been taken back.")
 }
 
 // ## Whoever has her link
@@ -112,6 +129,17 @@ fn memories_for(db: State, reader: Reader) -> List<DatedMemory> {
     id: key.1,
     memory: stored.read(reader) else panic("a memory belongs to its storyteller"),
     date: dates.entry(key.1),
+  })
+}
+
+fn question_for(db: State, reader: Reader, id: Str) -> Question? {
+  (try db.questions.get((reader.owner, id))).read(reader)
+}
+
+// Lists all of a memoir's questions with their ids, in no particular order.
+fn questions_for(db: State, reader: Reader) -> List<(Text, Question)> {
+  db.questions.all().under(reader.owner).to_list().map(((key, stored)) => {
+    (key.1, stored.read(reader) else panic("a question belongs to its storyteller"))
   })
 }
 

@@ -2,7 +2,7 @@ import calls { Edit }
 import server/access_test { Customer }
 import server/scenarios
 import ./account { joined }
-import ./cast { grandmother, relative_of, remember, years_after }
+import ./cast { grandmother, relative_of, remember, send_question, years_after }
 import ./memories { Details }
 import ./main { play }
 import ./memoirs
@@ -27,6 +27,7 @@ fn set_up_family(name: Str) -> Customer {
   (relative, relative_id) = relative_of(author, "kin-{name}")
   move = remember(author, "The move of {name}", :in_year(1960), [relative_id])
   _ = remember(author, "The shop of {name}", years_after(2, move))
+  _ = send_question(relative, author, :home, "Why did {name} move?")
   saved = author.send(Server.memories.open(move)).saved.details
   _ = author.send(Server.memories.correct(move, Edit.of(saved, Details {
     ..saved,

@@ -1,10 +1,12 @@
 // The people in the scenes, and the things that they often do.
 import server/scenarios { TestClient }
+import ../share/subjects { Subject }
 import ./account { joined }
 import ./family
 import ./dates { Relation, When }
 import ./memoirs
 import ./memories { Details }
+import ./questions
 
 // Scenes take place in 2027, so she's 85.
 pub fn grandmother(name: Str) -> TestClient {
@@ -44,4 +46,11 @@ pub fn years_before(years: Int, anchor_id: Str) -> When {
 // Lists each memory's year and title.
 pub fn life_of(author: TestClient) -> List<Text> {
   author.send(Server.memories.choices()).anchors.map(anchor => "{anchor.year} {anchor.title}")
+}
+
+// Returns the question's id. The pause keeps questions in the order that a scene sends them.
+pub fn send_question(asker: TestClient, author: TestClient, subject: Subject, text: Str) -> Text {
+  scenarios.wait(1s)
+  asker.send(Server.questions.ask(memoir_of(author), subject, text))
+  copy asker.send(Server.questions.mine(memoir_of(author))).sent[0].id
 }

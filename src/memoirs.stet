@@ -1,6 +1,7 @@
-// Starting a memoir, and correcting the year that it's counted from.
+// Starting a memoir, correcting the year that it's counted from, and closing subjects.
 import calls { Edit }
 import server/backend { Tx, User }
+import ../share/subjects { Subject }
 import ../share/years { Year }
 import ./access
 import ./calendar
@@ -39,4 +40,18 @@ fn check_birth_year(birth_year: Year, now: Moment) {
   if age > oldest_age {
     fail calls.invalid("That would make you {age}. Please check the year.")
   }
+}
+
+export query closed_subjects(user: User, db: State) -> List<Subject> {
+  access.storyteller(db, user).memoir.closed
+}
+
+export mutation close_subject(user: User, edit db: State, subject: Subject) {
+  claim if succeeds {
+    db.memoirs.row(user.id) is some(saved) and saved.closed.has(subject)
+  }
+
+  memoir = access.storyteller(db, user).memoir
+  if memoir.closed.has(subject) { return }
+  db.memoirs.put(user.id, Memoir { ..memoir, closed: memoir.closed + [subject] })
 }

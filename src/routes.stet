@@ -7,6 +7,7 @@ import ./books
 import ./family
 import ./memoirs
 import ./memories
+import ./questions
 import ./reset
 import ./sharing
 import ./state { database }
@@ -25,6 +26,7 @@ pub fn add(edit router: backend.Router) {
   family.add_routes(edit router)
   memoirs.add_routes(edit router)
   memories.add_routes(edit router)
+  questions.add_routes(edit router)
   reset.add_routes(edit router)
   sharing.add_routes(edit router)
   backend.add_sign_out(edit router, database)

@@ -1,7 +1,8 @@
 // The tests behind `State.rules`. Each says whether a change from `before` to `after` is allowed.
 // They share no code with the mutations, so that one slip can't be in both.
 import server/private_rows { Private }
-import ./state { State }
+import ../share/subjects { Subject }
+import ./state { Question, State }
 
 // The claim in main.stet stops anything but `State.rules` from reaching this.
 fn inside<T>(stored: Private<T>) -> read T {
@@ -57,4 +58,37 @@ fn dates_match_in(db: State, memoir_id: Str) -> Bool {
   dated = db.timelines.get(memoir_id).map(stored => inside(stored).entries.keys()) else []
   dated.size == db.memories.count_under(memoir_id)
     and dated.all(id => db.memories.has((memoir_id, id)))
+}
+
+pub fn stays_closed(before: State, after: State) -> Bool {
+  after.memoirs.all_changes(before.memoirs, (_, was, now) => {
+    old_memoir = was else return true
+    now is some(new_memoir) and old_memoir.closed.all(subject => new_memoir.closed.has(subject))
+  })
+}
+
+pub fn asks_on_open_subjects(before: State, after: State) -> Bool {
+  after.questions.all_changes(before.questions, (key, was, now) => {
+    (none, some(added)) = (was, now) else return true
+    after.memoirs.get(key.0) is some(memoir) and not memoir.closed.has(inside(added).subject)
+  })
+}
+
+// The asker adds a question and may take it back. In between, only the storyteller marks it.
+pub fn own_questions(before: State, after: State, user_id: Str) -> Bool {
+  after.questions.all_changes(before.questions, (key, was, now) => match (was, now) {
+    (none, some(added)) => added.owner == key.0
+      and inside(added).asker_id == user_id
+      and before.memberships.get((key.0, user_id))?.standing == :member
+    (some(removed), none) =>
+      inside(removed).asker_id == user_id and inside(removed).settled_at is none
+    (some(old_row), some(new_row)) => key.0 == user_id
+      and new_row.owner == user_id
+      and words_of(inside(new_row)) == words_of(inside(old_row))
+    (none, none) => true
+  })
+}
+
+fn words_of(question: Question) -> (Text, Subject, Text) {
+  (question.asker_id, question.subject, question.text)
 }

@@ -4,6 +4,7 @@ import server/members
 import server/private_rows { Private }
 import server/saved_state
 import server/store
+import ../share/subjects { Subject }
 import ../share/years { Year }
 import ./rules
 import ./timeline { Timeline }
@@ -13,7 +14,7 @@ pub type UserName = Text
   where not it.is_blank() and it.char_count() <= 100, "Enter a name of up to 100 characters."
 
 // An account has at most one memoir, so a memoir's id is its storyteller's.
-pub data Memoir { birth_year: Year }
+pub data Memoir { birth_year: Year, closed: List<Subject> = [] }
 
 // Someone who was turned away or removed keeps their row, so that they can't go on asking.
 pub type Standing = asking | member | turned_away
@@ -36,6 +37,18 @@ pub type Story = Text
 // Its date is in the memoir's Timeline. `readers` has the ids of the relatives that she chose.
 pub data Memory { title: Title, text: Story, readers: List<Text>, written_at: Moment }
 
+pub type QuestionText = Text
+  where not it.is_blank() and it.char_count() <= 500, "Ask your question in up to 500 characters."
+
+// A question is settled once she has answered or declined it, or has removed its asker.
+pub data Question {
+  asker_id: Text,
+  subject: Subject,
+  text: QuestionText,
+  asked_at: Moment,
+  settled_at: Moment? = none,
+}
+
 // A Private row's owner is the storyteller, and only access.stet and the rules can look inside it.
 pub type State {
   pub names: store.Table<Text, UserName> = store.Table(),  // by user
@@ -48,6 +61,9 @@ pub type State {
   // By storyteller and id. The ids sort in the order that the memories were written.
   pub memories: store.Table<(Text, Text), Private<Memory>> = store.Table(),
   pub timelines: store.Table<Text, Private<Timeline>> = store.Table(),  // by storyteller
+
+  // By storyteller and id.
+  pub questions: store.Table<(Text, Text), Private<Question>> = store.Table(),
 }
 
 pub State is store.Tables
@@ -67,7 +83,7 @@ pub State is saved_state.Stored {
   // shows that no mutation can break its rule. The tests themselves are in rules.stet.
   fn rules(before: State, after: State, edit tx: saved_state.Tx) {
     // A new table won't compile until it's listed here, as a reminder to give it a rule.
-    State { names: _, memoirs: _, memberships: _, memories: _, timelines: _ } = after
+    State { names: _, memoirs: _, memberships: _, memories: _, timelines: _, questions: _ } = after
 
     tx.guard_rule("nobody sets someone else's name", rules.own_name(before, after, tx.user_id))
 
@@ -88,6 +104,21 @@ pub State is saved_state.Stored {
       rules.own_memories(before, after, tx.user_id),
     )
     proved require kept_own_memories
+
+    kept_closed = tx.keeps_rule("a closed subject stays closed", rules.stays_closed(before, after))
+    proved require kept_closed
+
+    kept_unasked = tx.keeps_rule(
+      "no question is sent on a closed subject",
+      rules.asks_on_open_subjects(before, after),
+    )
+    proved require kept_unasked
+
+    kept_questions = tx.keeps_rule(
+      "only a relative asks, in their own name, and nobody changes their words",
+      rules.own_questions(before, after, tx.user_id),
+    )
+    proved require kept_questions
 
     tx.guard_rule("a memory's readers are in the family", rules.readers_are_family(before, after))
     tx.guard_rule("every memory has a date, and no others do", rules.dates_match(before, after))

@@ -17,15 +17,24 @@ fn dates_for(id: Str, year: Year = 1960) -> Private<Timeline> {
   Private("rose", dates)
 }
 
+fn question_by(asker_id: Str, subject: Subject = :home) -> Question {
+  Question { asker_id, subject, text: "Why?", asked_at: Moment.epoch() }
+}
+
+fn put_question(edit db: State, id: Str, question: Question) {
+  db.questions.put(("rose", id), Private("rose", question))
+}
+
 // Rose has a memoir. Lena is in her family, and Max has asked to be. She has written one
-// memory, which Lena may read.
+// memory, which Lena may read, and has closed the subject of war. Lena has a question waiting.
 fn sample() -> State {
   var db = State {}
-  db.memoirs.insert("rose", Memoir { birth_year: 1942 })
+  db.memoirs.insert("rose", Memoir { birth_year: 1942, closed: [:war] })
   db.memberships.insert(("rose", "lena"), membership(:member))
   db.memberships.insert(("rose", "max"), membership(:asking))
   db.memories.insert(("rose", "move"), memory_for(["lena"]))
   db.timelines.insert("rose", dates_for("move"))
+  db.questions.insert(("rose", "why"), Private("rose", question_by("lena")))
   db
 }
 
@@ -44,7 +53,7 @@ test "nobody sets someone else's name" {
 }
 
 test "only its storyteller changes a memoir" {
-  younger = Memoir { birth_year: 1950 }
+  younger = Memoir { birth_year: 1950, closed: [:war] }
   expect broken_by("rose", db => db.memoirs.put("rose", younger)) is none
   expect broken_by("lena", db => db.memoirs.put("rose", younger))
     == "only its storyteller changes a memoir"
@@ -84,4 +93,30 @@ test "every memory has a date, and no others do" {
   expect broken_by("rose", db => db.memories.put(("rose", "shop"), memory_for([]))) == rule
   expect broken_by("rose", db => db.memories.remove(("rose", "move"))) == rule
   expect broken_by("rose", db => db.timelines.put("rose", dates_for("shop"))) == rule
+}
+
+test "a closed subject stays closed, and no question is sent on it" {
+  reopened = Memoir { birth_year: 1942, closed: [:money] }
+  expect broken_by("rose", db => db.memoirs.put("rose", reopened))
+    == "a closed subject stays closed"
+  expect broken_by("rose", db => db.memoirs.remove("rose")) == "a closed subject stays closed"
+  expect broken_by("lena", db => put_question(edit db, "new", question_by("lena", :war)))
+    == "no question is sent on a closed subject"
+}
+
+test "only a relative asks, in their own name, and nobody changes their words" {
+  rule = "only a relative asks, in their own name, and nobody changes their words"
+  lenas = question_by("lena")
+  expect broken_by("lena", db => put_question(edit db, "new", lenas)) is none
+  expect broken_by("rose", db => put_question(edit db, "new", lenas)) == rule
+  expect broken_by("max", db => put_question(edit db, "new", question_by("max"))) == rule
+
+  (settled, reworded) =
+    (Question { ..lenas, settled_at: Moment.epoch() }, Question { ..lenas, text: "How?" })
+  expect broken_by("rose", db => put_question(edit db, "why", settled)) is none
+  expect broken_by("lena", db => put_question(edit db, "why", settled)) == rule
+  expect broken_by(each("rose", "lena"), db => put_question(edit db, "why", reworded)) == rule
+
+  expect broken_by("lena", db => db.questions.remove(("rose", "why"))) is none
+  expect broken_by("max", db => db.questions.remove(("rose", "why"))) == rule
 }

@@ -1,0 +1,58 @@
+import tasks
+import server/scenarios { TestClient }
+import ./account { joined }
+import ./cast { grandmother, memoir_of, relative_of, send_question }
+import ./main { play }
+import ./memoirs
+
+fn statuses(asker: TestClient, author: TestClient) -> List<Status> {
+  asker.send(Server.questions.mine(memoir_of(author))).sent.map(sent => sent.status)
+}
+
+test "closing a subject sets aside its questions, and refuses new ones" with scenarios {
+  play(() => {
+    rose = grandmother("Rose")
+    (lena, _) = relative_of(rose, "Lena")
+    _ = (
+      send_question(lena, rose, :war, "Were you afraid?"),
+      send_question(lena, rose, :food, "Soup?"),
+    )
+    rose.send(Server.memoirs.close_subject(:war))
+    rose.send(Server.memoirs.close_subject(:war))
+    expect rose.send(Server.memoirs.closed_subjects()) == [:war]
+    expect statuses(lena, rose) == [:waiting, :set_aside]
+    expect send_question(lena, rose, :war, "But were you?") fails e
+      and e.message == "Rose has closed that subject, so your question wasn't sent."
+  })
+}
+
+test "only the family asks, and each sees and takes back only their own" with scenarios {
+  play(() => {
+    rose = grandmother("Rose")
+    ((lena, _), (max, _)) = (relative_of(rose, "Lena"), relative_of(rose, "Max"))
+    expect send_question(joined("Eve"), rose, :money, "Any savings?") fails e
+      and e.kind is :not_found
+
+    taking_back =
+      Server.questions.take_back(memoir_of(rose), send_question(lena, rose, :food, "Soup?"))
+    expect statuses(max, rose).is_empty()
+    expect max.send(taking_back) fails e and e.kind is :not_found
+    lena.send(taking_back)
+    expect statuses(lena, rose).is_empty()
+  })
+}
+
+test "a relative has at most ten questions waiting, even if they're sent at once" with scenarios {
+  play(() => {
+    rose = grandmother("Rose")
+    ((lena, _), (max, _)) = (relative_of(rose, "Lena"), relative_of(rose, "Max"))
+    asking = Server.questions.ask(memoir_of(rose), :food, "Soup?")
+    replies = tasks.map_index(12, _ => lena.post_call(asking))
+    expect replies.count(reply => reply.contains("You have 10 questions waiting.")) == 2
+    expect statuses(lena, rose).size == 10
+    max.send(asking)
+
+    rose.send(Server.memoirs.close_subject(:food))
+    _ = send_question(lena, rose, :work, "And your first job?")
+  })
+}
