@@ -102,3 +102,11 @@ fieldset[name=code] { display: contents }
 /* One relative's memories */
 .selection label { flex: 1; display: flex; align-items: center; gap: 1rem; cursor: pointer }
 .selection label > div { display: grid; min-width: 0; overflow-wrap: anywhere }
+
+/* Questions and subjects */
+.chips { display: flex; flex-wrap: wrap; gap: 0.5rem }
+.chips label { padding: 0.4rem 0.9rem 0.4rem 0.7rem; border: 1px solid var(--border); border-radius: 2rem; cursor: pointer }
+.chips label:has(:checked) { border-color: var(--primary-text); background: var(--selected) }
+.sent .story { font-size: 1.1rem; line-height: 1.4 }
+.subjects { display: grid; grid-template-columns: repeat(auto-fill, minmax(min(20rem, 100%), 1fr)); gap: 0.6rem; padding: 0; list-style: none }
+.subjects li { display: flex; align-items: center; justify-content: space-between; gap: 0.5rem; margin: 0; padding: 0.5rem 0.6rem 0.5rem 1rem; background: var(--card); border: 1px solid var(--border); border-radius: var(--radius) }

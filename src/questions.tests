@@ -1,4 +1,5 @@
 import tasks
+import test_tabs { becomes_true, css }
 import server/scenarios { TestClient }
 import ./account { joined }
 import ./cast { grandmother, memoir_of, relative_of, send_question }
@@ -54,5 +55,46 @@ test "a relative has at most ten questions waiting, even if they're sent at once
 
     rose.send(Server.memoirs.close_subject(:food))
     _ = send_question(lena, rose, :work, "And your first job?")
+  })
+}
+
+// ## Through the page
+
+test "a relative has to tag a question, sends it, and takes it back" with scenarios, test_tabs {
+  play(() => {
+    rose = grandmother("Rose")
+    (lena, _) = relative_of(rose, "Lena")
+    tab = lena.open_tab("/")
+    tab.click("Ask Rose a question")
+    tab.type("What would you like to know?", "Who taught you to bake?")
+    tab.click("Send the question")
+    expect tab.count(css(".field-error")) == 1 and statuses(lena, rose).is_empty()
+
+    tab.click("Food and cooking")
+    tab.click("Send the question")
+    expect tab.texts(css(".sent .story, .sent small, .sent .badge"))
+      == ["Who taught you to bake?", "Food and cooking · Mar 1, 2027", "Waiting"]
+    tab.click("Take back: Who taught you to bake?")
+    expect tab.count(css(".sent li")) == 0
+  })
+}
+
+test "a subject that she closes leaves both their screens" with scenarios, test_tabs {
+  play(() => {
+    rose = grandmother("Rose")
+    (lena, _) = relative_of(rose, "Lena")
+    _ = send_question(lena, rose, :war, "Were you afraid?")
+    (hers, theirs) = (rose.open_tab("/subjects"), lena.open_tab("/books/{memoir_of(rose)}/ask"))
+    expect theirs.texts(css(".chips label")).has("War")
+    hers.click("Close War")
+    hers.click("Cancel")
+    expect statuses(lena, rose) == [:waiting]
+
+    hers.click("Close War")
+    hers.click("Close it for good")
+    expect hers.count(css(".subjects li")) == 18 and not hers.is_visible("War")
+    expect becomes_true(3s, () => theirs.is_visible("Rose would rather not be asked about: War."))
+    expect not theirs.texts(css(".chips label")).has("War")
+    expect theirs.texts(css(".sent .badge")) == ["Set aside"]
   })
 }

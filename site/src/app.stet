@@ -3,6 +3,7 @@ import calls { CallError }
 import site
 import ./layout { Layout }
 import ./account_screen
+import ./ask_screen
 import ./book_screen
 import ./edit_screen
 import ./family_screen
@@ -13,6 +14,7 @@ import ./reset_screens
 import ./sharing_screen
 import ./shelf_screen
 import ./sign_in { Welcome }
+import ./subjects_screen
 import ./write_screen
 
 const config = site.Config {}

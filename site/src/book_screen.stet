@@ -1,4 +1,5 @@
 // A relative's personal book.
+import icons { Icon }
 import ../../src/account
 import ../../src/books
 import ./book_pages { BookPages, PrintButton }
@@ -10,6 +11,9 @@ view BookScreen(memoir_id: Text) at "/books/{memoir_id}" in Shell {
 
   <title>"The memories of {@book.storyteller}"</title>
   <div class="row screen-only">
+    <a class="button primary" href="/books/{memoir_id}/ask">
+      <Icon name={icons.message_circle}/>"Ask a question"
+    </a>
     if @book.latest is some(position) and @book.pages.size > 1 {
       <a class="newest" href="#memory-{position + 1}">"Newest: {@book.pages[position].title}"</a>
     }

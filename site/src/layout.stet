@@ -66,6 +66,7 @@ view StorytellerLinks(asking_count: Int) {
       <span class="badge primary" aria-label="{asking_count} asking to join">{asking_count}</span>
     }
   </NavLink>
+  <NavLink href="/subjects" section="subjects"><Icon name={icons.tags}/>"Subjects"</NavLink>
 }
 
 view NavLink(section: Str, children: view(), ...a) {

@@ -32,5 +32,12 @@ view Volume(cover: Cover) {
       <strong>{cover.storyteller}</strong>
       <small>"{cover.memory_count.with_noun("memory", "memories")} for you"</small>
     </a>
+    <a
+      class="button"
+      href="/books/{cover.memoir_id}/ask"
+      aria-label="Ask {cover.storyteller} a question"
+    >
+      <Icon name={icons.message_circle}/>"Ask a question"
+    </a>
   </li>
 }
