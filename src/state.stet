@@ -46,6 +46,7 @@ pub data Question {
   subject: Subject,
   text: QuestionText,
   asked_at: Moment,
+  put_off_until: Moment? = none,
   settled_at: Moment? = none,
 }
 
