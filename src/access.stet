@@ -12,9 +12,10 @@ pub data DatedMemory { id: Text, memory: Memory, date: Entry }
 
 // A caller who has a memoir, and is working on it. Only this module can make one.
 pub check Storyteller { pub readonly id: Text, pub readonly memoir: Memoir, reader: Reader }
+  where reader.owner == id
 
 pub fn storyteller(db: State, user: User) -> Storyteller {
-  claim if succeeds { result.id == user.id and result.reader.owner == user.id }
+  claim if succeeds { result.id == user.id }
 
   memoir = db.memoirs.get(user.id) else fail calls.not_found("You haven't started a memoir.")
   Storyteller { id: user.id, memoir, reader: private_rows.read_as(user.id) }
@@ -45,6 +46,8 @@ pub fn Storyteller.memory(self, db: State, id: Str) -> DatedMemory {
 pub fn Storyteller.questions(self, db: State) -> List<(Text, Question)> {
   questions_for(db, @reader)
 }
+
+pub fn Storyteller.question(self, db: State, id: Str) -> Question? { question_for(db, @reader, id) }
 
 // ## A relative
 

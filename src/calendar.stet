@@ -1,6 +1,8 @@
 // What the server takes the date to be.
 import time
 
+pub const week = 24h * 7
+
 // A new year counts as soon as it has begun anywhere, so that nobody is told that today is in the
 // future.
 pub fn this_year(now: Moment) -> Int { time.date(now + 14h).year }

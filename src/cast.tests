@@ -32,7 +32,7 @@ pub fn details(title: Str, when: When, readers: [Text] = []) -> Details {
 
 // Returns the memory's id.
 pub fn remember(author: TestClient, title: Str, when: When, readers: [Text] = []) -> Text {
-  author.send(Server.memories.write(details(title, when, readers)))
+  author.send(Server.memories.write(none, details(title, when, readers)))
 }
 
 pub fn years_after(years: Int, anchor_id: Str) -> When {
@@ -53,4 +53,8 @@ pub fn send_question(asker: TestClient, author: TestClient, subject: Subject, te
   scenarios.wait(1s)
   asker.send(Server.questions.ask(memoir_of(author), subject, text))
   copy asker.send(Server.questions.mine(memoir_of(author))).sent[0].id
+}
+
+pub fn answer(author: TestClient, question_id: Str, title: Str, readers: [Text] = []) -> Text {
+  author.send(Server.memories.write(Text(question_id), details(title, :in_year(1960), readers)))
 }

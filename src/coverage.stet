@@ -2,7 +2,7 @@
 import ../share/years { Year }
 
 // The latest decade ends at the present year, so it may be short.
-pub data Decade { key number: Int, first_year: Int, last_year: Int, memory_count: Int }
+pub data Decade { key number: Int, first_year: Int, last_year: Int, memory_count: Size }
 
 // `years` has the year of each memory.
 pub fn decade(number: Int, birth_year: Year, this_year: Int, years: [Year]) -> Decade {

@@ -4,6 +4,7 @@ import unicode
 import server/backend { Tx, User }
 import ./access
 import ./account
+import ./prompts
 import ./sharing
 import ./state { Membership, Standing, State }
 
@@ -64,11 +65,12 @@ export mutation let_in(user: User, edit db: State, person_id: Text) {
   db.memberships.put((user.id, person_id), Membership { ..membership, standing: :member })
 }
 
-export mutation turn_away(user: User, edit db: State, person_id: Text) {
+export mutation turn_away(user: User, edit db: State, edit tx: Tx, person_id: Text) {
   author = access.storyteller(db, user)
   membership = author.membership(db, person_id)
   db.memberships.put((user.id, person_id), Membership { ..membership, standing: :turned_away })
   sharing.remove_reader(edit db, author, person_id)
+  prompts.settle_all_from(edit db, author, person_id, tx.now)
 }
 
 // Lists those who have this standing, by name.

@@ -6,6 +6,7 @@ import ./access { DatedMemory }
 import ./calendar
 import ./dates { When }
 import ./family
+import ./prompts
 import ./sharing
 import ./state { Memory, State }
 
@@ -40,8 +41,14 @@ fn anchors(memories: [DatedMemory]) -> List<Anchor> {
 
 // ## A new memory
 
-// Returns the new memory's id.
-export mutation write(user: User, edit db: State, edit tx: Tx, details: Details) -> Text {
+// Returns the new memory's id. `question_id` is the question that it answers, if any.
+export mutation write(
+  user: User,
+  edit db: State,
+  edit tx: Tx,
+  question_id: Text?,
+  details: Details,
+) -> Text {
   author = access.storyteller(db, user)
   if db.memories.count_under(author.id) >= max_memories {
     fail calls.invalid("A memoir holds {max_memories.with_commas()} memories, and yours is full.")
@@ -58,6 +65,7 @@ export mutation write(user: User, edit db: State, edit tx: Tx, details: Details)
     text: details.text,
     readers: sharing.check_readers(db, author, details.readers),
     written_at: tx.now,
+    question_id: prompts.note_memory(edit db, author, question_id, tx.now),
   }
 
   db.memories.insert((author.id, id), Private(author.id, memory))

@@ -7,6 +7,7 @@ import ./books
 import ./family
 import ./memoirs
 import ./memories
+import ./prompts
 import ./questions
 import ./reset
 import ./sharing
@@ -26,6 +27,7 @@ pub fn add(edit router: backend.Router) {
   family.add_routes(edit router)
   memoirs.add_routes(edit router)
   memories.add_routes(edit router)
+  prompts.add_routes(edit router)
   questions.add_routes(edit router)
   reset.add_routes(edit router)
   sharing.add_routes(edit router)

@@ -14,7 +14,13 @@ pub type UserName = Text
   where not it.is_blank() and it.char_count() <= 100, "Enter a name of up to 100 characters."
 
 // An account has at most one memoir, so a memoir's id is its storyteller's.
-pub data Memoir { birth_year: Year, closed: List<Subject> = [] }
+// `questions_in_a_row` counts those that she has answered since she last wrote without one.
+pub data Memoir {
+  birth_year: Year,
+  closed: List<Subject> = [],
+  questions_in_a_row: Size = 0,
+  last_written_at: Moment? = none,
+}
 
 // Someone who was turned away or removed keeps their row, so that they can't go on asking.
 pub type Standing = asking | member | turned_away
@@ -35,7 +41,13 @@ pub type Story = Text
   where not it.is_blank() and it.char_count() <= 50_000, "Write something, up to 50,000 characters."
 
 // Its date is in the memoir's Timeline. `readers` has the ids of the relatives that she chose.
-pub data Memory { title: Title, text: Story, readers: List<Text>, written_at: Moment }
+pub data Memory {
+  title: Title,
+  text: Story,
+  readers: List<Text>,
+  written_at: Moment,
+  question_id: Text? = none,
+}
 
 pub type QuestionText = Text
   where not it.is_blank() and it.char_count() <= 500, "Ask your question in up to 500 characters."

@@ -34,6 +34,8 @@ pub fn Timeline.entry(self, id: Str) -> Entry {
   @entries.get(id) else panic("every memory has a date")
 }
 
+pub fn Timeline.years(self) -> List<Year> { @entries.values().map(entry => entry.year) }
+
 // Whether `id` is `origin`, or is dated from it, directly or through others.
 pub fn Timeline.moves_with(self, id: Str, origin: Str) -> Bool {
   claim terminates

@@ -30,7 +30,7 @@ view NewMemoryForm(choices: Choices) {
     edits={edit @draft}
     key={1}
     on.submit={
-      _ = await Server.memories.write(form)
+      _ = await Server.memories.write(none, form)
       form.reset()
       toasts.show("It's in your book.", kind: :success)
       router.push("/")

@@ -1,0 +1,162 @@
+// The one prompt that the storyteller sees, and what she can do with it besides answering.
+import calls
+import server/backend { Now, Tx, User }
+import server/private_rows { Private }
+import ../share/subjects { Subject }
+import ../share/years { Year }
+import ./access { Storyteller }
+import ./account
+import ./calendar
+import ./coverage { Decade }
+import ./ideas { Idea }
+import ./questions
+import ./state { Memoir, Question, State }
+import ./turns
+
+pub data Asked { key id: Text, asker: Text, subject: Subject, text: Text }
+pub data Invitation { decade: Decade, idea: Idea? }
+pub type Prompt = question(Asked) | invitation(Invitation)
+
+// Without this, a curious family would keep her from ever reaching her unexplored years.
+const questions_between_invitations = 2
+
+// `has_question_next` says whether skipping an invitation would bring up a question.
+pub data Week { prompt: Prompt, has_question_next: Bool, is_written: Bool }
+
+export query this_week(user: User, db: State, now: Now) -> Week {
+  claim if succeeds and subject_of(result.prompt) is some(subject) {
+    db.memoirs.row(user.id) is some(memoir) and not memoir.closed.has(subject)
+  }
+
+  author = access.storyteller(db, user)
+  next = turns.next_question(author.questions(db), author.memoir, now)
+  is_invitation_due = author.memoir.questions_in_a_row >= questions_between_invitations
+  Week {
+    prompt: if next is some((id, question)) and not is_invitation_due {
+      :question(asked(db, id, question))
+    } else {
+      :invitation(invitation_to(thinnest_decade(db, author, now), author.memoir))
+    },
+    has_question_next: next is not none,
+    is_written: author.memoir.last_written_at is some(time) and now < time + calendar.week,
+  }
+}
+
+spec fn subject_of(prompt: Prompt) -> Subject? {
+  match prompt {
+    :question(question) => question.subject
+    :invitation(invitation) => invitation.idea?.subject
+  }
+}
+
+fn asked(db: State, id: Str, question: Question) -> Asked {
+  asker = account.name_of(db, question.asker_id)
+  Asked { id, asker, subject: question.subject, text: question.text }
+}
+
+fn invitation_to(decade: Decade, memoir: Memoir) -> Invitation {
+  Invitation { decade, idea: ideas.for_decade(decade.number, decade.memory_count, memoir.closed) }
+}
+
+fn thinnest_decade(db: State, author: Storyteller, now: Moment) -> Decade {
+  birth_year = author.memoir.birth_year
+  coverage.thinnest(birth_year, latest_year(birth_year, now), author.timeline(db).years())
+}
+
+// This is the present year, unless the server's clock has been set back to before her birth.
+fn latest_year(birth_year: Year, now: Moment) -> Year { max(birth_year, calendar.this_year(now)) }
+
+// ## While she writes
+// The writing screen keeps to the prompt that she began with, even if another is next by now.
+
+// This is none once the question has been taken back, settled, or had its subject closed.
+export query question(user: User, db: State, id: Text) -> Asked? {
+  claim if succeeds and result is some(shown) {
+    db.memoirs.row(user.id) is some(memoir) and not memoir.closed.has(shown.subject)
+  }
+
+  asked(db, id, try waiting_question(db, access.storyteller(db, user), id))
+}
+
+export query invitation(user: User, db: State, now: Now, number: Int) -> Invitation {
+  claim if succeeds and result.idea is some(idea) {
+    db.memoirs.row(user.id) is some(memoir) and not memoir.closed.has(idea.subject)
+  }
+
+  author = access.storyteller(db, user)
+  decade = decades_of(db, author, now).get(number) else fail calls.not_found()
+  invitation_to(decade, author.memoir)
+}
+
+fn decades_of(db: State, author: Storyteller, now: Moment) -> List<Decade> {
+  (birth_year, years) = (author.memoir.birth_year, author.timeline(db).years())
+  this_year = latest_year(birth_year, now)
+  List.filled_by(coverage.decade_count(birth_year, this_year), number => {
+    coverage.decade(number, birth_year, this_year, years)
+  })
+}
+
+// ## Moving on
+
+export mutation put_off(user: User, edit db: State, edit tx: Tx, id: Text) {
+  author = access.storyteller(db, user)
+  waiting = waiting_question(db, author, id) else fail no_longer_waiting()
+  later = Question { ..waiting, put_off_until: tx.now + calendar.week }
+  db.questions.put((author.id, id), Private(author.id, later))
+}
+
+export mutation decline(user: User, edit db: State, edit tx: Tx, id: Text) {
+  if not settle(edit db, access.storyteller(db, user), id, tx.now) { fail no_longer_waiting() }
+}
+
+export mutation skip_invitation(user: User, edit db: State) {
+  memoir = access.storyteller(db, user).memoir
+  db.memoirs.put(user.id, Memoir { ..memoir, questions_in_a_row: 0 })
+}
+
+// Notes that she has written a memory, and returns the id of the question that it answers. If that
+// has stopped waiting meanwhile, the memory stands alone, so that her writing is never refused.
+pub fn note_memory(edit db: State, author: Storyteller, question_id: Text?, now: Moment) -> Text? {
+  is_answer = question_id is some(id) and settle(edit db, author, id, now)
+  questions_in_a_row = if is_answer { author.memoir.questions_in_a_row + 1 } else { 0 }
+  db.memoirs.put(author.id, Memoir { ..author.memoir, questions_in_a_row, last_written_at: now })
+  if is_answer { question_id } else { none }
+}
+
+pub fn settle_all_from(edit db: State, author: Storyteller, asker_id: Str, now: Moment) {
+  for (id, it) in author.questions(db) {
+    invariant every key: (Text, Text) {
+      is_kept(old db.questions.row(key), db.questions.row(key), key.0, author.id)
+    }
+
+    if it.asker_id == asker_id { _ = settle(edit db, author, id, now) }
+  }
+}
+
+// Whether a row is as it was, or is one of hers that differs only in when it was settled.
+spec fn is_kept(
+  was: Private<Question>?,
+  now: Private<Question>?,
+  memoir_id: Str,
+  author_id: Str,
+) -> Bool {
+  now == was
+    or (memoir_id == author_id
+      and was?.read(private_rows.read_as(author_id)) is some(before)
+      and now?.read(private_rows.read_as(author_id)) is some(after)
+      and after == Question { ..before, settled_at: after.settled_at })
+}
+
+// Returns false if the question wasn't waiting.
+fn settle(edit db: State, author: Storyteller, id: Str, now: Moment) -> Bool {
+  waiting = waiting_question(db, author, id) else return false
+  db.questions.put((author.id, id), Private(author.id, Question { ..waiting, settled_at: now }))
+  true
+}
+
+fn waiting_question(db: State, author: Storyteller, id: Str) -> Question? {
+  found = try author.question(db, id)
+  if questions.is_waiting(found, author.memoir) { found } else { none }
+}
+
+fn no_longer_waiting() -> calls.CallError { calls.invalid("That question is no longer waiting.") }
