@@ -110,3 +110,14 @@ fieldset[name=code] { display: contents }
 .sent .story { font-size: 1.1rem; line-height: 1.4 }
 .subjects { display: grid; grid-template-columns: repeat(auto-fill, minmax(min(20rem, 100%), 1fr)); gap: 0.6rem; padding: 0; list-style: none }
 .subjects li { display: flex; align-items: center; justify-content: space-between; gap: 0.5rem; margin: 0; padding: 0.5rem 0.6rem 0.5rem 1rem; background: var(--card); border: 1px solid var(--border); border-radius: var(--radius) }
+
+/* This week's prompt */
+.prompt { --gap: 1.4rem; padding: clamp(1.25rem, 5vw, 3rem) }
+.question { font-size: clamp(1.7rem, 4.5vw, 2.5rem); line-height: 1.2; white-space: pre-wrap }
+.asker { color: var(--muted-foreground) }
+.asker strong { color: var(--foreground) }
+.asker > svg { width: 1.4rem; height: 1.4rem; color: var(--primary-text) }
+.idea em { font-family: var(--font-book); color: var(--foreground) }
+.prompt > footer { margin-top: 0.6rem }
+.prompt > footer > :is(button, .button) { min-height: 3rem; padding-inline: 1.2rem; font-size: 1.05rem }
+.aside { text-align: center }

@@ -23,11 +23,13 @@ const questions_between_invitations = 2
 // `has_question_next` says whether skipping an invitation would bring up a question.
 pub data Week { prompt: Prompt, has_question_next: Bool, is_written: Bool }
 
-export query this_week(user: User, db: State, now: Now) -> Week {
-  claim if succeeds and subject_of(result.prompt) is some(subject) {
+// This is none for someone who has no memoir.
+export query this_week(user: User, db: State, now: Now) -> Week? {
+  claim if succeeds and result is some(week) and subject_of(week.prompt) is some(subject) {
     db.memoirs.row(user.id) is some(memoir) and not memoir.closed.has(subject)
   }
 
+  if not access.has_memoir(db, user) { return none }
   author = access.storyteller(db, user)
   next = turns.next_question(author.questions(db), author.memoir, now)
   is_invitation_due = author.memoir.questions_in_a_row >= questions_between_invitations

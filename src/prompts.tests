@@ -1,13 +1,14 @@
 import tasks
+import test_tabs { css, wait }
 import server/scenarios { TestClient, move_clock }
-import ./cast { answer, grandmother, memoir_of, relative_of, remember, send_question }
+import ./cast { answer, grandmother, life_of, memoir_of, relative_of, remember, send_question }
 import ./family
 import ./main { play }
 import ./memoirs
 
 // Gives a question's words, or the years of an invitation.
 fn prompt_for(author: TestClient) -> Text {
-  match author.send(Server.prompts.this_week()).prompt {
+  match (author.send(Server.prompts.this_week()) else panic("she has a memoir")).prompt {
     :question(it) => "{it.asker}: {it.text}"
     :invitation(it) => "{it.decade.first_year} to {it.decade.last_year}"
   }
@@ -61,7 +62,8 @@ test "with every subject closed, she's still invited to write, but about none of
     rose.send(Server.prompts.put_off(id))
     for subject in Subject.all { rose.send(Server.memoirs.close_subject(subject)) }
     move_clock(200h)
-    expect rose.send(Server.prompts.this_week()).prompt is :invitation(it) and it.idea is none
+    expect rose.send(Server.prompts.this_week())?.prompt is some(:invitation(it))
+      and it.idea is none
     expect rose.send(Server.prompts.question(id)) is none
   })
 }
@@ -98,4 +100,114 @@ test "a removed relative's questions go with them, and a relative can't decline 
     rose.send(Server.family.let_in(sam_id))
     expect prompt_for(rose) == "Max: Job?"
   })
+}
+
+// ## Through the page
+
+test "she answers one question, and the next waits a week unless she asks for it"
+    with scenarios, test_tabs {
+  play(() => {
+    rose = grandmother("Rose")
+    (lena, _) = relative_of(rose, "Lena")
+    _ = (send_question(lena, rose, :food, "Soup?"), send_question(lena, rose, :work, "Job?"))
+    tab = rose.open_tab("/")
+    expect tab.texts(css("h1")) == ["Soup?"] and not tab.received_text().contains("Job?")
+    tab.click("Write my answer")
+    expect tab.texts(css("h1")) == ["Soup?"]
+    fill_in(tab, "Barley soup", 1950)
+    tab.click("Save this memory")
+    expect tab.texts(css("h1")) == ["That's this week's memory."]
+    tab.click("Show me the next one")
+    expect tab.texts(css("h1")) == ["Job?"]
+
+    move_clock(167h)
+    tab.reload()
+    expect tab.texts(css("h1")) == ["That's this week's memory."]
+    move_clock(2h)
+    tab.reload()
+    expect tab.texts(css("h1")) == ["Job?"]
+  })
+}
+
+test "she puts off one question, declines another, and closes a third's subject"
+    with scenarios, test_tabs {
+  play(() => {
+    rose = grandmother("Rose")
+    (lena, _) = relative_of(rose, "Lena")
+    for (subject, text) in [
+      (Subject.food, "Soup?"),
+      (Subject.money, "Will?"),
+      (Subject.home, "Flat?"),
+      (Subject.home, "Farm?"),
+    ] {
+      _ = send_question(lena, rose, subject, text)
+    }
+
+    tab = rose.open_tab("/")
+    tab.click("Another week")
+    expect tab.texts(css("h1")) == ["Will?"]
+    tab.click("I'd rather not")
+    tab.click("Don't ask me this question")
+    tab.click("Set it aside")
+    expect tab.texts(css("h1")) == ["Flat?"]
+    tab.click("I'd rather not")
+    tab.click("Close “Homes and moving” for good")
+    tab.click("Close it for good")
+
+    // The first idea for a childhood is about her home, so that's passed over too.
+    expect tab.texts(css(".prompt .asker, .prompt h1, .idea em")) == [
+      "1942 to 1951: no memories yet",
+      "Tell us about your childhood.",
+      "What did you play, and where?",
+    ]
+  })
+}
+
+test "she takes up an invitation, or skips it for a question" with scenarios, test_tabs {
+  play(() => {
+    rose = grandmother("Rose")
+    (lena, _) = relative_of(rose, "Lena")
+    _ = remember(rose, "Snow", :in_year(1947))
+    for text in ["One?", "Two?"] {
+      _ = answer(rose, send_question(lena, rose, :food, text), text)
+    }
+
+    tab = rose.open_tab("/")
+    tab.click("Show me the next one")
+    expect not tab.is_visible("A question instead")
+    tab.click("Write about those years")
+    expect tab.texts(css(".asker, h1"))
+      == ["1962 to 1971: no memories yet", "Tell us about your twenties."]
+
+    _ = send_question(lena, rose, :food, "Three?")
+    tab.click("Finish later")
+    tab.click("Show me the next one")
+    tab.click("A question instead")
+    expect tab.texts(css("h1")) == ["Three?"]
+  })
+}
+
+test "her answer is saved even if the question is taken back while she writes"
+    with scenarios, test_tabs {
+  play(() => {
+    rose = grandmother("Rose")
+    (lena, _) = relative_of(rose, "Lena")
+    id = send_question(lena, rose, :food, "Soup?")
+    tab = rose.open_tab("/")
+    tab.click("Write my answer")
+    fill_in(tab, "Barley soup", 1950)
+    tab.click("Finish later")
+    lena.send(Server.questions.take_back(memoir_of(rose), id))
+    wait(5s)
+    tab.click("Go back to it.")
+    expect tab.texts(css("h1")) == ["Write a memory"]
+    tab.click("Save this memory")
+    expect life_of(rose) == ["1950 Barley soup"] and not tab.is_visible("Go back to it.")
+  })
+}
+
+fn fill_in(tab: test_tabs.BrowserTab, title: Str, year: Int) {
+  tab.type("Your memory", "It was a long time ago.")
+  tab.type("A title for it", title)
+  tab.type("Year", "{year}")
 }

@@ -1,15 +1,17 @@
-// The first screen.
+// The first screen: this week's prompt for a storyteller, and their books for a relative.
 import ../../src/books
 import ../../src/memoirs
+import ../../src/prompts
 import ./layout { Field, Shell }
 import ./shelf_screen { Bookshelf }
+import ./week_screen { ThisWeek }
 
 view HomeScreen() at "/" in Shell {
-  live has_memoir = await Server.memoirs.is_started()
+  live week = await Server.prompts.this_week()
   live shelf = await Server.books.shelf()
 
-  if @has_memoir {
-    <h1>"Your memoir"</h1>
+  if @week is some(week) {
+    <ThisWeek week={week}/>
   } else if @shelf.books.is_empty() and @shelf.asked.is_empty() {
     <h1>"Welcome"</h1>
     <div class="columns">

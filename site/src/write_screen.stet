@@ -5,8 +5,10 @@ import router
 import widgets/toasts
 import ../../src/dates { When }
 import ../../src/memories { Choices, Details }
+import ../../src/prompts
 import ./layout { Shell }
 import ./memory_fields { MemoryFields }
+import ./prompt_card { InvitationHeading, QuestionHeading }
 
 view WriteScreen() at "/write" in Shell {
   live choices = await Server.memories.choices()
@@ -16,13 +18,40 @@ view WriteScreen() at "/write" in Shell {
   <NewMemoryForm choices={@choices}/>
 }
 
+view AnswerScreen(id: Text) at "/write/question/{id}" in Shell {
+  live asked = await Server.prompts.question(id)
+  live choices = await Server.memories.choices()
+
+  <title>"Write your answer"</title>
+  <div class="stack">
+    if @asked is some(asked) {
+      <QuestionHeading asked={asked}/>
+    } else {
+      <h1>"Write a memory"</h1>
+      <p class="muted">
+        "The question is no longer waiting, but what you write will still go in your book."
+      </p>
+    }
+  </div>
+  <NewMemoryForm question_id={id} choices={@choices}/>
+}
+
+view DecadeScreen(number: Int) at "/write/decade/{number}" in Shell {
+  live invitation = await Server.prompts.invitation(number)
+  live choices = await Server.memories.choices()
+
+  <title>"Write a memory"</title>
+  <div class="stack"><InvitationHeading invitation={@invitation}/></div>
+  <NewMemoryForm choices={@choices}/>
+}
+
 // Only a whole date can choose a case, so this gives one and then blanks its year.
 fn ask_for_year(edit when: Draft<When>) {
   when.set(:in_year(2000))
   editing.enter(edit when.in_year, "")
 }
 
-view NewMemoryForm(choices: Choices) {
+view NewMemoryForm(question_id: Text? = none, choices: Choices) {
   var draft = Draft<Details>.blank().preset((edit new) => ask_for_year(edit new.when))
 
   <form
@@ -30,7 +59,7 @@ view NewMemoryForm(choices: Choices) {
     edits={edit @draft}
     key={1}
     on.submit={
-      _ = await Server.memories.write(none, form)
+      _ = await Server.memories.write(question_id, form)
       form.reset()
       toasts.show("It's in your book.", kind: :success)
       router.push("/")

@@ -1,0 +1,39 @@
+// The storyteller's first screen: her prompt, and how her years are filling in.
+import drafts
+import icons { Icon }
+import ../../src/prompts
+import ./prompt_card { PromptCard }
+
+pub view ThisWeek(week: prompts.Week) {
+  var wants_another = false
+
+  <Unfinished/>
+  if week.is_written and not @wants_another {
+    <div class="card stack prompt">
+      <p class="row asker"><Icon name={icons.circle_check}/>"It's in your book"</p>
+      <h1 class="question">"That's this week's memory."</h1>
+      <p class="lead">"The next question can wait, but it's ready whenever you are."</p>
+      <footer class="row">
+        <a class="button primary" href="/book"><Icon name={icons.book_open}/>"Read your book"</a>
+        <button on.click={@wants_another = true}>"Show me the next one"</button>
+      </footer>
+    </div>
+  } else {
+    <PromptCard week={week}/>
+  }
+  <p class="muted aside">
+    "Is something else on your mind? " <a href="/write">"Write any memory you like."</a>
+  </p>
+}
+
+// The prompt that she began to answer may no longer be the one on show, so this leads back to it.
+view Unfinished() {
+  for draft in drafts.on_other_screens() key draft.id {
+    <p class="alert">
+      <span>
+        "You have some unfinished writing on this device. "
+        <a href={safe_href(draft.path)}>"Go back to it."</a>
+      </span>
+    </p>
+  }
+}
