@@ -71,6 +71,7 @@ fieldset[name=code] { display: contents }
 .chapter article > * + * { margin-top: 0.5rem }
 .chapter h3 { font-size: 1.55rem; font-weight: 500; line-height: 1.2 }
 .dateline { font-size: 0.9rem; color: var(--muted-foreground); overflow-wrap: anywhere }
+.asked { padding-inline-start: 0.9rem; border-inline-start: 2px solid var(--primary-text); font-family: var(--font-book); font-size: 1.05rem; color: var(--muted-foreground); overflow-wrap: anywhere }
 .readers { display: inline-flex; align-items: center; gap: 0.45rem; font-size: 0.9rem; color: var(--muted-foreground) }
 
 @media screen {

@@ -2,11 +2,13 @@
 // user themselves.
 import calls
 import server/backend { User }
-import server/private_rows { Reader }
+import server/private_rows { Private, Reader }
+import ../share/subjects { Subject }
 import ./state { Membership, Memoir, Memory, Question, Standing, State }
 import ./timeline { Entry, Timeline }
 
-pub data DatedMemory { id: Text, memory: Memory, date: Entry }
+// Whoever may read a memory may also read the question that it answers.
+pub data DatedMemory { id: Text, memory: Memory, date: Entry, question: Question? }
 
 // ## The storyteller
 
@@ -39,8 +41,7 @@ pub fn Storyteller.memories(self, db: State) -> List<DatedMemory> { memories_for
 
 pub fn Storyteller.memory(self, db: State, id: Str) -> DatedMemory {
   stored = db.memories.get((@id, id)) else fail calls.not_found("That memory has been deleted.")
-  memory = stored.read(@reader) else panic("a memory belongs to its storyteller")
-  DatedMemory { id, memory, date: @timeline(db).entry(id) }
+  open_memory(db, @reader, id, stored, @timeline(db))
 }
 
 pub fn Storyteller.questions(self, db: State) -> List<(Text, Question)> {
@@ -128,11 +129,27 @@ fn memories_for(db: State, reader: Reader) -> List<DatedMemory> {
   }
 
   dates = timeline_for(db, reader)
-  db.memories.all().under(reader.owner).to_list().map(((key, stored)) => DatedMemory {
-    id: key.1,
-    memory: stored.read(reader) else panic("a memory belongs to its storyteller"),
-    date: dates.entry(key.1),
-  })
+  db.memories.all()
+    .under(reader.owner)
+    .to_list()
+    .map(((key, stored)) => open_memory(db, reader, key.1, stored, dates))
+}
+
+fn open_memory(
+  db: State,
+  reader: Reader,
+  id: Str,
+  stored: Private<Memory>,
+  dates: Timeline,
+) -> DatedMemory {
+  memory = stored.read(reader) else panic("a memory belongs to its storyteller")
+  question = if memory.question_id is some(question_id) {
+    question_for(db, reader, question_id)
+  } else {
+    none
+  }
+
+  DatedMemory { id, memory, date: dates.entry(id), question }
 }
 
 fn question_for(db: State, reader: Reader, id: Str) -> Question? {
@@ -146,11 +163,15 @@ fn questions_for(db: State, reader: Reader) -> List<(Text, Question)> {
   })
 }
 
-// Claims read what's saved through these two, which are never run.
+// Claims read what's saved through these, which are never run.
 pub spec fn saved_memory(db: State, memoir_id: Str, id: Str) -> Memory? {
   (try db.memories.row((memoir_id, id))).read(private_rows.read_as(memoir_id))
 }
 
 pub spec fn saved_date(db: State, memoir_id: Str, id: Str) -> Entry? {
   (try (try db.timelines.row(memoir_id)).read(private_rows.read_as(memoir_id))).entries.get(id)
+}
+
+pub spec fn has_closed(db: State, memoir_id: Str, subject: Subject) -> Bool {
+  db.memoirs.row(memoir_id) is some(memoir) and memoir.closed.has(subject)
 }

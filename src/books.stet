@@ -1,11 +1,15 @@
 // Memories in the order that they were lived.
 import server/backend { User }
+import ../share/subjects { Subject }
 import ./access { DatedMemory }
 import ./account
-import ./state { State }
+import ./state { Memoir, State }
 
 // `counted_from` is a phrase such as "2 years after “The move”".
-pub data Page { title: Text, text: Text, year: Int, counted_from: Text? }
+pub data Page { title: Text, text: Text, year: Int, counted_from: Text?, asked: Asked? }
+
+// The question that a memory answers.
+pub data Asked { asker: Text, subject: Subject, text: Text }
 
 // ## The storyteller's own book
 
@@ -13,6 +17,12 @@ pub data OwnPage { key id: Text, page: Page, readers: List<Text> }  // The reade
 pub data OwnBook { storyteller: Text, birth_year: Int, pages: List<OwnPage> }
 
 export query mine(user: User, db: State) -> OwnBook {
+  claim if succeeds {
+    every own in result.pages {
+      if own.page.asked is some(shown) { not access.has_closed(db, user.id, shown.subject) }
+    }
+  }
+
   author = access.storyteller(db, user)
   memories = in_life_order(author.memories(db))
   OwnBook {
@@ -20,7 +30,7 @@ export query mine(user: User, db: State) -> OwnBook {
     birth_year: author.memoir.birth_year,
     pages: memories.map(dated => OwnPage {
       id: dated.id,
-      page: page_for(dated, memories),
+      page: page_for(db, author.memoir, dated, memories),
       readers: dated.memory.readers.map(id => account.name_of(db, id)).sorted(),
     }),
   }
@@ -63,7 +73,7 @@ export query read(user: User, db: State, memoir_id: Text) -> Book {
   Book {
     storyteller: account.name_of(db, memoir_id),
     birth_year: reader.memoir.birth_year,
-    pages: memories.map(dated => page_for(dated, memories)),
+    pages: memories.map(dated => page_for(db, reader.memoir, dated, memories)),
     latest: latest_position(memories),
   }
 }
@@ -108,17 +118,26 @@ export query shelf(user: User, db: State) -> Shelf {
 // ## Pages
 
 // The sort is stable, so memories of the same year stay in the order that they were written.
-fn in_life_order(memories: [DatedMemory]) -> List<DatedMemory> {
+pub fn in_life_order(memories: [DatedMemory]) -> List<DatedMemory> {
   memories.sorted_by(dated => dated.date.year)
 }
 
-fn page_for(dated: DatedMemory, book: [DatedMemory]) -> Page {
+fn page_for(db: State, memoir: Memoir, dated: DatedMemory, book: [DatedMemory]) -> Page {
   Page {
     title: dated.memory.title,
     text: dated.memory.text,
     year: dated.date.year,
     counted_from: counted_from(dated, book),
+    asked: asked(db, memoir, dated),
   }
+}
+
+// Once a subject is closed, its questions go from the books too, where she'd come across them.
+fn asked(db: State, memoir: Memoir, dated: DatedMemory) -> Asked? {
+  question = try dated.question
+  if memoir.closed.has(question.subject) { return none }
+  asker = account.name_of(db, question.asker_id)
+  Asked { asker, subject: question.subject, text: question.text }
 }
 
 // An anchor is only named if it's in the same book, since its title is as private as its text.

@@ -47,9 +47,7 @@ export query closed_subjects(user: User, db: State) -> List<Subject> {
 }
 
 export mutation close_subject(user: User, edit db: State, subject: Subject) {
-  claim if succeeds {
-    db.memoirs.row(user.id) is some(saved) and saved.closed.has(subject)
-  }
+  claim if succeeds { access.has_closed(db, user.id, subject) }
 
   memoir = access.storyteller(db, user).memoir
   if memoir.closed.has(subject) { return }

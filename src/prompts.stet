@@ -26,7 +26,7 @@ pub data Week { prompt: Prompt, has_question_next: Bool, is_written: Bool }
 // This is none for someone who has no memoir.
 export query this_week(user: User, db: State, now: Now) -> Week? {
   claim if succeeds and result is some(week) and subject_of(week.prompt) is some(subject) {
-    db.memoirs.row(user.id) is some(memoir) and not memoir.closed.has(subject)
+    not access.has_closed(db, user.id, subject)
   }
 
   if not access.has_memoir(db, user) { return none }
@@ -73,16 +73,14 @@ fn latest_year(birth_year: Year, now: Moment) -> Year { max(birth_year, calendar
 
 // This is none once the question has been taken back, settled, or had its subject closed.
 export query question(user: User, db: State, id: Text) -> Asked? {
-  claim if succeeds and result is some(shown) {
-    db.memoirs.row(user.id) is some(memoir) and not memoir.closed.has(shown.subject)
-  }
+  claim if succeeds and result is some(shown) { not access.has_closed(db, user.id, shown.subject) }
 
   asked(db, id, try waiting_question(db, access.storyteller(db, user), id))
 }
 
 export query invitation(user: User, db: State, now: Now, number: Int) -> Invitation {
   claim if succeeds and result.idea is some(idea) {
-    db.memoirs.row(user.id) is some(memoir) and not memoir.closed.has(idea.subject)
+    not access.has_closed(db, user.id, idea.subject)
   }
 
   author = access.storyteller(db, user)

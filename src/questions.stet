@@ -6,6 +6,7 @@ import server/private_rows { Private }
 import ../share/subjects { Subject }
 import ./access
 import ./account
+import ./books
 import ./state { Memoir, Question, State }
 
 pub type QuestionText = state.QuestionText
@@ -17,19 +18,28 @@ pub fn is_waiting(question: Question, memoir: Memoir) -> Bool {
   question.settled_at is none and not memoir.closed.has(question.subject)
 }
 
-pub type Status = waiting | set_aside
+// A question that she has answered only for others is set aside, just as a declined one is, so that
+// its asker can't tell that the memory exists. `position` is the answer's place in their book.
+pub type Status = waiting | answered(position: Int) | set_aside
 pub data Sent { key id: Text, subject: Subject, text: Text, asked_at: Moment, status: Status }
 pub data Asking { storyteller: Text, closed: List<Subject>, sent: List<Sent> }
 
 // Gives the newest questions first.
 export query mine(user: User, db: State, memoir_id: Text) -> Asking {
   asker = access.relative(db, user, memoir_id)
+  book = books.in_life_order(asker.memories(db))
   sent = asker.questions(db).map(((id, question)) => Sent {
     id,
     subject: question.subject,
     text: question.text,
     asked_at: question.asked_at,
-    status: if is_waiting(question, asker.memoir) { :waiting } else { :set_aside },
+    status: if book.find_where(dated => dated.memory.question_id == id) is some(position) {
+      :answered(position)
+    } else if is_waiting(question, asker.memoir) {
+      :waiting
+    } else {
+      :set_aside
+    },
   })
 
   Asking {

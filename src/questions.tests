@@ -2,7 +2,7 @@ import tasks
 import test_tabs { becomes_true, css }
 import server/scenarios { TestClient }
 import ./account { joined }
-import ./cast { grandmother, memoir_of, relative_of, send_question }
+import ./cast { answer, grandmother, memoir_of, relative_of, remember, send_question }
 import ./main { play }
 import ./memoirs
 
@@ -96,5 +96,34 @@ test "a subject that she closes leaves both their screens" with scenarios, test_
     expect becomes_true(3s, () => theirs.is_visible("Rose would rather not be asked about: War."))
     expect not theirs.texts(css(".chips label")).has("War")
     expect theirs.texts(css(".sent .badge")) == ["Set aside"]
+  })
+}
+
+test "an answer is linked for an asker who may read it, and set aside for one who may not"
+    with scenarios, test_tabs {
+  play(() => {
+    rose = grandmother("Rose")
+    ((lena, lena_id), (max, _)) = (relative_of(rose, "Lena"), relative_of(rose, "Max"))
+    (soup, war) =
+      (send_question(lena, rose, :food, "Soup?"), send_question(max, rose, :war, "Afraid?"))
+    _ = (answer(rose, soup, "Barley", [lena_id]), answer(rose, war, "The cellar", [lena_id]))
+    _ = (
+      remember(rose, "Snow", :in_year(1947), [lena_id]),
+      remember(rose, "Hidden", :in_year(1948)),
+    )
+    expect statuses(max, rose) == [:set_aside]
+    expect max.send(Server.questions.take_back(memoir_of(rose), war)) fails e
+      and e.message == "That question is no longer waiting, so it can't be taken back."
+
+    tab = lena.open_tab("/books/{memoir_of(rose)}/ask")
+    tab.click("Read the answer")
+    expect tab.address().ends_with("#memory-2") and tab.texts(css("#memory-2 h3")) == ["Barley"]
+    expect tab.texts(css(".asked")) == ["Lena asked: Soup?", "Max asked: Afraid?"]
+
+    // Closing the subject takes its question out of the books, and leaves her answer.
+    rose.send(Server.memoirs.close_subject(:war))
+    tab.reload()
+    expect tab.texts(css(".asked")) == ["Lena asked: Soup?"] and tab.is_visible("The cellar")
+    expect rose.open_tab("/book").texts(css(".asked")) == ["Lena asked: Soup?"]
   })
 }

@@ -79,6 +79,12 @@ view SentRow(sent: Sent, memoir_id: Text) {
           "Take back"
         </button>
       }
+      :answered(position) => <a
+        class="button small"
+        href="/books/{memoir_id}#memory-{position + 1}"
+      >
+        "Read the answer"
+      </a>
       :set_aside => <span class="badge">"Set aside"</span>
     }
   </li>

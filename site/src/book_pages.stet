@@ -73,6 +73,9 @@ view Contents(chapters: [Chapter]) {
 view MemoryText(page: Page, birth_year: Int) {
   <p class="dateline">{dateline(page, birth_year)}</p>
   <h3>{page.title}</h3>
+  if page.asked is some(asked) {
+    <p class="asked">"{asked.asker} asked: " <em>{asked.text}</em></p>
+  }
   <p class="story">{page.text}</p>
 }
 
