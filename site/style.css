@@ -122,3 +122,17 @@ fieldset[name=code] { display: contents }
 .prompt > footer { margin-top: 0.6rem }
 .prompt > footer > :is(button, .button) { min-height: 3rem; padding-inline: 1.2rem; font-size: 1.05rem }
 .aside { text-align: center }
+
+/* The map of her life */
+.life { display: grid; grid-template-columns: repeat(auto-fill, minmax(8.8rem, 1fr)); gap: 0.6rem; padding: 0; list-style: none }
+.life li { margin: 0 }
+.life a { display: grid; gap: 0.1rem; padding: 0.7rem 0.8rem; color: inherit; text-decoration: none; background: var(--card); border: 1px solid var(--border); border-radius: var(--radius) }
+.life a:hover { border-color: var(--primary-text) }
+.life strong { font: 500 1.15rem var(--font-book); text-transform: capitalize }
+.life small { color: var(--muted-foreground) }
+.marks { display: grid; grid-template-columns: repeat(10, 1fr); align-items: end; gap: 3px; height: 2rem; margin-bottom: 0.3rem }
+.marks > span { background: var(--chart-1); border-radius: 2px }
+.marks > .level-0 { height: 4px; background: var(--accent) }
+.marks > .level-1 { height: 45% }
+.marks > .level-2 { height: 72% }
+.marks > .level-3 { height: 100% }

@@ -20,8 +20,15 @@ pub type Prompt = question(Asked) | invitation(Invitation)
 // Without this, a curious family would keep her from ever reaching her unexplored years.
 const questions_between_invitations = 2
 
-// `has_question_next` says whether skipping an invitation would bring up a question.
-pub data Week { prompt: Prompt, has_question_next: Bool, is_written: Bool }
+// `has_question_next` says whether skipping an invitation would bring up a question. `years` has
+// the year of each memory.
+pub data Week {
+  prompt: Prompt,
+  has_question_next: Bool,
+  is_written: Bool,
+  life: List<Decade>,
+  years: List<Int>,
+}
 
 // This is none for someone who has no memoir.
 export query this_week(user: User, db: State, now: Now) -> Week? {
@@ -41,6 +48,8 @@ export query this_week(user: User, db: State, now: Now) -> Week? {
     },
     has_question_next: next is not none,
     is_written: author.memoir.last_written_at is some(time) and now < time + calendar.week,
+    life: decades_of(db, author, now),
+    years: author.timeline(db).years().map(year => Int(year)),
   }
 }
 

@@ -1,3 +1,4 @@
+import calls { Edit }
 import tasks
 import test_tabs { css, wait }
 import server/scenarios { TestClient, move_clock }
@@ -203,6 +204,28 @@ test "her answer is saved even if the question is taken back while she writes"
     expect tab.texts(css("h1")) == ["Write a memory"]
     tab.click("Save this memory")
     expect life_of(rose) == ["1950 Barley soup"] and not tab.is_visible("Go back to it.")
+  })
+}
+
+test "the map counts each decade's memories, and follows a corrected birth"
+    with scenarios, test_tabs {
+  play(() => {
+    rose = grandmother("Rose")
+    for year in [1940, 1951, 1952, 1952, 1961, 2027] {
+      _ = remember(rose, "{year}", :in_year(year))
+    }
+
+    tab = rose.open_tab("/")
+    unexplored = List.filled(6, Text("Unexplored"))
+    expect tab.texts(css(".life .count")) == ["1 memory", "3 memories"] + unexplored + ["1 memory"]
+    expect tab.count(css(".marks span")) == 86 and tab.count(css(".level-1")) == 3
+    expect tab.attribute(css(".level-2"), "title") == "1952: 2 memories"
+
+    _ = rose.send(Server.memoirs.correct_birth_year(Edit.of(1942, 1940)))
+    tab.reload()
+    expect tab.texts(css(".life .count"))[..4]
+      == ["1 memory", "3 memories", "1 memory", "Unexplored"]
+    expect prompt_for(rose) == "1970 to 1979"
   })
 }
 

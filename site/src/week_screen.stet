@@ -2,6 +2,7 @@
 import drafts
 import icons { Icon }
 import ../../src/prompts
+import ./life_map { LifeMap }
 import ./prompt_card { PromptCard }
 
 pub view ThisWeek(week: prompts.Week) {
@@ -24,6 +25,7 @@ pub view ThisWeek(week: prompts.Week) {
   <p class="muted aside">
     "Is something else on your mind? " <a href="/write">"Write any memory you like."</a>
   </p>
+  <LifeMap life={week.life} years={week.years}/>
 }
 
 // The prompt that she began to answer may no longer be the one on show, so this leads back to it.
