@@ -17,8 +17,14 @@
 
 h1 { font-size: 2.3rem; font-weight: 500 }
 h2 { font-size: 1.5rem; font-weight: 500 }
-h1, h2, h3 { overflow-wrap: anywhere }
+h1, h2, h3 { font-family: var(--font-book); letter-spacing: -0.01em; overflow-wrap: anywhere }
 .shell > main { max-width: 56rem }
+.shell > main > form, .shell > main details form { max-width: none }
+.shell > main > details { margin-top: 2rem }
+.shell > main > section { border-top: 0 }
+.shell nav .badge { color: var(--primary-foreground); background: var(--primary) }
+.card > p, .card > h2, .card > ul { margin-block: 0 }
+.list > li { align-items: center }
 .brand { font-family: var(--font-book); font-size: 1.2rem }
 .lead { font-size: 1.2rem; line-height: 1.55; color: var(--muted-foreground) }
 input.year { width: 7rem }
@@ -36,6 +42,8 @@ input.year { width: 7rem }
 fieldset[name=code] { display: contents }
 
 /* The family */
+.list > .person > div { flex: 1 1 12rem }
+.person small { white-space: normal; overflow-wrap: anywhere }
 .family-link input { flex: 1 1 16rem; width: auto }
 
 /* A memory keeps every space and line that she typed. */
@@ -43,13 +51,14 @@ fieldset[name=code] { display: contents }
 .story { font-family: var(--font-book); font-size: 1.2rem; line-height: 1.65 }
 
 /* Writing */
-.memory-form { max-width: none; gap: 1.5rem }
+.memory-form { gap: 1.5rem }
 .memory-form textarea { min-height: 15rem; max-height: none; padding: 0.9rem 1rem }
 .memory-form legend { font-family: var(--font-book); font-size: 1.3rem; font-weight: 500 }
 .memory-form fieldset > .row { gap: 0.6rem 1.5rem }
 .memory-form fieldset > .row:has(button) { gap: 0.6rem }
-.relation { display: grid; grid-template-columns: 9rem 9rem 1fr; gap: 0.75rem; align-items: start }
+.relation { width: 100%; display: grid; grid-template-columns: 9rem 9rem 1fr; gap: 0.75rem; align-items: start }
 .relation > div { display: grid; gap: calc(var(--spacing) * 1.5) }
+.relation input { width: 100% }
 .year-meant:empty { position: absolute }
 
 @media (width < 42rem) {
@@ -60,15 +69,18 @@ fieldset[name=code] { display: contents }
 /* A book */
 .book { display: grid; grid-template-columns: minmax(0, 38rem); justify-content: center; gap: 3.5rem }
 .cover { display: grid; gap: 0.9rem; justify-items: center; text-align: center }
+.cover > * { margin: 0 }
 .cover > svg { width: 2.2rem; height: 2.2rem; color: var(--primary-text) }
 .cover h1 { font-size: clamp(2rem, 6vw, 2.9rem); line-height: 1.1 }
 .dedication { font: italic 1.25rem var(--font-book); color: var(--muted-foreground) }
 .contents { display: flex; flex-wrap: wrap; justify-content: center; gap: 0.4rem 1.3rem; margin-top: 0.8rem; font-family: var(--font-book); font-size: 1.05rem }
 .chapter { display: grid; grid-template-columns: minmax(0, 1fr); gap: 2.4rem }
 .chapter, .chapter article { scroll-margin-top: 5.5rem }
-.chapter > h2 { display: flex; align-items: center; gap: 1.2rem; font-size: 1.7rem; font-style: italic; color: var(--primary-text) }
+.chapter > h2 { margin: 0; display: flex; align-items: center; gap: 1.2rem; font-size: 1.7rem; font-style: italic; color: var(--primary-text) }
 .chapter > h2::before, .chapter > h2::after { content: ""; flex: 1; border-top: 1px solid var(--border) }
-.chapter article > * + * { margin-top: 0.5rem }
+.chapter article > * { margin-block: 0 }
+.chapter article > * + * { margin-top: 0.6rem }
+.chapter .dateline + h3 { margin-top: 0.15rem }
 .chapter h3 { font-size: 1.55rem; font-weight: 500; line-height: 1.2 }
 .dateline { font-size: 0.9rem; color: var(--muted-foreground); overflow-wrap: anywhere }
 .asked { padding-inline-start: 0.9rem; border-inline-start: 2px solid var(--primary-text); font-family: var(--font-book); font-size: 1.05rem; color: var(--muted-foreground); overflow-wrap: anywhere }
@@ -92,9 +104,10 @@ fieldset[name=code] { display: contents }
 .followers ul { margin: 0; padding-inline-start: 1.2rem }
 
 /* The bookshelf */
-.shelf { display: grid; grid-template-columns: repeat(auto-fill, minmax(min(15rem, 100%), 1fr)); gap: 2rem; margin: 0; padding: 0; list-style: none }
-.shelf li { display: grid; gap: 0.8rem }
-.volume { display: grid; gap: 0.5rem; place-content: center; justify-items: center; min-height: 19rem; padding: 2rem 1.5rem 2rem 2.2rem; text-align: center; text-decoration: none; font-family: var(--font-book); color: #fbf0dc; background: linear-gradient(90deg, #0004 0, #0001 0.7rem, #fff2 0.8rem, #0000 1.1rem), #742c46; border-radius: 0.25rem 0.7rem 0.7rem 0.25rem; box-shadow: 0 14px 24px -14px #3b1d10aa; transition: translate 0.15s }
+.shelf { display: grid; gap: 3rem; padding: 0; list-style: none }
+.shelf li { display: flex; flex-wrap: wrap; align-items: center; gap: 1.5rem 3rem; margin: 0 }
+.shelf li > div { flex: 1 1 18rem }
+.volume { width: 15rem; display: grid; gap: 0.5rem; place-content: center; justify-items: center; min-height: 19rem; padding: 2rem 1.5rem 2rem 2.2rem; text-align: center; text-decoration: none; font-family: var(--font-book); color: #fbf0dc; background: linear-gradient(90deg, #0004 0, #0001 0.7rem, #fff2 0.8rem, #0000 1.1rem), #742c46; border-radius: 0.25rem 0.7rem 0.7rem 0.25rem; box-shadow: 0 14px 24px -14px #3b1d10aa; transition: translate 0.15s }
 .volume:hover { translate: 0 -3px }
 .volume svg { width: 1.8rem; height: 1.8rem }
 .volume strong { font-size: 2rem; font-weight: 500; line-height: 1.1; overflow-wrap: anywhere }
@@ -115,13 +128,19 @@ fieldset[name=code] { display: contents }
 /* This week's prompt */
 .prompt { --gap: 1.4rem; padding: clamp(1.25rem, 5vw, 3rem) }
 .question { font-size: clamp(1.7rem, 4.5vw, 2.5rem); line-height: 1.2; white-space: pre-wrap }
-.asker { color: var(--muted-foreground) }
+.asker { max-width: none; color: var(--muted-foreground) }
 .asker strong { color: var(--foreground) }
 .asker > svg { width: 1.4rem; height: 1.4rem; color: var(--primary-text) }
 .idea em { font-family: var(--font-book); color: var(--foreground) }
 .prompt > footer { margin-top: 0.6rem }
 .prompt > footer > :is(button, .button) { min-height: 3rem; padding-inline: 1.2rem; font-size: 1.05rem }
-.aside { text-align: center }
+.aside { max-width: none; text-align: center }
+
+@media (width < 42rem) {
+  .prompt > footer > :is(button, .button) { flex: 1 1 auto; margin: 0 }
+  .prompt > footer > .primary { flex-basis: 100% }
+  .asker > .badge { margin: 0 }
+}
 
 /* The map of her life */
 .life { display: grid; grid-template-columns: repeat(auto-fill, minmax(8.8rem, 1fr)); gap: 0.6rem; padding: 0; list-style: none }

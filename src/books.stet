@@ -89,12 +89,13 @@ spec fn is_copy(page: Page, db: State, memoir_id: Str, id: Str) -> Bool {
     and access.saved_date(db, memoir_id, id)?.year == page.year
 }
 
+// Ids sort in the order that the memories were written.
 fn latest_position(memories: [DatedMemory]) -> Int? {
-  latest = try memories.max_by(dated => dated.memory.written_at)
+  latest = try memories.max_by(dated => copy dated.id)
   memories.find_where(dated => dated.id == latest.id)
 }
 
-pub data Cover { key memoir_id: Text, storyteller: Text, memory_count: Int }
+pub data Cover { key memoir_id: Text, storyteller: Text, memory_count: Int, latest_title: Text? }
 
 // `asked` names the storytellers who haven't let the user in.
 pub data Shelf { books: List<Cover>, asked: List<Text> }
@@ -104,8 +105,9 @@ export query shelf(user: User, db: State) -> Shelf {
   for memoir_id, standing in access.own_standings(db, user) {
     storyteller = account.name_of(db, memoir_id)
     if standing is :member {
-      memory_count = access.relative(db, user, memoir_id).memories(db).size
-      shelf.books.push(Cover { memoir_id, storyteller, memory_count })
+      memories = access.relative(db, user, memoir_id).memories(db)
+      latest_title = memories.last()?.memory.title
+      shelf.books.push(Cover { memoir_id, storyteller, memory_count: memories.size, latest_title })
     } else {
       shelf.asked.push(storyteller)
     }

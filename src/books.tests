@@ -49,6 +49,7 @@ test "each relative's book has just the memories chosen for them" with scenarios
 
     (lenas, maxs) = (lena.open_tab("/"), max.open_tab("/"))
     expect lenas.texts(css(".volume small")) == ["3 memories for you"]
+    expect lenas.texts(css(".shelf h2")) == ["School"] and maxs.texts(css(".shelf h2")) == ["Paris"]
     expect maxs.texts(css(".volume small")) == ["1 memory for you"]
     lenas.click(css(".volume"))
     expect lenas.texts(css(".chapter h3")) == ["School", "The affair", "Paris"]

@@ -26,6 +26,7 @@ test "she sees what a correction will move, and then it has moved" with scenario
     _ = write_chain(rose)
     tab = rose.open_tab("/book")
     tab.click("Change Move")
+    expect tab.is_visible("You wrote it on March 1, 2027.")
     expect tab.texts(css(".followers li")) == ["Fire, 1961", "Shop, 1962"]
     tab.type("Year", "1964")
     expect tab.texts(css(".followers li")) == ["Fire, from 1961 to 1965", "Shop, from 1962 to 1966"]

@@ -78,7 +78,7 @@ export mutation write(
 pub data Saved { key id: Text, details: Details }
 
 // `followers` are the other memories that would move with this one.
-pub data Opened { saved: Saved, year: Int, followers: List<Anchor> }
+pub data Opened { saved: Saved, year: Int, written_at: Moment, followers: List<Anchor> }
 
 fn details_of(dated: DatedMemory) -> Details {
   Memory { title, text, readers, .. } = dated.memory
@@ -92,6 +92,7 @@ export query open(user: User, db: State, id: Text) -> Opened {
   Opened {
     saved: Saved { id, details: details_of(dated) },
     year: dated.date.year,
+    written_at: dated.memory.written_at,
     followers: anchors(followers),
   }
 }

@@ -13,7 +13,7 @@ import ./questions
 import ./state { Memoir, Question, State }
 import ./turns
 
-pub data Asked { key id: Text, asker: Text, subject: Subject, text: Text }
+pub data Asked { key id: Text, asker_id: Text, asker: Text, subject: Subject, text: Text }
 pub data Invitation { decade: Decade, idea: Idea? }
 pub type Prompt = question(Asked) | invitation(Invitation)
 
@@ -62,7 +62,7 @@ spec fn subject_of(prompt: Prompt) -> Subject? {
 
 fn asked(db: State, id: Str, question: Question) -> Asked {
   asker = account.name_of(db, question.asker_id)
-  Asked { id, asker, subject: question.subject, text: question.text }
+  Asked { id, asker_id: question.asker_id, asker, subject: question.subject, text: question.text }
 }
 
 fn invitation_to(decade: Decade, memoir: Memoir) -> Invitation {

@@ -116,8 +116,12 @@ test "she answers one question, and the next waits a week unless she asks for it
     tab.click("Write my answer")
     expect tab.texts(css("h1")) == ["Soup?"]
     fill_in(tab, "Barley soup", 1950)
+    expect tab.is_visible("Lena asked this, but will only see your answer if you tick their name.")
+    tab.click("Lena")
+    expect tab.count(css(".left-out")) == 0
     tab.click("Save this memory")
     expect tab.texts(css("h1")) == ["That's this week's memory."]
+    expect lena.send(Server.questions.mine(memoir_of(rose))).sent[1].status is :answered(0)
     tab.click("Show me the next one")
     expect tab.texts(css("h1")) == ["Job?"]
 

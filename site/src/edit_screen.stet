@@ -2,6 +2,7 @@
 import calls
 import drafts
 import editing { Draft }
+import locale
 import router
 import widgets/dialog
 import widgets/toasts
@@ -20,7 +21,10 @@ view EditScreen(id: Text) at "/book/{id}" in Shell {
 
   <title>"Change a memory"</title>
   <header>
-    <h1>"Change a memory"</h1>
+    <hgroup>
+      <h1>"Change a memory"</h1>
+      <p>"You wrote it on {locale.moment_date(@opened.written_at, :long)}."</p>
+    </hgroup>
     <DeleteButton opened={@opened}/>
   </header>
   <EditForm opened={@opened} choices={Choices { ..@choices, anchors: @anchors }}/>

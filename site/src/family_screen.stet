@@ -25,7 +25,7 @@ view FamilyScreen() at "/family" in Shell {
   if @mine.members.is_empty() {
     <p class="empty">"Nobody is in your family yet. Send them the link below."</p>
   } else {
-    <ul class="list members">
+    <ul class="card list members">
       for person in @mine.members {
         <PersonRow person={person}>
           <a
@@ -54,10 +54,10 @@ view FamilyScreen() at "/family" in Shell {
 }
 
 view PersonRow(person: Person, children: view()) {
-  <li>
+  <li class="person">
     <Avatar name={person.name}/>
     <div><strong>{person.name}</strong><small>{person.email}</small></div>
-    children()
+    <span class="row">children()</span>
   </li>
 }
 

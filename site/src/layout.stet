@@ -41,12 +41,9 @@ pub view Shell(children: view()) in Layout {
   <div class="shell">
     <header>
       <a class="brand" href="/"><Icon name={icons.feather}/>"One Memory Each Week"</a>
-      <nav>
-        if @has_memoir { <StorytellerLinks asking_count={@asking_count}/> }
-        if not @shelf.books.is_empty() {
-          <NavLink href="/books" section="books"><Icon name={icons.library}/>"Bookshelf"</NavLink>
-        }
-      </nav>
+      if @has_memoir {
+        <Sections asking_count={@asking_count} has_shelf={not @shelf.books.is_empty()}/>
+      }
       <AccountMenu name={@name}/>
     </header>
     <main class="flow">
@@ -56,17 +53,23 @@ pub view Shell(children: view()) in Layout {
   </div>
 }
 
-view StorytellerLinks(asking_count: Int) {
-  <NavLink href="/" section=""><Icon name={icons.sun}/>"This week"</NavLink>
-  <NavLink href="/book" section="book"><Icon name={icons.book_open}/>"Your book"</NavLink>
-  <NavLink href="/family" section="family">
-    <Icon name={icons.users}/>
-    "Family"
-    if asking_count > 0 {
-      <span class="badge primary" aria-label="{asking_count} asking to join">{asking_count}</span>
+// Someone who has no memoir needs no menu, since their first screen is their bookshelf.
+view Sections(asking_count: Int, has_shelf: Bool) {
+  <nav>
+    <NavLink href="/" section=""><Icon name={icons.sun}/>"This week"</NavLink>
+    <NavLink href="/book" section="book"><Icon name={icons.book_open}/>"Your book"</NavLink>
+    <NavLink href="/family" section="family">
+      <Icon name={icons.users}/>
+      "Family"
+      if asking_count > 0 {
+        <span class="badge primary" aria-label="{asking_count} asking to join">{asking_count}</span>
+      }
+    </NavLink>
+    <NavLink href="/subjects" section="subjects"><Icon name={icons.tags}/>"Subjects"</NavLink>
+    if has_shelf {
+      <NavLink href="/books" section="books"><Icon name={icons.library}/>"Bookshelf"</NavLink>
     }
-  </NavLink>
-  <NavLink href="/subjects" section="subjects"><Icon name={icons.tags}/>"Subjects"</NavLink>
+  </nav>
 }
 
 view NavLink(section: Str, children: view(), ...a) {

@@ -32,12 +32,26 @@ view Volume(cover: Cover) {
       <strong>{cover.storyteller}</strong>
       <small>"{cover.memory_count.with_noun("memory", "memories")} for you"</small>
     </a>
-    <a
-      class="button"
-      href="/books/{cover.memoir_id}/ask"
-      aria-label="Ask {cover.storyteller} a question"
-    >
-      <Icon name={icons.message_circle}/>"Ask a question"
-    </a>
+    <div class="stack">
+      if cover.latest_title is some(title) {
+        <hgroup><p>"The newest memory"</p><h2>{title}</h2></hgroup>
+      } else {
+        <hgroup>
+          <h2>"Your book is still empty"</h2><p>"A question is a good way to begin it."</p>
+        </hgroup>
+      }
+      <div class="row">
+        <a
+          class="button primary"
+          href="/books/{cover.memoir_id}/ask"
+          aria-label="Ask {cover.storyteller} a question"
+        >
+          <Icon name={icons.message_circle}/>"Ask a question"
+        </a>
+        <a class="button" href="/books/{cover.memoir_id}">
+          <Icon name={icons.book_open}/>"Read your book"
+        </a>
+      </div>
+    </div>
   </li>
 }

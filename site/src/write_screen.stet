@@ -5,7 +5,7 @@ import router
 import widgets/toasts
 import ../../src/dates { When }
 import ../../src/memories { Choices, Details }
-import ../../src/prompts
+import ../../src/prompts { Asked }
 import ./layout { Shell }
 import ./memory_fields { MemoryFields }
 import ./prompt_card { InvitationHeading, QuestionHeading }
@@ -33,7 +33,7 @@ view AnswerScreen(id: Text) at "/write/question/{id}" in Shell {
       </p>
     }
   </div>
-  <NewMemoryForm question_id={id} choices={@choices}/>
+  <NewMemoryForm asked={@asked} choices={@choices}/>
 }
 
 view DecadeScreen(number: Int) at "/write/decade/{number}" in Shell {
@@ -51,7 +51,7 @@ fn ask_for_year(edit when: Draft<When>) {
   editing.enter(edit when.in_year, "")
 }
 
-view NewMemoryForm(question_id: Text? = none, choices: Choices) {
+view NewMemoryForm(asked: Asked? = none, choices: Choices) {
   var draft = Draft<Details>.blank().preset((edit new) => ask_for_year(edit new.when))
 
   <form
@@ -59,13 +59,18 @@ view NewMemoryForm(question_id: Text? = none, choices: Choices) {
     edits={edit @draft}
     key={1}
     on.submit={
-      _ = await Server.memories.write(question_id, form)
+      _ = await Server.memories.write(asked?.id, form)
       form.reset()
       toasts.show("It's in your book.", kind: :success)
       router.push("/")
     }
   >
     <MemoryFields draft={edit @draft} choices={choices}/>
+    if asked is some(question) and not (@draft.readers.value() else []).has(question.asker_id) {
+      <p class="alert left-out">
+        "{question.asker} asked this, but will only see your answer if you tick their name."
+      </p>
+    }
     <drafts.Autosave name="new memory"/>
     <footer>
       <button class="primary">"Save this memory"</button>
