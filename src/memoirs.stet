@@ -5,6 +5,7 @@ import ../share/subjects { Subject }
 import ../share/years { Year }
 import ./access
 import ./calendar
+import ./reminders
 import ./state { Memoir, State }
 
 const oldest_age = 120
@@ -15,6 +16,7 @@ export mutation start(user: User, edit db: State, edit tx: Tx, birth_year: Year)
   if access.has_memoir(db, user) { fail calls.invalid("You've already started your memoir.") }
   check_birth_year(birth_year, tx.now)
   db.memoirs.insert(user.id, Memoir { birth_year })
+  reminders.begin(edit db, user.id, tx.now)
 }
 
 export query my_birth_year(user: User, db: State) -> Year? {

@@ -7,6 +7,7 @@ import ./calendar
 import ./dates { When }
 import ./family
 import ./prompts
+import ./reminders
 import ./sharing
 import ./state { Memory, State }
 
@@ -70,6 +71,7 @@ export mutation write(
 
   db.memories.insert((author.id, id), Private(author.id, memory))
   db.timelines.put(author.id, Private(author.id, timeline))
+  reminders.postpone(edit db, author.id, tx.now)
   id
 }
 

@@ -9,6 +9,7 @@ import ./memoirs
 import ./memories
 import ./prompts
 import ./questions
+import ./reminders
 import ./reset
 import ./sharing
 import ./state { database }
@@ -29,11 +30,14 @@ pub fn add(edit router: backend.Router) {
   memories.add_routes(edit router)
   prompts.add_routes(edit router)
   questions.add_routes(edit router)
+  reminders.add_routes(edit router)
   reset.add_routes(edit router)
   sharing.add_routes(edit router)
   backend.add_sign_out(edit router, database)
   router.background(() => account_mail.send_codes(database))
   router.background(() => account_mail.send_links(database))
+  router.background(() => reminders.queue_when_due())
+  router.background(() => reminders.send_queued())
 }
 
 // Says who sent each request.

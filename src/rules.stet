@@ -92,3 +92,10 @@ pub fn own_questions(before: State, after: State, user_id: Str) -> Bool {
 fn words_of(question: Question) -> (Text, Subject, Text) {
   (question.asker_id, question.subject, question.text)
 }
+
+// The job that sends one moves it on, and acts for nobody.
+pub fn own_reminders(before: State, after: State, user_id: Str) -> Bool {
+  after.reminders.all_changes(before.reminders, (id, was, now) => {
+    id == user_id or (was is not none and now is not none)
+  })
+}

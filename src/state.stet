@@ -62,6 +62,15 @@ pub data Question {
   settled_at: Moment? = none,
 }
 
+// `due_at` is none while they're paused. A storyteller who has turned them off has no row.
+pub data Reminder { due_at: Moment?, unanswered: Size = 0 }
+
+pub data ReminderIndexes { due: store.Due }
+
+pub ReminderIndexes is store.Indexes<Text, Reminder> {
+  fn add_keys(edit self, _id: Text, reminder: Reminder) { @due.add(reminder.due_at) }
+}
+
 // A Private row's owner is the storyteller, and only access.stet and the rules can look inside it.
 pub type State {
   pub names: store.Table<Text, UserName> = store.Table(),  // by user
@@ -77,6 +86,9 @@ pub type State {
 
   // By storyteller and id.
   pub questions: store.Table<(Text, Text), Private<Question>> = store.Table(),
+
+  // By storyteller.
+  pub reminders: store.Table<Text, Reminder, store.InMemory, ReminderIndexes> = store.Table(),
 }
 
 pub State is store.Tables
@@ -96,7 +108,15 @@ pub State is saved_state.Stored {
   // shows that no mutation can break its rule. The tests themselves are in rules.stet.
   fn rules(before: State, after: State, edit tx: saved_state.Tx) {
     // A new table won't compile until it's listed here, as a reminder to give it a rule.
-    State { names: _, memoirs: _, memberships: _, memories: _, timelines: _, questions: _ } = after
+    State {
+      names: _,
+      memoirs: _,
+      memberships: _,
+      memories: _,
+      timelines: _,
+      questions: _,
+      reminders: _,
+    } = after
 
     tx.guard_rule("nobody sets someone else's name", rules.own_name(before, after, tx.user_id))
 
@@ -133,6 +153,10 @@ pub State is saved_state.Stored {
     )
     proved require kept_questions
 
+    tx.guard_rule(
+      "only she turns her reminders on or off",
+      rules.own_reminders(before, after, tx.user_id),
+    )
     tx.guard_rule("a memory's readers are in the family", rules.readers_are_family(before, after))
     tx.guard_rule("every memory has a date, and no others do", rules.dates_match(before, after))
   }

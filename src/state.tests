@@ -120,3 +120,10 @@ test "only a relative asks, in their own name, and nobody changes their words" {
   expect broken_by("lena", db => db.questions.remove(("rose", "why"))) is none
   expect broken_by("max", db => db.questions.remove(("rose", "why"))) == rule
 }
+
+test "only she turns her reminders on or off" {
+  reminder = Reminder { due_at: Moment.epoch() }
+  expect broken_by("rose", db => db.reminders.put("rose", reminder)) is none
+  expect broken_by(each("lena", ""), db => db.reminders.put("rose", reminder))
+    == "only she turns her reminders on or off"
+}

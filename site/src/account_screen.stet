@@ -4,15 +4,41 @@ import widgets/toasts
 import ../../share/years { Year }
 import ../../src/account
 import ../../src/memoirs
+import ../../src/reminders
 import ./layout { Field, Shell }
 
 view AccountScreen() at "/account" in Shell {
   live birth_year = await Server.memoirs.my_birth_year()
+  live has_reminders = await Server.reminders.are_on()
 
   <title>"Settings"</title>
   <h1>"Settings"</h1>
-  if @birth_year is some(birth_year) { <BirthYearForm birth_year={birth_year}/> }
+  if @birth_year is some(birth_year) {
+    <ReminderSwitch is_on={@has_reminders}/>
+    <BirthYearForm birth_year={birth_year}/>
+  }
   <PasswordForm/>
+}
+
+view ReminderSwitch(is_on: Bool) {
+  // The switch shows what's being saved until the server replies.
+  live is_shown_on = Server.reminders.switch.pending.last()?.args.is_on else is_on
+
+  <div class="card stack">
+    <h2>"Reminders"</h2>
+    <label>
+      <input
+        type="checkbox"
+        role="switch"
+        checked={@is_shown_on}
+        on.change={Server.reminders.switch(checked)}
+      />
+      "Email me a reminder each week"
+    </label>
+    <p class="muted">
+      "One comes a week after your last memory. If four go unanswered, they pause until you write again."
+    </p>
+  </div>
 }
 
 view BirthYearForm(birth_year: Year) {

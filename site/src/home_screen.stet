@@ -33,7 +33,7 @@ view StartMemoir() {
   <form class="card" on.submit={await Server.memoirs.start(form)}>
     <h2>"Tell your own story"</h2>
     <p class="muted">
-      "You'll get one question at a time, and you choose who reads each answer. Your year of birth lets us put them in order."
+      "You'll get one question at a time, and you choose who reads each answer. Your year of birth lets us put them in order. We'll email you a reminder each week, which you can turn off."
     </p>
     <Field
       label="The year you were born"
