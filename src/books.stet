@@ -97,7 +97,7 @@ fn latest_position(memories: [DatedMemory]) -> Int? {
 
 pub data Cover { key memoir_id: Text, storyteller: Text, memory_count: Int, latest_title: Text? }
 
-// `asked` names the storytellers who haven't let the user in.
+// `asked` names the storytellers who have yet to decide about the user.
 pub data Shelf { books: List<Cover>, asked: List<Text> }
 
 export query shelf(user: User, db: State) -> Shelf {
@@ -108,7 +108,7 @@ export query shelf(user: User, db: State) -> Shelf {
       memories = access.relative(db, user, memoir_id).memories(db)
       latest_title = memories.last()?.memory.title
       shelf.books.push(Cover { memoir_id, storyteller, memory_count: memories.size, latest_title })
-    } else {
+    } else if standing is :asking {
       shelf.asked.push(storyteller)
     }
   }

@@ -1,4 +1,5 @@
 // The people in the scenes, and the things that they often do.
+import calls { Edit }
 import server/scenarios { TestClient }
 import ../share/subjects { Subject }
 import ./account { joined }
@@ -57,4 +58,10 @@ pub fn send_question(asker: TestClient, author: TestClient, subject: Subject, te
 
 pub fn answer(author: TestClient, question_id: Str, title: Str, readers: [Text] = []) -> Text {
   author.send(Server.memories.write(Text(question_id), details(title, :in_year(1960), readers)))
+}
+
+// Returns the call that would change a memory's date from what it is now.
+pub fn redating(author: TestClient, id: Str, when: When) -> calls.ExportCall<Details> {
+  saved = author.send(Server.memories.open(id)).saved.details
+  Server.memories.correct(id, Edit.of(saved, Details { ..saved, when }))
 }

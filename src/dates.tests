@@ -3,14 +3,9 @@ import calls { Edit, Seen }
 import tasks
 import test_tabs { css, role }
 import server/scenarios { TestClient }
-import ./cast { grandmother, life_of, remember, years_after, years_before }
+import ./cast { grandmother, life_of, redating, remember, years_after, years_before }
 import ./main { play }
 import ./memories { Details }
-
-fn redating(author: TestClient, id: Str, when: When) -> calls.ExportCall<Details> {
-  saved = author.send(Server.memories.open(id)).saved.details
-  Server.memories.correct(id, Edit.of(saved, Details { ..saved, when }))
-}
 
 // The shop is dated from the move, and the fire from the shop. The dance stands alone.
 fn write_chain(author: TestClient) -> (Text, Text, Text) {

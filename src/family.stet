@@ -10,8 +10,7 @@ import ./state { Membership, Standing, State }
 
 // ## For whoever has the link
 
-// Someone who was turned away is told no more than that they've asked.
-pub type Progress = own_memoir | not_asked | asked | let_in
+pub type Progress = own_memoir | not_asked | asked | let_in | turned_away
 pub data Invitation { storyteller: Text, progress: Progress }
 
 export query invitation(user: User, db: State, memoir_id: Text) -> Invitation {
@@ -19,16 +18,22 @@ export query invitation(user: User, db: State, memoir_id: Text) -> Invitation {
     storyteller: access.invited_by(db, memoir_id),
     progress: match access.own_standing(db, user, memoir_id) {
       none => if memoir_id == user.id { :own_memoir } else { :not_asked }
-      some(:asking) | some(:turned_away) => :asked
+      some(:asking) => :asked
+      some(:turned_away) => :turned_away
       some(:member) => :let_in
     },
   }
 }
 
 export mutation ask_to_join(user: User, edit db: State, edit tx: Tx, memoir_id: Text) {
-  _ = access.invited_by(db, memoir_id)
+  storyteller = access.invited_by(db, memoir_id)
   if memoir_id == user.id { fail calls.invalid("This is your own memoir.") }
-  if access.own_standing(db, user, memoir_id) is not none { return }
+  standing = access.own_standing(db, user, memoir_id)
+  if standing == :turned_away {
+    fail calls.forbidden("You can't ask again, but {storyteller} can still let you in.")
+  }
+
+  if standing is not none { return }
 
   email = tx.members.get(user.id)?.name else panic("a caller has an account")
   db.memberships.insert((memoir_id, user.id), Membership { email, standing: :asking })

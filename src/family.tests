@@ -37,9 +37,10 @@ test "someone she removes can't get back in by asking again" with scenarios, tes
     tab.click("Remove them")
     expect tab.texts(css(".members strong")) == ["ida", "Max"]
 
-    sam.send(Server.family.ask_to_join(memoir_of(rose)))
+    expect sam.send(Server.family.ask_to_join(memoir_of(rose))) fails e
+      and e.message == "You can't ask again, but Rose can still let you in."
     expect rose.send(Server.family.asking_count()) == 0
-    expect sam.send(Server.family.invitation(memoir_of(rose))).progress is :asked
+    expect sam.send(Server.family.invitation(memoir_of(rose))).progress is :turned_away
   })
 }
 

@@ -8,7 +8,7 @@ view JoinScreen(memoir_id: Text) at "/join/{memoir_id}" in Shell {
 
   <title>"Join {@name}'s family"</title>
   <div class="card stack prompt">
-    <h1>"{@name} is writing down a life"</h1>
+    <h1>"{@name}'s memoir"</h1>
     match @invitation.progress {
       :not_asked => {
         <p class="lead">
@@ -27,6 +27,9 @@ view JoinScreen(memoir_id: Text) at "/join/{memoir_id}" in Shell {
           <a class="button primary" href="/books/{memoir_id}">"Open your book"</a>
         </footer>
       }
+      :turned_away => <p class="lead" role="status">
+        "You aren't in this family's circle of readers. If that's a mistake, have a word with {@name}."
+      </p>
       :own_memoir => {
         <p class="lead">
           "This is your own link. Send it to your relatives, and they can ask to join here."
