@@ -20,7 +20,7 @@ pub fn to_dating(when: When) -> Dating {
 }
 
 pub fn to_when(dating: Dating) -> When {
-  claim to_dating(result) == dating
+  claim means(result, dating)
 
   match dating {
     :in_year(year) => :in_year(year)
@@ -29,6 +29,15 @@ pub fn to_when(dating: Dating) -> When {
       direction: if offset.years < 0 { :before } else { :after },
       anchor_id: offset.anchor,
     })
+  }
+}
+
+pub spec fn means(when: When, dating: Dating) -> Bool {
+  match (when, dating) {
+    (:in_year(given), :in_year(saved)) => given == saved
+    (:relative(given), :relative(saved)) => given.anchor_id == saved.anchor
+      and saved.years == (if given.direction is :before { -1 } else { 1 }) * given.years
+    else => false
   }
 }
 

@@ -2,7 +2,7 @@
 import calls { Edit, Seen }
 import server/backend { Tx, User }
 import server/private_rows { Private }
-import ./access { DatedMemory }
+import ./access { DatedMemory, Storyteller }
 import ./calendar
 import ./dates { When }
 import ./family
@@ -50,6 +50,8 @@ export mutation write(
   question_id: Text?,
   details: Details,
 ) -> Text {
+  claim if succeeds { is_saved_as(db, user.id, result, details) }
+
   author = access.storyteller(db, user)
   if db.memories.count_under(author.id) >= max_memories {
     fail calls.invalid("A memoir holds {max_memories.with_commas()} memories, and yours is full.")
@@ -107,29 +109,36 @@ export mutation correct(
   change: Edit<Details>,
 ) -> Details {
   author = access.storyteller(db, user)
-  dated = author.memory(db, id)
-  Details { title, text, when, readers } = change.over(details_of(dated))
+  save_over(edit db, author, id, change.over(details_of(author.memory(db, id))), tx.now)
+  details_of(author.memory(db, id))
+}
 
-  memory = Memory {
-    ..dated.memory,
-    title,
-    text,
-    readers: sharing.check_readers(db, author, readers),
+fn save_over(edit db: State, author: Storyteller, id: Str, details: Details, now: Moment) {
+  claim if succeeds { is_saved_as(db, author.id, id, details) }
+
+  // In what's saved, the memories dated from this one move as far as it does, and no others move.
+  claim if succeeds {
+    spec was = old author.timeline(db)
+    spec moved = author.timeline(db).entry(id).year - was.entry(id).year
+    every other, entry in was.entries {
+      access.saved_date(db, author.id, other) is some(date)
+        and date.year - entry.year == if was.moves_with(other, id) { moved } else { 0 }
+    }
   }
 
+  dated = author.memory(db, id)
+  readers = sharing.check_readers(db, author, details.readers)
+  memory = Memory { ..dated.memory, title: details.title, text: details.text, readers }
   db.memories.put((author.id, id), Private(author.id, memory))
 
-  dating = dates.to_dating(when)
-  if dating != dated.date.dating {
-    this_year = calendar.this_year(tx.now)
-    timeline = author.timeline(db).with_correction(id, dating, this_year) catch refusal {
-      fail dates.explain(refusal, moved => author.memory(db, moved).memory.title)
-    }
-
-    db.timelines.put(author.id, Private(author.id, timeline))
+  dating = dates.to_dating(details.when)
+  if dating == dated.date.dating { return }
+  timeline = author.timeline(db)
+      .with_correction(id, dating, calendar.this_year(now)) catch refusal {
+    fail dates.explain(refusal, moved => author.memory(db, moved).memory.title)
   }
 
-  details_of(author.memory(db, id))
+  db.timelines.put(author.id, Private(author.id, timeline))
 }
 
 export mutation delete(user: User, edit db: State, seen: Seen<Saved>) {
@@ -138,4 +147,14 @@ export mutation delete(user: User, edit db: State, seen: Seen<Saved>) {
   seen.check_unchanged(Saved { id, details: details_of(author.memory(db, id)) })
   db.timelines.put(author.id, Private(author.id, author.timeline(db).without(id)))
   db.memories.remove((author.id, id))
+}
+
+// Whether the saved memory has just the words, the date and the readers that she gave.
+spec fn is_saved_as(db: State, memoir_id: Str, id: Str, details: Details) -> Bool {
+  access.saved_memory(db, memoir_id, id) is some(memory)
+    and memory.title == details.title
+    and memory.text == details.text
+    and (every reader: Text { memory.readers.has(reader) == details.readers.has(reader) })
+    and access.saved_date(db, memoir_id, id) is some(date)
+    and dates.means(details.when, date.dating)
 }
