@@ -55,7 +55,7 @@ fn set_up_family(name: Str) -> Customer {
   Customer {
     people: [copy author, kin],
     refused: [(signed_out, "/_calls/account/my_name")],
-    leavers: [(leaver, author.new_call(Server.family.turn_away(leaver_id)))],
+    leavers: [(leaver, author.new_call(Server.family.remove(leaver_id)))],
   }
 }
 

@@ -114,7 +114,7 @@ test "only her family has a book, and someone who comes back starts with an empt
     ((sam, sam_id), asking, stranger) = (relative_of(rose, "Sam"), joined("Max"), joined("Eve"))
     _ = remember(rose, "The move", :in_year(1960), [sam_id])
     asking.send(Server.family.ask_to_join(memoir_of(rose)))
-    rose.send(Server.family.turn_away(sam_id))
+    rose.send(Server.family.remove(sam_id))
 
     reading = Server.books.read(memoir_of(rose))
     for outsider in [copy sam, asking, stranger] {

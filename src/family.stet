@@ -70,7 +70,14 @@ export mutation let_in(user: User, edit db: State, person_id: Text) {
   db.memberships.put((user.id, person_id), Membership { ..membership, standing: :member })
 }
 
-export mutation turn_away(user: User, edit db: State, edit tx: Tx, person_id: Text) {
+// The page asks before it removes someone, so a Turn away that's out of date mustn't do that.
+export mutation turn_away(user: User, edit db: State, person_id: Text) {
+  membership = access.storyteller(db, user).membership(db, person_id)
+  if membership.standing is :member { fail calls.invalid("You've already let them in.") }
+  db.memberships.put((user.id, person_id), Membership { ..membership, standing: :turned_away })
+}
+
+export mutation remove(user: User, edit db: State, edit tx: Tx, person_id: Text) {
   author = access.storyteller(db, user)
   membership = author.membership(db, person_id)
   db.memberships.put((user.id, person_id), Membership { ..membership, standing: :turned_away })

@@ -68,3 +68,20 @@ test "a link has to lead to someone else's memoir" with scenarios {
       and e.kind is :signed_out
   })
 }
+
+test "she turns someone away and changes her mind, and a late refusal doesn't remove them"
+    with scenarios, test_tabs {
+  play(() => {
+    (rose, max) = (grandmother("Rose"), joined("Max"))
+    max.send(Server.family.ask_to_join(memoir_of(rose)))
+    late = Server.family.turn_away(rose.send(Server.family.mine()).asking[0].id)
+    tab = rose.open_tab("/family")
+    tab.click("Turn away Max")
+    expect max.open_tab("/join/{memoir_of(rose)}").has_text(css("main"), "have a word with Rose")
+
+    tab.click("People you've turned away or removed")
+    tab.click("Let in Max")
+    expect rose.send(late) fails e and e.message == "You've already let them in."
+    expect tab.texts(css(".members strong")) == ["Max"]
+  })
+}

@@ -103,7 +103,7 @@ test "a reader who is removed while she writes is dropped from the form" with sc
     tab.type("A title for it", "The shop")
     tab.type("Year", "1962")
     tab.click("Tick everyone")
-    rose.send(Server.family.turn_away(max))
+    rose.send(Server.family.remove(max))
     wait(5s)
     tab.click("Save this memory")
     expect rose.send(Server.books.mine()).pages.map(own => own.readers) == [["Lena"]]

@@ -97,7 +97,7 @@ test "a removed relative's questions go with them, and a relative can't decline 
     expect max.send(Server.prompts.decline(will)) fails _
     expect max.send(Server.prompts.question(will)) is none and prompt_for(rose) == "Sam: Your will?"
 
-    rose.send(Server.family.turn_away(sam_id))
+    rose.send(Server.family.remove(sam_id))
     rose.send(Server.family.let_in(sam_id))
     expect prompt_for(rose) == "Max: Job?"
   })

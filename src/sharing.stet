@@ -75,7 +75,9 @@ fn set_reader(edit db: State, author: Storyteller, id: Str, person_id: Str, may_
 
 // Returns each of them once, in a fixed order.
 pub fn check_readers(db: State, author: Storyteller, chosen: [Text]) -> List<Text> {
-  claim if succeeds { every id: Text { result.has(id) == chosen.has(id) } }
+  claim if succeeds {
+    every id: Text { result.has(id) == chosen.has(id) }
+  }
 
   members = family.people(db, author, :member).map(person => person.id)
   if not chosen.all(id => members.has(id)) {

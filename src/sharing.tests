@@ -60,7 +60,7 @@ test "a relative can't tick a memory, and she can't tick one for someone removed
     ticking = Server.sharing.choose(remember(rose, "Secret", :in_year(1960)), lena_id, true)
     expect lena.send(ticking) fails e and e.kind is :not_found
 
-    rose.send(Server.family.turn_away(lena_id))
+    rose.send(Server.family.remove(lena_id))
     expect rose.send(ticking) fails e
       and e.message == "One of the readers you chose is no longer in your family."
   })

@@ -88,7 +88,7 @@ view Remove(person: Person) {
         accept: "Remove them",
         is_destructive: true,
       )
-      if is_sure { await Server.family.turn_away(person.id) }
+      if is_sure { await Server.family.remove(person.id) }
     }
   >
     "Remove"
