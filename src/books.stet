@@ -3,6 +3,7 @@ import server/backend { User }
 import ../share/subjects { Subject }
 import ./access { DatedMemory }
 import ./account
+import ./family
 import ./state { Memoir, State }
 
 // `counted_from` is a phrase such as "2 years after “The move”".
@@ -25,13 +26,14 @@ export query mine(user: User, db: State) -> OwnBook {
 
   author = access.storyteller(db, user)
   memories = in_life_order(author.memories(db))
+  members = family.people(db, author, :member)
   OwnBook {
     storyteller: account.name_of(db, author.id),
     birth_year: author.memoir.birth_year,
     pages: memories.map(dated => OwnPage {
       id: dated.id,
       page: page_for(db, author.memoir, dated, memories),
-      readers: dated.memory.readers.map(id => account.name_of(db, id)).sorted(),
+      readers: family.labels(members, dated.memory.readers),
     }),
   }
 }

@@ -41,7 +41,9 @@ export mutation ask_to_join(user: User, edit db: State, edit tx: Tx, memoir_id: 
 
 // ## For the storyteller
 
-pub data Person { key id: Text, name: Text, email: Text }
+// `label` is the name, with the address too if someone else in the list has that name. Names run in
+// families, and ticking the wrong Anna would give a memory away.
+pub data Person { key id: Text, name: Text, email: Text, label: Text }
 
 pub data Family {
   memoir_id: Text,
@@ -90,8 +92,19 @@ pub fn people(db: State, author: access.Storyteller, standing: Standing) -> List
   var found = List<Person>()
   for id, membership in author.memberships(db) {
     if membership.standing != standing { continue }
-    found.push(Person { id, name: account.name_of(db, id), email: membership.email })
+    name = account.name_of(db, id)
+    found.push(Person { id, name, email: membership.email, label: name })
+  }
+
+  keys = found.map(person => unicode.name_key(person.name))
+  for i, edit person in found {
+    if keys.count(key => key == keys[i]) > 1 { person.label = "{person.name} ({person.email})" }
   }
 
   found.sorted_by(person => unicode.lower(person.name))
+}
+
+// Gives the labels of the members that have these ids.
+pub fn labels(members: [Person], ids: [Text]) -> List<Text> {
+  members.filter(person => ids.has(person.id)).map(person => person.label)
 }

@@ -15,23 +15,20 @@ pub data Selection { name: Text, rows: List<Row>, missed: List<Text> }
 
 export query for_relative(user: User, db: State, person_id: Text) -> Selection {
   author = access.storyteller(db, user)
-  if author.membership(db, person_id).standing is not :member {
-    fail calls.not_found("That person isn't in your family.")
-  }
+  members = family.people(db, author, :member)
+  relative = members.first_where(person => person.id == person_id)
+    else fail calls.not_found("That person isn't in your family.")
 
   rows = author.memories(db).map(dated => Row {
     id: dated.id,
     title: dated.memory.title,
     year: dated.date.year,
     is_chosen: dated.memory.readers.has(person_id),
-    others: dated.memory.readers
-      .filter(id => id != person_id)
-      .map(id => account.name_of(db, id))
-      .sorted(),
+    others: family.labels(members, dated.memory.readers.filter(id => id != person_id)),
   })
 
   Selection {
-    name: account.name_of(db, person_id),
+    name: relative.label,
     rows: rows.sorted_by(row => row.year),
     missed: missed_by(db, author, person_id),
   }

@@ -78,3 +78,18 @@ test "a form that was opened earlier can't put back a reader she has unticked" w
     expect titles(lena, rose).is_empty()
   })
 }
+
+test "two relatives with one name are told apart by their addresses" with scenarios, test_tabs {
+  play(() => {
+    rose = grandmother("Rose")
+    (_, (max, max_id)) = (relative_of(rose, "Anna"), relative_of(rose, "Max"))
+    id = remember(rose, "Wedding", :in_year(1965), [max_id])
+    theirs = max.open_tab("/account")
+    theirs.type("What your family calls you", "anna ")
+    theirs.click("Save the name")
+
+    expect rose.open_tab("/book/{id}").texts(css(".reader-boxes label"))
+      == ["Anna (Anna@example.com)", "anna (Max@example.com)"]
+    expect rose.open_tab("/book").texts(css(".readers")) == ["For anna (Max@example.com)"]
+  })
+}

@@ -8,6 +8,7 @@ import ../../src/reminders
 import ./layout { Field, Shell }
 
 view AccountScreen() at "/account" in Shell {
+  live name = await Server.account.my_name()
   live birth_year = await Server.memoirs.my_birth_year()
   live has_reminders = await Server.reminders.are_on()
 
@@ -17,6 +18,7 @@ view AccountScreen() at "/account" in Shell {
     <ReminderSwitch is_on={@has_reminders}/>
     <BirthYearForm birth_year={birth_year}/>
   }
+  <NameForm name={@name}/>
   <PasswordForm/>
 }
 
@@ -57,6 +59,24 @@ view BirthYearForm(birth_year: Year) {
     <Field label="The year you were born" class="year" inputmode="numeric" value={edit @draft}/>
     <p class="muted">"This decides where each chapter begins. No memory changes its year."</p>
     <footer><button>"Save the year"</button></footer>
+  </form>
+}
+
+view NameForm(name: account.UserName) {
+  var draft = Draft.of(name)
+
+  <form
+    class="card"
+    edits={edit @draft}
+    key={1}
+    on.submit={
+      await Server.account.rename(form)
+      toasts.show("Your name has been saved.", kind: :success)
+    }
+  >
+    <h2>"Your name"</h2>
+    <Field label="What your family calls you" value={edit @draft} required/>
+    <footer><button>"Save the name"</button></footer>
   </form>
 }
 

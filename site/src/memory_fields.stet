@@ -119,7 +119,7 @@ view ReaderFields(edit readers: Draft<List<Text>>, relatives: [Person]) {
       for person in relatives {
         <label>
           <input type="checkbox" value={person.id} checked={edit @readers}/>
-          {told_apart(person, relatives)}
+          {person.label}
         </label>
       }
     </div>
@@ -131,10 +131,4 @@ view ReaderFields(edit readers: Draft<List<Text>>, relatives: [Person]) {
       if @chosen.is_empty() { <span class="muted">"Only you will see it."</span> }
     </div>
   }
-}
-
-// Names run in families, and ticking the wrong Anna would give a memory away.
-fn told_apart(person: Person, relatives: [Person]) -> Text {
-  has_namesake = relatives.count(other => other.name == person.name) > 1
-  if has_namesake { "{person.name} ({person.email})" } else { person.name }
 }
