@@ -13,7 +13,7 @@ The *storyteller* is the grandmother, or whoever else starts a memoir. Her *rela
 | Who | May see | May do |
 |-|-|-|
 | The storyteller | All her memories, one prompt at a time, and who is in her family or asking to be | Write, date, correct and delete memories, choose their readers, put off or decline a question, close a subject, let people in and remove them |
-| A relative | The memories chosen for them, their own questions, her year of birth, and which subjects are closed | Send a question, and take it back while it's waiting |
+| A relative | The memories chosen for them and the questions that those answer, their own questions, her year of birth, and which subjects are closed | Send a question, and take it back while it's waiting |
 | Someone signed in who has her link | Her name | Ask to be let in |
 | Anyone else | Nothing | Create an account, and start a memoir of their own |
 
@@ -26,3 +26,27 @@ The *storyteller* is the grandmother, or whoever else starts a memoir. Her *rela
 7. No memory is dated from itself, even through others.
 8. Only she lets people into her family. Someone she removes can no longer read or ask anything.
 9. Nobody asks a question in someone else's name, or changes its words.
+
+## Other rules
+**Prompts**
+- Relatives take turns, each with their oldest question. A new question doesn't replace the one on show.
+- An invitation comes when no question is ready, and after two answers in a row. She can skip it if a question is ready, and can always write without a prompt.
+- The thinnest decade has the fewest memories for each year that she has lived of it. A tie goes to the earliest.
+- "Another week" holds a question back for seven days. A declined question never returns.
+- A relative can have ten questions waiting, of up to 500 characters each. They see "Set aside" alike for one that's declined, on a closed subject, or answered only for others.
+- If a question stops waiting while she answers it, her memory is saved without it.
+- An email reminds her a week after her last memory, and doesn't quote the prompt. She can turn these off, and they pause after four until she writes again.
+
+**Memories**
+- A memory has a title of up to 120 characters and a text of up to 50,000. A memoir holds 2,000.
+- Its year is from 1800 to the present, so it may be before her birth. A correction that would push any memory outside that is refused.
+- Memories of the same year are in the order she wrote them.
+- When a memory is deleted, those dated from it keep their years.
+- A relative's memory moves when a hidden one that it's dated from is corrected. They see the new year, and not why.
+- Unfinished writing is kept on her device, even after she signs out.
+
+**The family**
+- A new memory has no readers until she ticks them. A new relative has no memories until she chooses some.
+- Removing a relative unticks them everywhere and sets aside their waiting questions. Someone who was removed or turned away can't ask again, but she can let them in.
+- She sees each relative's email address. Relatives see only the names of those who asked the questions in their book.
+- She can correct her year of birth, which has to make her 120 or younger. That changes the chapters, and no memory's year.
