@@ -25,6 +25,9 @@ h1, h2, h3 { font-family: var(--font-book); letter-spacing: -0.01em; overflow-wr
 .shell nav .badge { color: var(--primary-foreground); background: var(--primary) }
 .card > p, .card > h2, .card > ul { margin-block: 0 }
 .list > li { align-items: center }
+.list small { white-space: normal; overflow-wrap: anywhere }
+.list.sent > li > div, .list > .person > div { flex: 1 1 13rem }
+p.alert { max-width: none }
 .brand { font-family: var(--font-book); font-size: 1.2rem }
 .lead { font-size: 1.2rem; line-height: 1.55; color: var(--muted-foreground) }
 input.year { width: 7rem }
@@ -42,8 +45,6 @@ input.year { width: 7rem }
 fieldset[name=code] { display: contents }
 
 /* The family */
-.list > .person > div { flex: 1 1 12rem }
-.person small { white-space: normal; overflow-wrap: anywhere }
 .family-link input { flex: 1 1 16rem; width: auto }
 
 /* A memory keeps every space and line that she typed. */
@@ -91,6 +92,7 @@ fieldset[name=code] { display: contents }
 }
 
 @media print {
+  :root { color-scheme: light }
   .screen-only, .shell > header { display: none }
   .book, .chapter { display: block }
   .cover { padding-top: 8cm }
@@ -132,7 +134,7 @@ fieldset[name=code] { display: contents }
 .asker strong { color: var(--foreground) }
 .asker > svg { width: 1.4rem; height: 1.4rem; color: var(--primary-text) }
 .idea em { font-family: var(--font-book); color: var(--foreground) }
-.prompt > footer { margin-top: 0.6rem }
+.prompt > footer { margin-top: 0.6rem; justify-content: start }
 .prompt > footer > :is(button, .button) { min-height: 3rem; padding-inline: 1.2rem; font-size: 1.05rem }
 .aside { max-width: none; text-align: center }
 

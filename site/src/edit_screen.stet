@@ -25,9 +25,9 @@ view EditScreen(id: Text) at "/book/{id}" in Shell {
       <h1>"Change a memory"</h1>
       <p>"You wrote it on {locale.moment_date(@opened.written_at, :long)}."</p>
     </hgroup>
-    <DeleteButton opened={@opened}/>
   </header>
   <EditForm opened={@opened} choices={Choices { ..@choices, anchors: @anchors }}/>
+  <div class="row"><DeleteButton opened={@opened}/></div>
 }
 
 view EditForm(opened: Opened, choices: Choices) {
@@ -95,7 +95,6 @@ view DeleteButton(opened: Opened) {
   }
 
   <button
-    class="ghost"
     on.click={
       is_sure = await dialog.confirm(
         "Delete “{opened.saved.details.title}”?",
