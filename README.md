@@ -12,12 +12,12 @@ It needs Node 22.15 or later. Create an account, enter the code that's printed, 
 These are about what the server saves and sends, in calls that succeed. They take Stet's store and sign-in on trust.
 
 - **A relative's book** has every memory that was chosen for them and no others, with the saved title, text and year, in order of year. Only someone in the family gets one.
-- **Writing or changing a memory** saves exactly the words, the date and the readers that she gave. Nobody else can write, change or delete her memories.
+- **Writing or changing a memory** saves exactly the words, the date and the readers that she gave. Nobody else can write, change or delete her memories. Ticking memories on one relative's screen is only tested.
 - **Correcting a date** moves whatever is dated from that memory by the same number of years, and nothing else. The timeline refuses a date only for an unknown memory, a circle, or a year that's out of range.
 - **No memory is dated from itself,** even through others.
 - **A closed subject** stays closed, and no question can be sent on it. No question or suggestion that's tagged with it is in her prompt, on her writing screen or in her book.
 - **The thinnest decade** is the one chosen, of those she has lived, from the years that it's given. Gathering those years is only tested.
-- **The next question** is one that's still waiting, and there is one whenever any is ready. Whose turn it is, and when an invitation comes instead, are only tested.
+- **The next question** is one that's still waiting, and there is one whenever any is ready. Gathering the questions, whose turn it is, and when an invitation comes instead, are only tested.
 - **Only she lets someone into her family.** Only a relative asks a question, in their own name, and nobody changes its words.
 
 Two more rules are checked on every change, and not proved: a memory's readers are in the family, and every memory has a date.

@@ -4,6 +4,7 @@ import server/scenarios { TestClient, anonymous, kill, start }
 import ./account { joined }
 import ./cast { details, grandmother, memoir_of, relative_of, remember, years_after, years_before }
 import ./main { play }
+import ./memories { Details }
 import ./family
 
 test "her book runs in life order, in a chapter for each decade" with scenarios, test_tabs {
@@ -139,5 +140,24 @@ test "someone in two families has a separate book from each" with scenarios, tes
     _ = remember(ida, "The farm", :in_year(1950), [lena_id])
     expect lena.open_tab("/books").texts(css(".volume strong, .volume small"))
       == ["Ida", "1 memory for you", "Rose", "0 memories for you"]
+  })
+}
+
+test "a book keeps her empty lines, and a long word fits a phone" with scenarios, test_tabs {
+  set_time_limit(2m)
+  play(() => {
+    rose = grandmother("Rose")
+    for text in ["One two", "One\n\n\ntwo", "o".repeat(300)] {
+      _ = rose.send(Server.memories.write(none, Details {
+        ..details("Poem", :in_year(1950)),
+        text,
+      }))
+    }
+
+    tab = rose.open_tab("/book")
+    tab.resize(390, 800)
+    boxes = tab.bounding_boxes(css(".story"))
+    expect (boxes[1].height / boxes[0].height).round() == 4.0
+    expect boxes[2].x + boxes[2].width <= 390.0 and not tab.overflows_horizontally(css(".book"))
   })
 }

@@ -35,3 +35,8 @@ pub fn for_decade(decade: Int, memory_count: Size, closed: [Subject]) -> Idea? {
   chosen = suitable[memory_count % suitable.size]
   Idea { subject: chosen.subject, text: chosen.text }
 }
+
+test "each memory brings a new idea, and every decade has one" {
+  expect for_decade(0, 0, [])?.subject == :home and for_decade(0, 1, [])?.subject == :pastimes
+  expect for_decade(each(0..=12), 0, []) is not none
+}

@@ -113,6 +113,7 @@ test "she answers one question, and the next waits a week unless she asks for it
     _ = (send_question(lena, rose, :food, "Soup?"), send_question(lena, rose, :work, "Job?"))
     tab = rose.open_tab("/")
     expect tab.texts(css("h1")) == ["Soup?"] and not tab.received_text().contains("Job?")
+    expect tab.texts(css(".asker strong, .asker .badge")) == ["Lena", "Food and cooking"]
     tab.click("Write my answer")
     expect tab.texts(css("h1")) == ["Soup?"]
     fill_in(tab, "Barley soup", 1950)
@@ -165,6 +166,8 @@ test "she puts off one question, declines another, and closes a third's subject"
       "Tell us about your childhood.",
       "What did you play, and where?",
     ]
+    expect lena.send(Server.questions.mine(memoir_of(rose))).sent.map(it => (it.text, it.status))
+      == [("Farm?", :set_aside), ("Flat?", :set_aside), ("Will?", :set_aside), ("Soup?", :waiting)]
   })
 }
 
@@ -222,6 +225,7 @@ test "the map counts each decade's memories, and follows a corrected birth"
     tab = rose.open_tab("/")
     unexplored = List.filled(6, Text("Unexplored"))
     expect tab.texts(css(".life .count")) == ["1 memory", "3 memories"] + unexplored + ["1 memory"]
+    expect tab.texts(css(".life strong, .life small"))[3..6] == ["teens", "From 1952", "3 memories"]
     expect tab.count(css(".marks span")) == 86 and tab.count(css(".level-1")) == 3
     expect tab.attribute(css(".level-2"), "title") == "1952: 2 memories"
 

@@ -31,6 +31,8 @@ fn all_agree(entries: Map<Text, Entry>) -> Bool {
 }
 
 pub fn Timeline.entry(self, id: Str) -> Entry {
+  claim @entries.get(id) == result
+
   @entries.get(id) else panic("every memory has a date")
 }
 
