@@ -172,6 +172,10 @@ pub spec fn saved_date(db: State, memoir_id: Str, id: Str) -> Entry? {
   (try (try db.timelines.row(memoir_id)).read(private_rows.read_as(memoir_id))).entries.get(id)
 }
 
+pub spec fn is_chosen(db: State, memoir_id: Str, id: Str, reader_id: Str) -> Bool {
+  saved_memory(db, memoir_id, id) is some(memory) and memory.readers.has(reader_id)
+}
+
 pub spec fn has_closed(db: State, memoir_id: Str, subject: Subject) -> Bool {
   db.memoirs.row(memoir_id) is some(memoir) and memoir.closed.has(subject)
 }

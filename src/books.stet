@@ -1,7 +1,7 @@
 // Memories in the order that they were lived.
 import server/backend { User }
 import ../share/subjects { Subject }
-import ./access { DatedMemory }
+import ./access { DatedMemory, is_chosen }
 import ./account
 import ./family
 import ./state { Memoir, State }
@@ -78,10 +78,6 @@ export query read(user: User, db: State, memoir_id: Text) -> Book {
     pages: memories.map(dated => page_for(db, reader.memoir, dated, memories)),
     latest: latest_position(memories),
   }
-}
-
-spec fn is_chosen(db: State, memoir_id: Str, id: Str, reader_id: Str) -> Bool {
-  access.saved_memory(db, memoir_id, id) is some(memory) and memory.readers.has(reader_id)
 }
 
 spec fn is_copy(page: Page, db: State, memoir_id: Str, id: Str) -> Bool {

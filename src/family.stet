@@ -4,6 +4,7 @@ import unicode
 import server/backend { Tx, User }
 import ./access
 import ./account
+import ./kept
 import ./prompts
 import ./sharing
 import ./state { Membership, Standing, State }
@@ -80,6 +81,16 @@ export mutation turn_away(user: User, edit db: State, person_id: Text) {
 }
 
 export mutation remove(user: User, edit db: State, edit tx: Tx, person_id: Text) {
+  claim if succeeds {
+    db.memberships.row((user.id, person_id))?.standing == :turned_away
+  }
+
+  claim if succeeds {
+    every id: Text { not access.is_chosen(db, user.id, id, person_id) }
+  }
+
+  claim kept.all_but_reader(old db, db, user.id, person_id) and kept.dates(old db, db)
+
   author = access.storyteller(db, user)
   membership = author.membership(db, person_id)
   db.memberships.put((user.id, person_id), Membership { ..membership, standing: :turned_away })

@@ -2,9 +2,10 @@
 import calls { Seen }
 import server/backend { User }
 import server/private_rows { Private }
-import ./access { DatedMemory, Storyteller }
+import ./access { DatedMemory, is_chosen, Storyteller }
 import ./account
 import ./family
+import ./kept
 import ./state { Memory, State }
 
 // `others` names its other readers.
@@ -35,6 +36,10 @@ export query for_relative(user: User, db: State, person_id: Text) -> Selection {
 }
 
 fn missed_by(db: State, author: Storyteller, person_id: Str) -> List<Text> {
+  claim every id in result {
+    access.saved_memory(db, author.id, id) is some(memory) and not memory.readers.is_empty()
+  }
+
   others = family.people(db, author, :member).filter(person => person.id != person_id)
 
   // In a family of one, "everyone else" would take in the memories that she keeps to herself.
@@ -46,23 +51,53 @@ fn missed_by(db: State, author: Storyteller, person_id: Str) -> List<Text> {
 }
 
 export mutation choose(user: User, edit db: State, id: Text, person_id: Text, may_read: Bool) {
+  claim if succeeds { is_chosen(db, user.id, id, person_id) == may_read }
+  claim kept.other_memories(old db, db, user.id, id)
+  claim kept.all_but_reader(old db, db, user.id, person_id) and kept.dates(old db, db)
+
   author = access.storyteller(db, user)
   set_reader(edit db, author, id, person_id, may_read)
 }
 
 // Gives a relative the memories that they've missed, if those are still the ones that she saw.
 export mutation catch_up(user: User, edit db: State, person_id: Text, missed: Seen<List<Text>>) {
+  claim if succeeds {
+    every id: Text {
+      is_chosen(db, user.id, id, person_id)
+        == (is_chosen(old db, user.id, id, person_id) or missed.value.has(id))
+    }
+  }
+
+  // Whatever the page sends, this never gives away a memory that she was keeping to herself.
+  claim if succeeds {
+    every id: Text {
+      if access.saved_memory(old db, user.id, id) is some(was) and was.readers.is_empty() {
+        not is_chosen(db, user.id, id, person_id)
+      }
+    }
+  }
+
+  claim kept.all_but_reader(old db, db, user.id, person_id) and kept.dates(old db, db)
+
   author = access.storyteller(db, user)
   ids = missed_by(db, author, person_id)
   missed.check_unchanged(ids)
-  for id in ids {
-    invariant changed_only_hers(old db, db, author.id)
+  for done, id in ids {
+    invariant kept.all_but_reader(old db, db, author.id, person_id)
+    invariant every other: Text {
+      is_chosen(db, author.id, other, person_id)
+        == (is_chosen(old db, author.id, other, person_id) or ids[..done].has(other))
+    }
 
     set_reader(edit db, author, id, person_id, true)
   }
 }
 
 fn set_reader(edit db: State, author: Storyteller, id: Str, person_id: Str, may_read: Bool) {
+  claim if succeeds { is_chosen(db, author.id, id, person_id) == may_read }
+  claim kept.other_memories(old db, db, author.id, id)
+  claim kept.all_but_reader(old db, db, author.id, person_id)
+
   memory = author.memory(db, id).memory
   var chosen = memory.readers.filter(reader => reader != person_id)
   if may_read { chosen.push(person_id) }
@@ -85,18 +120,20 @@ pub fn check_readers(db: State, author: Storyteller, chosen: [Text]) -> List<Tex
 }
 
 pub fn remove_reader(edit db: State, author: Storyteller, reader_id: Str) {
-  for dated in author.memories(db) {
-    invariant changed_only_hers(old db, db, author.id)
+  claim every id: Text { not is_chosen(db, author.id, id, reader_id) }
+  claim kept.all_but_reader(old db, db, author.id, reader_id)
+
+  memories = author.memories(db)
+  for done, dated in memories {
+    invariant kept.all_but_reader(old db, db, author.id, reader_id)
+    invariant every id: Text {
+      if is_chosen(db, author.id, id, reader_id) {
+        is_chosen(old db, author.id, id, reader_id) and not memories[..done].any(it => it.id == id)
+      }
+    }
 
     if not dated.memory.readers.has(reader_id) { continue }
     readers = dated.memory.readers.filter(id => id != reader_id)
     db.memories.put((author.id, dated.id), Private(author.id, Memory { ..dated.memory, readers }))
-  }
-}
-
-spec fn changed_only_hers(before: State, after: State, author_id: Str) -> Bool {
-  every key: (Text, Text) {
-    after.memories.row(key) == before.memories.row(key)
-      or (key.0 == author_id and after.memories.row(key)?.owner == author_id)
   }
 }

@@ -52,6 +52,33 @@ test "catching up never gives away what she keeps to herself" with scenarios {
   })
 }
 
+test "her words outlast a tick, a catch-up and a removal" with scenarios {
+  play(() => {
+    rose = grandmother("Rose")
+    ((_, lena_id), (_, sam_id)) = (relative_of(rose, "Lena"), relative_of(rose, "Sam"))
+    written = Details {
+      title: " Snow ",
+      text: "\n  It fell.\t\n\n",
+      when: :in_year(1947),
+      readers: [],
+    }
+
+    id = rose.send(Server.memories.write(none, written))
+
+    steps: List<(calls.ExportCall<()>, List<Text>)> = [
+      (Server.sharing.choose(id, lena_id, true), [lena_id]),
+      (Server.sharing.catch_up(sam_id, Seen.of([id])), [lena_id, sam_id]),
+      (Server.family.remove(lena_id), [sam_id]),
+      (Server.sharing.choose(id, sam_id, false), []),
+    ]
+
+    for (change, readers) in steps {
+      rose.send(change)
+      expect rose.send(Server.memories.open(id)).saved.details == Details { ..written, readers }
+    }
+  })
+}
+
 test "a relative can't tick a memory, and she can't tick one for someone removed" with scenarios {
   play(() => {
     rose = grandmother("Rose")

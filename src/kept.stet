@@ -1,0 +1,34 @@
+// What a change leaves as it was. The mutations' claims use these, which are never run. Each speaks
+// of every memoir, and not just the caller's.
+import ./access { saved_memory }
+import ./state { Memory, State }
+
+// Every memory has the words and the readers that it had, and none has come or gone.
+pub spec fn memories(before: State, after: State) -> Bool {
+  every key: (Text, Text) { after.memories.row(key) == before.memories.row(key) }
+}
+
+// The same, apart from one memory.
+pub spec fn other_memories(before: State, after: State, memoir_id: Text, id: Text) -> Bool {
+  every key: (Text, Text) {
+    key == (memoir_id, id) or after.memories.row(key) == before.memories.row(key)
+  }
+}
+
+// The same, apart from which of one memoir's memories one person may read.
+pub spec fn all_but_reader(before: State, after: State, memoir_id: Text, person_id: Text) -> Bool {
+  every key: (Text, Text) {
+    after.memories.row(key) == before.memories.row(key)
+      or (key.0 == memoir_id
+        and saved_memory(before, memoir_id, key.1) is some(was)
+        and saved_memory(after, memoir_id, key.1) is some(now)
+        and now == Memory { ..was, readers: now.readers }
+        and every other: Text {
+          other == person_id or now.readers.has(other) == was.readers.has(other)
+        })
+  }
+}
+
+pub spec fn dates(before: State, after: State) -> Bool {
+  identical(after.timelines, before.timelines)
+}
