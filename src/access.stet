@@ -40,6 +40,10 @@ pub fn Storyteller.timeline(self, db: State) -> Timeline { timeline_for(db, @rea
 pub fn Storyteller.memories(self, db: State) -> List<DatedMemory> { memories_for(db, @reader) }
 
 pub fn Storyteller.memory(self, db: State, id: Str) -> DatedMemory {
+  claim if succeeds {
+    saved_memory(db, @id, id) == result.memory and saved_date(db, @id, id) == result.date
+  }
+
   stored = db.memories.get((@id, id)) else fail calls.not_found("That memory has been deleted.")
   open_memory(db, @reader, id, stored, @timeline(db))
 }
@@ -111,6 +115,8 @@ pub fn own_standings(db: State, user: User) -> Map<Text, Standing> {
 // ## Looking inside private rows
 
 fn timeline_for(db: State, reader: Reader) -> Timeline {
+  claim identical(result, saved_timeline(db, reader.owner) else Timeline {})
+
   stored = db.timelines.get(reader.owner) else return Timeline {}
   stored.read(reader) else panic("a timeline belongs to its storyteller")
 }
@@ -168,8 +174,12 @@ pub spec fn saved_memory(db: State, memoir_id: Str, id: Str) -> Memory? {
   (try db.memories.row((memoir_id, id))).read(private_rows.read_as(memoir_id))
 }
 
+pub spec fn saved_timeline(db: State, memoir_id: Str) -> Timeline? {
+  (try db.timelines.row(memoir_id)).read(private_rows.read_as(memoir_id))
+}
+
 pub spec fn saved_date(db: State, memoir_id: Str, id: Str) -> Entry? {
-  (try (try db.timelines.row(memoir_id)).read(private_rows.read_as(memoir_id))).entries.get(id)
+  (try saved_timeline(db, memoir_id)).entries.get(id)
 }
 
 pub spec fn is_chosen(db: State, memoir_id: Str, id: Str, reader_id: Str) -> Bool {

@@ -1,6 +1,6 @@
 // What a change leaves as it was. The mutations' claims use these, which are never run. Each speaks
 // of every memoir, and not just the caller's.
-import ./access { saved_memory }
+import ./access { saved_date, saved_memory }
 import ./state { Memory, State }
 
 // Every memory has the words and the readers that it had, and none has come or gone.
@@ -31,4 +31,10 @@ pub spec fn all_but_reader(before: State, after: State, memoir_id: Text, person_
 
 pub spec fn dates(before: State, after: State) -> Bool {
   identical(after.timelines, before.timelines)
+}
+
+pub spec fn other_dates(before: State, after: State, memoir_id: Text, id: Text) -> Bool {
+  every key: (Text, Text) {
+    key == (memoir_id, id) or saved_date(after, key.0, key.1) == saved_date(before, key.0, key.1)
+  }
 }

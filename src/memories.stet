@@ -2,10 +2,11 @@
 import calls { Edit, Seen }
 import server/backend { Tx, User }
 import server/private_rows { Private }
-import ./access { DatedMemory, Storyteller }
+import ./access { DatedMemory, saved_date, saved_memory, Storyteller }
 import ./calendar
 import ./dates { When }
 import ./family
+import ./kept
 import ./prompts
 import ./reminders
 import ./sharing
@@ -51,6 +52,14 @@ export mutation write(
   details: Details,
 ) -> Text {
   claim if succeeds { is_saved_as(db, user.id, result, details) }
+  claim if succeeds and saved_memory(db, user.id, result)?.question_id is some(answered) {
+    question_id == answered
+  }
+
+  // It takes no other memory's place, and every other has the words, readers and date that it had.
+  claim if succeeds { (old db).memories.row((user.id, result)) is none }
+  claim if succeeds { kept.other_memories(old db, db, user.id, result) }
+  claim if succeeds { kept.other_dates(old db, db, user.id, result) }
 
   author = access.storyteller(db, user)
   if db.memories.count_under(author.id) >= max_memories {
@@ -108,6 +117,18 @@ export mutation correct(
   id: Text,
   change: Edit<Details>,
 ) -> Details {
+  spec given = change.stand_in().now
+  claim if succeeds { is_saved_as(db, user.id, id, given) }
+
+  // The form goes on from the reply, so that has to be exact too.
+  claim if succeeds { is_saved_as(db, user.id, id, result) }
+
+  // A form that's out of date is refused, so it can't put back a reader that she has unticked.
+  claim if succeeds { is_saved_as(old db, user.id, id, change.stand_in().was) }
+
+  claim if succeeds { keeps_the_rest(old db, db, user.id, id) }
+  claim if succeeds { moves_its_followers(old db, db, user.id, id) }
+
   author = access.storyteller(db, user)
   save_over(edit db, author, id, change.over(details_of(author.memory(db, id))), tx.now)
   details_of(author.memory(db, id))
@@ -115,16 +136,8 @@ export mutation correct(
 
 fn save_over(edit db: State, author: Storyteller, id: Str, details: Details, now: Moment) {
   claim if succeeds { is_saved_as(db, author.id, id, details) }
-
-  // In what's saved, the memories dated from this one move as far as it does, and no others move.
-  claim if succeeds {
-    spec was = old author.timeline(db)
-    spec moved = author.timeline(db).entry(id).year - was.entry(id).year
-    every other, entry in was.entries {
-      access.saved_date(db, author.id, other) is some(date)
-        and date.year - entry.year == if was.moves_with(other, id) { moved } else { 0 }
-    }
-  }
+  claim if succeeds { keeps_the_rest(old db, db, author.id, id) }
+  claim if succeeds { moves_its_followers(old db, db, author.id, id) }
 
   dated = author.memory(db, id)
   readers = sharing.check_readers(db, author, details.readers)
@@ -142,6 +155,23 @@ fn save_over(edit db: State, author: Storyteller, id: Str, details: Details, now
 }
 
 export mutation delete(user: User, edit db: State, seen: Seen<Saved>) {
+  claim if succeeds { db.memories.row((user.id, seen.value.id)) is none }
+  claim kept.other_memories(old db, db, user.id, seen.value.id)
+
+  // Every other memory stays in its year. Only one that was dated from this one is dated anew, so
+  // the rest still move with a later correction.
+  claim every other: Text {
+    if succeeds and other != seen.value.id and saved_date(old db, user.id, other) is some(was) {
+      saved_date(db, user.id, other) is some(now)
+        and now.year == was.year
+        and if was.dating is :relative(offset) and offset.anchor == seen.value.id {
+          now.dating == :in_year(was.year)
+        } else {
+          now.dating == was.dating
+        }
+    }
+  }
+
   author = access.storyteller(db, user)
   id = seen.value.id
   seen.check_unchanged(Saved { id, details: details_of(author.memory(db, id)) })
@@ -149,12 +179,34 @@ export mutation delete(user: User, edit db: State, seen: Seen<Saved>) {
   db.memories.remove((author.id, id))
 }
 
+// ## For the claims
+
 // Whether the saved memory has just the words, the date and the readers that she gave.
 spec fn is_saved_as(db: State, memoir_id: Str, id: Str, details: Details) -> Bool {
-  access.saved_memory(db, memoir_id, id) is some(memory)
+  saved_memory(db, memoir_id, id) is some(memory)
     and memory.title == details.title
     and memory.text == details.text
     and (every reader: Text { memory.readers.has(reader) == details.readers.has(reader) })
-    and access.saved_date(db, memoir_id, id) is some(date)
+    and saved_date(db, memoir_id, id) is some(date)
     and dates.means(details.when, date.dating)
+}
+
+// After a correction, the memory answers the same question, and the others are as they were.
+spec fn keeps_the_rest(before: State, after: State, memoir_id: Text, id: Text) -> Bool {
+  kept.other_memories(before, after, memoir_id, id)
+    and saved_memory(before, memoir_id, id) is some(was)
+    and saved_memory(after, memoir_id, id) is some(now)
+    and (now.written_at, now.question_id) == (was.written_at, was.question_id)
+}
+
+// The memories that are dated from this one move as far as it does, and no others move.
+spec fn moves_its_followers(before: State, after: State, memoir_id: Text, id: Text) -> Bool {
+  was = access.saved_timeline(before, memoir_id) else return false
+  now = access.saved_timeline(after, memoir_id) else return false
+  (some(from), some(to)) = (was.entries.get(id), now.entries.get(id)) else return false
+  every other, entry in was.entries {
+    now.entries.get(other) is some(date)
+      and (other == id or date.dating == entry.dating)
+      and date.year - entry.year == if was.moves_with(other, id) { to.year - from.year } else { 0 }
+  }
 }

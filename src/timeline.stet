@@ -130,6 +130,10 @@ pub fn Timeline.without(self, id: Str) -> Timeline {
     result.entries.get(other)?.year == if other == id { none } else { @entries.get(other)?.year }
   }
 
+  claim every other, was in @entries {
+    other == id or result.entries.get(other) == was.freed_from(id)
+  }
+
   var entries = Map<Text, Entry>()
   for other, entry in @entries {
     invariant every key: Text {
