@@ -2,6 +2,7 @@
 import calls { Edit }
 import server/backend { Password, Session, User }
 import ./account_mail
+import ./kept
 import ./state { database, State }
 
 pub type UserName = state.UserName
@@ -13,6 +14,8 @@ export query my_name(user: User, db: State) -> UserName {
 }
 
 export mutation rename(user: User, edit db: State, change: Edit<UserName>) -> UserName {
+  claim kept.memories(old db, db)
+
   name = change.over(db.names.get(user.id) else panic("joining saves a name"))
   db.names.put(user.id, name)
   name

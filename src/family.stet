@@ -27,6 +27,8 @@ export query invitation(user: User, db: State, memoir_id: Text) -> Invitation {
 }
 
 export mutation ask_to_join(user: User, edit db: State, edit tx: Tx, memoir_id: Text) {
+  claim kept.memories(old db, db)
+
   storyteller = access.invited_by(db, memoir_id)
   if memoir_id == user.id { fail calls.invalid("This is your own memoir.") }
   standing = access.own_standing(db, user, memoir_id)
@@ -69,12 +71,16 @@ export query asking_count(user: User, db: State) -> Int {
 }
 
 export mutation let_in(user: User, edit db: State, person_id: Text) {
+  claim kept.memories(old db, db)
+
   membership = access.storyteller(db, user).membership(db, person_id)
   db.memberships.put((user.id, person_id), Membership { ..membership, standing: :member })
 }
 
 // The page asks before it removes someone, so a Turn away that's out of date mustn't do that.
 export mutation turn_away(user: User, edit db: State, person_id: Text) {
+  claim kept.memories(old db, db)
+
   membership = access.storyteller(db, user).membership(db, person_id)
   if membership.standing is :member { fail calls.invalid("You've already let them in.") }
   db.memberships.put((user.id, person_id), Membership { ..membership, standing: :turned_away })

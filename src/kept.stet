@@ -3,12 +3,12 @@
 import ./access { saved_date, saved_memory }
 import ./state { Memory, State }
 
-// Every memory has the words and the readers that it had, and none has come or gone.
+// Every memory has the words, the readers and the date that it had, and none has come or gone.
 pub spec fn memories(before: State, after: State) -> Bool {
-  every key: (Text, Text) { after.memories.row(key) == before.memories.row(key) }
+  identical(after.memories, before.memories) and dates(before, after)
 }
 
-// The same, apart from one memory.
+// Every memory but one has the words and the readers that it had, and no other has come or gone.
 pub spec fn other_memories(before: State, after: State, memoir_id: Text, id: Text) -> Bool {
   every key: (Text, Text) {
     key == (memoir_id, id) or after.memories.row(key) == before.memories.row(key)

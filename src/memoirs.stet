@@ -5,6 +5,7 @@ import ../share/subjects { Subject }
 import ../share/years { Year }
 import ./access
 import ./calendar
+import ./kept
 import ./reminders
 import ./state { Memoir, State }
 
@@ -13,6 +14,8 @@ const oldest_age = 120
 export query is_started(user: User, db: State) -> Bool { access.has_memoir(db, user) }
 
 export mutation start(user: User, edit db: State, edit tx: Tx, birth_year: Year) {
+  claim kept.memories(old db, db)
+
   if access.has_memoir(db, user) { fail calls.invalid("You've already started your memoir.") }
   check_birth_year(birth_year, tx.now)
   db.memoirs.insert(user.id, Memoir { birth_year })
@@ -29,6 +32,8 @@ export mutation correct_birth_year(
   edit tx: Tx,
   change: Edit<Year>,
 ) -> Year {
+  claim kept.memories(old db, db)
+
   memoir = access.storyteller(db, user).memoir
   birth_year = change.over(memoir.birth_year)
   check_birth_year(birth_year, tx.now)
@@ -49,6 +54,7 @@ export query closed_subjects(user: User, db: State) -> List<Subject> {
 }
 
 export mutation close_subject(user: User, edit db: State, subject: Subject) {
+  claim kept.memories(old db, db)
   claim if succeeds { access.has_closed(db, user.id, subject) }
 
   memoir = access.storyteller(db, user).memoir

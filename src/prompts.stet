@@ -9,6 +9,7 @@ import ./account
 import ./calendar
 import ./coverage { Decade }
 import ./ideas { Idea }
+import ./kept
 import ./questions
 import ./state { Memoir, Question, State }
 import ./turns
@@ -108,6 +109,8 @@ fn decades_of(db: State, author: Storyteller, now: Moment) -> List<Decade> {
 // ## Moving on
 
 export mutation put_off(user: User, edit db: State, edit tx: Tx, id: Text) {
+  claim kept.memories(old db, db)
+
   author = access.storyteller(db, user)
   waiting = waiting_question(db, author, id) else fail no_longer_waiting()
   later = Question { ..waiting, put_off_until: tx.now + calendar.week }
@@ -115,10 +118,14 @@ export mutation put_off(user: User, edit db: State, edit tx: Tx, id: Text) {
 }
 
 export mutation decline(user: User, edit db: State, edit tx: Tx, id: Text) {
+  claim kept.memories(old db, db)
+
   if not settle(edit db, access.storyteller(db, user), id, tx.now) { fail no_longer_waiting() }
 }
 
 export mutation skip_invitation(user: User, edit db: State) {
+  claim kept.memories(old db, db)
+
   memoir = access.storyteller(db, user).memoir
   db.memoirs.put(user.id, Memoir { ..memoir, questions_in_a_row: 0 })
 }

@@ -7,6 +7,7 @@ import ../share/subjects { Subject }
 import ./access
 import ./account
 import ./books
+import ./kept
 import ./state { Memoir, Question, State }
 
 pub type QuestionText = state.QuestionText
@@ -64,6 +65,8 @@ data NewQuestion { id: Text, memoir_id: Text, subject: Subject, text: QuestionTe
 
 NewQuestion is backend.Change {
   fn save(self, user: User, edit db: State, edit tx: Tx) {
+    claim kept.memories(old db, db)
+
     asker = access.relative(db, user, @memoir_id)
     if asker.memoir.closed.has(@subject) {
       storyteller = account.name_of(db, @memoir_id)
@@ -82,6 +85,8 @@ NewQuestion is backend.Change {
 }
 
 export mutation take_back(user: User, edit db: State, memoir_id: Text, id: Text) {
+  claim kept.memories(old db, db)
+
   asker = access.relative(db, user, memoir_id)
   if not is_waiting(asker.question(db, id), asker.memoir) {
     fail calls.invalid("That question is no longer waiting, so it can't be taken back.")

@@ -6,6 +6,7 @@ import server/mail
 import ./access
 import ./account
 import ./calendar
+import ./kept
 import ./mail_settings { Mailer }
 import ./state { database, Reminder, State }
 
@@ -16,6 +17,8 @@ const max_unanswered = 4
 export query are_on(user: User, db: State) -> Bool { db.reminders.has(user.id) }
 
 export mutation switch(user: User, edit db: State, edit tx: Tx, is_on: Bool) {
+  claim kept.memories(old db, db)
+
   id = access.storyteller(db, user).id
   if is_on { begin(edit db, id, tx.now) } else { db.reminders.remove(id) }
 }
@@ -41,6 +44,8 @@ pub fn queue_when_due() {
 
 // The next is counted from now, so that a server that has been off doesn't send several at once.
 fn queue(edit db: State, edit tx: Tx, memoir_id: Str) {
+  claim kept.memories(old db, db)
+
   reminder = db.reminders.get(memoir_id) else panic("a row that's due is there")
   unanswered = reminder.unanswered + 1
   due_at: Moment? = if unanswered < max_unanswered { tx.now + calendar.week } else { none }
