@@ -17,7 +17,9 @@ pub check Storyteller { pub readonly id: Text, pub readonly memoir: Memoir, read
   where reader.owner == id
 
 pub fn storyteller(db: State, user: User) -> Storyteller {
-  claim if succeeds { result.id == user.id }
+  claim if succeeds {
+    result.id == user.id and db.memoirs.row(user.id) == result.memoir
+  }
 
   memoir = db.memoirs.get(user.id) else fail calls.not_found("You haven't started a memoir.")
   Storyteller { id: user.id, memoir, reader: private_rows.read_as(user.id) }
@@ -64,6 +66,7 @@ pub fn relative(db: State, user: User, memoir_id: Str) -> Relative {
   claim if succeeds {
     result.id == user.id
       and result.reader.owner == memoir_id
+      and db.memoirs.row(memoir_id) == result.memoir
       and db.memberships.row((memoir_id, user.id))?.standing == :member
   }
 
@@ -78,6 +81,13 @@ pub fn relative(db: State, user: User, memoir_id: Str) -> Relative {
 pub fn Relative.memoir_id(self) -> Str { @reader.owner }
 
 pub fn Relative.memories(self, db: State) -> List<DatedMemory> {
+  claim every dated in result { is_saved(db, @reader.owner, dated) }
+  claim every id: Text {
+    result.any(dated => dated.id == id) == is_chosen(db, @reader.owner, id, @id)
+  }
+
+  claim are_in_written_order(result)
+
   memories_for(db, @reader).filter(dated => dated.memory.readers.has(@id))
 }
 
@@ -123,16 +133,14 @@ fn timeline_for(db: State, reader: Reader) -> Timeline {
 
 // Lists all of a memoir's memories, in the order that they were written.
 fn memories_for(db: State, reader: Reader) -> List<DatedMemory> {
-  claim every dated in result {
-    saved_memory(db, reader.owner, dated.id) == dated.memory
-      and saved_date(db, reader.owner, dated.id) == dated.date
-  }
-
+  claim every dated in result { is_saved(db, reader.owner, dated) }
   claim every id: Text {
     if saved_memory(db, reader.owner, id) is not none {
       any dated in result { dated.id == id }
     }
   }
+
+  claim are_in_written_order(result)
 
   dates = timeline_for(db, reader)
   db.memories.all()
@@ -182,10 +190,30 @@ pub spec fn saved_date(db: State, memoir_id: Str, id: Str) -> Entry? {
   (try saved_timeline(db, memoir_id)).entries.get(id)
 }
 
+pub spec fn saved_question(db: State, memoir_id: Str, id: Str) -> Question? {
+  (try db.questions.row((memoir_id, id))).read(private_rows.read_as(memoir_id))
+}
+
 pub spec fn is_chosen(db: State, memoir_id: Str, id: Str, reader_id: Str) -> Bool {
   saved_memory(db, memoir_id, id) is some(memory) and memory.readers.has(reader_id)
 }
 
 pub spec fn has_closed(db: State, memoir_id: Str, subject: Subject) -> Bool {
   db.memoirs.row(memoir_id) is some(memoir) and memoir.closed.has(subject)
+}
+
+pub spec fn is_saved(db: State, memoir_id: Str, dated: DatedMemory) -> Bool {
+  saved_memory(db, memoir_id, dated.id) == dated.memory
+    and saved_date(db, memoir_id, dated.id) == dated.date
+    and if dated.memory.question_id is some(id) {
+      dated.question == saved_question(db, memoir_id, id)
+    } else {
+      dated.question is none
+    }
+}
+
+pub spec fn are_in_written_order(memories: [DatedMemory]) -> Bool {
+  every j in 0..memories.size {
+    every i in 0..j { memories[i].id < memories[j].id }
+  }
 }

@@ -4,7 +4,9 @@ import ../share/subjects { Subject }
 import ./access { DatedMemory, is_chosen }
 import ./account
 import ./family
+import ./plain_book { Edition }
 import ./state { Memoir, State }
+import ./timeline { YearsApart }
 
 // `counted_from` is a phrase such as "2 years after “The move”".
 pub data Page { title: Text, text: Text, year: Int, counted_from: Text?, asked: Asked? }
@@ -24,8 +26,16 @@ export query mine(user: User, db: State) -> OwnBook {
     }
   }
 
+  spec edition = Edition { memoir_id: user.id, reader_id: none }
+  claim if succeeds { edition.is_listed_by(db, result.pages.map(own => own.id)) }
+  claim if succeeds {
+    every own in result.pages { edition.page(db, own.id) == own.page }
+  }
+
   author = access.storyteller(db, user)
   memories = in_life_order(author.memories(db))
+  prove every dated in memories { access.is_saved(db, user.id, dated) }
+  prove edition.is_listed_by(db, memories.map(dated => dated.id))
   members = family.people(db, author, :member)
   OwnBook {
     storyteller: account.name_of(db, author.id),
@@ -70,14 +80,51 @@ export query read(user: User, db: State, memoir_id: Text) -> Book {
     every i in 1..result.pages.size { result.pages[i - 1].year <= result.pages[i].year }
   }
 
+  // It has each of those once, and nothing on a page comes from anywhere else.
+  spec edition = Edition { memoir_id, reader_id: user.id }
+  claim if succeeds {
+    any ids: List<Text> {
+      edition.is_listed_by(db, ids) and is_book_of(result, db, edition, ids)
+    }
+  }
+
+  claim if succeeds {
+    every page in result.pages {
+      if page.asked is some(shown) { not access.has_closed(db, memoir_id, shown.subject) }
+    }
+  }
+
   reader = access.relative(db, user, memoir_id)
   memories = in_life_order(reader.memories(db))
-  Book {
+  book = Book {
     storyteller: account.name_of(db, memoir_id),
     birth_year: reader.memoir.birth_year,
     pages: memories.map(dated => page_for(db, reader.memoir, dated, memories)),
     latest: latest_position(memories),
   }
+
+  spec listed = memories.map(dated => dated.id)
+  prove every dated in memories { access.is_saved(db, memoir_id, dated) }
+  prove edition.is_listed_by(db, listed)
+  prove every dated in memories {
+    page_for(db, reader.memoir, dated, memories) == edition.page(db, dated.id)
+  }
+
+  prove is_book_of(book, db, edition, listed)
+  book
+}
+
+pub spec fn is_book_of(book: Book, db: State, edition: Edition, ids: [Text]) -> Bool {
+  book.storyteller == (db.names.row(edition.memoir_id) else "")
+    and db.memoirs.row(edition.memoir_id)?.birth_year == book.birth_year
+    and book.pages.size == ids.size
+    and (every i in 0..ids.size { edition.page(db, ids[i]) == book.pages[i] })
+    and is_latest(book.latest, ids)
+}
+
+pub spec fn is_latest(position: Int?, ids: [Text]) -> Bool {
+  at = position else return ids.is_empty()
+  0 <= at < ids.size and every id in ids { id <= ids[at] }
 }
 
 spec fn is_copy(page: Page, db: State, memoir_id: Str, id: Str) -> Bool {
@@ -89,6 +136,8 @@ spec fn is_copy(page: Page, db: State, memoir_id: Str, id: Str) -> Bool {
 
 // Ids sort in the order that the memories were written.
 fn latest_position(memories: [DatedMemory]) -> Int? {
+  claim is_latest(result, memories.map(dated => dated.id))
+
   latest = try memories.max_by(dated => copy dated.id)
   memories.find_where(dated => dated.id == latest.id)
 }
@@ -119,6 +168,14 @@ export query shelf(user: User, db: State) -> Shelf {
 
 // The sort is stable, so memories of the same year stay in the order that they were written.
 pub fn in_life_order(memories: [DatedMemory]) -> List<DatedMemory> {
+  claim if access.are_in_written_order(memories) {
+    every j in 0..result.size {
+      every i in 0..j {
+        (result[i].date.year, result[i].id) < (result[j].date.year, result[j].id)
+      }
+    }
+  }
+
   memories.sorted_by(dated => dated.date.year)
 }
 
@@ -144,7 +201,11 @@ fn asked(db: State, memoir: Memoir, dated: DatedMemory) -> Asked? {
 fn counted_from(dated: DatedMemory, book: [DatedMemory]) -> Text? {
   :relative(offset) = dated.date.dating else return none
   title = (try book.first_where(other => other.id == offset.anchor)).memory.title
-  if offset.years == 0 { return "the same year as “{title}”" }
-  direction = if offset.years > 0 { "after" } else { "before" }
-  "{offset.years.abs().with_noun("year", "years")} {direction} “{title}”"
+  distance_from(title, offset.years)
+}
+
+pub fn distance_from(title: Str, years: YearsApart) -> Text {
+  if years == 0 { return "the same year as “{title}”" }
+  direction = if years > 0 { "after" } else { "before" }
+  "{years.abs().with_noun("year", "years")} {direction} “{title}”"
 }

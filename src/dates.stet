@@ -9,6 +9,8 @@ pub data Relation { years: Distance, direction: Direction = :after, anchor_id: T
 pub type When = in_year(Year) | relative(Relation)
 
 pub fn to_dating(when: When) -> Dating {
+  claim if succeeds { means(when, result) }
+
   match when {
     :in_year(year) => :in_year(year)
     :relative(relation) => {

@@ -133,6 +133,9 @@ export mutation skip_invitation(user: User, edit db: State) {
 // Notes that she has written a memory, and returns the id of the question that it answers. If that
 // has stopped waiting meanwhile, the memory stands alone, so that her writing is never refused.
 pub fn note_memory(edit db: State, author: Storyteller, question_id: Text?, now: Moment) -> Text? {
+  claim result is none or result == question_id
+  claim kept.memories(old db, db)
+
   is_answer = question_id is some(id) and settle(edit db, author, id, now)
   questions_in_a_row = if is_answer { author.memoir.questions_in_a_row + 1 } else { 0 }
   db.memoirs.put(author.id, Memoir { ..author.memoir, questions_in_a_row, last_written_at: now })

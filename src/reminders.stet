@@ -29,6 +29,8 @@ pub fn begin(edit db: State, memoir_id: Str, now: Moment) {
 
 // Each memory starts the week again, so that she isn't reminded of what she has just done.
 pub fn postpone(edit db: State, memoir_id: Str, now: Moment) {
+  claim kept.memories(old db, db)
+
   if db.reminders.has(memoir_id) { begin(edit db, memoir_id, now) }
 }
 

@@ -44,6 +44,10 @@ fn missed_by(db: State, author: Storyteller, person_id: Str) -> List<Text> {
 
   // In a family of one, "everyone else" would take in the memories that she keeps to herself.
   if others.is_empty() { return [] }
+  prove every memory: Memory {
+    if others.all(person => memory.readers.has(person.id)) { memory.readers.has(others[0].id) }
+  }
+
   author.memories(db)
     .filter(dated => not dated.memory.readers.has(person_id))
     .filter(dated => others.all(person => dated.memory.readers.has(person.id)))

@@ -1,0 +1,52 @@
+// What a book should hold, worked out straight from the saved rows. The claims on the books use
+// this, and it's never run.
+import ./access { has_closed, saved_date, saved_memory, saved_question }
+import ./books { Asked, Page }
+import ./state { State }
+
+// One person's copy of a memoir. The storyteller's has no `reader_id`, and has every memory.
+pub data Edition { memoir_id: Text, reader_id: Text? }
+
+pub spec fn Edition.has(self, db: State, id: Text) -> Bool {
+  saved_memory(db, @memoir_id, id) is some(memory)
+    and if @reader_id is some(reader) { memory.readers.has(reader) }
+}
+
+// Whether these are the ids of just its memories, once each and in life order.
+pub spec fn Edition.is_listed_by(self, db: State, ids: [Text]) -> Bool {
+  (every id: Text { ids.has(id) == @has(db, id) }) and every j in 0..ids.size {
+    every i in 0..j { @place(db, ids[i]) < @place(db, ids[j]) }
+  }
+}
+
+// Memories go by year, and then by id, which is the order that they were written in.
+pub spec fn Edition.place(self, db: State, id: Text) -> (Int, Text) {
+  (saved_date(db, @memoir_id, id)?.year else 0, id)
+}
+
+pub spec fn Edition.page(self, db: State, id: Text) -> Page? {
+  memory = try saved_memory(db, @memoir_id, id)
+  Page {
+    title: memory.title,
+    text: memory.text,
+    year: (try saved_date(db, @memoir_id, id)).year,
+    counted_from: @counted_from(db, id),
+    asked: @asked(db, id),
+  }
+}
+
+// It names the memory that a date is counted from only if it has that one too.
+pub spec fn Edition.counted_from(self, db: State, id: Text) -> Text? {
+  :relative(offset) = (try saved_date(db, @memoir_id, id)).dating else return none
+  if not @has(db, offset.anchor) { return none }
+  books.distance_from((try saved_memory(db, @memoir_id, offset.anchor)).title, offset.years)
+}
+
+// It has the question that a memory answers, unless that's on a closed subject.
+pub spec fn Edition.asked(self, db: State, id: Text) -> Asked? {
+  question_id = try (try saved_memory(db, @memoir_id, id)).question_id
+  question = try saved_question(db, @memoir_id, question_id)
+  if has_closed(db, @memoir_id, question.subject) { return none }
+  asker = db.names.row(question.asker_id) else ""
+  Asked { asker, subject: question.subject, text: question.text }
+}
