@@ -82,11 +82,7 @@ export query read(user: User, db: State, memoir_id: Text) -> Book {
 
   // It has each of those once, and nothing on a page comes from anywhere else.
   spec edition = Edition { memoir_id, reader_id: user.id }
-  claim if succeeds {
-    any ids: List<Text> {
-      edition.is_listed_by(db, ids) and is_book_of(result, db, edition, ids)
-    }
-  }
+  claim if succeeds { edition.is_printed_as(db, result) }
 
   claim if succeeds {
     every page in result.pages {
@@ -110,21 +106,8 @@ export query read(user: User, db: State, memoir_id: Text) -> Book {
     page_for(db, reader.memoir, dated, memories) == edition.page(db, dated.id)
   }
 
-  prove is_book_of(book, db, edition, listed)
+  prove edition.is_printed_from(db, listed, book)
   book
-}
-
-pub spec fn is_book_of(book: Book, db: State, edition: Edition, ids: [Text]) -> Bool {
-  book.storyteller == (db.names.row(edition.memoir_id) else "")
-    and db.memoirs.row(edition.memoir_id)?.birth_year == book.birth_year
-    and book.pages.size == ids.size
-    and (every i in 0..ids.size { edition.page(db, ids[i]) == book.pages[i] })
-    and is_latest(book.latest, ids)
-}
-
-pub spec fn is_latest(position: Int?, ids: [Text]) -> Bool {
-  at = position else return ids.is_empty()
-  0 <= at < ids.size and every id in ids { id <= ids[at] }
 }
 
 spec fn is_copy(page: Page, db: State, memoir_id: Str, id: Str) -> Bool {
@@ -136,7 +119,7 @@ spec fn is_copy(page: Page, db: State, memoir_id: Str, id: Str) -> Bool {
 
 // Ids sort in the order that the memories were written.
 fn latest_position(memories: [DatedMemory]) -> Int? {
-  claim is_latest(result, memories.map(dated => dated.id))
+  claim plain_book.is_latest(result, memories.map(dated => dated.id))
 
   latest = try memories.max_by(dated => copy dated.id)
   memories.find_where(dated => dated.id == latest.id)

@@ -1,7 +1,7 @@
 // What a book should hold, worked out straight from the saved rows. The claims on the books use
 // this, and it's never run.
 import ./access { has_closed, saved_date, saved_memory, saved_question }
-import ./books { Asked, Page }
+import ./books { Asked, Book, Page }
 import ./state { State }
 
 // One person's copy of a memoir. The storyteller's has no `reader_id`, and has every memory.
@@ -22,6 +22,24 @@ pub spec fn Edition.is_listed_by(self, db: State, ids: [Text]) -> Bool {
 // Memories go by year, and then by id, which is the order that they were written in.
 pub spec fn Edition.place(self, db: State, id: Text) -> (Int, Text) {
   (saved_date(db, @memoir_id, id)?.year else 0, id)
+}
+
+pub spec fn Edition.is_printed_as(self, db: State, book: Book) -> Bool {
+  any ids: List<Text> { @is_listed_by(db, ids) and @is_printed_from(db, ids, book) }
+}
+
+pub spec fn Edition.is_printed_from(self, db: State, ids: [Text], book: Book) -> Bool {
+  book.storyteller == (db.names.row(@memoir_id) else "")
+    and db.memoirs.row(@memoir_id)?.birth_year == book.birth_year
+    and book.pages.size == ids.size
+    and (every i in 0..ids.size { @page(db, ids[i]) == book.pages[i] })
+    and is_latest(book.latest, ids)
+}
+
+// Whether that's the position of the one that was written last.
+pub spec fn is_latest(position: Int?, ids: [Text]) -> Bool {
+  at = position else return ids.is_empty()
+  0 <= at < ids.size and every id in ids { id <= ids[at] }
 }
 
 pub spec fn Edition.page(self, db: State, id: Text) -> Page? {

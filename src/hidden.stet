@@ -1,0 +1,136 @@
+// Proves that what a relative is sent doesn't depend on any memory that isn't theirs. Nothing calls
+// this code. Each proof takes any two servers that look alike to the relative, and compares what
+// they reply, refusals included.
+import server/backend { User }
+import ./access { is_chosen, saved_date, saved_memory }
+import ./books { Book }
+import ./plain_book { Edition }
+import ./state { State }
+import ./timeline { Offset }
+
+// The two may differ in every way about the memories that this person wasn't chosen for: whether
+// they exist, their words, readers and dates, and when she last wrote one. They may also differ in
+// who else reads a memory, and in whether its year is counted from a hidden one.
+pub spec fn look_alike(one: State, other: State, person_id: Text) -> Bool {
+  identical(one.names, other.names)
+    and identical(one.memberships, other.memberships)
+    and identical(one.questions, other.questions)
+    and (every id: Text {
+      one.memoirs.row(id)?.birth_year == other.memoirs.row(id)?.birth_year
+        and one.memoirs.row(id)?.closed == other.memoirs.row(id)?.closed
+    })
+    and every memoir_id: Text {
+      every id: Text {
+        seen(one, memoir_id, id, person_id) == seen(other, memoir_id, id, person_id)
+      }
+    }
+}
+
+// All that a reader may know of a memory.
+data Visible { title: Text, text: Text, question_id: Text?, year: Int?, counted_from: Offset? }
+
+spec fn seen(db: State, memoir_id: Text, id: Text, person_id: Text) -> Visible? {
+  memory = try saved_memory(db, memoir_id, id)
+  if not memory.readers.has(person_id) { return none }
+  date = saved_date(db, memoir_id, id)
+  Visible {
+    title: memory.title,
+    text: memory.text,
+    question_id: memory.question_id,
+    year: date?.year,
+    counted_from: match date?.dating {
+      some(:relative(offset)) if is_chosen(db, memoir_id, offset.anchor, person_id) => offset
+      else => none
+    },
+  }
+}
+
+type Outcome<T, E> = replied(T) | refused(E)
+
+fn outcome<T, E>(call: fn() -> T fails E) -> Outcome<T, E> {
+  :replied(call() catch refusal { return :refused(refusal) })
+}
+
+pub fn book_is_the_same(one: State, other: State, user: User, memoir_id: Text) -> ProofOnly<Bool>
+    fails nothing {
+  claim result
+
+  first = outcome(() => books.read(user, one, memoir_id))
+  second = outcome(() => books.read(user, other, memoir_id))
+  if first is :replied(a) and second is :replied(b) {
+    proof one_book(one, other, memoir_id, user.id, a, b)
+  }
+
+  proof_only(if look_alike(one, other, user.id) { identical(first, second) })
+}
+
+spec fn editions_agree(one: State, other: State, edition: Edition) -> Bool {
+  every id: Text {
+    edition.has(one, id) == edition.has(other, id)
+      and if edition.has(one, id) {
+        edition.place(one, id) == edition.place(other, id)
+          and edition.page(one, id) == edition.page(other, id)
+      }
+  }
+}
+
+proof fn alike_editions(one: State, other: State, memoir_id: Text, person_id: Text) {
+  require look_alike(one, other, person_id)
+  claim editions_agree(one, other, Edition { memoir_id, reader_id: person_id })
+}
+
+proof fn one_order(one: State, other: State, edition: Edition, a: [Text], b: [Text]) {
+  require editions_agree(one, other, edition)
+  claim if edition.is_listed_by(one, a) and edition.is_listed_by(other, b) { identical(a, b) }
+
+  if edition.is_listed_by(one, a) and edition.is_listed_by(other, b) {
+    prove every id in a { edition.has(one, id) and b.has(id) }
+    prove every id in b { edition.has(other, id) and a.has(id) }
+    same_members_sorted(a, b, (x, y) => edition.place(one, x) < edition.place(one, y))
+  }
+}
+
+proof fn one_book(one: State, other: State, memoir_id: Text, person_id: Text, a: Book, b: Book) {
+  spec edition = Edition { memoir_id, reader_id: person_id }
+
+  require edition.is_printed_as(one, a) and edition.is_printed_as(other, b)
+
+  claim if look_alike(one, other, person_id) { identical(a, b) }
+
+  if not look_alike(one, other, person_id) { return }
+  alike_editions(one, other, memoir_id, person_id)
+  prove every x: List<Text> {
+    every y: List<Text> {
+      if edition.is_listed_by(one, x) and edition.is_listed_by(other, y) { identical(x, y) }
+    }
+  } by {
+    one_order(one, other, edition, x, y)
+  }
+
+  prove every ids: List<Text> {
+    if edition.is_listed_by(one, ids)
+        and plain_book.is_latest(a.latest, ids)
+        and plain_book.is_latest(b.latest, ids) {
+      a.latest == b.latest
+    }
+  } by {
+    one_latest(one, edition, ids, a.latest, b.latest)
+  }
+}
+
+proof fn one_latest(db: State, edition: Edition, ids: [Text], a: Int?, b: Int?) {
+  claim if edition.is_listed_by(db, ids)
+      and plain_book.is_latest(a, ids)
+      and plain_book.is_latest(b, ids) {
+    a == b
+  }
+
+  if edition.is_listed_by(db, ids)
+      and plain_book.is_latest(a, ids)
+      and plain_book.is_latest(b, ids)
+      and a is some(i)
+      and b is some(j) {
+    prove ids[i] <= ids[j] and ids[j] <= ids[i]
+    prove ids[i] == ids[j]
+  }
+}
