@@ -116,10 +116,25 @@ pub fn own_standing(db: State, user: User, memoir_id: Str) -> Standing? {
   db.memberships.get((memoir_id, user.id))?.standing
 }
 
-// The user's standing in each family that they've asked to join, by memoir.
-pub fn own_standings(db: State, user: User) -> Map<Text, Standing> {
+// Lists the memoirs in whose families the user has this standing.
+pub fn families(db: State, user: User, standing: Standing) -> List<Text> {
+  claim every id: Text {
+    result.has(id) == (db.memberships.row((id, user.id))?.standing == standing)
+  }
+
   rows = db.memberships.all_with_key(it => it.person, user.id).to_list()
-  Map.of(rows, ((key, row)) => (key.0, row.standing))
+  prove every id: Text {
+    if db.memberships.row((id, user.id)) is not none {
+      db.memberships.rows_with(it => it.person, user.id).has((id, user.id))
+        and rows.map(it => it.0).has((id, user.id))
+    }
+  }
+
+  prove every id: Text {
+    if db.memberships.row((id, user.id)) is some(row) { rows.has(((id, user.id), row)) }
+  }
+
+  rows.filter(((_, row)) => row.standing == standing).map(((key, _)) => key.0)
 }
 
 // ## Looking inside private rows

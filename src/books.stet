@@ -131,20 +131,59 @@ pub data Cover { key memoir_id: Text, storyteller: Text, memory_count: Int, late
 pub data Shelf { books: List<Cover>, asked: List<Text> }
 
 export query shelf(user: User, db: State) -> Shelf {
-  var shelf = Shelf { books: [], asked: [] }
-  for memoir_id, standing in access.own_standings(db, user) {
-    storyteller = account.name_of(db, memoir_id)
-    if standing is :member {
-      memories = access.relative(db, user, memoir_id).memories(db)
-      latest_title = memories.last()?.memory.title
-      shelf.books.push(Cover { memoir_id, storyteller, memory_count: memories.size, latest_title })
-    } else if standing is :asking {
-      shelf.asked.push(storyteller)
+  claim succeeds and every cover in result.books { is_cover_for(cover, db, user.id) }
+
+  claim every id: Text {
+    if succeeds and db.memberships.row((id, user.id))?.standing == :member {
+      any cover in result.books { cover.memoir_id == id }
     }
   }
 
-  shelf.books.sort_by(cover => copy cover.storyteller)
-  shelf
+  Shelf {
+    books: covers(db, user).sorted_by(cover => copy cover.storyteller),
+    asked: access.families(db, user, :asking).map(memoir_id => account.name_of(db, memoir_id)),
+  }
+}
+
+pub fn covers(db: State, user: User) -> List<Cover> {
+  claim succeeds and result.map(cover => cover.memoir_id) == access.families(db, user, :member)
+  claim succeeds and every cover in result { is_cover_for(cover, db, user.id) }
+
+  access.families(db, user, :member).map(memoir_id => cover_for(db, user, memoir_id))
+}
+
+fn cover_for(db: State, user: User, memoir_id: Text) -> Cover {
+  claim succeeds == (db.memberships.row((memoir_id, user.id))?.standing == :member)
+  claim if succeeds {
+    result.memoir_id == memoir_id and is_cover_for(result, db, user.id)
+  }
+
+  memories = access.relative(db, user, memoir_id).memories(db)
+  prove Edition { memoir_id, reader_id: user.id }.was_written_as(
+    db,
+    memories.map(dated => dated.id),
+  )
+  Cover {
+    memoir_id,
+    storyteller: account.name_of(db, memoir_id),
+    memory_count: memories.size,
+    latest_title: memories.last()?.memory.title,
+  }
+}
+
+// A cover counts just the reader's memories, and names the last of those to be written.
+pub spec fn is_cover_for(cover: Cover, db: State, reader_id: Text) -> Bool {
+  db.memberships.row((cover.memoir_id, reader_id))?.standing == :member
+    and cover.storyteller == (db.names.row(cover.memoir_id) else "")
+    and any ids: List<Text> {
+      Edition { memoir_id: cover.memoir_id, reader_id }.was_written_as(db, ids)
+        and cover.memory_count == ids.size
+        and if ids.last() is some(id) {
+          cover.latest_title == access.saved_memory(db, cover.memoir_id, id)?.title
+        } else {
+          cover.latest_title is none
+        }
+    }
 }
 
 // ## Pages

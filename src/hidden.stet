@@ -3,7 +3,7 @@
 // they reply, refusals included.
 import server/backend { User }
 import ./access { is_chosen, saved_date, saved_memory }
-import ./books { Book }
+import ./books { Book, Cover }
 import ./plain_book { Edition }
 import ./state { State }
 import ./timeline { Offset }
@@ -53,6 +53,7 @@ fn outcome<T, E>(call: fn() -> T fails E) -> Outcome<T, E> {
 
 pub fn book_is_the_same(one: State, other: State, user: User, memoir_id: Text) -> ProofOnly<Bool>
     fails nothing {
+  proved require look_alike(one, other, user.id)
   claim result
 
   first = outcome(() => books.read(user, one, memoir_id))
@@ -61,7 +62,61 @@ pub fn book_is_the_same(one: State, other: State, user: User, memoir_id: Text) -
     proof one_book(one, other, memoir_id, user.id, a, b)
   }
 
-  proof_only(if look_alike(one, other, user.id) { identical(first, second) })
+  proof_only(identical(first, second))
+}
+
+pub fn shelf_is_the_same(one: State, other: State, user: User) -> ProofOnly<Bool> fails nothing {
+  proved require look_alike(one, other, user.id)
+  claim result
+
+  a = books.covers(one, user) catch _ { return proof_only(false) }
+  b = books.covers(other, user) catch _ { return proof_only(false) }
+  prove identical(access.families(one, user, :member), access.families(other, user, :member))
+  prove identical(access.families(one, user, :asking), access.families(other, user, :asking))
+  prove a.size == b.size
+  prove every i in 0..a.size { identical(a[i], b[i]) } by {
+    one_cover(one, other, user.id, a[i], b[i])
+  }
+
+  prove identical(a, b)
+
+  first = outcome(() => books.shelf(user, one))
+  second = outcome(() => books.shelf(user, other))
+  prove first is :replied(_) and second is :replied(_)
+  prove if first is :replied(x) and second is :replied(y) { identical(x.asked, y.asked) }
+  prove if first is :replied(x) and second is :replied(y) { identical(x.books, y.books) }
+  proof_only(identical(first, second))
+}
+
+proof fn one_cover(one: State, other: State, person_id: Text, a: Cover, b: Cover) {
+  claim if look_alike(one, other, person_id)
+      and a.memoir_id == b.memoir_id
+      and books.is_cover_for(a, one, person_id)
+      and books.is_cover_for(b, other, person_id) {
+    identical(a, b)
+  }
+
+  if not look_alike(one, other, person_id) { return }
+  edition = Edition { memoir_id: a.memoir_id, reader_id: person_id }
+  alike_editions(one, other, a.memoir_id, person_id)
+  prove every x: List<Text> {
+    every y: List<Text> {
+      if edition.was_written_as(one, x) and edition.was_written_as(other, y) { identical(x, y) }
+    }
+  } by {
+    one_written_order(one, other, edition, x, y)
+  }
+}
+
+proof fn one_written_order(one: State, other: State, edition: Edition, a: [Text], b: [Text]) {
+  require editions_agree(one, other, edition)
+  claim if edition.was_written_as(one, a) and edition.was_written_as(other, b) { identical(a, b) }
+
+  if edition.was_written_as(one, a) and edition.was_written_as(other, b) {
+    prove every id in a { edition.has(one, id) and b.has(id) }
+    prove every id in b { edition.has(other, id) and a.has(id) }
+    same_members_sorted(a, b, (x, y) => x < y)
+  }
 }
 
 spec fn editions_agree(one: State, other: State, edition: Edition) -> Bool {

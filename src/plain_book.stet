@@ -19,6 +19,13 @@ pub spec fn Edition.is_listed_by(self, db: State, ids: [Text]) -> Bool {
   }
 }
 
+// The same, but in the order that they were written.
+pub spec fn Edition.was_written_as(self, db: State, ids: [Text]) -> Bool {
+  (every id: Text { ids.has(id) == @has(db, id) }) and every j in 0..ids.size {
+    every i in 0..j { ids[i] < ids[j] }
+  }
+}
+
 // Memories go by year, and then by id, which is the order that they were written in.
 pub spec fn Edition.place(self, db: State, id: Text) -> (Int, Text) {
   (saved_date(db, @memoir_id, id)?.year else 0, id)
