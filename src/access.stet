@@ -187,6 +187,11 @@ fn question_for(db: State, reader: Reader, id: Str) -> Question? {
 
 // Lists all of a memoir's questions with their ids, in no particular order.
 fn questions_for(db: State, reader: Reader) -> List<(Text, Question)> {
+  claim every (id, question) in result { saved_question(db, reader.owner, id) == question }
+  claim every id: Text {
+    if saved_question(db, reader.owner, id) is some(question) { result.has((id, question)) }
+  }
+
   db.questions.all().under(reader.owner).to_list().map(((key, stored)) => {
     (key.1, stored.read(reader) else panic("a question belongs to its storyteller"))
   })

@@ -1,10 +1,12 @@
 // Proves that what a relative is sent doesn't depend on any memory that isn't theirs. Nothing calls
 // this code. Each proof takes any two servers that look alike to the relative, and compares what
 // they reply, refusals included.
-import server/backend { User }
+import server/backend { Tx, User }
 import ./access { is_chosen, saved_date, saved_memory }
 import ./books { Book, Cover }
+import ./family
 import ./plain_book { Edition }
+import ./questions { NewQuestion }
 import ./state { State }
 import ./timeline { Offset }
 
@@ -51,6 +53,8 @@ fn outcome<T, E>(call: fn() -> T fails E) -> Outcome<T, E> {
   :replied(call() catch refusal { return :refused(refusal) })
 }
 
+// ## What a relative can call
+
 pub fn book_is_the_same(one: State, other: State, user: User, memoir_id: Text) -> ProofOnly<Bool>
     fails nothing {
   proved require look_alike(one, other, user.id)
@@ -86,6 +90,108 @@ pub fn shelf_is_the_same(one: State, other: State, user: User) -> ProofOnly<Bool
   prove if first is :replied(x) and second is :replied(y) { identical(x.asked, y.asked) }
   prove if first is :replied(x) and second is :replied(y) { identical(x.books, y.books) }
   proof_only(identical(first, second))
+}
+
+pub fn own_questions_are_the_same(
+  one: State,
+  other: State,
+  user: User,
+  memoir_id: Text,
+) -> ProofOnly<Bool> fails nothing {
+  proved require look_alike(one, other, user.id)
+  claim result
+
+  first = outcome(() => questions.mine(user, one, memoir_id))
+  second = outcome(() => questions.mine(user, other, memoir_id))
+  here = access.relative(one, user, memoir_id) catch _ {
+    return proof_only(identical(first, second))
+  }
+
+  there = access.relative(other, user, memoir_id) catch _ { return proof_only(false) }
+  (a, b) = (questions.answered_in_book(one, here), questions.answered_in_book(other, there))
+  proof one_set_of_answers(one, other, memoir_id, user.id, a, b)
+  (x, y) = (here.questions(one), there.questions(other))
+  prove identical(x, y)
+  prove identical(here.memoir.closed, there.memoir.closed)
+  prove first is :replied(_) and second is :replied(_)
+  proof_only(identical(first, second))
+}
+
+pub fn invitation_is_the_same(
+  one: State,
+  other: State,
+  user: User,
+  memoir_id: Text,
+) -> ProofOnly<Bool> fails nothing {
+  proved require look_alike(one, other, user.id)
+  claim result
+
+  first = outcome(() => family.invitation(user, one, memoir_id))
+  second = outcome(() => family.invitation(user, other, memoir_id))
+  proof_only(identical(first, second))
+}
+
+pub fn asking_goes_the_same(
+  edit one: State,
+  edit other: State,
+  user: User,
+  edit tx: Tx,
+  question: NewQuestion,
+) -> ProofOnly<Bool> fails nothing {
+  proved require look_alike(one, other, user.id)
+  claim result
+
+  first = outcome(() => question.save(user, edit one, edit tx))
+  second = outcome(() => question.save(user, edit other, edit tx))
+  proof_only(identical(first, second))
+}
+
+pub fn taking_back_goes_the_same(
+  edit one: State,
+  edit other: State,
+  user: User,
+  memoir_id: Text,
+  id: Text,
+) -> ProofOnly<Bool> fails nothing {
+  proved require look_alike(one, other, user.id)
+  claim result
+
+  first = outcome(() => questions.take_back(user, edit one, memoir_id, id))
+  second = outcome(() => questions.take_back(user, edit other, memoir_id, id))
+  proof_only(identical(first, second))
+}
+
+// ## Lemmas
+
+proof fn one_set_of_answers(
+  one: State,
+  other: State,
+  memoir_id: Text,
+  person_id: Text,
+  a: [Text?],
+  b: [Text?],
+) {
+  spec edition = Edition { memoir_id, reader_id: person_id }
+
+  require look_alike(one, other, person_id)
+  require any ids: List<Text> {
+    edition.is_listed_by(one, ids) and edition.answers(one, ids, a)
+  }
+
+  require any ids: List<Text> {
+    edition.is_listed_by(other, ids) and edition.answers(other, ids, b)
+  }
+
+  claim identical(a, b)
+
+  alike_editions(one, other, memoir_id, person_id)
+  prove every x: List<Text> {
+    every y: List<Text> {
+      if edition.is_listed_by(one, x) and edition.is_listed_by(other, y) { identical(x, y) }
+    }
+  } by {
+    one_order(one, other, edition, x, y)
+  }
 }
 
 proof fn one_cover(one: State, other: State, person_id: Text, a: Cover, b: Cover) {

@@ -75,3 +75,10 @@ pub spec fn Edition.asked(self, db: State, id: Text) -> Asked? {
   asker = db.names.row(question.asker_id) else ""
   Asked { asker, subject: question.subject, text: question.text }
 }
+
+// Whether each of these memories answers the question that's at the same position, or none.
+pub spec fn Edition.answers(self, db: State, ids: [Text], question_ids: [Text?]) -> Bool {
+  question_ids.size == ids.size and every i in 0..ids.size {
+    saved_memory(db, @memoir_id, ids[i]) is some(memory) and memory.question_id == question_ids[i]
+  }
+}

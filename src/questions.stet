@@ -4,10 +4,11 @@ import codec
 import server/backend { After, Tx, User }
 import server/private_rows { Private }
 import ../share/subjects { Subject }
-import ./access
+import ./access { Relative }
 import ./account
 import ./books
 import ./kept
+import ./plain_book { Edition }
 import ./state { Memoir, Question, State }
 
 pub type QuestionText = state.QuestionText
@@ -27,14 +28,31 @@ pub data Asking { storyteller: Text, closed: List<Subject>, sent: List<Sent> }
 
 // Gives the newest questions first.
 export query mine(user: User, db: State, memoir_id: Text) -> Asking {
+  claim if succeeds {
+    every sent in result.sent {
+      access.saved_question(db, memoir_id, sent.id) is some(question)
+        and (question.asker_id, question.subject, question.text)
+          == (user.id, sent.subject, sent.text)
+    }
+  }
+
+  // "Answered" leads to the page of their own book that answers it.
+  spec edition = Edition { memoir_id, reader_id: user.id }
+  claim if succeeds {
+    any ids: List<Text> {
+      edition.is_listed_by(db, ids)
+        and every sent in result.sent { has_right_status(sent, db, memoir_id, ids) }
+    }
+  }
+
   asker = access.relative(db, user, memoir_id)
-  book = books.in_life_order(asker.memories(db))
+  answered = answered_in_book(db, asker)
   sent = asker.questions(db).map(((id, question)) => Sent {
     id,
     subject: question.subject,
     text: question.text,
     asked_at: question.asked_at,
-    status: if book.find_where(dated => dated.memory.question_id == id) is some(position) {
+    status: if answered.find(id) is some(position) {
       :answered(position)
     } else if is_waiting(question, asker.memoir) {
       :waiting
@@ -43,11 +61,54 @@ export query mine(user: User, db: State, memoir_id: Text) -> Asking {
     },
   })
 
+  prove every ids: List<Text> {
+    if edition.answers(db, ids, answered) {
+      every it in sent { has_right_status(it, db, memoir_id, ids) }
+    }
+  }
+
+  spec unsorted = sent
+  newest_first = sent.sorted_by(it => it.asked_at).reversed()
+  prove every it in newest_first { unsorted.has(it) }
+  prove every ids: List<Text> {
+    if edition.answers(db, ids, answered) {
+      every it in newest_first { has_right_status(it, db, memoir_id, ids) }
+    }
+  }
+
   Asking {
     storyteller: account.name_of(db, memoir_id),
     closed: asker.memoir.closed,
-    sent: sent.sorted_by(it => it.asked_at).reversed(),
+    sent: newest_first,
   }
+}
+
+// `ids` are the memories in the asker's book.
+spec fn has_right_status(sent: Sent, db: State, memoir_id: Text, ids: [Text]) -> Bool {
+  if sent.status is :answered(at) {
+    return 0 <= at < ids.size
+      and access.saved_memory(db, memoir_id, ids[at])?.question_id == sent.id
+  }
+
+  (every id in ids {
+    access.saved_memory(db, memoir_id, id)?.question_id != sent.id
+  })
+    and access.saved_question(db, memoir_id, sent.id) is some(question)
+    and (sent.status is :waiting)
+      == (question.settled_at is none and not access.has_closed(db, memoir_id, question.subject))
+}
+
+// Gives the id of the question that each page of their book answers, if any.
+pub fn answered_in_book(db: State, reader: Relative) -> List<Text?> {
+  spec edition = Edition { memoir_id: reader.memoir_id(), reader_id: reader.id }
+  claim any ids: List<Text> {
+    edition.is_listed_by(db, ids) and edition.answers(db, ids, result)
+  }
+
+  book = books.in_life_order(reader.memories(db))
+  prove every dated in book { access.is_saved(db, edition.memoir_id, dated) }
+  prove edition.is_listed_by(db, book.map(dated => dated.id))
+  book.map(dated => dated.memory.question_id)
 }
 
 // The id is random, since the store's own ids have a counter, from which a relative could tell that
@@ -58,13 +119,22 @@ export mutation ask(
   subject: Subject,
   text: QuestionText,
 ) -> After<NewQuestion, ()> {
+  claim if succeeds {
+    result.value == NewQuestion { id: result.value.id, memoir_id, subject, text }
+  }
+
   After(NewQuestion { id: codec.hex(Random.bytes(16)), memoir_id, subject, text })
 }
 
-data NewQuestion { id: Text, memoir_id: Text, subject: Subject, text: QuestionText }
+pub data NewQuestion { id: Text, memoir_id: Text, subject: Subject, text: QuestionText }
 
-NewQuestion is backend.Change {
+pub NewQuestion is backend.Change {
   fn save(self, user: User, edit db: State, edit tx: Tx) {
+    claim if succeeds {
+      access.saved_question(db, @memoir_id, @id)
+        == Question { asker_id: user.id, subject: @subject, text: @text, asked_at: tx.now }
+    }
+
     claim kept.memories(old db, db)
 
     asker = access.relative(db, user, @memoir_id)
