@@ -1,12 +1,15 @@
 // Proves that what a relative is sent doesn't depend on any memory that isn't theirs. Nothing calls
 // this code. Each proof takes any two servers that look alike to the relative, and compares what
 // they reply, refusals included.
+import calls { Edit, Seen }
 import server/backend { Tx, User }
 import ./access { is_chosen, saved_date, saved_memory }
 import ./books { Book, Cover }
 import ./family
+import ./memories { Details, Saved }
 import ./plain_book { Edition }
 import ./questions { NewQuestion }
+import ./sharing
 import ./state { State }
 import ./timeline { Offset }
 
@@ -14,17 +17,20 @@ import ./timeline { Offset }
 // they exist, their words, readers and dates, and when she last wrote one. They may also differ in
 // who else reads a memory, and in whether its year is counted from a hidden one.
 pub spec fn look_alike(one: State, other: State, person_id: Text) -> Bool {
+  share_the_rest(one, other) and every memoir_id: Text {
+    every id: Text {
+      seen(one, memoir_id, id, person_id) == seen(other, memoir_id, id, person_id)
+    }
+  }
+}
+
+spec fn share_the_rest(one: State, other: State) -> Bool {
   identical(one.names, other.names)
     and identical(one.memberships, other.memberships)
     and identical(one.questions, other.questions)
-    and (every id: Text {
+    and every id: Text {
       one.memoirs.row(id)?.birth_year == other.memoirs.row(id)?.birth_year
         and one.memoirs.row(id)?.closed == other.memoirs.row(id)?.closed
-    })
-    and every memoir_id: Text {
-      every id: Text {
-        seen(one, memoir_id, id, person_id) == seen(other, memoir_id, id, person_id)
-      }
     }
 }
 
@@ -159,6 +165,101 @@ pub fn taking_back_goes_the_same(
   first = outcome(() => questions.take_back(user, edit one, memoir_id, id))
   second = outcome(() => questions.take_back(user, edit other, memoir_id, id))
   proof_only(identical(first, second))
+}
+
+// ## What she can do unseen
+// After each of these, the server looks to that person just as it did. A call that fails saves
+// nothing.
+
+// If it answers a question, that's marked as settled, just as if she had declined it.
+pub fn writing_is_unseen(
+  edit db: State,
+  edit tx: Tx,
+  user: User,
+  details: Details,
+  person_id: Text,
+) -> ProofOnly<Bool> fails nothing {
+  proved require not details.readers.has(person_id)
+  claim result
+
+  spec before = db
+  id = memories.write(user, edit db, edit tx, none, details) catch _ { return proof_only(true) }
+  prove identical(before.questions, db.questions)
+  prove share_the_rest(before, db)
+  prove not is_chosen(db, user.id, id, person_id) and not is_chosen(before, user.id, id, person_id)
+  proof_only(look_alike(before, db, person_id))
+}
+
+// A memory of theirs that's dated from it does move, so this leaves that case out.
+pub fn correcting_is_unseen(
+  edit db: State,
+  edit tx: Tx,
+  user: User,
+  id: Text,
+  change: Edit<Details>,
+  person_id: Text,
+) -> ProofOnly<Bool> fails nothing {
+  proved require not change.stand_in().now.readers.has(person_id)
+  proved require access.saved_timeline(db, user.id) is some(timeline) and every other: Text {
+    if timeline.moves_with(other, id) { not is_chosen(db, user.id, other, person_id) }
+  }
+
+  claim result
+
+  spec before = db
+  _ = memories.correct(user, edit db, edit tx, id, change) catch _ { return proof_only(true) }
+  prove every memoir_id: Text {
+    every other: Text {
+      is_chosen(db, memoir_id, other, person_id) == is_chosen(before, memoir_id, other, person_id)
+    }
+  }
+
+  prove every memoir_id: Text {
+    every other: Text {
+      if is_chosen(before, memoir_id, other, person_id) {
+        saved_memory(db, memoir_id, other) == saved_memory(before, memoir_id, other)
+          and saved_date(db, memoir_id, other)?.year == saved_date(before, memoir_id, other)?.year
+          and saved_date(db, memoir_id, other)?.dating
+            == saved_date(before, memoir_id, other)?.dating
+      }
+    }
+  }
+
+  prove share_the_rest(before, db)
+  prove not is_chosen(db, user.id, id, person_id) and not is_chosen(before, user.id, id, person_id)
+  proof_only(look_alike(before, db, person_id))
+}
+
+pub fn deleting_is_unseen(
+  edit db: State,
+  user: User,
+  doomed: Seen<Saved>,
+  person_id: Text,
+) -> ProofOnly<Bool> fails nothing {
+  proved require not is_chosen(db, user.id, doomed.value.id, person_id)
+  claim result
+
+  spec before = db
+  memories.delete(user, edit db, doomed) catch _ { return proof_only(true) }
+  prove share_the_rest(before, db)
+  proof_only(look_alike(before, db, person_id))
+}
+
+pub fn ticking_someone_else_is_unseen(
+  edit db: State,
+  user: User,
+  id: Text,
+  reader_id: Text,
+  may_read: Bool,
+  person_id: Text,
+) -> ProofOnly<Bool> fails nothing {
+  proved require reader_id != person_id
+  claim result
+
+  spec before = db
+  sharing.choose(user, edit db, id, reader_id, may_read) catch _ { return proof_only(true) }
+  prove share_the_rest(before, db)
+  proof_only(look_alike(before, db, person_id))
 }
 
 // ## Lemmas

@@ -201,6 +201,10 @@ spec fn keeps_the_rest(before: State, after: State, memoir_id: Text, id: Text) -
     and saved_memory(before, memoir_id, id) is some(was)
     and saved_memory(after, memoir_id, id) is some(now)
     and (now.written_at, now.question_id) == (was.written_at, was.question_id)
+    and every key: (Text, Text) {
+      (key.0 == memoir_id and saved_date(before, key.0, key.1) is not none)
+        or saved_date(after, key.0, key.1) == saved_date(before, key.0, key.1)
+    }
 }
 
 // The memories that are dated from this one move as far as it does, and no others move.
