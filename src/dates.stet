@@ -5,7 +5,7 @@ import ./timeline { Dating, Offset, Refusal }
 
 pub type Distance = Int where 0 <= it <= 400, "Enter a number of years, or 0 for the same year."
 pub type Direction = after | before
-pub data Relation { years: Distance, direction: Direction = :after, anchor_id: Text? = none }
+pub data Relation { years: Distance, direction: Direction = :after, anchor_id: Text }
 pub type When = in_year(Year) | relative(Relation)
 
 pub fn to_dating(when: When) -> Dating {
@@ -14,9 +14,9 @@ pub fn to_dating(when: When) -> Dating {
   match when {
     :in_year(year) => :in_year(year)
     :relative(relation) => {
-      anchor = relation.anchor_id else fail calls.invalid("Choose the memory to count from.")
+      if relation.anchor_id.is_empty() { fail calls.invalid("Choose the memory to count from.") }
       years = if relation.direction is :after { relation.years } else { -relation.years }
-      :relative(Offset { anchor, years })
+      :relative(Offset { anchor: relation.anchor_id, years })
     }
   }
 }

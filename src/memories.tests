@@ -74,6 +74,22 @@ test "she writes a memory, counts its date from another, and ticks a reader"
   })
 }
 
+test "a date that's counted from nothing isn't saved" with scenarios, test_tabs {
+  play(() => {
+    rose = grandmother("Rose")
+    _ = remember(rose, "The move", :in_year(1960))
+    tab = rose.open_tab("/write")
+    tab.type("Your memory", "We sold buttons.")
+    tab.type("A title for it", "The shop")
+    tab.click("Count from another memory")
+    tab.type("How many years", "2")
+    tab.click("Save this memory")
+    expect tab.count(css(".field-error")) == 1 and life_of(rose) == ["1960 The move"]
+    expect remember(rose, "The shop", years_after(2, "")) fails e
+      and e.message == "Choose the memory to count from."
+  })
+}
+
 test "what she has typed outlasts a mistake, a reload and a lost reply" with scenarios, test_tabs {
   play(() => {
     rose = grandmother("Rose")
