@@ -20,17 +20,7 @@ pub fn decade_count(birth_year: Year, this_year: Int) -> Int {
 // count alone would ask about a decade that has just begun until it had as many as a whole one.
 pub fn thinnest(birth_year: Year, this_year: Year, years: [Year]) -> Decade {
   require birth_year <= this_year
-
-  // She's never asked about years that she hasn't lived.
-  claim birth_year <= result.first_year <= result.last_year <= this_year
-  claim result.first_year == birth_year + 10 * result.number
-  claim result.last_year == min(result.first_year + 9, this_year)
-  claim result.memory_count == years.count(year => result.first_year <= year <= result.last_year)
-
-  // No decade is thinner, and no earlier one is as thin.
-  claim every number in 0..=(this_year - birth_year) / 10 {
-    is_preferred(result, number, birth_year + 10 * number, this_year, years)
-  }
+  claim is_thinnest(result, birth_year, this_year, years)
 
   var best = decade(0, birth_year, this_year, years)
   for number in 1..decade_count(birth_year, this_year) {
@@ -48,6 +38,18 @@ pub fn thinnest(birth_year: Year, this_year: Year, years: [Year]) -> Decade {
 }
 
 fn Decade.length(self) -> Int { @last_year - @first_year + 1 }
+
+pub spec fn is_thinnest(chosen: Decade, birth_year: Int, this_year: Int, years: [Year]) -> Bool {
+  // She's never asked about years that she hasn't lived.
+  birth_year <= chosen.first_year <= chosen.last_year <= this_year
+    and chosen.first_year == birth_year + 10 * chosen.number
+    and chosen.last_year == min(chosen.first_year + 9, this_year)
+    and chosen.memory_count == years.count(year => chosen.first_year <= year <= chosen.last_year)
+    // No decade is thinner, and no earlier one is as thin.
+    and every number in 0..=(this_year - birth_year) / 10 {
+      is_preferred(chosen, number, birth_year + 10 * number, this_year, years)
+    }
+}
 
 // Whether `chosen` is thinner than the decade that begins in `first_year`, or is as thin and comes
 // no later. The fractions are compared by multiplying out.

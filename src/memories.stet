@@ -53,7 +53,7 @@ export mutation write(
 ) -> Text {
   claim if succeeds { is_saved_as(db, user.id, result, details) }
   claim if succeeds and saved_memory(db, user.id, result)?.question_id is some(answered) {
-    question_id == answered
+    question_id == answered and access.saved_question(db, user.id, answered)?.settled_at is not none
   }
 
   // It takes no other memory's place, and every other has the words, readers and date that it had.

@@ -4,7 +4,7 @@ import server/backend { Now, Tx, User }
 import server/private_rows { Private }
 import ../share/subjects { Subject }
 import ../share/years { Year }
-import ./access { Storyteller }
+import ./access { saved_question, Storyteller }
 import ./account
 import ./calendar
 import ./coverage { Decade }
@@ -37,6 +37,32 @@ export query this_week(user: User, db: State, now: Now) -> Week? {
     not access.has_closed(db, user.id, subject)
   }
 
+  claim succeeds and (result is none) == (db.memoirs.row(user.id) is none)
+
+  // A question is in its asker's words, and isn't one that she has answered, declined or put off.
+  claim if succeeds and result?.prompt is some(:question(shown)) {
+    is_ready(db, user.id, shown.id, now) and is_as_sent(shown, db, user.id)
+  }
+
+  // She's asked one whenever any is ready, unless she has just answered two.
+  claim if succeeds and result is some(week) and db.memoirs.row(user.id) is some(memoir) {
+    week.has_question_next == (any id: Text { is_ready(db, user.id, id, now) })
+      and (week.prompt is :question(_))
+        == (week.has_question_next and memoir.questions_in_a_row < 2)
+  }
+
+  // An invitation is to the thinnest decade that she has lived, going by the saved dates.
+  claim if succeeds
+      and result?.prompt is some(:invitation(offered))
+      and db.memoirs.row(user.id) is some(memoir) {
+    coverage.is_thinnest(
+      offered.decade,
+      memoir.birth_year,
+      max(memoir.birth_year, calendar.this_year(now)),
+      saved_years(db, user.id),
+    )
+  }
+
   if not access.has_memoir(db, user) { return none }
   author = access.storyteller(db, user)
   next = turns.next_question(author.questions(db), author.memoir, now)
@@ -52,6 +78,29 @@ export query this_week(user: User, db: State, now: Now) -> Week? {
     life: decades_of(db, author, now),
     years: author.timeline(db).years().map(year => Int(year)),
   }
+}
+
+spec fn is_ready(db: State, memoir_id: Text, id: Text, now: Moment) -> Bool {
+  is_unsettled(db, memoir_id, id)
+    and if saved_question(db, memoir_id, id)?.put_off_until is some(until) { until <= now }
+}
+
+// Whether it's there, and she hasn't answered it, declined it or closed its subject.
+spec fn is_unsettled(db: State, memoir_id: Text, id: Text) -> Bool {
+  saved_question(db, memoir_id, id) is some(saved)
+    and saved.settled_at is none
+    and not access.has_closed(db, memoir_id, saved.subject)
+}
+
+spec fn is_as_sent(shown: Asked, db: State, memoir_id: Text) -> Bool {
+  saved_question(db, memoir_id, shown.id) is some(saved)
+    and (shown.asker_id, shown.subject, shown.text) == (saved.asker_id, saved.subject, saved.text)
+    and shown.asker == (db.names.row(saved.asker_id) else "")
+}
+
+spec fn saved_years(db: State, memoir_id: Text) -> [Year] {
+  timeline = access.saved_timeline(db, memoir_id) else return []
+  timeline.entries.values().map(entry => entry.year)
 }
 
 spec fn subject_of(prompt: Prompt) -> Subject? {
@@ -84,6 +133,8 @@ fn latest_year(birth_year: Year, now: Moment) -> Year { max(birth_year, calendar
 // This is none once the question has been taken back, settled, or had its subject closed.
 export query question(user: User, db: State, id: Text) -> Asked? {
   claim if succeeds and result is some(shown) { not access.has_closed(db, user.id, shown.subject) }
+  claim if succeeds { (result is not none) == is_unsettled(db, user.id, id) }
+  claim if succeeds and result is some(shown) { shown.id == id and is_as_sent(shown, db, user.id) }
 
   asked(db, id, try waiting_question(db, access.storyteller(db, user), id))
 }
@@ -109,6 +160,10 @@ fn decades_of(db: State, author: Storyteller, now: Moment) -> List<Decade> {
 // ## Moving on
 
 export mutation put_off(user: User, edit db: State, edit tx: Tx, id: Text) {
+  claim if succeeds {
+    saved_question(db, user.id, id)?.put_off_until == tx.now + 168h
+  }
+
   claim kept.memories(old db, db)
 
   author = access.storyteller(db, user)
@@ -118,6 +173,7 @@ export mutation put_off(user: User, edit db: State, edit tx: Tx, id: Text) {
 }
 
 export mutation decline(user: User, edit db: State, edit tx: Tx, id: Text) {
+  claim if succeeds { saved_question(db, user.id, id)?.settled_at is not none }
   claim kept.memories(old db, db)
 
   if not settle(edit db, access.storyteller(db, user), id, tx.now) { fail no_longer_waiting() }
@@ -134,6 +190,7 @@ export mutation skip_invitation(user: User, edit db: State) {
 // has stopped waiting meanwhile, the memory stands alone, so that her writing is never refused.
 pub fn note_memory(edit db: State, author: Storyteller, question_id: Text?, now: Moment) -> Text? {
   claim result is none or result == question_id
+  claim if result is some(id) { saved_question(db, author.id, id)?.settled_at is not none }
   claim kept.memories(old db, db)
 
   is_answer = question_id is some(id) and settle(edit db, author, id, now)
@@ -152,7 +209,7 @@ pub fn settle_all_from(edit db: State, author: Storyteller, asker_id: Str, now: 
   }
 }
 
-// Whether a row is as it was, or is one of hers that differs only in when it was settled.
+// Whether a row is as it was, or is one of hers that has been settled and is otherwise the same.
 spec fn is_kept(
   was: Private<Question>?,
   now: Private<Question>?,
@@ -163,6 +220,7 @@ spec fn is_kept(
     or (memoir_id == author_id
       and was?.read(private_rows.read_as(author_id)) is some(before)
       and now?.read(private_rows.read_as(author_id)) is some(after)
+      and after.settled_at is not none
       and after == Question { ..before, settled_at: after.settled_at })
 }
 

@@ -89,6 +89,14 @@ pub fn own_questions(before: State, after: State, user_id: Str) -> Bool {
   })
 }
 
+// Once she has answered or declined a question, it never comes back.
+pub fn stays_settled(before: State, after: State) -> Bool {
+  after.questions.all_changes(before.questions, (_, was, now) => {
+    (some(old_row), some(new_row)) = (was, now) else return true
+    inside(old_row).settled_at is none or inside(new_row).settled_at is not none
+  })
+}
+
 fn words_of(question: Question) -> (Text, Subject, Text) {
   (question.asker_id, question.subject, question.text)
 }

@@ -153,6 +153,10 @@ pub State is saved_state.Stored {
     )
     proved require kept_questions
 
+    kept_settled =
+      tx.keeps_rule("a settled question stays settled", rules.stays_settled(before, after))
+    proved require kept_settled
+
     tx.guard_rule(
       "only she turns her reminders on or off",
       rules.own_reminders(before, after, tx.user_id),

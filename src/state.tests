@@ -121,6 +121,15 @@ test "only a relative asks, in their own name, and nobody changes their words" {
   expect broken_by("max", db => db.questions.remove(("rose", "why"))) == rule
 }
 
+test "a settled question stays settled" {
+  var before = sample(), tx = saved_state.fake_tx("rose", Moment.epoch(), 0)
+  put_question(edit before, "why", Question { ..question_by("lena"), settled_at: Moment.epoch() })
+  var after = copy before
+  put_question(edit after, "why", question_by("lena"))
+  saved_state.run_rules(before, after, edit tx)
+  expect tx.broken_rule.map(rule => "{rule.text()}") == "a settled question stays settled"
+}
+
 test "only she turns her reminders on or off" {
   reminder = Reminder { due_at: Moment.epoch() }
   expect broken_by("rose", db => db.reminders.put("rose", reminder)) is none

@@ -10,6 +10,8 @@ pub fn next_question(asked: [(Text, Question)], memoir: Memoir, now: Moment) -> 
     asked.has(chosen) and chosen.1.settled_at is none and not memoir.closed.has(chosen.1.subject)
   }
 
+  claim if result?.1.put_off_until is some(until) { until <= now }
+
   // Only a question that's settled, closed or put off is passed over for none at all.
   claim (result is none) == every (_, question) in asked {
     question.settled_at is not none
