@@ -71,6 +71,7 @@ export query asking_count(user: User, db: State) -> Int {
 }
 
 export mutation let_in(user: User, edit db: State, person_id: Text) {
+  claim if succeeds { sets_standing(old db, db, (user.id, person_id), :member) }
   claim kept.memories(old db, db)
 
   membership = access.storyteller(db, user).membership(db, person_id)
@@ -79,6 +80,10 @@ export mutation let_in(user: User, edit db: State, person_id: Text) {
 
 // The page asks before it removes someone, so a Turn away that's out of date mustn't do that.
 export mutation turn_away(user: User, edit db: State, person_id: Text) {
+  claim if succeeds {
+    sets_standing(old db, db, (user.id, person_id), :turned_away)
+  }
+
   claim kept.memories(old db, db)
 
   membership = access.storyteller(db, user).membership(db, person_id)
@@ -88,7 +93,7 @@ export mutation turn_away(user: User, edit db: State, person_id: Text) {
 
 export mutation remove(user: User, edit db: State, edit tx: Tx, person_id: Text) {
   claim if succeeds {
-    db.memberships.row((user.id, person_id))?.standing == :turned_away
+    sets_standing(old db, db, (user.id, person_id), :turned_away)
   }
 
   claim if succeeds {
@@ -102,6 +107,12 @@ export mutation remove(user: User, edit db: State, edit tx: Tx, person_id: Text)
   db.memberships.put((user.id, person_id), Membership { ..membership, standing: :turned_away })
   sharing.remove_reader(edit db, author, person_id)
   prompts.settle_all_from(edit db, author, person_id, tx.now)
+}
+
+// Whether that one person has this standing now, and nobody else's has changed.
+spec fn sets_standing(before: State, after: State, key: (Text, Text), standing: Standing) -> Bool {
+  after.memberships.row(key)?.standing == standing
+    and after.memberships.differs_only_at(before.memberships, key)
 }
 
 // Lists those who have this standing, by name.

@@ -103,6 +103,10 @@ fn details_of(dated: DatedMemory) -> Details {
 }
 
 export query open(user: User, db: State, id: Text) -> Opened {
+  claim if succeeds {
+    result.saved.id == id and is_saved_as(db, user.id, id, result.saved.details)
+  }
+
   author = access.storyteller(db, user)
   (dated, timeline) = (author.memory(db, id), author.timeline(db))
   followers = author.memories(db).filter(it => it.id != id and timeline.moves_with(it.id, id))

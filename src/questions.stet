@@ -36,6 +36,10 @@ export query mine(user: User, db: State, memoir_id: Text) -> Asking {
     }
   }
 
+  claim if succeeds {
+    db.memberships.row((memoir_id, user.id))?.standing == :member
+  }
+
   // "Answered" leads to the page of their own book that answers it.
   spec edition = Edition { memoir_id, reader_id: user.id }
   claim if succeeds {

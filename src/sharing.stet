@@ -15,6 +15,20 @@ pub data Row { key id: Text, title: Text, year: Int, is_chosen: Bool, others: Li
 pub data Selection { name: Text, rows: List<Row>, missed: List<Text> }
 
 export query for_relative(user: User, db: State, person_id: Text) -> Selection {
+  // She has a box for every memory, which is ticked if and only if they can read it.
+  claim if succeeds {
+    every row in result.rows {
+      access.saved_memory(db, user.id, row.id)?.title == row.title
+        and row.is_chosen == is_chosen(db, user.id, row.id, person_id)
+    }
+  }
+
+  claim every id: Text {
+    if succeeds and access.saved_memory(db, user.id, id) is not none {
+      any row in result.rows { row.id == id }
+    }
+  }
+
   author = access.storyteller(db, user)
   members = family.people(db, author, :member)
   relative = members.first_where(person => person.id == person_id)
