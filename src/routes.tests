@@ -1,0 +1,327 @@
+// Plays generated steps on the real server and on a plain model of NOTES.md, and compares what each
+// person is shown. The proofs are about calls that succeed, so this also checks which ones do.
+import calls { Edit, Seen }
+import server/scenarios { TestClient, kill, move_clock, start, wait }
+import ../share/subjects { Subject }
+import ./cast { grandmother, memoir_of, relative_of, send_question, years_after, years_before }
+import ./dates { When }
+import ./main { play }
+import ./memories { Details }
+
+// With so few of each thing, steps often name the same one. A Slot wraps round the list it's for.
+type Kin = lena | max
+type Slot = Int where 0 <= it <= 4
+type Gap = Int where -30 <= it <= 30
+type Date = from_2000(Gap) | from_memory(Slot, Gap)
+data Form { date: Date, for_lena: Bool, for_max: Bool }
+
+type Step =
+  | write(Form)
+  | answer(Slot, Form)
+  | correct(Slot, Form)
+  | delete(Slot)
+  | tick(Slot, Kin, Bool)
+  | catch_up(Kin)
+  | remove(Kin)
+  | let_in(Kin)
+  | ask(Kin, is_on_war: Bool)
+  | decline(Slot)
+  | put_off(Slot)
+  | close_war
+  | pass_four_days
+  | crash
+
+type Steps = List<Step> where it.size <= 24
+
+// ## The model
+
+// A memory with no anchor is `years` after the year 0.
+data Note { id: Text, number: Int, anchor: Text?, years: Int, readers: List<Kin>, answers: Int? }
+data Query { id: Text, asker: Kin, subject: Subject, is_settled: Bool = false, back_on: Int = 0 }
+
+data Model {
+  notes: List<Note> = [],
+  queries: List<Query> = [],
+  members: List<Kin> = [:lena, :max],
+  is_war_closed: Bool = false,
+  answers_in_a_row: Int = 0,
+  day: Int = 0,
+}
+
+// Each has the spaces and empty lines that a careless edit would tidy away.
+fn title(number: Int) -> Text { " Title  {number} " }
+fn story(number: Int) -> Text { "\n\t e\u{301} {number}\r\n\n" }
+
+// This is none if the chain of anchors goes round in a circle.
+fn Model.year(self, note: Note) -> Int? {
+  var at = copy note, total = 0
+  for _ in 0..=@notes.size {
+    total += at.years
+    anchor = copy (at.anchor else return total)
+    at = try @notes.first_where(other => other.id == anchor)
+  }
+
+  none
+}
+
+fn Model.is_sound(self) -> Bool {
+  @notes.all(note => @year(note) is some(year) and 1800 <= year <= 2027)
+    and @notes.all(note => note.readers.all(kin => @members.has(kin)))
+}
+
+fn Model.is_closed(self, subject: Subject) -> Bool { @is_war_closed and subject == :war }
+
+fn Model.is_waiting(self, query: Query) -> Bool {
+  not query.is_settled and not @is_closed(query.subject)
+}
+
+// A page's title, text and year, the title that it's dated from, and its question.
+type Printed = (Text, Text, Int, Text?, Text?)
+
+// Her own book has no `reader`.
+fn Model.book(self, reader: Kin?) -> List<Printed> {
+  notes = @notes.filter(note => Kin.all.all(kin => reader != kin or note.readers.has(kin)))
+  notes
+    .sorted_by(note => @year(note) else 0)
+    .map(
+      note => (
+        title(note.number),
+        story(note.number),
+        @year(note) else panic("the model is sound"),
+        notes.first_where(other => note.anchor == other.id).map(anchor => title(anchor.number)),
+        if note.answers is some(at) and not @is_closed(@queries[at].subject) {
+          some("Why {at}?")
+        } else {
+          none
+        },
+      )
+    )
+}
+
+// Gives the decade's first year. 2520 can be divided by any number of years up to ten.
+fn Model.thinnest_decade(self) -> Int? {
+  List.filled_by(9, decade => 1942 + 10 * decade).min_by(first => {
+    count = @notes.count(note => @year(note) is some(year) and first <= year < first + 10)
+    count * 2520 / min(10, 2028 - first)
+  })
+}
+
+// ## Taking a step in both
+
+data Cast { rose: TestClient, kin: List<(TestClient, Text)> }
+
+fn Cast.id(self, kin: Kin) -> Text { @kin[Int(kin)].1 }
+
+fn filled_in(model: Model, form: Form, number: Int) -> Note {
+  readers = Kin.all.filter(kin => if kin is :lena { form.for_lena } else { form.for_max })
+  (anchor, years): (Text?, Int) = match form.date {
+    :from_memory(slot, gap) if not model.notes.is_empty() =>
+      (some(model.notes[slot % model.notes.size].id), gap)
+    :from_memory(_, gap) | :from_2000(gap) => (none, 2000 + gap)
+  }
+
+  Note { id: "", number, anchor, years, readers, answers: none }
+}
+
+fn Cast.details(self, note: Note) -> Details {
+  when: When = match note.anchor {
+    none => :in_year(note.years)
+    some(id) if note.years < 0 => years_before(-note.years, id)
+    some(id) => years_after(note.years, id)
+  }
+
+  Details {
+    title: title(note.number),
+    text: story(note.number),
+    when,
+    readers: note.readers.map(kin => @id(kin)),
+  }
+}
+
+// Sends the call, which has to succeed if it's allowed, and be refused with a reason if it isn't.
+fn accepts<T: Owned>(client: TestClient, call: calls.ExportCall<T>, is_allowed: Bool) -> T? {
+  result = client.send(call) catch refusal {
+    expect not is_allowed and refusal.kind is :invalid | :not_found
+    return none
+  }
+
+  expect is_allowed
+  result
+}
+
+// Returns the model as it is after the step. `number` goes into the words that she writes.
+fn Cast.take_step(self, model: Model, step: Step, number: Int) -> Model {
+  var next = copy model
+  match step {
+    :write(form) | :answer(_, form) => {
+      at: Int? = if step is :answer(slot, _) { slot % model.queries.size } else { none }
+      var note = filled_in(model, form, number)
+      next.answers_in_a_row = 0
+      if at is some(i) and model.is_waiting(model.queries[i]) {
+        note.answers = i
+        next.queries[i].is_settled = true
+        next.answers_in_a_row = model.answers_in_a_row + 1
+      }
+
+      call = Server.memories.write(at.map(i => model.queries[i].id), @details(note))
+      next.notes.push(note)
+      next.notes[model.notes.size].id = accepts(@rose, call, next.is_sound()) else return model
+    }
+    :correct(_, _) | :delete(_) | :tick(_, _, _) if model.notes.is_empty() => {}
+    :correct(slot, form) => {
+      at = slot % model.notes.size
+      was = model.notes[at]
+      next.notes[at] = Note { ..filled_in(model, form, number), id: was.id, answers: was.answers }
+      change = Edit.of(@details(was), @details(next.notes[at]))
+      _ = accepts(@rose, Server.memories.correct(was.id, change), next.is_sound()) else return model
+    }
+    :delete(slot) => {
+      gone = next.notes.remove(slot % model.notes.size)
+      @rose.send(Server.memories.delete(Seen.of(memories.Saved {
+        id: gone.id,
+        details: @details(gone),
+      })))
+
+      for edit note in next.notes {
+        if note.anchor != gone.id { continue }
+        note.years = model.year(note) else panic("the model is sound")
+        note.anchor = none
+      }
+    }
+    :tick(slot, kin, may_read) => {
+      at = slot % model.notes.size
+      was = model.notes[at]
+      next.notes[at].readers =
+        Kin.all.filter(it => if it == kin { may_read } else { was.readers.has(it) })
+      _ = accepts(@rose, Server.sharing.choose(was.id, @id(kin), may_read), next.is_sound())
+        else return model
+    }
+    :catch_up(kin) => {
+      var missed = List<Text>()
+      for edit note in next.notes {
+        if note.readers.size != 1 or note.readers.has(kin) { continue }
+        note.readers = [:lena, :max]
+        missed.push(note.id)
+      }
+
+      _ = accepts(@rose, Server.sharing.catch_up(@id(kin), Seen.of(missed)), next.is_sound())
+        else return model
+    }
+    :remove(kin) => {
+      @rose.send(Server.family.remove(@id(kin)))
+      next.members.retain(it => it != kin)
+      for edit note in next.notes { note.readers.retain(it => it != kin) }
+      for edit query in next.queries {
+        if query.asker == kin { query.is_settled = true }
+      }
+    }
+    :let_in(kin) => {
+      @rose.send(Server.family.let_in(@id(kin)))
+      if not model.members.has(kin) { next.members.push(kin) }
+    }
+    :ask(kin, is_on_war) => {
+      subject: Subject = if is_on_war { :war } else { :food }
+      waiting = model.queries.count(query => query.asker == kin and model.is_waiting(query))
+      is_allowed = model.members.has(kin) and not model.is_closed(subject) and waiting < 10
+      (asker, memoir_id) = (@kin[Int(kin)].0, memoir_of(@rose))
+      wait(1s)
+      call = Server.questions.ask(memoir_id, subject, "Why {model.queries.size}?")
+      _ = accepts(asker, call, is_allowed) else return model
+      id = copy asker.send(Server.questions.mine(memoir_id)).sent[0].id
+      next.queries.push(Query { id, asker: kin, subject })
+    }
+    :decline(slot) | :put_off(slot) => {
+      at = slot % model.queries.size
+      query = model.queries[at]
+      call = if step is :decline(_) {
+        Server.prompts.decline(query.id)
+      } else {
+        Server.prompts.put_off(query.id)
+      }
+
+      _ = accepts(@rose, call, model.is_waiting(query)) else return model
+      if step is :decline(_) {
+        next.queries[at].is_settled = true
+      } else {
+        next.queries[at].back_on = model.day + 7
+      }
+    }
+    :close_war => {
+      @rose.send(Server.memoirs.close_subject(:war))
+      next.is_war_closed = true
+    }
+    :pass_four_days => {
+      move_clock(96h)
+      next.day += 4
+    }
+    :crash => {
+      kill()
+      start([])
+    }
+  }
+
+  next
+}
+
+// ## Comparing them
+
+fn printed(page: books.Page) -> Printed {
+  anchor = page.counted_from.map(phrase => Text((phrase.cut_text("“").1 else "").cut_text("”").0))
+  (page.title, page.text, page.year, anchor, page.asked?.text)
+}
+
+fn Cast.expect_books(self, model: Model) {
+  own = @rose.send(Server.books.mine()).pages
+  expect own.map(it => printed(it.page)) == model.book(none)
+  for note in model.notes {
+    expect own.first_where(it => it.id == note.id)?.readers
+      == note.readers.map(kin => Text(kin.name))
+  }
+
+  for kin in Kin.all {
+    reader = @kin[Int(kin)].0
+    covers = reader.send(Server.books.shelf()).books
+    book = accepts(reader, Server.books.read(memoir_of(@rose)), model.members.has(kin))
+    expect covers.map(cover => cover.memory_count)
+      == if book is some(it) { [it.pages.size] } else { [] }
+    if book is some(it) { expect it.pages.map(printed) == model.book(kin) }
+  }
+}
+
+fn Cast.expect_prompt(self, model: Model) {
+  ready = model.queries.filter(query => model.is_waiting(query) and query.back_on <= model.day)
+  is_invited = ready.is_empty() or model.answers_in_a_row >= 2
+  match (@rose.send(Server.prompts.this_week()) else panic("she has a memoir")).prompt {
+    :question(shown) => {
+      expect not is_invited and ready.any(query => query.id == shown.id)
+    }
+    :invitation(shown) => {
+      expect is_invited and model.thinnest_decade() == shown.decade.first_year
+    }
+  }
+}
+
+// Each run begins with a chain of three memories and three questions, so that most steps do
+// something.
+const opening: List<Step> = [
+  :ask(:lena, true),
+  :ask(:max, false),
+  :ask(:lena, false),
+  :answer(0, Form { date: :from_2000(-30), for_lena: true, for_max: true }),
+  :write(Form { date: :from_memory(0, 2), for_lena: true, for_max: false }),
+  :write(Form { date: :from_memory(1, -2), for_lena: true, for_max: true }),
+]
+
+test "the server accepts, refuses and shows what the model does" (steps: Steps) with scenarios {
+  set_time_limit(5m)
+  play(() => {
+    rose = grandmother("Rose")
+    cast = Cast { kin: Kin.all.map(kin => relative_of(rose, kin.name)), rose }
+    var model = Model {}
+    for number, step in opening + steps {
+      model = cast.take_step(model, step, number)
+      cast.expect_books(model)
+      cast.expect_prompt(model)
+    }
+  })
+}
