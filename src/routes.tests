@@ -3,6 +3,7 @@
 import calls { Edit, Seen }
 import server/scenarios { TestClient, kill, move_clock, start, wait }
 import ../share/subjects { Subject }
+import ./account { signed_in }
 import ./cast { grandmother, memoir_of, relative_of, send_question, years_after, years_before }
 import ./dates { When }
 import ./main { play }
@@ -150,7 +151,7 @@ fn accepts<T: Owned>(client: TestClient, call: calls.ExportCall<T>, is_allowed: 
 }
 
 // Returns the model as it is after the step. `number` goes into the words that she writes.
-fn Cast.take_step(self, model: Model, step: Step, number: Int) -> Model {
+fn Cast.take_step(edit self, model: Model, step: Step, number: Int) -> Model {
   var next = copy model
   match step {
     :write(form) | :answer(_, form) => {
@@ -253,6 +254,10 @@ fn Cast.take_step(self, model: Model, step: Step, number: Int) -> Model {
     :pass_four_days => {
       move_clock(96h)
       next.day += 4
+
+      // A sign-in lasts only thirty days.
+      @rose = signed_in("Rose")
+      for kin in Kin.all { @kin[Int(kin)].0 = signed_in(kin.name) }
     }
     :crash => {
       kill()
@@ -312,11 +317,10 @@ const opening: List<Step> = [
   :write(Form { date: :from_memory(1, -2), for_lena: true, for_max: true }),
 ]
 
-test "the server accepts, refuses and shows what the model does" (steps: Steps) with scenarios {
-  set_time_limit(5m)
+fn compare_over(steps: [Step]) {
   play(() => {
     rose = grandmother("Rose")
-    cast = Cast { kin: Kin.all.map(kin => relative_of(rose, kin.name)), rose }
+    var cast = Cast { kin: Kin.all.map(kin => relative_of(rose, kin.name)), rose }
     var model = Model {}
     for number, step in opening + steps {
       model = cast.take_step(model, step, number)
@@ -324,4 +328,13 @@ test "the server accepts, refuses and shows what the model does" (steps: Steps) 
       cast.expect_prompt(model)
     }
   })
+}
+
+test "the server accepts, refuses and shows what the model does" (steps: Steps) with scenarios {
+  set_time_limit(5m)
+  compare_over(steps)
+}
+
+test "a question that's put off is still there after more than a month" with scenarios {
+  compare_over([Step.put_off(1), :decline(2)] + List.filled(8, Step.pass_four_days))
 }
