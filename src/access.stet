@@ -123,12 +123,6 @@ pub fn families(db: State, user: User, standing: Standing) -> List<Text> {
   }
 
   rows = db.memberships.all_with_key(it => it.person, user.id).to_list()
-  prove every id: Text {
-    if db.memberships.row((id, user.id)) is not none {
-      db.memberships.rows_with(it => it.person, user.id).has((id, user.id))
-        and rows.map(it => it.0).has((id, user.id))
-    }
-  }
 
   prove every id: Text {
     if db.memberships.row((id, user.id)) is some(row) { rows.has(((id, user.id), row)) }

@@ -159,10 +159,8 @@ fn cover_for(db: State, user: User, memoir_id: Text) -> Cover {
   }
 
   memories = access.relative(db, user, memoir_id).memories(db)
-  prove Edition { memoir_id, reader_id: user.id }.was_written_as(
-    db,
-    memories.map(dated => dated.id),
-  )
+  spec edition = Edition { memoir_id, reader_id: user.id }
+  prove edition.was_written_as(db, memories.map(dated => dated.id))
   Cover {
     memoir_id,
     storyteller: account.name_of(db, memoir_id),

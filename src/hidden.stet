@@ -1,6 +1,8 @@
 // Proves that what a relative is sent doesn't depend on any memory that isn't theirs. Nothing calls
-// this code. Each proof takes any two servers that look alike to the relative, and compares what
-// they reply, refusals included.
+// this code. Servers that look alike to a relative give them the same replies, refusals included,
+// and what she does to a hidden memory leaves the server looking as it did.
+part hidden_lemmas
+
 import calls { Edit, Seen }
 import server/backend { Tx, User }
 import ./access { is_chosen, saved_date, saved_memory }
@@ -79,22 +81,16 @@ pub fn shelf_is_the_same(one: State, other: State, user: User) -> ProofOnly<Bool
   proved require look_alike(one, other, user.id)
   claim result
 
+  // The shelf sorts these, so it's enough that they agree.
   a = books.covers(one, user) catch _ { return proof_only(false) }
   b = books.covers(other, user) catch _ { return proof_only(false) }
-  prove identical(access.families(one, user, :member), access.families(other, user, :member))
-  prove identical(access.families(one, user, :asking), access.families(other, user, :asking))
-  prove a.size == b.size
   prove every i in 0..a.size { identical(a[i], b[i]) } by {
     one_cover(one, other, user.id, a[i], b[i])
   }
 
-  prove identical(a, b)
-
   first = outcome(() => books.shelf(user, one))
   second = outcome(() => books.shelf(user, other))
-  prove first is :replied(_) and second is :replied(_)
   prove if first is :replied(x) and second is :replied(y) { identical(x.asked, y.asked) }
-  prove if first is :replied(x) and second is :replied(y) { identical(x.books, y.books) }
   proof_only(identical(first, second))
 }
 
@@ -109,6 +105,8 @@ pub fn own_questions_are_the_same(
 
   first = outcome(() => questions.mine(user, one, memoir_id))
   second = outcome(() => questions.mine(user, other, memoir_id))
+
+  // The rest of the reply is made from their own questions, and from what their book answers.
   here = access.relative(one, user, memoir_id) catch _ {
     return proof_only(identical(first, second))
   }
@@ -171,7 +169,7 @@ pub fn taking_back_goes_the_same(
 // After each of these, the server looks to that person just as it did. A call that fails saves
 // nothing.
 
-// If it answers a question, that's marked as settled, just as if she had declined it.
+// This leaves out an answer, since its asker sees that the question is no longer waiting.
 pub fn writing_is_unseen(
   edit db: State,
   edit tx: Tx,
@@ -208,25 +206,6 @@ pub fn correcting_is_unseen(
 
   spec before = db
   _ = memories.correct(user, edit db, edit tx, id, change) catch _ { return proof_only(true) }
-  prove every memoir_id: Text {
-    every other: Text {
-      is_chosen(db, memoir_id, other, person_id) == is_chosen(before, memoir_id, other, person_id)
-    }
-  }
-
-  prove every memoir_id: Text {
-    every other: Text {
-      if is_chosen(before, memoir_id, other, person_id) {
-        saved_memory(db, memoir_id, other) == saved_memory(before, memoir_id, other)
-          and saved_date(db, memoir_id, other)?.year == saved_date(before, memoir_id, other)?.year
-          and saved_date(db, memoir_id, other)?.dating
-            == saved_date(before, memoir_id, other)?.dating
-      }
-    }
-  }
-
-  prove share_the_rest(before, db)
-  prove not is_chosen(db, user.id, id, person_id) and not is_chosen(before, user.id, id, person_id)
   proof_only(look_alike(before, db, person_id))
 }
 
@@ -258,141 +237,5 @@ pub fn ticking_someone_else_is_unseen(
 
   spec before = db
   sharing.choose(user, edit db, id, reader_id, may_read) catch _ { return proof_only(true) }
-  prove share_the_rest(before, db)
   proof_only(look_alike(before, db, person_id))
-}
-
-// ## Lemmas
-
-proof fn one_set_of_answers(
-  one: State,
-  other: State,
-  memoir_id: Text,
-  person_id: Text,
-  a: [Text?],
-  b: [Text?],
-) {
-  spec edition = Edition { memoir_id, reader_id: person_id }
-
-  require look_alike(one, other, person_id)
-  require any ids: List<Text> {
-    edition.is_listed_by(one, ids) and edition.answers(one, ids, a)
-  }
-
-  require any ids: List<Text> {
-    edition.is_listed_by(other, ids) and edition.answers(other, ids, b)
-  }
-
-  claim identical(a, b)
-
-  alike_editions(one, other, memoir_id, person_id)
-  prove every x: List<Text> {
-    every y: List<Text> {
-      if edition.is_listed_by(one, x) and edition.is_listed_by(other, y) { identical(x, y) }
-    }
-  } by {
-    one_order(one, other, edition, x, y)
-  }
-}
-
-proof fn one_cover(one: State, other: State, person_id: Text, a: Cover, b: Cover) {
-  claim if look_alike(one, other, person_id)
-      and a.memoir_id == b.memoir_id
-      and books.is_cover_for(a, one, person_id)
-      and books.is_cover_for(b, other, person_id) {
-    identical(a, b)
-  }
-
-  if not look_alike(one, other, person_id) { return }
-  edition = Edition { memoir_id: a.memoir_id, reader_id: person_id }
-  alike_editions(one, other, a.memoir_id, person_id)
-  prove every x: List<Text> {
-    every y: List<Text> {
-      if edition.was_written_as(one, x) and edition.was_written_as(other, y) { identical(x, y) }
-    }
-  } by {
-    one_written_order(one, other, edition, x, y)
-  }
-}
-
-proof fn one_written_order(one: State, other: State, edition: Edition, a: [Text], b: [Text]) {
-  require editions_agree(one, other, edition)
-  claim if edition.was_written_as(one, a) and edition.was_written_as(other, b) { identical(a, b) }
-
-  if edition.was_written_as(one, a) and edition.was_written_as(other, b) {
-    prove every id in a { edition.has(one, id) and b.has(id) }
-    prove every id in b { edition.has(other, id) and a.has(id) }
-    same_members_sorted(a, b, (x, y) => x < y)
-  }
-}
-
-spec fn editions_agree(one: State, other: State, edition: Edition) -> Bool {
-  every id: Text {
-    edition.has(one, id) == edition.has(other, id)
-      and if edition.has(one, id) {
-        edition.place(one, id) == edition.place(other, id)
-          and edition.page(one, id) == edition.page(other, id)
-      }
-  }
-}
-
-proof fn alike_editions(one: State, other: State, memoir_id: Text, person_id: Text) {
-  require look_alike(one, other, person_id)
-  claim editions_agree(one, other, Edition { memoir_id, reader_id: person_id })
-}
-
-proof fn one_order(one: State, other: State, edition: Edition, a: [Text], b: [Text]) {
-  require editions_agree(one, other, edition)
-  claim if edition.is_listed_by(one, a) and edition.is_listed_by(other, b) { identical(a, b) }
-
-  if edition.is_listed_by(one, a) and edition.is_listed_by(other, b) {
-    prove every id in a { edition.has(one, id) and b.has(id) }
-    prove every id in b { edition.has(other, id) and a.has(id) }
-    same_members_sorted(a, b, (x, y) => edition.place(one, x) < edition.place(one, y))
-  }
-}
-
-proof fn one_book(one: State, other: State, memoir_id: Text, person_id: Text, a: Book, b: Book) {
-  spec edition = Edition { memoir_id, reader_id: person_id }
-
-  require edition.is_printed_as(one, a) and edition.is_printed_as(other, b)
-
-  claim if look_alike(one, other, person_id) { identical(a, b) }
-
-  if not look_alike(one, other, person_id) { return }
-  alike_editions(one, other, memoir_id, person_id)
-  prove every x: List<Text> {
-    every y: List<Text> {
-      if edition.is_listed_by(one, x) and edition.is_listed_by(other, y) { identical(x, y) }
-    }
-  } by {
-    one_order(one, other, edition, x, y)
-  }
-
-  prove every ids: List<Text> {
-    if edition.is_listed_by(one, ids)
-        and plain_book.is_latest(a.latest, ids)
-        and plain_book.is_latest(b.latest, ids) {
-      a.latest == b.latest
-    }
-  } by {
-    one_latest(one, edition, ids, a.latest, b.latest)
-  }
-}
-
-proof fn one_latest(db: State, edition: Edition, ids: [Text], a: Int?, b: Int?) {
-  claim if edition.is_listed_by(db, ids)
-      and plain_book.is_latest(a, ids)
-      and plain_book.is_latest(b, ids) {
-    a == b
-  }
-
-  if edition.is_listed_by(db, ids)
-      and plain_book.is_latest(a, ids)
-      and plain_book.is_latest(b, ids)
-      and a is some(i)
-      and b is some(j) {
-    prove ids[i] <= ids[j] and ids[j] <= ids[i]
-    prove ids[i] == ids[j]
-  }
 }

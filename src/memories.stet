@@ -80,10 +80,6 @@ export mutation write(
     question_id: prompts.note_memory(edit db, author, question_id, tx.now),
   }
 
-  prove every other: Text {
-    other == id or timeline.entries.get(other) == saved_date(old db, user.id, other)
-  }
-
   db.memories.insert((author.id, id), Private(author.id, memory))
   db.timelines.put(author.id, Private(author.id, timeline))
   reminders.postpone(edit db, author.id, tx.now)

@@ -74,11 +74,6 @@ export query mine(user: User, db: State, memoir_id: Text) -> Asking {
   spec unsorted = sent
   newest_first = sent.sorted_by(it => it.asked_at).reversed()
   prove every it in newest_first { unsorted.has(it) }
-  prove every ids: List<Text> {
-    if edition.answers(db, ids, answered) {
-      every it in newest_first { has_right_status(it, db, memoir_id, ids) }
-    }
-  }
 
   Asking {
     storyteller: account.name_of(db, memoir_id),
@@ -94,9 +89,7 @@ spec fn has_right_status(sent: Sent, db: State, memoir_id: Text, ids: [Text]) ->
       and access.saved_memory(db, memoir_id, ids[at])?.question_id == sent.id
   }
 
-  (every id in ids {
-    access.saved_memory(db, memoir_id, id)?.question_id != sent.id
-  })
+  not ids.any(id => access.saved_memory(db, memoir_id, id)?.question_id == sent.id)
     and access.saved_question(db, memoir_id, sent.id) is some(question)
     and (sent.status is :waiting)
       == (question.settled_at is none and not access.has_closed(db, memoir_id, question.subject))

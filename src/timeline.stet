@@ -64,7 +64,7 @@ pub fn Timeline.with_new(self, id: Str, dating: Dating, this_year: Int) -> Timel
 
   var entries = copy @entries
   entries[id] = @entry_for(id, dating, this_year)
-  prove all_agree(entries)
+  prove all_agree(entries)  // So the type's own test can't fail.
   Timeline { entries }
 }
 
@@ -120,7 +120,7 @@ pub fn Timeline.with_correction(self, id: Str, dating: Dating, this_year: Int) -
   }
 
   entries[id] = after
-  prove all_agree(entries)
+  prove all_agree(entries)  // So the type's own test can't fail.
   Timeline { entries }
 }
 
@@ -148,7 +148,7 @@ pub fn Timeline.without(self, id: Str) -> Timeline {
     if other != id { entries[other] = entry.freed_from(id) }
   }
 
-  prove all_agree(entries)
+  prove all_agree(entries)  // So the type's own test can't fail.
   Timeline { entries }
 }
 
