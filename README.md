@@ -9,27 +9,47 @@ A memoir app for a grandmother and her family. Relatives send her questions. She
 It needs Node 22.15 or later. Create an account, enter the code that's printed, and start a memoir. Then open the link under Family in another browser, join as a relative, and let yourself in. NOTES.md has the rules and the open questions.
 
 ## What's proved
-These are about what the server saves and sends, in calls that succeed. They take Stet's store and sign-in on trust.
+These are about what the server saves and sends, and not about how the page draws it. They take Stet's store and sign-in on trust, including that a refused call saves nothing and that ids sort in the order they were made. They say nothing of a call that panics. That a fair request is accepted is mostly only tested.
 
-- **A relative's book** has every memory that was chosen for them and no others, with the saved title, text and year, in order of year. Only someone in the family gets one.
-- **Writing or changing a memory** saves exactly the words, the date and the readers that she gave. Nobody else can write, change or delete her memories. Ticking memories on one relative's screen is only tested.
-- **Correcting a date** moves whatever is dated from that memory by the same number of years, and nothing else. The timeline refuses a date only for an unknown memory, a circle, or a year that's out of range.
+**Her words and her readers**
+- **Writing or changing a memory** saves exactly the words, the date and the readers that she gave. A form that's out of date is refused. Nobody else can write, change or delete her memories.
+- **Writing, changing or deleting one memory** leaves the words and the readers of every other as they were.
+- **Ticking, catching up and removing a relative** change only what that one person may read, and no words or dates. A tick changes just that memory, and her screen's ticks are the saved ones. Catching up adds just the memories that she was shown, and never one that she keeps to herself. That they're the ones everyone else can read is only tested.
+- **No other action changes a memory,** its readers or its date. That's claimed on each mutation but those for joining, signing in and passwords, so a new one needs the claim too.
+
+**The books**
+- **A relative's book** has every memory that was chosen for them, once, and no others. They're in order of year and then of writing, with the saved title, text and year. Only someone in the family gets one. Her own book is the same, with all her memories.
+- **A page names the memory that it's dated from** only if that's in the same book, and has the question that it answers unless the subject is closed. The wording, as in "2 years after", is only tested.
+- **The shelf** has a cover for each family that they're in, which counts just their memories and names the newest.
+- **A hidden memory makes no difference** to a relative's book, their shelf, their list of questions or the page behind her link, nor to whether or how sending or taking back a question is refused. Nothing there changes when she writes, corrects or deletes one, or ticks a memory for someone else. That leaves out an answer to a question, which stops it waiting, and a correction to a memory that one of theirs is dated from, which can move it.
+
+**Dates**
+- **Correcting a date** moves whatever is dated from that memory by the same number of years, and nothing else. The timeline refuses a date only for an unknown memory, a circle, or a year that's out of range. The code and these claims share the function that follows a chain of dates, which is tested against a plain model.
+- **Deleting a memory** leaves every other in its year, and keeps the rest of each chain.
 - **No memory is dated from itself,** even through others.
-- **A closed subject** stays closed, and no question can be sent on it. No question or suggestion that's tagged with it is in her prompt, on her writing screen or in her book.
-- **The thinnest decade** is the one chosen, of those she has lived, from the years that it's given. Gathering those years is only tested.
-- **The next question** is one that's still waiting, and there is one whenever any is ready. Gathering the questions, whose turn it is, and when an invitation comes instead, are only tested.
-- **Only she lets someone into her family.** Only a relative asks a question, in their own name, and nobody changes its words.
 
-Two more rules are checked on every change, and not proved: a memory's readers are in the family, and every memory has a date.
+**Prompts and questions**
+- **Her prompt is a question** whenever one is ready, unless her count of answers in a row has reached two. It's in its asker's words, and isn't one that she has answered or declined, or has put off in the last seven days. One that's answered or declined stays so. Whose turn it is, and keeping that count, are only tested.
+- **Otherwise it's an invitation** to the thinnest decade that she has lived, going by her saved dates. Working out the present year is only tested.
+- **A closed subject** stays closed, and no question can be sent on it. No question or suggestion that's tagged with it is in her prompt, on her writing screen or in any book.
+- **Only a relative asks a question,** in their own name. It's saved as they sent it, and nobody changes its words. Their list has only their own questions, and says "Answered" just when the answer is in their book.
+- **Only she lets someone into her family,** and only the person she names. Someone she removes is unticked everywhere, and can't read or ask.
+
+## What's checked on every change
+These aren't proved, but a change that broke one wouldn't be saved: a memory's readers are in the family, every memory has a date and no others do, nobody sets someone else's name, and only she turns her reminders on or off.
 
 ## What's only tested
-- That no other reply gives a hidden memory away, as by a count, a refusal, a question's status or the title that a date is counted from. src/access.tests plays scenes with a secret and without it, and compares the replies. It doesn't compare how long they take.
+- That the server accepts what it should. src/routes.tests plays generated steps, with restarts, on the server and on a plain model. After each, it compares whether the call was accepted, the books and the prompt.
+- That no other route gives a hidden memory away, that an answer for others looks like a declined question, that a reader can't tell why their memory moved, and that relatives can't see one another's questions. src/access.tests plays scenes with a secret and without it, and compares the replies of every route but the one that sets a forgotten password. Nothing compares how long they take.
+- That a storyteller's screens show nothing from another family. src/access.tests tries each route.
+- The names of a memory's readers on her screens, the preview of what a correction will move, and that a removed relative's questions are set aside.
 - The reminders, the limits and the accounts.
 - All that the page shows. Its tests read back the books, the prompts and the map, and cover lost replies, old screens, simultaneous calls and restarts.
 
 ## Finding your way
 - src/state.stet has what's saved, and src/rules.stet what every change must obey. src/access.stet says who may see what, and is the only place where a query can open a memory.
 - src/timeline.stet works out dates, src/turns.stet the next question, and src/coverage.stet the thinnest decade. Most other files in src/ export what the page calls.
+- Three files are only for proofs. src/plain_book.stet says what a book should hold, src/kept.stet what a change leaves alone, and src/hidden.stet, with its lemmas, what a relative can't tell.
 - site/ is the page, which starts in site/src/app.stet. Both sides use share/.
 - The page uses Stet's look, dialogs, menus, toasts, avatars, drafts and searchable select. Readers are checkboxes, and not the combobox's MultiSelect, so that she sees who's left out as well as who's in.
 
