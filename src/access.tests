@@ -53,6 +53,20 @@ fn set_up_family(name: Str) -> Customer {
   mistake = author.send(Server.memories.open(remember(author, "A slip of {name}", :in_year(1970))))
   author.send(Server.memories.delete(Seen.of(mistake.saved)))
   _ = send_question(kin, author, :home, "Why did {name} move?")
+
+  Customer {
+    people: [copy author, kin],
+    refused: [(signed_out, "/_calls/account/my_name")],
+    leavers: [(leaver, author.new_call(Server.family.remove(leaver_id)))],
+  }
+}
+
+// This adds what the access test can't make up. It does make up its own corrections, and couldn't
+// try one of ours as someone who was removed.
+fn set_up_for_access(name: Str) -> Customer {
+  customer = set_up_family(name)
+  (author, kin) = (customer.people[0], customer.people[1])
+  leaver_id = author.send(Server.family.mine()).members[1].id
   missed = author.send(Server.sharing.for_relative(leaver_id)).missed
   author.send(Server.sharing.catch_up(leaver_id, Seen.of(missed)))
 
@@ -63,18 +77,8 @@ fn set_up_family(name: Str) -> Customer {
   _ = remember(kin, "The bike of {name}", :in_year(1980), [memoir_of(author)])
   joined("new-{name}").send(Server.family.ask_to_join(memoir_of(author)))
 
-  Customer {
-    people: [copy author, kin],
-    refused: [(signed_out, "/_calls/account/my_name")],
-    leavers: [(leaver, author.new_call(Server.family.remove(leaver_id)))],
-  }
-}
-
-// Left to itself, the test would run into the limit of ten questions before it had tried every
-// subject. It makes up its own corrections, and can't try one of ours as someone who was removed.
-fn set_up_for_access(name: Str) -> Customer {
-  customer = set_up_family(name)
-  (author, kin) = (customer.people[0], customer.people[1])
+  // Left to itself, the test would reach the limit of ten questions before it had tried each
+  // subject.
   for subject in Subject.all {
     id = send_question(author, kin, subject, "Where did {name} ride?")
     author.send(Server.questions.take_back(memoir_of(kin), id))
