@@ -87,13 +87,13 @@ fn set_up_for_access(name: Str) -> Customer {
   customer
 }
 
-// The search starts from the set-up's requests, so this adds a correction that moves another
-// memory.
+// The search starts from the set-up's requests, so this adds two that it seldom makes up.
 fn set_up_for_search(name: Str) -> Customer {
   customer = set_up_family(name)
   author = customer.people[0]
   move = author.send(Server.books.mine()).pages[0].id
   _ = author.send(redating(author, move, :in_year(1961)))
+  _ = author.send(Server.account.rename(Edit.of(Text(name), "Oma {name}")))
   customer
 }
 
