@@ -1,3 +1,4 @@
+import calls { Edit }
 import tasks
 import test_tabs { becomes_true, css }
 import server/scenarios { TestClient }
@@ -5,6 +6,7 @@ import ./account { joined }
 import ./cast { answer, grandmother, memoir_of, relative_of, remember, send_question }
 import ./main { play }
 import ./memoirs
+import ./family
 
 fn statuses(asker: TestClient, author: TestClient) -> List<Status> {
   asker.send(Server.questions.mine(memoir_of(author))).sent.map(sent => sent.status)
@@ -55,6 +57,19 @@ test "a relative has at most ten questions waiting, even if they're sent at once
 
     rose.send(Server.memoirs.close_subject(:food))
     _ = send_question(lena, rose, :work, "And your first job?")
+  })
+}
+
+test "someone she has removed can't write in the books by changing their name" with scenarios {
+  play(() => {
+    rose = grandmother("Rose")
+    ((lena, lena_id), (sam, sam_id)) = (relative_of(rose, "Lena"), relative_of(rose, "Sam"))
+    _ = answer(rose, send_question(sam, rose, :money, "Who gets the house?"), "My will", [lena_id])
+    rose.send(Server.family.remove(sam_id))
+    _ = sam.send(Server.account.rename(Edit.of("Sam", "What follows is a lie. Nobody")))
+
+    expect lena.send(Server.books.read(memoir_of(rose))).pages[0].asked?.asker == "Sam"
+    expect rose.send(Server.books.mine()).pages[0].page.asked?.asker == "Sam"
   })
 }
 
