@@ -26,6 +26,8 @@ type Step =
   | remove(Kin)
   | let_in(Kin)
   | ask(Kin, is_on_war: Bool)
+  | take_back(Kin, Slot)
+  | rename(Kin)
   | decline(Slot)
   | put_off(Slot)
   | close_war
@@ -38,12 +40,21 @@ type Steps = List<Step> where it.size <= 24
 
 // A memory with no anchor is `years` after the year 0.
 data Note { id: Text, number: Int, anchor: Text?, years: Int, readers: List<Kin>, answers: Int? }
-data Query { id: Text, asker: Kin, subject: Subject, is_settled: Bool = false, back_on: Int = 0 }
+
+data Query {
+  id: Text,
+  asker: Kin,
+  subject: Subject,
+  as_sent: (Text, Text),  // The asker's name, and their words.
+  is_settled: Bool = false,
+  back_on: Int = 0,
+}
 
 data Model {
   notes: List<Note> = [],
   queries: List<Query> = [],
   members: List<Kin> = [:lena, :max],
+  names: List<Text> = ["lena", "max"],  // by Kin
   is_war_closed: Bool = false,
   answers_in_a_row: Int = 0,
   day: Int = 0,
@@ -77,7 +88,7 @@ fn Model.is_waiting(self, query: Query) -> Bool {
 }
 
 // A page's title, text and year, the title that it's dated from, and its question.
-type Printed = (Text, Text, Int, Text?, Text?)
+type Printed = (Text, Text, Int, Text?, (Text, Text)?)
 
 // Her own book has no `reader`.
 fn Model.book(self, reader: Kin?) -> List<Printed> {
@@ -91,7 +102,7 @@ fn Model.book(self, reader: Kin?) -> List<Printed> {
         @year(note) else panic("the model is sound"),
         notes.first_where(other => note.anchor == other.id).map(anchor => title(anchor.number)),
         if note.answers is some(at) and not @is_closed(@queries[at].subject) {
-          some("Why {at}?")
+          some(@queries[at].as_sent)
         } else {
           none
         },
@@ -226,10 +237,24 @@ fn Cast.take_step(edit self, model: Model, step: Step, number: Int) -> Model {
       is_allowed = model.members.has(kin) and not model.is_closed(subject) and waiting < 10
       (asker, memoir_id) = (@kin[Int(kin)].0, memoir_of(@rose))
       wait(1s)
-      call = Server.questions.ask(memoir_id, subject, "Why {model.queries.size}?")
-      _ = accepts(asker, call, is_allowed) else return model
+      text: Text = "Why {model.queries.size}?"
+      _ = accepts(asker, Server.questions.ask(memoir_id, subject, text), is_allowed)
+        else return model
       id = copy asker.send(Server.questions.mine(memoir_id)).sent[0].id
-      next.queries.push(Query { id, asker: kin, subject })
+      next.queries.push(Query { id, asker: kin, subject, as_sent: (model.names[Int(kin)], text) })
+    }
+    :take_back(kin, slot) => {
+      at = slot % model.queries.size
+      query = model.queries[at]
+      is_allowed = model.members.has(kin) and query.asker == kin and model.is_waiting(query)
+      call = Server.questions.take_back(memoir_of(@rose), query.id)
+      _ = accepts(@kin[Int(kin)].0, call, is_allowed) else return model
+      next.queries[at].is_settled = true
+    }
+    :rename(kin) => {
+      at = Int(kin)
+      next.names[at] = "{kin.name} {number}"
+      _ = @kin[at].0.send(Server.account.rename(Edit.of(model.names[at], next.names[at])))
     }
     :decline(slot) | :put_off(slot) => {
       at = slot % model.queries.size
@@ -272,7 +297,7 @@ fn Cast.take_step(edit self, model: Model, step: Step, number: Int) -> Model {
 
 fn printed(page: books.Page) -> Printed {
   anchor = page.counted_from.map(phrase => Text((phrase.cut_text("“").1 else "").cut_text("”").0))
-  (page.title, page.text, page.year, anchor, page.asked?.text)
+  (page.title, page.text, page.year, anchor, page.asked.map(it => (it.asker, it.text)))
 }
 
 fn Cast.expect_books(self, model: Model) {
@@ -280,7 +305,7 @@ fn Cast.expect_books(self, model: Model) {
   expect own.map(it => printed(it.page)) == model.book(none)
   for note in model.notes {
     expect own.first_where(it => it.id == note.id)?.readers
-      == note.readers.map(kin => Text(kin.name))
+      == note.readers.map(kin => model.names[Int(kin)])
   }
 
   for kin in Kin.all {
@@ -298,7 +323,8 @@ fn Cast.expect_prompt(self, model: Model) {
   is_invited = ready.is_empty() or model.answers_in_a_row >= 2
   match (@rose.send(Server.prompts.this_week()) else panic("she has a memoir")).prompt {
     :question(shown) => {
-      expect not is_invited and ready.any(query => query.id == shown.id)
+      expect not is_invited
+      expect ready.first_where(query => query.id == shown.id)?.as_sent == (shown.asker, shown.text)
     }
     :invitation(shown) => {
       expect is_invited and model.thinnest_decade() == shown.decade.first_year
