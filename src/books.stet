@@ -5,6 +5,7 @@ import ./access { DatedMemory, is_chosen }
 import ./account
 import ./family
 import ./plain_book { Edition }
+import ./questions
 import ./state { Memoir, State }
 import ./timeline { YearsApart }
 
@@ -213,7 +214,7 @@ fn page_for(db: State, memoir: Memoir, dated: DatedMemory, book: [DatedMemory]) 
 fn asked(db: State, memoir: Memoir, dated: DatedMemory) -> Asked? {
   question = try dated.question
   if memoir.closed.has(question.subject) { return none }
-  asker = account.name_of(db, question.asker_id)
+  asker = questions.asker_name(db, question)
   Asked { asker, subject: question.subject, text: question.text }
 }
 

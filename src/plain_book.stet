@@ -72,7 +72,7 @@ pub spec fn Edition.asked(self, db: State, id: Text) -> Asked? {
   question_id = try (try saved_memory(db, @memoir_id, id)).question_id
   question = try saved_question(db, @memoir_id, question_id)
   if has_closed(db, @memoir_id, question.subject) { return none }
-  asker = db.names.row(question.asker_id) else ""
+  asker = question.signed else db.names.row(question.asker_id) else ""
   Asked { asker, subject: question.subject, text: question.text }
 }
 

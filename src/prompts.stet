@@ -5,7 +5,6 @@ import server/private_rows { Private }
 import ../share/subjects { Subject }
 import ../share/years { Year }
 import ./access { saved_question, Storyteller }
-import ./account
 import ./calendar
 import ./coverage { Decade }
 import ./ideas { Idea }
@@ -95,7 +94,7 @@ spec fn is_unsettled(db: State, memoir_id: Text, id: Text) -> Bool {
 spec fn is_as_sent(shown: Asked, db: State, memoir_id: Text) -> Bool {
   saved_question(db, memoir_id, shown.id) is some(saved)
     and (shown.asker_id, shown.subject, shown.text) == (saved.asker_id, saved.subject, saved.text)
-    and shown.asker == (db.names.row(saved.asker_id) else "")
+    and shown.asker == (saved.signed else db.names.row(saved.asker_id) else "")
 }
 
 spec fn saved_years(db: State, memoir_id: Text) -> [Year] {
@@ -111,7 +110,7 @@ spec fn subject_of(prompt: Prompt) -> Subject? {
 }
 
 fn asked(db: State, id: Str, question: Question) -> Asked {
-  asker = account.name_of(db, question.asker_id)
+  asker = questions.asker_name(db, question)
   Asked { id, asker_id: question.asker_id, asker, subject: question.subject, text: question.text }
 }
 

@@ -20,6 +20,10 @@ pub fn is_waiting(question: Question, memoir: Memoir) -> Bool {
   question.settled_at is none and not memoir.closed.has(question.subject)
 }
 
+pub fn asker_name(db: State, question: Question) -> Text {
+  question.signed else account.name_of(db, question.asker_id)
+}
+
 // A question that she has answered only for others is set aside, just as a declined one is, so that
 // its asker can't tell that the memory exists. `position` is the answer's place in their book.
 pub type Status = waiting | answered(position: Int) | set_aside
@@ -128,8 +132,13 @@ pub data NewQuestion { id: Text, memoir_id: Text, subject: Subject, text: Questi
 pub NewQuestion is backend.Change {
   fn save(self, user: User, edit db: State, edit tx: Tx) {
     claim if succeeds {
-      access.saved_question(db, @memoir_id, @id)
-        == Question { asker_id: user.id, subject: @subject, text: @text, asked_at: tx.now }
+      access.saved_question(db, @memoir_id, @id) == Question {
+        asker_id: user.id,
+        signed: db.names.row(user.id),
+        subject: @subject,
+        text: @text,
+        asked_at: tx.now,
+      }
     }
 
     claim kept.memories(old db, db)
@@ -146,7 +155,14 @@ pub NewQuestion is backend.Change {
       )
     }
 
-    question = Question { asker_id: asker.id, subject: @subject, text: @text, asked_at: tx.now }
+    question = Question {
+      asker_id: asker.id,
+      signed: db.names.get(asker.id),
+      subject: @subject,
+      text: @text,
+      asked_at: tx.now,
+    }
+
     db.questions.insert((@memoir_id, @id), Private(@memoir_id, question))
   }
 }

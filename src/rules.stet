@@ -79,6 +79,7 @@ pub fn own_questions(before: State, after: State, user_id: Str) -> Bool {
   after.questions.all_changes(before.questions, (key, was, now) => match (was, now) {
     (none, some(added)) => added.owner == key.0
       and inside(added).asker_id == user_id
+      and inside(added).signed == before.names.get(user_id)
       and before.memberships.get((key.0, user_id))?.standing == :member
     (some(removed), none) =>
       inside(removed).asker_id == user_id and inside(removed).settled_at is none
@@ -97,8 +98,8 @@ pub fn stays_settled(before: State, after: State) -> Bool {
   })
 }
 
-fn words_of(question: Question) -> (Text, Subject, Text) {
-  (question.asker_id, question.subject, question.text)
+fn words_of(question: Question) -> (Text, Text?, Subject, Text) {
+  (question.asker_id, question.signed, question.subject, question.text)
 }
 
 // The job that sends one moves it on, and acts for nobody.

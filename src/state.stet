@@ -53,8 +53,11 @@ pub type QuestionText = Text
   where not it.is_blank() and it.char_count() <= 500, "Ask your question in up to 500 characters."
 
 // A question is settled once she has answered or declined it, or has removed its asker.
+// `signed` is the asker's name when they sent it. It's printed in the books, so it mustn't follow a
+// change of name. Only a question that was saved before names were kept has none.
 pub data Question {
   asker_id: Text,
+  signed: UserName? = none,
   subject: Subject,
   text: QuestionText,
   asked_at: Moment,

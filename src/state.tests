@@ -18,7 +18,7 @@ fn dates_for(id: Str, year: Year = 1960) -> Private<Timeline> {
 }
 
 fn question_by(asker_id: Str, subject: Subject = :home) -> Question {
-  Question { asker_id, subject, text: "Why?", asked_at: Moment.epoch() }
+  Question { asker_id, signed: asker_id, subject, text: "Why?", asked_at: Moment.epoch() }
 }
 
 fn put_question(edit db: State, id: Str, question: Question) {
@@ -29,6 +29,7 @@ fn put_question(edit db: State, id: Str, question: Question) {
 // memory, which Lena may read, and has closed the subject of war. Lena has a question waiting.
 fn sample() -> State {
   var db = State {}
+  for id in ["lena", "max"] { db.names.insert(id, id) }
   db.memoirs.insert("rose", Memoir { birth_year: 1942, closed: [:war] })
   db.memberships.insert(("rose", "lena"), membership(:member))
   db.memberships.insert(("rose", "max"), membership(:asking))
@@ -110,6 +111,10 @@ test "only a relative asks, in their own name, and nobody changes their words" {
   expect broken_by("lena", db => put_question(edit db, "new", lenas)) is none
   expect broken_by("rose", db => put_question(edit db, "new", lenas)) == rule
   expect broken_by("max", db => put_question(edit db, "new", question_by("max"))) == rule
+
+  misnamed = Question { ..lenas, signed: each(none, some("Max")) }
+  expect broken_by("lena", db => put_question(edit db, "new", misnamed)) == rule
+  expect broken_by("rose", db => put_question(edit db, "why", misnamed)) == rule
 
   (settled, reworded) =
     (Question { ..lenas, settled_at: Moment.epoch() }, Question { ..lenas, text: "How?" })
