@@ -2,7 +2,7 @@ import calls { Edit }
 import test_tabs { css }
 import server/scenarios { TestClient }
 import ./books
-import ./cast { grandmother, memoir_of, relative_of, remember }
+import ./cast { grandmother, memoir_of, relative_of, remember, send_question }
 import ./main { play }
 import ./memories { Details }
 import ./memoirs
@@ -118,5 +118,33 @@ test "two relatives with one name are told apart by their addresses" with scenar
     expect rose.open_tab("/book/{id}").texts(css(".reader-boxes label"))
       == ["Anna (Anna@example.com)", "anna (Max@example.com)"]
     expect rose.open_tab("/book").texts(css(".readers")) == ["For anna (Max@example.com)"]
+  })
+}
+
+test "a relative can't pass for another by taking a name that only looks the same"
+    with scenarios, test_tabs {
+  play(() => {
+    rose = grandmother("Rose")
+    ((lena, _), (max, _)) = (relative_of(rose, "Lena"), relative_of(rose, "Max"))
+    _ = lena.send(Server.account.rename(Edit.of("Lena", "Aunt Lena")))
+    _ = max.send(Server.account.rename(Edit.of("Max", "Aunt  Lena")))
+
+    boxes = rose.open_tab("/write").texts(css(".reader-boxes label"))
+    expect boxes[0] != boxes[1]
+  })
+}
+
+test "she can tell which of two relatives with one name is asking" with scenarios, test_tabs {
+  play(() => {
+    rose = grandmother("Rose")
+    ((lena, _), (max, _)) = (relative_of(rose, "Lena"), relative_of(rose, "Max"))
+    _ = max.send(Server.account.rename(Edit.of("Max", "Lena")))
+
+    headings = [lena, max].map(asker => {
+      id = send_question(asker, rose, :money, "Where are your savings?")
+      rose.open_tab("/write/question/{id}").texts(css(".asker"))
+    })
+
+    expect headings[0] != headings[1]
   })
 }
