@@ -148,3 +148,33 @@ test "she can tell which of two relatives with one name is asking" with scenario
     expect headings[0] != headings[1]
   })
 }
+
+// No comparison of names can find every pair that looks alike, so the address is always there.
+test "whatever a relative is called, she sees their address wherever she decides about them" (
+  name: account.UserName,
+) with scenarios, test_tabs {
+  set_time_limit(2m)
+  play(() => {
+    rose = grandmother("Rose")
+    ((_, lena_id), (max, max_id)) = (relative_of(rose, "Lena"), relative_of(rose, "Max"))
+    _ = max.send(Server.account.rename(Edit.of("Max", name)))
+    question_id = send_question(max, rose, :money, "Where are your savings?")
+    tab = rose.open_tab("/")
+    expect tab.has_text(css(".asker"), "Max@example.com")
+
+    memory_id = remember(rose, "Wedding", :in_year(1965), [lena_id])
+    box: Text = ".reader-boxes label:has([value=\"{max_id}\"])"
+    places: List<(Text, Text)> = [
+      ("/write/question/{question_id}", ".asker"),
+      ("/write/question/{question_id}", box),
+      ("/book/{memory_id}", box),
+      ("/family", ".person:has([href=\"/family/{max_id}\"])"),
+      ("/family/{max_id}", "main hgroup"),
+    ]
+
+    for (path, part) in places {
+      tab.visit(path)
+      expect tab.has_text(css(part), "Max@example.com")
+    }
+  })
+}
