@@ -49,6 +49,6 @@ The *storyteller* is the grandmother, or whoever else starts a memoir. Her *rela
 - A new memory has no readers until she ticks them. A new relative has no memories until she chooses some.
 - Removing a relative unticks them everywhere and sets aside their waiting questions. Someone who was removed or turned away can't ask again, but she can let them in.
 - A question keeps the name that its asker had when they sent it. One that was saved before names were kept goes by their present name.
-- She sees each relative's email address. Relatives see only the names of those who asked the questions in their book.
+- Anyone can change their name, so she sees a relative's confirmed email address with their question, and wherever she ticks them. Relatives see only the names of those who asked the questions in their book.
 - A sign-in lasts thirty days.
 - She can correct her year of birth, which has to make her 120 or younger. That changes the chapters, and no memory's year.

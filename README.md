@@ -29,7 +29,7 @@ These are about what the server saves and sends, and not about how the page draw
 - **No memory is dated from itself,** even through others.
 
 **Prompts and questions**
-- **Her prompt is a question** whenever one is ready, unless her count of answers in a row has reached two. It's in its asker's words, and isn't one that she has answered or declined, or has put off in the last seven days. One that's answered or declined stays so. Whose turn it is, and keeping that count, are only tested.
+- **Her prompt is a question** whenever one is ready, unless her count of answers in a row has reached two. It's in its asker's words, with the address that's saved for them, and isn't one that she has answered or declined, or has put off in the last seven days. One that's answered or declined stays so. Whose turn it is, and keeping that count, are only tested.
 - **Otherwise it's an invitation** to the thinnest decade that she has lived, going by her saved dates. Working out the present year is only tested.
 - **A closed subject** stays closed, and no question can be sent on it. No question or suggestion that's tagged with it is in her prompt, on her writing screen or in any book.
 - **Only a relative asks a question,** in their own name. It's saved as they sent it, under the name that they had then, and nobody changes its words or that name. Her prompt and the books give that name, apart from a question that was saved without one. Their list has only their own questions, and says "Answered" just when the answer is in their book.
@@ -42,7 +42,7 @@ These aren't proved, but a change that broke one wouldn't be saved: a memory's r
 - That the server accepts what it should. src/routes.tests plays generated steps, with restarts, on the server and on a plain model. After each, it compares whether the call was accepted, the books and the prompt.
 - That no other route gives a hidden memory away, that an answer for others looks like a declined question, that a reader can't tell why their memory moved, and that relatives can't see one another's questions. src/access.tests plays scenes with a secret and without it, and compares the replies of every route but the one that sets a forgotten password. Nothing compares how long they take.
 - That a storyteller's screens show nothing from another family. src/access.tests tries each route.
-- The names of a memory's readers on her screens, the preview of what a correction will move, and that a removed relative's questions are set aside.
+- The names and addresses of a memory's readers on her screens, the preview of what a correction will move, and that a removed relative's questions are set aside.
 - The reminders, the limits and the accounts.
 - All that the page shows. Its tests read back the books, the prompts and the map, and cover lost replies, old screens, simultaneous calls and restarts.
 

@@ -46,6 +46,7 @@ fieldset[name=code] { display: contents }
 
 /* The family */
 .family-link input { flex: 1 1 16rem; width: auto }
+.address { display: block; color: var(--muted-foreground); overflow-wrap: anywhere }
 
 /* A memory keeps every space and line that she typed. */
 .story, .book h3 { white-space: pre-wrap; overflow-wrap: anywhere }

@@ -44,8 +44,9 @@ export mutation ask_to_join(user: User, edit db: State, edit tx: Tx, memoir_id: 
 
 // ## For the storyteller
 
-// `label` is the name, with the address too if someone else in the list has that name. Names run in
-// families, and ticking the wrong Anna would give a memory away.
+// Anyone can take a name that looks like another's, so show `email` wherever she decides about
+// someone. `label` is for a sentence. It's the name, with the address too if someone else in the
+// list has that name.
 pub data Person { key id: Text, name: Text, email: Text, label: Text }
 
 pub data Family {

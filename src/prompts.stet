@@ -13,7 +13,15 @@ import ./questions
 import ./state { Memoir, Question, State }
 import ./turns
 
-pub data Asked { key id: Text, asker_id: Text, asker: Text, subject: Subject, text: Text }
+pub data Asked {
+  key id: Text,
+  asker_id: Text,
+  asker: Text,
+  asker_email: Text,
+  subject: Subject,
+  text: Text,
+}
+
 pub data Invitation { decade: Decade, idea: Idea? }
 pub type Prompt = question(Asked) | invitation(Invitation)
 
@@ -68,7 +76,7 @@ export query this_week(user: User, db: State, now: Now) -> Week? {
   is_invitation_due = author.memoir.questions_in_a_row >= questions_between_invitations
   Week {
     prompt: if next is some((id, question)) and not is_invitation_due {
-      :question(asked(db, id, question))
+      :question(asked(db, author, id, question))
     } else {
       :invitation(invitation_to(thinnest_decade(db, author, now), author.memoir))
     },
@@ -95,6 +103,7 @@ spec fn is_as_sent(shown: Asked, db: State, memoir_id: Text) -> Bool {
   saved_question(db, memoir_id, shown.id) is some(saved)
     and (shown.asker_id, shown.subject, shown.text) == (saved.asker_id, saved.subject, saved.text)
     and shown.asker == (saved.signed else db.names.row(saved.asker_id) else "")
+    and db.memberships.row((memoir_id, saved.asker_id))?.email == shown.asker_email
 }
 
 spec fn saved_years(db: State, memoir_id: Text) -> [Year] {
@@ -109,9 +118,15 @@ spec fn subject_of(prompt: Prompt) -> Subject? {
   }
 }
 
-fn asked(db: State, id: Str, question: Question) -> Asked {
-  asker = questions.asker_name(db, question)
-  Asked { id, asker_id: question.asker_id, asker, subject: question.subject, text: question.text }
+fn asked(db: State, author: Storyteller, id: Str, question: Question) -> Asked {
+  Asked {
+    id,
+    asker_id: question.asker_id,
+    asker: questions.asker_name(db, question),
+    asker_email: author.asker_email(db, question),
+    subject: question.subject,
+    text: question.text,
+  }
 }
 
 fn invitation_to(decade: Decade, memoir: Memoir) -> Invitation {
@@ -135,7 +150,8 @@ export query question(user: User, db: State, id: Text) -> Asked? {
   claim if succeeds { (result is not none) == is_unsettled(db, user.id, id) }
   claim if succeeds and result is some(shown) { shown.id == id and is_as_sent(shown, db, user.id) }
 
-  asked(db, id, try waiting_question(db, access.storyteller(db, user), id))
+  author = access.storyteller(db, user)
+  asked(db, author, id, try waiting_question(db, author, id))
 }
 
 export query invitation(user: User, db: State, now: Now, number: Int) -> Invitation {

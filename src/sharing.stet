@@ -12,7 +12,7 @@ import ./state { Memory, State }
 pub data Row { key id: Text, title: Text, year: Int, is_chosen: Bool, others: List<Text> }
 
 // `missed` has the ids of the memories that everyone in the family can read but this relative.
-pub data Selection { name: Text, rows: List<Row>, missed: List<Text> }
+pub data Selection { name: Text, email: Text, rows: List<Row>, missed: List<Text> }
 
 export query for_relative(user: User, db: State, person_id: Text) -> Selection {
   // She has a box for every memory, which is ticked if and only if they can read it.
@@ -44,6 +44,7 @@ export query for_relative(user: User, db: State, person_id: Text) -> Selection {
 
   Selection {
     name: relative.label,
+    email: relative.email,
     rows: rows.sorted_by(row => row.year),
     missed: missed_by(db, author, person_id),
   }

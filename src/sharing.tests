@@ -116,7 +116,7 @@ test "two relatives with one name are told apart by their addresses" with scenar
     theirs.click("Save the name")
 
     expect rose.open_tab("/book/{id}").texts(css(".reader-boxes label"))
-      == ["Anna (Anna@example.com)", "anna (Max@example.com)"]
+      == ["Anna Anna@example.com", "anna Max@example.com"]
     expect rose.open_tab("/book").texts(css(".readers")) == ["For anna (Max@example.com)"]
   })
 }

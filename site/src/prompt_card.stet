@@ -27,7 +27,10 @@ pub view PromptCard(week: Week) {
 pub view QuestionHeading(asked: Asked) {
   <p class="row asker">
     <Avatar name={asked.asker}/>
-    <span><strong>{asked.asker}</strong> " would like to know"</span>
+    <span>
+      <strong>{asked.asker}</strong> " would like to know"
+      <small class="address">{asked.asker_email}</small>
+    </span>
     <span class="badge end">{asked.subject.label}</span>
   </p>
   <h1 class="question">{asked.text}</h1>

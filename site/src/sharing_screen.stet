@@ -13,6 +13,7 @@ view SharingScreen(person_id: Text) at "/family/{person_id}" in Shell {
   <header>
     <hgroup>
       <h1>"{@selection.name}'s book"</h1>
+      <p class="address">{@selection.email}</p>
       <p>
         "It has {@chosen_count} of your {@selection.rows.size.with_noun("memory", "memories")}. Each tick is saved at once."
       </p>
