@@ -92,6 +92,9 @@ pub fn Relative.memories(self, db: State) -> List<DatedMemory> {
 
   claim are_in_written_order(result)
 
+  // Even opening a hidden memory and dropping it takes time, which a relative can measure.
+  claim before open_memory(_, _, id, _, _) { is_chosen(db, @reader.owner, id, @id) }
+
   memories_for(db, @reader).filter(dated => dated.memory.readers.has(@id))
 }
 
