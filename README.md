@@ -21,7 +21,7 @@ These are about what the server saves and sends, and not about how the page draw
 - **A relative's book** has every memory that was chosen for them, once, and no others. They're in order of year and then of writing, with the saved title, text and year. Only someone in the family gets one. Her own book is the same, with all her memories.
 - **A page names the memory that it's dated from** only if that's in the same book, and has the question that it answers unless the subject is closed. The wording, as in "2 years after", is only tested.
 - **The shelf** has a cover for each family that they're in, which counts just their memories and names the newest.
-- **A hidden memory makes no difference** to a relative's book, their shelf, their list of questions or the page behind her link, nor to whether or how sending or taking back a question is refused. Nothing there changes when she writes, corrects or deletes one, or ticks a memory for someone else. That leaves out an answer to a question, which stops it waiting, and a correction to a memory that one of theirs is dated from, which can move it.
+- **A hidden memory makes no difference** to a relative's book, their shelf, their list of questions or the page behind her link, nor to whether or how sending or taking back a question is refused. Nothing there changes when she writes, corrects or deletes one, or ticks a memory for someone else. That leaves out an answer to a question, which stops it waiting, and a correction to a memory that one of theirs is dated from, which can move it. Finding a relative's memories opens no hidden one.
 
 **Dates**
 - **Correcting a date** moves whatever is dated from that memory by the same number of years, and nothing else. The timeline refuses a date only for an unknown memory, a circle, or a year that's out of range. The code and these claims share the function that follows a chain of dates, which is tested against a plain model.
@@ -40,7 +40,7 @@ These aren't proved, but a change that broke one wouldn't be saved: a memory's r
 
 ## What's only tested
 - That the server accepts what it should. src/routes.tests plays generated steps, with restarts, on the server and on a plain model. After each, it compares whether the call was accepted, the books and the prompt.
-- That no other route gives a hidden memory away, that an answer for others looks like a declined question, that a reader can't tell why their memory moved, and that relatives can't see one another's questions. src/access.tests plays scenes with a secret and without it, and compares the replies of every route but the one that sets a forgotten password. Nothing compares how long they take.
+- That no other route gives a hidden memory away, that an answer for others looks like a declined question, that a reader can't tell why their memory moved, and that relatives can't see one another's questions. src/access.tests plays scenes with a secret and without it, and compares the replies of every route but the one that sets a forgotten password. test/hidden_timing.py checks that 28 MB of hidden text doesn't slow a relative's queries. They do still load all her dates, which takes some 15 ns for each memory, and everyone's questions.
 - That a storyteller's screens show nothing from another family. src/access.tests tries each route.
 - The names and addresses of a memory's readers on her screens, the preview of what a correction will move, and that a removed relative's questions are set aside.
 - The reminders, the limits and the accounts.

@@ -93,9 +93,25 @@ pub fn Relative.memories(self, db: State) -> List<DatedMemory> {
   claim are_in_written_order(result)
 
   // Even opening a hidden memory and dropping it takes time, which a relative can measure.
-  claim before open_memory(_, _, id, _, _) { is_chosen(db, @reader.owner, id, @id) }
+  claim before open_memory(_, reader, _, stored, _) {
+    if stored.read(reader) is some(memory) { memory.readers.has(@id) }
+  }
 
-  memories_for(db, @reader).filter(dated => dated.memory.readers.has(@id))
+  rows = db.memories.all_with_key(it => it.reader, (@reader.owner, @id)).to_list()
+  prove every (key, stored) in rows { key.0 == @reader.owner and db.memories.row(key) == stored }
+  prove every (_, stored) in rows {
+    if stored.read(@reader) is some(memory) { memory.readers.has(@id) }
+  }
+
+  prove every id: Text {
+    if is_chosen(db, @reader.owner, id, @id)
+        and db.memories.row((@reader.owner, id)) is some(stored) {
+      rows.has(((@reader.owner, id), stored))
+    }
+  }
+
+  dates = timeline_for(db, @reader)
+  rows.map(((key, stored)) => open_memory(db, @reader, key.1, stored, dates))
 }
 
 // A relative sees only the questions that they asked.

@@ -49,6 +49,19 @@ pub data Memory {
   question_id: Text? = none,
 }
 
+pub data MemoryIndexes { reader: store.Index<(Text, Text)> }  // by storyteller and relative
+
+pub MemoryIndexes is store.Indexes<(Text, Text), Private<Memory>> {
+  fn add_keys(edit self, key: (Text, Text), stored: Private<Memory>) {
+    spec readers = stored.read_for_index(old @reader).readers
+    claim every pair: (Text, Text) {
+      @reader.has(pair) == ((old @reader).has(pair) or (pair.0 == key.0 and readers.has(pair.1)))
+    }
+
+    for id in copy stored.read_for_index(@reader).readers { @reader.add((key.0, id)) }
+  }
+}
+
 pub type QuestionText = Text
   where not it.is_blank() and it.char_count() <= 500, "Ask your question in up to 500 characters."
 
@@ -84,7 +97,8 @@ pub type State {
     store.Table(),
 
   // By storyteller and id. The ids sort in the order that the memories were written.
-  pub memories: store.Table<(Text, Text), Private<Memory>> = store.Table(),
+  pub memories: store.Table<(Text, Text), Private<Memory>, store.InMemory, MemoryIndexes> =
+    store.Table(),
   pub timelines: store.Table<Text, Private<Timeline>> = store.Table(),  // by storyteller
 
   // By storyteller and id.

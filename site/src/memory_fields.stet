@@ -118,8 +118,16 @@ view ReaderFields(edit readers: Draft<List<Text>>, relatives: [Person]) {
     <div class="row reader-boxes">
       for person in relatives {
         <label>
-          <input type="checkbox" aria-label={person.label} aria-describedby="address-{person.id}" value={person.id} checked={edit @readers}/>
-          <span>{person.name} <small class="address" id="address-{person.id}">{person.email}</small></span>
+          <input
+            type="checkbox"
+            aria-label={person.label}
+            aria-describedby="address-{person.id}"
+            value={person.id}
+            checked={edit @readers}
+          />
+          <span>
+            {person.name} <small class="address" id="address-{person.id}">{person.email}</small>
+          </span>
         </label>
       }
     </div>
