@@ -38,7 +38,7 @@ The *storyteller* is the grandmother, or whoever else starts a memoir. Her *rela
 - An email reminds her a week after her last memory, and doesn't quote the prompt. She can turn these off, and they pause after four until she writes again.
 
 **Memories**
-- A memory has a title of up to 120 characters and a text of up to 50,000. A memoir holds 2,000.
+- A memory has a title of up to 120 characters and a text of up to 50,000. A memoir holds 2,000, with 30 MB of text in all, which is about five million words of English. When it's full she can still make any change that doesn't lengthen it.
 - Its year is from 1800 to the present, so it may be before her birth. A correction that would push any memory outside that is refused.
 - Memories of the same year are in the order she wrote them.
 - When a memory is deleted, those dated from it keep their years.

@@ -43,7 +43,7 @@ These aren't proved, but a change that broke one wouldn't be saved: a memory's r
 - That no other route gives a hidden memory away, that an answer for others looks like a declined question, that a reader can't tell why their memory moved, and that relatives can't see one another's questions. src/access.tests plays scenes with a secret and without it, and compares the replies of every route but the one that sets a forgotten password. test/hidden_timing.py checks that 28 MB of hidden text doesn't slow a relative's queries. They do still load all her dates, which takes some 15 ns for each memory, and everyone's questions.
 - That a storyteller's screens show nothing from another family. src/access.tests tries each route.
 - The names and addresses of a memory's readers on her screens, the preview of what a correction will move, and that a removed relative's questions are set aside.
-- The reminders, the limits and the accounts.
+- The reminders, the limits and the accounts. test/long_memoir.py checks that a full memoir can still be read, shared and taken away from someone.
 - All that the page shows. Its tests read back the books, the prompts and the map, and cover lost replies, old screens, simultaneous calls and restarts.
 
 ## Finding your way

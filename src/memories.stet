@@ -21,6 +21,24 @@ pub data Details { title: Title, text: Story, when: When, readers: List<Text> }
 // That's a memory a week for 38 years. Each new date saves the whole timeline, so it needs a limit.
 const max_memories = 2_000
 
+// A book is sent whole, and removing a relative saves each of their memories again in one change,
+// which the store limits to 64 MiB. This leaves the rest of that for the titles and the readers.
+const max_text_bytes = 30_000_000
+
+fn check_room(db: State, author: Storyteller, added_bytes: Int) {
+  if not has_room(db.memories.sum_by(it => it.text_bytes, author.id), added_bytes) {
+    fail calls.invalid("Your memoir is full. Shorten this memory, or shorten or delete another.")
+  }
+}
+
+// A memoir that was saved before there was a limit may be over it, and she can still correct that.
+fn has_room(used_bytes: Size, added_bytes: Int) -> Bool {
+  added_bytes <= max(max_text_bytes - used_bytes, 0)
+}
+
+expect has_room(29_999_999, 1) and not has_room(29_999_999, 2)
+expect has_room(40_000_000, each(0, -1)) and not has_room(40_000_000, 1)
+
 pub data Anchor { key id: Text, title: Text, year: Int }
 
 // What she can date a memory from, and whom she can choose to read it.
@@ -66,6 +84,7 @@ export mutation write(
     fail calls.invalid("A memoir holds {max_memories.with_commas()} memories, and yours is full.")
   }
 
+  check_room(db, author, details.text.size)
   id = tx.new_id()
   dating = dates.to_dating(details.when)
   timeline = author.timeline(db).with_new(id, dating, calendar.this_year(tx.now)) catch refusal {
@@ -144,6 +163,7 @@ fn save_over(edit db: State, author: Storyteller, id: Str, details: Details, now
   claim if succeeds { moves_its_followers(old db, db, author.id, id) }
 
   dated = author.memory(db, id)
+  check_room(db, author, details.text.size - dated.memory.text.size)
   readers = sharing.check_readers(db, author, details.readers)
   memory = Memory { ..dated.memory, title: details.title, text: details.text, readers }
   db.memories.put((author.id, id), Private(author.id, memory))

@@ -49,7 +49,10 @@ pub data Memory {
   question_id: Text? = none,
 }
 
-pub data MemoryIndexes { reader: store.Index<(Text, Text)> }  // by storyteller and relative
+pub data MemoryIndexes {
+  reader: store.Index<(Text, Text)>,  // by storyteller and relative
+  text_bytes: store.Index<Text>,      // by storyteller
+}
 
 pub MemoryIndexes is store.Indexes<(Text, Text), Private<Memory>> {
   fn add_keys(edit self, key: (Text, Text), stored: Private<Memory>) {
@@ -58,7 +61,9 @@ pub MemoryIndexes is store.Indexes<(Text, Text), Private<Memory>> {
       @reader.has(pair) == ((old @reader).has(pair) or (pair.0 == key.0 and readers.has(pair.1)))
     }
 
-    for id in copy stored.read_for_index(@reader).readers { @reader.add((key.0, id)) }
+    memory = stored.read_for_index(@reader)
+    for id in memory.readers { @reader.add((key.0, id)) }
+    @text_bytes.add_amount(key.0, memory.text.size)
   }
 }
 

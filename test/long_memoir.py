@@ -64,7 +64,7 @@ def check(name, fill, text):
 
 
 check("rose", by_writing, LONGEST_TEXT)
-check("ida", by_lengthening, LONGEST_TEXT)
+check("ida", by_lengthening, LONGEST_TEXT[1:])  # This leaves room to begin one more.
 check("eve", by_writing, "\x01" * 50_000)  # Each of these takes six bytes in a reply.
 
 # There's room for 2,500 words every week, for 38 years.
