@@ -29,9 +29,9 @@ These are about what the server saves and sends, and not about how the page draw
 - **No memory is dated from itself,** even through others.
 
 **Prompts and questions**
-- **Her prompt is a question** whenever one is ready, unless her count of answers in a row has reached two. It's in its asker's words, with the address that's saved for them, and isn't one that she has answered or declined, or has put off in the last seven days. One that's answered or declined stays so. Whose turn it is, and keeping that count, are only tested.
+- **Her prompt is a question** whenever one is ready, unless her count of answers in a row has reached two. It's in its asker's words, with the address that's saved for them, and isn't one that she has answered or declined, or has put off in the last seven days. One that's answered or declined stays so, and answering, declining, putting off or taking back one question touches no other. Whose turn it is, and keeping that count, are only tested.
 - **Otherwise it's an invitation** to the thinnest decade that she has lived, going by her saved dates. Working out the present year is only tested.
-- **A closed subject** stays closed, and no question can be sent on it. No question or suggestion that's tagged with it is in her prompt, on her writing screen or in any book.
+- **A closed subject** stays closed, and no question can be sent on it. Closing it closes no other. No question or suggestion that's tagged with it is in her prompt, on her writing screen or in any book.
 - **Only a relative asks a question,** in their own name. It's saved as they sent it, under the name that they had then, and nobody changes its words or that name. Her prompt and the books give that name, apart from a question that was saved without one. Their list has only their own questions, and says "Answered" just when the answer is in their book.
 - **Only she lets someone into her family,** and only the person she names. Someone she removes is unticked everywhere, and can't read or ask.
 

@@ -29,6 +29,13 @@ pub spec fn all_but_reader(before: State, after: State, memoir_id: Text, person_
   }
 }
 
+// Every question but the one with this id, if there is one, is as it was.
+pub spec fn other_questions(before: State, after: State, memoir_id: Text, id: Text?) -> Bool {
+  every key: (Text, Text) {
+    (key.0 == memoir_id and id == key.1) or after.questions.row(key) == before.questions.row(key)
+  }
+}
+
 pub spec fn dates(before: State, after: State) -> Bool {
   identical(after.timelines, before.timelines)
 }

@@ -57,6 +57,12 @@ export mutation close_subject(user: User, edit db: State, subject: Subject) {
   claim kept.memories(old db, db)
   claim if succeeds { access.has_closed(db, user.id, subject) }
 
+  // This can't be undone, so it mustn't close any other.
+  claim every other: Subject {
+    other == subject
+      or access.has_closed(db, user.id, other) == access.has_closed(old db, user.id, other)
+  }
+
   memoir = access.storyteller(db, user).memoir
   if memoir.closed.has(subject) { return }
   db.memoirs.put(user.id, Memoir { ..memoir, closed: memoir.closed + [subject] })

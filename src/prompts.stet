@@ -179,7 +179,7 @@ export mutation put_off(user: User, edit db: State, edit tx: Tx, id: Text) {
     saved_question(db, user.id, id)?.put_off_until == tx.now + 168h
   }
 
-  claim kept.memories(old db, db)
+  claim kept.memories(old db, db) and kept.other_questions(old db, db, user.id, id)
 
   author = access.storyteller(db, user)
   waiting = waiting_question(db, author, id) else fail no_longer_waiting()
@@ -189,7 +189,7 @@ export mutation put_off(user: User, edit db: State, edit tx: Tx, id: Text) {
 
 export mutation decline(user: User, edit db: State, edit tx: Tx, id: Text) {
   claim if succeeds { saved_question(db, user.id, id)?.settled_at is not none }
-  claim kept.memories(old db, db)
+  claim kept.memories(old db, db) and kept.other_questions(old db, db, user.id, id)
 
   if not settle(edit db, access.storyteller(db, user), id, tx.now) { fail no_longer_waiting() }
 }
@@ -206,7 +206,7 @@ export mutation skip_invitation(user: User, edit db: State) {
 pub fn note_memory(edit db: State, author: Storyteller, question_id: Text?, now: Moment) -> Text? {
   claim result is none or result == question_id
   claim if result is some(id) { saved_question(db, author.id, id)?.settled_at is not none }
-  claim kept.memories(old db, db)
+  claim kept.memories(old db, db) and kept.other_questions(old db, db, author.id, question_id)
 
   is_answer = question_id is some(id) and settle(edit db, author, id, now)
   questions_in_a_row = if is_answer { author.memoir.questions_in_a_row + 1 } else { 0 }

@@ -168,7 +168,7 @@ pub NewQuestion is backend.Change {
 }
 
 export mutation take_back(user: User, edit db: State, memoir_id: Text, id: Text) {
-  claim kept.memories(old db, db)
+  claim kept.memories(old db, db) and kept.other_questions(old db, db, memoir_id, id)
 
   asker = access.relative(db, user, memoir_id)
   if not is_waiting(asker.question(db, id), asker.memoir) {
