@@ -33,10 +33,10 @@ These are about what the server saves and sends, and not about how the page draw
 - **Otherwise it's an invitation** to the thinnest decade that she has lived, going by her saved dates. Working out the present year is only tested.
 - **A closed subject** stays closed, and no question can be sent on it. Closing it closes no other. No question or suggestion that's tagged with it is in her prompt, on her writing screen or in any book.
 - **Only a relative asks a question,** in their own name. It's saved as they sent it, under the name that they had then, and nobody changes its words or that name. Her prompt and the books give that name, apart from a question that was saved without one. Their list has only their own questions, and says "Answered" just when the answer is in their book.
-- **Only she lets someone into her family,** and only the person she names. Someone she removes is unticked everywhere, and can't read or ask.
+- **Only she lets someone into her family.** Letting in, turning away and removing each change just the person she names. The address that's saved for them is the one they sign in with, and it never changes. Someone she removes is unticked everywhere, and can't read or ask.
 
 ## What's checked on every change
-These aren't proved, but a change that broke one wouldn't be saved: a memory's readers are in the family, every memory has a date and no others do, nobody sets someone else's name, and only she turns her reminders on or off.
+These aren't proved, but a change that broke one wouldn't be saved: a memory's readers are in the family, every memory has a date and no others do, nobody sets someone else's name, and only she turns her reminders on or off. Nobody else can delay them, apart from the job that sends them.
 
 ## What's only tested
 - That the server accepts what it should. src/routes.tests plays generated steps, with restarts, on the server and on a plain model. After each, it compares whether the call was accepted, the books and the prompt.

@@ -29,6 +29,11 @@ export query invitation(user: User, db: State, memoir_id: Text) -> Invitation {
 export mutation ask_to_join(user: User, edit db: State, edit tx: Tx, memoir_id: Text) {
   claim kept.memories(old db, db)
 
+  // She's shown the address that they sign in with, which they've shown is theirs.
+  claim if succeeds and (old db).memberships.row((memoir_id, user.id)) is none {
+    db.memberships.row((memoir_id, user.id))?.email == tx.members.get(user.id)?.name
+  }
+
   storyteller = access.invited_by(db, memoir_id)
   if memoir_id == user.id { fail calls.invalid("This is your own memoir.") }
   standing = access.own_standing(db, user, memoir_id)

@@ -19,10 +19,12 @@ pub fn own_memoir(before: State, after: State, user_id: Str) -> Bool {
   after.memoirs.all_changes(before.memoirs, (id, _, _) => id == user_id)
 }
 
-// All that anyone else can do is ask, once, in their own name.
+// All that anyone else can do is ask, once, in their own name. She knows them by the address that
+// they asked with, so that stays.
 pub fn she_decides_her_family(before: State, after: State, user_id: Str) -> Bool {
   after.memberships.all_changes(before.memberships, (key, was, now) => {
-    if was is none { key.1 == user_id and now?.standing == :asking } else { key.0 == user_id }
+    if was is none { return key.1 == user_id and now?.standing == :asking }
+    key.0 == user_id and now?.email == was?.email
   })
 }
 
@@ -105,6 +107,6 @@ fn words_of(question: Question) -> (Text, Text?, Subject, Text) {
 // The job that sends one moves it on, and acts for nobody.
 pub fn own_reminders(before: State, after: State, user_id: Str) -> Bool {
   after.reminders.all_changes(before.reminders, (id, was, now) => {
-    id == user_id or (was is not none and now is not none)
+    id == user_id or (user_id.is_empty() and was is not none and now is not none)
   })
 }

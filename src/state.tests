@@ -27,6 +27,7 @@ fn put_question(edit db: State, id: Str, question: Question) {
 
 // Rose has a memoir. Lena is in her family, and Max has asked to be. She has written one
 // memory, which Lena may read, and has closed the subject of war. Lena has a question waiting.
+// Ida gets reminders, and Rose doesn't.
 fn sample() -> State {
   var db = State {}
   for id in ["lena", "max"] { db.names.insert(id, id) }
@@ -36,6 +37,7 @@ fn sample() -> State {
   db.memories.insert(("rose", "move"), memory_for(["lena"]))
   db.timelines.insert("rose", dates_for("move"))
   db.questions.insert(("rose", "why"), Private("rose", question_by("lena")))
+  db.reminders.insert("ida", Reminder { due_at: Moment.epoch() })
   db
 }
 
@@ -68,6 +70,10 @@ test "only the storyteller decides who is in her family" {
   expect broken_by("eve", db => db.memberships.put(("rose", "eve"), member)) == rule
   expect broken_by("eve", db => db.memberships.put(("rose", "ida"), asking)) == rule
   expect broken_by(each("max", "lena"), db => db.memberships.put(("rose", "max"), member)) == rule
+
+  readdressed = Membership { ..member, email: "lena@example.com" }
+  expect broken_by("rose", db => db.memberships.put(("rose", "max"), readdressed)) == rule
+  expect broken_by("rose", db => db.memberships.remove(("rose", "max"))) == rule
 }
 
 test "only the storyteller writes, dates, changes or deletes her memories" {
@@ -139,5 +145,10 @@ test "only she turns her reminders on or off" {
   reminder = Reminder { due_at: Moment.epoch() }
   expect broken_by("rose", db => db.reminders.put("rose", reminder)) is none
   expect broken_by(each("lena", ""), db => db.reminders.put("rose", reminder))
+    == "only she turns her reminders on or off"
+
+  paused = Reminder { due_at: none }
+  expect broken_by(each("ida", ""), db => db.reminders.put("ida", paused)) is none
+  expect broken_by("lena", db => db.reminders.put("ida", paused))
     == "only she turns her reminders on or off"
 }
