@@ -2,9 +2,12 @@
 
 ## Open questions about the spec
 - **Is "each week" a limit?** We took it as a rhythm. After a memory, the next prompt is folded away for seven days, but she can open it at once.
-- **Who names the subjects?** There's a fixed list, so that a closed subject can't come back under another spelling. The app goes by the tag, and doesn't read the question. If a relative tags one wrongly she will see it once, and can decline it.
+- **Who names the subjects?** There's a fixed list, so that a closed subject can't come back under another spelling. The app goes by the tag, and doesn't read the question. So a relative can get round a closed subject by tagging a question wrongly, as often as they like. She can decline each one, or remove them. Should she be able to stop someone asking and leave them their book?
 - **What's a decade?** We took ten years of her life, such as her twenties, and not of the calendar.
 - **Does closing a subject hide what she has already written?** We decided that it doesn't. Her memories stay with their readers, but the questions on that subject are no longer printed above them.
+- **May a correction hint at a hidden memory?** The spec has every memory move with the one that it's dated from, so we move it. If two of a relative's memories move at once and neither is dated from the other in their book, they can guess that a hidden one links them. They learn nothing of what it says. The alternative is to warn her when she counts from a memory that has fewer readers.
+- **Does "0 years before" set an order?** We took it as just the same year. So a proposal that's 0 years before the wedding is printed after it, if she wrote it later. The alternative is to order a year's memories by these links.
+- **Should anyone be able to join, with no quota?** They can now. One account can save 30 MB, and two can save any number of declined questions. Her link can't be changed, and anyone whose family she has asked to join has its id. A family has no limit either, though at around 500 readers a full memoir is too large to remove one from.
 - **What happens to a memoir when she can no longer keep it?** Nobody can take it over. Her relatives keep the books that she gave them.
 
 ## Rules that always hold
@@ -18,21 +21,21 @@ The *storyteller* is the grandmother, or whoever else starts a memoir. Her *rela
 | Anyone else | Nothing | Create an account, and start a memoir of their own |
 
 1. A memory appears exactly as she wrote it, down to the spaces and the empty lines. Nobody else can change it.
-2. A memory appears only to the readers she chose. Nobody else can tell that it exists, even from a date that's counted from it, or from having asked the question that it answers.
+2. A memory appears only to the readers she chose. Nobody else can tell that it exists, even from a date that's counted from it, or from having asked the question that it answers. The one exception is a correction that moves their memories, as above.
 3. Each relative's book has all the memories chosen for them, from the earliest year to the latest.
 4. A closed subject never comes up again: no waiting question or suggestion on it is shown to her, and nobody can send a new one. Not even she can reopen it.
 5. She sees one prompt at a time. It's a waiting question, or an invitation to write about her most thinly covered decade.
 6. Correcting a date moves every memory that's dated from it, directly or through others, by the same number of years. No other memory moves.
 7. No memory is dated from itself, even through others.
 8. Only she lets people into her family. Someone she removes can no longer read or ask anything.
-9. Nobody asks a question in someone else's name, or changes its words.
+9. Nobody asks a question as someone else, or changes its words or the name on it. Two people may have one name, and she tells them apart by their addresses.
 
 ## Other rules
 **Prompts**
 - Relatives take turns, each with their oldest question. A new question doesn't replace the one on show.
 - An invitation comes when no question is ready, and after two answers in a row. She can skip it if a question is ready, and can always write without a prompt.
 - The thinnest decade has the fewest memories for each year that she has lived of it. A tie goes to the earliest.
-- "Another week" holds a question back for seven days. A declined question never returns.
+- "Another week" holds a question back for seven days, and doesn't use up its asker's turn. A declined question never returns.
 - A relative can have ten questions waiting, of up to 500 characters each. They see "Set aside" alike for one that's declined, on a closed subject, or answered only for others.
 - If a question stops waiting while she answers it, her memory is saved without it.
 - An email reminds her a week after her last memory, and doesn't quote the prompt. She can turn these off, and they pause after four until she writes again.

@@ -9,7 +9,7 @@ A memoir app for a grandmother and her family. Relatives send her questions. She
 It needs Node 22.15 or later. Create an account, enter the code that's printed, and start a memoir. Then open the link under Family in another browser, join as a relative, and let yourself in. NOTES.md has the rules and the open questions.
 
 ## What's proved
-These are about what the server saves and sends, and not about how the page draws it. They take Stet's store and sign-in on trust, including that a refused call saves nothing and that ids sort in the order they were made. They say nothing of a call that panics. That a fair request is accepted is mostly only tested.
+These are about what the server saves and sends, and not about how the page draws it. They take Stet's store and sign-in on trust, including that a refused call saves nothing and that ids sort in the order they were made. They say nothing of a call that panics or runs out of memory. That a fair request is accepted is mostly only tested.
 
 **Her words and her readers**
 - **Writing or changing a memory** saves exactly the words, the date and the readers that she gave. A form that's out of date is refused. Nobody else can write, change or delete her memories.
@@ -39,8 +39,8 @@ These are about what the server saves and sends, and not about how the page draw
 These aren't proved, but a change that broke one wouldn't be saved: a memory's readers are in the family, every memory has a date and no others do, nobody sets someone else's name, and only she turns her reminders on or off. Nobody else can delay them, apart from the job that sends them.
 
 ## What's only tested
-- That the server accepts what it should. src/routes.tests plays generated steps, with restarts, on the server and on a plain model. After each, it compares whether the call was accepted, the books and the prompt.
-- That no other route gives a hidden memory away, that an answer for others looks like a declined question, that a reader can't tell why their memory moved, and that relatives can't see one another's questions. src/access.tests plays scenes with a secret and without it, and compares the replies of every route but the one that sets a forgotten password. test/hidden_timing.py checks that 28 MB of hidden text doesn't slow a relative's queries. They do still load all her dates, which takes some 15 ns for each memory, and everyone's questions.
+- That the server accepts what it should. src/routes.tests plays generated steps, with restarts, on the server and on a plain model. After each, it compares whether the call was accepted, the books and the prompt. Its relatives also rename themselves and take questions back.
+- That no other route gives a hidden memory away, that an answer for others looks like a declined question, that a reader can't tell why one memory of theirs moved, and that relatives can't see one another's questions. src/access.tests plays scenes with a secret and without it, and compares the replies of every route but the one that sets a forgotten password. test/hidden_timing.py checks that 28 MB of hidden text doesn't slow a relative's queries. They do still load all her dates, which takes some 15 ns for each memory, and everyone's questions.
 - That a storyteller's screens show nothing from another family. src/access.tests tries each route.
 - The names and addresses of a memory's readers on her screens, the preview of what a correction will move, and that a removed relative's questions are set aside.
 - The reminders, the limits and the accounts. test/long_memoir.py checks that a full memoir can still be read, shared and taken away from someone.
