@@ -77,6 +77,11 @@ def details(title, text, readers):
 
 @contextlib.contextmanager
 def running():
+    # play.sh starts beside these scripts, and is over in a second or two. On a busy machine it can
+    # fail to remove Chromium's files, so let it finish before the first start.
+    if not os.path.exists("server.log"):
+        time.sleep(5)
+
     with open("server.log", "a") as log:
         server = subprocess.Popen([os.environ["PROGRAM"]], stdout=log, stderr=log, env={**os.environ, "SMTP": "log"})
     try:
