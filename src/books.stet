@@ -102,6 +102,16 @@ export query read(user: User, db: State, memoir_id: Text) -> Book {
 
   spec listed = memories.map(dated => dated.id)
   prove every dated in memories { access.is_saved(db, memoir_id, dated) }
+  prove every id: Text {
+    memories.any(dated => dated.id == id) == is_chosen(db, memoir_id, id, user.id)
+  }
+
+  prove every dated in memories { listed.has(dated.id) }
+  prove every id: Text { listed.has(id) == edition.has(db, id) }
+  prove every i in 0..listed.size {
+    edition.place(db, listed[i]) == (Int(memories[i].date.year), memories[i].id)
+  }
+
   prove edition.is_listed_by(db, listed)
   prove every dated in memories {
     page_for(db, reader.memoir, dated, memories) == edition.page(db, dated.id)

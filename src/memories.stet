@@ -103,6 +103,11 @@ export mutation write(
   db.memories.insert((author.id, id), Private(author.id, memory))
   db.timelines.put(author.id, Private(author.id, timeline))
   reminders.postpone(edit db, author.id, tx.now)
+  prove db.timelines.differs_only_at((old db).timelines, author.id)
+  prove every other: Text {
+    other == id or saved_date(db, author.id, other) == saved_date(old db, author.id, other)
+  }
+
   id
 }
 
