@@ -1,14 +1,7 @@
 # Notes
 
 ## Open questions about the spec
-- **Is "each week" a limit?** We took it as a rhythm. After a memory, the next prompt is folded away for seven days, but she can open it at once.
-- **Who names the subjects?** There's a fixed list, so that a closed subject can't come back under another spelling. The app goes by the tag, and doesn't read the question. So a relative can get round a closed subject by tagging a question wrongly, as often as they like. She can decline each one, or remove them. Should she be able to stop someone asking and leave them their book?
-- **What's a decade?** We took ten years of her life, such as her twenties, and not of the calendar.
-- **Does closing a subject hide what she has already written?** We decided that it doesn't. Her memories stay with their readers, but the questions on that subject are no longer printed above them.
-- **May a correction hint at a hidden memory?** The spec has every memory move with the one that it's dated from, so we move it. If two of a relative's memories move at once and neither is dated from the other in their book, they can guess that a hidden one links them. They learn nothing of what it says. The alternative is to warn her when she counts from a memory that has fewer readers.
-- **Does "0 years before" set an order?** We took it as just the same year. So a proposal that's 0 years before the wedding is printed after it, if she wrote it later. The alternative is to order a year's memories by these links.
-- **Should anyone be able to join, with no quota?** They can now. One account can save 30 MB, and two can save any number of declined questions. Her link can't be changed, and anyone whose family she has asked to join has its id. A family has no limit either, though at around 500 readers a full memoir is too large to remove one from.
-- **What happens to a memoir when she can no longer keep it?** Nobody can take it over. Her relatives keep the books that she gave them.
+There are none.
 
 ## Rules that always hold
 The *storyteller* is the grandmother, or whoever else starts a memoir. Her *relatives* are the people she has let in. One person can tell her own story and be a relative in other families. Nobody is in charge of the whole site.
@@ -21,7 +14,7 @@ The *storyteller* is the grandmother, or whoever else starts a memoir. Her *rela
 | Anyone else | Nothing | Create an account, and start a memoir of their own |
 
 1. A memory appears exactly as she wrote it, down to the spaces and the empty lines. Nobody else can change it.
-2. A memory appears only to the readers she chose. Nobody else can tell that it exists, even from a date that's counted from it, or from having asked the question that it answers. The one exception is a correction that moves their memories, as above.
+2. A memory appears only to the readers she chose. Nobody else can tell that it exists, even from a date that's counted from it, or from having asked the question that it answers. The one exception is a correction that moves two of their memories at once, from which they may guess that a hidden one links them. They learn nothing of what it says.
 3. Each relative's book has all the memories chosen for them, from the earliest year to the latest.
 4. A closed subject never comes up again: no waiting question or suggestion on it is shown to her, and nobody can send a new one. Not even she can reopen it.
 5. She sees one prompt at a time. It's a waiting question, or an invitation to write about her most thinly covered decade.
@@ -32,9 +25,12 @@ The *storyteller* is the grandmother, or whoever else starts a memoir. Her *rela
 
 ## Other rules
 **Prompts**
+- "Each week" is a rhythm, and not a limit. After a memory, the next prompt is folded away for seven days, but she can open it at once.
+- The subjects are a fixed list, so that a closed one can't come back under another spelling. A question's subject is its tag, whatever it says.
+- Closing a subject leaves her memories with their readers, but the questions on it are no longer printed above them.
 - Relatives take turns, each with their oldest question. A new question doesn't replace the one on show.
 - An invitation comes when no question is ready, and after two answers in a row. She can skip it if a question is ready, and can always write without a prompt.
-- The thinnest decade has the fewest memories for each year that she has lived of it. A tie goes to the earliest.
+- A decade is ten years of her life, such as her twenties, and not of the calendar. The thinnest has the fewest memories for each year that she has lived of it. A tie goes to the earliest.
 - "Another week" holds a question back for seven days, and doesn't use up its asker's turn. A declined question never returns.
 - A relative can have ten questions waiting, of up to 500 characters each. They see "Set aside" alike for one that's declined, on a closed subject, or answered only for others.
 - If a question stops waiting while she answers it, her memory is saved without it.
@@ -43,12 +39,15 @@ The *storyteller* is the grandmother, or whoever else starts a memoir. Her *rela
 **Memories**
 - A memory has a title of up to 120 characters and a text of up to 50,000. A memoir holds 2,000, with 30 MB of text in all, which is about five million words of English. When it's full she can still make any change that doesn't lengthen it.
 - Its year is from 1800 to the present, so it may be before her birth. A correction that would push any memory outside that is refused.
-- Memories of the same year are in the order she wrote them.
+- Memories of the same year are in the order she wrote them. "0 years before" means just the same year, and sets no order.
 - When a memory is deleted, those dated from it keep their years.
 - A relative's memory moves when a hidden one that it's dated from is corrected. They see the new year, and not why.
 - Unfinished writing is kept on her device, even after she signs out.
 
 **The family**
+- Anyone can create an account. There's no quota on accounts, on asking to join, or on questions that have been declined.
+- Her link never changes, and anyone whose family she has asked to join has its id.
+- Nobody can take over a memoir when she can no longer keep it. Her relatives keep the books that she gave them.
 - A new memory has no readers until she ticks them. A new relative has no memories until she chooses some.
 - Removing a relative unticks them everywhere and sets aside their waiting questions. Someone who was removed or turned away can't ask again, but she can let them in.
 - A question keeps the name that its asker had when they sent it. One that was saved before names were kept goes by their present name.

@@ -6,7 +6,7 @@ A memoir app for a grandmother and her family. Relatives send her questions. She
     stet test           # runs the tests, and with --scripts tries the built server too
     stet prove          # proves the claims
 
-It needs Node 22.15 or later. Create an account, enter the code that's printed, and start a memoir. Then open the link under Family in another browser, join as a relative, and let yourself in. NOTES.md has the rules and the open questions.
+It needs Node 22.15 or later. Create an account, enter the code that's printed, and start a memoir. Then open the link under Family in another browser, join as a relative, and let yourself in. NOTES.md has the rules.
 
 ## What's proved
 These are about what the server saves and sends, and not about how the page draws it. They take Stet's store and sign-in on trust, including that a refused call saves nothing and that ids sort in the order they were made. They say nothing of a call that panics or runs out of memory. That a fair request is accepted is mostly only tested.
