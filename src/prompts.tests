@@ -6,6 +6,7 @@ import ./cast { answer, grandmother, life_of, memoir_of, relative_of, remember, 
 import ./family
 import ./main { play }
 import ./memoirs
+import ./books
 
 // Gives a question's words, or the years of an invitation.
 fn prompt_for(author: TestClient) -> Text {
@@ -168,6 +169,32 @@ test "she puts off one question, declines another, and closes a third's subject"
     ]
     expect lena.send(Server.questions.mine(memoir_of(rose))).sent.map(it => (it.text, it.status))
       == [("Farm?", :set_aside), ("Flat?", :set_aside), ("Will?", :set_aside), ("Soup?", :waiting)]
+  })
+}
+
+test "she can end a relative's questions about a closed subject, and leave them their book"
+    with scenarios, test_tabs {
+  play(() => {
+    rose = grandmother("Rose")
+    (max, max_id) = relative_of(rose, "Max")
+    _ = remember(rose, "Snow", :in_year(1947), [max_id])
+    rose.send(Server.memoirs.close_subject(:war))
+    war = "What did you see in the war?"
+    rose.send(Server.prompts.decline(send_question(max, rose, :food, war)))
+    _ = send_question(max, rose, :food, war)
+
+    tab = rose.open_tab("/")
+    tab.click("Show me the next one")
+    expect tab.texts(css("h1")) == [war]
+    tab.click("I'd rather not")
+    tab.click("Stop this person's questions")
+    expect tab.has_text(css("dialog"), "Max (Max@example.com)")
+    tab.click("Stop their questions")
+
+    expect send_question(max, rose, :food, war) fails e
+      and e.message == "Rose isn't taking questions from you just now."
+    expect tab.texts(css("h1")) == ["Tell us about your teens."]
+    expect max.send(Server.books.read(memoir_of(rose))).pages.map(page => page.title) == ["Snow"]
   })
 }
 
