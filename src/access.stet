@@ -239,6 +239,23 @@ pub spec fn has_closed(db: State, memoir_id: Str, subject: Subject) -> Bool {
   db.memoirs.row(memoir_id) is some(memoir) and memoir.closed.has(subject)
 }
 
+pub spec fn has_stopped(db: State, memoir_id: Str, person_id: Str) -> Bool {
+  db.memberships.row((memoir_id, person_id))?.is_stopped == true
+}
+
+// Nobody whose questions are stopped has one waiting. `State.rules` proves that no change breaks
+// this, and it's true of data from before there were stops.
+pub spec fn stops_hold(db: State) -> Bool {
+  every key: (Text, Text) {
+    if saved_question(db, key.0, key.1) is some(question)
+        and has_stopped(db, key.0, question.asker_id) {
+      question.settled_at is not none or has_closed(db, key.0, question.subject)
+    }
+  }
+}
+
+pub proof fn stops_hold_at_first() { claim stops_hold(State {}) }
+
 pub spec fn is_saved(db: State, memoir_id: Str, dated: DatedMemory) -> Bool {
   saved_memory(db, memoir_id, dated.id) == dated.memory
     and saved_date(db, memoir_id, dated.id) == dated.date

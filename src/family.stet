@@ -115,9 +115,11 @@ export mutation remove(user: User, edit db: State, edit tx: Tx, person_id: Text)
   prompts.settle_all_from(edit db, author, person_id, tx.now)
 }
 
-// Whether that one person has this standing now, and nobody else's has changed.
+// Whether that one person has this standing now, with any stop as it was, and nobody else's has
+// changed.
 spec fn sets_standing(before: State, after: State, key: (Text, Text), standing: Standing) -> Bool {
   after.memberships.row(key)?.standing == standing
+    and after.memberships.row(key)?.is_stopped == before.memberships.row(key)?.is_stopped
     and after.memberships.differs_only_at(before.memberships, key)
 }
 

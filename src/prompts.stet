@@ -51,6 +51,11 @@ export query this_week(user: User, db: State, now: Now) -> Week? {
     is_ready(db, user.id, shown.id, now) and is_as_sent(shown, db, user.id)
   }
 
+  // Nor is it from someone whose questions she has stopped.
+  claim if succeeds and access.stops_hold(db) and result?.prompt is some(:question(shown)) {
+    not access.has_stopped(db, user.id, shown.asker_id)
+  }
+
   // She's asked one whenever any is ready, unless she has just answered two.
   claim if succeeds and result is some(week) and db.memoirs.row(user.id) is some(memoir) {
     week.has_question_next == (any id: Text { is_ready(db, user.id, id, now) })
@@ -149,6 +154,9 @@ export query question(user: User, db: State, id: Text) -> Asked? {
   claim if succeeds and result is some(shown) { not access.has_closed(db, user.id, shown.subject) }
   claim if succeeds { (result is not none) == is_unsettled(db, user.id, id) }
   claim if succeeds and result is some(shown) { shown.id == id and is_as_sent(shown, db, user.id) }
+  claim if succeeds and access.stops_hold(db) and result is some(shown) {
+    not access.has_stopped(db, user.id, shown.asker_id)
+  }
 
   author = access.storyteller(db, user)
   asked(db, author, id, try waiting_question(db, author, id))

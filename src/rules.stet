@@ -19,11 +19,17 @@ pub fn own_memoir(before: State, after: State, user_id: Str) -> Bool {
   after.memoirs.all_changes(before.memoirs, (id, _, _) => id == user_id)
 }
 
-// All that anyone else can do is ask, once, in their own name. She knows them by the address that
-// they asked with, so that stays.
+// All that anyone else can do is ask, once, in their own name. So only she starts or ends a stop.
+// She knows them by the address that they asked with, so that stays.
 pub fn she_decides_her_family(before: State, after: State, user_id: Str) -> Bool {
   after.memberships.all_changes(before.memberships, (key, was, now) => {
-    if was is none { return key.1 == user_id and now?.standing == :asking }
+    if was is none {
+      return key.1 == user_id
+        and now is some(added)
+        and added.standing is :asking
+        and not added.is_stopped
+    }
+
     key.0 == user_id and now?.email == was?.email
   })
 }
@@ -74,6 +80,35 @@ pub fn asks_on_open_subjects(before: State, after: State) -> Bool {
     (none, some(added)) = (was, now) else return true
     after.memoirs.get(key.0) is some(memoir) and not memoir.closed.has(inside(added).subject)
   })
+}
+
+pub fn stopped_cannot_ask(before: State, after: State) -> Bool {
+  after.questions.all_changes(before.questions, (key, was, now) => {
+    (none, some(added)) = (was, now) else return true
+    before.memberships.get((key.0, inside(added).asker_id))?.is_stopped != true
+  })
+}
+
+// This can be broken by saving a question, or by stopping someone and leaving one of theirs.
+pub fn stopped_have_none_waiting(before: State, after: State) -> Bool {
+  after.questions.all_changes(before.questions, (key, _, now) => {
+    stored = now else return true
+    not defies_stop(after, key.0, inside(stored))
+  })
+    and after.memberships.all_changes(before.memberships, (key, was, now) => {
+      has_stopped = was?.is_stopped != true and now?.is_stopped == true
+      not has_stopped
+        or after.questions.all()
+          .under(key.0)
+          .values()
+          .all(it => not defies_stop(after, key.0, inside(it)))
+    })
+}
+
+fn defies_stop(db: State, memoir_id: Str, question: Question) -> Bool {
+  db.memberships.get((memoir_id, question.asker_id))?.is_stopped == true
+    and question.settled_at is none
+    and not (db.memoirs.get(memoir_id) is some(memoir) and memoir.closed.has(question.subject))
 }
 
 // The asker adds a question and may take it back. In between, only the storyteller marks it.

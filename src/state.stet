@@ -6,6 +6,7 @@ import server/saved_state
 import server/store
 import ../share/subjects { Subject }
 import ../share/years { Year }
+import ./access
 import ./rules
 import ./timeline { Timeline }
 
@@ -26,7 +27,8 @@ pub data Memoir {
 pub type Standing = asking | member | turned_away
 
 // The storyteller is shown the confirmed address, since anyone can call themselves by any name.
-pub data Membership { email: Text, standing: Standing }
+// `is_stopped` says that she has stopped their questions, which outlasts any change of standing.
+pub data Membership { email: Text, standing: Standing, is_stopped: Bool = false }
 
 pub data MembershipIndexes { person: store.Index<Text> }
 
@@ -70,7 +72,7 @@ pub MemoryIndexes is store.Indexes<(Text, Text), Private<Memory>> {
 pub type QuestionText = Text
   where not it.is_blank() and it.char_count() <= 500, "Ask your question in up to 500 characters."
 
-// A question is settled once she has answered or declined it, or has removed its asker.
+// A question is settled once she has answered or declined it, or has stopped or removed its asker.
 // `signed` is the asker's name when they sent it. It's printed in the books, so it mustn't follow a
 // change of name. Only a question that was saved before names were kept has none.
 pub data Question {
@@ -169,6 +171,12 @@ pub State is saved_state.Stored {
     )
     proved require kept_unasked
 
+    kept_stopped = tx.keeps_rule(
+      "nobody sends a question while she has stopped theirs",
+      rules.stopped_cannot_ask(before, after),
+    )
+    proved require kept_stopped
+
     kept_questions = tx.keeps_rule(
       "only a relative asks, in their own name, and nobody changes their words",
       rules.own_questions(before, after, tx.user_id),
@@ -185,5 +193,13 @@ pub State is saved_state.Stored {
     )
     tx.guard_rule("a memory's readers are in the family", rules.readers_are_family(before, after))
     tx.guard_rule("every memory has a date, and no others do", rules.dates_match(before, after))
+
+    tx.guard_rule(
+      "nobody whose questions are stopped has one waiting",
+      rules.stopped_have_none_waiting(before, after),
+    )
+    if not tx.skips_proof {
+      proved require if access.stops_hold(before) { access.stops_hold(after) }
+    }
   }
 }

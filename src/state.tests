@@ -3,6 +3,10 @@
 
 fn membership(standing: Standing) -> Membership { Membership { email: "", standing } }
 
+fn stopped(standing: Standing) -> Membership {
+  Membership { ..membership(standing), is_stopped: true }
+}
+
 fn memory_for(readers: [Text], owner: Str = "rose") -> Private<Memory> {
   Private(owner, Memory {
     title: "The move",
@@ -27,13 +31,15 @@ fn put_question(edit db: State, id: Str, question: Question) {
 
 // Rose has a memoir. Lena is in her family, and Max has asked to be. She has written one
 // memory, which Lena may read, and has closed the subject of war. Lena has a question waiting.
-// Ida gets reminders, and Rose doesn't.
+// Sam is in the family too, but she has stopped his questions. Ida gets reminders, and Rose
+// doesn't.
 fn sample() -> State {
   var db = State {}
-  for id in ["lena", "max"] { db.names.insert(id, id) }
+  for id in ["lena", "max", "sam"] { db.names.insert(id, id) }
   db.memoirs.insert("rose", Memoir { birth_year: 1942, closed: [:war] })
   db.memberships.insert(("rose", "lena"), membership(:member))
   db.memberships.insert(("rose", "max"), membership(:asking))
+  db.memberships.insert(("rose", "sam"), stopped(:member))
   db.memories.insert(("rose", "move"), memory_for(["lena"]))
   db.timelines.insert("rose", dates_for("move"))
   db.questions.insert(("rose", "why"), Private("rose", question_by("lena")))
@@ -130,6 +136,32 @@ test "only a relative asks, in their own name, and nobody changes their words" {
 
   expect broken_by("lena", db => db.questions.remove(("rose", "why"))) is none
   expect broken_by("max", db => db.questions.remove(("rose", "why"))) == rule
+}
+
+test "only she starts or ends a stop" {
+  rule = "only the storyteller decides who is in her family"
+  sam = ("rose", "sam")
+  max = ("rose", "max")
+  expect broken_by("rose", db => db.memberships.put(sam, membership(:member))) is none
+  expect broken_by("rose", db => db.memberships.put(max, stopped(:asking))) is none
+  expect broken_by(each("sam", "lena"), db => db.memberships.put(sam, membership(:member))) == rule
+  expect broken_by(each("max", "lena"), db => db.memberships.put(max, stopped(:asking))) == rule
+  expect broken_by("eve", db => db.memberships.put(("rose", "eve"), stopped(:asking))) == rule
+}
+
+test "nobody sends a question while she has stopped theirs" {
+  expect broken_by("sam", db => put_question(edit db, "new", question_by("sam")))
+    == "nobody sends a question while she has stopped theirs"
+}
+
+test "nobody whose questions are stopped has one waiting" {
+  lena = ("rose", "lena")
+  expect broken_by("rose", db => db.memberships.put(lena, stopped(:member)))
+    == "nobody whose questions are stopped has one waiting"
+  expect broken_by("rose", db => {
+    db.memberships.put(lena, stopped(:member))
+    put_question(edit db, "why", Question { ..question_by("lena"), settled_at: Moment.epoch() })
+  }) is none
 }
 
 test "a settled question stays settled" {
