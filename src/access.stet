@@ -84,6 +84,10 @@ pub fn relative(db: State, user: User, memoir_id: Str) -> Relative {
 
 pub fn Relative.memoir_id(self) -> Str { @reader.owner }
 
+pub fn Relative.is_stopped(self, db: State) -> Bool {
+  db.memberships.get((@reader.owner, @id))?.is_stopped == true
+}
+
 pub fn Relative.memories(self, db: State) -> List<DatedMemory> {
   claim every dated in result { is_saved(db, @reader.owner, dated) }
   claim every id: Text {

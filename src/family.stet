@@ -52,7 +52,7 @@ export mutation ask_to_join(user: User, edit db: State, edit tx: Tx, memoir_id: 
 // Anyone can take a name that looks like another's, so show `email` wherever she decides about
 // someone. `label` is for a sentence. It's the name, with the address too if someone else in the
 // list has that name.
-pub data Person { key id: Text, name: Text, email: Text, label: Text }
+pub data Person { key id: Text, name: Text, email: Text, label: Text, is_stopped: Bool }
 
 pub data Family {
   memoir_id: Text,
@@ -123,13 +123,58 @@ spec fn sets_standing(before: State, after: State, key: (Text, Text), standing: 
     and after.memberships.differs_only_at(before.memberships, key)
 }
 
+// ## Stopping one person's questions
+// These work whatever the person's standing is, since a stop outlasts a removal.
+
+export mutation stop_questions(user: User, edit db: State, edit tx: Tx, person_id: Text) {
+  claim succeeds == is_known_to(old db, user.id, person_id)
+  claim if succeeds { sets_stop(old db, db, (user.id, person_id), true) }
+  claim kept.memories(old db, db) and kept.books(old db, db)
+  claim kept.all_but_asker(old db, db, user.id, person_id)
+
+  author = access.storyteller(db, user)
+  membership = author.membership(db, person_id)
+  db.memberships.put((user.id, person_id), Membership { ..membership, is_stopped: true })
+  prompts.settle_all_from(edit db, author, person_id, tx.now)
+}
+
+export mutation allow_questions(user: User, edit db: State, person_id: Text) {
+  claim succeeds == is_known_to(old db, user.id, person_id)
+  claim if succeeds { sets_stop(old db, db, (user.id, person_id), false) }
+  claim kept.memories(old db, db) and kept.books(old db, db)
+  claim identical(db.questions, (old db).questions)
+
+  membership = access.storyteller(db, user).membership(db, person_id)
+  db.memberships.put((user.id, person_id), Membership { ..membership, is_stopped: false })
+}
+
+// Whether she has a memoir, and that person has ever asked to join her family.
+spec fn is_known_to(db: State, memoir_id: Text, person_id: Text) -> Bool {
+  db.memoirs.row(memoir_id) is not none and db.memberships.row((memoir_id, person_id)) is not none
+}
+
+// Whether that one person's stop is now this, and nothing else in any family has changed.
+spec fn sets_stop(before: State, after: State, key: (Text, Text), is_stopped: Bool) -> Bool {
+  before.memberships.row(key) is some(was)
+    and after.memberships.row(key) == Membership { ..was, is_stopped }
+    and after.memberships.differs_only_at(before.memberships, key)
+}
+
+// ## Listing people
+
 // Lists those who have this standing, by name.
 pub fn people(db: State, author: access.Storyteller, standing: Standing) -> List<Person> {
   var found = List<Person>()
   for id, membership in author.memberships(db) {
     if membership.standing != standing { continue }
     name = account.name_of(db, id)
-    found.push(Person { id, name, email: membership.email, label: name })
+    found.push(Person {
+      id,
+      name,
+      email: membership.email,
+      label: name,
+      is_stopped: membership.is_stopped,
+    })
   }
 
   keys = found.map(person => unicode.name_key(person.name))

@@ -1,6 +1,7 @@
 // What a change leaves as it was. The mutations' claims use these, which are never run. Each speaks
 // of every memoir, and not just the caller's.
-import ./access { saved_date, saved_memory }
+import ./access { saved_date, saved_memory, saved_question }
+import ./plain_book { Edition }
 import ./state { Memory, State }
 
 // Every memory has the words, the readers and the date that it had, and none has come or gone.
@@ -33,6 +34,24 @@ pub spec fn all_but_reader(before: State, after: State, memoir_id: Text, person_
 pub spec fn other_questions(before: State, after: State, memoir_id: Text, id: Text?) -> Bool {
   every key: (Text, Text) {
     (key.0 == memoir_id and id == key.1) or after.questions.row(key) == before.questions.row(key)
+  }
+}
+
+// Every question is as it was, apart from those that one person has sent to one storyteller.
+pub spec fn all_but_asker(before: State, after: State, memoir_id: Text, person_id: Text) -> Bool {
+  every key: (Text, Text) {
+    after.questions.row(key) == before.questions.row(key)
+      or (key.0 == memoir_id and saved_question(before, memoir_id, key.1)?.asker_id == person_id)
+  }
+}
+
+// Every book has the pages that it had, each with the same question above it.
+pub spec fn books(before: State, after: State) -> Bool {
+  every edition: Edition {
+    every id: Text {
+      edition.has(after, id) == edition.has(before, id)
+        and edition.page(after, id) == edition.page(before, id)
+    }
   }
 }
 

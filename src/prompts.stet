@@ -223,7 +223,24 @@ pub fn note_memory(edit db: State, author: Storyteller, question_id: Text?, now:
 }
 
 pub fn settle_all_from(edit db: State, author: Storyteller, asker_id: Str, now: Moment) {
-  for (id, it) in author.questions(db) {
+  claim kept.all_but_asker(old db, db, author.id, asker_id)
+  claim every id: Text {
+    if saved_question(db, author.id, id) is some(question) and question.asker_id == asker_id {
+      not questions.is_waiting(question, author.memoir)
+    }
+  }
+
+  all = author.questions(db)
+  for done, (id, it) in all {
+    invariant kept.all_but_asker(old db, db, author.id, asker_id)
+    invariant every other: Text {
+      if saved_question(db, author.id, other) is some(question)
+          and question.asker_id == asker_id
+          and questions.is_waiting(question, author.memoir) {
+        all[done..].has((other, question))
+      }
+    }
+
     invariant every key: (Text, Text) {
       is_kept(old db.questions.row(key), db.questions.row(key), key.0, author.id)
     }

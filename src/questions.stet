@@ -28,7 +28,7 @@ pub fn asker_name(db: State, question: Question) -> Text {
 // its asker can't tell that the memory exists. `position` is the answer's place in their book.
 pub type Status = waiting | answered(position: Int) | set_aside
 pub data Sent { key id: Text, subject: Subject, text: Text, asked_at: Moment, status: Status }
-pub data Asking { storyteller: Text, closed: List<Subject>, sent: List<Sent> }
+pub data Asking { storyteller: Text, is_stopped: Bool, closed: List<Subject>, sent: List<Sent> }
 
 // Gives the newest questions first.
 export query mine(user: User, db: State, memoir_id: Text) -> Asking {
@@ -42,6 +42,10 @@ export query mine(user: User, db: State, memoir_id: Text) -> Asking {
 
   claim if succeeds {
     db.memberships.row((memoir_id, user.id))?.standing == :member
+  }
+
+  claim if succeeds {
+    result.is_stopped == access.has_stopped(db, memoir_id, user.id)
   }
 
   // "Answered" leads to the page of their own book that answers it.
@@ -81,6 +85,7 @@ export query mine(user: User, db: State, memoir_id: Text) -> Asking {
 
   Asking {
     storyteller: account.name_of(db, memoir_id),
+    is_stopped: asker.is_stopped(db),
     closed: asker.memoir.closed,
     sent: newest_first,
   }
@@ -144,8 +149,12 @@ pub NewQuestion is backend.Change {
     claim kept.memories(old db, db)
 
     asker = access.relative(db, user, @memoir_id)
+    storyteller = account.name_of(db, @memoir_id)
+    if asker.is_stopped(db) {
+      fail calls.invalid("{storyteller} isn't taking questions from you just now.")
+    }
+
     if asker.memoir.closed.has(@subject) {
-      storyteller = account.name_of(db, @memoir_id)
       fail calls.invalid("{storyteller} has closed that subject, so your question wasn't sent.")
     }
 

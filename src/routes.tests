@@ -25,6 +25,8 @@ type Step =
   | catch_up(Kin)
   | remove(Kin)
   | let_in(Kin)
+  | stop(Kin)
+  | allow(Kin)
   | ask(Kin, is_on_war: Bool)
   | take_back(Kin, Slot)
   | rename(Kin)
@@ -54,6 +56,7 @@ data Model {
   notes: List<Note> = [],
   queries: List<Query> = [],
   members: List<Kin> = [:lena, :max],
+  stopped: List<Kin> = [],
   names: List<Text> = ["lena", "max"],  // by Kin
   is_war_closed: Bool = false,
   answers_in_a_row: Int = 0,
@@ -231,10 +234,24 @@ fn Cast.take_step(edit self, model: Model, step: Step, number: Int) -> Model {
       @rose.send(Server.family.let_in(@id(kin)))
       if not model.members.has(kin) { next.members.push(kin) }
     }
+    :stop(kin) => {
+      @rose.send(Server.family.stop_questions(@id(kin)))
+      next.stopped.push(kin)
+      for edit query in next.queries {
+        if query.asker == kin { query.is_settled = true }
+      }
+    }
+    :allow(kin) => {
+      @rose.send(Server.family.allow_questions(@id(kin)))
+      next.stopped.retain(it => it != kin)
+    }
     :ask(kin, is_on_war) => {
       subject: Subject = if is_on_war { :war } else { :food }
       waiting = model.queries.count(query => query.asker == kin and model.is_waiting(query))
-      is_allowed = model.members.has(kin) and not model.is_closed(subject) and waiting < 10
+      is_allowed = model.members.has(kin)
+        and not model.stopped.has(kin)
+        and not model.is_closed(subject)
+        and waiting < 10
       (asker, memoir_id) = (@kin[Int(kin)].0, memoir_of(@rose))
       wait(1s)
       text: Text = "Why {model.queries.size}?"
@@ -332,6 +349,18 @@ fn Cast.expect_prompt(self, model: Model) {
   }
 }
 
+// She sees who is stopped, in or out of the family, and each relative sees whether they are.
+fn Cast.expect_stops(self, model: Model) {
+  family = @rose.send(Server.family.mine())
+  for kin in Kin.all {
+    is_stopped = model.stopped.has(kin)
+    listed = if model.members.has(kin) { family.members } else { family.turned_away }
+    expect listed.first_where(person => person.id == @id(kin))?.is_stopped == is_stopped
+    if not model.members.has(kin) { continue }
+    expect @kin[Int(kin)].0.send(Server.questions.mine(family.memoir_id)).is_stopped == is_stopped
+  }
+}
+
 // Each run begins with a chain of three memories and three questions, so that most steps do
 // something.
 const opening: List<Step> = [
@@ -352,6 +381,7 @@ fn compare_over(steps: [Step]) {
       model = cast.take_step(model, step, number)
       cast.expect_books(model)
       cast.expect_prompt(model)
+      cast.expect_stops(model)
     }
   })
 }

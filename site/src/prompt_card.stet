@@ -7,6 +7,7 @@ import widgets/toasts
 import ../../share/decades
 import ../../share/subjects { Subject }
 import ../../src/prompts { Asked, Invitation, Week }
+import ./family_screen { ask_to_stop }
 import ./subjects_screen { ask_to_close }
 
 pub view PromptCard(week: Week) {
@@ -80,6 +81,9 @@ view QuestionButtons(asked: Asked) {
     <button on.click={await put_off()}>"Another week"</button>
     <RatherNot subject={asked.subject}>
       <menus.MenuItem on.click={await decline()}>"Don't ask me this question"</menus.MenuItem>
+      <menus.MenuItem on.click={await ask_to_stop(asked.asker_id, asked.asker, asked.asker_email)}>
+        "Stop this person's questions"
+      </menus.MenuItem>
     </RatherNot>
   </footer>
 }
