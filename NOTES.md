@@ -8,8 +8,8 @@ The *storyteller* is the grandmother, or whoever else starts a memoir. Her *rela
 
 | Who | May see | May do |
 |-|-|-|
-| The storyteller | All her memories, one prompt at a time, and who is in her family or asking to be | Write, date, correct and delete memories, choose their readers, put off or decline a question, close a subject, let people in and remove them |
-| A relative | The memories chosen for them and the questions that those answer, their own questions, her year of birth, and which subjects are closed | Send a question, and take it back while it's waiting |
+| The storyteller | All her memories, one prompt at a time, who is in her family or asking to be, and whose questions are stopped | Write, date, correct and delete memories, choose their readers, put off or decline a question, close a subject, stop and allow someone's questions, let people in and remove them |
+| A relative | The memories chosen for them and the questions that those answer, their own questions, her year of birth, which subjects are closed, and whether their own questions are stopped | Send a question, and take it back while it's waiting |
 | Someone signed in who has her link | Her name | Ask to be let in |
 | Anyone else | Nothing | Create an account, and start a memoir of their own |
 
@@ -22,6 +22,7 @@ The *storyteller* is the grandmother, or whoever else starts a memoir. Her *rela
 7. No memory is dated from itself, even through others.
 8. Only she lets people into her family. Someone she removes can no longer read or ask anything.
 9. Nobody asks a question as someone else, or changes its words or the name on it. Two people may have one name, and she tells them apart by their addresses.
+10. While she has stopped someone's questions, none of theirs is her prompt, and they can't send one. Only she starts or ends that. It changes no book and nobody else's questions, and no other relative can tell.
 
 ## Other rules
 **Prompts**
@@ -32,7 +33,7 @@ The *storyteller* is the grandmother, or whoever else starts a memoir. Her *rela
 - An invitation comes when no question is ready, and after two answers in a row. She can skip it if a question is ready, and can always write without a prompt.
 - A decade is ten years of her life, such as her twenties, and not of the calendar. The thinnest has the fewest memories for each year that she has lived of it. A tie goes to the earliest.
 - "Another week" holds a question back for seven days, and doesn't use up its asker's turn. A declined question never returns.
-- A relative can have ten questions waiting, of up to 500 characters each. They see "Set aside" alike for one that's declined, on a closed subject, or answered only for others.
+- A relative can have ten questions waiting, of up to 500 characters each. They see "Set aside" alike for one that's declined, stopped, on a closed subject, or answered only for others.
 - If a question stops waiting while she answers it, her memory is saved without it.
 - An email reminds her a week after her last memory, and doesn't quote the prompt. She can turn these off, and they pause after four until she writes again.
 
@@ -50,6 +51,8 @@ The *storyteller* is the grandmother, or whoever else starts a memoir. Her *rela
 - Nobody can take over a memoir when she can no longer keep it. Her relatives keep the books that she gave them.
 - A new memory has no readers until she ticks them. A new relative has no memories until she chooses some.
 - Removing a relative unticks them everywhere and sets aside their waiting questions. Someone who was removed or turned away can't ask again, but she can let them in.
+- She can stop one person's questions from her prompt or her family screen, after confirming their name and address. Their waiting questions, put off or not, are set aside for good. They keep their book and their list, and she can go on choosing memories for them.
+- A stop lasts until she allows their questions again on her family screen, even if she removes them and lets them back in. It applies only in her family.
 - A question keeps the name that its asker had when they sent it. One that was saved before names were kept goes by their present name.
 - Anyone can change their name, so she sees a relative's confirmed email address with their question, and wherever she ticks them. Relatives see only the names of those who asked the questions in their book.
 - A sign-in lasts thirty days.

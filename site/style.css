@@ -46,6 +46,7 @@ fieldset[name=code] { display: contents }
 
 /* The family */
 .family-link input { flex: 1 1 16rem; width: auto }
+.stopped { margin-block: 0.4rem 0 }
 .address { display: block; color: var(--muted-foreground); overflow-wrap: anywhere }
 
 /* A memory keeps every space and line that she typed. */

@@ -285,3 +285,17 @@ test "relatives can't tell what the others have asked" with scenarios {
     carry_on(rose, max)
   })
 }
+
+test "no other relative can tell that she has stopped someone's questions" with scenarios {
+  set_time_limit(5m)
+  two_worlds.run(play, worlds => {
+    rose = grandmother("Rose")
+    ((lena, lena_id), (max, max_id)) = (relative_of(rose, "Lena"), relative_of(rose, "Max"))
+    lena.send(Server.memoirs.start(1990))
+    _ = answer(rose, send_question(max, rose, :food, "Soup?"), "Barley", [lena_id, max_id])
+    _ = (send_question(max, rose, :work, "Job?"), send_question(lena, rose, :home, "Farm?"))
+    stopping = Server.family.stop_questions(max_id)
+    _ = worlds.secretly(owner: rose, outsiders: [copy lena], () => rose.post_call(stopping))
+    carry_on(rose, lena)
+  })
+}

@@ -1,8 +1,14 @@
+import calls { Edit }
+import tasks
 import test_tabs { becomes_true, css, open_tab, wait }
-import server/scenarios { anonymous }
+import server/scenarios { anonymous, kill, move_clock, start }
 import ./account { join_by_form, joined }
-import ./cast { grandmother, memoir_of, relative_of }
+import ./books
+import ./cast { answer, grandmother, memoir_of, relative_of, remember, send_question }
 import ./main { play }
+import ./memoirs
+import ./prompts { fill_in, prompt_for }
+import ./questions { statuses }
 
 test "a relative follows her link and asks, and she lets them in" with scenarios, test_tabs {
   play(() => {
@@ -83,5 +89,168 @@ test "she turns someone away and changes her mind, and a late refusal doesn't re
     tab.click("Let in Max")
     expect rose.send(late) fails e and e.message == "You've already let them in."
     expect tab.texts(css(".members strong")) == ["Max"]
+  })
+}
+
+// ## Stopping one person's questions
+
+const not_taking = "Rose isn't taking questions from you just now."
+
+test "a stop sets aside all his waiting questions, and changes no book and nothing of Lena's"
+    with scenarios, test_tabs {
+  play(() => {
+    rose = grandmother("Rose")
+    ((max, max_id), (lena, lena_id)) = (relative_of(rose, "Max"), relative_of(rose, "Lena"))
+    _ = answer(rose, send_question(max, rose, :food, "Soup?"), "Barley", [max_id, lena_id])
+    rose.send(Server.prompts.put_off(send_question(max, rose, :work, "Job?")))
+    _ = (send_question(max, rose, :home, "Farm?"), send_question(lena, rose, :food, "Bread?"))
+    (reading, listing) =
+      (Server.books.read(memoir_of(rose)), Server.questions.mine(memoir_of(rose)))
+    (his_book, her_book, her_list) = (max.send(reading), lena.send(reading), lena.send(listing))
+
+    tab = rose.open_tab("/")
+    tab.click("Show me the next one")
+    for choice in ["Cancel", "Stop their questions"] {
+      expect tab.texts(css("h1")) == ["Farm?"]
+      tab.click("I'd rather not")
+      tab.click("Stop this person's questions")
+      tab.click(choice)
+    }
+
+    expect tab.texts(css("h1")) == ["Bread?"]
+    his = max.open_tab("/books/{memoir_of(rose)}/ask")
+    expect his.is_visible(not_taking) and his.count(css("form")) == 0
+    expect his.texts(css(".sent .story, .sent .badge"))
+      == ["Farm?", "Set aside", "Job?", "Set aside", "Soup?", "Answered"]
+    expect max.send(reading) == his_book and his_book.pages[0].asked?.text == "Soup?"
+
+    move_clock(192h)
+    expect lena.send(reading) == her_book and lena.send(listing) == her_list
+    rose.send(Server.prompts.decline(her_list.sent[0].id))
+    expect prompt_for(rose) == "1942 to 1951"
+  })
+}
+
+test "a form that was already open is refused, but he still gets memories and asks elsewhere"
+    with scenarios, test_tabs {
+  play(() => {
+    (rose, ida) = (grandmother("Rose"), grandmother("Ida"))
+    (max, max_id) = relative_of(rose, "Max")
+    max.send(Server.family.ask_to_join(memoir_of(ida)))
+    ida.send(Server.family.let_in(max_id))
+
+    // His page is offline as she stops him, so it still has the form.
+    his = max.open_tab("/books/{memoir_of(rose)}/ask")
+    his.type("What would you like to know?", "Soup?")
+    his.click("Food and cooking")
+    his.set_network(:offline)
+    rose.send(Server.family.stop_questions(max_id))
+    his.click("Send the question")
+    his.set_network(:ok)
+    wait(1m)
+    expect his.is_visible(not_taking) and his.count(css("form")) == 0
+    expect send_question(max, rose, :food, "Soup?") fails e and e.message == not_taking
+    expect statuses(max, rose).is_empty()
+
+    _ = remember(rose, "Snow", :in_year(1947), [max_id])
+    expect max.send(Server.books.read(memoir_of(rose))).pages.map(page => page.title) == ["Snow"]
+    _ = send_question(max, ida, :food, "Soup?")
+    expect prompt_for(ida) == "Max: Soup?"
+  })
+}
+
+test "a stop outlasts a new name, a removal and a restart, until she ends it"
+    with scenarios, test_tabs {
+  play(() => {
+    rose = grandmother("Rose")
+    ((max, _), _) = (relative_of(rose, "Max"), relative_of(rose, "Lena"))
+    _ = send_question(max, rose, :food, "Soup?")
+    tab = rose.open_tab("/family")
+    tab.click("Stop questions from Max")
+    expect tab.has_text(css("dialog"), "Max (Max@example.com)")
+    tab.click("Stop their questions")
+    expect tab.texts(css(".members strong, .members .badge"))
+      == ["Lena", "Max", "Questions stopped"]
+
+    _ = max.send(Server.account.rename(Edit.of("Max", "Moritz")))
+    tab.reload()
+    tab.click("Remove Moritz")
+    tab.click("Remove them")
+    tab.click("People you've turned away or removed")
+    expect tab.texts(css("details strong, details .badge")) == ["Moritz", "Questions stopped"]
+    tab.click("Let in Moritz")
+    kill()
+    start([])
+    expect send_question(max, rose, :food, "Bread?") fails e and e.message == not_taking
+
+    tab.reload()
+    tab.click("Allow questions from Moritz")
+    expect tab.count(css(".stopped")) == 0
+    _ = send_question(max, rose, :food, "Bread?")
+    expect prompt_for(rose) == "Moritz: Bread?" and statuses(max, rose) == [:waiting, :set_aside]
+  })
+}
+
+test "no relative can start or end a stop" with scenarios {
+  have_memoirs = each(false, true)
+  play(() => {
+    rose = grandmother("Rose")
+    ((max, max_id), (lena, _)) = (relative_of(rose, "Max"), relative_of(rose, "Lena"))
+    if have_memoirs {
+      for kin in [copy max, copy lena] { kin.send(Server.memoirs.start(1990)) }
+    }
+
+    expect lena.send(Server.family.stop_questions(max_id)) fails e and e.kind is :not_found
+    _ = send_question(max, rose, :food, "Soup?")
+    expect prompt_for(rose) == "Max: Soup?"
+
+    rose.send(Server.family.stop_questions(max_id))
+    expect max.send(Server.family.allow_questions(max_id)) fails e and e.kind is :not_found
+    expect lena.send(Server.family.allow_questions(max_id)) fails e and e.kind is :not_found
+    expect send_question(max, rose, :food, "Bread?") fails e and e.message == not_taking
+  })
+}
+
+test "if she stops someone while she's answering them, her memory is saved without the question"
+    with scenarios, test_tabs {
+  is_heard = each(false, true)
+  play(() => {
+    rose = grandmother("Rose")
+    (max, _) = relative_of(rose, "Max")
+    writing = rose.open_tab("/write/question/{send_question(max, rose, :food, "Soup?")}")
+    fill_in(writing, "Barley soup", 1950)
+    writing.click("Max")
+    if not is_heard { writing.set_network(:offline) }
+
+    other = rose.open_tab("/family", browser: "tablet")
+    other.click("Stop questions from Max")
+    other.click("Stop their questions")
+    wait(5s)
+    expect writing.texts(css("h1")) == [if is_heard { "Write a memory" } else { "Soup?" }]
+    writing.click("Save this memory")
+    writing.set_network(:ok)
+    expect becomes_true(1m, () => writing.address() == "/")
+    expect max.send(Server.books.read(memoir_of(rose))).pages.map(page => (page.title, page.asked))
+      == [("Barley soup", none)]
+    expect statuses(max, rose) == [:set_aside]
+  })
+}
+
+test "a question sent just as she stops its asker never reaches her" with scenarios {
+  play(() => {
+    rose = grandmother("Rose")
+    (max, max_id) = relative_of(rose, "Max")
+    asking = Server.questions.ask(memoir_of(rose), :food, "Soup?")
+    _ = tasks.map_index(7, i => {
+      if i == 3 {
+        rose.post_call(Server.family.stop_questions(max_id))
+      } else {
+        max.post_call(asking)
+      }
+    })
+
+    expect prompt_for(rose) == "1942 to 1951"
+    rose.send(Server.family.allow_questions(max_id))
+    expect prompt_for(rose) == "1942 to 1951"
   })
 }

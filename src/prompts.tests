@@ -9,7 +9,7 @@ import ./memoirs
 import ./books
 
 // Gives a question's words, or the years of an invitation.
-fn prompt_for(author: TestClient) -> Text {
+pub fn prompt_for(author: TestClient) -> Text {
   match (author.send(Server.prompts.this_week()) else panic("she has a memoir")).prompt {
     :question(it) => "{it.asker}: {it.text}"
     :invitation(it) => "{it.decade.first_year} to {it.decade.last_year}"
@@ -264,7 +264,7 @@ test "the map counts each decade's memories, and follows a corrected birth"
   })
 }
 
-fn fill_in(tab: test_tabs.BrowserTab, title: Str, year: Int) {
+pub fn fill_in(tab: test_tabs.BrowserTab, title: Str, year: Int) {
   tab.type("Your memory", "It was a long time ago.")
   tab.type("A title for it", title)
   tab.type("Year", "{year}")

@@ -8,7 +8,7 @@ import ./main { play }
 import ./memoirs
 import ./family
 
-fn statuses(asker: TestClient, author: TestClient) -> List<Status> {
+pub fn statuses(asker: TestClient, author: TestClient) -> List<Status> {
   asker.send(Server.questions.mine(memoir_of(author))).sent.map(sent => sent.status)
 }
 

@@ -14,11 +14,21 @@ view AskScreen(memoir_id: Text) at "/books/{memoir_id}/ask" in Shell {
     <h1>"Ask {@asking.storyteller}"</h1>
     <a class="button" href="/books/{memoir_id}"><Icon name={icons.book_open}/>"Read your book"</a>
   </header>
-  <QuestionForm memoir_id={memoir_id} storyteller={@asking.storyteller} closed={@asking.closed}/>
+  if @asking.is_stopped {
+    <p class="alert" role="status">
+      "{@asking.storyteller} isn't taking questions from you just now."
+    </p>
+  } else {
+    <QuestionForm memoir_id={memoir_id} storyteller={@asking.storyteller} closed={@asking.closed}/>
+  }
   <h2>"Your questions"</h2>
   if @asking.sent.is_empty() {
     <p class="empty">
-      "Small questions bring good stories. What did the kitchen smell like? Who lived next door?"
+      if @asking.is_stopped {
+        "There are none."
+      } else {
+        "Small questions bring good stories. What did the kitchen smell like? Who lived next door?"
+      }
     </p>
   }
   <ul class="list sent">
@@ -79,12 +89,12 @@ view SentRow(sent: Sent, memoir_id: Text) {
           "Take back"
         </button>
       }
-      :answered(position) => <a
-        class="button small"
-        href="/books/{memoir_id}#memory-{position + 1}"
-      >
-        "Read the answer"
-      </a>
+      :answered(position) => {
+        <span class="badge success">"Answered"</span>
+        <a class="button small" href="/books/{memoir_id}#memory-{position + 1}">
+          "Read the answer"
+        </a>
+      }
       :set_aside => <span class="badge">"Set aside"</span>
     }
   </li>

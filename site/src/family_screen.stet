@@ -35,6 +35,7 @@ view FamilyScreen() at "/family" in Shell {
           >
             "Choose memories"
           </a>
+          if not person.is_stopped { <StopQuestions person={person}/> }
           <Remove person={person}/>
         </PersonRow>
       }
@@ -53,10 +54,14 @@ view FamilyScreen() at "/family" in Shell {
   }
 }
 
+// A stop outlasts a removal, so it shows in whichever list they're in.
 view PersonRow(person: Person, children: view()) {
   <li class="person">
     <Avatar name={person.name}/>
-    <div><strong>{person.name}</strong><small>{person.email}</small></div>
+    <div>
+      <strong>{person.name}</strong><small>{person.email}</small>
+      if person.is_stopped { <Stopped person={person}/> }
+    </div>
     <span class="row">children()</span>
   </li>
 }
@@ -93,6 +98,29 @@ view Remove(person: Person) {
   >
     "Remove"
   </button>
+}
+
+view StopQuestions(person: Person) {
+  <button
+    class="ghost"
+    aria-label="Stop questions from {person.name}"
+    on.click={await ask_to_stop(person.id, person.name, person.email)}
+  >
+    "Stop questions"
+  </button>
+}
+
+view Stopped(person: Person) {
+  <p class="row stopped">
+    <span class="badge warning">"Questions stopped"</span>
+    <button
+      class="small"
+      aria-label="Allow questions from {person.name}"
+      on.click={await Server.family.allow_questions(person.id)}
+    >
+      "Allow questions"
+    </button>
+  </p>
 }
 
 pub fn ask_to_stop(person_id: Text, name: Text, email: Text) {
