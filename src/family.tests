@@ -254,3 +254,37 @@ test "a question sent just as she stops its asker never reaches her" with scenar
     expect prompt_for(rose) == "1942 to 1951"
   })
 }
+
+// ## The size of a family
+
+test "a family holds 200 relatives, not counting those who are asking or were removed"
+    with scenarios, test_tabs {
+  set_time_limit(5m)
+  play(() => {
+    rose = grandmother("Rose")
+    ((_, lena_id), (_, max_id)) = (relative_of(rose, "Lena"), relative_of(rose, "Max"))
+    for number in 3..=200 { _ = relative_of(rose, "Kin{number}") }
+    rose.send(Server.family.stop_questions(lena_id))
+    joined("Sam").send(Server.family.ask_to_join(memoir_of(rose)))
+    full = rose.send(Server.family.mine())
+
+    message = "A family holds 200 relatives, and yours is full. Remove someone to make room."
+    tab = rose.open_tab("/family")
+    tab.click("Let in Sam")
+    expect rose.send(Server.family.mine()).members.size == 200
+    expect tab.is_visible(message) and tab.texts(css(".asking strong")) == ["Sam"]
+    rose.send(Server.family.let_in(lena_id))
+    expect rose.send(Server.family.mine()) == full
+
+    rose.send(Server.family.remove(max_id))
+    rose.send(Server.family.let_in(full.asking[0].id))
+    expect rose.send(Server.family.let_in(max_id)) fails e and e.message == message
+
+    // Two who are let in at once can't both have the last place.
+    rose.send(Server.family.remove(lena_id))
+    ids = [lena_id, max_id]
+    replies = tasks.map_index(2, i => rose.post_call(Server.family.let_in(ids[i])))
+    expect replies.count(reply => reply.contains(message)) == 1
+    expect rose.send(Server.family.mine()).members.size == 200
+  })
+}

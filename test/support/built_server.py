@@ -47,9 +47,9 @@ def mailed_codes():
         return re.findall(r"mail: +(\w{4}-\w{4}-\w{4})\n", log.read())
 
 
-def join(name):
+def join(name, email=None):
     person, earlier = Person(), len(mailed_codes())
-    account = {"name": name, "email": f"{name}@example.com", "password": "plum dumplings 1950"}
+    account = {"name": name, "email": email or f"{name}@example.com", "password": "plum dumplings 1950"}
     person.call("account/join", **account, code=None)
     person.call("account/join", **account, code=wait_for(lambda: mailed_codes()[earlier:])[0])
     return person
