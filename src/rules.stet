@@ -34,6 +34,14 @@ pub fn she_decides_her_family(before: State, after: State, user_id: Str) -> Bool
   })
 }
 
+// A family that was larger before there was a limit keeps everyone, but takes nobody in.
+pub fn family_fits(before: State, after: State) -> Bool {
+  after.memberships.all_changes(before.memberships, (key, was, now) => {
+    has_come_in = was?.standing != :member and now?.standing == :member
+    not has_come_in or after.memberships.count_by(it => it.family, key.0) <= 200
+  })
+}
+
 pub fn own_memories(before: State, after: State, user_id: Str) -> Bool {
   after.memories.all_changes(before.memories, (key, _, now) => {
     key.0 == user_id and (now is none or now?.owner == user_id)

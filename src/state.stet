@@ -30,10 +30,16 @@ pub type Standing = asking | member | turned_away
 // `is_stopped` says that she has stopped their questions, which outlasts any change of standing.
 pub data Membership { email: Text, standing: Standing, is_stopped: Bool = false }
 
-pub data MembershipIndexes { person: store.Index<Text> }
+pub data MembershipIndexes {
+  person: store.Index<Text>,
+  family: store.Index<Text>,  // by storyteller, of just those who are in it
+}
 
 pub MembershipIndexes is store.Indexes<(Text, Text), Membership> {
-  fn add_keys(edit self, key: (Text, Text), _membership: Membership) { @person.add(key.1) }
+  fn add_keys(edit self, key: (Text, Text), membership: Membership) {
+    @person.add(key.1)
+    if membership.standing is :member { @family.add(key.0) }
+  }
 }
 
 pub type Title = Text
@@ -155,6 +161,9 @@ pub State is saved_state.Stored {
       rules.she_decides_her_family(before, after, tx.user_id),
     )
     proved require kept_family
+
+    kept_size = tx.keeps_rule("a family doesn't grow past 200", rules.family_fits(before, after))
+    proved require kept_size
 
     kept_own_memories = tx.keeps_rule(
       "only the storyteller writes, dates, changes or deletes her memories",

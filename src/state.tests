@@ -138,6 +138,24 @@ test "only a relative asks, in their own name, and nobody changes their words" {
   expect broken_by("max", db => db.questions.remove(("rose", "why"))) == rule
 }
 
+fn add_relatives(edit db: State, count: Int) {
+  for number in 0..count {
+    db.memberships.insert(("rose", "kin {number}"), membership(:member))
+  }
+}
+
+test "a family doesn't grow past 200" {
+  // Lena and Sam are in it already.
+  others = each(197, 198, 598)
+  var before = sample(), tx = saved_state.fake_tx("rose", Moment.epoch(), 0)
+  add_relatives(edit before, others)
+  var after = copy before
+  after.memberships.put(("rose", "max"), membership(:member))
+  saved_state.run_rules(before, after, edit tx)
+  expect tx.broken_rule.map(rule => "{rule.text()}")
+    == if others > 197 { some("a family doesn't grow past 200") } else { none }
+}
+
 test "only she starts or ends a stop" {
   rule = "only the storyteller decides who is in her family"
   sam = ("rose", "sam")
