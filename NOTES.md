@@ -23,6 +23,7 @@ The *storyteller* is the grandmother, or whoever else starts a memoir. Her *rela
 8. Only she lets people into her family. Someone she removes can no longer read or ask anything.
 9. Nobody asks a question as someone else, or changes its words or the name on it. Two people may have one name, and she tells them apart by their addresses.
 10. While she has stopped someone's questions, none of theirs is her prompt, and they can't send one. Only she starts or ends that. It changes no book and nobody else's questions, and no other relative can tell.
+11. Within the limits, she can always remove a relative. With a full family and a full memoir, every screen and action works, however long the names.
 
 ## Other rules
 **Prompts**
@@ -49,6 +50,7 @@ The *storyteller* is the grandmother, or whoever else starts a memoir. Her *rela
 - Anyone can create an account. There's no quota on accounts, on asking to join, or on questions that have been declined.
 - Her link never changes, and anyone whose family she has asked to join has its id.
 - Nobody can take over a memoir when she can no longer keep it. Her relatives keep the books that she gave them.
+- A family holds 200 relatives, not counting those who are asking, turned away or removed. Letting in one more is refused, and changes nothing. A family that was larger before this limit keeps everyone, but can't grow.
 - A new memory has no readers until she ticks them. A new relative has no memories until she chooses some.
 - Removing a relative unticks them everywhere and sets aside their waiting questions. Someone who was removed or turned away can't ask again, but she can let them in.
 - She can stop one person's questions from her prompt or her family screen, after confirming their name and address. Their waiting questions, put off or not, are set aside for good. They keep their book and their list, and she can go on choosing memories for them.

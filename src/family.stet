@@ -76,11 +76,25 @@ export query asking_count(user: User, db: State) -> Int {
   people(db, access.storyteller(db, user), :asking).size
 }
 
+// Each memory lists its readers, and removing one saves them all again (see memories.stet).
+const max_relatives = 200
+
 export mutation let_in(user: User, edit db: State, person_id: Text) {
+  spec is_in = (old db).memberships.row((user.id, person_id))?.standing == :member
+  spec has_room = (old db).memberships.count_by(it => it.family, user.id) < 200
+  claim succeeds == (is_known_to(old db, user.id, person_id) and (is_in or has_room))
+  claim if fails or is_in { identical(db, old db) }
   claim if succeeds { sets_standing(old db, db, (user.id, person_id), :member) }
   claim kept.memories(old db, db)
 
   membership = access.storyteller(db, user).membership(db, person_id)
+  if membership.standing is :member { return }
+  if db.memberships.count_by(it => it.family, user.id) >= max_relatives {
+    fail calls.invalid(
+      "A family holds {max_relatives} relatives, and yours is full. Remove someone to make room."
+    )
+  }
+
   db.memberships.put((user.id, person_id), Membership { ..membership, standing: :member })
 }
 
@@ -98,6 +112,7 @@ export mutation turn_away(user: User, edit db: State, person_id: Text) {
 }
 
 export mutation remove(user: User, edit db: State, edit tx: Tx, person_id: Text) {
+  claim succeeds == is_known_to(old db, user.id, person_id)
   claim if succeeds {
     sets_standing(old db, db, (user.id, person_id), :turned_away)
   }
@@ -113,6 +128,11 @@ export mutation remove(user: User, edit db: State, edit tx: Tx, person_id: Text)
   db.memberships.put((user.id, person_id), Membership { ..membership, standing: :turned_away })
   sharing.remove_reader(edit db, author, person_id)
   prompts.settle_all_from(edit db, author, person_id, tx.now)
+}
+
+// Whether she has a memoir, and that person has ever asked to join her family.
+spec fn is_known_to(db: State, memoir_id: Text, person_id: Text) -> Bool {
+  db.memoirs.row(memoir_id) is not none and db.memberships.row((memoir_id, person_id)) is not none
 }
 
 // Whether that one person has this standing now, with any stop as it was, and nobody else's has
@@ -146,11 +166,6 @@ export mutation allow_questions(user: User, edit db: State, person_id: Text) {
 
   membership = access.storyteller(db, user).membership(db, person_id)
   db.memberships.put((user.id, person_id), Membership { ..membership, is_stopped: false })
-}
-
-// Whether she has a memoir, and that person has ever asked to join her family.
-spec fn is_known_to(db: State, memoir_id: Text, person_id: Text) -> Bool {
-  db.memoirs.row(memoir_id) is not none and db.memberships.row((memoir_id, person_id)) is not none
 }
 
 // Whether that one person's stop is now this, and nothing else in any family has changed.

@@ -1,6 +1,7 @@
 import calls { Edit }
 import tasks
 import test_tabs { becomes_true, css, open_tab, wait }
+import server/saved_state
 import server/scenarios { anonymous, kill, move_clock, start }
 import ./account { join_by_form, joined }
 import ./books
@@ -287,4 +288,19 @@ test "a family holds 200 relatives, not counting those who are asking or were re
     expect replies.count(reply => reply.contains(message)) == 1
     expect rose.send(Server.family.mine()).members.size == 200
   })
+}
+
+test "a family that was already larger keeps everyone, and can only shrink" {
+  var db = State {}, tx = saved_state.fake_tx("rose", Moment.epoch(), 0)
+  db.memoirs.insert("rose", state.Memoir { birth_year: 1942 })
+  for number in 0..202 {
+    db.memberships.insert(("rose", "{number}"), Membership { email: "", standing: :member })
+  }
+
+  (rose, before) = (backend.fake_user("rose"), copy db)
+  let_in(rose, edit db, "0")
+  remove(rose, edit db, edit tx, "1")
+  expect let_in(rose, edit db, "1") fails calls.CallError(e) and e.message.contains("200")
+  saved_state.run_rules(before, db, edit tx)
+  expect tx.broken_rule is none and mine(rose, db).members.size == 201
 }
