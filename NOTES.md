@@ -44,6 +44,7 @@ The *storyteller* is the grandmother, or whoever else starts a memoir. Her *rela
 - Memories of the same year are in the order she wrote them. "0 years before" means just the same year, and sets no order.
 - When a memory is deleted, those dated from it keep their years.
 - A relative's memory moves when a hidden one that it's dated from is corrected. They see the new year, and not why.
+- Her book, and the screen for one relative's memories, name each memory's readers. If the names come to over 1,000 bytes, they give a count, which she can press to see them.
 - Unfinished writing is kept on her device, even after she signs out.
 
 **The family**

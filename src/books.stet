@@ -17,8 +17,9 @@ pub data Asked { asker: Text, subject: Subject, text: Text }
 
 // ## The storyteller's own book
 
-pub data OwnPage { key id: Text, page: Page, readers: List<Text> }  // The readers are names.
-pub data OwnBook { storyteller: Text, birth_year: Int, pages: List<OwnPage> }
+// `readers` has positions in the book's `relatives`, which names everyone in the family.
+pub data OwnPage { key id: Text, page: Page, readers: List<Int> }
+pub data OwnBook { storyteller: Text, birth_year: Int, relatives: List<Text>, pages: List<OwnPage> }
 
 export query mine(user: User, db: State) -> OwnBook {
   claim if succeeds {
@@ -41,10 +42,11 @@ export query mine(user: User, db: State) -> OwnBook {
   OwnBook {
     storyteller: account.name_of(db, author.id),
     birth_year: author.memoir.birth_year,
+    relatives: members.map(person => person.label),
     pages: memories.map(dated => OwnPage {
       id: dated.id,
       page: page_for(db, author.memoir, dated, memories),
-      readers: family.labels(members, dated.memory.readers),
+      readers: family.positions(members, dated.memory.readers),
     }),
   }
 }

@@ -200,7 +200,14 @@ pub fn people(db: State, author: access.Storyteller, standing: Standing) -> List
   found.sorted_by(person => unicode.lower(person.name))
 }
 
-// Gives the labels of the members that have these ids.
-pub fn labels(members: [Person], ids: [Text]) -> List<Text> {
-  members.filter(person => ids.has(person.id)).map(person => person.label)
+// Gives the positions of the members that have these ids. A reply names the family once and gives
+// each memory's readers by position, since a name for each would come to hundreds of megabytes.
+pub fn positions(members: [Person], ids: [Text]) -> List<Int> {
+  wanted = Set.of(ids)
+  var found = List<Int>()
+  for position, person in members {
+    if wanted.has(person.id) { found.push(position) }
+  }
+
+  found
 }

@@ -122,6 +122,7 @@ test "a reader who is removed while she writes is dropped from the form" with sc
     rose.send(Server.family.remove(max))
     wait(5s)
     tab.click("Save this memory")
-    expect rose.send(Server.books.mine()).pages.map(own => own.readers) == [["Lena"]]
+    book = rose.send(Server.books.mine())
+    expect book.pages.map(own => own.readers.map(at => book.relatives[at])) == [["Lena"]]
   })
 }

@@ -21,10 +21,13 @@ pub fn config() -> http.Config {
   }
 }
 
+// A full book can come to 200 MB of JSON, for which a request's usual 256 MiB is too little.
+const whole_memoir = http.Options { memory: 512 << 20 }
+
 // A file's add_routes serves its queries and mutations.
 pub fn add(edit router: backend.Router) {
   account.add_routes(edit router)
-  books.add_routes(edit router)
+  router.with(whole_memoir, group => books.add_routes(edit group))
   family.add_routes(edit router)
   memoirs.add_routes(edit router)
   memories.add_routes(edit router)

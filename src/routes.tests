@@ -318,10 +318,11 @@ fn printed(page: books.Page) -> Printed {
 }
 
 fn Cast.expect_books(self, model: Model) {
-  own = @rose.send(Server.books.mine()).pages
-  expect own.map(it => printed(it.page)) == model.book(none)
+  own = @rose.send(Server.books.mine())
+  expect own.pages.map(it => printed(it.page)) == model.book(none)
   for note in model.notes {
-    expect own.first_where(it => it.id == note.id)?.readers
+    page = own.pages.first_where(it => it.id == note.id) else panic("her book has every memory")
+    expect page.readers.map(at => own.relatives[at])
       == note.readers.map(kin => model.names[Int(kin)])
   }
 

@@ -8,11 +8,17 @@ import ./family
 import ./kept
 import ./state { Memory, State }
 
-// `others` names its other readers.
-pub data Row { key id: Text, title: Text, year: Int, is_chosen: Bool, others: List<Text> }
+// `others` gives its other readers, by their positions in the selection's `relatives`.
+pub data Row { key id: Text, title: Text, year: Int, is_chosen: Bool, others: List<Int> }
 
 // `missed` has the ids of the memories that everyone in the family can read but this relative.
-pub data Selection { name: Text, email: Text, rows: List<Row>, missed: List<Text> }
+pub data Selection {
+  name: Text,
+  email: Text,
+  relatives: List<Text>,
+  rows: List<Row>,
+  missed: List<Text>,
+}
 
 export query for_relative(user: User, db: State, person_id: Text) -> Selection {
   // She has a box for every memory, which is ticked if and only if they can read it.
@@ -39,12 +45,13 @@ export query for_relative(user: User, db: State, person_id: Text) -> Selection {
     title: dated.memory.title,
     year: dated.date.year,
     is_chosen: dated.memory.readers.has(person_id),
-    others: family.labels(members, dated.memory.readers.filter(id => id != person_id)),
+    others: family.positions(members, dated.memory.readers.filter(id => id != person_id)),
   })
 
   Selection {
     name: relative.label,
     email: relative.email,
+    relatives: members.map(person => person.label),
     rows: rows.sorted_by(row => row.year),
     missed: missed_by(db, author, person_id),
   }

@@ -40,6 +40,36 @@ test "a newcomer has nothing until she ticks memories for them" with scenarios, 
   })
 }
 
+test "a long list of readers is counted, until she asks for the names" with scenarios, test_tabs {
+  play(() => {
+    rose = grandmother("Rose")
+    (_, max_id) = relative_of(rose, "Max")
+    var ids = List<Text>(), names = List<Text>()
+    for initial in ["A", "B", "C"] {
+      (kin, id) = relative_of(rose, initial)
+      ids.push(id)
+      names.push(kin.send(Server.account.rename(Edit.of(Text(initial), initial + "🌹".repeat(99)))))
+    }
+
+    _ = (
+      remember(rose, "Snow", :in_year(1947), ids),
+      remember(rose, "Rain", :in_year(1948), ids[1..]),
+    )
+    (all, two) = ("{names[0]}, {names[1]}, and {names[2]}", "{names[1]} and {names[2]}")
+    tab = rose.open_tab("/book")
+    expect tab.texts(css(".readers")) == ["For 3 relatives", "For {two}"]
+    tab.click("3 relatives")
+    expect tab.texts(css(".readers")) == ["For {all}", "For {two}"]
+
+    tab.visit("/family/{max_id}")
+    expect tab.texts(css(".selection small"))
+      == ["1947 · 3 relatives can read it", "1948 · {two} can read it"]
+    tab.click("3 relatives")
+    expect tab.texts(css(".selection small"))[0] == "1947 · {all} can read it"
+    expect not tab.is_checked("Snow")
+  })
+}
+
 test "catching up never gives away what she keeps to herself" with scenarios {
   play(() => {
     rose = grandmother("Rose")

@@ -1,9 +1,9 @@
 // The storyteller's own book, which has every memory and says who can read it.
 import icons { Icon }
-import locale
 import ../../src/books { OwnPage }
 import ./book_pages { BookPages, PrintButton }
 import ./layout { Shell }
+import ./reader_names { ReaderNames }
 
 view OwnBookScreen() at "/book" in Shell {
   live book = await Server.books.mine()
@@ -20,7 +20,7 @@ view OwnBookScreen() at "/book" in Shell {
     pages={@book.pages.map(own => own.page)}
   >
     view under(position) {
-      if @book.pages.get(position) is some(own) { <Margin own={own}/> }
+      if @book.pages.get(position) is some(own) { <Margin own={own} relatives={@book.relatives}/> }
     }
     <p class="empty">
       "Each memory that you write will find its place here, in the order you lived it."
@@ -28,7 +28,7 @@ view OwnBookScreen() at "/book" in Shell {
   </BookPages>
 }
 
-view Margin(own: OwnPage) {
+view Margin(own: OwnPage, relatives: [Text]) {
   <footer class="row screen-only">
     <span class="readers">
       if own.readers.is_empty() {
@@ -36,7 +36,7 @@ view Margin(own: OwnPage) {
         "Only you"
       } else {
         <Icon name={icons.users}/>
-        "For {locale.list(own.readers)}"
+        <span>"For " <ReaderNames relatives={relatives} positions={own.readers}/></span>
       }
     </span>
     <a class="button ghost small end" href="/book/{own.id}" aria-label="Change {own.page.title}">

@@ -4,6 +4,7 @@ import locale
 import widgets/dialog
 import ../../src/sharing { Row, Selection }
 import ./layout { Shell }
+import ./reader_names { ReaderNames }
 
 view SharingScreen(person_id: Text) at "/family/{person_id}" in Shell {
   live selection = await Server.sharing.for_relative(person_id)
@@ -22,11 +23,13 @@ view SharingScreen(person_id: Text) at "/family/{person_id}" in Shell {
   </header>
   if @selection.rows.is_empty() { <p class="empty">"You haven't written any memories yet."</p> }
   <ul class="list selection">
-    for row in @selection.rows { <MemoryRow row={row} person_id={person_id}/> }
+    for row in @selection.rows {
+      <MemoryRow row={row} person_id={person_id} relatives={@selection.relatives}/>
+    }
   </ul>
 }
 
-view MemoryRow(row: Row, person_id: Text) {
+view MemoryRow(row: Row, person_id: Text, relatives: [Text]) {
   // The box shows what's being saved until the server replies, and goes back if it refuses.
   live is_chosen = Server.sharing.choose.pending_for(row.id)?.may_read else row.is_chosen
 
@@ -44,7 +47,9 @@ view MemoryRow(row: Row, person_id: Text) {
           if row.others.is_empty() {
             "{row.year} · No other relative can read it"
           } else {
-            "{row.year} · {locale.list(row.others)} can read it"
+            "{row.year} · "
+            <ReaderNames relatives={relatives} positions={row.others}/>
+            " can read it"
           }
         </small>
       </div>

@@ -49,8 +49,10 @@ def check(letter, text):
         ask_all(relatives, memoir_id, letter * 500)
         question_ids = [it for relative in relatives.values() for it in sent_by(relative, memoir_id)]
         memory = details(letter * 120, text, sorted(relatives))
-        for question_id in question_ids[:MAX_MEMORIES]:
-            author.call("memories/write", question_id=question_id, details=memory)
+        first_id = author.call("memories/write", question_id=question_ids[0], details=memory)
+        following = {**memory, "when": {"relative": {"years": 1, "direction": "after", "anchor_id": first_id}}}
+        for question_id in question_ids[1:MAX_MEMORIES]:
+            author.call("memories/write", question_id=question_id, details=following)
         ask_all(relatives, memoir_id, letter * 500)
 
     for person in [author, *relatives.values()]:
@@ -73,7 +75,6 @@ def check(letter, text):
 
         pages = author.call("books/mine")["pages"]
         assert [len(page["readers"]) for page in pages] == [len(relatives)] * MAX_MEMORIES
-        first_id = pages[0]["id"]
         author.call("memories/correct", id=first_id, change={"was": memory, "now": {**memory, "when": {"in_year": 1950}}})
         author.call("sharing/choose", id=first_id, person_id=sam_id, may_read=False)
         rows = author.call("sharing/for_relative", person_id=sam_id)["rows"]
