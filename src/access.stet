@@ -37,6 +37,10 @@ pub fn Storyteller.membership(self, db: State, person_id: Str) -> Membership {
     else fail calls.not_found("That person hasn't asked to join your family.")
 }
 
+pub fn Storyteller.has_relative(self, db: State, person_id: Str) -> Bool {
+  db.memberships.get((@id, person_id))?.standing == :member
+}
+
 pub fn Storyteller.asker_email(self, db: State, question: Question) -> Text {
   db.memberships.get((@id, question.asker_id))?.email else panic("an asker was in the family")
 }

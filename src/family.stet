@@ -193,8 +193,10 @@ pub fn people(db: State, author: access.Storyteller, standing: Standing) -> List
   }
 
   keys = found.map(person => unicode.name_key(person.name))
+  var namesakes = Map<Text, Int>()
+  for key in keys { namesakes.get_or_insert(key, 0) += 1 }
   for i, edit person in found {
-    if keys.count(key => key == keys[i]) > 1 { person.label = "{person.name} ({person.email})" }
+    if namesakes.get(keys[i]) != 1 { person.label = "{person.name} ({person.email})" }
   }
 
   found.sorted_by(person => unicode.lower(person.name))

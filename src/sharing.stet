@@ -137,12 +137,11 @@ pub fn check_readers(db: State, author: Storyteller, chosen: [Text]) -> List<Tex
     every id: Text { result.has(id) == chosen.has(id) }
   }
 
-  members = family.people(db, author, :member).map(person => person.id)
-  if not chosen.all(id => members.has(id)) {
+  if not chosen.all(id => author.has_relative(db, id)) {
     fail calls.invalid("One of the readers you chose is no longer in your family.")
   }
 
-  members.filter(id => chosen.has(id)).sorted()
+  Set.of(chosen).keys().sorted()
 }
 
 pub fn remove_reader(edit db: State, author: Storyteller, reader_id: Str) {
