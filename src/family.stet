@@ -76,7 +76,7 @@ export query asking_count(user: User, db: State) -> Int {
   people(db, access.storyteller(db, user), :asking).size
 }
 
-// Each memory lists its readers, and removing one saves them all again (see memories.stet).
+// Each memory lists its readers, and removing one saves them all again in one change.
 const max_relatives = 200
 
 export mutation let_in(user: User, edit db: State, person_id: Text) {

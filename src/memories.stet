@@ -22,7 +22,7 @@ pub data Details { title: Title, text: Story, when: When, readers: List<Text> }
 const max_memories = 2_000
 
 // A book is sent whole, and removing a relative saves each of their memories again in one change,
-// which the store limits to 64 MiB. This leaves the rest of that for the titles and the readers.
+// whose size `state.store_options` limits.
 const max_text_bytes = 30_000_000
 
 fn check_room(db: State, author: Storyteller, added_bytes: Int) {

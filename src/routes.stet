@@ -21,14 +21,15 @@ pub fn config() -> http.Config {
   }
 }
 
-// A full book can come to 200 MB of JSON, for which a request's usual 256 MiB is too little.
+// A request's usual 256 MiB is too little for a full book, which can come to 200 MB of JSON, and
+// leaves little to spare for removing someone from a family that's over the limit.
 const whole_memoir = http.Options { memory: 512 << 20 }
 
 // A file's add_routes serves its queries and mutations.
 pub fn add(edit router: backend.Router) {
   account.add_routes(edit router)
   router.with(whole_memoir, group => books.add_routes(edit group))
-  family.add_routes(edit router)
+  router.with(whole_memoir, group => family.add_routes(edit group))
   memoirs.add_routes(edit router)
   memories.add_routes(edit router)
   prompts.add_routes(edit router)

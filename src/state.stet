@@ -128,6 +128,10 @@ pub const database = saved_state.Database<State>.new()
 // Users sign in with an email address that they've shown is theirs. Their session is in a cookie.
 pub const store_options: saved_state.Options = saved_state.Options {
   members: members.Options { token_transport: :cookie, names: :confirmed_emails },
+
+  // Removing a relative saves each of their memories again, in one change. That's 45 MB at the
+  // limits, and the rest is so that a family that was larger before its limit can still shrink.
+  max_change_bytes: 128 << 20,
 }
 
 pub State is saved_state.Stored {
