@@ -4,7 +4,7 @@ import server/request_search
 import server/scenarios { TestClient, anonymous }
 import server/two_worlds
 import ../share/subjects { Subject }
-import ./account { joined }
+import ./account { joined, sign_out }
 import ./cast {
   answer, details, grandmother, memoir_of, redating, relative_of, remember, send_question,
   years_after,
@@ -42,7 +42,7 @@ test "no request breaks a rule or panics" (seed: request_search.Seed) with scena
 // This is called for each of two families, on one server.
 fn set_up_family(name: Str) -> Customer {
   (author, signed_out) = (grandmother(name), joined("old-{name}"))
-  expect signed_out.post("/_calls/sign_out", "").status() == 204
+  sign_out(signed_out)
   _ = author.send(Server.memoirs.correct_birth_year(Edit.of(1942, 1941)))
   ((kin, kin_id), (leaver, leaver_id)) =
     (relative_of(author, "kin-{name}"), relative_of(author, "left-{name}"))

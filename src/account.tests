@@ -3,7 +3,11 @@ import test_tabs { BrowserTab, open_tab }
 import server/scenarios {
   Checkpoint, Reply, TestClient, anonymous, as_user, becomes_true, checkpoint, last_as_reply,
 }
+import ./books
+import ./cast { grandmother, memoir_of, relative_of, years_after }
 import ./main { play }
+import ./memories { Details }
+import ./reset
 
 // `Server.FILE.NAME(…)` makes the call that the page would. A client's `send` sends it and returns
 // the result, or fails as it would on the page. `post_call` returns the whole reply.
@@ -20,15 +24,30 @@ fn post_join(name: Str, code: Text?) -> Reply {
 // Returns the code in the newest mail to them, which starts with that or with a link that ends in
 // it.
 pub fn mailed_code(name: Str, since: Checkpoint) -> Text {
-  to_them: Text = "MAIL {name.lower_ascii()}@example.com"
-  expect becomes_true(20s, () => not since.outgoing_calls(to_them).is_empty())
-  line = copy last_as_reply(since.outgoing_calls(to_them)).body.lines()[0]
+  expect becomes_true(20s, () => not mails_to(name, since).is_empty())
+  line = copy last_as_reply(mails_to(name, since)).body.lines()[0]
   Text(line.cut('#').1 else line)
 }
 
-pub fn signed_in(name: Str) -> TestClient {
-  signing_in = Server.account.sign_in("{name}@example.com", "a-password")
-  as_user(name).with_login(anonymous().post_call(signing_in))
+// A code goes to the address in lower case, and a link to the address as it was typed.
+fn mails_to(name: Str, since: Checkpoint) -> List<scenarios.OutgoingCall> {
+  start = "MAIL {name}@example.com".lower_ascii()
+  since.outgoing_calls("MAIL ").filter(mail => mail.text.lower_ascii().starts_with(start))
+}
+
+pub fn signed_in(name: Str, password: Str = "a-password") -> TestClient {
+  reply = anonymous().post_call(Server.account.sign_in("{name}@example.com", password))
+  as_user(name).with_login(reply)
+}
+
+pub fn sign_out(client: TestClient) { expect client.post("/_calls/sign_out", "").status() == 204 }
+
+// `visitor` asks for the link and follows it, which has to succeed. It ends all of `name`'s
+// sessions.
+pub fn reset_password(visitor: TestClient, name: Str, password: Str) {
+  since = checkpoint()
+  visitor.send(Server.reset.send_link("{name}@example.com"))
+  visitor.send(Server.reset.set_password(mailed_code(name, since), password))
 }
 
 pub fn join_by_form(tab: BrowserTab, name: Str) {
@@ -69,4 +88,66 @@ test "nobody joins without the code that was mailed to their address" with scena
     expect post_join("bo", mailed_code("ann", since)).contains("That code is wrong")
     expect anonymous().send(Server.account.sign_in("bo@example.com", "a-password")) fails _
   })
+}
+
+test "nothing that's done to an account changes a memory, its readers or its date" with scenarios {
+  play(() => {
+    rose = grandmother("Rose")
+    (lena, lena_id) = relative_of(rose, "Lena")
+    memoir_id = memoir_of(rose)
+    farm = Details { title: "The farm", text: "  Cows. ", when: :in_year(1950), readers: [lena_id] }
+    farm_id = rose.send(Server.memories.write(none, farm))
+    move = Details {
+      title: "The move",
+      text: " Boxes.  ",
+      when: years_after(2, farm_id),
+      readers: [],
+    }
+
+    move_id = rose.send(Server.memories.write(none, move))
+
+    // Looking takes a sign-in, so each step also compares the stored rows before anyone does that.
+    stored = saved_memories()
+    expect stored.size == 3
+    var passwords: List<Text> = ["a-password", "a-password"]
+    for at, name in ["Rose", "Lena"] {
+      for step in AccountStep.all {
+        passwords[at] = take_step(step, name, passwords[at])
+        expect saved_memories() == stored
+
+        (hers, lenas) = (signed_in("Rose", passwords[0]), signed_in("Lena", passwords[1]))
+        opened = [farm_id, move_id].map(id => hers.send(Server.memories.open(id)))
+        expect opened.map(it => (it.saved.details, it.year)) == [(farm, 1950), (move, 1952)]
+        expect lenas.send(Server.books.read(memoir_id)).pages
+            .map(it => (it.title, it.text, it.year))
+          == [("The farm", "  Cows. ", 1950)]
+      }
+    }
+
+    expect lena.send(Server.books.read(memoir_id)) fails e and e.kind is :signed_out
+  })
+}
+
+fn saved_memories() -> List<scenarios.StoredRow> {
+  scenarios.stored_rows("memories") + scenarios.stored_rows("timelines")
+}
+
+pub type AccountStep = sign_out | sign_in | change_password | reset_password | have_someone_join
+
+// Takes a step that has to succeed, and returns the password that they have after it.
+pub fn take_step(step: AccountStep, name: Str, password: Str) -> Text {
+  client = signed_in(name, password)
+  next: Text = "{password}!"
+  match step {
+    :sign_out => sign_out(client)
+    :sign_in => _ = client.send(Server.account.my_name())
+    :change_password => client.send(Server.account.change_password(password, next))
+    :reset_password => {
+      scenarios.move_clock(11m)  // Someone is sent at most one link every ten minutes.
+      reset_password(anonymous(), name, next)
+    }
+    :have_someone_join => _ = joined("Sam-{scenarios.now()}").send(Server.account.my_name())
+  }
+
+  if step is :change_password | :reset_password { next } else { password }
 }
