@@ -262,8 +262,6 @@ pub spec fn stops_hold(db: State) -> Bool {
   }
 }
 
-pub proof fn stops_hold_at_first() { claim stops_hold(State {}) }
-
 pub spec fn is_saved(db: State, memoir_id: Str, dated: DatedMemory) -> Bool {
   saved_memory(db, memoir_id, dated.id) == dated.memory
     and saved_date(db, memoir_id, dated.id) == dated.date

@@ -35,6 +35,8 @@ export mutation join(
 
   account_mail.check_can_send()
   backend.sign_up_with_code(edit session, email, password, code, database, (draft, user) => {
+    claim kept.memories(old draft.state, draft.state)
+
     draft.state.names.insert(user.id, name)
   })
 }
@@ -51,5 +53,7 @@ export mutation change_password(
   old_password: Password,
   new_password: Password,
 ) {
-  backend.change_password(edit session, user, old_password, new_password, database, (_, _) => {})
+  backend.change_password(edit session, user, old_password, new_password, database, (draft, _) => {
+    claim kept.memories(old draft.state, draft.state)
+  })
 }

@@ -291,7 +291,7 @@ test "a family holds 200 relatives, not counting those who are asking or were re
 }
 
 test "a family that was already larger keeps everyone, and can only shrink" {
-  var db = State {}, tx = saved_state.fake_tx("rose", Moment.epoch(), 0)
+  var db = state.empty(), tx = saved_state.fake_tx("rose", Moment.epoch(), 0)
   db.memoirs.insert("rose", state.Memoir { birth_year: 1942 })
   for number in 0..202 {
     db.memberships.insert(("rose", "{number}"), Membership { email: "", standing: :member })

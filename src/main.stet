@@ -13,8 +13,11 @@ import server/http
 import server/private_rows
 import server/saved_state
 import ./access
+import ./family
 import ./hidden  // so that it's proved
+import ./memories
 import ./routes
+import ./sharing
 import ./state { database }
 
 // Only these can look inside a saved memory or its date. This doesn't cover a copy of one.
@@ -22,6 +25,19 @@ claim never uses private_rows.read_as except [
   access.storyteller,
   access.relative,
   state.State.rules,
+]
+
+// A memory, its readers and its date change only in a call to one of these files' mutations, each
+// of which claims what it leaves alone. No other route or job can reach them, so nothing that's
+// done to an account can.
+claim never uses state.State.insert_memory except [memories.add_routes]
+claim never uses state.State.remove_memory except [memories.add_routes]
+claim never uses state.State.put_timeline except [memories.add_routes]
+
+claim never uses state.State.put_memory except [
+  memories.add_routes,
+  sharing.add_routes,
+  family.add_routes,
 ]
 
 fn main() {

@@ -1,7 +1,6 @@
 // Writing memories down, correcting them and deleting them.
 import calls { Edit, Seen }
 import server/backend { Tx, User }
-import server/private_rows { Private }
 import ./access { DatedMemory, saved_date, saved_memory, Storyteller }
 import ./calendar
 import ./dates { When }
@@ -100,9 +99,12 @@ export mutation write(
     question_id: prompts.note_memory(edit db, author, question_id, tx.now),
   }
 
-  db.memories.insert((author.id, id), Private(author.id, memory))
-  db.timelines.put(author.id, Private(author.id, timeline))
+  spec written = memory
+  db.insert_memory(author.id, id, memory)
+  db.put_timeline(author.id, timeline)
   reminders.postpone(edit db, author.id, tx.now)
+  prove saved_memory(db, author.id, id) == written
+  prove saved_date(db, author.id, id)?.dating == dating
   prove db.timelines.differs_only_at((old db).timelines, author.id)
   prove every other: Text {
     other == id or saved_date(db, author.id, other) == saved_date(old db, author.id, other)
@@ -172,7 +174,7 @@ fn save_over(edit db: State, author: Storyteller, id: Str, details: Details, now
   check_room(db, author, details.text.size - dated.memory.text.size)
   readers = sharing.check_readers(db, author, details.readers)
   memory = Memory { ..dated.memory, title: details.title, text: details.text, readers }
-  db.memories.put((author.id, id), Private(author.id, memory))
+  db.put_memory(author.id, id, memory)
 
   dating = dates.to_dating(details.when)
   if dating == dated.date.dating { return }
@@ -181,7 +183,7 @@ fn save_over(edit db: State, author: Storyteller, id: Str, details: Details, now
     fail dates.explain(refusal, moved => author.memory(db, moved).memory.title)
   }
 
-  db.timelines.put(author.id, Private(author.id, timeline))
+  db.put_timeline(author.id, timeline)
 }
 
 export mutation delete(user: User, edit db: State, seen: Seen<Saved>) {
@@ -205,8 +207,8 @@ export mutation delete(user: User, edit db: State, seen: Seen<Saved>) {
   author = access.storyteller(db, user)
   id = seen.value.id
   seen.check_unchanged(Saved { id, details: details_of(author.memory(db, id)) })
-  db.timelines.put(author.id, Private(author.id, author.timeline(db).without(id)))
-  db.memories.remove((author.id, id))
+  db.put_timeline(author.id, author.timeline(db).without(id))
+  db.remove_memory(author.id, id)
 }
 
 // ## For the claims

@@ -74,7 +74,7 @@ test "someone she has removed can't write in the books by changing their name" w
 }
 
 test "a question from before names were kept goes by its asker's present name" {
-  var db = State {}
+  var db = state.empty()
   db.names.insert("sam", "Sam")
   unsigned = Question { asker_id: "sam", subject: :food, text: "Soup?", asked_at: Moment.epoch() }
   expect asker_name(db, unsigned) == "Sam"

@@ -1,7 +1,6 @@
 // Choosing readers, and going through the memories for one relative, as for someone new.
 import calls { Seen }
 import server/backend { User }
-import server/private_rows { Private }
 import ./access { DatedMemory, is_chosen, Storyteller }
 import ./account
 import ./family
@@ -128,7 +127,7 @@ fn set_reader(edit db: State, author: Storyteller, id: Str, person_id: Str, may_
   var chosen = memory.readers.filter(reader => reader != person_id)
   if may_read { chosen.push(person_id) }
   readers = check_readers(db, author, chosen)
-  db.memories.put((author.id, id), Private(author.id, Memory { ..memory, readers }))
+  db.put_memory(author.id, id, Memory { ..memory, readers })
 }
 
 // Returns each of them once, in a fixed order.
@@ -159,6 +158,6 @@ pub fn remove_reader(edit db: State, author: Storyteller, reader_id: Str) {
 
     if not dated.memory.readers.has(reader_id) { continue }
     readers = dated.memory.readers.filter(id => id != reader_id)
-    db.memories.put((author.id, dated.id), Private(author.id, Memory { ..dated.memory, readers }))
+    db.put_memory(author.id, dated.id, Memory { ..dated.memory, readers })
   }
 }

@@ -110,9 +110,9 @@ pub type State {
     store.Table(),
 
   // By storyteller and id. The ids sort in the order that the memories were written.
-  pub memories: store.Table<(Text, Text), Private<Memory>, store.InMemory, MemoryIndexes> =
+  pub readonly memories: store.Table<(Text, Text), Private<Memory>, store.InMemory, MemoryIndexes> =
     store.Table(),
-  pub timelines: store.Table<Text, Private<Timeline>> = store.Table(),  // by storyteller
+  pub readonly timelines: store.Table<Text, Private<Timeline>> = store.Table(),  // by storyteller
 
   // By storyteller and id.
   pub questions: store.Table<(Text, Text), Private<Question>> = store.Table(),
@@ -122,6 +122,26 @@ pub type State {
 }
 
 pub State is store.Tables
+
+// Other modules can only change a memory or its date by these, and main.stet says which may.
+pub fn State.insert_memory(edit self, memoir_id: Str, id: Str, take memory: Memory) {
+  @memories.insert((memoir_id, id), Private(memoir_id, memory))
+}
+
+pub fn State.put_memory(edit self, memoir_id: Str, id: Str, take memory: Memory) {
+  @memories.put((memoir_id, id), Private(memoir_id, memory))
+}
+
+pub fn State.remove_memory(edit self, memoir_id: Str, id: Str) { @memories.remove((memoir_id, id)) }
+
+pub fn State.put_timeline(edit self, memoir_id: Str, take timeline: Timeline) {
+  claim identical(access.saved_timeline(self, memoir_id), some(old timeline))
+  claim @timelines.differs_only_at(old @timelines, memoir_id)
+
+  @timelines.put(memoir_id, Private(memoir_id, timeline))
+}
+
+pub proof fn stops_hold_at_first() { claim access.stops_hold(State {}) }
 
 pub const database = saved_state.Database<State>.new()
 

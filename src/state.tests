@@ -1,6 +1,8 @@
 // These tests break each rule in `State.rules` on purpose. The mutations never do, so nothing else
 // would notice if a rule were weakened or removed.
 
+pub fn empty() -> State { State {} }
+
 fn membership(standing: Standing) -> Membership { Membership { email: "", standing } }
 
 fn stopped(standing: Standing) -> Membership {
