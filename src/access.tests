@@ -4,7 +4,7 @@ import server/request_search
 import server/scenarios { TestClient, anonymous }
 import server/two_worlds
 import ../share/subjects { Subject }
-import ./account { joined, sign_out }
+import ./account { joined, reset_password, sign_out }
 import ./cast {
   answer, details, grandmother, memoir_of, redating, relative_of, remember, send_question,
   years_after,
@@ -87,13 +87,14 @@ fn set_up_for_access(name: Str) -> Customer {
   customer
 }
 
-// The search starts from the set-up's requests, so this adds two that it seldom makes up.
+// The search starts from the set-up's requests, so this adds some that it seldom makes up.
 fn set_up_for_search(name: Str) -> Customer {
   customer = set_up_family(name)
   author = customer.people[0]
   move = author.send(Server.books.mine()).pages[0].id
   _ = author.send(redating(author, move, :in_year(1961)))
   _ = author.send(Server.account.rename(Edit.of(Text(name), "Oma {name}")))
+  reset_password(anonymous(), "old-{name}", "another-password")
   customer
 }
 
@@ -139,13 +140,24 @@ test "nobody but its readers can tell that a memory exists" with scenarios {
     ((lena, lena_id), (max, max_id)) = (relative_of(rose, "Lena"), relative_of(rose, "Max"))
     _ = remember(rose, "School", :in_year(1949), [lena_id, max_id])
     secret = Server.memories.write(none, details("The affair", :in_year(1945), [lena_id]))
-    _ = worlds.secretly(
-      owner: lena,
-      outsiders: [copy max, joined("Eve"), anonymous()],
-      () => rose.post_call(secret),
-    )
+    outsiders: List<TestClient> = [copy max, joined("Eve"), anonymous()]
+    _ = worlds.secretly(owner: lena, outsiders: outsiders, () => rose.post_call(secret))
+    for at, outsider in outsiders { reset_someone(outsider, "Kim{at}") }
     _ = remember(rose, "Paris", :in_year(1968), [max_id])
     _ = send_question(max, rose, :travel, "Why Paris?")
+  })
+}
+
+test "a reset that succeeds has the same reply with a hidden memory and without" with scenarios {
+  set_time_limit(5m)
+  name = each("Rose", "Max")
+  two_worlds.run(play, worlds => {
+    (rose, visitor) = (grandmother("Rose"), anonymous())
+    ((lena, lena_id), (_, max_id)) = (relative_of(rose, "Lena"), relative_of(rose, "Max"))
+    _ = remember(rose, "School", :in_year(1949), [lena_id, max_id])
+    secret = Server.memories.write(none, details("The affair", :in_year(1945), [lena_id]))
+    _ = worlds.secretly(owner: lena, outsiders: [copy visitor], () => rose.post_call(secret))
+    reset_password(visitor, name, "another-password")
   })
 }
 
@@ -249,6 +261,13 @@ fn carry_on(author: TestClient, outsider: TestClient) {
   author.send(Server.prompts.put_off(send_question(outsider, author, :food, "Soup?")))
   author.send(Server.prompts.decline(send_question(outsider, author, :money, "Your will?")))
   _ = remember(author, "Snow", :in_year(1947))
+  reset_someone(outsider, "Kim")
+}
+
+// A reset signs its owner out, so this makes a new account for it.
+fn reset_someone(outsider: TestClient, name: Str) {
+  _ = joined(name)
+  reset_password(outsider, name, "another-password")
 }
 
 // Sends the writes that need an id and its contents to agree, which two_worlds can't make up.

@@ -3,7 +3,7 @@
 import calls { Edit, Seen }
 import server/scenarios { TestClient, kill, move_clock, start, wait }
 import ../share/subjects { Subject }
-import ./account { signed_in }
+import ./account { AccountStep, signed_in }
 import ./cast { grandmother, memoir_of, relative_of, send_question, years_after, years_before }
 import ./dates { When }
 import ./main { play }
@@ -30,6 +30,7 @@ type Step =
   | ask(Kin, is_on_war: Bool)
   | take_back(Kin, Slot)
   | rename(Kin)
+  | use_account(Kin?, AccountStep)  // With no Kin, it's hers.
   | decline(Slot)
   | put_off(Slot)
   | close_war
@@ -123,7 +124,15 @@ fn Model.thinnest_decade(self) -> Int? {
 
 // ## Taking a step in both
 
-data Cast { rose: TestClient, kin: List<(TestClient, Text)> }
+// `passwords` has those that have been changed, by the name that each person joined with.
+data Cast { rose: TestClient, kin: List<(TestClient, Text)>, passwords: Map<Text, Text> = Map() }
+
+fn Cast.password(self, name: Str) -> Text { @passwords.get(name) else "a-password" }
+
+fn Cast.sign_in_again(edit self) {
+  @rose = signed_in("Rose", @password("Rose"))
+  for kin in Kin.all { @kin[Int(kin)].0 = signed_in(kin.name, @password(kin.name)) }
+}
 
 fn Cast.id(self, kin: Kin) -> Text { @kin[Int(kin)].1 }
 
@@ -273,6 +282,11 @@ fn Cast.take_step(edit self, model: Model, step: Step, number: Int) -> Model {
       next.names[at] = "{kin.name} {number}"
       _ = @kin[at].0.send(Server.account.rename(Edit.of(model.names[at], next.names[at])))
     }
+    :use_account(kin, account_step) => {
+      name = kin.map(it => Text(it.name)) else "Rose"
+      @passwords[name] = account.take_step(account_step, name, @password(name))
+      @sign_in_again()
+    }
     :decline(slot) | :put_off(slot) => {
       at = slot % model.queries.size
       query = model.queries[at]
@@ -296,10 +310,7 @@ fn Cast.take_step(edit self, model: Model, step: Step, number: Int) -> Model {
     :pass_four_days => {
       move_clock(96h)
       next.day += 4
-
-      // A sign-in lasts only thirty days.
-      @rose = signed_in("Rose")
-      for kin in Kin.all { @kin[Int(kin)].0 = signed_in(kin.name) }
+      @sign_in_again()  // A sign-in lasts only thirty days.
     }
     :crash => {
       kill()
