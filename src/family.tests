@@ -304,3 +304,41 @@ test "a family that was already larger keeps everyone, and can only shrink" {
   saved_state.run_rules(before, db, edit tx)
   expect tx.broken_rule is none and mine(rose, db).members.size == 201
 }
+
+test "the longest names fit each screen, and she can stop someone who has one"
+    with scenarios, test_tabs {
+  set_time_limit(5m)
+  play(() => {
+    rose = grandmother("Rose")
+    (max, max_id) = relative_of(rose, "Max")
+    _ = rose.send(Server.account.rename(Edit.of("Rose", "M".repeat(100))))
+    _ = max.send(Server.account.rename(Edit.of("Max", "W".repeat(100))))
+    memory_id = answer(rose, send_question(max, rose, :food, "Soup?"), "Barley", [max_id])
+    question_id = send_question(max, rose, :work, "Job?")
+    rose.send(Server.memoirs.close_subject(:war))
+    (hers, his, book) = (rose.open_tab("/"), max.open_tab("/"), "/books/{memoir_of(rose)}")
+    expect_to_fit(hers, ["/write/question/{question_id}", "/book", "/book/{memory_id}"])
+    expect_to_fit(his, ["/", book, "{book}/ask", "/join/{memoir_of(rose)}"])
+
+    hers.visit("/")
+    hers.click("Show me the next one")
+    expect not hers.overflows_horizontally(css("html"))
+    hers.click("I'd rather not")
+    hers.click("Stop this person's questions")
+    expect not hers.overflows_horizontally(css("dialog"))
+    hers.click("Stop their questions")
+    expect statuses(max, rose) == [:set_aside, :answered(0)]
+    expect_to_fit(hers, ["/family", "/family/{max_id}"])
+    expect_to_fit(his, ["{book}/ask"])
+  })
+}
+
+fn expect_to_fit(tab: test_tabs.BrowserTab, paths: [Text]) {
+  for width in [1100, 390] {
+    tab.resize(width, 800)
+    for path in paths {
+      tab.visit(path)
+      expect (path, width, tab.overflows_horizontally(css("html"))) == (path, width, false)
+    }
+  }
+}
