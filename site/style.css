@@ -32,6 +32,10 @@ p.alert { max-width: none }
 .lead { font-size: 1.2rem; line-height: 1.55; color: var(--muted-foreground) }
 input.year { width: 7rem }
 
+/* A name may be a hundred letters with no space in it. */
+.asker, .person strong, .reader-boxes span, .readers, .dedication, .lead, .alert, dialog, .toasts { overflow-wrap: anywhere }
+.own-name { max-width: 10rem; overflow: hidden; text-overflow: ellipsis }
+
 /* Signing in */
 .welcome { display: grid; grid-template-columns: repeat(auto-fit, minmax(min(20rem, 100%), 1fr)); gap: 3rem; align-items: center; align-content: center; max-width: 62rem; min-height: 100dvh; margin-inline: auto; padding: 2rem 1.25rem }
 .welcome h1 { font-size: 3.2rem; line-height: 1.05 }
@@ -46,6 +50,7 @@ fieldset[name=code] { display: contents }
 
 /* The family */
 .family-link input { flex: 1 1 16rem; width: auto }
+.list > .person > .row { flex-wrap: wrap; max-width: 100% }
 .stopped { margin-block: 0.4rem 0 }
 .address { display: block; color: var(--muted-foreground); overflow-wrap: anywhere }
 

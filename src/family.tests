@@ -317,7 +317,7 @@ test "the longest names fit each screen, and she can stop someone who has one"
     question_id = send_question(max, rose, :work, "Job?")
     rose.send(Server.memoirs.close_subject(:war))
     (hers, his, book) = (rose.open_tab("/"), max.open_tab("/"), "/books/{memoir_of(rose)}")
-    expect_to_fit(hers, ["/write/question/{question_id}", "/book", "/book/{memory_id}"])
+    expect_to_fit(hers, ["/write/question/{question_id}", "/book", "/book/{memory_id}", "/family"])
     expect_to_fit(his, ["/", book, "{book}/ask", "/join/{memoir_of(rose)}"])
 
     hers.visit("/")
