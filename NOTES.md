@@ -23,7 +23,8 @@ The *storyteller* is the grandmother, or whoever else starts a memoir. Her *rela
 8. Only she lets people into her family. Someone she removes can no longer read or ask anything.
 9. Nobody asks a question as someone else, or changes its words or the name on it. Two people may have one name, and she tells them apart by their addresses.
 10. While she has stopped someone's questions, none of theirs is her prompt, and they can't send one. Only she starts or ends that. It changes no book and nobody else's questions, and no other relative can tell.
-11. Within the limits, she can always remove a relative. With a full family and a full memoir, every screen and action works, however long the names.
+11. Nothing that's done to an account changes a memory, its readers or its date.
+12. Within the limits, she can always remove a relative. With a full family and a full memoir, every screen and action works, however long the names.
 
 ## Other rules
 **Prompts**

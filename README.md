@@ -17,7 +17,7 @@ These are about what the server saves and sends, and not about how the page draw
 - **Writing or changing a memory** saves exactly the words, the date and the readers that she gave. A form that's out of date is refused. Nobody else can write, change or delete her memories.
 - **Writing, changing or deleting one memory** leaves the words and the readers of every other as they were.
 - **Ticking, catching up and removing a relative** change only what that one person may read, and no words or dates. A tick changes just that memory, and her screen's ticks are the saved ones. Catching up adds just the memories that she was shown, and never one that she keeps to herself. That they're the ones everyone else can read is only tested.
-- **No other action changes a memory,** its readers or its date. That's claimed on each mutation but those for joining, signing in and passwords, so a new one needs the claim too.
+- **No other action changes a memory,** its readers or its date. Only the mutations in src/memories.stet, src/sharing.stet and src/family.stet can reach the code that saves them, and each of those claims what it leaves alone. So joining, signing in or out, and changing or resetting a password can't. That trusts src/state.stet, where the code is, and the tests try those actions too.
 
 **The books**
 - **A relative's book** has every memory that was chosen for them, once, and no others. They're in order of year and then of writing, with the saved title, text and year. Only someone in the family gets one. Her own book is the same, with all her memories.
@@ -37,20 +37,23 @@ These are about what the server saves and sends, and not about how the page draw
 - **While she has stopped someone's questions,** they can't send one, they have none waiting, and none of theirs is on her prompt or her writing screen. Only she starts or ends a stop. Doing so changes no page of any book, nobody else's questions and nobody's place in a family. Letting in, turning away and removing leave a stop as it was. That none of her other actions ends one is only tested.
 - **Only a relative asks a question,** in their own name. It's saved as they sent it, under the name that they had then, and nobody changes its words or that name. Her prompt and the books give that name, apart from a question that was saved without one. Their list has only their own questions, and says "Answered" just when the answer is in their book.
 - **Only she lets someone into her family.** Letting in, turning away and removing each change just the person she names. The address that's saved for them is the one they sign in with, and it never changes. Someone she removes is unticked everywhere, and can't read or ask.
+- **A family doesn't grow past 200 relatives.** Letting in someone who has asked is refused only for that. Letting in someone who is already in changes nothing.
+- **The app never refuses to remove a relative.** That the removal fits the server's limits on memory, time and the size of a change is only tested.
 
 ## What's checked on every change
 These aren't proved, but a change that broke one wouldn't be saved: a memory's readers are in the family, every memory has a date and no others do, nobody sets someone else's name, and only she turns her reminders on or off. Nobody else can delay them, apart from the job that sends them.
 
 ## What's only tested
-- That the server accepts what it should. src/routes.tests plays generated steps, with restarts, on the server and on a plain model. After each, it compares whether the call was accepted, the books and the prompt. Its relatives also rename themselves and take questions back, and she stops and allows their questions.
-- That no other route gives a hidden memory away, that an answer for others looks like a declined question, that a reader can't tell why one memory of theirs moved, and that relatives can't see one another's questions or stops. src/access.tests plays scenes with a secret and without it, and compares the replies of every route but the one that sets a forgotten password. test/hidden_timing.py checks that 28 MB of hidden text doesn't slow a relative's queries. They do still load all her dates, which takes some 15 ns for each memory, and everyone's questions.
+- That the server accepts what it should. src/routes.tests plays generated steps, with restarts, on the server and on a plain model. After each, it compares whether the call was accepted, the books and the prompt. Its relatives also rename themselves and take questions back, she stops and allows their questions, and everyone signs out and in and changes and resets their password.
+- That no other route gives a hidden memory away, that an answer for others looks like a declined question, that a reader can't tell why one memory of theirs moved, and that relatives can't see one another's questions or stops. src/access.tests plays scenes with a secret and without it, and compares the replies of every route, including a password reset that succeeds. test/hidden_timing.py checks that 28 MB of hidden text doesn't slow a relative's queries. They do still load all her dates, which takes some 15 ns for each memory, and everyone's questions.
 - That a storyteller's screens show nothing from another family. src/access.tests tries each route.
 - The names and addresses of a memory's readers on her screens, the preview of what a correction will move, and that a removed relative's questions are set aside.
-- The reminders, the limits and the accounts. test/long_memoir.py checks that a full memoir can still be read, shared and taken away from someone.
+- The reminders, the limits and the accounts. test/long_memoir.py checks that a full memoir can still be read, shared and taken away from someone. test/full_family.py and test/full_family_escaped.py do that with 200 relatives and the longest names. How a browser copes at that size was tried by hand: her book took about five seconds to open. So was removing someone from an older family of 598.
 - All that the page shows. Its tests read back the books, the prompts and the map, and cover lost replies, old screens, simultaneous calls and restarts.
 
 ## Finding your way
 - src/state.stet has what's saved, and src/rules.stet what every change must obey. src/access.stet says who may see what, and is the only place where a query can open a memory.
+- src/main.stet lists who may open a memory, and who may change one.
 - src/timeline.stet works out dates, src/turns.stet the next question, and src/coverage.stet the thinnest decade. Most other files in src/ export what the page calls.
 - Three files are only for proofs. src/plain_book.stet says what a book should hold, src/kept.stet what a change leaves alone, and src/hidden.stet, with its lemmas, what a relative can't tell.
 - site/ is the page, which starts in site/src/app.stet. Both sides use share/.
