@@ -122,6 +122,9 @@ export mutation remove(user: User, edit db: State, edit tx: Tx, person_id: Text)
   }
 
   claim kept.all_but_reader(old db, db, user.id, person_id) and kept.dates(old db, db)
+  claim prompts.only_settles(old db, db, user.id)
+    and kept.all_but_asker(old db, db, user.id, person_id)
+  claim if access.stops_hold(old db) { access.stops_hold(db) }
 
   author = access.storyteller(db, user)
   membership = author.membership(db, person_id)
@@ -150,7 +153,9 @@ export mutation stop_questions(user: User, edit db: State, edit tx: Tx, person_i
   claim succeeds == is_known_to(old db, user.id, person_id)
   claim if succeeds { sets_stop(old db, db, (user.id, person_id), true) }
   claim kept.memories(old db, db) and kept.books(old db, db)
-  claim kept.all_but_asker(old db, db, user.id, person_id)
+  claim prompts.only_settles(old db, db, user.id)
+    and kept.all_but_asker(old db, db, user.id, person_id)
+  claim if access.stops_hold(old db) { access.stops_hold(db) }
 
   author = access.storyteller(db, user)
   membership = author.membership(db, person_id)

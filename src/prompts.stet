@@ -215,6 +215,7 @@ pub fn note_memory(edit db: State, author: Storyteller, question_id: Text?, now:
   claim result is none or result == question_id
   claim if result is some(id) { saved_question(db, author.id, id)?.settled_at is not none }
   claim kept.memories(old db, db) and kept.other_questions(old db, db, author.id, question_id)
+  claim only_settles(old db, db, author.id)
 
   is_answer = question_id is some(id) and settle(edit db, author, id, now)
   questions_in_a_row = if is_answer { author.memoir.questions_in_a_row + 1 } else { 0 }
@@ -223,7 +224,7 @@ pub fn note_memory(edit db: State, author: Storyteller, question_id: Text?, now:
 }
 
 pub fn settle_all_from(edit db: State, author: Storyteller, asker_id: Str, now: Moment) {
-  claim kept.all_but_asker(old db, db, author.id, asker_id)
+  claim only_settles(old db, db, author.id) and kept.all_but_asker(old db, db, author.id, asker_id)
   claim every id: Text {
     if saved_question(db, author.id, id) is some(question) and question.asker_id == asker_id {
       not questions.is_waiting(question, author.memoir)
@@ -241,11 +242,16 @@ pub fn settle_all_from(edit db: State, author: Storyteller, asker_id: Str, now: 
       }
     }
 
-    invariant every key: (Text, Text) {
-      is_kept(old db.questions.row(key), db.questions.row(key), key.0, author.id)
-    }
+    invariant only_settles(old db, db, author.id)
 
     if it.asker_id == asker_id { _ = settle(edit db, author, id, now) }
+  }
+}
+
+// Whether all that has happened to the questions is that some of hers have been settled.
+pub spec fn only_settles(before: State, after: State, author_id: Str) -> Bool {
+  every key: (Text, Text) {
+    is_kept(before.questions.row(key), after.questions.row(key), key.0, author_id)
   }
 }
 
