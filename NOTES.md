@@ -8,18 +8,18 @@ The *storyteller* is the grandmother, or whoever else starts a memoir. Her *rela
 
 | Who | May see | May do |
 |-|-|-|
-| The storyteller | All her memories, one prompt at a time, who is in her family or asking to be, and whose questions are stopped | Write, date, correct and delete memories, choose their readers, put off or decline a question, close a subject, stop and allow someone's questions, let people in and remove them |
+| The storyteller | All her memories, one prompt at a time, who is in her family or asking to be, and whose questions are stopped | Write, date, correct and delete memories, order those of one date, choose their readers, put off or decline a question, close a subject, stop and allow someone's questions, let people in and remove them |
 | A relative | The memories chosen for them and the questions that those answer, their own questions, her year of birth, which subjects are closed, and whether their own questions are stopped | Send a question, and take it back while it's waiting |
 | Someone signed in who has her link | Her name | Ask to be let in |
 | Anyone else | Nothing | Create an account, and start a memoir of their own |
 
 1. A memory appears exactly as she wrote it, down to the spaces and the empty lines. Nobody else can change it.
-2. A memory appears only to the readers she chose. Nobody else can tell that it exists, even from a date that's counted from it, or from having asked the question that it answers. The one exception is a correction that moves two of their memories at once, from which they may guess that a hidden one links them. They learn nothing of what it says.
-3. Each relative's book has all the memories chosen for them, from the earliest year to the latest.
+2. A memory appears only to the readers she chose. Nobody else can tell that it exists, even from a date that's counted from it, from the order of their book, or from having asked the question that it answers. The one exception is a correction that moves two of their memories at once, from which they may guess that a hidden one links them. They learn nothing of what it says. Swapping two memories changes nothing for anyone who can't read both.
+3. Each relative's book has all the memories chosen for them, in the order of her own. No date in it comes after a later one.
 4. A closed subject never comes up again: no waiting question or suggestion on it is shown to her, and nobody can send a new one. Not even she can reopen it.
 5. She sees one prompt at a time. It's a waiting question, or an invitation to write about her most thinly covered decade.
-6. Correcting a date moves every memory that's dated from it, directly or through others, by the same number of years. No other memory moves.
-7. No memory is dated from itself, even through others.
+6. Every counted date agrees with the memory that it's counted from. After a correction, each memory that's dated from that one, directly or through others, is worked out again from what she said. No other memory moves.
+7. No memory is dated from itself, even through others, in any mix of years and months.
 8. Only she lets people into her family. Someone she removes can no longer read or ask anything.
 9. Nobody asks a question as someone else, or changes its words or the name on it. Two people may have one name, and she tells them apart by their addresses.
 10. While she has stopped someone's questions, none of theirs is her prompt, and they can't send one. Only she starts or ends that. It changes no book and nobody else's questions, and no other relative can tell.
@@ -41,12 +41,27 @@ The *storyteller* is the grandmother, or whoever else starts a memoir. Her *rela
 
 **Memories**
 - A memory has a title of up to 120 characters and a text of up to 50,000. A memoir holds 2,000, with 30 MB of text in all, which is about five million words of English. When it's full she can still make any change that doesn't lengthen it.
-- Its year is from 1800 to the present, so it may be before her birth. A correction that would push any memory outside that is refused.
-- Memories of the same year are in the order she wrote them. "0 years before" means just the same year, and sets no order.
-- When a memory is deleted, those dated from it keep their years.
-- A relative's memory moves when a hidden one that it's dated from is corrected. They see the new year, and not why.
 - Her book, and the screen for one relative's memories, name each memory's readers. If the names come to over 1,000 bytes, they give a count, which she can press to see them.
-- Unfinished writing is kept on her device, even after she signs out.
+- Unfinished writing is kept on her device, even after she signs out, and still opens after a new release.
+
+**Dates**
+- To a year, whether it's given outright or counted in years, she may add a month, or early, mid or late. Counting in years never takes on the other memory's month.
+- She can count 0 to 120 months before or after a memory that has a month, given or counted. Early, mid and late aren't months.
+- A date is from 1800 to the present, so it may be before her birth. A year or a month counts once it has begun anywhere in the world. In the present year, mid is allowed from May, and late from September.
+- After a correction, a memory that's counted in months keeps its distance in months. One that's counted in years keeps its distance in calendar years, and its own month or part of the year.
+- The form shows what a date comes to, and the old and new date of each memory that a correction will move.
+- A correction is refused whole if it would put any memory out of range, or take away a month that another is counted from in months. The message names a memory that's in the way.
+- When a memory is deleted, the others keep their whole dates and their order. Those that were counted from it are then dated outright.
+- A relative's memory moves when a hidden one that it's dated from is corrected. They see the new date, and not why.
+- A dateline names the memory that it's counted from only if that's in the same book. Ages, chapters and the thinnest decade go by the year alone.
+
+**Order**
+- A year runs: early, January to June, mid, July to December, late, and then memories with only a year. Her other lists use the same dates and order.
+- Among memories of the same date, she decides. In her book, "Earlier" and "Later" swap one with its neighbor of that date. They're only offered where there is one, and aren't printed. The memory that she moves stays where it is on her screen.
+- If the two that she saw are no longer neighbors of one date in that order, nothing changes, and she's shown the present order.
+- A new memory, or one whose date comes out different, goes last among those of its date. Several that arrive together keep the order they had in her book. Any other edit keeps its place. "0 years before" and "0 months before" set no order.
+- Memories that were saved before she could order them begin in the order she wrote them.
+- A swap isn't writing. It changes no prompt, no reminder and no book's newest memory.
 
 **The family**
 - Anyone can create an account. There's no quota on accounts, on asking to join, or on questions that have been declined.
@@ -60,4 +75,4 @@ The *storyteller* is the grandmother, or whoever else starts a memoir. Her *rela
 - A question keeps the name that its asker had when they sent it. One that was saved before names were kept goes by their present name.
 - Anyone can change their name, so she sees a relative's confirmed email address with their question, and wherever she ticks them. Relatives see only the names of those who asked the questions in their book.
 - A sign-in lasts thirty days.
-- She can correct her year of birth, which has to make her 120 or younger. That changes the chapters, and no memory's year.
+- She can correct her year of birth, which has to make her 120 or younger. That changes the chapters, and no memory's date.
