@@ -1,5 +1,6 @@
 // Memories in the order that they were lived.
 import server/backend { User }
+import ../share/months { Part }
 import ../share/subjects { Subject }
 import ./access { DatedMemory, is_chosen }
 import ./account
@@ -10,7 +11,14 @@ import ./state { Memoir, State }
 import ./timeline { YearsApart }
 
 // `counted_from` is a phrase such as "2 years after “The move”".
-pub data Page { title: Text, text: Text, year: Int, counted_from: Text?, asked: Asked? }
+pub data Page {
+  title: Text,
+  text: Text,
+  year: Int,
+  part: Part?,
+  counted_from: Text?,
+  asked: Asked?,
+}
 
 // The question that a memory answers.
 pub data Asked { asker: Text, subject: Subject, text: Text }
@@ -80,7 +88,7 @@ export query read(user: User, db: State, memoir_id: Text) -> Book {
   }
 
   claim if succeeds {
-    every i in 1..result.pages.size { result.pages[i - 1].year <= result.pages[i].year }
+    every i in 1..result.pages.size { not is_later(result.pages[i - 1], result.pages[i]) }
   }
 
   // It has each of those once, and nothing on a page comes from anywhere else.
@@ -111,7 +119,7 @@ export query read(user: User, db: State, memoir_id: Text) -> Book {
   prove every dated in memories { listed.has(dated.id) }
   prove every id: Text { listed.has(id) == edition.has(db, id) }
   prove every i in 0..listed.size {
-    edition.place(db, listed[i]) == (Int(memories[i].date.year), memories[i].id)
+    edition.place(db, listed[i]) == (memories[i].date.order(), memories[i].id)
   }
 
   prove edition.is_listed_by(db, listed)
@@ -123,11 +131,16 @@ export query read(user: User, db: State, memoir_id: Text) -> Book {
   book
 }
 
+spec fn is_later(page: Page, other: Page) -> Bool {
+  (page.year, months.place_in_year(page.part)) > (other.year, months.place_in_year(other.part))
+}
+
 spec fn is_copy(page: Page, db: State, memoir_id: Str, id: Str) -> Bool {
   access.saved_memory(db, memoir_id, id) is some(memory)
     and page.title == memory.title
     and page.text == memory.text
-    and access.saved_date(db, memoir_id, id)?.year == page.year
+    and access.saved_date(db, memoir_id, id) is some(date)
+    and (page.year, page.part) == (Int(date.year), date.part)
 }
 
 // Ids sort in the order that the memories were written.
@@ -199,17 +212,18 @@ pub spec fn is_cover_for(cover: Cover, db: State, reader_id: Text) -> Bool {
 
 // ## Pages
 
-// The sort is stable, so memories of the same year stay in the order that they were written.
-pub fn in_life_order(memories: [DatedMemory]) -> List<DatedMemory> {
-  claim if access.are_in_written_order(memories) {
+// The sort is stable, so memories of the same date stay in the order that they were written.
+pub fn in_life_order(take memories: List<DatedMemory>) -> List<DatedMemory> {
+  claim if access.are_in_written_order(old memories) {
     every j in 0..result.size {
       every i in 0..j {
-        (result[i].date.year, result[i].id) < (result[j].date.year, result[j].id)
+        (result[i].date.order(), result[i].id) < (result[j].date.order(), result[j].id)
       }
     }
   }
 
-  memories.sorted_by(dated => dated.date.year)
+  memories.sort_by(dated => dated.date.order())
+  memories
 }
 
 fn page_for(db: State, memoir: Memoir, dated: DatedMemory, book: [DatedMemory]) -> Page {
@@ -217,6 +231,7 @@ fn page_for(db: State, memoir: Memoir, dated: DatedMemory, book: [DatedMemory]) 
     title: dated.memory.title,
     text: dated.memory.text,
     year: dated.date.year,
+    part: dated.date.part,
     counted_from: counted_from(dated, book),
     asked: asked(db, memoir, dated),
   }

@@ -2,7 +2,9 @@ import calls { Edit }
 import test_tabs { becomes_true, css }
 import server/scenarios { TestClient, anonymous, kill, start }
 import ./account { joined }
-import ./cast { details, grandmother, memoir_of, relative_of, remember, years_after, years_before }
+import ./cast {
+  details, grandmother, memoir_of, on, recall, relative_of, remember, years_after, years_before,
+}
 import ./main { play }
 import ./memories { Details }
 import ./family
@@ -36,6 +38,41 @@ test "her book runs in life order, in a chapter for each decade" with scenarios,
     ]
     expect tab.texts(css(".readers"))
       == ["For Lena", "Only you", "For Lena and Sam", "For Sam", "Only you"]
+  })
+}
+
+test "a year runs from early to late, and ends with what has only a year"
+    with scenarios, test_tabs {
+  play(() => {
+    rose = grandmother("Rose")
+    (lena, lena_id) = relative_of(rose, "Lena")
+    for (title, date) in [
+      ("The flat", on(none, 1963)),
+      ("Our wedding", on(:june, 1963)),
+      ("Good news", on(:late, 1963)),
+      ("Meeting Tom", on(:early, 1963)),
+      ("New job", on(:july, 1963)),
+      ("Blackpool", on(:mid, 1963)),
+      ("Christmas", on(:december, 1962)),
+    ] {
+      _ = recall(rose, title, date, [lena_id])
+    }
+
+    titles: List<Text> = [
+      "Christmas", "Meeting Tom", "Our wedding", "Blackpool", "New job", "Good news", "The flat",
+    ]
+    for tab in [rose.open_tab("/book"), lena.open_tab("/books/{memoir_of(rose)}")] {
+      expect tab.texts(css(".chapter h3")) == titles
+      expect tab.texts(css(".dateline")) == [
+        "December 1962 · age 20", "Early 1963 · age 21", "June 1963 · age 21", "Mid 1963 · age 21",
+        "July 1963 · age 21", "Late 1963 · age 21", "1963 · age 21",
+      ]
+    }
+
+    sharing = rose.open_tab("/family/{lena_id}")
+    expect sharing.texts(css(".selection strong")) == titles
+    expect sharing.texts(css(".selection small"))[1] == "Early 1963 · No other relative can read it"
+    expect rose.send(Server.memories.choices()).anchors.map(it => it.title) == titles
   })
 }
 

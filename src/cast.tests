@@ -1,10 +1,11 @@
 // The people in the scenes, and the things that they often do.
 import calls { Edit }
 import server/scenarios { TestClient }
+import ../share/months { Part }
 import ../share/subjects { Subject }
 import ./account { joined }
 import ./family
-import ./dates { Relation, When }
+import ./dates { Given, Relation, When }
 import ./memoirs
 import ./memories { Details }
 import ./questions
@@ -44,9 +45,10 @@ pub fn years_before(years: Int, anchor_id: Str) -> When {
   :relative(Relation { years, direction: :before, anchor_id: Text(anchor_id) })
 }
 
-// Lists each memory's year and title.
+// Lists each memory's date and title.
 pub fn life_of(author: TestClient) -> List<Text> {
-  author.send(Server.memories.choices()).anchors.map(anchor => "{anchor.year} {anchor.title}")
+  author.send(Server.memories.choices()).anchors
+    .map(it => "{months.label(it.year, it.part)} {it.title}")
 }
 
 // Returns the question's id. The pause keeps questions in the order that a scene sends them.
@@ -64,4 +66,17 @@ pub fn answer(author: TestClient, question_id: Str, title: Str, readers: [Text] 
 pub fn redating(author: TestClient, id: Str, when: When) -> calls.ExportCall<Details> {
   saved = author.send(Server.memories.open(id)).saved.details
   Server.memories.correct(id, Edit.of(saved, Details { ..saved, when }))
+}
+
+// ## Dates that say more than a year
+
+pub fn on(part: Part?, year: Int) -> Given { Given { when: :in_year(year), part } }
+
+pub fn dated(details: Details, given: Given) -> Details {
+  Details { ..details, when: given.when, part: given.part }
+}
+
+// Returns the memory's id.
+pub fn recall(author: TestClient, title: Str, given: Given, readers: [Text] = []) -> Text {
+  author.send(Server.memories.write(none, dated(details(title, given.when, readers), given)))
 }

@@ -5,6 +5,7 @@ part hidden_lemmas
 
 import calls { Edit, Seen }
 import server/backend { Tx, User }
+import ../share/months { Date }
 import ./access { is_chosen, saved_date, saved_memory }
 import ./books { Book, Cover }
 import ./family
@@ -17,7 +18,7 @@ import ./timeline { Offset }
 
 // The two may differ in every way about the memories that this person wasn't chosen for: whether
 // they exist, their words, readers and dates, and when she last wrote one. They may also differ in
-// who else reads a memory, and in whether its year is counted from a hidden one.
+// who else reads a memory, and in whether its date is counted from a hidden one.
 pub spec fn look_alike(one: State, other: State, person_id: Text) -> Bool {
   share_the_rest(one, other) and every memoir_id: Text {
     every id: Text {
@@ -37,7 +38,7 @@ spec fn share_the_rest(one: State, other: State) -> Bool {
 }
 
 // All that a reader may know of a memory.
-data Visible { title: Text, text: Text, question_id: Text?, year: Int?, counted_from: Offset? }
+data Visible { title: Text, text: Text, question_id: Text?, date: Date?, counted_from: Offset? }
 
 spec fn seen(db: State, memoir_id: Text, id: Text, person_id: Text) -> Visible? {
   memory = try saved_memory(db, memoir_id, id)
@@ -47,7 +48,7 @@ spec fn seen(db: State, memoir_id: Text, id: Text, person_id: Text) -> Visible? 
     title: memory.title,
     text: memory.text,
     question_id: memory.question_id,
-    year: date?.year,
+    date: date?.date(),
     counted_from: match date?.dating {
       some(:relative(offset)) if is_chosen(db, memoir_id, offset.anchor, person_id) => offset
       else => none

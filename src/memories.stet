@@ -1,21 +1,26 @@
 // Writing memories down, correcting them and deleting them.
 import calls { Edit, Seen }
 import server/backend { Tx, User }
+import ../share/months { Part }
 import ./access { DatedMemory, saved_date, saved_memory, Storyteller }
+import ./books
 import ./calendar
-import ./dates { When }
+import ./dates { Given, When }
 import ./family
 import ./kept
 import ./prompts
 import ./reminders
 import ./sharing
 import ./state { Memory, State }
+import ./timeline { outright }
 
 pub type Title = state.Title
 pub type Story = state.Story
 
 // All that she fills in. `readers` has the ids of relatives.
-pub data Details { title: Title, text: Story, when: When, readers: List<Text> }
+pub data Details { title: Title, text: Story, when: When, part: Part? = none, readers: List<Text> }
+
+fn Details.given(self) -> Given { Given { when: @when, part: @part } }
 
 // That's a memory a week for 38 years. Each new date saves the whole timeline, so it needs a limit.
 const max_memories = 2_000
@@ -38,7 +43,7 @@ fn has_room(used_bytes: Size, added_bytes: Int) -> Bool {
 expect has_room(29_999_999, 1) and not has_room(29_999_999, 2)
 expect has_room(40_000_000, each(0, -1)) and not has_room(40_000_000, 1)
 
-pub data Anchor { key id: Text, title: Text, year: Int }
+pub data Anchor { key id: Text, title: Text, year: Int, part: Part? }
 
 // What she can date a memory from, and whom she can choose to read it.
 pub data Choices { birth_year: Int, anchors: List<Anchor>, relatives: List<family.Person> }
@@ -52,10 +57,13 @@ export query choices(user: User, db: State) -> Choices {
   }
 }
 
-fn anchors(memories: [DatedMemory]) -> List<Anchor> {
-  memories
-    .map(dated => Anchor { id: dated.id, title: dated.memory.title, year: dated.date.year })
-    .sorted_by(anchor => anchor.year)
+fn anchors(take memories: List<DatedMemory>) -> List<Anchor> {
+  books.in_life_order(memories).map(dated => Anchor {
+    id: dated.id,
+    title: dated.memory.title,
+    year: dated.date.year,
+    part: dated.date.part,
+  })
 }
 
 // ## A new memory
@@ -87,8 +95,8 @@ export mutation write(
 
   check_room(db, author, details.text.size)
   id = tx.new_id()
-  dating = dates.to_dating(details.when)
-  timeline = author.timeline(db).with_new(id, dating, calendar.this_year(tx.now)) catch refusal {
+  dating = dates.to_dating(details.given())
+  timeline = author.timeline(db).with_new(id, dating, calendar.today(tx.now)) catch refusal {
     fail dates.explain(refusal, _ => details.title)
   }
 
@@ -123,7 +131,8 @@ pub data Opened { saved: Saved, year: Int, written_at: Moment, followers: List<A
 
 fn details_of(dated: DatedMemory) -> Details {
   Memory { title, text, readers, .. } = dated.memory
-  Details { title, text, when: dates.to_when(dated.date.dating), readers }
+  Given { when, part } = dates.to_given(dated.date.dating)
+  Details { title, text, when, part, readers }
 }
 
 export query open(user: User, db: State, id: Text) -> Opened {
@@ -177,10 +186,9 @@ fn save_over(edit db: State, author: Storyteller, id: Str, details: Details, now
   memory = Memory { ..dated.memory, title: details.title, text: details.text, readers }
   db.put_memory(author.id, id, memory)
 
-  dating = dates.to_dating(details.when)
+  dating = dates.to_dating(details.given())
   if dating == dated.date.dating { return }
-  timeline = author.timeline(db)
-      .with_correction(id, dating, calendar.this_year(now)) catch refusal {
+  timeline = author.timeline(db).with_correction(id, dating, calendar.today(now)) catch refusal {
     fail dates.explain(refusal, moved => author.memory(db, moved).memory.title)
   }
 
@@ -191,14 +199,14 @@ export mutation delete(user: User, edit db: State, seen: Seen<Saved>) {
   claim if succeeds { db.memories.row((user.id, seen.value.id)) is none }
   claim kept.other_memories(old db, db, user.id, seen.value.id)
 
-  // Every other memory stays in its year. Only one that was dated from this one is dated anew, so
+  // Every other memory keeps its date. Only one that was dated from this one is dated anew, so
   // the rest still move with a later correction.
   claim every other: Text {
     if succeeds and other != seen.value.id and saved_date(old db, user.id, other) is some(was) {
       saved_date(db, user.id, other) is some(now)
-        and now.year == was.year
+        and now.date() == was.date()
         and if was.dating is :relative(offset) and offset.anchor == seen.value.id {
-          now.dating == :in_year(was.year)
+          now.dating == outright(was.year, was.part)
         } else {
           now.dating == was.dating
         }
@@ -221,7 +229,7 @@ spec fn is_saved_as(db: State, memoir_id: Str, id: Str, details: Details) -> Boo
     and memory.text == details.text
     and (every reader: Text { memory.readers.has(reader) == details.readers.has(reader) })
     and saved_date(db, memoir_id, id) is some(date)
-    and dates.means(details.when, date.dating)
+    and dates.means(details.given(), date.dating)
 }
 
 // After a correction, the memory answers the same question, and the others are as they were.
@@ -243,7 +251,7 @@ spec fn moves_its_followers(before: State, after: State, memoir_id: Text, id: Te
   (some(from), some(to)) = (was.entries.get(id), now.entries.get(id)) else return false
   every other, entry in was.entries {
     now.entries.get(other) is some(date)
-      and (other == id or date.dating == entry.dating)
+      and (other == id or (date.dating, date.part) == (entry.dating, entry.part))
       and date.year - entry.year == if was.moves_with(other, id) { to.year - from.year } else { 0 }
   }
 }

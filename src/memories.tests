@@ -1,6 +1,8 @@
 import test_tabs { becomes_true, css, role, wait }
 import server/scenarios { TestClient }
-import ./cast { grandmother, life_of, memoir_of, relative_of, remember, years_after, years_before }
+import ./cast {
+  grandmother, life_of, memoir_of, on, recall, relative_of, remember, years_after, years_before,
+}
 import ./main { play }
 import ./books
 
@@ -24,6 +26,20 @@ test "a date in the future is refused, however it's given" with scenarios {
     }
 
     expect life_of(rose) == ["2027 Today"]
+  })
+}
+
+test "in March, she can write of March or early in the year, and not of April or mid"
+    with scenarios {
+  play(() => {
+    rose = grandmother("Rose")
+    _ = (recall(rose, "Crocuses", on(:march, 2027)), recall(rose, "Snow", on(:early, 2027)))
+    for date in [on(:april, 2027), on(:mid, 2027)] {
+      expect recall(rose, "Never", date) fails e
+        and e.message == "That would put “Never” in the future, or before 1800."
+    }
+
+    expect life_of(rose) == ["Early 2027 Snow", "March 2027 Crocuses"]
   })
 }
 
@@ -71,6 +87,39 @@ test "she writes a memory, counts its date from another, and ticks a reader"
     tab.visit("/book")
     expect life_of(rose) == ["1958 The shop", "1960 The move"]
     expect tab.texts(css(".readers")) == ["For Lena", "Only you"]
+  })
+}
+
+test "she adds a month to a year, and counting in years doesn't take it on"
+    with scenarios, test_tabs {
+  play(() => {
+    rose = grandmother("Rose")
+    tab = rose.open_tab("/write")
+    tab.type("Your memory", "It rained.")
+    tab.type("A title for it", "Our wedding")
+    tab.type("Year", "1963")
+    tab.type("Month or time of year", "June")
+    expect tab.is_visible("That's June 1963, the year you turned 21.")
+    tab.click("Save this memory")
+
+    tab.visit("/write")
+    tab.type("Your memory", "It was green.")
+    tab.type("A title for it", "The Morris")
+    tab.click("Count from another memory")
+    tab.type("How many years", "1")
+    tab.type("Which memory", "wed")
+    tab.click(role(:option, "Our wedding (June 1963)"))
+    expect tab.is_visible("That's 1964, the year you turned 22.")
+    tab.type("Month or time of year", "Late")
+    expect tab.is_visible("That's late 1964, the year you turned 22.")
+    tab.click("Save this memory")
+    expect life_of(rose) == ["June 1963 Our wedding", "Late 1964 The Morris"]
+
+    tab.visit("/book")
+    tab.click("Change The Morris")
+    tab.type("Month or time of year", "Just the year")
+    tab.click("Save the changes")
+    expect life_of(rose) == ["June 1963 Our wedding", "1964 The Morris"]
   })
 }
 

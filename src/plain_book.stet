@@ -26,9 +26,9 @@ pub spec fn Edition.was_written_as(self, db: State, ids: [Text]) -> Bool {
   }
 }
 
-// Memories go by year, and then by id, which is the order that they were written in.
-pub spec fn Edition.place(self, db: State, id: Text) -> (Int, Text) {
-  (saved_date(db, @memoir_id, id)?.year else 0, id)
+// Memories go by date, and then by id, which is the order that they were written in.
+pub spec fn Edition.place(self, db: State, id: Text) -> ((Int, Int), Text) {
+  (saved_date(db, @memoir_id, id)?.order() else (0, 0), id)
 }
 
 pub spec fn Edition.is_printed_as(self, db: State, book: Book) -> Bool {
@@ -51,10 +51,12 @@ pub spec fn is_latest(position: Int?, ids: [Text]) -> Bool {
 
 pub spec fn Edition.page(self, db: State, id: Text) -> Page? {
   memory = try saved_memory(db, @memoir_id, id)
+  date = try saved_date(db, @memoir_id, id)
   Page {
     title: memory.title,
     text: memory.text,
-    year: (try saved_date(db, @memoir_id, id)).year,
+    year: date.year,
+    part: date.part,
     counted_from: @counted_from(db, id),
     asked: @asked(db, id),
   }

@@ -1,14 +1,23 @@
 // Choosing readers, and going through the memories for one relative, as for someone new.
 import calls { Seen }
 import server/backend { User }
+import ../share/months { Part }
 import ./access { DatedMemory, is_chosen, Storyteller }
 import ./account
+import ./books
 import ./family
 import ./kept
 import ./state { Memory, State }
 
 // `others` gives its other readers, by their positions in the selection's `relatives`.
-pub data Row { key id: Text, title: Text, year: Int, is_chosen: Bool, others: List<Int> }
+pub data Row {
+  key id: Text,
+  title: Text,
+  year: Int,
+  part: Part?,
+  is_chosen: Bool,
+  others: List<Int>,
+}
 
 // `missed` has the ids of the memories that everyone in the family can read but this relative.
 pub data Selection {
@@ -39,10 +48,11 @@ export query for_relative(user: User, db: State, person_id: Text) -> Selection {
   relative = members.first_where(person => person.id == person_id)
     else fail calls.not_found("That person isn't in your family.")
 
-  rows = author.memories(db).map(dated => Row {
+  rows = books.in_life_order(author.memories(db)).map(dated => Row {
     id: dated.id,
     title: dated.memory.title,
     year: dated.date.year,
+    part: dated.date.part,
     is_chosen: dated.memory.readers.has(person_id),
     others: family.positions(members, dated.memory.readers.filter(id => id != person_id)),
   })
@@ -51,7 +61,7 @@ export query for_relative(user: User, db: State, person_id: Text) -> Selection {
     name: relative.label,
     email: relative.email,
     relatives: members.map(person => person.label),
-    rows: rows.sorted_by(row => row.year),
+    rows,
     missed: missed_by(db, author, person_id),
   }
 }

@@ -1,5 +1,6 @@
 // These tests break each rule in `State.rules` on purpose. The mutations never do, so nothing else
 // would notice if a rule were weakened or removed.
+import time
 
 pub fn empty() -> State { State {} }
 
@@ -19,7 +20,8 @@ fn memory_for(readers: [Text], owner: Str = "rose") -> Private<Memory> {
 }
 
 fn dates_for(id: Str, year: Year = 1960) -> Private<Timeline> {
-  dates = Timeline {}.with_new(id, :in_year(year), 2027) catch _ { panic("that's a fair year") }
+  today = time.Date { year: 2027, month: 3, day: 10 }
+  dates = Timeline {}.with_new(id, :in_year(year), today) catch _ { panic("that's a fair year") }
   Private("rose", dates)
 }
 

@@ -1,16 +1,19 @@
 // When each of one storyteller's memories happened. A memory is dated by a year, or by its distance
 // from another memory, which is called its anchor.
+import time
+import ../share/months { Date, Part }
 import ../share/years { Year }
 
 pub type YearsApart = Int where -400 <= it <= 400  // A negative number is before the anchor.
-pub data Offset { anchor: Text, years: YearsApart }
-pub type Dating = in_year(Year) | relative(Offset)
+pub data Offset { anchor: Text, years: YearsApart, part: Part? = none }
+pub type Dating = in_year(Year) | in_part(Year, Part) | relative(Offset)
 
-// `year` is what the dating comes to. `depth` is one more than the anchor's, so it falls all along
-// a chain of anchors, and no chain can come back to where it began.
-pub data Entry { dating: Dating, year: Year, depth: Size }
+// `year` and `part` are what the dating comes to. `depth` is one more than the anchor's, so it
+// falls all along a chain of anchors, and no chain can come back to where it began.
+pub data Entry { dating: Dating, year: Year, part: Part? = none, depth: Size }
 
-// No code can make or save a Timeline with a circle in it, or with a year that's out of date.
+// No code can make or save a Timeline with a circle in it, or with a date that disagrees with its
+// anchor.
 pub data Timeline { entries: Map<Text, Entry> = Map() }  // by memory
   where all_agree(entries)
 
@@ -22,13 +25,24 @@ pub type Refusal =
 fn all_agree(entries: Map<Text, Entry>) -> Bool {
   every _, entry in entries {
     match entry.dating {
-      :in_year(year) => entry.year == year
+      :in_year(year) => entry.year == year and entry.part is none
+      :in_part(year, part) => entry.year == year and entry.part == part
       :relative(offset) => entries.get(offset.anchor) is some(anchor)
         and entry.year == anchor.year + offset.years
+        and entry.part == offset.part
         and entry.depth - 1 == anchor.depth
     }
   }
 }
+
+pub fn outright(year: Year, part: Part?) -> Dating {
+  if part is some(it) { :in_part(year, it) } else { :in_year(year) }
+}
+
+pub fn Entry.date(self) -> Date { Date { year: @year, part: @part } }
+
+// Memories go by this, and then by id, which is the order that they were written in.
+pub fn Entry.order(self) -> (Int, Int) { (@year, months.place_in_year(@part)) }
 
 pub fn Timeline.entry(self, id: Str) -> Entry {
   claim @entries.get(id) == result
@@ -51,10 +65,10 @@ pub fn Timeline.moves_with(self, id: Str, origin: Str) -> Bool {
 
 // ## Changes
 
-pub fn Timeline.with_new(self, id: Str, dating: Dating, this_year: Int) -> Timeline {
+pub fn Timeline.with_new(self, id: Str, dating: Dating, today: time.Date) -> Timeline {
   require not @entries.has(id)
   claim succeeds
-    == (year_meant(self, dating) is some(year) and 1800 <= year <= min(this_year, 2200))
+    == (date_meant(self, dating) is some((year, part)) and is_in_range(year, part, today))
   claim if succeeds { result.entries.get(id)?.dating == dating }
   claim if succeeds {
     every other: Text {
@@ -63,12 +77,12 @@ pub fn Timeline.with_new(self, id: Str, dating: Dating, this_year: Int) -> Timel
   }
 
   var entries = copy @entries
-  entries[id] = @entry_for(id, dating, this_year)
+  entries[id] = @entry_for(id, dating, today)
   prove all_agree(entries)  // So the type's own test can't fail.
   Timeline { entries }
 }
 
-pub fn Timeline.with_correction(self, id: Str, dating: Dating, this_year: Int) -> Timeline {
+pub fn Timeline.with_correction(self, id: Str, dating: Dating, today: time.Date) -> Timeline {
   require @entries.has(id)
   claim if succeeds { result.entries.get(id)?.dating == dating }
   claim if succeeds {
@@ -79,7 +93,7 @@ pub fn Timeline.with_correction(self, id: Str, dating: Dating, this_year: Int) -
   claim if succeeds {
     every other, was in @entries {
       result.entries.get(other) is some(now)
-        and (other == id or now.dating == was.dating)
+        and (other == id or (now.dating, now.part) == (was.dating, was.part))
         and now.year - was.year
           == if @moves_with(other, id) { result.entry(id).year - @entry(id).year } else { 0 }
     }
@@ -87,16 +101,20 @@ pub fn Timeline.with_correction(self, id: Str, dating: Dating, this_year: Int) -
 
   // It's refused only for an unknown anchor, a circle, or a memory that it would put out of range.
   claim succeeds
-    == (year_meant(self, dating) is some(year)
+    == (date_meant(self, dating) is some((year, part))
       and not (dating is :relative(offset) and @moves_with(offset.anchor, id))
       and every other, was in @entries {
         if @moves_with(other, id) {
-          1800 <= was.year + year - @entry(id).year <= min(this_year, 2200)
+          is_in_range(
+            was.year + year - @entry(id).year,
+            if other == id { part } else { was.part },
+            today,
+          )
         }
       })
 
   if dating is :relative(offset) and @moves_with(offset.anchor, id) { fail Refusal.circular }
-  (before, after) = (@entry(id), @entry_for(id, dating, this_year))
+  (before, after) = (@entry(id), @entry_for(id, dating, today))
   (years, levels) = (after.year - before.year, after.depth - before.depth)
 
   var entries = copy @entries
@@ -107,7 +125,8 @@ pub fn Timeline.with_correction(self, id: Str, dating: Dating, this_year: Int) -
         and if not _rest.has(key) and key != id and @moves_with(key, id) {
           now.dating == was.dating
             and now.year == was.year + years
-            and now.year <= this_year
+            and now.part == was.part
+            and is_in_range(now.year, now.part, today)
             and now.depth == was.depth + levels
         } else {
           now == was
@@ -115,8 +134,8 @@ pub fn Timeline.with_correction(self, id: Str, dating: Dating, this_year: Int) -
     }
 
     if other == id or not @moves_with(other, id) { continue }
-    year = check_year(other, entry.year + years, this_year)
-    entries[other] = Entry { dating: entry.dating, year, depth: entry.depth + levels }
+    year = check_year(other, Date { year: entry.year + years, part: entry.part }, today)
+    entries[other] = Entry { ..entry, year, depth: entry.depth + levels }
   }
 
   entries[id] = after
@@ -124,10 +143,11 @@ pub fn Timeline.with_correction(self, id: Str, dating: Dating, this_year: Int) -
   Timeline { entries }
 }
 
-// A memory that was dated from the one that goes takes the year that it had as its own.
+// A memory that was dated from the one that goes takes the date that it had as its own.
 pub fn Timeline.without(self, id: Str) -> Timeline {
   claim every other: Text {
-    result.entries.get(other)?.year == if other == id { none } else { @entries.get(other)?.year }
+    result.entries.get(other)?.date()
+      == if other == id { none } else { @entries.get(other)?.date() }
   }
 
   claim every other, was in @entries {
@@ -154,32 +174,52 @@ pub fn Timeline.without(self, id: Str) -> Timeline {
 
 fn Entry.freed_from(self, anchor: Str) -> Entry {
   is_tied = @dating is :relative(offset) and offset.anchor == anchor
-  Entry { ..self, dating: if is_tied { :in_year(@year) } else { @dating } }
+  Entry { ..self, dating: if is_tied { outright(@year, @part) } else { @dating } }
 }
 
-fn Timeline.entry_for(self, id: Str, dating: Dating, this_year: Int) -> Entry {
-  match dating {
-    :in_year(year) => Entry { dating, year: check_year(id, year, this_year), depth: 0 }
+fn Timeline.entry_for(self, id: Str, dating: Dating, today: time.Date) -> Entry {
+  (date, depth): (Date, Int) = match dating {
+    :in_year(year) => (Date { year }, 0)
+    :in_part(year, part) => (Date { year, part }, 0)
     :relative(offset) => {
       anchor = @entries.get(offset.anchor) else fail Refusal.unknown_anchor
-      year = check_year(id, anchor.year + offset.years, this_year)
-      Entry { dating, year, depth: anchor.depth + 1 }
+      (Date { year: anchor.year + offset.years, part: offset.part }, anchor.depth + 1)
     }
   }
+
+  Entry { dating, year: check_year(id, date, today), part: date.part, depth }
 }
 
-fn check_year(id: Str, year: Int, this_year: Int) -> Year {
-  if year > this_year { fail Refusal.out_of_range(id) }
-  Year.of(year) else fail Refusal.out_of_range(id)
+// Returns the date's year, unless the date is too long ago or hasn't begun.
+fn check_year(id: Str, date: Date, today: time.Date) -> Year {
+  first_month = date.part?.first_month else 1
+  if (date.year, first_month) > (Int(today.year), Int(today.month)) {
+    fail Refusal.out_of_range(id)
+  }
+
+  Year.of(date.year) else fail Refusal.out_of_range(id)
 }
 
 // ## Proofs
 
-spec fn year_meant(timeline: Timeline, dating: Dating) -> Int? {
+spec fn date_meant(timeline: Timeline, dating: Dating) -> (Int, Part?)? {
   match dating {
-    :in_year(year) => year
-    :relative(offset) => (try timeline.entries.get(offset.anchor)).year + offset.years
+    :in_year(year) => (year, none)
+    :in_part(year, part) => (year, part)
+    :relative(offset) =>
+      ((try timeline.entries.get(offset.anchor)).year + offset.years, offset.part)
   }
+}
+
+spec fn is_in_range(year: Int, part: Part?, today: time.Date) -> Bool {
+  1800 <= year <= min(today.year, 2200)
+    and if year == today.year {
+      match part {
+        some(:mid) => today.month >= 5
+        some(:late) => today.month >= 9
+        else => today.month >= (months.month_of(part) else 1)
+      }
+    }
 }
 
 // In any Timeline, a memory's anchor isn't that memory, and isn't dated from it.

@@ -1,12 +1,14 @@
+const today = time.Date { year: 2027, month: 3, day: 10 }
+
 fn after(anchor: Str, years: YearsApart) -> Dating { :relative(Offset { anchor, years }) }
 
 // The shop is dated from the move, and the fire from the shop. The school stands alone.
 fn sample() -> Timeline {
   Timeline {}
-    .with_new("move", :in_year(1960), 2027)
-    .with_new("shop", after("move", 2), 2027)
-    .with_new("fire", after("shop", -1), 2027)
-    .with_new("school", :in_year(1949), 2027)
+    .with_new("move", :in_year(1960), today)
+    .with_new("shop", after("move", 2), today)
+    .with_new("fire", after("shop", -1), today)
+    .with_new("school", :in_year(1949), today)
 }
 
 fn years(timeline: Timeline) -> List<Int> { timeline.entries.map((_, entry) => Int(entry.year)) }
@@ -14,14 +16,14 @@ fn years(timeline: Timeline) -> List<Int> { timeline.entries.map((_, entry) => I
 expect years(sample()) == [1960, 1962, 1961, 1949]
 
 test "a correction moves what's dated from that memory, and nothing else" {
-  expect years(sample().with_correction("move", :in_year(1957), 2027)) == [1957, 1959, 1958, 1949]
-  expect years(sample().with_correction("shop", after("school", 20), 2027))
+  expect years(sample().with_correction("move", :in_year(1957), today)) == [1957, 1959, 1958, 1949]
+  expect years(sample().with_correction("shop", after("school", 20), today))
     == [1960, 1969, 1968, 1949]
 }
 
 test "a memory can't be dated from itself, even through others" {
   dating = after(each("move", "shop", "fire"), each(-1, 0, 1))
-  expect sample().with_correction("move", dating, 2027) fails Refusal.circular
+  expect sample().with_correction("move", dating, today) fails Refusal.circular
 }
 
 test "a timeline with a circle in it can't be made at all" {
@@ -32,14 +34,30 @@ test "a timeline with a circle in it can't be made at all" {
 }
 
 test "a correction can't push another memory into the future" {
-  expect years(sample().with_correction("move", :in_year(2025), 2027)) == [2025, 2027, 2026, 1949]
-  expect sample().with_correction("move", :in_year(2026), 2027) fails Refusal.out_of_range("shop")
+  expect years(sample().with_correction("move", :in_year(2025), today)) == [2025, 2027, 2026, 1949]
+  expect sample().with_correction("move", :in_year(2026), today) fails Refusal.out_of_range("shop")
 }
 
 test "when an anchor goes, what was dated from it keeps its year and its own followers" {
   rest = sample().without("move")
   expect years(rest) == [1962, 1961, 1949]
-  expect years(rest.with_correction("shop", :in_year(1970), 2027)) == [1970, 1969, 1949]
+  expect years(rest.with_correction("shop", :in_year(1970), today)) == [1970, 1969, 1949]
+}
+
+test "a month or a part of the present year is refused until it has begun" {
+  (part, first_month) =
+    each((Part.early, 1), (:january, 1), (:april, 4), (:mid, 5), (:late, 9), (:december, 12))
+  for month in 1..=12 {
+    day = time.Date { year: 2027, month, day: 1 }
+    expect Timeline {}.with_new("fall", :in_part(2026, part), day) succeeds
+    if month >= first_month {
+      expect Timeline {}.with_new("fall", :in_part(2027, part), day) succeeds
+    } else {
+      expect Timeline {}.with_new("fall", :in_part(2027, part), day) fails Refusal.out_of_range(
+        "fall"
+      )
+    }
+  }
 }
 
 // ## A slow model, which keeps only the datings and follows each chain from its start
@@ -53,7 +71,7 @@ fn model_year(datings: Map<Text, Dating>, id: Str) -> Int? {
   var at = Text(id), total = 0
   for _ in 0..datings.size {
     match try datings.get(at) {
-      :in_year(year) => return year + total
+      :in_year(year) | :in_part(year, _) => return year + total
       :relative(offset) => {
         total += offset.years
         at = offset.anchor
@@ -82,8 +100,8 @@ fn model_after(datings: Map<Text, Dating>, id: Str, dating: Dating?) -> Map<Text
 
 fn timeline_after(timeline: Timeline, id: Str, dating: Dating?) -> Timeline {
   wanted = dating else return timeline.without(id)
-  if timeline.entries.has(id) { return timeline.with_correction(id, wanted, 2027) }
-  timeline.with_new(id, wanted, 2027)
+  if timeline.entries.has(id) { return timeline.with_correction(id, wanted, today) }
+  timeline.with_new(id, wanted, today)
 }
 
 test "any run of changes gives the years that the model does" (steps: List<Step>) {

@@ -1,6 +1,7 @@
 // How a book is laid out, on the screen and on paper.
 import icons { Icon }
 import ../../share/decades
+import ../../share/months
 import ../../src/books { Page }
 
 data Chapter { key decade: Int, positions: List<Int> }
@@ -22,7 +23,7 @@ fn chapter_title(decade: Int) -> Text {
 }
 
 fn dateline(page: Page, birth_year: Int) -> Text {
-  var parts: List<Text> = ["{page.year}"]
+  var parts: List<Text> = [months.label(page.year, page.part)]
   if page.year > birth_year { parts.push("age {page.year - birth_year}") }
   if page.counted_from is some(phrase) { parts.push(phrase) }
   parts.join(" · ")

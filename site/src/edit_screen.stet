@@ -6,6 +6,7 @@ import locale
 import router
 import widgets/dialog
 import widgets/toasts
+import ../../share/months
 import ../../src/memories { Anchor, Choices, Opened }
 import ./layout { Shell }
 import ./memory_fields { MemoryFields, year_meant }
@@ -76,9 +77,9 @@ view Followers(followers: [Anchor], shift: Int) {
       for follower in followers {
         <li>
           if shift == 0 {
-            "{follower.title}, {follower.year}"
+            "{follower.title}, {months.label(follower.year, follower.part)}"
           } else {
-            "{follower.title}, from {follower.year} to {follower.year + shift}"
+            "{follower.title}, from {months.phrase(follower.year, follower.part)} to {months.phrase(follower.year + shift, follower.part)}"
           }
         </li>
       }
@@ -91,7 +92,7 @@ view DeleteButton(opened: Opened) {
   live reassurance = if opened.followers.is_empty() {
     ""
   } else {
-    " The memories dated from it will keep their years."
+    " The memories dated from it will keep their dates."
   }
 
   <button

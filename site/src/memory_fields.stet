@@ -2,6 +2,7 @@
 import editing { Draft }
 import text_search
 import widgets/combobox { Option }
+import ../../share/months { Part }
 import ../../src/dates { Relation, When }
 import ../../src/family { Person }
 import ../../src/memories { Anchor, Choices, Details }
@@ -18,7 +19,7 @@ pub view MemoryFields(edit draft: Draft<Details>, choices: Choices, children: vi
   <Field label="A title for it" value={edit @draft.title} autocomplete="off" required/>
   <fieldset>
     <legend>"When was this?"</legend>
-    <WhenFields when={edit @draft.when} choices={choices}/>
+    <WhenFields when={edit @draft.when} part={edit @draft.part} choices={choices}/>
     children()
   </fieldset>
   <fieldset>
@@ -38,7 +39,7 @@ pub fn year_meant(when: When?, anchors: [Anchor]) -> Int? {
   }
 }
 
-view WhenFields(edit when: Draft<When>, choices: Choices) {
+view WhenFields(edit when: Draft<When>, edit part: Draft<Part?>, choices: Choices) {
   if not choices.anchors.is_empty() or @when.relative.is_on() {
     <div class="row">
       <label><input type="radio" value="in_year" checked={edit @when}/>"I know the year"</label>
@@ -53,22 +54,49 @@ view WhenFields(edit when: Draft<When>, choices: Choices) {
   } else {
     <Field label="Year" class="year" inputmode="numeric" value={edit @when.in_year} required/>
   }
+  <PartField part={edit @part}/>
   <p class="muted year-meant" role="status">
     if year_meant(@when.value(), choices.anchors) is some(year) {
+      date = months.phrase(year, @part.value())
       if year > choices.birth_year {
-        "That's {year}, the year you turned {year - choices.birth_year}."
+        "That's {date}, the year you turned {year - choices.birth_year}."
       } else if year == choices.birth_year {
-        "That's {year}, the year you were born."
+        "That's {date}, the year you were born."
       } else {
-        "That's {year}, before you were born."
+        "That's {date}, before you were born."
       }
     }
   </p>
 }
 
+view PartField(edit part: Draft<Part?>) {
+  <div>
+    <label>
+      "Month or time of year"
+      <select value={edit @part}>
+        <option value="">"Just the year"</option>
+        <optgroup label="Month">
+          for it in Part.all if months.month_of(it) is not none {
+            <option value={it.name}>{it.label}</option>
+          }
+        </optgroup>
+        <optgroup label="Time of year">
+          for it in Part.all if months.month_of(it) is none {
+            <option value={it.name}>{it.label}</option>
+          }
+        </optgroup>
+      </select>
+    </label>
+  </div>
+}
+
 view RelationFields(edit relation: Draft<Relation>, anchors: [Anchor]) {
   var search = ""
-  live options = anchors.map(it => Option { value: it.id, label: "{it.title} ({it.year})" })
+  live options = anchors.map(it => Option {
+    value: it.id,
+    label: "{it.title} ({months.label(it.year, it.part)})",
+  })
+
   live chosen = @options.first_where(option => option.value == @relation.anchor_id.text())
 
   <div class="relation">

@@ -2,6 +2,7 @@
 import calls
 import locale
 import widgets/dialog
+import ../../share/months
 import ../../src/sharing { Row, Selection }
 import ./layout { Shell }
 import ./reader_names { ReaderNames }
@@ -45,9 +46,9 @@ view MemoryRow(row: Row, person_id: Text, relatives: [Text]) {
         <strong>{row.title}</strong>
         <small>
           if row.others.is_empty() {
-            "{row.year} · No other relative can read it"
+            "{months.label(row.year, row.part)} · No other relative can read it"
           } else {
-            "{row.year} · "
+            "{months.label(row.year, row.part)} · "
             <ReaderNames relatives={relatives} positions={row.others}/>
             " can read it"
           }

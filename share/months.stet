@@ -1,0 +1,52 @@
+// Dates that may say more than a year.
+
+// A month or a part of a year, in the order that a year runs. It has begun once `first_month` has.
+pub table Part | label: Str  | first_month: Int {
+  early        | "Early"     | 1
+  january      | "January"   | 1
+  february     | "February"  | 2
+  march        | "March"     | 3
+  april        | "April"     | 4
+  may          | "May"       | 5
+  june         | "June"      | 6
+  mid          | "Mid"       | 5
+  july         | "July"      | 7
+  august       | "August"    | 8
+  september    | "September" | 9
+  october      | "October"   | 10
+  november     | "November"  | 11
+  december     | "December"  | 12
+  late         | "Late"      | 9
+}
+
+// What a memory's date comes to, however she gave it.
+pub data Date { year: Int, part: Part? = none }
+
+// A memory with only a year comes after the rest of that year.
+pub fn place_in_year(part: Part?) -> Int {
+  if part is some(it) { Int(it) } else { 15 }
+}
+
+expect Part.all.all(part => place_in_year(part) < place_in_year(none))
+
+// This is from 1 to 12. Early, mid and late aren't months.
+pub fn month_of(part: Part?) -> Int? {
+  named = try part
+  if named is :early | :mid | :late { none } else { named.first_month }
+}
+
+// As in "June 1963", "Early 1963" or "1963".
+pub fn label(year: Int, part: Part?) -> Text {
+  if part is some(it) { "{it.label} {year}" } else { "{year}" }
+}
+
+// The same, for the middle of a sentence.
+pub fn phrase(year: Int, part: Part?) -> Text {
+  if month_of(part) is none { label(year, part).lower_ascii() } else { label(year, part) }
+}
+
+test phrase {
+  1963, none   => "1963"
+  1963, :june  => "June 1963"
+  1963, :early => "early 1963"
+}
