@@ -35,6 +35,39 @@ pub fn month_of(part: Part?) -> Int? {
   if named is :early | :mid | :late { none } else { named.first_month }
 }
 
+pub table month_numbered(number: Int) -> Part {
+  1    => :january
+  2    => :february
+  3    => :march
+  4    => :april
+  5    => :may
+  6    => :june
+  7    => :july
+  8    => :august
+  9    => :september
+  10   => :october
+  11   => :november
+  else => :december
+}
+
+// This is none if the date has no month to count from.
+pub fn Date.plus_months(self, count: Int) -> Date? {
+  claim (result is none) == (month_of(@part) is none)
+  claim if result is some(date) and month_of(@part) is some(from) {
+    month_of(date.part) is some(to) and 12 * date.year + to == 12 * @year + from + count
+  }
+
+  since_january = (try month_of(@part)) - 1 + count
+  Date {
+    year: @year + since_january.floor_div(12),
+    part: month_numbered(since_january.floor_mod(12) + 1),
+  }
+}
+
+pub fn no_month_message(title: Str) -> Text {
+  "“{title}” has no month to count from. Give it one, or count in years."
+}
+
 // As in "June 1963", "Early 1963" or "1963".
 pub fn label(year: Int, part: Part?) -> Text {
   if part is some(it) { "{it.label} {year}" } else { "{year}" }

@@ -8,7 +8,7 @@ import ./family
 import ./plain_book { Edition }
 import ./questions
 import ./state { Memoir, State }
-import ./timeline { YearsApart }
+import ./timeline { Dating }
 
 // `counted_from` is a phrase such as "2 years after “The move”".
 pub data Page {
@@ -247,13 +247,19 @@ fn asked(db: State, memoir: Memoir, dated: DatedMemory) -> Asked? {
 
 // An anchor is only named if it's in the same book, since its title is as private as its text.
 fn counted_from(dated: DatedMemory, book: [DatedMemory]) -> Text? {
-  :relative(offset) = dated.date.dating else return none
-  title = (try book.first_where(other => other.id == offset.anchor)).memory.title
-  distance_from(title, offset.years)
+  anchor = try dated.date.dating.anchor()
+  distance_from((try book.first_where(other => other.id == anchor)).memory.title, dated.date.dating)
 }
 
-pub fn distance_from(title: Str, years: YearsApart) -> Text {
-  if years == 0 { return "the same year as “{title}”" }
-  direction = if years > 0 { "after" } else { "before" }
-  "{years.abs().with_noun("year", "years")} {direction} “{title}”"
+// This is none for a date that's given outright.
+pub fn distance_from(title: Str, dating: Dating) -> Text? {
+  (count, unit): (Int, Str) = match dating {
+    :in_year(_) | :in_part(_, _) => return none
+    :relative(offset) => (offset.years, "year")
+    :in_months(offset) => (offset.months, "month")
+  }
+
+  if count == 0 { return "the same {unit} as “{title}”" }
+  direction = if count > 0 { "after" } else { "before" }
+  "{count.abs().with_noun(unit, "{unit}s")} {direction} “{title}”"
 }

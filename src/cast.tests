@@ -64,19 +64,31 @@ pub fn answer(author: TestClient, question_id: Str, title: Str, readers: [Text] 
 
 // Returns the call that would change a memory's date from what it is now.
 pub fn redating(author: TestClient, id: Str, when: When) -> calls.ExportCall<Details> {
-  saved = author.send(Server.memories.open(id)).saved.details
-  Server.memories.correct(id, Edit.of(saved, Details { ..saved, when }))
+  correcting(author, id, Given { when })
 }
 
 // ## Dates that say more than a year
 
 pub fn on(part: Part?, year: Int) -> Given { Given { when: :in_year(year), part } }
 
+pub fn months_after(count: Int, anchor_id: Str) -> Given {
+  Given { when: years_after(count, anchor_id), unit: :months }
+}
+
+pub fn months_before(count: Int, anchor_id: Str) -> Given {
+  Given { when: years_before(count, anchor_id), unit: :months }
+}
+
 pub fn dated(details: Details, given: Given) -> Details {
-  Details { ..details, when: given.when, part: given.part }
+  Details { ..details, when: given.when, unit: given.unit, part: given.part }
 }
 
 // Returns the memory's id.
 pub fn recall(author: TestClient, title: Str, given: Given, readers: [Text] = []) -> Text {
   author.send(Server.memories.write(none, dated(details(title, given.when, readers), given)))
+}
+
+pub fn correcting(author: TestClient, id: Str, given: Given) -> calls.ExportCall<Details> {
+  saved = author.send(Server.memories.open(id)).saved.details
+  Server.memories.correct(id, Edit.of(saved, dated(saved, given)))
 }

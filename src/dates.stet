@@ -2,9 +2,9 @@
 import calls
 import ../share/months { Part }
 import ../share/years { Year }
-import ./timeline { Dating, Offset, Refusal }
+import ./timeline { Dating, MonthOffset, MonthsApart, Offset, Refusal }
 
-pub type Distance = Int where 0 <= it <= 400, "Enter a number of years, or 0 for the same year."
+pub type Distance = Int where 0 <= it <= 400, "Enter 0 to 400 years, or 0 to 120 months."
 pub type Direction = after | before
 pub data Relation { years: Distance, direction: Direction = :after, anchor_id: Text }
 
@@ -12,7 +12,10 @@ pub data Relation { years: Distance, direction: Direction = :after, anchor_id: T
 // when the writing was begun. So anything new about a date goes beside it, in Given.
 pub type When = in_year(Year) | relative(Relation)
 
-pub data Given { when: When, part: Part? = none }
+pub type Unit = years | months
+
+// `unit` is what a relation's `years` really counts. Counting in months leaves `part` unused.
+pub data Given { when: When, unit: Unit = :years, part: Part? = none }
 
 pub fn to_dating(given: Given) -> Dating {
   claim if succeeds { means(given, result) }
@@ -21,10 +24,21 @@ pub fn to_dating(given: Given) -> Dating {
     :in_year(year) => timeline.outright(year, given.part)
     :relative(relation) => {
       if relation.anchor_id.is_empty() { fail calls.invalid("Choose the memory to count from.") }
-      years = if relation.direction is :after { relation.years } else { -relation.years }
-      :relative(Offset { anchor: relation.anchor_id, years, part: given.part })
+      distance = if relation.direction is :after { relation.years } else { -relation.years }
+      match given.unit {
+        :years =>
+          :relative(Offset { anchor: relation.anchor_id, years: distance, part: given.part })
+        :months => :in_months(MonthOffset {
+          anchor: relation.anchor_id,
+          months: MonthsApart.of(distance) else fail too_many_months(),
+        })
+      }
     }
   }
+}
+
+fn too_many_months() -> calls.CallError {
+  calls.invalid("Count up to 120 months, or else count in years.")
 }
 
 pub fn to_given(dating: Dating) -> Given {
@@ -34,6 +48,7 @@ pub fn to_given(dating: Dating) -> Given {
     :in_year(year) => Given { when: :in_year(year) }
     :in_part(year, part) => Given { when: :in_year(year), part }
     :relative(offset) => Given { when: counted(offset.years, offset.anchor), part: offset.part }
+    :in_months(offset) => Given { when: counted(offset.months, offset.anchor), unit: :months }
   }
 }
 
@@ -46,14 +61,21 @@ pub spec fn means(given: Given, dating: Dating) -> Bool {
   match (given.when, dating) {
     (:in_year(year), :in_year(saved)) => year == saved and given.part is none
     (:in_year(year), :in_part(saved, part)) => year == saved and given.part == part
-    (:relative(relation), :relative(saved)) => relation.anchor_id == saved.anchor
-      and saved.years == (if relation.direction is :before { -1 } else { 1 }) * relation.years
+    (:relative(relation), :relative(saved)) => given.unit is :years
+      and is_distance(relation, saved.years, saved.anchor)
       and given.part == saved.part
+    (:relative(relation), :in_months(saved)) =>
+      given.unit is :months and is_distance(relation, saved.months, saved.anchor)
     else => false
   }
 }
 
-// `title_of` names a memory that the change would move.
+spec fn is_distance(relation: Relation, distance: Int, anchor_id: Text) -> Bool {
+  relation.anchor_id == anchor_id
+    and distance == (if relation.direction is :before { -1 } else { 1 }) * relation.years
+}
+
+// `title_of` names the memory that's in the way.
 pub fn explain(
   refusal: Refusal,
   title_of: fn(Str) -> Text fails calls.CallError,
@@ -62,5 +84,7 @@ pub fn explain(
     :unknown_anchor => "The memory that you're counting from has been deleted. Choose another."
     :circular => "A memory can't be dated from itself, or from one that's dated from it."
     :out_of_range(id) => "That would put “{title_of(id)}” in the future, or before 1800."
+    :no_month(id) => months.no_month_message(title_of(id))
+    :month_needed(id) => "This needs a month, since “{title_of(id)}” is counted from it in months."
   })
 }

@@ -3,9 +3,13 @@ import calls { Edit, Seen }
 import tasks
 import test_tabs { css, role }
 import server/scenarios { TestClient }
-import ./cast { grandmother, life_of, redating, remember, years_after, years_before }
+import ./cast {
+  correcting, grandmother, life_of, months_after, months_before, on, recall, redating, remember,
+  years_after, years_before,
+}
 import ./main { play }
 import ./memories { Details }
+import ./prompts
 
 // The shop is dated from the move, and the fire from the shop. The dance stands alone.
 fn write_chain(author: TestClient) -> (Text, Text, Text) {
@@ -93,5 +97,124 @@ test "deleting a memory leaves those dated from it where they were" with scenari
     expect tab.address() == "/book"
     expect tab.texts(css(".dateline"))
       == ["1961 · age 19 · 1 year before “Shop”", "1962 · age 20", "1963 · age 21"]
+  })
+}
+
+// ## Counting in months
+
+// Returns the ids of the wedding, the Morris and Anne's birth.
+fn write_marriage(author: TestClient) -> (Text, Text, Text) {
+  wedding = recall(author, "Our wedding", on(:june, 1963))
+  flat = recall(author, "The flat", months_after(5, wedding))
+  _ = recall(author, "Meeting Tom", months_before(18, wedding))
+  morris = remember(author, "The Morris", years_after(1, wedding))
+  (
+    wedding,
+    morris,
+    recall(author, "Anne is born", Given { when: years_after(2, flat), part: :march }),
+  )
+}
+
+const marriage: List<Text> = [
+  "December 1961 Meeting Tom",
+  "June 1963 Our wedding",
+  "November 1963 The flat",
+  "1964 The Morris",
+  "March 1965 Anne is born",
+]
+
+fn teens_and_twenties(author: TestClient) -> List<Int> {
+  week = author.send(Server.prompts.this_week()) else panic("she has a memoir")
+  week.life[1..3].map(decade => Int(decade.memory_count))
+}
+
+test "after a correction, each date is worked out again from what she said"
+    with scenarios, test_tabs {
+  play(() => {
+    rose = grandmother("Rose")
+    (wedding, _, _) = write_marriage(rose)
+    expect life_of(rose) == marriage and teens_and_twenties(rose) == [1, 4]
+    _ = rose.send(correcting(rose, wedding, on(:september, 1963)))
+
+    tab = rose.open_tab("/book")
+    expect tab.texts(css(".dateline, .chapter h3")) == [
+      "March 1962 · age 20 · 18 months before “Our wedding”",
+      "Meeting Tom",
+      "September 1963 · age 21",
+      "Our wedding",
+      "February 1964 · age 22 · 5 months after “Our wedding”",
+      "The flat",
+      "1964 · age 22 · 1 year after “Our wedding”",
+      "The Morris",
+      "March 1966 · age 24 · 2 years after “The flat”",
+      "Anne is born",
+    ]
+    expect teens_and_twenties(rose) == [0, 5]
+  })
+}
+
+test "months are only counted from a month, for ten years, and never in a circle" with scenarios {
+  play(() => {
+    rose = grandmother("Rose")
+    (wedding, morris, anne) = write_marriage(rose)
+    for date in [on(none, 1963), on(:mid, 1963)] {
+      expect rose.send(correcting(rose, wedding, date)) fails e
+        and e.message == "This needs a month, since “The flat” is counted from it in months."
+    }
+
+    for anchor in [anne, morris] {
+      expect rose.send(correcting(rose, wedding, months_before(1, anchor))) fails e
+        and e.message == "A memory can't be dated from itself, or from one that's dated from it."
+    }
+
+    expect recall(rose, "Never", months_after(3, morris)) fails e
+      and e.message == "“The Morris” has no month to count from. Give it one, or count in years."
+    for date in [months_after(121, wedding), months_before(121, wedding)] {
+      expect recall(rose, "Never", date) fails e
+        and e.message == "Count up to 120 months, or else count in years."
+    }
+
+    expect life_of(rose) == marriage
+    _ = recall(rose, "Ten years on", months_after(120, wedding))
+    expect life_of(rose) == marriage + ["June 1973 Ten years on"]
+  })
+}
+
+test "counting in months can't reach the future, or before 1800" with scenarios {
+  play(() => {
+    rose = grandmother("Rose")
+    first = recall(rose, "The oldest", on(:january, 1800))
+    expect recall(rose, "Never", months_before(1, first)) fails e
+      and e.message == "That would put “Never” in the future, or before 1800."
+
+    fall = recall(rose, "The fall", on(:december, 2026))
+    _ = recall(rose, "Home again", months_after(3, fall))
+    expect rose.send(correcting(rose, fall, on(:january, 2027))) fails e
+      and e.message == "That would put “Home again” in the future, or before 1800."
+    expect life_of(rose)
+      == ["January 1800 The oldest", "December 2026 The fall", "March 2027 Home again"]
+  })
+}
+
+test "a dateline counts months, and keeps its month when the other memory goes"
+    with scenarios, test_tabs {
+  play(() => {
+    rose = grandmother("Rose")
+    wedding = recall(rose, "Our wedding", on(:june, 1963))
+    _ = recall(rose, "The party", months_before(0, wedding))
+    _ = recall(rose, "Paris", months_after(1, wedding))
+    _ = recall(rose, "The shop", Given { when: years_after(1, wedding), part: :late })
+    tab = rose.open_tab("/book")
+    expect tab.texts(css(".dateline")) == [
+      "June 1963 · age 21",
+      "June 1963 · age 21 · the same month as “Our wedding”",
+      "July 1963 · age 21 · 1 month after “Our wedding”",
+      "Late 1964 · age 22 · 1 year after “Our wedding”",
+    ]
+
+    rose.send(Server.memories.delete(Seen.of(rose.send(Server.memories.open(wedding)).saved)))
+    tab.reload()
+    expect tab.texts(css(".dateline"))
+      == ["June 1963 · age 21", "July 1963 · age 21", "Late 1964 · age 22"]
   })
 }

@@ -14,7 +14,7 @@ import ./plain_book { Edition }
 import ./questions { NewQuestion }
 import ./sharing
 import ./state { State }
-import ./timeline { Offset }
+import ./timeline { Dating }
 
 // The two may differ in every way about the memories that this person wasn't chosen for: whether
 // they exist, their words, readers and dates, and when she last wrote one. They may also differ in
@@ -38,7 +38,7 @@ spec fn share_the_rest(one: State, other: State) -> Bool {
 }
 
 // All that a reader may know of a memory.
-data Visible { title: Text, text: Text, question_id: Text?, date: Date?, counted_from: Offset? }
+data Visible { title: Text, text: Text, question_id: Text?, date: Date?, counted_from: Dating? }
 
 spec fn seen(db: State, memoir_id: Text, id: Text, person_id: Text) -> Visible? {
   memory = try saved_memory(db, memoir_id, id)
@@ -50,7 +50,7 @@ spec fn seen(db: State, memoir_id: Text, id: Text, person_id: Text) -> Visible? 
     question_id: memory.question_id,
     date: date?.date(),
     counted_from: match date?.dating {
-      some(:relative(offset)) if is_chosen(db, memoir_id, offset.anchor, person_id) => offset
+      some(dating) if dating.anchor() is some(anchor) and is_chosen(db, memoir_id, anchor, person_id) => dating
       else => none
     },
   }

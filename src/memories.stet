@@ -5,7 +5,7 @@ import ../share/months { Part }
 import ./access { DatedMemory, saved_date, saved_memory, Storyteller }
 import ./books
 import ./calendar
-import ./dates { Given, When }
+import ./dates { Given, Unit, When }
 import ./family
 import ./kept
 import ./prompts
@@ -18,9 +18,16 @@ pub type Title = state.Title
 pub type Story = state.Story
 
 // All that she fills in. `readers` has the ids of relatives.
-pub data Details { title: Title, text: Story, when: When, part: Part? = none, readers: List<Text> }
+pub data Details {
+  title: Title,
+  text: Story,
+  when: When,
+  unit: Unit = :years,
+  part: Part? = none,
+  readers: List<Text>,
+}
 
-fn Details.given(self) -> Given { Given { when: @when, part: @part } }
+fn Details.given(self) -> Given { Given { when: @when, unit: @unit, part: @part } }
 
 // That's a memory a week for 38 years. Each new date saves the whole timeline, so it needs a limit.
 const max_memories = 2_000
@@ -97,7 +104,11 @@ export mutation write(
   id = tx.new_id()
   dating = dates.to_dating(details.given())
   timeline = author.timeline(db).with_new(id, dating, calendar.today(tx.now)) catch refusal {
-    fail dates.explain(refusal, _ => details.title)
+    fail dates.explain(refusal, named => if named == id {
+      details.title
+    } else {
+      author.memory(db, named).memory.title
+    })
   }
 
   memory = Memory {
@@ -131,8 +142,8 @@ pub data Opened { saved: Saved, year: Int, written_at: Moment, followers: List<A
 
 fn details_of(dated: DatedMemory) -> Details {
   Memory { title, text, readers, .. } = dated.memory
-  Given { when, part } = dates.to_given(dated.date.dating)
-  Details { title, text, when, part, readers }
+  Given { when, unit, part } = dates.to_given(dated.date.dating)
+  Details { title, text, when, unit, part, readers }
 }
 
 export query open(user: User, db: State, id: Text) -> Opened {
@@ -189,7 +200,7 @@ fn save_over(edit db: State, author: Storyteller, id: Str, details: Details, now
   dating = dates.to_dating(details.given())
   if dating == dated.date.dating { return }
   timeline = author.timeline(db).with_correction(id, dating, calendar.today(now)) catch refusal {
-    fail dates.explain(refusal, moved => author.memory(db, moved).memory.title)
+    fail dates.explain(refusal, named => author.memory(db, named).memory.title)
   }
 
   db.put_timeline(author.id, timeline)
@@ -205,7 +216,7 @@ export mutation delete(user: User, edit db: State, seen: Seen<Saved>) {
     if succeeds and other != seen.value.id and saved_date(old db, user.id, other) is some(was) {
       saved_date(db, user.id, other) is some(now)
         and now.date() == was.date()
-        and if was.dating is :relative(offset) and offset.anchor == seen.value.id {
+        and if was.dating.anchor() == seen.value.id {
           now.dating == outright(was.year, was.part)
         } else {
           now.dating == was.dating
@@ -244,14 +255,14 @@ spec fn keeps_the_rest(before: State, after: State, memoir_id: Text, id: Text) -
     }
 }
 
-// The memories that are dated from this one move as far as it does, and no others move.
+// Every other memory is still dated as she said, and so agrees with its anchor's new date. None
+// moves unless it's dated from this one.
 spec fn moves_its_followers(before: State, after: State, memoir_id: Text, id: Text) -> Bool {
   was = access.saved_timeline(before, memoir_id) else return false
   now = access.saved_timeline(after, memoir_id) else return false
-  (some(from), some(to)) = (was.entries.get(id), now.entries.get(id)) else return false
   every other, entry in was.entries {
     now.entries.get(other) is some(date)
-      and (other == id or (date.dating, date.part) == (entry.dating, entry.part))
-      and date.year - entry.year == if was.moves_with(other, id) { to.year - from.year } else { 0 }
+      and (other == id or date.dating == entry.dating)
+      and (was.moves_with(other, id) or date.date() == entry.date())
   }
 }

@@ -64,9 +64,10 @@ pub spec fn Edition.page(self, db: State, id: Text) -> Page? {
 
 // It names the memory that a date is counted from only if it has that one too.
 pub spec fn Edition.counted_from(self, db: State, id: Text) -> Text? {
-  :relative(offset) = (try saved_date(db, @memoir_id, id)).dating else return none
-  if not @has(db, offset.anchor) { return none }
-  books.distance_from((try saved_memory(db, @memoir_id, offset.anchor)).title, offset.years)
+  dating = (try saved_date(db, @memoir_id, id)).dating
+  anchor = try dating.anchor()
+  if not @has(db, anchor) { return none }
+  books.distance_from((try saved_memory(db, @memoir_id, anchor)).title, dating)
 }
 
 // It has the question that a memory answers, unless that's on a closed subject.

@@ -1,12 +1,16 @@
-// When each of one storyteller's memories happened. A memory is dated by a year, or by its distance
-// from another memory, which is called its anchor.
+// When each of one storyteller's memories happened. A memory is dated outright, or by its distance
+// in years or months from another memory, which is called its anchor.
 import time
 import ../share/months { Date, Part }
 import ../share/years { Year }
 
-pub type YearsApart = Int where -400 <= it <= 400  // A negative number is before the anchor.
+// A negative number is before the anchor.
+pub type YearsApart = Int where -400 <= it <= 400
+pub type MonthsApart = Int where -120 <= it <= 120
+
 pub data Offset { anchor: Text, years: YearsApart, part: Part? = none }
-pub type Dating = in_year(Year) | in_part(Year, Part) | relative(Offset)
+pub data MonthOffset { anchor: Text, months: MonthsApart }
+pub type Dating = in_year(Year) | in_part(Year, Part) | relative(Offset) | in_months(MonthOffset)
 
 // `year` and `part` are what the dating comes to. `depth` is one more than the anchor's, so it
 // falls all along a chain of anchors, and no chain can come back to where it began.
@@ -21,6 +25,8 @@ pub type Refusal =
   | unknown_anchor
   | circular
   | out_of_range(id: Text)  // That memory would be too long ago, or in the future.
+  | no_month(id: Text)      // That memory has no month to count from.
+  | month_needed(id: Text)  // That memory is counted from a month that would be taken away.
 
 fn all_agree(entries: Map<Text, Entry>) -> Bool {
   every _, entry in entries {
@@ -31,7 +37,20 @@ fn all_agree(entries: Map<Text, Entry>) -> Bool {
         and entry.year == anchor.year + offset.years
         and entry.part == offset.part
         and entry.depth - 1 == anchor.depth
+      :in_months(offset) => entries.get(offset.anchor) is some(anchor)
+        and months.month_of(anchor.part) is some(from)
+        and months.month_of(entry.part) is some(to)
+        and 12 * entry.year + to == 12 * anchor.year + from + offset.months
+        and entry.depth - 1 == anchor.depth
     }
+  }
+}
+
+pub fn Dating.anchor(self) -> Str? {
+  match self {
+    :in_year(_) | :in_part(_, _) => none
+    :relative(offset) => offset.anchor
+    :in_months(offset) => offset.anchor
   }
 }
 
@@ -60,15 +79,14 @@ pub fn Timeline.moves_with(self, id: Str, origin: Str) -> Bool {
   if id == origin { return true }
 
   // allow(deep-input): a chain is no longer than a memoir, which memories.stet limits.
-  @entries.get(id)?.dating is some(:relative(offset)) and @moves_with(offset.anchor, origin)
+  @entries.get(id)?.dating.anchor() is some(anchor) and @moves_with(anchor, origin)
 }
 
 // ## Changes
 
 pub fn Timeline.with_new(self, id: Str, dating: Dating, today: time.Date) -> Timeline {
   require not @entries.has(id)
-  claim succeeds
-    == (date_meant(self, dating) is some((year, part)) and is_in_range(year, part, today))
+  claim succeeds == is_in_range(date_meant(self, dating), today)
   claim if succeeds { result.entries.get(id)?.dating == dating }
   claim if succeeds {
     every other: Text {
@@ -77,7 +95,7 @@ pub fn Timeline.with_new(self, id: Str, dating: Dating, today: time.Date) -> Tim
   }
 
   var entries = copy @entries
-  entries[id] = @entry_for(id, dating, today)
+  entries[id] = entry_for(@entries, id, dating, today)
   prove all_agree(entries)  // So the type's own test can't fail.
   Timeline { entries }
 }
@@ -89,58 +107,42 @@ pub fn Timeline.with_correction(self, id: Str, dating: Dating, today: time.Date)
     every other: Text { result.entries.has(other) == @entries.has(other) }
   }
 
-  // Whatever is dated from this memory moves as far as it does, and nothing else moves.
+  // Every other memory is dated as she said, which a Timeline's dates always agree with. Nothing
+  // moves unless it's dated from this one.
   claim if succeeds {
     every other, was in @entries {
       result.entries.get(other) is some(now)
-        and (other == id or (now.dating, now.part) == (was.dating, was.part))
-        and now.year - was.year
-          == if @moves_with(other, id) { result.entry(id).year - @entry(id).year } else { 0 }
+        and (other == id or now.dating == was.dating)
+        and (@moves_with(other, id) or now == was)
     }
   }
 
-  // It's refused only for an unknown anchor, a circle, or a memory that it would put out of range.
+  // It's refused only for an unknown anchor, a circle, or a memory that it would put out of range
+  // or leave with no month to count from.
   claim succeeds
-    == (date_meant(self, dating) is some((year, part))
-      and not (dating is :relative(offset) and @moves_with(offset.anchor, id))
-      and every other, was in @entries {
-        if @moves_with(other, id) {
-          is_in_range(
-            was.year + year - @entry(id).year,
-            if other == id { part } else { was.part },
-            today,
-          )
-        }
+    == (not (dating.anchor() is some(anchor) and @moves_with(anchor, id))
+      and every other, _ in @entries {
+        if @moves_with(other, id) { is_in_range(date_after(self, id, dating, other), today) }
       })
 
-  if dating is :relative(offset) and @moves_with(offset.anchor, id) { fail Refusal.circular }
-  (before, after) = (@entry(id), @entry_for(id, dating, today))
-  (years, levels) = (after.year - before.year, after.depth - before.depth)
-
+  if dating.anchor() is some(anchor) and @moves_with(anchor, id) { fail Refusal.circular }
   var entries = copy @entries
-  for other, entry in @entries {
-    invariant every key: Text { entries.has(key) == @entries.has(key) }
-    invariant every key, was in @entries {
-      entries.get(key) is some(now)
-        and if not _rest.has(key) and key != id and @moves_with(key, id) {
-          now.dating == was.dating
-            and now.year == was.year + years
-            and now.part == was.part
-            and is_in_range(now.year, now.part, today)
-            and now.depth == was.depth + levels
-        } else {
-          now == was
-        }
+  entries[id] = entry_for(entries, id, dating, today)
+  for other in @followers(id) {
+    entries[other] = entry_for(entries, other, @entry(other).dating, today) catch :no_month(_) {
+      fail Refusal.month_needed(other)
     }
-
-    if other == id or not @moves_with(other, id) { continue }
-    year = check_year(other, Date { year: entry.year + years, part: entry.part }, today)
-    entries[other] = Entry { ..entry, year, depth: entry.depth + levels }
   }
 
-  entries[id] = after
   prove all_agree(entries)  // So the type's own test can't fail.
   Timeline { entries }
+}
+
+// Lists the other memories that are dated from this one, each after its own anchor.
+fn Timeline.followers(self, id: Str) -> List<Text> {
+  @entries.keys()
+    .filter(other => other != id and @moves_with(other, id))
+    .sorted_by(other => @entry(other).depth)
 }
 
 // A memory that was dated from the one that goes takes the date that it had as its own.
@@ -173,17 +175,22 @@ pub fn Timeline.without(self, id: Str) -> Timeline {
 }
 
 fn Entry.freed_from(self, anchor: Str) -> Entry {
-  is_tied = @dating is :relative(offset) and offset.anchor == anchor
+  is_tied = @dating.anchor() == anchor
   Entry { ..self, dating: if is_tied { outright(@year, @part) } else { @dating } }
 }
 
-fn Timeline.entry_for(self, id: Str, dating: Dating, today: time.Date) -> Entry {
+fn entry_for(entries: Map<Text, Entry>, id: Str, dating: Dating, today: time.Date) -> Entry {
   (date, depth): (Date, Int) = match dating {
     :in_year(year) => (Date { year }, 0)
     :in_part(year, part) => (Date { year, part }, 0)
     :relative(offset) => {
-      anchor = @entries.get(offset.anchor) else fail Refusal.unknown_anchor
+      anchor = entries.get(offset.anchor) else fail Refusal.unknown_anchor
       (Date { year: anchor.year + offset.years, part: offset.part }, anchor.depth + 1)
+    }
+    :in_months(offset) => {
+      anchor = entries.get(offset.anchor) else fail Refusal.unknown_anchor
+      counted = anchor.date().plus_months(offset.months) else fail Refusal.no_month(offset.anchor)
+      (counted, anchor.depth + 1)
     }
   }
 
@@ -202,16 +209,39 @@ fn check_year(id: Str, date: Date, today: time.Date) -> Year {
 
 // ## Proofs
 
-spec fn date_meant(timeline: Timeline, dating: Dating) -> (Int, Part?)? {
+// A year and a part of it, with no limit on the year.
+spec data Meant { year: Int, part: Part? }
+
+// This is none for an unknown anchor, or for months that are counted from a date with no month.
+spec fn date_meant(timeline: Timeline, dating: Dating) -> Meant? {
+  anchor = timeline.entries.get(dating.anchor() else "")
+  comes_to(dating, anchor.map(it => Meant { year: it.year, part: it.part }))
+}
+
+spec fn comes_to(dating: Dating, anchor: Meant?) -> Meant? {
   match dating {
-    :in_year(year) => (year, none)
-    :in_part(year, part) => (year, part)
-    :relative(offset) =>
-      ((try timeline.entries.get(offset.anchor)).year + offset.years, offset.part)
+    :in_year(year) => Meant { year, part: none }
+    :in_part(year, part) => Meant { year, part }
+    :relative(offset) => Meant { year: (try anchor).year + offset.years, part: offset.part }
+    :in_months(offset) => {
+      from = try anchor
+      total = 12 * from.year + (try months.month_of(from.part)) - 1 + offset.months
+      Meant { year: total.floor_div(12), part: months.month_numbered(total.floor_mod(12) + 1) }
+    }
   }
 }
 
-spec fn is_in_range(year: Int, part: Part?, today: time.Date) -> Bool {
+// What `other`, which moves with `id`, would come to if `id` were given this dating.
+spec fn date_after(timeline: Timeline, id: Str, dating: Dating, other: Str) -> Meant? {
+  decreases timeline.entries.get(other)?.depth else 0
+
+  if other == id { return date_meant(timeline, dating) }
+  said = (try timeline.entries.get(other)).dating
+  comes_to(said, date_after(timeline, id, dating, try said.anchor()))
+}
+
+spec fn is_in_range(date: Meant?, today: time.Date) -> Bool {
+  Meant { year, part } = date else return false
   1800 <= year <= min(today.year, 2200)
     and if year == today.year {
       match part {
@@ -224,12 +254,12 @@ spec fn is_in_range(year: Int, part: Part?, today: time.Date) -> Bool {
 
 // In any Timeline, a memory's anchor isn't that memory, and isn't dated from it.
 pub proof fn nothing_is_dated_from_itself(timeline: Timeline, id: Str) {
-  claim if timeline.entries.get(id)?.dating is some(:relative(offset)) {
-    not timeline.moves_with(offset.anchor, id)
+  claim if timeline.entries.get(id)?.dating.anchor() is some(anchor) {
+    not timeline.moves_with(anchor, id)
   }
 
-  if timeline.entries.get(id)?.dating is some(:relative(offset)) {
-    followers_are_deeper(timeline, offset.anchor, id)
+  if timeline.entries.get(id)?.dating.anchor() is some(anchor) {
+    followers_are_deeper(timeline, anchor, id)
   }
 }
 
@@ -242,7 +272,7 @@ proof fn followers_are_deeper(timeline: Timeline, id: Str, origin: Str) {
 
   decreases timeline.entries.get(id)?.depth else 0
 
-  if timeline.entries.get(id)?.dating is some(:relative(offset)) {
-    followers_are_deeper(timeline, offset.anchor, origin)
+  if timeline.entries.get(id)?.dating.anchor() is some(anchor) {
+    followers_are_deeper(timeline, anchor, origin)
   }
 }

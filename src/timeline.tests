@@ -64,22 +64,41 @@ test "a month or a part of the present year is refused until it has begun" {
 
 type Slot = Int where 0 <= it <= 4
 type Gap = Int where -40 <= it <= 40
-type Step = set_year(Slot, Gap) | set_anchor(Slot, Slot, Gap) | delete(Slot)
 
-// This is none for a chain that's broken, or that goes round in a circle.
-fn model_year(datings: Map<Text, Dating>, id: Str) -> Int? {
-  var at = Text(id), total = 0
-  for _ in 0..datings.size {
-    match try datings.get(at) {
-      :in_year(year) | :in_part(year, _) => return year + total
-      :relative(offset) => {
-        total += offset.years
-        at = offset.anchor
-      }
+type Step =
+  | set_year(Slot, Gap, Part?)
+  | count_years(Slot, Slot, Gap, Part?)
+  | count_months(Slot, Slot, MonthsApart)
+  | delete(Slot)
+
+const calendar: List<Part> = [
+  :january, :february, :march, :april, :may, :june, :july, :august, :september, :october, :november,
+  :december,
+]
+
+// This is none for a chain that's broken, that counts from a missing month, or that's longer than
+// `links`, as a circle is.
+fn model_date(datings: Map<Text, Dating>, id: Str, links: Int = 9) -> Date? {
+  if links == 0 { return none }
+  match try datings.get(id) {
+    :in_year(year) => Date { year }
+    :in_part(year, part) => Date { year, part }
+    :relative(offset) => Date {
+      year: (try model_date(datings, offset.anchor, links: links - 1)).year + offset.years,
+      part: offset.part,
+    }
+    :in_months(offset) => {
+      from = try model_date(datings, offset.anchor, links: links - 1)
+      first = try time.Date.of(from.year, (try calendar.find(try from.part)) + 1, 1)
+      counted = try first.plus_months(offset.months)
+      Date { year: counted.year, part: calendar[counted.month - 1] }
     }
   }
+}
 
-  none
+fn has_happened(date: Date) -> Bool {
+  1800 <= date.year < 2027
+    or (date.year == 2027 and date.part is none | some(:early | :january | :february | :march))
 }
 
 fn model_after(datings: Map<Text, Dating>, id: Str, dating: Dating?) -> Map<Text, Dating> {
@@ -89,12 +108,13 @@ fn model_after(datings: Map<Text, Dating>, id: Str, dating: Dating?) -> Map<Text
   } else {
     _ = next.swap_remove(id)
     for other, was in datings {
-      if not (was is :relative(offset) and offset.anchor == id) { continue }
-      next[other] = :in_year(model_year(datings, other) else panic("the model is sound"))
+      if was.anchor() != id { continue }
+      date = model_date(datings, other) else panic("the model is sound")
+      next[other] = outright(date.year, date.part)
     }
   }
 
-  is_sound = next.all((key, _) => model_year(next, key) is some(year) and 1800 <= year <= 2027)
+  is_sound = next.all((key, _) => model_date(next, key) is some(date) and has_happened(date))
   if is_sound { next } else { datings }
 }
 
@@ -104,18 +124,29 @@ fn timeline_after(timeline: Timeline, id: Str, dating: Dating?) -> Timeline {
   timeline.with_new(id, wanted, today)
 }
 
-test "any run of changes gives the years that the model does" (steps: List<Step>) {
+// Each run begins with a chain that mixes the units, so that most steps move something.
+const opening: List<Step> = [
+  :set_year(0, 30, :june),
+  :count_months(1, 0, 5),
+  :count_years(2, 1, 2, :march),
+  :count_months(3, 2, -3),
+]
+
+test "any run of changes gives the dates that the model does" (steps: List<Step>) {
   var timeline = Timeline {}, datings = Map<Text, Dating>()
-  for step in steps {
+  for step in opening + steps {
     (slot, dating): (Slot, Dating?) = match step {
-      :set_year(changed, gap) => (changed, some(:in_year(1990 + gap)))
-      :set_anchor(changed, anchor, gap) => (changed, some(after("{anchor}", gap)))
+      :set_year(changed, gap, part) => (changed, some(outright(1990 + gap, part)))
+      :count_years(changed, anchor, gap, part) =>
+        (changed, some(:relative(Offset { anchor: "{anchor}", years: gap, part })))
+      :count_months(changed, anchor, gap) =>
+        (changed, some(:in_months(MonthOffset { anchor: "{anchor}", months: gap })))
       :delete(changed) => (changed, none)
     }
 
     datings = model_after(datings, "{slot}", dating)
     timeline = timeline_after(timeline, "{slot}", dating) catch _ { copy timeline }
     expect timeline.entries.size == datings.size
-    for id, entry in timeline.entries { expect model_year(datings, id) == Int(entry.year) }
+    for id, entry in timeline.entries { expect model_date(datings, id) == entry.date() }
   }
 }
