@@ -68,18 +68,19 @@ pub fn no_month_message(title: Str) -> Text {
   "“{title}” has no month to count from. Give it one, or count in years."
 }
 
+pub fn month_needed_message(title: Str) -> Text {
+  "This needs a month, since “{title}” is counted from it in months."
+}
+
 // As in "June 1963", "Early 1963" or "1963".
 pub fn label(year: Int, part: Part?) -> Text {
   if part is some(it) { "{it.label} {year}" } else { "{year}" }
 }
 
 // The same, for the middle of a sentence.
-pub fn phrase(year: Int, part: Part?) -> Text {
-  if month_of(part) is none { label(year, part).lower_ascii() } else { label(year, part) }
+pub fn Date.phrase(self) -> Text {
+  if month_of(@part) is none { label(@year, @part).lower_ascii() } else { label(@year, @part) }
 }
 
-test phrase {
-  1963, none   => "1963"
-  1963, :june  => "June 1963"
-  1963, :early => "early 1963"
-}
+expect [none, some(Part.june), some(Part.early)].map(part => Date { year: 1963, part }.phrase())
+  == ["1963", "June 1963", "early 1963"]

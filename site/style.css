@@ -64,14 +64,14 @@ fieldset[name=code] { display: contents }
 .memory-form legend { font-family: var(--font-book); font-size: 1.3rem; font-weight: 500 }
 .memory-form fieldset > .row { gap: 0.6rem 1.5rem }
 .memory-form fieldset > .row:has(button) { gap: 0.6rem }
-.relation { width: 100%; display: grid; grid-template-columns: 9rem 9rem 1fr; gap: 0.75rem; align-items: start }
+.relation { width: 100%; display: grid; grid-template-columns: 8rem 9.5rem 8rem 1fr; gap: 0.75rem; align-items: start }
 .relation > div { display: grid; gap: calc(var(--spacing) * 1.5) }
 .relation input { width: 100% }
 .year-meant:empty { position: absolute }
 
 @media (width < 42rem) {
   .relation { grid-template-columns: 1fr 1fr }
-  .relation > :last-child { grid-column: 1 / -1 }
+  .relation > :nth-child(n + 3) { grid-column: 1 / -1 }
 }
 
 /* A book */

@@ -85,6 +85,6 @@ pub fn explain(
     :circular => "A memory can't be dated from itself, or from one that's dated from it."
     :out_of_range(id) => "That would put “{title_of(id)}” in the future, or before 1800."
     :no_month(id) => months.no_month_message(title_of(id))
-    :month_needed(id) => "This needs a month, since “{title_of(id)}” is counted from it in months."
+    :month_needed(id) => months.month_needed_message(title_of(id))
   })
 }

@@ -132,11 +132,24 @@ test "after a correction, each date is worked out again from what she said"
     with scenarios, test_tabs {
   play(() => {
     rose = grandmother("Rose")
-    (wedding, _, _) = write_marriage(rose)
+    _ = write_marriage(rose)
     expect life_of(rose) == marriage and teens_and_twenties(rose) == [1, 4]
-    _ = rose.send(correcting(rose, wedding, on(:september, 1963)))
 
     tab = rose.open_tab("/book")
+    tab.click("Change Our wedding")
+    expect tab.texts(css(".followers li")) == [
+      "Meeting Tom, December 1961",
+      "The flat, November 1963",
+      "The Morris, 1964",
+      "Anne is born, March 1965",
+    ]
+    tab.type("Month or time of year", "September")
+    expect tab.texts(css(".followers li")) == [
+      "Meeting Tom, from December 1961 to March 1962",
+      "The flat, from November 1963 to February 1964",
+      "Anne is born, from March 1965 to March 1966",
+    ]
+    tab.click("Save the changes")
     expect tab.texts(css(".dateline, .chapter h3")) == [
       "March 1962 · age 20 · 18 months before “Our wedding”",
       "Meeting Tom",
@@ -216,5 +229,83 @@ test "a dateline counts months, and keeps its month when the other memory goes"
     tab.reload()
     expect tab.texts(css(".dateline"))
       == ["June 1963 · age 21", "July 1963 · age 21", "Late 1964 · age 22"]
+  })
+}
+
+fn begin_counting(tab: test_tabs.BrowserTab, count: Int, anchor: Str) {
+  tab.click("Count from another memory")
+  tab.type("Count in", "months")
+  tab.type("How many months", "{count}")
+  tab.type("Which memory", anchor.first_bytes(7))
+  tab.click(role(:option, anchor))
+}
+
+test "the form shows what a count of months comes to, and keeps her words if it's refused"
+    with scenarios, test_tabs {
+  play(() => {
+    rose = grandmother("Rose")
+    _ = write_marriage(rose)
+    tab = rose.open_tab("/write")
+    tab.type("Your memory", "We went to Rome.")
+    tab.type("A title for it", "Ten years on")
+    tab.type("Month or time of year", "Late")  // Counting in months hides this, and doesn't use it.
+    begin_counting(tab, 3, "The Morris (1964)")
+    no_month = "“The Morris” has no month to count from. Give it one, or count in years."
+    expect tab.texts(css(".year-meant")) == [no_month]
+      and not tab.is_visible("Month or time of year")
+    tab.click("Save this memory")
+    expect tab.has_text(role(:alert), no_month)
+
+    begin_counting(tab, 121, "Our wedding (June 1963)")
+    tab.click("Save this memory")
+    expect tab.has_text(role(:alert), "Count up to 120 months, or else count in years.")
+    expect tab.value("Your memory") == "We went to Rome." and life_of(rose) == marriage
+
+    tab.type("How many months", "120")
+    tab.type("Before or after", "before")
+    expect tab.is_visible("That's June 1953, the year you turned 11.")
+    tab.type("Before or after", "after")
+    expect tab.is_visible("That's June 1973, the year you turned 31.")
+    tab.click("Save this memory")
+    expect life_of(rose) == marriage + ["June 1973 Ten years on"]
+
+    tab.visit("/book")
+    tab.click("Change Ten years on")
+    expect tab.value("How many months") == "120"
+      and tab.value("Which memory") == "Our wedding (June 1963)"
+  })
+}
+
+test "a correction that's refused leaves her words in the form" with scenarios, test_tabs {
+  part = each("Just the year", "Mid", "June")
+  play(() => {
+    rose = grandmother("Rose")
+    (wedding, _, _) = write_marriage(rose)
+    _ = remember(rose, "Retiring", :in_year(2002))
+    tab = rose.open_tab("/book/{wedding}")
+    tab.type("Your memory", "It rained.")
+    if part == "June" {
+      // The form doesn't offer a memory that would make a circle.
+      tab.click("Count from another memory")
+      tab.type("Count in", "months")
+      tab.type("How many months", "1")
+      tab.type("Before or after", "before")
+      tab.type("Which memory", "Anne is born")
+      tab.click("Save the changes")
+      expect tab.is_visible("Choose one of your memories from the list.")
+    } else {
+      tab.type("Month or time of year", part)
+      expect tab.texts(css(".followers"))
+        == ["This needs a month, since “Meeting Tom” is counted from it in months."]
+      tab.click("Save the changes")
+      expect tab.has_text(
+        role(:alert),
+        "This needs a month, since “The flat” is counted from it in months.",
+      )
+    }
+
+    expect tab.value("Your memory") == "It rained."
+      and life_of(rose) == marriage + ["2002 Retiring"]
+    expect rose.send(Server.memories.open(wedding)).saved.details.text == "All about Our wedding."
   })
 }

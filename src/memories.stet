@@ -137,8 +137,11 @@ export mutation write(
 
 pub data Saved { key id: Text, details: Details }
 
-// `followers` are the other memories that would move with this one.
-pub data Opened { saved: Saved, year: Int, written_at: Moment, followers: List<Anchor> }
+// A memory that's dated from the open one, directly or through others. Its `depth` is more than
+// that of the one that it counts from.
+pub data Follower { key id: Text, title: Text, year: Int, part: Part?, given: Given, depth: Int }
+
+pub data Opened { saved: Saved, year: Int, written_at: Moment, followers: List<Follower> }
 
 fn details_of(dated: DatedMemory) -> Details {
   Memory { title, text, readers, .. } = dated.memory
@@ -158,7 +161,14 @@ export query open(user: User, db: State, id: Text) -> Opened {
     saved: Saved { id, details: details_of(dated) },
     year: dated.date.year,
     written_at: dated.memory.written_at,
-    followers: anchors(followers),
+    followers: books.in_life_order(followers).map(it => Follower {
+      id: it.id,
+      title: it.memory.title,
+      year: it.date.year,
+      part: it.date.part,
+      given: dates.to_given(it.date.dating),
+      depth: it.date.depth,
+    }),
   }
 }
 

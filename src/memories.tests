@@ -175,3 +175,39 @@ test "a reader who is removed while she writes is dropped from the form" with sc
     expect book.pages.map(own => own.readers.map(at => book.relatives[at])) == [["Lena"]]
   })
 }
+
+// What the page stored on a device before there were months: a correction, an answer to an
+// invitation, and a memory that's counted from another.
+const older_drafts: [u8] = embed "../test/older/drafts.jsonl"
+
+test "writing that she began before there were months still opens" with scenarios, test_tabs {
+  play(() => {
+    rose = grandmother("Rose")
+    (_, lena) = relative_of(rose, "Lena")
+    move = remember(rose, "The move", :in_year(1960))
+    tab = rose.open_tab("/")
+    for draft in older_drafts.utf8_lossy()
+        .replace("MOVE_ID", move)
+        .replace("LENA_ID", lena)
+        .lines() {
+      id = (draft.strip_prefix(`{"id":"`) else panic("a draft begins with its id")).cut('"').0
+      tab.store(:unsent, "stet-draft/{id}", draft)
+    }
+
+    tab.visit("/write")
+    expect tab.value("Your memory") == "We sold buttons." and tab.is_checked("Lena")
+    expect tab.is_visible("That's 1958, the year you turned 16.")
+    tab.click("Save this memory")
+
+    tab.visit("/write/decade/1")
+    expect tab.value("Your memory") == "Snow." and tab.value("Year") == "1955"
+    tab.type("A title for it", "Snow")
+    tab.type("Month or time of year", "Early")
+    tab.click("Save this memory")
+
+    tab.visit("/book/{move}")
+    expect tab.value("Your memory") == "We went by cart."
+    tab.click("Save the changes")
+    expect life_of(rose) == ["Early 1955 Snow", "1959 The shop", "1961 The move"]
+  })
+}

@@ -6,10 +6,11 @@ import locale
 import router
 import widgets/dialog
 import widgets/toasts
-import ../../share/months
-import ../../src/memories { Anchor, Choices, Opened }
+import ../../share/months { Date }
+import ../../src/memories { Choices, Opened }
+import ./date_preview { Effect }
 import ./layout { Shell }
-import ./memory_fields { MemoryFields, year_meant }
+import ./memory_fields { MemoryFields, date_in }
 
 view EditScreen(id: Text) at "/book/{id}" in Shell {
   live opened = await Server.memories.open(id)
@@ -33,7 +34,7 @@ view EditScreen(id: Text) at "/book/{id}" in Shell {
 
 view EditForm(opened: Opened, choices: Choices) {
   var draft = Draft.of(opened.saved.details)
-  live shift = (year_meant(@draft.when.value(), choices.anchors) else opened.year) - opened.year
+  live date = date_in(@draft, choices.anchors)
 
   <form
     class="card memory-form"
@@ -47,7 +48,7 @@ view EditForm(opened: Opened, choices: Choices) {
   >
     <MemoryFields draft={edit @draft} choices={choices}>
       if not opened.followers.is_empty() {
-        <Followers followers={opened.followers} shift={@shift}/>
+        <Followers opened={opened} date={@date}/>
       }
     </MemoryFields>
     <drafts.Autosave name="changes"/>
@@ -68,22 +69,29 @@ view EditForm(opened: Opened, choices: Choices) {
 }
 
 // Shows what a new date would do to the other memories, before she saves it.
-view Followers(followers: [Anchor], shift: Int) {
-  <div class="alert followers" class.warning={shift != 0}>
-    <strong>
-      if shift == 0 { "These are dated from this memory:" } else { "These will move with it:" }
-    </strong>
-    <ul>
-      for follower in followers {
-        <li>
-          if shift == 0 {
-            "{follower.title}, {months.label(follower.year, follower.part)}"
-          } else {
-            "{follower.title}, from {months.phrase(follower.year, follower.part)} to {months.phrase(follower.year + shift, follower.part)}"
-          }
-        </li>
+view Followers(opened: Opened, date: Date?) {
+  live effect: Effect = if date is some(new_date) {
+    date_preview.effect_of(opened.saved.id, new_date, opened.followers)
+  } else {
+    :moves([])
+  }
+
+  <div class="alert followers" class.warning={@effect != :moves([])}>
+    match @effect {
+      :needs_month(title) => <strong>{months.month_needed_message(title)}</strong>
+      :moves(moves) if moves.is_empty() => {
+        <strong>"These are dated from this memory:"</strong>
+        <ul>
+          for it in opened.followers { <li>"{it.title}, {months.label(it.year, it.part)}"</li> }
+        </ul>
       }
-    </ul>
+      :moves(moves) => {
+        <strong>"These will move with it:"</strong>
+        <ul>
+          for it in moves { <li>"{it.title}, from {it.from.phrase()} to {it.to.phrase()}"</li> }
+        </ul>
+      }
+    }
   </div>
 }
 

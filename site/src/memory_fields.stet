@@ -2,10 +2,11 @@
 import editing { Draft }
 import text_search
 import widgets/combobox { Option }
-import ../../share/months { Part }
-import ../../src/dates { Relation, When }
+import ../../share/months { Date, Part }
+import ../../src/dates { Given, Relation, Unit }
 import ../../src/family { Person }
 import ../../src/memories { Anchor, Choices, Details }
+import ./date_preview
 import ./layout { Field }
 
 // `children` goes under the date.
@@ -19,7 +20,7 @@ pub view MemoryFields(edit draft: Draft<Details>, choices: Choices, children: vi
   <Field label="A title for it" value={edit @draft.title} autocomplete="off" required/>
   <fieldset>
     <legend>"When was this?"</legend>
-    <WhenFields when={edit @draft.when} part={edit @draft.part} choices={choices}/>
+    <WhenFields draft={edit @draft} choices={choices}/>
     children()
   </fieldset>
   <fieldset>
@@ -29,42 +30,43 @@ pub view MemoryFields(edit draft: Draft<Details>, choices: Choices, children: vi
 }
 
 // This is none until the fields make a date.
-pub fn year_meant(when: When?, anchors: [Anchor]) -> Int? {
-  match try when {
-    :in_year(year) => year
-    :relative(relation) => {
-      anchor = try anchors.first_where(it => it.id == relation.anchor_id)
-      anchor.year + if relation.direction is :after { relation.years } else { -relation.years }
-    }
-  }
+pub fn date_in(draft: Draft<Details>, anchors: [Anchor]) -> Date? {
+  given = Given { when: try draft.when.value(), unit: try draft.unit.value(), part: draft.part.value() }
+  date_preview.date_meant(given, Map.of(anchors, it => (it.id, Date { year: it.year, part: it.part })))
 }
 
-view WhenFields(edit when: Draft<When>, edit part: Draft<Part?>, choices: Choices) {
-  if not choices.anchors.is_empty() or @when.relative.is_on() {
+view WhenFields(edit draft: Draft<Details>, choices: Choices) {
+  live is_counted = @draft.when.relative.is_on()
+  live is_in_months = @is_counted and @draft.unit.value() == :months
+  live anchor = choices.anchors.first_where(it => it.id == @draft.when.relative.anchor_id.value())
+  live date = date_in(@draft, choices.anchors)
+
+  if not choices.anchors.is_empty() or @is_counted {
     <div class="row">
-      <label><input type="radio" value="in_year" checked={edit @when}/>"I know the year"</label>
+      <label><input type="radio" value="in_year" checked={edit @draft.when}/>"I know the year"</label>
       <label>
-        <input type="radio" value="relative" checked={edit @when}/>
+        <input type="radio" value="relative" checked={edit @draft.when}/>
         "Count from another memory"
       </label>
     </div>
   }
-  if @when.relative.is_on() {
-    <RelationFields relation={edit @when.relative} anchors={choices.anchors}/>
+  if @is_counted {
+    <RelationFields relation={edit @draft.when.relative} unit={edit @draft.unit} anchors={choices.anchors}/>
   } else {
-    <Field label="Year" class="year" inputmode="numeric" value={edit @when.in_year} required/>
+    <Field label="Year" class="year" inputmode="numeric" value={edit @draft.when.in_year} required/>
   }
-  <PartField part={edit @part}/>
+  if not @is_in_months { <PartField part={edit @draft.part}/> }
   <p class="muted year-meant" role="status">
-    if year_meant(@when.value(), choices.anchors) is some(year) {
-      date = months.phrase(year, @part.value())
-      if year > choices.birth_year {
-        "That's {date}, the year you turned {year - choices.birth_year}."
-      } else if year == choices.birth_year {
-        "That's {date}, the year you were born."
+    if @date is some(date) {
+      if date.year > choices.birth_year {
+        "That's {date.phrase()}, the year you turned {date.year - choices.birth_year}."
+      } else if date.year == choices.birth_year {
+        "That's {date.phrase()}, the year you were born."
       } else {
-        "That's {date}, before you were born."
+        "That's {date.phrase()}, before you were born."
       }
+    } else if @is_in_months and @anchor is some(anchor) and months.month_of(anchor.part) is none {
+      {months.no_month_message(anchor.title)}
     }
   </p>
 }
@@ -90,7 +92,7 @@ view PartField(edit part: Draft<Part?>) {
   </div>
 }
 
-view RelationFields(edit relation: Draft<Relation>, anchors: [Anchor]) {
+view RelationFields(edit relation: Draft<Relation>, edit unit: Draft<Unit>, anchors: [Anchor]) {
   var search = ""
   live options = anchors.map(it => Option {
     value: it.id,
@@ -100,7 +102,16 @@ view RelationFields(edit relation: Draft<Relation>, anchors: [Anchor]) {
   live chosen = @options.first_where(option => option.value == @relation.anchor_id.text())
 
   <div class="relation">
-    <Field label="How many years" inputmode="numeric" value={edit @relation.years} required/>
+    <div>
+      <label>
+        "Count in"
+        <select value={edit @unit}>
+          <option value="years">"years"</option>
+          <option value="months">"months"</option>
+        </select>
+      </label>
+    </div>
+    <Field label="How many {@unit.text()}" inputmode="numeric" value={edit @relation.years} required/>
     <div>
       <label>
         "Before or after"
