@@ -212,7 +212,7 @@ pub spec fn is_cover_for(cover: Cover, db: State, reader_id: Text) -> Bool {
 
 // ## Pages
 
-// The sort is stable, so memories of the same date stay in the order that they were written.
+// The sort is stable, so memories that tie stay in the order that they were written.
 pub fn in_life_order(take memories: List<DatedMemory>) -> List<DatedMemory> {
   claim if access.are_in_written_order(old memories) {
     every j in 0..result.size {

@@ -4,6 +4,7 @@ import server/scenarios { TestClient }
 import ../share/months { Part }
 import ../share/subjects { Subject }
 import ./account { joined }
+import ./books
 import ./family
 import ./dates { Given, Relation, When }
 import ./memoirs
@@ -49,6 +50,10 @@ pub fn years_before(years: Int, anchor_id: Str) -> When {
 pub fn life_of(author: TestClient) -> List<Text> {
   author.send(Server.memories.choices()).anchors
     .map(it => "{months.label(it.year, it.part)} {it.title}")
+}
+
+pub fn titles_for(reader: TestClient, author: TestClient) -> List<Text> {
+  reader.send(Server.books.read(memoir_of(author))).pages.map(page => page.title)
 }
 
 // Returns the question's id. The pause keeps questions in the order that a scene sends them.

@@ -172,7 +172,7 @@ test "months are only counted from a month, for ten years, and never in a circle
     (wedding, morris, anne) = write_marriage(rose)
     for date in [on(none, 1963), on(:mid, 1963)] {
       expect rose.send(correcting(rose, wedding, date)) fails e
-        and e.message == "This needs a month, since “The flat” is counted from it in months."
+        and e.message == "This needs a month, since “Meeting Tom” is counted from it in months."
     }
 
     for anchor in [anne, morris] {
@@ -300,7 +300,7 @@ test "a correction that's refused leaves her words in the form" with scenarios, 
       tab.click("Save the changes")
       expect tab.has_text(
         role(:alert),
-        "This needs a month, since “The flat” is counted from it in months.",
+        "This needs a month, since “Meeting Tom” is counted from it in months.",
       )
     }
 

@@ -50,7 +50,8 @@ spec fn seen(db: State, memoir_id: Text, id: Text, person_id: Text) -> Visible? 
     question_id: memory.question_id,
     date: date?.date(),
     counted_from: match date?.dating {
-      some(dating) if dating.anchor() is some(anchor) and is_chosen(db, memoir_id, anchor, person_id) => dating
+      some(dating)
+        if dating.anchor() is some(anchor) and is_chosen(db, memoir_id, anchor, person_id) => dating
       else => none
     },
   }

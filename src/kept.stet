@@ -59,6 +59,18 @@ pub spec fn dates(before: State, after: State) -> Bool {
   identical(after.timelines, before.timelines)
 }
 
+// Nothing at all has changed, apart from one memoir's timeline.
+pub spec fn all_but_timeline(before: State, after: State, memoir_id: Text) -> Bool {
+  State { names, memoirs, memberships, memories: rows, timelines, questions, reminders } = after
+  identical((names, memoirs, memberships), (before.names, before.memoirs, before.memberships))
+    and identical(
+      (rows, questions, reminders),
+      (before.memories, before.questions, before.reminders),
+    )
+    and timelines.differs_only_at(before.timelines, memoir_id)
+}
+
+// Every memory but one has the date that it had, and the same rank among those of that date.
 pub spec fn other_dates(before: State, after: State, memoir_id: Text, id: Text) -> Bool {
   every key: (Text, Text) {
     key == (memoir_id, id) or saved_date(after, key.0, key.1) == saved_date(before, key.0, key.1)

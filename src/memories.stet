@@ -1,4 +1,4 @@
-// Writing memories down, correcting them and deleting them.
+// Writing memories down, correcting them, ordering them and deleting them.
 import calls { Edit, Seen }
 import server/backend { Tx, User }
 import ../share/months { Part }
@@ -12,7 +12,7 @@ import ./prompts
 import ./reminders
 import ./sharing
 import ./state { Memory, State }
-import ./timeline { outright }
+import ./timeline { has_arrivals_last, is_swapped, outright }
 
 pub type Title = state.Title
 pub type Story = state.Story
@@ -86,6 +86,15 @@ export mutation write(
   claim if succeeds { is_saved_as(db, user.id, result, details) }
   claim if succeeds and saved_memory(db, user.id, result)?.question_id is some(answered) {
     question_id == answered and access.saved_question(db, user.id, answered)?.settled_at is not none
+  }
+
+  // It goes last among those of its date.
+  claim if succeeds and saved_date(db, user.id, result) is some(new) {
+    every other: Text {
+      if saved_date(old db, user.id, other) is some(was) and was.date() == new.date() {
+        was.order() < new.order()
+      }
+    }
   }
 
   // It takes no other memory's place, and every other has the words, readers and date that it had.
@@ -220,12 +229,13 @@ export mutation delete(user: User, edit db: State, seen: Seen<Saved>) {
   claim if succeeds { db.memories.row((user.id, seen.value.id)) is none }
   claim kept.other_memories(old db, db, user.id, seen.value.id)
 
-  // Every other memory keeps its date. Only one that was dated from this one is dated anew, so
-  // the rest still move with a later correction.
+  // Every other memory keeps its date and its place. Only one that was dated from this one is dated
+  // anew, so the rest still move with a later correction.
   claim every other: Text {
     if succeeds and other != seen.value.id and saved_date(old db, user.id, other) is some(was) {
       saved_date(db, user.id, other) is some(now)
         and now.date() == was.date()
+        and now.order() == was.order()
         and if was.dating.anchor() == seen.value.id {
           now.dating == outright(was.year, was.part)
         } else {
@@ -239,6 +249,31 @@ export mutation delete(user: User, edit db: State, seen: Seen<Saved>) {
   seen.check_unchanged(Saved { id, details: details_of(author.memory(db, id)) })
   db.put_timeline(author.id, author.timeline(db).without(id))
   db.remove_memory(author.id, id)
+}
+
+// Swaps two memories that she saw next to each other, `first` and then `second`.
+export mutation swap(user: User, edit db: State, first: Text, second: Text) {
+  spec was = access.saved_timeline(old db, user.id)
+  claim succeeds
+    == ((old db).memoirs.row(user.id) is not none
+      and was is some(it)
+      and it.can_swap(first, second))
+  claim if succeeds {
+    was is some(before)
+      and access.saved_timeline(db, user.id) is some(after)
+      and is_swapped(before, after, first, second)
+  }
+
+  // It isn't writing, so it leaves alone all that a prompt, a reminder or a newest memory goes by.
+  claim kept.all_but_timeline(old db, db, user.id)
+
+  author = access.storyteller(db, user)
+  timeline = author.timeline(db)
+  if not timeline.can_swap(first, second) {
+    fail calls.invalid("Your book has changed, so nothing was moved. This is its present order.")
+  }
+
+  db.put_timeline(author.id, timeline.with_swap(first, second))
 }
 
 // ## For the claims
@@ -266,13 +301,14 @@ spec fn keeps_the_rest(before: State, after: State, memoir_id: Text, id: Text) -
 }
 
 // Every other memory is still dated as she said, and so agrees with its anchor's new date. None
-// moves unless it's dated from this one.
+// moves unless it's dated from this one, and one whose date comes out different goes last among its
+// new date's.
 spec fn moves_its_followers(before: State, after: State, memoir_id: Text, id: Text) -> Bool {
   was = access.saved_timeline(before, memoir_id) else return false
   now = access.saved_timeline(after, memoir_id) else return false
-  every other, entry in was.entries {
+  has_arrivals_last(was, now) and every other, entry in was.entries {
     now.entries.get(other) is some(date)
       and (other == id or date.dating == entry.dating)
-      and (was.moves_with(other, id) or date.date() == entry.date())
+      and (was.moves_with(other, id) or date == entry)
   }
 }

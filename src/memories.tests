@@ -1,10 +1,14 @@
+import tasks
 import test_tabs { becomes_true, css, role, wait }
-import server/scenarios { TestClient }
+import server/scenarios { TestClient, kill, start }
 import ./cast {
   grandmother, life_of, memoir_of, on, recall, relative_of, remember, years_after, years_before,
+  redating, send_question, titles_for,
 }
 import ./main { play }
 import ./books
+import ./questions
+import ./memoirs
 
 test "she dates memories by year, or before or after another" with scenarios {
   play(() => {
@@ -59,6 +63,114 @@ test "a relative can't write in her memoir" with scenarios {
     (lena, _) = relative_of(grandmother("Rose"), "Lena")
     expect remember(lena, "Forged", :in_year(1960)) fails e
       and e.message == "You haven't started a memoir."
+  })
+}
+
+// ## Her own order
+
+data Fifties {
+  rose: TestClient,
+  lena: TestClient,
+  max: TestClient,
+  farm: Text,
+  quarrel: Text,
+  fair: Text,
+}
+
+// Max reads all three, and Lena all but the quarrel. The farm answers her question.
+fn write_1950() -> Fifties {
+  rose = grandmother("Rose")
+  ((lena, lena_id), (max, max_id)) = (relative_of(rose, "Lena"), relative_of(rose, "Max"))
+  asked = send_question(lena, rose, :home, "Where did you live?")
+  farm = rose.send(Server.memories.write(asked, cast.details("The farm", :in_year(1950), [
+    lena_id,
+    max_id,
+  ])))
+  quarrel = remember(rose, "The quarrel", :in_year(1950), [max_id])
+  fair = remember(rose, "The fair", :in_year(1950), [lena_id, max_id])
+  Fifties { rose, lena, max, farm, quarrel, fair }
+}
+
+fn all_sent_to(
+  reader: TestClient,
+  author: TestClient,
+) -> (books.Book, books.Shelf, questions.Asking) {
+  id = memoir_of(author)
+  (
+    reader.send(Server.books.read(id)),
+    reader.send(Server.books.shelf()),
+    reader.send(Server.questions.mine(id)),
+  )
+}
+
+test "a swap shows only to those who can read both, and isn't writing" with scenarios {
+  play(() => {
+    Fifties { rose, lena, max, farm, quarrel, fair } = write_1950()
+    scenarios.wait(168h)
+    (before, week) = (all_sent_to(lena, rose), rose.send(Server.prompts.this_week()))
+    rose.send(Server.memories.swap(quarrel, fair))
+    expect titles_for(max, rose) == ["The farm", "The fair", "The quarrel"]
+    expect all_sent_to(lena, rose) == before
+
+    rose.send(Server.memories.swap(farm, fair))
+    kill()
+    start([])
+    expect titles_for(max, rose) == ["The fair", "The farm", "The quarrel"]
+    expect titles_for(lena, rose) == ["The fair", "The farm"]
+    (book, shelf, asking) = all_sent_to(lena, rose)
+    expect asking.sent[0].status == :answered(1)
+    expect book.latest == 0 and shelf.books[0].latest_title == "The fair"
+    expect rose.send(Server.prompts.this_week()) == week
+  })
+}
+
+test "nobody else can swap her memories, even with a memoir of their own" with scenarios {
+  play(() => {
+    Fifties { rose, max, farm, quarrel, .. } = write_1950()
+    expect max.send(Server.memories.swap(farm, quarrel)) fails e and e.kind is :not_found
+    max.send(Server.memoirs.start(1990))
+    expect max.send(Server.memories.swap(farm, quarrel)) fails e and e.kind is :invalid
+    expect titles_for(max, rose) == ["The farm", "The quarrel", "The fair"]
+  })
+}
+
+test "a memory keeps its place until its date comes out different" with scenarios {
+  play(() => {
+    Fifties { rose, max, farm, quarrel, fair, .. } = write_1950()
+    opened = rose.send(Server.memories.open(fair)).saved.details
+    rose.send(Server.memories.swap(quarrel, fair))
+    rose.send(Server.memories.swap(farm, fair))
+    _ = rose.send(Server.memories.correct(fair, Edit.of(opened, Details {
+      ..opened,
+      text: "Toffee.",
+    })))
+
+    _ = rose.send(redating(rose, fair, years_after(0, quarrel)))
+    expect titles_for(max, rose) == ["The fair", "The farm", "The quarrel"]
+
+    for year in [1951, 1950] { _ = rose.send(redating(rose, fair, :in_year(year))) }
+    expect titles_for(max, rose) == ["The farm", "The quarrel", "The fair"]
+
+    (dog, cat) = (
+      remember(rose, "The dog", years_after(2, farm)),
+      remember(rose, "The cat", years_after(2, farm)),
+    )
+    rose.send(Server.memories.swap(dog, cat))
+    _ = remember(rose, "The flood", :in_year(1953))
+    _ = rose.send(redating(rose, farm, :in_year(1951)))
+    expect life_of(rose)[3..] == ["1953 The flood", "1953 The cat", "1953 The dog"]
+  })
+}
+
+test "of two swaps at once from the same book, only one is made" with scenarios {
+  play(() => {
+    Fifties { rose, max, farm, quarrel, fair, .. } = write_1950()
+    other = each(Server.memories.swap(farm, quarrel), Server.memories.swap(quarrel, fair))
+    statuses =
+      tasks.map([Server.memories.swap(farm, quarrel), other], call => rose.post_call(call).status())
+    expect statuses.sorted() == [200, 400]
+    expect titles_for(max, rose) == ["The quarrel", "The farm", "The fair"]
+      or (statuses[0] == 400 and titles_for(max, rose) == ["The farm", "The fair", "The quarrel"])
   })
 }
 

@@ -26,9 +26,9 @@ pub spec fn Edition.was_written_as(self, db: State, ids: [Text]) -> Bool {
   }
 }
 
-// Memories go by date, and then by id, which is the order that they were written in.
-pub spec fn Edition.place(self, db: State, id: Text) -> ((Int, Int), Text) {
-  (saved_date(db, @memoir_id, id)?.order() else (0, 0), id)
+// Memories go by date, and then in her order. It's the same in every edition.
+pub spec fn Edition.place(self, db: State, id: Text) -> ((Int, Int, Int), Text) {
+  (saved_date(db, @memoir_id, id)?.order() else (0, 0, 0), id)
 }
 
 pub spec fn Edition.is_printed_as(self, db: State, book: Book) -> Bool {

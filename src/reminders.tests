@@ -3,6 +3,7 @@ import server/scenarios { Checkpoint, checkpoint, kill, last_as_reply, move_cloc
 import ./account { signed_in }
 import ./cast { grandmother, relative_of, remember, send_question }
 import ./main { play }
+import ./memories
 
 fn mails_since(since: Checkpoint) -> Int { since.outgoing_calls("MAIL Rose@example.com").size }
 
@@ -30,6 +31,18 @@ test "a reminder comes a week after her last memory, and doesn't quote the quest
     expect text.contains("Dear Rose")
       and text.contains("https://app.example")
       and not text.contains("afraid")
+  })
+}
+
+test "a swap doesn't put off her reminder" with scenarios {
+  play(() => {
+    rose = grandmother("Rose")
+    (snow, rain) = (remember(rose, "Snow", :in_year(1947)), remember(rose, "Rain", :in_year(1947)))
+    since = checkpoint()
+    let_days_pass(6)
+    rose.send(Server.memories.swap(snow, rain))
+    let_days_pass(1)
+    expect mails_since(since) == 1
   })
 }
 

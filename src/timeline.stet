@@ -13,8 +13,9 @@ pub data MonthOffset { anchor: Text, months: MonthsApart }
 pub type Dating = in_year(Year) | in_part(Year, Part) | relative(Offset) | in_months(MonthOffset)
 
 // `year` and `part` are what the dating comes to. `depth` is one more than the anchor's, so it
-// falls all along a chain of anchors, and no chain can come back to where it began.
-pub data Entry { dating: Dating, year: Year, part: Part? = none, depth: Size }
+// falls all along a chain of anchors, and no chain can come back to where it began. `rank` orders
+// the memories of one date.
+pub data Entry { dating: Dating, year: Year, part: Part? = none, depth: Size, rank: Size = 0 }
 
 // No code can make or save a Timeline with a circle in it, or with a date that disagrees with its
 // anchor.
@@ -60,8 +61,25 @@ pub fn outright(year: Year, part: Part?) -> Dating {
 
 pub fn Entry.date(self) -> Date { Date { year: @year, part: @part } }
 
-// Memories go by this, and then by id, which is the order that they were written in.
-pub fn Entry.order(self) -> (Int, Int) { (@year, months.place_in_year(@part)) }
+// Memories go by this, and then by id. Only those that were saved before there were ranks can tie,
+// and ids put them in the order that they were written.
+pub fn Entry.order(self) -> (Int, Int, Int) { (@year, months.place_in_year(@part), @rank) }
+
+pub fn Timeline.comes_before(self, id: Str, other: Str) -> Bool {
+  @entries.get(id) is some(first)
+    and @entries.get(other) is some(second)
+    and (first.order(), id) < (second.order(), other)
+}
+
+fn Timeline.in_order(self) -> List<Text> {
+  @entries.keys().sorted_by(id => (@entry(id).order(), copy id))
+}
+
+fn Timeline.next_rank(self) -> Size {
+  claim every _, entry in @entries { entry.rank < result }
+
+  (@entries.values().map(entry => entry.rank).max() else 0) + 1
+}
 
 pub fn Timeline.entry(self, id: Str) -> Entry {
   claim @entries.get(id) == result
@@ -94,8 +112,15 @@ pub fn Timeline.with_new(self, id: Str, dating: Dating, today: time.Date) -> Tim
     }
   }
 
+  // It goes last among those of its date.
+  claim if succeeds {
+    every other, entry in @entries {
+      if entry.date() == result.entry(id).date() { result.comes_before(other, id) }
+    }
+  }
+
   var entries = copy @entries
-  entries[id] = entry_for(@entries, id, dating, today)
+  entries[id] = entry_for(@entries, id, dating, today, @next_rank())
   prove all_agree(entries)  // So the type's own test can't fail.
   Timeline { entries }
 }
@@ -117,6 +142,8 @@ pub fn Timeline.with_correction(self, id: Str, dating: Dating, today: time.Date)
     }
   }
 
+  claim if succeeds { has_arrivals_last(self, result) }
+
   // It's refused only for an unknown anchor, a circle, or a memory that it would put out of range
   // or leave with no month to count from.
   claim succeeds
@@ -127,22 +154,58 @@ pub fn Timeline.with_correction(self, id: Str, dating: Dating, today: time.Date)
 
   if dating.anchor() is some(anchor) and @moves_with(anchor, id) { fail Refusal.circular }
   var entries = copy @entries
-  entries[id] = entry_for(entries, id, dating, today)
+  entries[id] = entry_for(entries, id, dating, today, @entry(id).rank)
   for other in @followers(id) {
-    entries[other] = entry_for(entries, other, @entry(other).dating, today) catch :no_month(_) {
+    was = @entry(other)
+    entries[other] = entry_for(entries, other, was.dating, today, was.rank) catch :no_month(_) {
       fail Refusal.month_needed(other)
     }
   }
 
+  prove all_agree(entries)  // So the type's own test can't fail.
+  Timeline { entries }.with_arrivals_last(self)
+}
+
+// Puts each memory whose date has changed last among those of its new date, in the order that they
+// had before.
+fn Timeline.with_arrivals_last(self, before: Timeline) -> Timeline {
+  arrivals = before.in_order().filter(id => @entry(id).date() != before.entry(id).date())
+  first_rank = before.next_rank()
+  var entries = copy @entries
+  for at, id in arrivals { entries[id].rank = first_rank + at }
   prove all_agree(entries)  // So the type's own test can't fail.
   Timeline { entries }
 }
 
 // Lists the other memories that are dated from this one, each after its own anchor.
 fn Timeline.followers(self, id: Str) -> List<Text> {
-  @entries.keys()
+  @in_order()
     .filter(other => other != id and @moves_with(other, id))
     .sorted_by(other => @entry(other).depth)
+}
+
+// Whether they have the same date, and `second` comes straight after `first`.
+pub fn Timeline.can_swap(self, first: Str, second: Str) -> Bool {
+  @comes_before(first, second)
+    and @entry(first).date() == @entry(second).date()
+    and not @entries.any((id, _) => @comes_before(first, id) and @comes_before(id, second))
+}
+
+pub fn Timeline.with_swap(self, first: Str, second: Str) -> Timeline {
+  require @can_swap(first, second)
+  claim is_swapped(self, result, first, second)
+
+  // Ranks may tie, so it isn't enough to exchange them. `first` and the rest of its date make room.
+  displaced = @entry(first)
+  var entries = copy @entries
+  for id, entry in @entries {
+    if entry.date() == displaced.date() and not @comes_before(id, first) {
+      entries[id].rank = if id == second { displaced.rank + 1 } else { entry.rank + 2 }
+    }
+  }
+
+  prove all_agree(entries)  // So the type's own test can't fail.
+  Timeline { entries }
 }
 
 // A memory that was dated from the one that goes takes the date that it had as its own.
@@ -179,7 +242,13 @@ fn Entry.freed_from(self, anchor: Str) -> Entry {
   Entry { ..self, dating: if is_tied { outright(@year, @part) } else { @dating } }
 }
 
-fn entry_for(entries: Map<Text, Entry>, id: Str, dating: Dating, today: time.Date) -> Entry {
+fn entry_for(
+  entries: Map<Text, Entry>,
+  id: Str,
+  dating: Dating,
+  today: time.Date,
+  rank: Size,
+) -> Entry {
   (date, depth): (Date, Int) = match dating {
     :in_year(year) => (Date { year }, 0)
     :in_part(year, part) => (Date { year, part }, 0)
@@ -194,7 +263,7 @@ fn entry_for(entries: Map<Text, Entry>, id: Str, dating: Dating, today: time.Dat
     }
   }
 
-  Entry { dating, year: check_year(id, date, today), part: date.part, depth }
+  Entry { dating, year: check_year(id, date, today), part: date.part, depth, rank }
 }
 
 // Returns the date's year, unless the date is too long ago or hasn't begun.
@@ -208,6 +277,34 @@ fn check_year(id: Str, date: Date, today: time.Date) -> Year {
 }
 
 // ## Proofs
+
+// Of two memories with the same date, one that has just come to it follows one that had it already.
+// Otherwise they're in the order that they were.
+pub spec fn has_arrivals_last(before: Timeline, after: Timeline) -> Bool {
+  every a, a_was in before.entries {
+    every b, b_was in before.entries {
+      if after.entries.get(a) is some(a_now)
+          and after.entries.get(b) is some(b_now)
+          and a_now.date() == b_now.date() {
+        (a_moved, b_moved) = (a_now.date() != a_was.date(), b_now.date() != b_was.date())
+        after.comes_before(a, b)
+          == if a_moved == b_moved { before.comes_before(a, b) } else { b_moved }
+      }
+    }
+  }
+}
+
+// Those two have changed places, and every other pair is in the order that it was. No date differs.
+pub spec fn is_swapped(before: Timeline, after: Timeline, first: Str, second: Str) -> Bool {
+  every a: Text {
+    after.entries.get(a)?.dating == before.entries.get(a)?.dating
+      and after.entries.get(a)?.date() == before.entries.get(a)?.date()
+      and every b: Text {
+        is_the_pair = (a == first and b == second) or (a == second and b == first)
+        after.comes_before(a, b) == (before.comes_before(a, b) != is_the_pair)
+      }
+  }
+}
 
 // A year and a part of it, with no limit on the year.
 spec data Meant { year: Int, part: Part? }

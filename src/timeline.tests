@@ -60,7 +60,7 @@ test "a month or a part of the present year is refused until it has begun" {
   }
 }
 
-// ## A slow model, which keeps only the datings and follows each chain from its start
+// ## A slow model, which keeps only the datings and her book, and follows each chain from its start
 
 type Slot = Int where 0 <= it <= 4
 type Gap = Int where -40 <= it <= 40
@@ -70,6 +70,8 @@ type Step =
   | count_years(Slot, Slot, Gap, Part?)
   | count_months(Slot, Slot, MonthsApart)
   | delete(Slot)
+  | swap(Slot, Slot)
+  | swap_with_next(Slot)
 
 const calendar: List<Part> = [
   :january, :february, :march, :april, :may, :june, :july, :august, :september, :october, :november,
@@ -118,6 +120,20 @@ fn model_after(datings: Map<Text, Dating>, id: Str, dating: Dating?) -> Map<Text
   if is_sound { next } else { datings }
 }
 
+const year_runs: List<Part?> = [
+  :early, :january, :february, :march, :april, :may, :june, :mid, :july, :august, :september,
+  :october, :november, :december, :late, none,
+]
+
+// Those that are new or have moved go to the end, and a stable sort then takes each to its date.
+fn book_after(book: [Text], was: Map<Text, Dating>, now: Map<Text, Dating>) -> List<Text> {
+  ids = book.filter(id => now.has(id)) + now.keys().filter(id => not was.has(id))
+  ids.sorted_by(id => model_date(now, id) != model_date(was, id)).sorted_by(id => {
+    date = model_date(now, id) else panic("the model is sound")
+    (date.year, year_runs.find(date.part) else panic("that has every part"))
+  })
+}
+
 fn timeline_after(timeline: Timeline, id: Str, dating: Dating?) -> Timeline {
   wanted = dating else return timeline.without(id)
   if timeline.entries.has(id) { return timeline.with_correction(id, wanted, today) }
@@ -132,21 +148,92 @@ const opening: List<Step> = [
   :count_months(3, 2, -3),
 ]
 
-test "any run of changes gives the dates that the model does" (steps: List<Step>) {
-  var timeline = Timeline {}, datings = Map<Text, Dating>()
-  for step in opening + steps {
-    (slot, dating): (Slot, Dating?) = match step {
-      :set_year(changed, gap, part) => (changed, some(outright(1990 + gap, part)))
-      :count_years(changed, anchor, gap, part) =>
-        (changed, some(:relative(Offset { anchor: "{anchor}", years: gap, part })))
-      :count_months(changed, anchor, gap) =>
-        (changed, some(:in_months(MonthOffset { anchor: "{anchor}", months: gap })))
-      :delete(changed) => (changed, none)
+fn compare_over(steps: [Step]) {
+  var timeline = Timeline {}, datings = Map<Text, Dating>(), book = List<Text>()
+  for step in steps {
+    match step {
+      :swap(slot, _) | :swap_with_next(slot) => {
+        (first, next) = (Text("{slot}"), book.find("{slot}").map(at => at + 1))
+        second: Text = if step is :swap(_, other) {
+          "{other}"
+        } else {
+          book.get(next else 0) else ""
+        }
+
+        is_allowed = next is some(at)
+          and book.get(at) == second
+          and model_date(datings, first) == model_date(datings, second)
+        expect timeline.can_swap(first, second) == is_allowed
+        if is_allowed and next is some(at) {
+          book.swap(at - 1, at)
+          timeline = timeline.with_swap(first, second)
+        }
+      }
+      :set_year(slot, _, _)
+          | :count_years(slot, _, _, _)
+          | :count_months(slot, _, _)
+          | :delete(slot) => {
+        next = model_after(datings, "{slot}", dating_of(step))
+        book = book_after(book, datings, next)
+        datings = next
+        timeline = timeline_after(timeline, "{slot}", dating_of(step)) catch _ { copy timeline }
+      }
     }
 
-    datings = model_after(datings, "{slot}", dating)
-    timeline = timeline_after(timeline, "{slot}", dating) catch _ { copy timeline }
-    expect timeline.entries.size == datings.size
+    expect timeline.in_order() == book
     for id, entry in timeline.entries { expect model_date(datings, id) == entry.date() }
+  }
+}
+
+fn dating_of(step: Step) -> Dating? {
+  match step {
+    :set_year(_, gap, part) => outright(1990 + gap, part)
+    :count_years(_, anchor, years, part) => :relative(Offset { anchor: "{anchor}", years, part })
+    :count_months(_, anchor, gap) => :in_months(MonthOffset { anchor: "{anchor}", months: gap })
+    else => none
+  }
+}
+
+test "any run of changes gives the dates and the order that the model does" (steps: List<Step>) {
+  compare_over(opening + steps)
+}
+
+// Keeps a step to two years and two months, so that memories often share a date.
+fn crowded(step: Step) -> Step {
+  match step {
+    :set_year(slot, gap, _) => :set_year(slot, gap % 2, :december)
+    :count_years(slot, anchor, gap, _) => :count_years(slot, anchor, gap % 2, :december)
+    :count_months(slot, anchor, gap) => :count_months(slot, anchor, gap % 2)
+    else => step
+  }
+}
+
+test "and so does one in which most memories share a date" (steps: List<Step>) {
+  same_month = List.filled_by(4, slot => Step.count_months(slot + 1, 0, 0))
+  compare_over([Step.set_year(0, 0, :december)] + same_month + steps.map(crowded))
+}
+
+test "memories that come to one date from several keep the order that they had" {
+  compare_over([
+    :set_year(0, 0, :december),
+    :count_months(1, 0, 1),
+    :count_years(2, 1, 0, :february),
+    :count_years(3, 0, 1, :february),
+    :count_months(4, 0, -1),
+    :swap_with_next(2),
+    :set_year(0, 1, :january),
+    :set_year(0, 0, :december),
+    :set_year(0, 2, :january),
+  ])
+}
+
+test "two of several that were saved with no ranks can be swapped" {
+  old_entry = Entry { dating: :in_year(1950), year: 1950, depth: 0 }
+  var ids: List<Text> = ["a", "b", "c", "d"]
+  var timeline = Timeline { entries: Map.of(ids, id => (id, old_entry)) }
+  for at in [each(0, 1, 2), each(0, 1, 2)] {
+    timeline = timeline.with_swap(ids[at], ids[at + 1])
+    ids.swap(at, at + 1)
+    expect timeline.in_order() == ids
   }
 }

@@ -88,7 +88,9 @@ view Followers(opened: Opened, date: Date?) {
       :moves(moves) => {
         <strong>"These will move with it:"</strong>
         <ul>
-          for it in moves { <li>"{it.title}, from {it.from.phrase()} to {it.to.phrase()}"</li> }
+          for it in moves {
+            <li>"{it.title}, from {it.from.phrase()} to {it.to.phrase()}"</li>
+          }
         </ul>
       }
     }

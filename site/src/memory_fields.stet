@@ -31,8 +31,16 @@ pub view MemoryFields(edit draft: Draft<Details>, choices: Choices, children: vi
 
 // This is none until the fields make a date.
 pub fn date_in(draft: Draft<Details>, anchors: [Anchor]) -> Date? {
-  given = Given { when: try draft.when.value(), unit: try draft.unit.value(), part: draft.part.value() }
-  date_preview.date_meant(given, Map.of(anchors, it => (it.id, Date { year: it.year, part: it.part })))
+  given = Given {
+    when: try draft.when.value(),
+    unit: try draft.unit.value(),
+    part: draft.part.value(),
+  }
+
+  date_preview.date_meant(
+    given,
+    Map.of(anchors, it => (it.id, Date { year: it.year, part: it.part })),
+  )
 }
 
 view WhenFields(edit draft: Draft<Details>, choices: Choices) {
@@ -43,7 +51,9 @@ view WhenFields(edit draft: Draft<Details>, choices: Choices) {
 
   if not choices.anchors.is_empty() or @is_counted {
     <div class="row">
-      <label><input type="radio" value="in_year" checked={edit @draft.when}/>"I know the year"</label>
+      <label>
+        <input type="radio" value="in_year" checked={edit @draft.when}/>"I know the year"
+      </label>
       <label>
         <input type="radio" value="relative" checked={edit @draft.when}/>
         "Count from another memory"
@@ -51,7 +61,11 @@ view WhenFields(edit draft: Draft<Details>, choices: Choices) {
     </div>
   }
   if @is_counted {
-    <RelationFields relation={edit @draft.when.relative} unit={edit @draft.unit} anchors={choices.anchors}/>
+    <RelationFields
+      relation={edit @draft.when.relative}
+      unit={edit @draft.unit}
+      anchors={choices.anchors}
+    />
   } else {
     <Field label="Year" class="year" inputmode="numeric" value={edit @draft.when.in_year} required/>
   }
@@ -111,7 +125,12 @@ view RelationFields(edit relation: Draft<Relation>, edit unit: Draft<Unit>, anch
         </select>
       </label>
     </div>
-    <Field label="How many {@unit.text()}" inputmode="numeric" value={edit @relation.years} required/>
+    <Field
+      label="How many {@unit.text()}"
+      inputmode="numeric"
+      value={edit @relation.years}
+      required
+    />
     <div>
       <label>
         "Before or after"
