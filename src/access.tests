@@ -7,7 +7,7 @@ import ../share/subjects { Subject }
 import ./account { joined, reset_password, sign_out }
 import ./cast {
   answer, details, grandmother, memoir_of, redating, relative_of, remember, send_question,
-  years_after,
+  months_after, on, recall, years_after,
 }
 import ./family
 import ./main { play }
@@ -49,7 +49,8 @@ fn set_up_family(name: Str) -> Customer {
 
   move = remember(author, "The move of {name}", :in_year(1960), [kin_id, leaver_id])
   _ = remember(author, "The shop of {name}", years_after(2, move), [leaver_id])
-  _ = answer(author, send_question(kin, author, :food, "Did {name} cook?"), "Soup", [kin_id])
+  soup = answer(author, send_question(kin, author, :food, "Did {name} cook?"), "Soup", [kin_id])
+  author.send(Server.memories.swap(move, soup))
   mistake = author.send(Server.memories.open(remember(author, "A slip of {name}", :in_year(1970))))
   author.send(Server.memories.delete(Seen.of(mistake.saved)))
   _ = send_question(kin, author, :home, "Why did {name} move?")
@@ -143,7 +144,8 @@ test "nobody but its readers can tell that a memory exists" with scenarios {
     outsiders: List<TestClient> = [copy max, joined("Eve"), anonymous()]
     _ = worlds.secretly(owner: lena, outsiders: outsiders, () => rose.post_call(secret))
     for at, outsider in outsiders { reset_someone(outsider, "Kim{at}") }
-    _ = remember(rose, "Paris", :in_year(1968), [max_id])
+    paris = remember(rose, "Paris", :in_year(1968), [max_id])
+    rose.send(Server.memories.swap(paris, remember(rose, "Rome", :in_year(1968), [max_id])))
     _ = send_question(max, rose, :travel, "Why Paris?")
   })
 }
@@ -177,6 +179,46 @@ test "a date doesn't show that it's counted from a memory that the reader hasn't
       () => rose.post_call(Server.memories.write(none, details("Paris", :in_year(1968), [max_id]))),
     )
     carry_on(rose, max)
+  })
+}
+
+test "nor does a count of months, or the order that it leaves" with scenarios {
+  set_time_limit(5m)
+  two_worlds.run(play, worlds => {
+    rose = grandmother("Rose")
+    (lena, lena_id) = relative_of(rose, "Lena")
+    hospital = recall(rose, "The hospital", on(:november, 1970))
+    home = details("Coming home", :in_year(1971), [lena_id])
+    _ = worlds.secretly_either(
+      owner: rose,
+      outsiders: [copy lena],
+      () => rose.post_call(
+        Server.memories.write(none, cast.dated(home, months_after(3, hospital)))
+      ),
+      () => rose.post_call(Server.memories.write(none, cast.dated(home, on(:february, 1971)))),
+    )
+    _ = recall(rose, "The garden", on(:february, 1971), [lena_id])
+    carry_on(rose, lena)
+  })
+}
+
+// Lena has a memoir of her own, so that she can try the swap herself.
+test "nobody can tell of a swap unless they can read both memories" with scenarios {
+  set_time_limit(5m)
+  two_worlds.run(play, worlds => {
+    rose = grandmother("Rose")
+    ((lena, lena_id), (max, max_id)) = (relative_of(rose, "Lena"), relative_of(rose, "Max"))
+    lena.send(Server.memoirs.start(1990))
+    _ = remember(rose, "The farm", :in_year(1950), [lena_id, max_id])
+    quarrel = remember(rose, "The quarrel", :in_year(1950), [max_id])
+    fair = remember(rose, "The fair", :in_year(1950), [lena_id, max_id])
+    swapping = Server.memories.swap(quarrel, fair)
+    _ = worlds.secretly(owner: max, outsiders: [copy lena], () => rose.post_call(swapping))
+    _ = lena.post_call(swapping)
+    harvest = remember(rose, "The harvest", :in_year(1950), [lena_id])
+    rose.send(Server.sharing.catch_up(max_id, Seen.of([harvest])))
+    probe(lena, rose, rose.send(Server.memories.open(fair)).saved)
+    carry_on(rose, lena)
   })
 }
 
@@ -260,7 +302,8 @@ test "a reader can't tell whether their memory was moved by a hidden one" with s
 fn carry_on(author: TestClient, outsider: TestClient) {
   author.send(Server.prompts.put_off(send_question(outsider, author, :food, "Soup?")))
   author.send(Server.prompts.decline(send_question(outsider, author, :money, "Your will?")))
-  _ = remember(author, "Snow", :in_year(1947))
+  (snow, ice) = (remember(author, "Snow", :in_year(1947)), remember(author, "Ice", :in_year(1947)))
+  author.send(Server.memories.swap(snow, ice))
   reset_someone(outsider, "Kim")
 }
 
@@ -274,6 +317,7 @@ fn reset_someone(outsider: TestClient, name: Str) {
 fn probe(outsider: TestClient, author: TestClient, saved: Saved) {
   _ = outsider.post_call(Server.memories.correct(saved.id, Edit.of(saved.details, saved.details)))
   _ = outsider.post_call(Server.memories.delete(Seen.of(saved)))
+  _ = outsider.post_call(Server.memories.swap(saved.id, saved.id))
   _ = outsider.post_call(Server.memories.write(none, details("Mine", years_after(1, saved.id))))
   _ = outsider.post_call(Server.sharing.catch_up(memoir_of(author), Seen.of([saved.id])))
 }

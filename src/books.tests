@@ -1,9 +1,10 @@
-import calls { Edit }
+import calls { Edit, Seen }
 import test_tabs { becomes_true, css }
 import server/scenarios { TestClient, anonymous, kill, start }
 import ./account { joined }
 import ./cast {
-  details, grandmother, memoir_of, on, recall, relative_of, remember, years_after, years_before,
+  details, grandmother, memoir_of, months_after, on, recall, relative_of, remember, years_after,
+  years_before,
 }
 import ./main { play }
 import ./memories { Details }
@@ -98,6 +99,35 @@ test "each relative's book has just the memories chosen for them" with scenarios
     maxs.click(css(".volume"))
     expect maxs.texts(css(".chapter h3, .dateline")) == ["1968 · age 26", "Paris"]
     expect not maxs.received_text().contains("affair")
+  })
+}
+
+test "months that are counted from a hidden memory read as a plain date, and outlast it"
+    with scenarios, test_tabs {
+  play(() => {
+    rose = grandmother("Rose")
+    (lena, lena_id) = relative_of(rose, "Lena")
+    hospital = recall(rose, "The hospital", on(:november, 1970))
+    home = recall(rose, "Coming home", months_after(3, hospital), [lena_id])
+    _ = recall(rose, "The garden", on(:february, 1971), [lena_id])
+    expect lena.open_tab("/books/{memoir_of(rose)}").texts(css(".chapter h3, .dateline"))
+      == ["February 1971 · age 29", "Coming home", "February 1971 · age 29", "The garden"]
+
+    // Ida has no hospital, and gives both dates outright.
+    ida = grandmother("Ida")
+    lena.send(Server.family.ask_to_join(memoir_of(ida)))
+    ida.send(Server.family.let_in(lena_id))
+    for title in ["Coming home", "The garden"] {
+      _ = recall(ida, title, on(:february, 1971), [lena_id])
+    }
+
+    plain = Book { ..lena.send(Server.books.read(memoir_of(ida))), storyteller: "Rose" }
+    expect lena.send(Server.books.read(memoir_of(rose))) == plain
+
+    rose.send(Server.memories.delete(Seen.of(rose.send(Server.memories.open(hospital)).saved)))
+    expect lena.send(Server.books.read(memoir_of(rose))) == plain
+    expect rose.send(Server.memories.open(home)).saved.details
+      == Details { ..details("Coming home", :in_year(1971), [lena_id]), part: :february }
   })
 }
 

@@ -17,10 +17,10 @@ import ./state { State }
 import ./timeline { Dating }
 
 // The two may differ in every way about the memories that this person wasn't chosen for: whether
-// they exist, their words, readers and dates, and when she last wrote one. They may also differ in
-// who else reads a memory, and in whether its date is counted from a hidden one.
+// they exist, their words, readers, dates and places, and when she last wrote one. They may also
+// differ in who else reads a memory, and in whether its date is counted from a hidden one.
 pub spec fn look_alike(one: State, other: State, person_id: Text) -> Bool {
-  share_the_rest(one, other) and every memoir_id: Text {
+  share_the_rest(one, other) and share_an_order(one, other, person_id) and every memoir_id: Text {
     every id: Text {
       seen(one, memoir_id, id, person_id) == seen(other, memoir_id, id, person_id)
     }
@@ -35,6 +35,21 @@ spec fn share_the_rest(one: State, other: State) -> Bool {
       one.memoirs.row(id)?.birth_year == other.memoirs.row(id)?.birth_year
         and one.memoirs.row(id)?.closed == other.memoirs.row(id)?.closed
     }
+}
+
+// The ranks that give this order may differ, since they count the hidden memories too.
+spec fn share_an_order(one: State, other: State, person_id: Text) -> Bool {
+  every memoir_id: Text {
+    edition = Edition { memoir_id, reader_id: person_id }
+    every a: Text {
+      every b: Text {
+        if edition.has(one, a) and edition.has(one, b) {
+          (edition.place(one, a) < edition.place(one, b))
+            == (edition.place(other, a) < edition.place(other, b))
+        }
+      }
+    }
+  }
 }
 
 // All that a reader may know of a memory.
@@ -223,6 +238,22 @@ pub fn deleting_is_unseen(
   spec before = db
   memories.delete(user, edit db, doomed) catch _ { return proof_only(true) }
   prove share_the_rest(before, db)
+  proof_only(look_alike(before, db, person_id))
+}
+
+pub fn swapping_is_unseen(
+  edit db: State,
+  user: User,
+  first: Text,
+  second: Text,
+  person_id: Text,
+) -> ProofOnly<Bool> fails nothing {
+  proved require not (is_chosen(db, user.id, first, person_id)
+    and is_chosen(db, user.id, second, person_id))
+  claim result
+
+  spec before = db
+  memories.swap(user, edit db, first, second) catch _ { return proof_only(true) }
   proof_only(look_alike(before, db, person_id))
 }
 

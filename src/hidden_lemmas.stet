@@ -6,8 +6,12 @@ spec fn editions_agree(one: State, other: State, edition: Edition) -> Bool {
   every id: Text {
     edition.has(one, id) == edition.has(other, id)
       and if edition.has(one, id) {
-        edition.place(one, id) == edition.place(other, id)
-          and edition.page(one, id) == edition.page(other, id)
+        edition.page(one, id) == edition.page(other, id) and every next: Text {
+          if edition.has(one, next) {
+            (edition.place(one, id) < edition.place(one, next))
+              == (edition.place(other, id) < edition.place(other, next))
+          }
+        }
       }
   }
 }
