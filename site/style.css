@@ -31,6 +31,7 @@ p.alert { max-width: none }
 .brand { font-family: var(--font-book); font-size: 1.2rem }
 .lead { font-size: 1.2rem; line-height: 1.55; color: var(--muted-foreground) }
 input.year { width: 7rem }
+select.part { max-width: 18.25rem }
 
 /* A name may be a hundred letters with no space in it. */
 .asker, .person strong, .reader-boxes span, .readers, .dedication, .lead, .alert, dialog, .toasts { overflow-wrap: anywhere }
@@ -70,7 +71,7 @@ fieldset[name=code] { display: contents }
 .year-meant:empty { position: absolute }
 
 @media (width < 42rem) {
-  .relation { grid-template-columns: 1fr 1fr }
+  .relation { grid-template-columns: 6.5rem 1fr }
   .relation > :nth-child(n + 3) { grid-column: 1 / -1 }
 }
 
@@ -93,6 +94,16 @@ fieldset[name=code] { display: contents }
 .dateline { font-size: 0.9rem; color: var(--muted-foreground); overflow-wrap: anywhere }
 .asked { padding-inline-start: 0.9rem; border-inline-start: 2px solid var(--primary-text); font-family: var(--font-book); font-size: 1.05rem; color: var(--muted-foreground); overflow-wrap: anywhere }
 .readers { display: inline-flex; align-items: center; gap: 0.45rem; font-size: 0.9rem; color: var(--muted-foreground) }
+
+/* Each button has a column of its own, so a second press never lands on the other. */
+.actions:has(button) { display: grid; grid-template-columns: repeat(3, 1fr); gap: 0.25rem }
+.actions > .later { grid-column: 2 }
+.actions > a { grid-column: 3 }
+
+@media (width < 42rem) {
+  .actions:has(button) { flex-basis: 100% }
+  .actions:has(button) > * { min-height: 2.6rem; padding-inline: 0.3rem }
+}
 
 @media screen {
   .book { padding: 3.5rem clamp(1rem, 4vw, 3rem); background: var(--card); border: 1px solid var(--border); border-radius: var(--radius); box-shadow: 0 1px 2px #0000000d, 0 12px 32px -16px #3b1d1026 }

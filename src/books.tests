@@ -68,6 +68,7 @@ test "a year runs from early to late, and ends with what has only a year"
         "December 1962 · age 20", "Early 1963 · age 21", "June 1963 · age 21", "Mid 1963 · age 21",
         "July 1963 · age 21", "Late 1963 · age 21", "1963 · age 21",
       ]
+      expect tab.count(css("article button")) == 0
     }
 
     sharing = rose.open_tab("/family/{lena_id}")

@@ -174,6 +174,86 @@ test "of two swaps at once from the same book, only one is made" with scenarios 
   })
 }
 
+test "her book offers Earlier and Later where there's a neighbor of the same date"
+    with scenarios, test_tabs {
+  play(() => {
+    Fifties { rose, max, .. } = write_1950()
+    _ = recall(rose, "Christmas", on(:december, 1950))
+    (hers, his) = (rose.open_tab("/book"), max.open_tab("/books/{memoir_of(rose)}"))
+    expect hers.texts(css("article h3, article button")) == [
+      "Christmas", "The farm", "Later", "The quarrel", "Earlier", "Later", "The fair", "Earlier",
+    ]
+    expect his.count(css("article button")) == 0
+
+    hers.click("Earlier: The fair")
+    expect hers.is_visible("“The fair” now comes before “The quarrel”.")
+    expect hers.is_focused("Earlier: The fair")
+    hers.click("Earlier: The fair")
+    expect hers.texts(css("article h3")) == ["Christmas", "The fair", "The farm", "The quarrel"]
+    expect hers.is_focused("Later: The fair")
+    hers.click("Later: The farm")
+    expect becomes_true(
+      3s,
+      () => his.texts(css("article h3")) == ["The fair", "The quarrel", "The farm"],
+    )
+
+    hers.set_printing(true)
+    expect hers.texts(css("article h3, article button"))
+      == ["Christmas", "The fair", "The quarrel", "The farm"]
+  })
+}
+
+test "a book that's out of date moves nothing, and then shows the present order"
+    with scenarios, test_tabs {
+  play(() => {
+    Fifties { rose, max, farm, quarrel, fair, .. } = write_1950()
+    tab = rose.open_tab("/book")
+    tab.set_network(:late_request(2s))
+    tab.click("Earlier: The fair")
+    rose.send(Server.memories.swap(quarrel, fair))
+    rose.send(Server.memories.swap(farm, fair))
+    expect becomes_true(
+      10s,
+      () => tab.is_visible(
+        "Your book has changed, so nothing was moved. This is its present order."
+      ),
+    )
+    expect tab.texts(css("article h3")) == ["The fair", "The farm", "The quarrel"]
+    expect titles_for(max, rose) == ["The fair", "The farm", "The quarrel"]
+  })
+}
+
+test "on a phone, the memory that she moves stays where it is on the screen"
+    with scenarios, test_tabs {
+  set_time_limit(2m)
+  play(() => {
+    rose = grandmother("Rose")
+    for (title, year, lines) in [
+      ("Snow", 1947, 40), ("Farm", 1950, 60), ("Quarrel", 1950, 90), ("Fair", 1950, 2),
+      ("Flood", 1953, 40),
+    ] {
+      _ = rose.send(Server.memories.write(none, Details {
+        ..cast.details(title, :in_year(year)),
+        text: "So it went.\n".repeat(lines),
+      }))
+    }
+
+    tab = rose.open_tab("/book")
+    tab.resize(360, 740)
+    for button in ["Earlier: Fair", "Earlier: Fair", "Later: Fair"] {
+      tab.focus(button)
+      top = tab.bounding_box("Change Fair").y
+      tab.click(button)
+      wait(1s)
+      expect 0.0 < top < 740.0 and (tab.bounding_box("Change Fair").y - top).abs() <= 1.0
+    }
+
+    expect tab.bounding_box("Earlier: Fair").x == tab.bounding_box("Earlier: Quarrel").x
+    expect tab.texts(css("article h3")) == ["Snow", "Farm", "Fair", "Quarrel", "Flood"]
+    expect not tab.overflows_horizontally(css("html"))
+  })
+}
+
 // ## Through the page
 
 test "she writes a memory, counts its date from another, and ticks a reader"

@@ -89,7 +89,7 @@ view PartField(edit part: Draft<Part?>) {
   <div>
     <label>
       "Month or time of year"
-      <select value={edit @part}>
+      <select class="part" value={edit @part}>
         <option value="">"Just the year"</option>
         <optgroup label="Month">
           for it in Part.all if months.month_of(it) is not none {
