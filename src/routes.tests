@@ -1,7 +1,9 @@
 // Plays generated steps on the real server and on a plain model of NOTES.md, and compares what each
 // person is shown. The proofs are about calls that succeed, so this also checks which ones do.
 import calls { Edit, Seen }
+import time
 import server/scenarios { TestClient, kill, move_clock, start, wait }
+import ../share/months { Part }
 import ../share/subjects { Subject }
 import ./account { AccountStep, signed_in }
 import ./cast { grandmother, memoir_of, relative_of, send_question, years_after, years_before }
@@ -13,7 +15,7 @@ import ./memories { Details }
 type Kin = lena | max
 type Slot = Int where 0 <= it <= 4
 type Gap = Int where -30 <= it <= 30
-type Date = from_2000(Gap) | from_memory(Slot, Gap)
+type Date = from_2000(Gap, Part?) | from_memory(Slot, Gap, Part?) | months_from(Slot, Gap)
 data Form { date: Date, for_lena: Bool, for_max: Bool }
 
 type Step =
@@ -21,6 +23,7 @@ type Step =
   | answer(Slot, Form)
   | correct(Slot, Form)
   | delete(Slot)
+  | swap(Slot, Slot?)  // With no second Slot, it's the next in her book.
   | tick(Slot, Kin, Bool)
   | catch_up(Kin)
   | remove(Kin)
@@ -41,8 +44,17 @@ type Steps = List<Step> where it.size <= 24
 
 // ## The model
 
-// A memory with no anchor is `years` after the year 0.
-data Note { id: Text, number: Int, anchor: Text?, years: Int, readers: List<Kin>, answers: Int? }
+// A memory with no anchor is `distance` years after the year 0.
+data Note {
+  id: Text = "",
+  number: Int,
+  anchor: Text? = none,
+  distance: Int,
+  is_in_months: Bool = false,
+  part: Part? = none,
+  readers: List<Kin>,
+  answers: Int? = none,
+}
 
 data Query {
   id: Text,
@@ -55,6 +67,7 @@ data Query {
 
 data Model {
   notes: List<Note> = [],
+  order: List<Text> = [],  // Her book, by id.
   queries: List<Query> = [],
   members: List<Kin> = [:lena, :max],
   stopped: List<Kin> = [],
@@ -68,21 +81,59 @@ data Model {
 fn title(number: Int) -> Text { " Title  {number} " }
 fn story(number: Int) -> Text { "\n\t e\u{301} {number}\r\n\n" }
 
-// This is none if the chain of anchors goes round in a circle.
-fn Model.year(self, note: Note) -> Int? {
-  var at = copy note, total = 0
-  for _ in 0..=@notes.size {
-    total += at.years
-    anchor = copy (at.anchor else return total)
-    at = try @notes.first_where(other => other.id == anchor)
+const calendar: List<Part> = [
+  :january, :february, :march, :april, :may, :june, :july, :august, :september, :october, :november,
+  :december,
+]
+
+const year_runs: List<Part?> = [
+  :early, :january, :february, :march, :april, :may, :june, :mid, :july, :august, :september,
+  :october, :november, :december, :late, none,
+]
+
+// This is none if the chain of anchors goes round in a circle, or counts from a missing month.
+fn Model.date(self, note: Note, links: Int = 0) -> (Int, Part?)? {
+  anchor = note.anchor else return (note.distance, note.part)
+  if links > @notes.size { return none }
+  (year, part) = try @date(try @notes.first_where(other => other.id == anchor), links: links + 1)
+  if not note.is_in_months { return (year + note.distance, note.part) }
+  first = try time.Date.of(year, (try calendar.find(try part)) + 1, 1)
+  counted = try first.plus_months(note.distance)
+  (counted.year, calendar[counted.month - 1])
+}
+
+fn Model.year(self, note: Note) -> Int? { @date(note)?.0 }
+
+fn Model.date_of(self, id: Str) -> (Int, Part?)? {
+  @date(try @notes.first_where(it => it.id == id))
+}
+
+fn Model.has_happened(self, year: Int, part: Part?) -> Bool {
+  today = time.Date { year: 2027, month: 3, day: 1 }.plus_days(@day) else panic("that's soon")
+  month = match part {
+    none | some(:early) => 1
+    some(:mid) => 5
+    some(:late) => 9
+    some(named) => (calendar.find(named) else panic("that's a month")) + 1
   }
 
-  none
+  1800 <= year < 2027 or (year == 2027 and month <= today.month)
 }
 
 fn Model.is_sound(self) -> Bool {
-  @notes.all(note => @year(note) is some(year) and 1800 <= year <= 2027)
+  @notes.all(note => @date(note) is some((year, part)) and @has_happened(year, part))
     and @notes.all(note => note.readers.all(kin => @members.has(kin)))
+}
+
+// Those that are new or have moved go to the end, and a stable sort then takes each to its date.
+fn Model.order_after(self, before: Model) -> List<Text> {
+  ids = @notes.map(note => note.id)
+  (@order.filter(id => ids.has(id)) + ids.filter(id => not @order.has(id)))
+    .sorted_by(id => @date_of(id) != before.date_of(id))
+    .sorted_by(id => {
+      (year, part) = @date_of(id) else panic("the model is sound")
+      (year, year_runs.find(part) else panic("that has every part"))
+    })
 }
 
 fn Model.is_closed(self, subject: Subject) -> Bool { @is_war_closed and subject == :war }
@@ -91,19 +142,19 @@ fn Model.is_waiting(self, query: Query) -> Bool {
   not query.is_settled and not @is_closed(query.subject)
 }
 
-// A page's title, text and year, the title that it's dated from, and its question.
-type Printed = (Text, Text, Int, Text?, (Text, Text)?)
+// A page's title, text and date, the title that it's dated from, and its question.
+type Printed = (Text, Text, (Int, Part?), Text?, (Text, Text)?)
 
 // Her own book has no `reader`.
 fn Model.book(self, reader: Kin?) -> List<Printed> {
   notes = @notes.filter(note => Kin.all.all(kin => reader != kin or note.readers.has(kin)))
   notes
-    .sorted_by(note => @year(note) else 0)
+    .sorted_by(note => @order.find(note.id) else panic("her book has every memory"))
     .map(
       note => (
         title(note.number),
         story(note.number),
-        @year(note) else panic("the model is sound"),
+        @date(note) else panic("the model is sound"),
         notes.first_where(other => note.anchor == other.id).map(anchor => title(anchor.number)),
         if note.answers is some(at) and not @is_closed(@queries[at].subject) {
           some(@queries[at].as_sent)
@@ -138,26 +189,51 @@ fn Cast.id(self, kin: Kin) -> Text { @kin[Int(kin)].1 }
 
 fn filled_in(model: Model, form: Form, number: Int) -> Note {
   readers = Kin.all.filter(kin => if kin is :lena { form.for_lena } else { form.for_max })
-  (anchor, years): (Text?, Int) = match form.date {
-    :from_memory(slot, gap) if not model.notes.is_empty() =>
-      (some(model.notes[slot % model.notes.size].id), gap)
-    :from_memory(_, gap) | :from_2000(gap) => (none, 2000 + gap)
+  anchor = if form.date is :from_memory(slot, _, _) | :months_from(slot, _)
+      and not model.notes.is_empty() {
+    some(model.notes[slot % model.notes.size].id)
+  } else {
+    none
   }
 
-  Note { id: "", number, anchor, years, readers, answers: none }
+  match form.date {
+    :from_memory(_, gap, part) if anchor is not none => Note {
+      number,
+      anchor,
+      distance: gap,
+      part,
+      readers,
+    }
+    :months_from(_, gap) if anchor is not none => Note {
+      number,
+      anchor,
+      distance: gap,
+      is_in_months: true,
+      readers,
+    }
+    :from_2000(gap, part) | :from_memory(_, gap, part) => Note {
+      number,
+      distance: 2000 + gap,
+      part,
+      readers,
+    }
+    :months_from(_, gap) => Note { number, distance: 2000 + gap, readers }
+  }
 }
 
 fn Cast.details(self, note: Note) -> Details {
   when: When = match note.anchor {
-    none => :in_year(note.years)
-    some(id) if note.years < 0 => years_before(-note.years, id)
-    some(id) => years_after(note.years, id)
+    none => :in_year(note.distance)
+    some(id) if note.distance < 0 => years_before(-note.distance, id)
+    some(id) => years_after(note.distance, id)
   }
 
   Details {
     title: title(note.number),
     text: story(note.number),
     when,
+    unit: if note.is_in_months { :months } else { :years },
+    part: note.part,
     readers: note.readers.map(kin => @id(kin)),
   }
 }
@@ -191,7 +267,7 @@ fn Cast.take_step(edit self, model: Model, step: Step, number: Int) -> Model {
       next.notes.push(note)
       next.notes[model.notes.size].id = accepts(@rose, call, next.is_sound()) else return model
     }
-    :correct(_, _) | :delete(_) | :tick(_, _, _) if model.notes.is_empty() => {}
+    :correct(_, _) | :delete(_) | :swap(_, _) | :tick(_, _, _) if model.notes.is_empty() => {}
     :correct(slot, form) => {
       at = slot % model.notes.size
       was = model.notes[at]
@@ -208,9 +284,17 @@ fn Cast.take_step(edit self, model: Model, step: Step, number: Int) -> Model {
 
       for edit note in next.notes {
         if note.anchor != gone.id { continue }
-        note.years = model.year(note) else panic("the model is sound")
-        note.anchor = none
+        (year, part) = model.date(note) else panic("the model is sound")
+        note = Note { ..note, anchor: none, distance: year, is_in_months: false, part }
       }
+    }
+    :swap(slot, other) => {
+      (at, to) =
+        (slot % model.order.size, (other.map(it => Int(it)) else slot + 1) % model.order.size)
+      (first, second) = (model.order[at], model.order[to])
+      is_allowed = to == at + 1 and model.date_of(first) == model.date_of(second)
+      _ = accepts(@rose, Server.memories.swap(first, second), is_allowed) else return model
+      next.order.swap(at, to)
     }
     :tick(slot, kin, may_read) => {
       at = slot % model.notes.size
@@ -318,6 +402,7 @@ fn Cast.take_step(edit self, model: Model, step: Step, number: Int) -> Model {
     }
   }
 
+  next.order = next.order_after(model)
   next
 }
 
@@ -325,12 +410,13 @@ fn Cast.take_step(edit self, model: Model, step: Step, number: Int) -> Model {
 
 fn printed(page: books.Page) -> Printed {
   anchor = page.counted_from.map(phrase => Text((phrase.cut_text("“").1 else "").cut_text("”").0))
-  (page.title, page.text, page.year, anchor, page.asked.map(it => (it.asker, it.text)))
+  (page.title, page.text, (page.year, page.part), anchor, page.asked.map(it => (it.asker, it.text)))
 }
 
 fn Cast.expect_books(self, model: Model) {
   own = @rose.send(Server.books.mine())
   expect own.pages.map(it => printed(it.page)) == model.book(none)
+  expect @rose.send(Server.memories.choices()).anchors.map(it => it.id) == model.order
   for note in model.notes {
     page = own.pages.first_where(it => it.id == note.id) else panic("her book has every memory")
     expect page.readers.map(at => own.relatives[at])
@@ -373,15 +459,16 @@ fn Cast.expect_stops(self, model: Model) {
   }
 }
 
-// Each run begins with a chain of three memories and three questions, so that most steps do
-// something.
+// Each run begins with three questions and a chain of four memories, three of which share a date,
+// so that most steps do something.
 const opening: List<Step> = [
   :ask(:lena, true),
   :ask(:max, false),
   :ask(:lena, false),
-  :answer(0, Form { date: :from_2000(-30), for_lena: true, for_max: true }),
-  :write(Form { date: :from_memory(0, 2), for_lena: true, for_max: false }),
-  :write(Form { date: :from_memory(1, -2), for_lena: true, for_max: true }),
+  :answer(0, Form { date: :from_2000(-30, :december), for_lena: true, for_max: true }),
+  :write(Form { date: :from_memory(0, 2, :june), for_lena: true, for_max: false }),
+  :write(Form { date: :from_memory(1, -2, :december), for_lena: true, for_max: true }),
+  :write(Form { date: :months_from(1, -18), for_lena: false, for_max: true }),
 ]
 
 fn compare_over(steps: [Step]) {
@@ -405,4 +492,17 @@ test "the server accepts, refuses and shows what the model does" (steps: Steps) 
 
 test "a question that's put off is still there after more than a month" with scenarios {
   compare_over([Step.put_off(1), :decline(2)] + List.filled(8, Step.pass_four_days))
+}
+
+test "her order outlasts a restart, and a correction that moves some of it" with scenarios {
+  compare_over([
+    :swap(1, none),
+    :swap(0, none),
+    :swap(0, 2),
+    :crash,
+    :correct(0, Form { date: :from_2000(-29, :december), for_lena: true, for_max: true }),
+    :correct(1, Form { date: :from_memory(0, 2, :mid), for_lena: true, for_max: true }),
+    :correct(1, Form { date: :months_from(0, 19), for_lena: true, for_max: true }),
+    :delete(1),
+  ])
 }
