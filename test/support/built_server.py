@@ -8,6 +8,7 @@ import subprocess
 import time
 
 LONGEST_TEXT = "🌹" * 50_000
+PASSWORD = "plum dumplings 1950"
 
 
 class Person:
@@ -49,9 +50,15 @@ def mailed_codes():
 
 def join(name, email=None):
     person, earlier = Person(), len(mailed_codes())
-    account = {"name": name, "email": email or f"{name}@example.com", "password": "plum dumplings 1950"}
+    account = {"name": name, "email": email or f"{name}@example.com", "password": PASSWORD}
     person.call("account/join", **account, code=None)
     person.call("account/join", **account, code=wait_for(lambda: mailed_codes()[earlier:])[0])
+    return person
+
+
+def signed_in(name):
+    person = Person()
+    person.call("account/sign_in", email=f"{name}@example.com", password=PASSWORD)
     return person
 
 

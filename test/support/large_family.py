@@ -76,8 +76,10 @@ def check(letter, text):
         pages = author.call("books/mine")["pages"]
         assert [len(page["readers"]) for page in pages] == [len(relatives)] * MAX_MEMORIES
         author.call("memories/correct", id=first_id, change={"was": memory, "now": {**memory, "when": {"in_year": 1950}}})
+        author.call("memories/swap", first=pages[1]["id"], second=pages[2]["id"])
         author.call("sharing/choose", id=first_id, person_id=sam_id, may_read=False)
         rows = author.call("sharing/for_relative", person_id=sam_id)["rows"]
+        assert [row["id"] for row in rows[1:4]] == [pages[at]["id"] for at in [2, 1, 3]]
         assert [row["is_chosen"] for row in rows] == [False] + [True] * (MAX_MEMORIES - 1)
 
         author.call("family/remove", person_id=sam_id)
