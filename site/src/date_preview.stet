@@ -3,13 +3,13 @@ import ../../share/months { Date }
 import ../../src/dates { Given }
 import ../../src/memories { Follower }
 
-// `dates` has those of the memories that it may count from. This is none if the one that it names
-// isn't there, or has no month to count from.
-pub fn date_meant(given: Given, dates: Map<Text, Date>) -> Date? {
+// `date_of` finds the memory that it counts from. This is none if that isn't there, or has no month
+// to count from.
+pub fn date_meant(given: Given, date_of: fn(Str) -> Date?) -> Date? {
   match given.when {
     :in_year(year) => Date { year, part: given.part }
     :relative(relation) => {
-      anchor = try dates.get(relation.anchor_id)
+      anchor = try date_of(relation.anchor_id)
       distance = if relation.direction is :after { relation.years } else { -relation.years }
       match given.unit {
         :years => Date { year: anchor.year + distance, part: given.part }
@@ -29,7 +29,8 @@ pub fn effect_of(id: Text, date: Date, followers: [Follower]) -> Effect {
   var dates = Map<Text, Date>()
   dates[id] = date
   for follower in followers.sorted_by(it => it.depth) {
-    dates[follower.id] = date_meant(follower.given, dates) else return :needs_month(follower.title)
+    counted = date_meant(follower.given, anchor_id => copy dates.get(anchor_id))
+    dates[follower.id] = counted else return :needs_month(follower.title)
   }
 
   moves = followers.map(it => Move {

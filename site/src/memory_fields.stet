@@ -37,10 +37,10 @@ pub fn date_in(draft: Draft<Details>, anchors: [Anchor]) -> Date? {
     part: draft.part.value(),
   }
 
-  date_preview.date_meant(
-    given,
-    Map.of(anchors, it => (it.id, Date { year: it.year, part: it.part })),
-  )
+  date_preview.date_meant(given, id => {
+    anchor = try anchors.first_where(it => it.id == id)
+    Date { year: anchor.year, part: anchor.part }
+  })
 }
 
 view WhenFields(edit draft: Draft<Details>, choices: Choices) {
