@@ -27,7 +27,17 @@ pub fn place_in_year(part: Part?) -> Int {
   if part is some(it) { Int(it) } else { 15 }
 }
 
-expect Part.all.all(part => place_in_year(part) < place_in_year(none))
+// A year runs: early, January to June, mid, July to December, late, and then just the year.
+pub proof fn a_year_runs_in_order(part: Part, other: Part) {
+  claim place_in_year(part) < place_in_year(none)
+  claim place_in_year(:early) <= place_in_year(part) <= place_in_year(:late)
+  claim if month_of(part) is some(month) {
+    (place_in_year(part) < place_in_year(:mid)) == (month <= 6)
+      and if month_of(other) is some(next) {
+        (place_in_year(part) < place_in_year(other)) == (month < next)
+      }
+  }
+}
 
 // This is from 1 to 12. Early, mid and late aren't months.
 pub fn month_of(part: Part?) -> Int? {

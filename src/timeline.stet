@@ -1,5 +1,7 @@
 // When each of one storyteller's memories happened. A memory is dated outright, or by its distance
 // in years or months from another memory, which is called its anchor.
+part timeline_proofs
+
 import time
 import ../share/months { Date, Part }
 import ../share/years { Year }
@@ -72,6 +74,11 @@ pub fn Timeline.comes_before(self, id: Str, other: Str) -> Bool {
 }
 
 fn Timeline.in_order(self) -> List<Text> {
+  claim every id: Text { result.has(id) == @entries.has(id) }
+  claim every j in 0..result.size {
+    every i in 0..j { @comes_before(result[i], result[j]) }
+  }
+
   @entries.keys().sorted_by(id => (@entry(id).order(), copy id))
 }
 
@@ -127,58 +134,135 @@ pub fn Timeline.with_new(self, id: Str, dating: Dating, today: time.Date) -> Tim
 
 pub fn Timeline.with_correction(self, id: Str, dating: Dating, today: time.Date) -> Timeline {
   require @entries.has(id)
-  claim if succeeds { result.entries.get(id)?.dating == dating }
   claim if succeeds {
-    every other: Text { result.entries.has(other) == @entries.has(other) }
+    is_redated(self, result, id, dating) and has_arrivals_last(self, result)
   }
 
-  // Every other memory is dated as she said, which a Timeline's dates always agree with. Nothing
-  // moves unless it's dated from this one.
+  claim succeeds == can_redate(self, id, dating, today)
+
+  @redated(id, dating, today).with_arrivals_last(self)
+}
+
+// Works out the new dates, and leaves the ranks as they are.
+fn Timeline.redated(self, id: Str, dating: Dating, today: time.Date) -> Timeline {
+  require @entries.has(id)
   claim if succeeds {
-    every other, was in @entries {
-      result.entries.get(other) is some(now)
-        and (other == id or now.dating == was.dating)
-        and (@moves_with(other, id) or now == was)
-    }
+    is_redated(self, result, id, dating) and has_same_ranks(self, result)
   }
 
-  claim if succeeds { has_arrivals_last(self, result) }
-
-  // It's refused only for an unknown anchor, a circle, or a memory that it would put out of range
-  // or leave with no month to count from.
-  claim succeeds
-    == (not (dating.anchor() is some(anchor) and @moves_with(anchor, id))
-      and every other, _ in @entries {
-        if @moves_with(other, id) { is_in_range(date_after(self, id, dating, other), today) }
-      })
+  claim succeeds == can_redate(self, id, dating, today)
 
   if dating.anchor() is some(anchor) and @moves_with(anchor, id) { fail Refusal.circular }
   var entries = copy @entries
   entries[id] = entry_for(entries, id, dating, today, @entry(id).rank)
-  for other in @followers(id) {
+  spec levels = entries[id].depth - @entry(id).depth
+  followers = @followers(id)
+  for done, other in followers {
+    invariant every key: Text { entries.has(key) == @entries.has(key) }
+    invariant every key, was in @entries {
+      entries.get(key) is some(now)
+        and if key == id or followers[..done].has(key) {
+          now.dating == (if key == id { dating } else { was.dating })
+            and now.rank == was.rank
+            and now.depth == was.depth + levels
+            and date_after(self, id, dating, key) == meant_by(now)
+            and is_in_range(meant_by(now), today)
+        } else {
+          now == was
+        }
+    }
+
     was = @entry(other)
+    spec counted_from = was.dating.anchor() else ""
+    prove was.dating.anchor() is not none and @entries.get(counted_from)?.depth == was.depth - 1
+    prove counted_from == id or followers.has(counted_from)
+    prove every later in done..followers.size { followers[later] != counted_from }
+    prove counted_from == id or followers[..done].has(counted_from)
+    prove date_after(self, id, dating, other)
+      == comes_to(was.dating, meant_by(entries[counted_from]))
+    prove @entries.has(other) and @moves_with(other, id)
+    prove if can_redate(self, id, dating, today) {
+      is_in_range(date_after(self, id, dating, other), today)
+    }
+
     entries[other] = entry_for(entries, other, was.dating, today, was.rank) catch :no_month(_) {
       fail Refusal.month_needed(other)
     }
   }
 
+  prove every key, was in @entries {
+    entries.get(key) is some(now)
+      and if @moves_with(key, id) {
+        date_after(self, id, dating, key) == meant_by(now)
+      } else {
+        now == was
+      }
+  }
+
+  prove every key, now in entries { follows_anchor(entries, now) } by {
+    worked_out_follows(self, entries, id, dating, levels, key)
+  }
+
+  proof following_is_agreeing(entries)
   prove all_agree(entries)  // So the type's own test can't fail.
-  Timeline { entries }.with_arrivals_last(self)
+  Timeline { entries }
 }
 
 // Puts each memory whose date has changed last among those of its new date, in the order that they
 // had before.
 fn Timeline.with_arrivals_last(self, before: Timeline) -> Timeline {
+  proved require has_same_ranks(before, self)
+  claim has_arrivals_last(before, result)
+  claim every id: Text { result.entries.has(id) == @entries.has(id) }
+  claim every id, entry in @entries {
+    result.entries.get(id) is some(now)
+      and now == Entry { ..entry, rank: now.rank }
+      and if entry.date() == before.entry(id).date() { now.rank == entry.rank }
+  }
+
   arrivals = before.in_order().filter(id => @entry(id).date() != before.entry(id).date())
   first_rank = before.next_rank()
+  prove every j in 0..arrivals.size {
+    every i in 0..j { before.comes_before(arrivals[i], arrivals[j]) }
+  }
+
   var entries = copy @entries
-  for at, id in arrivals { entries[id].rank = first_rank + at }
+  for done, id in arrivals {
+    invariant every key: Text { entries.has(key) == @entries.has(key) }
+    invariant every key, was in @entries {
+      entries.get(key) is some(now)
+        and now == Entry { ..was, rank: now.rank }
+        and if arrivals[..done].has(key) {
+          first_rank <= now.rank < first_rank + done and arrivals[now.rank - first_rank] == key
+        } else {
+          now.rank == was.rank
+        }
+    }
+
+    entries[id].rank = first_rank + done
+  }
+
+  prove every a in arrivals {
+    every b in arrivals {
+      (entries[a].rank < entries[b].rank) == before.comes_before(a, b)
+        and (a == b or entries[a].rank != entries[b].rank)
+    }
+  }
+
   prove all_agree(entries)  // So the type's own test can't fail.
   Timeline { entries }
 }
 
 // Lists the other memories that are dated from this one, each after its own anchor.
 fn Timeline.followers(self, id: Str) -> List<Text> {
+  claim every other: Text {
+    result.has(other) == (@entries.has(other) and other != id and @moves_with(other, id))
+  }
+
+  claim every j in 0..result.size {
+    every i in 0..j { @entry(result[i]).depth <= @entry(result[j]).depth }
+  }
+
   @in_order()
     .filter(other => other != id and @moves_with(other, id))
     .sorted_by(other => @entry(other).depth)
@@ -199,6 +283,20 @@ pub fn Timeline.with_swap(self, first: Str, second: Str) -> Timeline {
   displaced = @entry(first)
   var entries = copy @entries
   for id, entry in @entries {
+    invariant every key: Text { entries.has(key) == @entries.has(key) }
+    invariant every key, was in @entries {
+      entries.get(key) is some(now)
+        and now == Entry { ..was, rank: now.rank }
+        and now.rank
+          == if _rest.has(key) or was.date() != displaced.date() or @comes_before(key, first) {
+            was.rank
+          } else if key == second {
+            displaced.rank + 1
+          } else {
+            was.rank + 2
+          }
+    }
+
     if entry.date() == displaced.date() and not @comes_before(id, first) {
       entries[id].rank = if id == second { displaced.rank + 1 } else { entry.rank + 2 }
     }
@@ -249,6 +347,15 @@ fn entry_for(
   today: time.Date,
   rank: Size,
 ) -> Entry {
+  spec counted_from = entries.get(dating.anchor() else "")
+  spec meant = comes_to(dating, counted_from.map(it => meant_by(it)))
+  claim succeeds == is_in_range(meant, today)
+  claim if succeeds {
+    (result.dating, result.rank) == (dating, rank)
+      and meant == meant_by(result)
+      and if dating.anchor() is not none { counted_from?.depth == result.depth - 1 }
+  }
+
   (date, depth): (Date, Int) = match dating {
     :in_year(year) => (Date { year }, 0)
     :in_part(year, part) => (Date { year, part }, 0)
@@ -274,102 +381,4 @@ fn check_year(id: Str, date: Date, today: time.Date) -> Year {
   }
 
   Year.of(date.year) else fail Refusal.out_of_range(id)
-}
-
-// ## Proofs
-
-// Of two memories with the same date, one that has just come to it follows one that had it already.
-// Otherwise they're in the order that they were.
-pub spec fn has_arrivals_last(before: Timeline, after: Timeline) -> Bool {
-  every a, a_was in before.entries {
-    every b, b_was in before.entries {
-      if after.entries.get(a) is some(a_now)
-          and after.entries.get(b) is some(b_now)
-          and a_now.date() == b_now.date() {
-        (a_moved, b_moved) = (a_now.date() != a_was.date(), b_now.date() != b_was.date())
-        after.comes_before(a, b)
-          == if a_moved == b_moved { before.comes_before(a, b) } else { b_moved }
-      }
-    }
-  }
-}
-
-// Those two have changed places, and every other pair is in the order that it was. No date differs.
-pub spec fn is_swapped(before: Timeline, after: Timeline, first: Str, second: Str) -> Bool {
-  every a: Text {
-    after.entries.get(a)?.dating == before.entries.get(a)?.dating
-      and after.entries.get(a)?.date() == before.entries.get(a)?.date()
-      and every b: Text {
-        is_the_pair = (a == first and b == second) or (a == second and b == first)
-        after.comes_before(a, b) == (before.comes_before(a, b) != is_the_pair)
-      }
-  }
-}
-
-// A year and a part of it, with no limit on the year.
-spec data Meant { year: Int, part: Part? }
-
-// This is none for an unknown anchor, or for months that are counted from a date with no month.
-spec fn date_meant(timeline: Timeline, dating: Dating) -> Meant? {
-  anchor = timeline.entries.get(dating.anchor() else "")
-  comes_to(dating, anchor.map(it => Meant { year: it.year, part: it.part }))
-}
-
-spec fn comes_to(dating: Dating, anchor: Meant?) -> Meant? {
-  match dating {
-    :in_year(year) => Meant { year, part: none }
-    :in_part(year, part) => Meant { year, part }
-    :relative(offset) => Meant { year: (try anchor).year + offset.years, part: offset.part }
-    :in_months(offset) => {
-      from = try anchor
-      total = 12 * from.year + (try months.month_of(from.part)) - 1 + offset.months
-      Meant { year: total.floor_div(12), part: months.month_numbered(total.floor_mod(12) + 1) }
-    }
-  }
-}
-
-// What `other`, which moves with `id`, would come to if `id` were given this dating.
-spec fn date_after(timeline: Timeline, id: Str, dating: Dating, other: Str) -> Meant? {
-  decreases timeline.entries.get(other)?.depth else 0
-
-  if other == id { return date_meant(timeline, dating) }
-  said = (try timeline.entries.get(other)).dating
-  comes_to(said, date_after(timeline, id, dating, try said.anchor()))
-}
-
-spec fn is_in_range(date: Meant?, today: time.Date) -> Bool {
-  Meant { year, part } = date else return false
-  1800 <= year <= min(today.year, 2200)
-    and if year == today.year {
-      match part {
-        some(:mid) => today.month >= 5
-        some(:late) => today.month >= 9
-        else => today.month >= (months.month_of(part) else 1)
-      }
-    }
-}
-
-// In any Timeline, a memory's anchor isn't that memory, and isn't dated from it.
-pub proof fn nothing_is_dated_from_itself(timeline: Timeline, id: Str) {
-  claim if timeline.entries.get(id)?.dating.anchor() is some(anchor) {
-    not timeline.moves_with(anchor, id)
-  }
-
-  if timeline.entries.get(id)?.dating.anchor() is some(anchor) {
-    followers_are_deeper(timeline, anchor, id)
-  }
-}
-
-proof fn followers_are_deeper(timeline: Timeline, id: Str, origin: Str) {
-  claim if id != origin and timeline.moves_with(id, origin) {
-    timeline.entries.get(id) is some(follower)
-      and timeline.entries.get(origin) is some(leader)
-      and follower.depth > leader.depth
-  }
-
-  decreases timeline.entries.get(id)?.depth else 0
-
-  if timeline.entries.get(id)?.dating.anchor() is some(anchor) {
-    followers_are_deeper(timeline, anchor, origin)
-  }
 }
