@@ -12,7 +12,7 @@ import ./prompts
 import ./reminders
 import ./sharing
 import ./state { Memory, State }
-import ./timeline { has_arrivals_last, is_swapped, outright }
+import ./timeline { has_arrivals_last, is_swapped }
 
 pub type Title = state.Title
 pub type Story = state.Story
@@ -237,7 +237,7 @@ export mutation delete(user: User, edit db: State, seen: Seen<Saved>) {
         and now.date() == was.date()
         and now.order() == was.order()
         and if was.dating.anchor() == seen.value.id {
-          now.dating == outright(was.year, was.part)
+          now.dating is :in_year(_) | :in_part(_, _)
         } else {
           now.dating == was.dating
         }
@@ -285,7 +285,10 @@ spec fn is_saved_as(db: State, memoir_id: Str, id: Str, details: Details) -> Boo
     and memory.text == details.text
     and (every reader: Text { memory.readers.has(reader) == details.readers.has(reader) })
     and saved_date(db, memoir_id, id) is some(date)
-    and dates.means(details.given(), date.dating)
+    and dates.means(
+      Given { when: details.when, unit: details.unit, part: details.part },
+      date.dating,
+    )
 }
 
 // After a correction, the memory answers the same question, and the others are as they were.
