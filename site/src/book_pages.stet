@@ -4,15 +4,18 @@ import ../../share/decades
 import ../../share/months
 import ../../src/books { Page }
 
-data Chapter { key decade: Int, positions: List<Int> }
+// Each memory is drawn from its own Leaf. If it read the whole book, then after any change the
+// whole book would be compared once for each memory. `margin` is what goes below the page.
+pub data Leaf<M> { key position: Int, page: Page, margin: M }
+data Chapter<M> { key decade: Int, leaves: List<Leaf<M>> }
 
 // The pages are already in order, so a chapter begins wherever the decade changes.
-fn chapters_of(pages: [Page], birth_year: Int) -> List<Chapter> {
-  var chapters = List<Chapter>()
-  for position, page in pages {
-    decade = decades.decade_of(page.year, birth_year)
-    if chapters.last()?.decade != decade { chapters.push(Chapter { decade, positions: [] }) }
-    chapters[chapters.size - 1].positions.push(position)
+fn chapters_of<M: Owned + Copy>(leaves: [Leaf<M>], birth_year: Int) -> List<Chapter<M>> {
+  var chapters = List<Chapter<M>>()
+  for leaf in leaves {
+    decade = decades.decade_of(leaf.page.year, birth_year)
+    if chapters.last()?.decade != decade { chapters.push(Chapter { decade, leaves: [] }) }
+    chapters[chapters.size - 1].leaves.push(leaf)
   }
 
   chapters
@@ -29,33 +32,33 @@ fn dateline(page: Page, birth_year: Int) -> Text {
   parts.join(" · ")
 }
 
-// `under` draws what goes below the page at each position, and `children` stands in for the
+// `under` draws what goes below each page, and `children` stands in for the
 // chapters while there are none.
-pub view BookPages(
+pub view BookPages<M: Owned + Copy>(
   storyteller: Str,
   dedication: Str,
   birth_year: Int,
-  pages: [Page],
-  under: view(Int),
+  leaves: [Leaf<M>],
+  under: view(Leaf<M>),
   children: view(),
 ) {
-  live chapters = chapters_of(pages, birth_year)
+  live chapters = chapters_of(leaves, birth_year)
 
   <div class="book">
     <div class="cover">
       <Icon name={icons.feather}/>
       <h1>"The memories of {storyteller}"</h1>
       <p class="dedication">{dedication}</p>
-      if not pages.is_empty() { <Contents chapters={@chapters}/> }
+      if not leaves.is_empty() { <Contents chapters={@chapters.map(it => it.decade)}/> }
     </div>
-    if pages.is_empty() { children() }
+    if leaves.is_empty() { children() }
     for chapter in @chapters {
       <div class="chapter" id="chapter-{chapter.decade + 1}">
         <h2>{chapter_title(chapter.decade)}</h2>
-        for position in chapter.positions {
-          <article id="memory-{position + 1}">
-            <MemoryText page={pages[position]} birth_year={birth_year}/>
-            under(position)
+        for leaf in chapter.leaves {
+          <article id="memory-{leaf.position + 1}">
+            <MemoryText page={leaf.page} birth_year={birth_year}/>
+            under(leaf)
           </article>
         }
       </div>
@@ -63,10 +66,11 @@ pub view BookPages(
   </div>
 }
 
-view Contents(chapters: [Chapter]) {
+// `chapters` has their decades.
+view Contents(chapters: [Int]) {
   <nav class="contents screen-only" aria-label="Chapters">
-    for chapter in chapters {
-      <a href="#chapter-{chapter.decade + 1}">{chapter_title(chapter.decade)}</a>
+    for decade in chapters {
+      <a href="#chapter-{decade + 1}">{chapter_title(decade)}</a>
     }
   </nav>
 }

@@ -2,7 +2,7 @@
 import icons { Icon }
 import ../../src/account
 import ../../src/books
-import ./book_pages { BookPages, PrintButton }
+import ./book_pages { BookPages, Leaf, PrintButton }
 import ./layout { Shell }
 
 view BookScreen(memoir_id: Text) at "/books/{memoir_id}" in Shell {
@@ -23,7 +23,11 @@ view BookScreen(memoir_id: Text) at "/books/{memoir_id}" in Shell {
     storyteller={@book.storyteller}
     dedication="For {@reader}"
     birth_year={@book.birth_year}
-    pages={@book.pages}
+    leaves={List.filled_by(@book.pages.size, position => Leaf {
+      position,
+      page: @book.pages[position],
+      margin: (),
+    })}
   >
     <p class="empty">"The memories that {@book.storyteller} chooses for you will appear here."</p>
   </BookPages>

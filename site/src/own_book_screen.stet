@@ -4,7 +4,7 @@ import page
 import widgets/toasts
 import ../../src/books { OwnPage }
 import ../../src/memories
-import ./book_pages { BookPages, PrintButton }
+import ./book_pages { BookPages, Leaf, PrintButton }
 import ./layout { Shell }
 import ./reader_names { ReaderNames }
 
@@ -13,22 +13,37 @@ table Way | label: Str | step: Int {
   later   | "Later"    | 1
 }
 
-// The memory that the one at `position` would change places with. It has to have the same date.
-fn neighbor(pages: [OwnPage], position: Int, way: Way) -> read OwnPage? {
-  (own, other) = (try pages.get(position), try pages.get(position + way.step))
-  if (other.page.year, other.page.part) == (own.page.year, own.page.part) {
-    pages.get(position + way.step)
-  } else {
-    none
-  }
+// `id` and `title` are those of the neighbor that a memory would change places with.
+data Swap { key way: Way, id: Text, title: Text }
+
+// A memory can only change places with a neighbor of the same date.
+fn swaps_at(pages: [OwnPage], position: Int) -> List<Swap> {
+  Way.all.filter_map(way => {
+    (own, other) = (try pages.get(position), try pages.get(position + way.step))
+    if (other.page.year, other.page.part) != (own.page.year, own.page.part) { return none }
+    Swap { way, id: other.id, title: other.page.title }
+  })
+}
+
+data Notes { id: Text, readers: List<Int>, swaps: List<Swap> }
+
+fn leaves_of(pages: [OwnPage]) -> List<Leaf<Notes>> {
+  List.filled_by(pages.size, position => {
+    own = pages[position]
+    Leaf {
+      position,
+      page: own.page,
+      margin: Notes { id: own.id, readers: own.readers, swaps: swaps_at(pages, position) },
+    }
+  })
 }
 
 fn buttons_top(position: Int) -> F64? { page.rect("#memory-{position + 1} .actions")?.y }
 
 // Focuses the button that goes on the same way, or else the one that goes back.
 fn focus_button(pages: [OwnPage], position: Int, pressed: Way) {
-  ways: List<Way> = [pressed, :earlier, :later]
-  way = ways.first_where(it => neighbor(pages, position, it) is not none) else return
+  offered = swaps_at(pages, position).map(swap => swap.way)
+  way = if offered.has(pressed) { pressed } else { offered.first() else return }
   Window.focus("move-{position}-{way.name}")
 }
 
@@ -39,18 +54,19 @@ fn scroll_buttons_to(position: Int, top: F64) {
 
 view OwnBookScreen() at "/book" in Shell {
   live book = await Server.books.mine()
+  live relatives = @book.relatives
 
   // The memory's buttons stay under her finger, however long the one that it passes.
-  fn move(own: OwnPage, position: Int, way: Way, other: OwnPage) {
-    top = buttons_top(position)
-    (first, second) = if way is :earlier { (other.id, own.id) } else { (own.id, other.id) }
+  fn move(leaf: Leaf<Notes>, swap: Swap) {
+    (id, top) = (leaf.margin.id, buttons_top(leaf.position))
+    (first, second) = if swap.way is :earlier { (swap.id, id) } else { (id, swap.id) }
     await Server.memories.swap(first, second)
-    side = if way is :earlier { "before" } else { "after" }
-    toasts.show("“{own.page.title}” now comes {side} “{other.page.title}”.", duration: 3s)
+    side = if swap.way is :earlier { "before" } else { "after" }
+    toasts.show("“{leaf.page.title}” now comes {side} “{swap.title}”.", duration: 3s)
 
     await next_draw()
-    now_at = @book.pages.find_where(it => it.id == own.id) else return
-    focus_button(@book.pages, now_at, way)
+    now_at = @book.pages.find_where(it => it.id == id) else return
+    focus_button(@book.pages, now_at, swap.way)
     scroll_buttons_to(now_at, top else return)
   }
 
@@ -63,25 +79,10 @@ view OwnBookScreen() at "/book" in Shell {
     storyteller={@book.storyteller}
     dedication="Your own copy, with {@book.pages.size.with_noun("memory", "memories")}"
     birth_year={@book.birth_year}
-    pages={@book.pages.map(own => own.page)}
+    leaves={leaves_of(@book.pages)}
   >
-    view under(position) {
-      if @book.pages.get(position) is some(own) {
-        <Margin own={own} relatives={@book.relatives}>
-          for way in Way.all {
-            other = neighbor(@book.pages, position, way) else continue
-            <button
-              id="move-{position}-{way.name}"
-              class="ghost small {way.name}"
-              aria-label="{way.label}: {own.page.title}"
-              on.click={await move(own, position, way, other)}
-            >
-              <Icon name={if way is :earlier { icons.arrow_up } else { icons.arrow_down }}/>
-              {way.label}
-            </button>
-          }
-        </Margin>
-      }
+    view under(leaf) {
+      <Margin leaf={leaf} relatives={@relatives} on.swap={await move(leaf, value)}/>
     }
     <p class="empty">
       "Each memory that you write will find its place here, in the order you lived it."
@@ -89,23 +90,37 @@ view OwnBookScreen() at "/book" in Shell {
   </BookPages>
 }
 
-// `children` goes beside the link to change it.
-view Margin(own: OwnPage, relatives: [Text], children: view()) {
+view Margin(leaf: Leaf<Notes>, relatives: [Text], on.swap: Swap) {
   <footer class="row screen-only">
     <span class="readers">
-      if own.readers.is_empty() {
+      if leaf.margin.readers.is_empty() {
         <Icon name={icons.lock}/>
         "Only you"
       } else {
         <Icon name={icons.users}/>
         <span>
-          "For " <ReaderNames key={own.id} relatives={relatives} positions={own.readers}/>
+          "For "
+          <ReaderNames key={leaf.margin.id} relatives={relatives} positions={leaf.margin.readers}/>
         </span>
       }
     </span>
     <span class="end actions">
-      children()
-      <a class="button ghost small" href="/book/{own.id}" aria-label="Change {own.page.title}">
+      for swap in leaf.margin.swaps {
+        <button
+          id="move-{leaf.position}-{swap.way.name}"
+          class="ghost small {swap.way.name}"
+          aria-label="{swap.way.label}: {leaf.page.title}"
+          on.click={await on.swap(swap)}
+        >
+          <Icon name={if swap.way is :earlier { icons.arrow_up } else { icons.arrow_down }}/>
+          {swap.way.label}
+        </button>
+      }
+      <a
+        class="button ghost small"
+        href="/book/{leaf.margin.id}"
+        aria-label="Change {leaf.page.title}"
+      >
         <Icon name={icons.pencil}/>
         "Change"
       </a>
