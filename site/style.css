@@ -68,6 +68,7 @@ fieldset[name=code] { display: contents }
 .relation { width: 100%; display: grid; grid-template-columns: 8rem 9.5rem 8rem 1fr; gap: 0.75rem; align-items: start }
 .relation > div { display: grid; gap: calc(var(--spacing) * 1.5) }
 .relation input { width: 100% }
+.year-meant { overflow-wrap: anywhere }
 .year-meant:empty { position: absolute }
 
 @media (width < 42rem) {

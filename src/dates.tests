@@ -309,3 +309,17 @@ test "a correction that's refused leaves her words in the form" with scenarios, 
     expect rose.send(Server.memories.open(wedding)).saved.details.text == "All about Our wedding."
   })
 }
+
+test "the fields for counting months fit a phone, whatever the title" with scenarios, test_tabs {
+  set_time_limit(2m)
+  play(() => {
+    rose = grandmother("Rose")
+    title = "w".repeat(120)
+    _ = remember(rose, title, :in_year(1963))
+    tab = rose.open_tab("/write")
+    tab.resize(360, 740)
+    begin_counting(tab, 3, "{title} (1963)")
+    expect tab.has_text(css(".year-meant"), title) and not tab.overflows_horizontally(css("html"))
+    expect tab.bounding_box("Count in").y == tab.bounding_box("How many months").y
+  })
+}
