@@ -1,6 +1,6 @@
 # One Memory Each Week
 
-A memoir app for a grandmother and her family. Relatives send her questions. She sees one prompt at a time, either a question or an invitation to write about her thinnest decade. She dates each memory by year or from another one, and ticks who may read it. Each relative gets a personal book in life order, to read or print.
+A memoir app for a grandmother and her family. Relatives send her questions. She sees one prompt at a time, either a question or an invitation to write about her thinnest decade. She dates each memory by year, with a month if she likes, or in years or months from another one. She puts those of one date in order, and ticks who may read each. Each relative gets a personal book in life order, to read or print.
 
 She can close a subject for good, but the app goes by a question's tag, and can't tell what it's really about. So a relative can still raise a closed subject by tagging it as another. She can then stop that person's questions, which leaves them their book.
 
@@ -14,21 +14,27 @@ It needs Node 22.15 or later. Create an account, enter the code that's printed, 
 These are about what the server saves and sends, and not about how the page draws it. They take Stet's store and sign-in on trust, including that a refused call saves nothing and that ids sort in the order they were made. They say nothing of a call that panics or runs out of memory. That a fair request is accepted is mostly only tested.
 
 **Her words and her readers**
-- **Writing or changing a memory** saves exactly the words, the date and the readers that she gave. A form that's out of date is refused. Nobody else can write, change or delete her memories.
+- **Writing or changing a memory** saves exactly the words, the date and the readers that she gave. A form that's out of date is refused. Nobody else can write, change, move or delete her memories.
 - **Writing, changing or deleting one memory** leaves the words and the readers of every other as they were.
 - **Ticking, catching up and removing a relative** change only what that one person may read, and no words or dates. A tick changes just that memory, and her screen's ticks are the saved ones. Catching up adds just the memories that she was shown, and never one that she keeps to herself. That they're the ones everyone else can read is only tested.
 - **No other action changes a memory,** its readers or its date. Only the mutations in src/memories.stet, src/sharing.stet and src/family.stet can reach the code that saves them, and each of those claims what it leaves alone. So joining, signing in or out, and changing or resetting a password can't. That trusts src/state.stet, where the code is, and the tests try those actions too.
 
 **The books**
-- **A relative's book** has every memory that was chosen for them, once, and no others. They're in order of year and then of writing, with the saved title, text and year. Only someone in the family gets one. Her own book is the same, with all her memories.
-- **A page names the memory that it's dated from** only if that's in the same book, and has the question that it answers unless the subject is closed. The wording, as in "2 years after", is only tested.
+- **A relative's book** has every memory that was chosen for them, once, and no others. They have the saved title, text and date, and no date comes after a later one. Only someone in the family gets one. Her own book is the same, with all her memories, and every book is in the order of hers.
+- **A year runs** early, January to June, mid, July to December, late, and then memories with only a year. That each month has its right name is only tested.
+- **A page names the memory that it's dated from** only if that's in the same book, and has the question that it answers unless the subject is closed. The wording, as in "5 months after", is only tested.
 - **The shelf** has a cover for each family that they're in, which counts just their memories and names the newest.
-- **A hidden memory makes no difference** to a relative's book, their shelf, their list of questions or the page behind her link, nor to whether or how sending or taking back a question is refused. Nothing there changes when she writes, corrects or deletes one, or ticks a memory for someone else. That leaves out an answer to a question, which stops it waiting, and a correction to a memory that one of theirs is dated from, which can move it. Finding a relative's memories opens no hidden one.
+- **A hidden memory makes no difference** to a relative's book, their shelf, their list of questions or the page behind her link, nor to whether or how sending or taking back a question is refused. Nothing there changes when she writes, corrects or deletes one, ticks a memory for someone else, or swaps two that they can't both read. That leaves out an answer to a question, which stops it waiting, and a correction to a memory that one of theirs is dated from, which can move it. Finding a relative's memories opens no hidden one.
 
 **Dates**
-- **Correcting a date** moves whatever is dated from that memory by the same number of years, and nothing else. The timeline refuses a date only for an unknown memory, a circle, or a year that's out of range. The code and these claims share the function that follows a chain of dates, which is tested against a plain model.
-- **Deleting a memory** leaves every other in its year, and keeps the rest of each chain.
+- **Every counted date agrees with the memory that it's counted from,** in months or in calendar years. One that's counted in years has just the month or part that she gave it.
+- **Correcting a date** keeps what she said of every other memory, and moves none that isn't dated from that one. The timeline refuses a date only for an unknown memory, a circle, a date that's out of range, or months that are counted from a date with no month. The code and these claims share the function that follows a chain of dates, which is tested against a plain model. Working out the present month, and which memory a refusal names, are only tested.
+- **Deleting a memory** leaves every other with its whole date and its place, and keeps the rest of each chain.
 - **No memory is dated from itself,** even through others.
+
+**Order**
+- **A new memory, or one whose date comes out different,** goes last among those of its date. Several that arrive together keep the order they had, and a correction leaves the rest in theirs.
+- **A swap** exchanges just those two memories, and is refused unless they're neighbors of one date, in the order that she gave. The code and that claim share the test for neighbors, which is tested against a plain model. A swap changes no date, and nothing that's saved outside her timeline, such as her questions, her reminder and when each memory was written.
 
 **Prompts and questions**
 - **Her prompt is a question** whenever one is ready, unless her count of answers in a row has reached two. It's in its asker's words, with the address that's saved for them, and isn't one that she has answered or declined, or has put off in the last seven days. One that's answered or declined stays so, and answering, declining, putting off or taking back one question touches no other. Whose turn it is, and keeping that count, are only tested.
@@ -44,20 +50,21 @@ These are about what the server saves and sends, and not about how the page draw
 These aren't proved, but a change that broke one wouldn't be saved: a memory's readers are in the family, every memory has a date and no others do, nobody sets someone else's name, and only she turns her reminders on or off. Nobody else can delay them, apart from the job that sends them.
 
 ## What's only tested
-- That the server accepts what it should. src/routes.tests plays generated steps, with restarts, on the server and on a plain model. After each, it compares whether the call was accepted, the books and the prompt. Its relatives also rename themselves and take questions back, she stops and allows their questions, and everyone signs out and in and changes and resets their password.
+- That the server accepts what it should. src/routes.tests plays generated steps, with restarts, on the server and on a plain model. After each, it compares whether the call was accepted, the books and the prompt. She counts in years and months, and swaps memories. Its relatives also rename themselves and take questions back, she stops and allows their questions, and everyone signs out and in and changes and resets their password.
 - That no other route gives a hidden memory away, that an answer for others looks like a declined question, that a reader can't tell why one memory of theirs moved, and that relatives can't see one another's questions or stops. src/access.tests plays scenes with a secret and without it, and compares the replies of every route, including a password reset that succeeds. test/hidden_timing.py checks that 28 MB of hidden text doesn't slow a relative's queries. They do still load all her dates, which takes some 15 ns for each memory, and everyone's questions.
 - That a storyteller's screens show nothing from another family. src/access.tests tries each route.
-- The names and addresses of a memory's readers on her screens, the preview of what a correction will move, and that a removed relative's questions are set aside.
+- The names and addresses of a memory's readers on her screens, the dates and order in her other lists, the preview of what a correction will move, and that a removed relative's questions are set aside.
 - The reminders, the limits and the accounts. test/long_memoir.py checks that a full memoir can still be read, shared and taken away from someone. test/full_family.py and test/full_family_escaped.py do that with 200 relatives and the longest names. How a browser copes at that size was tried by hand: her book took about five seconds to open. So was removing someone from an older family of 598.
-- All that the page shows. Its tests read back the books, the prompts and the map, and cover lost replies, old screens, simultaneous calls and restarts.
+- That older data still opens. test/older_memoir.py starts the server on a memoir that was saved before there were months, and src/memories.tests reopens writing that was begun then. Both are in test/older/. test/month_chain.py corrects a chain of 2,000 months.
+- All that the page shows. Its tests read back the books, the prompts and the map, and cover keeping her place on a phone, lost replies, old screens, simultaneous calls and restarts.
 
 ## Finding your way
 - src/state.stet has what's saved, and src/rules.stet what every change must obey. src/access.stet says who may see what, and is the only place where a query can open a memory.
 - src/main.stet lists who may open a memory, and who may change one.
-- src/timeline.stet works out dates, src/turns.stet the next question, and src/coverage.stet the thinnest decade. Most other files in src/ export what the page calls.
-- Three files are only for proofs. src/plain_book.stet says what a book should hold, src/kept.stet what a change leaves alone, and src/hidden.stet, with its lemmas, what a relative can't tell.
+- src/timeline.stet works out dates and their order, src/turns.stet the next question, and src/coverage.stet the thinnest decade. Most other files in src/ export what the page calls.
+- Some files are only for proofs. src/timeline_proofs.stet says what a change to the dates should do, src/plain_book.stet says what a book should hold, src/kept.stet what a change leaves alone, and src/hidden.stet, with its lemmas, what a relative can't tell.
 - site/ is the page, which starts in site/src/app.stet. Both sides use share/.
-- The page uses Stet's look, dialogs, menus, toasts, avatars, drafts and searchable select. Readers are checkboxes, and not the combobox's MultiSelect, so that she sees who's left out as well as who's in.
+- The page uses Stet's look, dialogs, menus, toasts, avatars, drafts and searchable select. Readers are checkboxes, and not the combobox's MultiSelect, so that she sees who's left out as well as who's in. Her book is ordered by two buttons, and not by extra/sortable, since a memory only ever passes one neighbor, and may be many screens long to drag.
 
 ## Putting it online
 Stet's pages are experimental.
