@@ -1,7 +1,7 @@
 # Notes
 
 ## Open questions about the spec
-There are none.
+- **Should a relative's hint count memories that they can't read?** The ticket measures it "in the way that her invitations are", and those count every memory. But that would tell a relative that hidden memories exist, and in which decade, which rule 2 forbids. So a hint counts only the memories in that relative's book. It may say "no memories yet" of a decade that she has written about for others, and may differ from her invitation and from another relative's hint.
 
 ## Rules that always hold
 The *storyteller* is the grandmother, or whoever else starts a memoir. Her *relatives* are the people she has let in. One person can tell her own story and be a relative in other families. Nobody is in charge of the whole site.
@@ -9,14 +9,14 @@ The *storyteller* is the grandmother, or whoever else starts a memoir. Her *rela
 | Who | May see | May do |
 |-|-|-|
 | The storyteller | All her memories, one prompt at a time, who is in her family or asking to be, and whose questions are stopped | Write, date, correct and delete memories, order those of one date, choose their readers, put off or decline a question, close a subject, stop and allow someone's questions, let people in and remove them |
-| A relative | The memories chosen for them and the questions that those answer, their own questions, her year of birth, which subjects are closed, and whether their own questions are stopped | Send a question, and take it back while it's waiting |
+| A relative | The memories chosen for them and the questions that those answer, their own questions, a hint that's worked out from their own book, her year of birth, which subjects are closed, and whether their own questions are stopped | Send a question, and take it back while it's waiting |
 | Someone signed in who has her link | Her name | Ask to be let in |
 | Anyone else | Nothing | Create an account, and start a memoir of their own |
 
 1. A memory appears exactly as she wrote it, down to the spaces and the empty lines. Nobody else can change it.
-2. A memory appears only to the readers she chose. Nobody else can tell that it exists, even from a date that's counted from it, from the order of their book, or from having asked the question that it answers. The one exception is a correction that moves two of their memories at once, from which they may guess that a hidden one links them. They learn nothing of what it says. Swapping two memories changes nothing for anyone who can't read both.
+2. A memory appears only to the readers she chose. Nobody else can tell that it exists, even from a date that's counted from it, from the order of their book, from their hint, or from having asked the question that it answers. The one exception is a correction that moves two of their memories at once, from which they may guess that a hidden one links them. They learn nothing of what it says. Swapping two memories changes nothing for anyone who can't read both.
 3. Each relative's book has all the memories chosen for them, in the order of her own. No date in it comes after a later one.
-4. A closed subject never comes up again: no waiting question or suggestion on it is shown to her, and nobody can send a new one. Not even she can reopen it.
+4. A closed subject never comes up again: no waiting question or suggestion on it is shown to her, no hint suggests it to a relative, and nobody can send a new one. Not even she can reopen it.
 5. She sees one prompt at a time. It's a waiting question, or an invitation to write about her most thinly covered decade.
 6. Every counted date agrees with the memory that it's counted from. After a correction, each memory that's dated from that one, directly or through others, is worked out again from what she said. No other memory moves.
 7. No memory is dated from itself, even through others, in any mix of years and months.
@@ -25,6 +25,8 @@ The *storyteller* is the grandmother, or whoever else starts a memoir. Her *rela
 10. While she has stopped someone's questions, none of theirs is her prompt, and they can't send one. Only she starts or ends that. It changes no book and nobody else's questions, and no other relative can tell.
 11. Nothing that's done to an account changes a memory, its readers or its date.
 12. Within the limits, she can always remove a relative. With a full family and a full memoir, every screen and action works, however long the names.
+13. A hint only names years that she has lived.
+14. Nothing from a hint reaches her until the relative sends it, and then it's in just the words that were in the form. Seeing a hint, or filling the form from one, changes no prompt of hers.
 
 ## Other rules
 **Prompts**
@@ -38,6 +40,13 @@ The *storyteller* is the grandmother, or whoever else starts a memoir. Her *rela
 - A relative can have ten questions waiting, of up to 500 characters each. They see "Set aside" alike for one that's declined, stopped, on a closed subject, or answered only for others.
 - If a question stops waiting while she answers it, her memory is saved without it.
 - An email reminds her a week after her last memory, and doesn't quote the prompt. She can turn these off, and they pause after four until she writes again.
+
+**A relative's hint**
+- Above the form for a question, a hint names the decade that's thinnest in that relative's book, measured as for her invitations. Someone whose questions are stopped has none.
+- Its place to start is one that her invitations offer for that decade, and moves on with each memory of that decade in their book. If she has closed the subjects of them all, the hint names just the decade, and has no button.
+- "Use this question" puts "About your thirties: " and the place to start in the form, picks its subject, and leaves the cursor at the end. It's then a question like any other.
+- It asks first if the form has other words in it. Spaces alone, or a subject alone, are replaced without asking. After a yes they get the question that they pressed, even if the hint has moved on, unless she has closed its subject meanwhile.
+- The hint keeps up to date while the screen is open, and never changes the form by itself.
 
 **Memories**
 - A memory has a title of up to 120 characters and a text of up to 50,000. A memoir holds 2,000, with 30 MB of text in all, which is about five million words of English. When it's full she can still make any change that doesn't lengthen it.
