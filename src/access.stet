@@ -4,6 +4,8 @@ import calls
 import server/backend { User }
 import server/private_rows { Private, Reader }
 import ../share/subjects { Subject }
+import ../share/years { Year }
+import ./plain_book { Edition }
 import ./state { Membership, Memoir, Memory, Question, Standing, State }
 import ./timeline { Entry, Timeline }
 
@@ -120,6 +122,17 @@ pub fn Relative.memories(self, db: State) -> List<DatedMemory> {
 
   dates = timeline_for(db, @reader)
   rows.map(((key, stored)) => open_memory(db, @reader, key.1, stored, dates))
+}
+
+// Gives the year of each of their memories. An open screen asks every few seconds, so this doesn't
+// copy their words.
+pub fn Relative.years(self, db: State) -> List<Year> {
+  spec edition = Edition { memoir_id: @reader.owner, reader_id: @id }
+  claim edition.has_years(db, result)
+
+  keys = db.memories.all_with_key(it => it.reader, (@reader.owner, @id)).keys()
+  dates = timeline_for(db, @reader)
+  keys.map(key => dates.entry(key.1).year)
 }
 
 // A relative sees only the questions that they asked.

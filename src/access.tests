@@ -10,6 +10,7 @@ import ./cast {
   months_after, on, recall, years_after,
 }
 import ./family
+import ./hints
 import ./main { play }
 import ./memoirs
 import ./memories { Details, Saved }
@@ -147,6 +148,20 @@ test "nobody but its readers can tell that a memory exists" with scenarios {
     paris = remember(rose, "Paris", :in_year(1968), [max_id])
     rose.send(Server.memories.swap(paris, remember(rose, "Rome", :in_year(1968), [max_id])))
     _ = send_question(max, rose, :travel, "Why Paris?")
+  })
+}
+
+// Her childhood is the thinnest decade only so long as the secret isn't counted.
+test "a hint doesn't show that a hidden memory has filled its decade" with scenarios {
+  set_time_limit(5m)
+  two_worlds.run(play, worlds => {
+    rose = grandmother("Rose")
+    ((lena, lena_id), (max, max_id)) = (relative_of(rose, "Lena"), relative_of(rose, "Max"))
+    _ = remember(rose, "The dance", :in_year(1958), [lena_id, max_id])
+    secret = Server.memories.write(none, details("The cellar", :in_year(1945), [lena_id]))
+    _ = worlds.secretly(owner: lena, outsiders: [copy max], () => rose.post_call(secret))
+    expect max.send(Server.hints.mine(memoir_of(rose)))?.decade.first_year == 1942
+    carry_on(rose, max)
   })
 }
 

@@ -1,5 +1,6 @@
 // What a book should hold, worked out straight from the saved rows. The claims on the books use
 // this, and it's never run.
+import ../share/years { Year }
 import ./access { has_closed, saved_date, saved_memory, saved_question }
 import ./books { Asked, Book, Page }
 import ./state { State }
@@ -24,6 +25,16 @@ pub spec fn Edition.was_written_as(self, db: State, ids: [Text]) -> Bool {
   (every id: Text { ids.has(id) == @has(db, id) }) and every j in 0..ids.size {
     every i in 0..j { ids[i] < ids[j] }
   }
+}
+
+// Whether that's the year of each of its memories, in the order that they were written.
+pub spec fn Edition.has_years(self, db: State, years: [Year]) -> Bool {
+  any ids: List<Text> { @was_written_as(db, ids) and @are_dated(db, ids, years) }
+}
+
+pub spec fn Edition.are_dated(self, db: State, ids: [Text], years: [Year]) -> Bool {
+  years.size == ids.size
+    and every i in 0..ids.size { saved_date(db, @memoir_id, ids[i])?.year == years[i] }
 }
 
 // Memories go by date, and then in her order. It's the same in every edition.

@@ -83,7 +83,7 @@ export query this_week(user: User, db: State, now: Now) -> Week? {
     prompt: if next is some((id, question)) and not is_invitation_due {
       :question(asked(db, author, id, question))
     } else {
-      :invitation(invitation_to(thinnest_decade(db, author, now), author.memoir))
+      :invitation(thinnest_invitation(author.memoir, author.timeline(db).years(), now))
     },
     has_question_next: next is not none,
     is_written: author.memoir.last_written_at is some(time) and now < time + calendar.week,
@@ -138,9 +138,10 @@ fn invitation_to(decade: Decade, memoir: Memoir) -> Invitation {
   Invitation { decade, idea: ideas.for_decade(decade.number, decade.memory_count, memoir.closed) }
 }
 
-fn thinnest_decade(db: State, author: Storyteller, now: Moment) -> Decade {
-  birth_year = author.memoir.birth_year
-  coverage.thinnest(birth_year, latest_year(birth_year, now), author.timeline(db).years())
+// `years` has the year of each memory that counts.
+pub fn thinnest_invitation(memoir: Memoir, years: [Year], now: Moment) -> Invitation {
+  birth_year = memoir.birth_year
+  invitation_to(coverage.thinnest(birth_year, latest_year(birth_year, now), years), memoir)
 }
 
 // This is the present year, unless the server's clock has been set back to before her birth.

@@ -5,6 +5,7 @@ import ./account
 import ./account_mail
 import ./books
 import ./family
+import ./hints
 import ./memoirs
 import ./memories
 import ./prompts
@@ -30,6 +31,7 @@ pub fn add(edit router: backend.Router) {
   account.add_routes(edit router)
   router.with(whole_memoir, group => books.add_routes(edit group))
   router.with(whole_memoir, group => family.add_routes(edit group))
+  hints.add_routes(edit router)
   memoirs.add_routes(edit router)
   memories.add_routes(edit router)
   prompts.add_routes(edit router)

@@ -102,8 +102,6 @@ fn Model.date(self, note: Note, links: Int = 0) -> (Int, Part?)? {
   (counted.year, calendar[counted.month - 1])
 }
 
-fn Model.year(self, note: Note) -> Int? { @date(note)?.0 }
-
 fn Model.date_of(self, id: Str) -> (Int, Part?)? {
   @date(try @notes.first_where(it => it.id == id))
 }
@@ -165,12 +163,14 @@ fn Model.book(self, reader: Kin?) -> List<Printed> {
     )
 }
 
-// Gives the decade's first year. 2520 can be divided by any number of years up to ten.
-fn Model.thinnest_decade(self) -> Int? {
-  List.filled_by(9, decade => 1942 + 10 * decade).min_by(first => {
-    count = @notes.count(note => @year(note) is some(year) and first <= year < first + 10)
-    count * 2520 / min(10, 2028 - first)
-  })
+// Gives the first year of the book's thinnest decade, and how many memories that has. 2520 can be
+// divided by any number of years up to ten.
+fn Model.thinnest_decade(self, reader: Kin?) -> (Int, Int)? {
+  years = @book(reader).map(page => page.2.0)
+  List
+    .filled_by(9, decade => 1942 + 10 * decade)
+    .map(first => (first, Int(years.count(year => first <= year < first + 10))))
+    .min_by(((first, count)) => count * 2520 / min(10, 2028 - first))
 }
 
 // ## Taking a step in both
@@ -442,8 +442,17 @@ fn Cast.expect_prompt(self, model: Model) {
       expect ready.first_where(query => query.id == shown.id)?.as_sent == (shown.asker, shown.text)
     }
     :invitation(shown) => {
-      expect is_invited and model.thinnest_decade() == shown.decade.first_year
+      expect is_invited and model.thinnest_decade(none)?.0 == shown.decade.first_year
     }
+  }
+}
+
+fn Cast.expect_hints(self, model: Model) {
+  for kin in Kin.all {
+    call = Server.hints.mine(memoir_of(@rose))
+    hint = accepts(@kin[Int(kin)].0, call, model.members.has(kin)) else continue
+    expect hint.map(it => (it.decade.first_year, Int(it.decade.memory_count)))
+      == if model.stopped.has(kin) { none } else { model.thinnest_decade(kin) }
   }
 }
 
@@ -480,6 +489,7 @@ fn compare_over(steps: [Step]) {
       model = cast.take_step(model, step, number)
       cast.expect_books(model)
       cast.expect_prompt(model)
+      cast.expect_hints(model)
       cast.expect_stops(model)
     }
   })
@@ -504,5 +514,17 @@ test "her order outlasts a restart, and a correction that moves some of it" with
     :correct(1, Form { date: :from_memory(0, 2, :mid), for_lena: true, for_max: true }),
     :correct(1, Form { date: :months_from(0, 19), for_lena: true, for_max: true }),
     :delete(1),
+  ])
+}
+
+test "each relative's hint follows their own book" with scenarios {
+  compare_over([
+    :correct(1, Form { date: :from_memory(0, -25, :june), for_lena: true, for_max: false }),
+    :correct(2, Form { date: :from_memory(1, 10, none), for_lena: true, for_max: true }),
+    :catch_up(:max),
+    :tick(2, :lena, false),
+    :stop(:lena),
+    :remove(:max),
+    :let_in(:max),
   ])
 }

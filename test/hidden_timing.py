@@ -23,7 +23,7 @@ def seconds_for(path, relative, memoir_id):
 
 with running():
     families = [family("ida", 0), family("rose", 140)]
-    for path in ["books/shelf", "books/read", "questions/mine", "family/invitation"]:
+    for path in ["books/shelf", "books/read", "questions/mine", "hints/mine", "family/invitation"]:
         # A busy machine only ever adds time, so this takes turns and keeps the quickest of each.
         rounds = [[seconds_for(path, *each) for each in families] for _ in range(200)]
         plain, secretive = map(min, zip(*rounds))

@@ -62,6 +62,7 @@ def check(letter, text):
         (sam_id, sam), (lena_id, lena) = list(relatives.items())[:2]
         assert [page["text"] for page in sam.call("books/read", memoir_id=memoir_id)["pages"]] == [text] * MAX_MEMORIES
         assert sam.call("books/shelf")["books"][0]["memory_count"] == MAX_MEMORIES
+        assert sam.call("hints/mine", memoir_id=memoir_id)["decade"]["first_year"] == 1942
         lena.call("questions/take_back", memoir_id=memoir_id, id=sent_by(lena, memoir_id)[0])
         assert len(author.call("memories/choices")["relatives"]) == len(relatives)
         assert len(author.call("family/mine")["members"]) == len(relatives)
