@@ -142,6 +142,11 @@ fieldset[name=code] { display: contents }
 .chips { display: flex; flex-wrap: wrap; gap: 0.5rem }
 .chips label { padding: 0.4rem 0.9rem 0.4rem 0.7rem; border: 1px solid var(--border); border-radius: 2rem; cursor: pointer }
 .chips label:has(:checked) { border-color: var(--primary-text); background: var(--selected) }
+.hint { display: flex; flex-wrap: wrap; align-items: center; gap: 0.75rem; padding: 0.9rem 1.1rem; border: 1px dashed var(--border); border-radius: var(--radius) }
+.hint > svg { align-self: start; width: 1.4rem; height: 1.4rem; color: var(--primary-text) }
+.hint > div { flex: 1 1 0; min-width: 12rem; display: grid; gap: 0.15rem }
+.hint h2 { font-size: 1.15rem }
+.hint h2, .hint p { margin: 0 }
 .sent .story { font-size: 1.1rem; line-height: 1.4 }
 .subjects { display: grid; grid-template-columns: repeat(auto-fill, minmax(min(20rem, 100%), 1fr)); gap: 0.6rem; padding: 0; list-style: none }
 .subjects li { display: flex; align-items: center; justify-content: space-between; gap: 0.5rem; margin: 0; padding: 0.5rem 0.6rem 0.5rem 1rem; background: var(--card); border: 1px solid var(--border); border-radius: var(--radius) }

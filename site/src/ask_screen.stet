@@ -2,12 +2,16 @@
 import icons { Icon }
 import locale
 import widgets/toasts
+import ../../share/decades
 import ../../share/subjects { Subject }
+import ../../src/hints { Hint }
 import ../../src/questions { Sent }
 import ./layout { Shell }
+import ./prompt_card { years_and_count }
 
 view AskScreen(memoir_id: Text) at "/books/{memoir_id}/ask" in Shell {
   live asking = await Server.questions.mine(memoir_id)
+  live hint = await Server.hints.mine(memoir_id)
 
   <title>"Ask {@asking.storyteller}"</title>
   <header>
@@ -19,6 +23,7 @@ view AskScreen(memoir_id: Text) at "/books/{memoir_id}/ask" in Shell {
       "{@asking.storyteller} isn't taking questions from you just now."
     </p>
   } else {
+    if @hint is some(hint) { <DecadeHint hint={hint}/> }
     <QuestionForm memoir_id={memoir_id} storyteller={@asking.storyteller} closed={@asking.closed}/>
   }
   <h2>"Your questions"</h2>
@@ -34,6 +39,19 @@ view AskScreen(memoir_id: Text) at "/books/{memoir_id}/ask" in Shell {
   <ul class="list sent">
     for sent in @asking.sent { <SentRow sent={sent} memoir_id={memoir_id}/> }
   </ul>
+}
+
+view DecadeHint(hint: Hint) {
+  <aside class="hint" aria-label="A suggestion">
+    <Icon name={icons.compass}/>
+    <div>
+      <h2>"Ask about {hint.storyteller}'s {decades.name(hint.decade.number)}"</h2>
+      <p class="muted">{years_and_count(hint.decade)}</p>
+      if hint.idea is some(idea) {
+        <p class="idea">"One place to start: " <em>{idea.text}</em></p>
+      }
+    </div>
+  </aside>
 }
 
 view QuestionForm(memoir_id: Text, storyteller: Str, closed: [Subject]) {

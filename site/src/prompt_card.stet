@@ -6,6 +6,7 @@ import widgets/menus
 import widgets/toasts
 import ../../share/decades
 import ../../share/subjects { Subject }
+import ../../src/coverage { Decade }
 import ../../src/prompts { Asked, Invitation, Week }
 import ./family_screen { ask_to_stop }
 import ./subjects_screen { ask_to_close }
@@ -37,21 +38,22 @@ pub view QuestionHeading(asked: Asked) {
   <h1 class="question">{asked.text}</h1>
 }
 
+// As in "1972 to 1981: no memories yet".
+pub fn years_and_count(decade: Decade) -> Text {
+  years = if decade.first_year == decade.last_year {
+    "{decade.first_year}"
+  } else {
+    "{decade.first_year} to {decade.last_year}"
+  }
+
+  if decade.memory_count == 0 { return "{years}: no memories yet" }
+  "{years}: {decade.memory_count.with_noun("memory", "memories")} so far"
+}
+
 pub view InvitationHeading(invitation: Invitation) {
   live decade = invitation.decade
-  live years = if @decade.first_year == @decade.last_year {
-    "{@decade.first_year}"
-  } else {
-    "{@decade.first_year} to {@decade.last_year}"
-  }
 
-  live so_far = if @decade.memory_count == 0 {
-    "no memories yet"
-  } else {
-    "{@decade.memory_count.with_noun("memory", "memories")} so far"
-  }
-
-  <p class="row asker"><Icon name={icons.compass}/><span>"{@years}: {@so_far}"</span></p>
+  <p class="row asker"><Icon name={icons.compass}/><span>{years_and_count(@decade)}</span></p>
   <h1 class="question">"Tell us about your {decades.name(@decade.number)}."</h1>
   if invitation.idea is some(idea) {
     <p class="lead idea">"One place to start: " <em>{idea.text}</em></p>
