@@ -145,8 +145,9 @@ fieldset[name=code] { display: contents }
 .hint { display: flex; flex-wrap: wrap; align-items: center; gap: 0.75rem; padding: 0.9rem 1.1rem; border: 1px dashed var(--border); border-radius: var(--radius) }
 .hint > svg { align-self: start; width: 1.4rem; height: 1.4rem; color: var(--primary-text) }
 .hint > div { flex: 1 1 0; min-width: 12rem; display: grid; gap: 0.15rem }
-.hint h2 { font-size: 1.15rem }
+.hint h2 { font-size: 1.15rem; font-weight: 600 }
 .hint h2, .hint p { margin: 0 }
+@media (width < 42rem) { .hint > button { flex-basis: 100%; min-height: 2.6rem } }
 .sent .story { font-size: 1.1rem; line-height: 1.4 }
 .subjects { display: grid; grid-template-columns: repeat(auto-fill, minmax(min(20rem, 100%), 1fr)); gap: 0.6rem; padding: 0; list-style: none }
 .subjects li { display: flex; align-items: center; justify-content: space-between; gap: 0.5rem; margin: 0; padding: 0.5rem 0.6rem 0.5rem 1rem; background: var(--card); border: 1px solid var(--border); border-radius: var(--radius) }

@@ -1,10 +1,13 @@
 // Where a relative sends a question, and sees what has become of their earlier ones.
+import form_state
 import icons { Icon }
 import locale
+import widgets/dialog
 import widgets/toasts
 import ../../share/decades
 import ../../share/subjects { Subject }
 import ../../src/hints { Hint }
+import ../../src/ideas { Idea }
 import ../../src/questions { Sent }
 import ./layout { Shell }
 import ./prompt_card { years_and_count }
@@ -23,8 +26,12 @@ view AskScreen(memoir_id: Text) at "/books/{memoir_id}/ask" in Shell {
       "{@asking.storyteller} isn't taking questions from you just now."
     </p>
   } else {
-    if @hint is some(hint) { <DecadeHint hint={hint}/> }
-    <QuestionForm memoir_id={memoir_id} storyteller={@asking.storyteller} closed={@asking.closed}/>
+    <QuestionForm
+      memoir_id={memoir_id}
+      storyteller={@asking.storyteller}
+      closed={@asking.closed}
+      hint={@hint}
+    />
   }
   <h2>"Your questions"</h2>
   if @asking.sent.is_empty() {
@@ -41,31 +48,88 @@ view AskScreen(memoir_id: Text) at "/books/{memoir_id}/ask" in Shell {
   </ul>
 }
 
-view DecadeHint(hint: Hint) {
+view DecadeHint(hint: Hint, on.use: Idea) {
+  live decade_name = decades.name(hint.decade.number)
+
   <aside class="hint" aria-label="A suggestion">
     <Icon name={icons.compass}/>
     <div>
-      <h2>"Ask about {hint.storyteller}'s {decades.name(hint.decade.number)}"</h2>
+      <h2>"Ask about {hint.storyteller}'s {@decade_name}"</h2>
       <p class="muted">{years_and_count(hint.decade)}</p>
       if hint.idea is some(idea) {
         <p class="idea">"One place to start: " <em>{idea.text}</em></p>
       }
     </div>
+    if hint.idea is some(idea) {
+      <button
+        on.click={await on.use(Idea { ..idea, text: "About your {@decade_name}: {idea.text}" })}
+      >
+        "Use this question"
+      </button>
+    }
   </aside>
 }
 
-view QuestionForm(memoir_id: Text, storyteller: Str, closed: [Subject]) {
+fn is_on_page(selector: Str) -> Bool { not Window.find(selector, "").is_empty() }
+
+view QuestionForm(memoir_id: Text, storyteller: Str, closed: [Subject], hint: Hint?) {
+  var typed = ""
+
+  fn fill_in(idea: Idea) {
+    // A form that's being sent is about to be cleared.
+    if is_on_page("#question[aria-busy]") { return }
+
+    if not @typed.is_blank() and @typed != idea.text {
+      is_sure = await dialog.confirm(
+        "Replace what you've typed?",
+        detail: "The suggested question and its subject will take its place.",
+        accept: "Replace it",
+        decline: "Keep my words",
+      )
+
+      if not is_sure { return }
+    }
+
+    // She may have closed the subject while they were deciding. This asks the page, since a handler
+    // keeps the parameters that it began with.
+    chip = "#question [value={idea.subject.name}]"
+    if not is_on_page(chip) {
+      toasts.show(
+        "{storyteller} has just closed that subject, so your words are still in the form."
+      )
+      return
+    }
+
+    await form_state.enter("question", "text", idea.text)
+    Window.click_match(chip, 0)
+    Window.focus("question-text")
+    Window.place_caret("question-text", idea.text)
+  }
+
+  if hint is some(shown) { <DecadeHint hint={shown} on.use={await fill_in(value)}/> }
+
+  // Without a key, their typing wouldn't be put back after a reload if the hint had changed.
   <form
+    id="question"
     class="card"
+    key={memoir_id}
     on.submit={
       await Server.questions.ask(memoir_id, form)
       form.reset()
+      @typed = ""
       toasts.show("Your question is waiting for {storyteller}.", kind: :success)
     }
   >
     <div>
       <label>
-        "What would you like to know?" <textarea class="story" name="text" required></textarea>
+        "What would you like to know?"
+        <textarea
+          id="question-text"
+          class="story"
+          name="text"
+          required
+          on.input={@typed = value}
+        ></textarea>
       </label>
     </div>
     <fieldset name="subject">
