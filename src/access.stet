@@ -132,7 +132,20 @@ pub fn Relative.years(self, db: State) -> List<Year> {
 
   keys = db.memories.all_with_key(it => it.reader, (@reader.owner, @id)).keys()
   dates = timeline_for(db, @reader)
-  keys.map(key => dates.entry(key.1).year)
+  years = keys.map(key => {
+    is_hers = db.memories.read(key, stored => stored.read(@reader) is not none)
+    if is_hers != true { panic("a memory belongs to its storyteller") }
+    dates.entry(key.1).year
+  })
+
+  spec ids = keys.map(key => key.1)
+  prove every key in keys { key.0 == @reader.owner and edition.has(db, key.1) }
+  prove every id: Text {
+    if edition.has(db, id) { keys.has((@reader.owner, id)) }
+  }
+
+  prove edition.was_written_as(db, ids) and edition.are_dated(db, ids, years)
+  years
 }
 
 // A relative sees only the questions that they asked.

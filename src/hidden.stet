@@ -4,11 +4,13 @@
 part hidden_lemmas
 
 import calls { Edit, Seen }
-import server/backend { Tx, User }
+import server/backend { Now, Tx, User }
 import ../share/months { Date }
+import ../share/years { Year }
 import ./access { is_chosen, saved_date, saved_memory }
 import ./books { Book, Cover }
 import ./family
+import ./hints
 import ./memories { Details, Saved }
 import ./plain_book { Edition }
 import ./questions { NewQuestion }
@@ -135,6 +137,30 @@ pub fn own_questions_are_the_same(
   prove identical(x, y)
   prove identical(here.memoir.closed, there.memoir.closed)
   prove first is :replied(_) and second is :replied(_)
+  proof_only(identical(first, second))
+}
+
+pub fn hint_is_the_same(
+  one: State,
+  other: State,
+  user: User,
+  now: Now,
+  memoir_id: Text,
+) -> ProofOnly<Bool> fails nothing {
+  proved require look_alike(one, other, user.id)
+  claim result
+
+  first = outcome(() => hints.mine(user, one, now, memoir_id))
+  second = outcome(() => hints.mine(user, other, now, memoir_id))
+
+  // All that it takes from the memories is the years in their book.
+  here = access.relative(one, user, memoir_id) catch _ {
+    return proof_only(identical(first, second))
+  }
+
+  there = access.relative(other, user, memoir_id) catch _ { return proof_only(false) }
+  (a, b) = (here.years(one), there.years(other))
+  proof one_list_of_years(one, other, memoir_id, user.id, a, b)
   proof_only(identical(first, second))
 }
 

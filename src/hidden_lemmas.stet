@@ -124,3 +124,27 @@ proof fn one_set_of_answers(
     one_order(one, other, edition, x, y)
   }
 }
+
+proof fn one_list_of_years(
+  one: State,
+  other: State,
+  memoir_id: Text,
+  person_id: Text,
+  a: [Year],
+  b: [Year],
+) {
+  spec edition = Edition { memoir_id, reader_id: person_id }
+
+  require look_alike(one, other, person_id)
+  require edition.has_years(one, a) and edition.has_years(other, b)
+
+  claim identical(a, b)
+
+  prove every x: List<Text> {
+    every y: List<Text> {
+      if edition.was_written_as(one, x) and edition.was_written_as(other, y) { identical(x, y) }
+    }
+  } by {
+    one_written_order(one, other, edition, x, y)
+  }
+}
