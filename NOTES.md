@@ -46,7 +46,7 @@ The *storyteller* is the grandmother, or whoever else starts a memoir. Her *rela
 - Its place to start is one that her invitations offer for that decade, and moves on with each memory of that decade in their book. If she has closed the subjects of them all, the hint names just the decade, and has no button.
 - "Use this question" puts "About your thirties: " and the place to start in the form, picks its subject, and leaves the cursor at the end. It's then a question like any other.
 - It asks first if the form has other words in it. Spaces alone, or a subject alone, are replaced without asking. After a yes they get the question that they pressed, even if the hint has moved on, unless she has closed its subject meanwhile.
-- The hint keeps up to date while the screen is open, and never changes the form by itself.
+- The hint keeps up to date while the screen is open, and never changes the form by itself. Its button does nothing while a question is being sent.
 
 **Memories**
 - A memory has a title of up to 120 characters and a text of up to 50,000. A memoir holds 2,000, with 30 MB of text in all, which is about five million words of English. When it's full she can still make any change that doesn't lengthen it.

@@ -1,6 +1,6 @@
 # One Memory Each Week
 
-A memoir app for a grandmother and her family. Relatives send her questions. She sees one prompt at a time, either a question or an invitation to write about her thinnest decade. She dates each memory by year, with a month if she likes, or in years or months from another one. She puts those of one date in order, and ticks who may read each. Each relative gets a personal book in life order, to read or print.
+A memoir app for a grandmother and her family. Relatives send her questions. She sees one prompt at a time, either a question or an invitation to write about her thinnest decade. She dates each memory by year, with a month if she likes, or in years or months from another one. She puts those of one date in order, and ticks who may read each. Each relative gets a personal book in life order, to read or print, and a hint to ask about the decade that's thinnest in it.
 
 She can close a subject for good, but the app goes by a question's tag, and can't tell what it's really about. So a relative can still raise a closed subject by tagging it as another. She can then stop that person's questions, which leaves them their book.
 
@@ -24,7 +24,7 @@ These are about what the server saves and sends, and not about how the page draw
 - **A year runs** early, January to June, mid, July to December, late, and then memories with only a year. That each month has its right name is only tested.
 - **A page names the memory that it's dated from** only if that's in the same book, and has the question that it answers unless the subject is closed. The wording, as in "5 months after", is only tested.
 - **The shelf** has a cover for each family that they're in, which counts just their memories and names the newest.
-- **A hidden memory makes no difference** to a relative's book, their shelf, their list of questions or the page behind her link, nor to whether or how sending or taking back a question is refused. Nothing there changes when she writes, corrects or deletes one, ticks a memory for someone else, or swaps two that they can't both read. That leaves out an answer to a question, which stops it waiting, and a correction to a memory that one of theirs is dated from, which can move it. Finding a relative's memories opens no hidden one.
+- **A hidden memory makes no difference** to a relative's book, their shelf, their hint, their list of questions or the page behind her link, nor to whether or how sending or taking back a question is refused. Nothing there changes when she writes, corrects or deletes one, ticks a memory for someone else, or swaps two that they can't both read. That leaves out an answer to a question, which stops it waiting, and a correction to a memory that one of theirs is dated from, which can move it. Finding a relative's memories opens no hidden one.
 
 **Dates**
 - **Every counted date agrees with the memory that it's counted from,** in months or in calendar years. One that's counted in years has just the month or part that she gave it.
@@ -39,7 +39,8 @@ These are about what the server saves and sends, and not about how the page draw
 **Prompts and questions**
 - **Her prompt is a question** whenever one is ready, unless her count of answers in a row has reached two. It's in its asker's words, with the address that's saved for them, and isn't one that she has answered or declined, or has put off in the last seven days. One that's answered or declined stays so, and answering, declining, putting off or taking back one question touches no other. Whose turn it is, and keeping that count, are only tested.
 - **Otherwise it's an invitation** to the thinnest decade that she has lived, going by her saved dates. Working out the present year is only tested.
-- **A closed subject** stays closed, and no question can be sent on it. Closing it closes no other. No question or suggestion that's tagged with it is in her prompt, on her writing screen or in any book.
+- **A relative's hint** names the thinnest decade of their own book, with its count, and only years from her birth to the present. Everyone in the family gets one, unless their questions are stopped, and nobody else does. Asking for it is a query, which can't save anything. Working out the present year, and which place to start it offers, are only tested.
+- **A closed subject** stays closed, and no question can be sent on it. Closing it closes no other. No question or suggestion that's tagged with it is in her prompt, on her writing screen, in a relative's hint or in any book.
 - **While she has stopped someone's questions,** they can't send one, they have none waiting, and none of theirs is on her prompt or her writing screen. Only she starts or ends a stop. Doing so changes no page of any book, nobody else's questions and nobody's place in a family. Letting in, turning away and removing leave a stop as it was. That none of her other actions ends one is only tested.
 - **Only a relative asks a question,** in their own name. It's saved as they sent it, under the name that they had then, and nobody changes its words or that name. Her prompt and the books give that name, apart from a question that was saved without one. Their list has only their own questions, and says "Answered" just when the answer is in their book.
 - **Only she lets someone into her family.** Letting in, turning away and removing each change just the person she names. The address that's saved for them is the one they sign in with, and it never changes. Someone she removes is unticked everywhere, and can't read or ask.
@@ -50,10 +51,11 @@ These are about what the server saves and sends, and not about how the page draw
 These aren't proved, but a change that broke one wouldn't be saved: a memory's readers are in the family, every memory has a date and no others do, nobody sets someone else's name, and only she turns her reminders on or off. Nobody else can delay them, apart from the job that sends them.
 
 ## What's only tested
-- That the server accepts what it should. src/routes.tests plays generated steps, with restarts, on the server and on a plain model. After each, it compares whether the call was accepted, the books and the prompt. She counts in years and months, and swaps memories. Its relatives also rename themselves and take questions back, she stops and allows their questions, and everyone signs out and in and changes and resets their password.
+- That the server accepts what it should. src/routes.tests plays generated steps, with restarts, on the server and on a plain model. After each, it compares whether the call was accepted, the books, the prompt and the hints. She counts in years and months, and swaps memories. Its relatives also rename themselves and take questions back, she stops and allows their questions, and everyone signs out and in and changes and resets their password.
 - That no other route gives a hidden memory away, that an answer for others looks like a declined question, that a reader can't tell why one memory of theirs moved, and that relatives can't see one another's questions or stops. src/access.tests plays scenes with a secret and without it, and compares the replies of every route, including a password reset that succeeds. test/hidden_timing.py checks that 28 MB of hidden text doesn't slow a relative's queries. They do still load all her dates, which takes some 15 ns for each memory, and everyone's questions.
 - That a storyteller's screens show nothing from another family. src/access.tests tries each route.
 - The names and addresses of a memory's readers on her screens, the dates and order in her other lists, the preview of what a correction will move, and that a removed relative's questions are set aside.
+- That "Use this question" only fills the form, asks before replacing their words, and leaves the cursor at the end, and that a hint keeps up to date and leaves the form alone. src/hints.tests has those.
 - The reminders, the limits and the accounts. test/long_memoir.py checks that a full memoir can still be read, shared and taken away from someone. test/full_family.py and test/full_family_escaped.py do that with 200 relatives and the longest names. How a browser copes at that size was tried by hand: her book took about five seconds to open. So was removing someone from an older family of 598.
 - That older data still opens. test/older_memoir.py starts the server on a memoir that was saved before there were months, and src/memories.tests reopens writing that was begun then. Both are in test/older/. test/month_chain.py corrects a chain of 2,000 months.
 - All that the page shows. Its tests read back the books, the prompts and the map, and cover keeping her place on a phone, lost replies, old screens, simultaneous calls and restarts.
@@ -61,7 +63,7 @@ These aren't proved, but a change that broke one wouldn't be saved: a memory's r
 ## Finding your way
 - src/state.stet has what's saved, and src/rules.stet what every change must obey. src/access.stet says who may see what, and is the only place where a query can open a memory.
 - src/main.stet lists who may open a memory, and who may change one.
-- src/timeline.stet works out dates and their order, src/turns.stet the next question, and src/coverage.stet the thinnest decade. Most other files in src/ export what the page calls.
+- src/timeline.stet works out dates and their order, src/turns.stet the next question, and src/coverage.stet the thinnest decade, for her invitations and for the hints in src/hints.stet. Most other files in src/ export what the page calls.
 - Some files are only for proofs. src/timeline_proofs.stet says what a change to the dates should do, src/plain_book.stet says what a book should hold, src/kept.stet what a change leaves alone, and src/hidden.stet, with its lemmas, what a relative can't tell.
 - site/ is the page, which starts in site/src/app.stet. Both sides use share/.
 - The page uses Stet's look, dialogs, menus, toasts, avatars, drafts and searchable select. Readers are checkboxes, and not the combobox's MultiSelect, so that she sees who's left out as well as who's in. Her book is ordered by two buttons, and not by extra/sortable, since a memory only ever passes one neighbor, and may be many screens long to drag.

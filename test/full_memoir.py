@@ -27,5 +27,7 @@ with running():
     assert [(page["title"], page["year"]) for page in pages] == [(str(n), 1958) for n in range(MAX_MEMORIES)]
     assert pages[0]["text"] == LONGEST_TEXT and pages[-1]["text"] == USUAL_TEXT
 
+    assert lena.call("hints/mine", memoir_id=memoir_id)["decade"]["first_year"] == 1942
+
     rose.call("family/remove", person_id=lena_id)
     lena.call("books/read", 404, memoir_id=memoir_id)
