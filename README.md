@@ -11,41 +11,50 @@ She can close a subject for good, but the app goes by a question's tag, and can'
 It needs Node 22.15 or later. Create an account, enter the code that's printed, and start a memoir. Then open the link under Family in another browser, join as a relative, and let yourself in. NOTES.md has the rules.
 
 ## What's proved
-These are about what the server saves and sends, and not about how the page draws it. They take Stet's store and sign-in on trust, including that a refused call saves nothing and that ids sort in the order they were made. They say nothing of a call that panics or runs out of memory. That a fair request is accepted is mostly only tested.
+Four things apply to all the rules below:
+- The proofs are about what the server saves and sends. What the page shows, and what it sends when she presses a button, are only tested.
+- That a fair request goes through is only tested. Where a rule says that something isn't refused, it leaves out the checks in the next section, and the server's limits on memory, time and the size of a change.
+- Working out the present year and month is only tested.
+- The proofs trust Stet's store and sign-in, including that a refused call saves nothing and that ids sort in the order they were made. They say nothing of a call that crashes.
 
 **Her words and her readers**
-- **Writing or changing a memory** saves exactly the words, the date and the readers that she gave. A form that's out of date is refused. Nobody else can write, change, move or delete her memories.
+- **Writing or changing a memory** saves exactly the words, the date and the readers that her form sent. Nobody else can write, change, move or delete her memories.
+- **A change to an out-of-date copy of a memory** is refused. But the page first combines her unfinished edit with any that was saved since, and may do so without asking. That isn't proved.
 - **Writing, changing or deleting one memory** leaves the words and the readers of every other as they were.
-- **Ticking, catching up and removing a relative** change only what that one person may read, and no words or dates. A tick changes just that memory, and her screen's ticks are the saved ones. Catching up adds just the memories that she was shown, and never one that she keeps to herself. That they're the ones everyone else can read is only tested.
-- **No other action changes a memory,** its readers or its date. Only the mutations in src/memories.stet, src/sharing.stet and src/family.stet can reach the code that saves them, and each of those claims what it leaves alone. So joining, signing in or out, and changing or resetting a password can't. That trusts src/state.stet, where the code is, and the tests try those actions too.
+- **Ticking, catching up and removing a relative** change only what that one person may read, and no words or dates. A tick changes just that memory, and her screen's ticks are the saved ones. Catching up, which is the button "Tick what everyone else can read", adds just the memories that she was shown, and never one that she keeps to herself. That they're the ones everyone else can read is only tested.
+- **No other action changes a memory,** its readers or its date. That includes joining, signing in or out, and changing or resetting a password. The proof trusts src/state.stet, which has the code that saves them.
 
 **The books**
-- **A relative's book** has every memory that was chosen for them, once, and no others. They have the saved title, text and date, and no date comes after a later one. Only someone in the family gets one. Her own book is the same, with all her memories, and every book is in the order of hers.
+- **A relative's book** has every memory that was chosen for them, once, and no others. Each has its saved title, text and date, and they run from the earliest to the latest. Only someone in the family gets a book. Her own book is the same, with all her memories, and every book is in the order of hers.
 - **A year runs** early, January to June, mid, July to December, late, and then memories with only a year. That each month has its right name is only tested.
-- **A page names the memory that it's dated from** only if that's in the same book, and has the question that it answers unless the subject is closed. The wording, as in "5 months after", is only tested.
+- **A page names the memory that it's dated from** only if that's in the same book, and has the question that was saved with it unless the subject is closed. The wording, as in "5 months after", is only tested.
 - **The shelf** has a cover for each family that they're in, which counts just their memories and names the newest.
-- **A hidden memory makes no difference** to a relative's book, their shelf, their hint, their list of questions or the page behind her link, nor to whether or how sending or taking back a question is refused. Nothing there changes when she writes, corrects or deletes one, ticks a memory for someone else, or swaps two that they can't both read. That leaves out an answer to a question, which stops it waiting, and a correction to a memory that one of theirs is dated from, which can move it. Finding a relative's memories opens no hidden one.
+- **A hidden memory makes no difference** to a relative's book, their shelf, their hint, their list of questions or the page behind her link, nor to whether or how sending or taking back a question is refused. Finding their memories opens no hidden one.
+- **A relative sees no change** in any of those when she writes, corrects or deletes a hidden memory, ticks a memory for someone else, or swaps two that they can't both read. There are two exceptions. Answering a question stops it waiting, and correcting a hidden memory can move one of theirs that's dated from it.
 
 **Dates**
 - **Every counted date agrees with the memory that it's counted from,** in months or in calendar years. One that's counted in years has just the month or part that she gave it.
-- **Correcting a date** keeps what she said of every other memory, and moves none that isn't dated from that one. The timeline refuses a date only for an unknown memory, a circle, a date that's out of range, or months that are counted from a date with no month. The code and these claims share the function that follows a chain of dates, which is tested against a plain model. Working out the present month, and which memory a refusal names, are only tested.
-- **Deleting a memory** leaves every other with its whole date and its place, and keeps the rest of each chain.
+- **Correcting a date** keeps what she said of every other memory, and moves none that isn't dated from that one. Finding which ones are dated from it is only tested.
+- **A date is refused** only if it counts more than 400 years or 120 months, is counted from an unknown memory, makes a circle, puts a memory before 1800 or in the future, or leaves months counted from a date with no month. The limits on a count, and which memory a refusal names, are only tested.
+- **Deleting a memory** leaves every other with its whole date and its place, and only those that were counted directly from it are then dated outright.
 - **No memory is dated from itself,** even through others.
 
 **Order**
 - **A new memory, or one whose date comes out different,** goes last among those of its date. Several that arrive together keep the order they had, and a correction leaves the rest in theirs.
-- **A swap** exchanges just those two memories, and is refused unless they're neighbors of one date, in the order that she gave. The code and that claim share the test for neighbors, which is tested against a plain model. A swap changes no date, and nothing that's saved outside her timeline, such as her questions, her reminder and when each memory was written.
+- **A swap** exchanges just those two memories, and is refused unless they're neighbors of one date, in the order that she gave. Telling whether two are neighbors is only tested. A swap changes nothing but the order.
 
 **Prompts and questions**
-- **Her prompt is a question** whenever one is ready, unless her count of answers in a row has reached two. It's in its asker's words, with the address that's saved for them, and isn't one that she has answered or declined, or has put off in the last seven days. One that's answered or declined stays so, and answering, declining, putting off or taking back one question touches no other. Whose turn it is, and keeping that count, are only tested.
-- **Otherwise it's an invitation** to the thinnest decade that she has lived, going by her saved dates. Working out the present year is only tested.
-- **A relative's hint** names the thinnest decade of their own book, with its count, and only years from her birth to the present. Everyone in the family gets one, unless their questions are stopped, and nobody else does. Asking for it is a query, which can't save anything. Working out the present year, and which place to start it offers, are only tested.
-- **A closed subject** stays closed, and no question can be sent on it. Closing it closes no other. No question or suggestion that's tagged with it is in her prompt, on her writing screen, in a relative's hint or in any book.
+- **Her prompt is a question** whenever one is waiting that she hasn't put off in the last seven days, unless she has just answered two in a row. It's in its asker's words, with their address. Whose turn it is, and counting her answers, are only tested.
+- **A question that's declined, or marked as answered,** is never her prompt again. That her answer marks it, and is saved with it, is only tested. Answering, declining, putting off or taking back one question touches no other.
+- **Any other prompt is an invitation** to the thinnest decade that she has lived, going by her saved dates.
+- **A relative's hint** names the thinnest decade of their own book, with its count, and only years from her birth to the present. Everyone in the family gets one, unless their questions are stopped, and nobody else does. Seeing it saves nothing. Which place to start it offers is only tested.
+- **A closed subject** stays closed, and no question can be sent on it. Closing it closes no other. No question or suggestion that's tagged with it is in her prompt, on her writing screen, in a relative's hint or in any book. The asker picks the tag, so a question's words may still be about it.
 - **While she has stopped someone's questions,** they can't send one, they have none waiting, and none of theirs is on her prompt or her writing screen. Only she starts or ends a stop. Doing so changes no page of any book, nobody else's questions and nobody's place in a family. Letting in, turning away and removing leave a stop as it was. That none of her other actions ends one is only tested.
-- **Only a relative asks a question,** in their own name. It's saved as they sent it, under the name that they had then, and nobody changes its words or that name. Her prompt and the books give that name, apart from a question that was saved without one. Their list has only their own questions, and says "Answered" just when the answer is in their book.
-- **Only she lets someone into her family.** Letting in, turning away and removing each change just the person she names. The address that's saved for them is the one they sign in with, and it never changes. Someone she removes is unticked everywhere, and can't read or ask.
-- **A family doesn't grow past 200 relatives.** Letting in someone who has asked is refused only for that. Letting in someone who is already in changes nothing.
-- **The app never refuses to remove a relative.** That the removal fits the server's limits on memory, time and the size of a change is only tested.
+- **Only a relative asks a question,** from their own account. It's saved as they sent it, under the name that they had then, and nobody changes its words or that name. Her prompt and the books give that name, or their present one if the question is from before names were kept. Anyone can take another's name, and the books give no address.
+- **A relative's list** has only their own questions, and says "Answered" just when the answer is in their book.
+- **Only she lets someone into her family.** Letting in, turning away and removing each change just the person she names. The address that's saved for them is the one they sign in with, and it never changes. But it can look just like someone else's (see REVIEWS.md).
+- **Removing a relative isn't refused.** They're then unticked everywhere, and can't read or ask.
+- **Nobody is let in once her family's count is 200,** and that's the only reason to refuse someone who has asked. That the count is of just those in the family is only tested. Letting in someone who is already in changes nothing.
 
 ## What's checked on every change
 These aren't proved, but a change that broke one wouldn't be saved: a memory's readers are in the family, every memory has a date and no others do, nobody sets someone else's name, and only she turns her reminders on or off. Nobody else can delay them, apart from the job that sends them.
