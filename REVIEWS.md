@@ -27,3 +27,31 @@ I saw each of these. The first six follow from what README.md or NOTES.md says.
 - **On New Year's Eve a hint can name a year that she hasn't lived,** against the letter of rule 13. For Rose born in 1948, with a memory in each decade so far, it named her eighties and 2028 at 11:00 UTC on 31 December 2027.
 - **Two edits can combine into a date that she gave in neither.** "Flat" is 2 years after a wedding in June 1963. She changes the 2 to 3, and leaves without saving. On another device she saves it as 2 *months* after. When she goes back to the first edit and saves, it's 3 months after, and nothing stops to ask. The form does say "That's September 1963" first.
 - **"Remove lena from your family?" gives no address,** even when two relatives have that name. Removing the wrong one unticks them everywhere, with no way back but to tick each memory again.
+
+## 9 January 2027, at c36a864
+
+### What I tried
+I looked where the review above didn't. The code hasn't changed since, so its findings stand. This was on the built server with Chromium, apart from one scene for a question that's put off.
+- Unfinished writing as months pass, in two tabs, with the device's storage full, and when a session ends and she or someone else signs in.
+- Pressing a button twice, ticking while offline or on a slow line, typing before the script has come, and a change while a dialog is asking.
+- Signing out with another tab open, Back after that, and an old session and reset link after a change of password.
+- Years as people type them ("62", "1,962", "1962-63"), and typing over a chosen memory in "Which memory".
+- Whether ids or live updates give a hidden memory away. They didn't.
+- A book of 43 pages printed from dark mode, and the link from a question to its answer.
+- The forms, ticks and live updates with 200 relatives, 2,000 memories and 2,000 waiting questions. Thirty relatives fetching a 30 MB book at once took five seconds and 1.7 GB.
+- A mail relay that refuses some addresses, hangs on one, and is down across a kill. The other mail still came.
+- A data file that's cut short, changed, empty or missing. Cut short, the server starts with what's left and logs that. Otherwise it won't start.
+
+### Bugs
+**1. Her unfinished writing is erased after six months, with no warning.**
+- *Input:* Rose begins a memory under "Write any memory you like", and presses "Finish later". She goes on using the app on that device, but doesn't add to that piece for 184 days. I moved the page's clock forward, and not the server's.
+- *Right answer:* It's still there, or she's told in time that it will go. NOTES.md says "Unfinished writing is kept on her device", and neither that, README.md nor the screen gives a limit. It's her only copy, and at one memory a week, a hard one can wait that long.
+- *What it did:* On days 7, 91, 175, 179 and 182, "This week" said "You have some unfinished writing on this device. Go back to it." On day 184 that line had gone, with no message, and so had the text from the browser's storage. The form was then empty. Opening it on day 100, and pressing "Finish later" again, didn't save it: it was gone on day 189. Only typing in it began the six months again.
+
+### For the owner to decide
+I saw each of these.
+- **A second press on "Let in" can let in the next person.** Anna and a stranger are both asking. Rose presses Anna's button twice, 0.7 seconds apart, and both are in, since the stranger's row has moved under her finger and nothing asks. At 0.4 seconds the second press is dropped. The stranger has no memories yet, but can send questions, and "Tick everyone" includes them.
+- **"Keep mine" can give a memory back to someone she has unticked.** A memory is for Max. She ticks Lena in its form and leaves without saving, and then unticks Max under Family. When she next opens the form, he's ticked. Saving stops with "This changed while you were editing. Keep mine / Use theirs", which names nobody, though both changes were hers. After "Keep mine" and saving again, he's a reader.
+- **A question that she puts off goes behind its asker's others.** Lena sends five, and Rose presses "Another week" on the first. Eight days later they come as 2, 3, 4, 5, 1, which is a month more at one a week. And if Lena, Max and Lena ask in that order, putting off Lena's first brings up Max's. It looks deliberate, but NOTES.md says "each with their oldest question" and "doesn't use up its asker's turn".
+- **"Discard" erases unfinished writing at one press,** and so does "Cancel" on a change. Neither asks or offers a way back, though deleting a saved memory asks first.
+- **After she deletes her only memory,** "This week" still says "It's in your book. That's this week's memory."
