@@ -1,7 +1,7 @@
 # Notes
 
 ## Open questions about the spec
-- **Should a relative's hint count memories that they can't read?** The ticket measures it "in the way that her invitations are", and those count every memory. But that would tell a relative that hidden memories exist, and in which decade, which rule 2 forbids. So a hint counts only the memories in that relative's book. It may say "no memories yet" of a decade that she has written about for others, and may differ from her invitation and from another relative's hint.
+None.
 
 ## Rules that always hold
 The *storyteller* is the grandmother, or whoever else starts a memoir. Her *relatives* are the people she has let in. One person can tell her own story and be a relative in other families. Nobody is in charge of the whole site.
@@ -25,7 +25,7 @@ The *storyteller* is the grandmother, or whoever else starts a memoir. Her *rela
 10. While she has stopped someone's questions, none of theirs is her prompt, and they can't send one. Only she starts or ends that. It changes no book and nobody else's questions, and no other relative can tell.
 11. Nothing that's done to an account changes a memory, its readers or its date.
 12. Within the limits, she can always remove a relative. With a full family and a full memoir, every screen and action works, however long the names.
-13. A hint only names years that she has lived.
+13. A hint only names years from her birth to the present. A year counts once it has begun anywhere in the world.
 14. Nothing from a hint reaches her until the relative sends it, and then it's in just the words that were in the form. Seeing a hint, or filling the form from one, changes no prompt of hers.
 
 ## Other rules
@@ -33,16 +33,17 @@ The *storyteller* is the grandmother, or whoever else starts a memoir. Her *rela
 - "Each week" is a rhythm, and not a limit. After a memory, the next prompt is folded away for seven days, but she can open it at once.
 - The subjects are a fixed list, so that a closed one can't come back under another spelling. A question's subject is its tag, whatever it says.
 - Closing a subject leaves her memories with their readers, but the questions on it are no longer printed above them.
-- Relatives take turns, each with their oldest question. A new question doesn't replace the one on show.
+- Relatives take turns, each with the question of theirs that has been in line longest. A new question doesn't replace the one on show.
 - An invitation comes when no question is ready, and after two answers in a row. She can skip it if a question is ready, and can always write without a prompt.
 - A decade is ten years of her life, such as her twenties, and not of the calendar. The thinnest has the fewest memories for each year that she has lived of it. A tie goes to the earliest.
-- "Another week" holds a question back for seven days, and doesn't use up its asker's turn. A declined question never returns.
+- "Another week" takes a question out of the line for seven days. It rejoins as if it had been sent when that week is up, so it goes behind those that were sent before then, its asker's own included. A declined question never returns.
 - A relative can have ten questions waiting, of up to 500 characters each. They see "Set aside" alike for one that's declined, stopped, on a closed subject, or answered only for others.
 - If a question stops waiting while she answers it, her memory is saved without it.
 - An email reminds her a week after her last memory, and doesn't quote the prompt. She can turn these off, and they pause after four until she writes again.
 
 **A relative's hint**
 - Above the form for a question, a hint names the decade that's thinnest in that relative's book, measured as for her invitations. Someone whose questions are stopped has none.
+- It counts only the memories in their book. So it may say "no memories yet" of a decade that she has written about for others, and may differ from her invitation and from another relative's hint.
 - Its place to start is one that her invitations offer for that decade, and moves on with each memory of that decade in their book. If she has closed the subjects of them all, the hint names just the decade, and has no button.
 - "Use this question" puts "About your thirties: " and the place to start in the form, picks its subject, and leaves the cursor at the end. It's then a question like any other.
 - It asks first if the form has other words in it. Spaces alone, or a subject alone, are replaced without asking. After a yes they get the question that they pressed, even if the hint has moved on, unless she has closed its subject meanwhile.

@@ -43,3 +43,10 @@ test "a question that's put off comes back on its day, and not before" {
   expect next_question([later], memoir, at(12))?.0 == "L1"
   expect next_question([later, asked_on(11, "M1")], memoir, at(12))?.0 == "M1"
 }
+
+test "a question that's put off rejoins the line as if it had been sent when its week was up" {
+  var first = asked_on(1, "L1")
+  first.1.put_off_until = at(8)
+  expect order_of([first, asked_on(2, "L2"), asked_on(7, "L3"), asked_on(9, "L4")])
+    == ["L2", "L3", "L1", "L4"]
+}
