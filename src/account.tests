@@ -17,6 +17,15 @@ pub fn joined(name: Str) -> TestClient {
   as_user(name).with_login(post_join(name, mailed_code(name, since)))
 }
 
+// The mail may go to another spelling of the address, so this takes the newest code of all.
+pub fn joined_from(email: Str, name: Str) -> TestClient {
+  since = checkpoint()
+  anonymous().send(Server.account.join(name, email, "a-password", none))
+  expect becomes_true(20s, () => not since.outgoing_calls("MAIL ").is_empty())
+  code = Text(last_as_reply(since.outgoing_calls("MAIL ")).body.lines()[0])
+  as_user(email).with_login(anonymous().post_call(Server.account.join(name, email, "a-password", code)))
+}
+
 fn post_join(name: Str, code: Text?) -> Reply {
   anonymous().post_call(Server.account.join(name, "{name}@example.com", "a-password", code))
 }

@@ -3,7 +3,7 @@ import calls { Edit }
 import server/scenarios { TestClient }
 import ../share/months { Part }
 import ../share/subjects { Subject }
-import ./account { joined }
+import ./account { joined, joined_from }
 import ./books
 import ./family
 import ./dates { Given, Relation, When }
@@ -19,6 +19,13 @@ pub fn grandmother(name: Str) -> TestClient {
 }
 
 pub fn memoir_of(author: TestClient) -> Text { author.send(Server.family.mine()).memoir_id }
+
+// Returns someone who has that address, and has asked to join her family.
+pub fn asking_from(email: Str, name: Str, author: TestClient) -> TestClient {
+  client = joined_from(email, name)
+  client.send(Server.family.ask_to_join(memoir_of(author)))
+  client
+}
 
 // Returns someone whom she has let in, and their id.
 pub fn relative_of(author: TestClient, name: Str) -> (TestClient, Text) {

@@ -5,7 +5,7 @@ import server/saved_state
 import server/scenarios { anonymous, kill, move_clock, start }
 import ./account { join_by_form, joined }
 import ./books
-import ./cast { answer, grandmother, memoir_of, relative_of, remember, send_question }
+import ./cast { answer, asking_from, grandmother, memoir_of, relative_of, remember, send_question }
 import ./main { play }
 import ./memoirs
 import ./prompts { fill_in, prompt_for }
@@ -90,6 +90,64 @@ test "she turns someone away and changes her mind, and a late refusal doesn't re
     tab.click("Let in Max")
     expect rose.send(late) fails e and e.message == "You've already let them in."
     expect tab.texts(css(".members strong")) == ["Max"]
+  })
+}
+
+// ## Addresses that look alike
+
+test "a stranger whose address has a Cyrillic letter can't pass for Lena"
+    with scenarios, test_tabs {
+  play(() => {
+    rose = grandmother("Rose")
+    _ = asking_from("lena@example.com", "Lena", rose)
+    lena_id = copy rose.send(Server.family.mine()).asking[0].id
+    rose.send(Server.family.let_in(lena_id))
+    stranger = asking_from("lena@ex\u{430}mple.com", "Lena", rose)
+    stranger_id = copy rose.send(Server.family.mine()).asking[0].id
+    spelled: Text = "lena@ex[U+0430]mple.com"
+
+    tab = rose.open_tab("/family")
+    expect tab.texts(css(".asking small")) == [spelled]
+    tab.click("Let in Lena")
+    expect tab.texts(css(".members small")) == ["lena@example.com", spelled]
+
+    _ = send_question(stranger, rose, :money, "Where are your savings?")
+    tab.visit("/")
+    expect tab.texts(css(".asker .address")) == [spelled]
+    tab.click("I'd rather not")
+    tab.click("Stop this person's questions")
+    expect tab.has_text(css("dialog"), "Lena ({spelled})")
+    tab.click("Cancel")
+    tab.click("Write my answer")
+    expect tab.texts(css(".address")) == [spelled, "lena@example.com", spelled]
+
+    _ = remember(rose, "Wedding", :in_year(1965), [stranger_id])
+    tab.visit("/book")
+    expect tab.texts(css(".readers")) == ["For Lena ({spelled})"]
+    tab.visit("/family/{stranger_id}")
+    expect tab.texts(css("h1, .address")) == ["Lena ({spelled})'s book", spelled]
+    tab.visit("/family/{lena_id}")
+    expect tab.texts(css(".selection small")) == ["1965 · Lena ({spelled}) can read it"]
+    expect not tab.received_text().contains("\u{430}")
+  })
+}
+
+test "whatever their address, people join, sign in and get mail with it" with scenarios, test_tabs {
+  (email, shown) = each(
+    ("l\u{435}na@example.com", "l[U+0435]na@example.com"),
+    ("oma@m\u{fc}ller.de", "oma@m[U+00FC]ller.de"),
+    ("\u{1f339}@example.com", "[U+1F339]@example.com"),
+    ("l.e-n_a+x@mail.example.co.uk", "l.e-n_a+x@mail.example.co.uk"),
+  )
+
+  play(() => {
+    rose = grandmother("Rose")
+    _ = asking_from(email, "Oma", rose)
+    expect rose.open_tab("/family").texts(css(".asking small")) == [shown]
+
+    // It's saved as they gave it, just as those from earlier releases are.
+    expect scenarios.stored_rows("memberships")[0].value.contains(email)
+    anonymous().send(Server.account.sign_in(email, "a-password"))
   })
 }
 
