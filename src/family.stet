@@ -4,6 +4,7 @@ import unicode
 import server/backend { Tx, User }
 import ./access
 import ./account
+import ./addresses { Spelled }
 import ./kept
 import ./prompts
 import ./sharing
@@ -52,7 +53,7 @@ export mutation ask_to_join(user: User, edit db: State, edit tx: Tx, memoir_id: 
 // Anyone can take a name that looks like another's, so show `email` wherever she decides about
 // someone. `label` is for a sentence. It's the name, with the address too if someone else in the
 // list has that name.
-pub data Person { key id: Text, name: Text, email: Text, label: Text, is_stopped: Bool }
+pub data Person { key id: Text, name: Text, email: Spelled, label: Text, is_stopped: Bool }
 
 pub data Family {
   memoir_id: Text,

@@ -5,6 +5,7 @@ import server/private_rows { Private }
 import ../share/subjects { Subject }
 import ../share/years { Year }
 import ./access { saved_question, Storyteller }
+import ./addresses { Spelled }
 import ./calendar
 import ./coverage { Decade }
 import ./ideas { Idea }
@@ -17,7 +18,7 @@ pub data Asked {
   key id: Text,
   asker_id: Text,
   asker: Text,
-  asker_email: Text,
+  asker_email: Spelled,
   subject: Subject,
   text: Text,
 }

@@ -4,6 +4,7 @@ import server/backend { User }
 import ../share/months { Part }
 import ./access { DatedMemory, is_chosen, Storyteller }
 import ./account
+import ./addresses { Spelled }
 import ./books
 import ./family
 import ./kept
@@ -22,7 +23,7 @@ pub data Row {
 // `missed` has the ids of the memories that everyone in the family can read but this relative.
 pub data Selection {
   name: Text,
-  email: Text,
+  email: Spelled,
   relatives: List<Text>,
   rows: List<Row>,
   missed: List<Text>,
