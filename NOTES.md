@@ -21,7 +21,7 @@ The *storyteller* is the grandmother, or whoever else starts a memoir. Her *rela
 6. Every counted date agrees with the memory that it's counted from. After a correction, each memory that's dated from that one, directly or through others, is worked out again from what she said. No other memory moves.
 7. No memory is dated from itself, even through others, in any mix of years and months.
 8. Only she lets people into her family. Someone she removes can no longer read or ask anything.
-9. Nobody asks a question as someone else, or changes its words or the name on it. Two people may have one name, and she tells them apart by their addresses.
+9. Nobody asks a question as someone else, or changes its words or the name on it. Two people may have one name, and she tells them apart by their addresses. Wherever she's shown one, each character outside ASCII is spelled out, as in lena@ex[U+0430]mple.com.
 10. While she has stopped someone's questions, none of theirs is her prompt, and they can't send one. Only she starts or ends that. It changes no book and nobody else's questions, and no other relative can tell.
 11. Nothing that's done to an account changes a memory, its readers or its date.
 12. Within the limits, she can always remove a relative. With a full family and a full memoir, every screen and action works, however long the names.

@@ -4,6 +4,8 @@ A memoir app for a grandmother and her family. Relatives send her questions. She
 
 She can close a subject for good, but the app goes by a question's tag, and can't tell what it's really about. So a relative can still raise a closed subject by tagging it as another. She can then stop that person's questions, which leaves them their book.
 
+She tells people apart by their email addresses, so each character outside ASCII is spelled out for her, as in lena@ex[U+0430]mple.com. Plain letters can look alike too, as "rn" and "m" do, and the app doesn't catch that.
+
     stet run --watch    # serves it at http://127.0.0.1:8081, and prints the mail that it would send
     stet test           # runs the tests, and with --scripts tries the built server too
     stet prove          # proves the claims
@@ -52,7 +54,7 @@ Four things apply to all the rules below:
 - **While she has stopped someone's questions,** they can't send one, they have none waiting, and none of theirs is on her prompt or her writing screen. Only she starts or ends a stop. Doing so changes no page of any book, nobody else's questions and nobody's place in a family. Letting in, turning away and removing leave a stop as it was. That none of her other actions ends one is only tested.
 - **Only a relative asks a question,** from their own account. It's saved as they sent it, under the name that they had then, and nobody changes its words or that name. Her prompt and the books give that name, or their present one if the question is from before names were kept. Anyone can take another's name, and the books give no address.
 - **A relative's list** has only their own questions, and says "Answered" just when the answer is in their book.
-- **Only she lets someone into her family.** Letting in, turning away and removing each change just the person she names. The address that's saved for them is the one they sign in with, and it never changes. But it can look just like someone else's (see REVIEWS.md).
+- **Only she lets someone into her family.** Letting in, turning away and removing each change just the person she names. The address that's saved for them is the one they sign in with, and it never changes.
 - **Removing a relative isn't refused.** They're then unticked everywhere, and can't read or ask.
 - **Nobody is let in once her family's count is 200,** and that's the only reason to refuse someone who has asked. That the count is of just those in the family is only tested. Letting in someone who is already in changes nothing.
 

@@ -192,7 +192,7 @@ pub fn people(db: State, author: access.Storyteller, standing: Standing) -> List
     found.push(Person {
       id,
       name,
-      email: membership.email,
+      email: addresses.spell_out(membership.email),
       label: name,
       is_stopped: membership.is_stopped,
     })

@@ -151,6 +151,14 @@ test "whatever their address, people join, sign in and get mail with it" with sc
   })
 }
 
+test "nobody can join with an address that's another's spelled out" with scenarios {
+  email = each("l[U+0435]na@example.com", "\"l[U+0435]na\"@example.com", "oma@m[U+00FC]ller.de")
+  play(() => {
+    expect anonymous().send(Server.account.join("Lena", email, "a-password", none)) fails e
+      and e.message == "That isn't a valid email address."
+  })
+}
+
 // ## Stopping one person's questions
 
 const not_taking = "Rose isn't taking questions from you just now."

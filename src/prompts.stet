@@ -109,7 +109,8 @@ spec fn is_as_sent(shown: Asked, db: State, memoir_id: Text) -> Bool {
   saved_question(db, memoir_id, shown.id) is some(saved)
     and (shown.asker_id, shown.subject, shown.text) == (saved.asker_id, saved.subject, saved.text)
     and shown.asker == (saved.signed else db.names.row(saved.asker_id) else "")
-    and db.memberships.row((memoir_id, saved.asker_id))?.email == shown.asker_email
+    and db.memberships.row((memoir_id, saved.asker_id)) is some(membership)
+    and shown.asker_email == addresses.spell_out(membership.email)
 }
 
 spec fn saved_years(db: State, memoir_id: Text) -> [Year] {
@@ -129,7 +130,7 @@ fn asked(db: State, author: Storyteller, id: Str, question: Question) -> Asked {
     id,
     asker_id: question.asker_id,
     asker: questions.asker_name(db, question),
-    asker_email: author.asker_email(db, question),
+    asker_email: addresses.spell_out(author.asker_email(db, question)),
     subject: question.subject,
     text: question.text,
   }
