@@ -1,5 +1,5 @@
 import calls { Edit }
-import test_tabs { css }
+import test_tabs { BrowserTab, css, wait }
 import server/scenarios { TestClient }
 import ./books
 import ./cast { grandmother, memoir_of, relative_of, remember, send_question }
@@ -135,6 +135,84 @@ test "a form that was opened earlier can't put back a reader she has unticked" w
     expect titles(lena, rose).is_empty()
   })
 }
+
+// ## An unfinished edit's ticks
+
+data Divorce {
+  rose: TestClient,
+  lena: TestClient,
+  max: TestClient,
+  lena_id: Text,
+  max_id: Text,
+  id: Text,
+  tab: BrowserTab,
+}
+
+// It's for Max. In its form she has added some words and ticked Lena, and hasn't saved.
+fn begin_edit() -> Divorce {
+  rose = grandmother("Rose")
+  ((lena, lena_id), (max, max_id)) = (relative_of(rose, "Lena"), relative_of(rose, "Max"))
+  id = remember(rose, "The divorce", :in_year(1970), [max_id])
+  tab = rose.open_tab("/book/{id}")
+  tab.type("Your memory", "All about The divorce. It rained.")
+  tab.click("Lena")
+  Divorce { rose, lena, max, lena_id, max_id, id, tab }
+}
+
+// The form may stop to say that the memory has changed, and she keeps her own.
+fn save_changes(tab: BrowserTab) {
+  tab.click("Save the changes")
+  if tab.address() == "/book" { return }
+  if tab.is_visible("Keep mine") { tab.click("Keep mine") }
+  tab.click("Save the changes")
+  expect tab.address() == "/book"
+}
+
+test "an old edit doesn't give a memory back to someone she has unticked"
+    with scenarios, test_tabs {
+  is_left_open = each(false, true)
+  play(() => {
+    Divorce { rose, lena, max, max_id, id, tab, .. } = begin_edit()
+    if not is_left_open { tab.click("Your book") }
+    rose.open_tab("/family/{max_id}").click("The divorce")
+    if is_left_open { wait(5s) } else { tab.click("Change The divorce") }
+    expect tab.value("Your memory") == "All about The divorce. It rained."
+    expect (tab.is_checked("Lena"), tab.is_checked("Max")) == (true, false)
+    save_changes(tab)
+    expect lena.send(Server.books.read(memoir_of(rose))).pages.map(page => page.text)
+      == ["All about The divorce. It rained."]
+    expect titles(max, rose).is_empty()
+      and tab.stored_keys(:unsent).all(key => not key.contains("draft"))
+
+    tab.visit("/book/{id}")
+    tab.click("Max")
+    tab.click("Save the changes")
+    expect titles(max, rose) == ["The divorce"]
+  })
+}
+
+test "a tick that she never saved goes if she unticks or removes them later, and the form says so"
+    with scenarios, test_tabs {
+  is_removed = each(false, true)
+  play(() => {
+    Divorce { rose, lena, max, lena_id, id, tab, .. } = begin_edit()
+    tab.click("Your book")
+    if is_removed {
+      rose.send(Server.family.remove(lena_id))
+      rose.send(Server.family.let_in(lena_id))
+    } else {
+      for may_read in [true, false] { rose.send(Server.sharing.choose(id, lena_id, may_read)) }
+    }
+
+    tab.visit("/book/{id}")
+    expect (tab.is_checked("Lena"), tab.is_checked("Max")) == (false, true)
+    expect tab.has_text(css(".ticks-gone"), "Your earlier tick for Lena has gone.")
+    save_changes(tab)
+    expect titles(lena, rose).is_empty() and titles(max, rose) == ["The divorce"]
+  })
+}
+
+// ## Names
 
 test "two relatives with one name are told apart by their addresses" with scenarios, test_tabs {
   play(() => {
