@@ -61,11 +61,12 @@ pub spec fn dates(before: State, after: State) -> Bool {
 
 // Nothing at all has changed, apart from one memoir's timeline.
 pub spec fn all_but_timeline(before: State, after: State, memoir_id: Text) -> Bool {
-  State { names, memoirs, memberships, memories: rows, timelines, questions, reminders } = after
+  State { names, memoirs, memberships, memories: rows, timelines, unticks, questions, reminders } =
+    after
   identical((names, memoirs, memberships), (before.names, before.memoirs, before.memberships))
     and identical(
-      (rows, questions, reminders),
-      (before.memories, before.questions, before.reminders),
+      (rows, unticks, questions, reminders),
+      (before.memories, before.unticks, before.questions, before.reminders),
     )
     and timelines.differs_only_at(before.timelines, memoir_id)
 }

@@ -17,7 +17,11 @@ import ./timeline { has_arrivals_last, is_swapped }
 pub type Title = state.Title
 pub type Story = state.Story
 
-// All that she fills in. `readers` has the ids of relatives.
+// Says that she ticked someone when `State.unticks` had this count for them.
+pub data Tick { person_id: Text, unticks: Int }
+
+// All that she fills in. `readers` has the ids of relatives. `ticks` isn't saved, and has one for
+// each reader that a correction adds.
 pub data Details {
   title: Title,
   text: Story,
@@ -25,6 +29,7 @@ pub data Details {
   unit: Unit = :years,
   part: Part? = none,
   readers: List<Text>,
+  ticks: List<Tick> = [],
 }
 
 fn Details.given(self) -> Given { Given { when: @when, unit: @unit, part: @part } }
@@ -194,8 +199,21 @@ export mutation correct(
   // The form goes on from the reply, so that has to be exact too.
   claim if succeeds { is_saved_as(db, user.id, id, result) }
 
-  // A form that's out of date is refused, so it can't put back a reader that she has unticked.
+  // A form that's out of date is refused.
   claim if succeeds { is_saved_as(old db, user.id, id, change.stand_in().was) }
+
+  // However old her edit is, nobody gains the memory unless she has ticked them since she last
+  // unticked or removed them.
+  claim every person_id: Text {
+    if succeeds
+        and access.is_chosen(db, user.id, id, person_id)
+        and not access.is_chosen(old db, user.id, id, person_id) {
+      given.ticks.any(tick => {
+        tick.person_id == person_id
+          and tick.unticks == ((old db).unticks.row((user.id, person_id)) else 0)
+      })
+    }
+  }
 
   claim if succeeds { keeps_the_rest(old db, db, user.id, id) }
   claim if succeeds { moves_its_followers(old db, db, user.id, id) }

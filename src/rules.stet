@@ -64,6 +64,28 @@ pub fn readers_are_family(before: State, after: State) -> Bool {
     })
 }
 
+// Whoever loses a memory or their place in the family has their count raised, and nothing lowers
+// it.
+pub fn counts_unticks(before: State, after: State, user_id: Str) -> Bool {
+  after.unticks.all_changes(before.unticks, (key, _, _) => {
+    key.0 == user_id and has_more_unticks(before, after, key)
+  })
+    and after.memories.all_changes(before.memories, (key, was, now) => {
+      (some(old_row), some(new_row)) = (was, now) else return true
+      readers = Set.of(inside(new_row).readers)
+      inside(old_row).readers
+        .all(id => readers.has(id) or has_more_unticks(before, after, (key.0, id)))
+    })
+    and after.memberships.all_changes(before.memberships, (key, was, now) => {
+      has_left = was?.standing == :member and now?.standing != :member
+      not has_left or has_more_unticks(before, after, key)
+    })
+}
+
+fn has_more_unticks(before: State, after: State, key: (Text, Text)) -> Bool {
+  (after.unticks.get(key) else 0) > (before.unticks.get(key) else 0)
+}
+
 pub fn dates_match(before: State, after: State) -> Bool {
   after.memories.all_changes(before.memories, (key, was, now) => {
     (was is none) == (now is none) or dates_match_in(after, key.0)

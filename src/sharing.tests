@@ -212,6 +212,66 @@ test "a tick that she never saved goes if she unticks or removes them later, and
   })
 }
 
+type Kin = lena | max
+
+// The first four are in the form's own tab, and the rest are done elsewhere.
+type Move =
+  | press_box(Kin)
+  | tick_everyone
+  | reopen
+  | save
+  | choose(Kin, may_read: Bool)
+  | remove_and_let_in(Kin)
+
+type Moves = List<Move> where it.size <= 8
+
+test "whatever she does around an edit, nobody gains the memory if she last unticked them" (
+  moves: Moves,
+  is_heard: Bool,
+) with scenarios, test_tabs {
+  set_time_limit(5m)
+  play(() => {
+    Divorce { rose, lena_id, max_id, id, tab, .. } = begin_edit()
+    (names, ids) = (["Lena", "Max"], [lena_id, max_id])
+    var is_last_ticked = [true, true]
+    for move in moves + [Move.save] {
+      had = rose.send(Server.memories.open(id)).saved.details.readers
+      match move {
+        :press_box(kin) => {
+          tab.click(names[Int(kin)])
+          is_last_ticked[Int(kin)] = tab.is_checked(names[Int(kin)])
+        }
+        :tick_everyone => {
+          tab.click("Tick everyone")
+          is_last_ticked = [true, true]
+        }
+        :reopen => tab.reload()
+        :save => {
+          save_changes(tab)
+          readers = rose.send(Server.memories.open(id)).saved.details.readers
+          for at in 0..2 {
+            expect is_last_ticked[at] or had.has(ids[at]) or not readers.has(ids[at])
+          }
+
+          tab.visit("/book/{id}")
+          expect tab.value("Your memory") == "All about The divorce. It rained."
+        }
+        :choose(kin, may_read) => {
+          rose.send(Server.sharing.choose(id, ids[Int(kin)], may_read))
+          is_last_ticked[Int(kin)] = may_read
+        }
+        :remove_and_let_in(kin) => {
+          rose.send(Server.family.remove(ids[Int(kin)]))
+          rose.send(Server.family.let_in(ids[Int(kin)]))
+          is_last_ticked[Int(kin)] = false
+        }
+      }
+
+      if is_heard { wait(5s) }
+    }
+  })
+}
+
 // ## Names
 
 test "two relatives with one name are told apart by their addresses" with scenarios, test_tabs {

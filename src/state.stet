@@ -114,6 +114,10 @@ pub type State {
     store.Table(),
   pub readonly timelines: store.Table<Text, Private<Timeline>> = store.Table(),  // by storyteller
 
+  // By storyteller and relative: how many times she has unticked them, for any memory, or removed
+  // them. A tick in an unfinished edit only counts while this stays as it was.
+  pub unticks: store.Table<(Text, Text), Size> = store.Table(),
+
   // By storyteller and id.
   pub questions: store.Table<(Text, Text), Private<Question>> = store.Table(),
 
@@ -168,6 +172,7 @@ pub State is saved_state.Stored {
       memberships: _,
       memories: _,
       timelines: _,
+      unticks: _,
       questions: _,
       reminders: _,
     } = after
@@ -225,6 +230,10 @@ pub State is saved_state.Stored {
       rules.own_reminders(before, after, tx.user_id),
     )
     tx.guard_rule("a memory's readers are in the family", rules.readers_are_family(before, after))
+    tx.guard_rule(
+      "each untick is counted, for good",
+      rules.counts_unticks(before, after, tx.user_id),
+    )
     tx.guard_rule("every memory has a date, and no others do", rules.dates_match(before, after))
 
     tx.guard_rule(

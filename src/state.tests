@@ -46,6 +46,7 @@ fn sample() -> State {
   db.memberships.insert(("rose", "sam"), stopped(:member))
   db.memories.insert(("rose", "move"), memory_for(["lena"]))
   db.timelines.insert("rose", dates_for("move"))
+  db.unticks.insert(("rose", "lena"), 2)
   db.questions.insert(("rose", "why"), Private("rose", question_by("lena")))
   db.reminders.insert("ida", Reminder { due_at: Moment.epoch() })
   db
@@ -89,7 +90,7 @@ test "only the storyteller decides who is in her family" {
 test "only the storyteller writes, dates, changes or deletes her memories" {
   rule = "only the storyteller writes, dates, changes or deletes her memories"
   key = ("rose", "move")
-  expect broken_by("rose", db => db.memories.put(key, memory_for([]))) is none
+  expect broken_by("rose", db => db.memories.put(key, memory_for(["lena", "sam"]))) is none
   expect broken_by("rose", db => db.timelines.put("rose", dates_for("move", 1961))) is none
   expect broken_by("lena", db => db.memories.put(key, memory_for([], each("rose", "lena")))) == rule
   expect broken_by("rose", db => db.memories.put(key, memory_for([], "lena"))) == rule
@@ -205,4 +206,19 @@ test "only she turns her reminders on or off" {
   expect broken_by(each("ida", ""), db => db.reminders.put("ida", paused)) is none
   expect broken_by("lena", db => db.reminders.put("ida", paused))
     == "only she turns her reminders on or off"
+}
+
+test "each untick is counted, for good" {
+  rule = "each untick is counted, for good"
+  lena = ("rose", "lena")
+  sam = ("rose", "sam")
+  expect broken_by("rose", db => db.memories.put(("rose", "move"), memory_for([]))) == rule
+  expect broken_by("rose", db => db.memberships.put(sam, stopped(:turned_away))) == rule
+  expect broken_by("rose", db => db.unticks.remove(lena)) == rule
+  expect broken_by("rose", db => db.unticks.put(lena, 1)) == rule
+  expect broken_by("lena", db => db.unticks.put(lena, 3)) == rule
+  expect broken_by("rose", db => {
+    db.memories.put(("rose", "move"), memory_for([]))
+    db.unticks.put(lena, 3)
+  }) is none
 }
