@@ -27,6 +27,7 @@ The *storyteller* is the grandmother, or whoever else starts a memoir. Her *rela
 12. Within the limits, she can always remove a relative. With a full family and a full memoir, every screen and action works, however long the names.
 13. A hint only names years from her birth to the present. A year counts once it has begun anywhere in the world.
 14. Nothing from a hint reaches her until the relative sends it, and then it's in just the words that were in the form. Seeing a hint, or filling the form from one, changes no prompt of hers.
+15. Someone she has unticked gets that memory again only if she ticks them again.
 
 ## Other rules
 **Prompts**
@@ -53,6 +54,7 @@ The *storyteller* is the grandmother, or whoever else starts a memoir. Her *rela
 - A memory has a title of up to 120 characters and a text of up to 50,000. A memoir holds 2,000, with 30 MB of text in all, which is about five million words of English. When it's full she can still make any change that doesn't lengthen it.
 - Her book, and the screen for one relative's memories, name each memory's readers. If the names come to over 1,000 bytes, they give a count, which she can press to see them.
 - Unfinished writing is kept on her device, even after she signs out, and still opens after a new release.
+- An unfinished change keeps her words and her ticks. But someone who can't now read the memory loses their tick if she has since unticked them, for that memory or any other, or removed them. The form says whose tick has gone, and she can tick them again. A change that was begun before this rule loses every such tick.
 
 **Dates**
 - To a year, whether it's given outright or counted in years, she may add a month, or early, mid or late. Counting in years never takes on the other memory's month.

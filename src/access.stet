@@ -43,6 +43,10 @@ pub fn Storyteller.has_relative(self, db: State, person_id: Str) -> Bool {
   db.memberships.get((@id, person_id))?.standing == :member
 }
 
+pub fn Storyteller.unticks(self, db: State, person_id: Str) -> Size {
+  db.unticks.get((@id, person_id)) else 0
+}
+
 pub fn Storyteller.asker_email(self, db: State, question: Question) -> Text {
   db.memberships.get((@id, question.asker_id))?.email else panic("an asker was in the family")
 }

@@ -131,6 +131,7 @@ export mutation remove(user: User, edit db: State, edit tx: Tx, person_id: Text)
   membership = author.membership(db, person_id)
   db.memberships.put((user.id, person_id), Membership { ..membership, standing: :turned_away })
   sharing.remove_reader(edit db, author, person_id)
+  sharing.count_untick(edit db, author, person_id)
   prompts.settle_all_from(edit db, author, person_id, tx.now)
 }
 

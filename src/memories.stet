@@ -155,7 +155,19 @@ pub data Saved { key id: Text, details: Details }
 // that of the one that it counts from.
 pub data Follower { key id: Text, title: Text, year: Int, part: Part?, given: Given, depth: Int }
 
-pub data Opened { saved: Saved, year: Int, written_at: Moment, followers: List<Follower> }
+// `fresh_ticks` has one for each relative who can't read it, for the form to send if she ticks
+// them.
+pub data Opened {
+  saved: Saved,
+  year: Int,
+  written_at: Moment,
+  followers: List<Follower>,
+  fresh_ticks: List<Tick>,
+}
+
+fn fresh_tick(db: State, author: Storyteller, person_id: Str) -> Tick {
+  Tick { person_id, unticks: author.unticks(db, person_id) }
+}
 
 fn details_of(dated: DatedMemory) -> Details {
   Memory { title, text, readers, .. } = dated.memory
@@ -183,6 +195,9 @@ export query open(user: User, db: State, id: Text) -> Opened {
       given: dates.to_given(it.date.dating),
       depth: it.date.depth,
     }),
+    fresh_ticks: family.people(db, author, :member)
+      .filter(person => not dated.memory.readers.has(person.id))
+      .map(person => fresh_tick(db, author, person.id)),
   }
 }
 
@@ -219,8 +234,24 @@ export mutation correct(
   claim if succeeds { moves_its_followers(old db, db, user.id, id) }
 
   author = access.storyteller(db, user)
-  save_over(edit db, author, id, change.over(details_of(author.memory(db, id))), tx.now)
+  saved = details_of(author.memory(db, id))
+  details = change.over(saved)
+  check_ticks(db, author, saved.readers, details)
+  save_over(edit db, author, id, details, tx.now)
+  for person_id in saved.readers {
+    if not details.readers.has(person_id) { sharing.count_untick(edit db, author, person_id) }
+  }
+
   details_of(author.memory(db, id))
+}
+
+// The form drops an old tick itself, so this is for one that hasn't yet heard of the untick.
+fn check_ticks(db: State, author: Storyteller, readers: [Text], details: Details) {
+  if not details.readers.all(
+    id => readers.has(id) or details.ticks.has(fresh_tick(db, author, id))
+  ) {
+    fail calls.invalid("You've unticked someone since you ticked them here. Check who may read it.")
+  }
 }
 
 fn save_over(edit db: State, author: Storyteller, id: Str, details: Details, now: Moment) {

@@ -272,7 +272,8 @@ fn Cast.take_step(edit self, model: Model, step: Step, number: Int) -> Model {
       at = slot % model.notes.size
       was = model.notes[at]
       next.notes[at] = Note { ..filled_in(model, form, number), id: was.id, answers: was.answers }
-      change = Edit.of(@details(was), @details(next.notes[at]))
+      ticks = @rose.send(Server.memories.open(was.id)).fresh_ticks
+      change = Edit.of(@details(was), Details { ..@details(next.notes[at]), ticks })
       _ = accepts(@rose, Server.memories.correct(was.id, change), next.is_sound()) else return model
     }
     :delete(slot) => {

@@ -93,6 +93,12 @@ export mutation choose(user: User, edit db: State, id: Text, person_id: Text, ma
 
   author = access.storyteller(db, user)
   set_reader(edit db, author, id, person_id, may_read)
+  if not may_read { count_untick(edit db, author, person_id) }
+}
+
+// After this, no tick for them that's in an unfinished edit will count.
+pub fn count_untick(edit db: State, author: Storyteller, person_id: Str) {
+  db.unticks.put((author.id, person_id), author.unticks(db, person_id) + 1)
 }
 
 // Gives a relative the memories that they've missed, if those are still the ones that she saw.

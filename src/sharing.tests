@@ -159,12 +159,16 @@ fn begin_edit() -> Divorce {
   Divorce { rose, lena, max, lena_id, max_id, id, tab }
 }
 
-// The form may stop to say that the memory has changed, and she keeps her own.
-fn save_changes(tab: BrowserTab) {
+// The form stops once for the changes that it has heard of, and once more if the server knows of
+// others. She keeps her own each time.
+fn save_changes(tab: BrowserTab, max_stops: Int = 1) {
   tab.click("Save the changes")
-  if tab.address() == "/book" { return }
-  if tab.is_visible("Keep mine") { tab.click("Keep mine") }
-  tab.click("Save the changes")
+  for _ in 0..max_stops {
+    if tab.address() == "/book" { return }
+    if tab.is_visible("Keep mine") { tab.click("Keep mine") }
+    tab.click("Save the changes")
+  }
+
   expect tab.address() == "/book"
 }
 
@@ -212,6 +216,75 @@ test "a tick that she never saved goes if she unticks or removes them later, and
   })
 }
 
+test "the server refuses a tick that's older than an untick, or that the form didn't note"
+    with scenarios {
+  is_noted = each(false, true)
+  play(() => {
+    rose = grandmother("Rose")
+    (lena, lena_id) = relative_of(rose, "Lena")
+    id = remember(rose, "Quarrel", :in_year(1970))
+    opened = rose.send(Server.memories.open(id))
+    was = opened.saved.details
+    rose.send(Server.sharing.choose(id, lena_id, true))
+    _ = rose.send(Server.memories.correct(id, Edit.of(Details { ..was, readers: [lena_id] }, was)))
+
+    ticks = if is_noted { copy opened.fresh_ticks } else { [] }
+    late = Edit.of(was, Details { ..was, readers: [lena_id], ticks })
+    expect rose.send(Server.memories.correct(id, late)) fails e
+      and e.message == "You've unticked someone since you ticked them here. Check who may read it."
+    expect titles(lena, rose).is_empty()
+  })
+}
+
+test "a tick that nothing has overtaken is still there when she comes back"
+    with scenarios, test_tabs {
+  play(() => {
+    Divorce { rose, lena, max, tab, .. } = begin_edit()
+    tab.reload()
+    expect tab.is_checked("Lena") and tab.is_checked("Max") and tab.count(css(".ticks-gone")) == 0
+    tab.click("Save the changes")
+    expect titles(lena, rose) == ["The divorce"] and titles(max, rose) == ["The divorce"]
+  })
+}
+
+test "a form that she hasn't touched follows an untick, and leaves nothing unfinished"
+    with scenarios, test_tabs {
+  play(() => {
+    rose = grandmother("Rose")
+    (_, max_id) = relative_of(rose, "Max")
+    id = remember(rose, "The divorce", :in_year(1970), [max_id])
+    tab = rose.open_tab("/book/{id}")
+    rose.send(Server.sharing.choose(id, max_id, false))
+    wait(5s)
+    expect not tab.is_checked("Max")
+    tab.click("This week")
+    expect tab.count(css(".alert")) == 0
+  })
+}
+
+// What the page stored for an edit like that one, before unticks were counted.
+const older_draft: [u8] = embed "../test/older/ticked_draft.json"
+
+test "an edit from an earlier release keeps her words, and gives the memory to nobody"
+    with scenarios, test_tabs {
+  play(() => {
+    rose = grandmother("Rose")
+    ((_, lena_id), (_, max_id)) = (relative_of(rose, "Lena"), relative_of(rose, "Max"))
+    id = remember(rose, "The divorce", :in_year(1970))
+    tab = rose.open_tab("/")
+    draft = older_draft.utf8_lossy()
+      .replace("MEMORY_ID", id)
+      .replace("LENA_ID", lena_id)
+      .replace("MAX_ID", max_id)
+    tab.store(:unsent, "stet-draft/25aa5f2a-0855-4544-9582-a9139369903a", draft)
+    tab.visit("/book/{id}")
+    expect tab.has_text(css(".ticks-gone"), "Your earlier tick for Lena and Max has gone.")
+    save_changes(tab)
+    saved = rose.send(Server.memories.open(id)).saved.details
+    expect saved.text == "Changed" and saved.readers.is_empty()
+  })
+}
+
 type Kin = lena | max
 
 // The first four are in the form's own tab, and the rest are done elsewhere.
@@ -247,7 +320,7 @@ test "whatever she does around an edit, nobody gains the memory if she last unti
         }
         :reopen => tab.reload()
         :save => {
-          save_changes(tab)
+          save_changes(tab, max_stops: if is_heard { 1 } else { 2 })
           readers = rose.send(Server.memories.open(id)).saved.details.readers
           for at in 0..2 {
             expect is_last_ticked[at] or had.has(ids[at]) or not readers.has(ids[at])

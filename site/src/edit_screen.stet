@@ -46,7 +46,7 @@ view EditForm(opened: Opened, choices: Choices) {
       router.return_to("/book")
     }
   >
-    <MemoryFields draft={edit @draft} choices={choices}>
+    <MemoryFields draft={edit @draft} choices={choices} fresh_ticks={opened.fresh_ticks}>
       if not opened.followers.is_empty() {
         <Followers opened={opened} date={@date}/>
       }

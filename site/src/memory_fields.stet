@@ -1,16 +1,22 @@
 // The fields of a memory, for writing a new one or changing an old one.
 import editing { Draft }
+import locale
 import text_search
 import widgets/combobox { Option }
 import ../../share/months { Date, Part }
 import ../../src/dates { Given, Relation, Unit }
 import ../../src/family { Person }
-import ../../src/memories { Anchor, Choices, Details }
+import ../../src/memories { Anchor, Choices, Details, Tick }
 import ./date_preview
 import ./layout { Field }
 
-// `children` goes under the date.
-pub view MemoryFields(edit draft: Draft<Details>, choices: Choices, children: view()) {
+// `children` goes under the date. A new memory needs no `fresh_ticks`.
+pub view MemoryFields(
+  edit draft: Draft<Details>,
+  choices: Choices,
+  fresh_ticks: [Tick] = [],
+  children: view(),
+) {
   <div>
     <label>
       "Your memory"
@@ -25,7 +31,12 @@ pub view MemoryFields(edit draft: Draft<Details>, choices: Choices, children: vi
   </fieldset>
   <fieldset>
     <legend>"Who may read it?"</legend>
-    <ReaderFields readers={edit @draft.readers} relatives={choices.relatives}/>
+    <ReaderFields
+      readers={edit @draft.readers}
+      ticks={edit @draft.ticks}
+      relatives={choices.relatives}
+      fresh_ticks={fresh_ticks}
+    />
   </fieldset>
 }
 
@@ -157,16 +168,42 @@ view RelationFields(edit relation: Draft<Relation>, edit unit: Draft<Unit>, anch
   </div>
 }
 
-view ReaderFields(edit readers: Draft<List<Text>>, relatives: [Person]) {
+view ReaderFields(
+  edit readers: Draft<List<Text>>,
+  edit ticks: Draft<List<Tick>>,
+  relatives: [Person],
+  fresh_ticks: [Tick],
+) {
+  var dropped = List<Text>()
   live everyone = relatives.map(person => person.id)
   live chosen = @readers.value() else []
+  live held = @ticks.value() else []
 
-  // Someone may be removed from the family while this is open, and they'd have no box to untick.
-  task drop_strangers {
-    restart on @everyone, @chosen
+  // An unfinished edit has the whole list of readers, including any that she has since unticked.
+  live stale = fresh_ticks
+    .filter(tick => @chosen.has(tick.person_id) and not @held.has(tick))
+    .map(tick => tick.person_id)
 
-    if not @chosen.all(id => @everyone.has(id)) {
-      @readers.set(@chosen.filter(id => @everyone.has(id)))
+  live still_dropped = relatives.filter(it => @dropped.has(it.id) and not @chosen.has(it.id))
+
+  fn note_ticks() {
+    @ticks.set(fresh_ticks.filter(tick => @chosen.has(tick.person_id)))
+  }
+
+  fn choose(ids: List<Text>) {
+    @readers.set(ids)
+    note_ticks()
+  }
+
+  // Someone may also be removed from the family while this is open, and they'd have no box to
+  // untick.
+  task drop_old_ticks {
+    restart on @everyone, @chosen, @stale
+
+    standing = @chosen.filter(id => @everyone.has(id) and not @stale.has(id))
+    if standing != @chosen {
+      @dropped.extend(@stale)
+      choose(standing)
     }
   }
 
@@ -182,6 +219,7 @@ view ReaderFields(edit readers: Draft<List<Text>>, relatives: [Person]) {
             aria-describedby="address-{person.id}"
             value={person.id}
             checked={edit @readers}
+            on.change={note_ticks()}
           />
           <span>
             {person.name} <small class="address" id="address-{person.id}">{person.email}</small>
@@ -190,11 +228,14 @@ view ReaderFields(edit readers: Draft<List<Text>>, relatives: [Person]) {
       }
     </div>
     <div class="row">
-      <button type="button" class="small" on.click={@readers.set(@everyone)}>
-        "Tick everyone"
-      </button>
-      <button type="button" class="small" on.click={@readers.set([])}>"Keep it to myself"</button>
+      <button type="button" class="small" on.click={choose(@everyone)}>"Tick everyone"</button>
+      <button type="button" class="small" on.click={choose([])}>"Keep it to myself"</button>
       if @chosen.is_empty() { <span class="muted">"Only you will see it."</span> }
     </div>
+    if not @still_dropped.is_empty() {
+      <p class="alert warning ticks-gone" role="status">
+        "Your earlier tick for {locale.list(@still_dropped.map(it => it.label))} has gone. Tick them again if they may read this."
+      </p>
+    }
   }
 }
