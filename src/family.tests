@@ -93,6 +93,84 @@ test "she turns someone away and changes her mind, and a late refusal doesn't re
   })
 }
 
+// ## Asking first
+
+fn names_in(rose: scenarios.TestClient) -> List<List<Text>> {
+  family = rose.send(Server.family.mine())
+  [family.asking, family.members, family.turned_away].map(people => people.map(it => it.name))
+}
+
+test "a second press on the same spot doesn't decide about the next person"
+    with scenarios, test_tabs {
+  set_time_limit(2m)
+  button = each("Let in Anna", "Turn away Anna")
+  play(() => {
+    rose = grandmother("Rose")
+    for name in ["Anna", "Ben"] { _ = asking_from("{name}@example.com", name, rose) }
+    tab = rose.open_tab("/family")
+    (spot, html) = (tab.bounding_box(button), tab.bounding_box(css("html")))
+    tab.point_at(
+      css("html"),
+      spot.x + spot.width / 2.0 - html.x,
+      spot.y + spot.height / 2.0 - html.y,
+    )
+    for _ in 0..2 {
+      tab.pointer_down()
+      tab.pointer_up()
+      wait(700ms)
+    }
+
+    expect names_in(rose) == [["Anna", "Ben"], [], []]
+  })
+}
+
+test "letting in and turning away each ask first, by name and address" with scenarios, test_tabs {
+  play(() => {
+    rose = grandmother("Rose")
+    _ = (
+      asking_from("anna@example.com", "Anna", rose),
+      asking_from("b\u{435}n@example.com", "Ben", rose),
+    )
+    tab = rose.open_tab("/family")
+    steps: List<(Text, Text, Text, Text, List<List<Text>>)> = [
+      (
+        "Let in Anna",
+        "Let Anna into your family?",
+        "anna@example.com",
+        "Let them in",
+        [["Ben"], ["Anna"], []],
+      ),
+      (
+        "Turn away Ben",
+        "Turn Ben away?",
+        "b[U+0435]n@example.com",
+        "Turn them away",
+        [[], ["Anna"], ["Ben"]],
+      ),
+      (
+        "Let in Ben",
+        "Let Ben into your family?",
+        "b[U+0435]n@example.com",
+        "Let them in",
+        [[], ["Anna", "Ben"], []],
+      ),
+    ]
+
+    for (button, question, address, yes, after) in steps {
+      if button == "Let in Ben" { tab.click("People you've turned away or removed") }
+      before = names_in(rose)
+      for answer in ["Cancel", yes] {
+        tab.click(button)
+        expect tab.has_text(css("dialog"), question) and tab.has_text(css("dialog"), address)
+        expect names_in(rose) == before
+        tab.click(answer)
+      }
+
+      expect names_in(rose) == after
+    }
+  })
+}
+
 // ## Addresses that look alike
 
 test "a stranger whose address has a Cyrillic letter can't pass for Lena"
