@@ -1,6 +1,8 @@
 // The page. Each screen is a view with an address, in one of the files that's imported here.
 import calls { CallError }
 import site
+import widgets/dialog
+import ../../src/family
 import ./layout { Layout }
 import ./account_screen
 import ./ask_screen
@@ -16,6 +18,10 @@ import ./shelf_screen
 import ./sign_in { Welcome }
 import ./subjects_screen
 import ./write_screen
+
+// No handler on any screen lets someone in or turns them away until she has said yes.
+claim before Server.family.let_in(_) { dialog.confirm returned true }
+claim before Server.family.turn_away(_) { dialog.confirm returned true }
 
 const config = site.Config {}
 
