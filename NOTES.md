@@ -28,6 +28,7 @@ The *storyteller* is the grandmother, or whoever else starts a memoir. Her *rela
 13. A hint only names years from her birth to the present. A year counts once it has begun anywhere in the world.
 14. Nothing from a hint reaches her until the relative sends it, and then it's in just the words that were in the form. Seeing a hint, or filling the form from one, changes no prompt of hers.
 15. Someone she has unticked gets that memory again only if she ticks them again.
+16. Nobody is let in or turned away until she has confirmed their name and address. A no changes nothing.
 
 ## Other rules
 **Prompts**

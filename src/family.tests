@@ -28,6 +28,7 @@ test "a relative follows her link and asks, and she lets them in" with scenarios
     expect hers.texts(css("nav .badge")) == ["1"]
     wait(1s)
     hers.click("Let in Lena")
+    hers.click("Let them in")
     expect hers.texts(css(".members strong")) == ["Lena"] and hers.count(css(".asking")) == 0
     expect becomes_true(3s, () => theirs.is_visible("You're in the family."))
   })
@@ -84,10 +85,12 @@ test "she turns someone away and changes her mind, and a late refusal doesn't re
     late = Server.family.turn_away(rose.send(Server.family.mine()).asking[0].id)
     tab = rose.open_tab("/family")
     tab.click("Turn away Max")
+    tab.click("Turn them away")
     expect max.open_tab("/join/{memoir_of(rose)}").has_text(css("main"), "have a word with Rose")
 
     tab.click("People you've turned away or removed")
     tab.click("Let in Max")
+    tab.click("Let them in")
     expect rose.send(late) fails e and e.message == "You've already let them in."
     expect tab.texts(css(".members strong")) == ["Max"]
   })
@@ -187,6 +190,8 @@ test "a stranger whose address has a Cyrillic letter can't pass for Lena"
     tab = rose.open_tab("/family")
     expect tab.texts(css(".asking small")) == [spelled]
     tab.click("Let in Lena")
+    expect tab.has_text(css("dialog"), spelled)
+    tab.click("Let them in")
     expect tab.texts(css(".members small")) == ["lena@example.com", spelled]
 
     _ = send_question(stranger, rose, :money, "Where are your savings?")
@@ -324,6 +329,7 @@ test "a stop outlasts a new name, a removal and a restart, until she ends it"
     tab.click("People you've turned away or removed")
     expect tab.texts(css("details strong, details .badge")) == ["Moritz", "Questions stopped"]
     tab.click("Let in Moritz")
+    tab.click("Let them in")
     kill()
     start([])
     expect send_question(max, rose, :food, "Bread?") fails e and e.message == not_taking
@@ -416,6 +422,7 @@ test "a family holds 200 relatives, not counting those who are asking or were re
     message = "A family holds 200 relatives, and yours is full. Remove someone to make room."
     tab = rose.open_tab("/family")
     tab.click("Let in Sam")
+    tab.click("Let them in")
     expect rose.send(Server.family.mine()).members.size == 200
     expect tab.is_visible(message) and tab.texts(css(".asking strong")) == ["Sam"]
     rose.send(Server.family.let_in(lena_id))

@@ -66,8 +66,23 @@ view PersonRow(person: Person, children: view()) {
   </li>
 }
 
+// The address has a paragraph of its own, where nothing in a name can reorder it or pass for it.
+fn address_to_check(person: Person) -> Text {
+  "Anyone can type a name, so check their email address: {person.email}"
+}
+
 view LetIn(person: Person) {
-  <button aria-label="Let in {person.name}" on.click={await Server.family.let_in(person.id)}>
+  <button
+    aria-label="Let in {person.name}"
+    on.click={
+      is_sure = await dialog.confirm(
+        "Let {person.name} into your family?",
+        detail: address_to_check(person),
+        accept: "Let them in",
+      )
+      if is_sure { await Server.family.let_in(person.id) }
+    }
+  >
     "Let in"
   </button>
 }
@@ -76,7 +91,15 @@ view TurnAway(person: Person) {
   <button
     class="ghost"
     aria-label="Turn away {person.name}"
-    on.click={await Server.family.turn_away(person.id)}
+    on.click={
+      is_sure = await dialog.confirm(
+        "Turn {person.name} away?",
+        detail: address_to_check(person),
+        accept: "Turn them away",
+        is_destructive: true,
+      )
+      if is_sure { await Server.family.turn_away(person.id) }
+    }
   >
     "Turn away"
   </button>
