@@ -21,3 +21,51 @@ test "the form and This week give the limit on the day that she begins" with sce
     expect tab.has_text(css(".alert"), limit)
   })
 }
+
+type Form = free | answer | decade | change
+
+fn path_to(form: Form, rose: TestClient) -> Text {
+  match form {
+    :free => "/write"
+    :answer => "/write/question/{send_question(relative_of(rose, "Lena").0, rose, :home, "Why?")}"
+    :decade => "/write/decade/1"
+    :change => "/book/{remember(rose, "Winter", :in_year(1950))}"
+  }
+}
+
+fn days_promised(tab: BrowserTab, place: Str) -> Int {
+  (before, _) = tab.texts(css(place))[0].cut_text(" days) after you last type in it")
+  (before.cut_last('(').1 else "").to_int() else panic("{place} doesn't say how long it's kept")
+}
+
+// Her sign-in will have ended by then.
+fn come_back_after(days: Int, tab: BrowserTab) -> BrowserTab {
+  tab.close()
+  scenarios.wait(24h * days)
+  next = open_tab("/", browser: "Rose")
+  sign_in_by_form(next, "Rose", "a-password")
+  next
+}
+
+test "in any form, her words last as long as she's told, and only typing renews them"
+    with scenarios, test_tabs {
+  set_time_limit(2m)
+  form = each(Form.free, :answer, :decade, :change)
+  play(() => {
+    rose = grandmother("Rose")
+    var tab = rose.open_tab(path_to(form, rose))
+    days = days_promised(tab, "form")
+    for typed in [words, "It snowed."] {
+      tab.type("Your memory", typed)
+      tab.click("This week")
+      expect days_promised(tab, ".alert") == days and days >= 181
+
+      tab = come_back_after(days, tab)
+      tab.click("Go back to it.")
+      expect tab.value("Your memory") == typed
+    }
+
+    // If this fails, Stet keeps drafts for longer than it did, and she should be told that.
+    expect come_back_after(2, tab).count(css(".alert")) == 0
+  })
+}
