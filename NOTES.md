@@ -29,6 +29,7 @@ The *storyteller* is the grandmother, or whoever else starts a memoir. Her *rela
 14. Nothing from a hint reaches her until the relative sends it, and then it's in just the words that were in the form. Seeing a hint, or filling the form from one, changes no prompt of hers.
 15. Someone she has unticked gets that memory again only if she ticks them again.
 16. Nobody is let in or turned away until she has confirmed their name and address. A no changes nothing.
+17. Her unfinished writing is never erased unless she has said yes, or has been told how long it's kept.
 
 ## Other rules
 **Prompts**
@@ -54,7 +55,7 @@ The *storyteller* is the grandmother, or whoever else starts a memoir. Her *rela
 **Memories**
 - A memory has a title of up to 120 characters and a text of up to 50,000. A memoir holds 2,000, with 30 MB of text in all, which is about five million words of English. When it's full she can still make any change that doesn't lengthen it.
 - Her book, and the screen for one relative's memories, name each memory's readers. If the names come to over 1,000 bytes, they give a count, which she can press to see them.
-- Unfinished writing is kept on her device, even after she signs out, and still opens after a new release.
+- Unfinished writing is kept on her device, even after she signs out, and still opens after a new release. Its form and its line on "This week" give the limit that README.md does.
 - An unfinished change keeps her words and her ticks. But someone who can't now read the memory loses their tick if she has since unticked them, for that memory or any other, or removed them. The form says whose tick has gone, and she can tick them again. A change that was begun before this rule loses every such tick.
 
 **Dates**

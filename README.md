@@ -6,6 +6,8 @@ She can close a subject for good, but the app goes by a question's tag, and can'
 
 She tells people apart by their email addresses, so each character outside ASCII is spelled out for her, as in lena@ex[U+0430]mple.com. Plain letters can look alike too, as "rn" and "m" do, and the app doesn't catch that.
 
+Writing that she hasn't saved stays only in her browser, for six months (182 days) after she last types in it, and is then erased. Typing in it again renews that, but just opening it doesn't. The limit is that of Stet's drafts, and has no setting. Clearing the browser's data erases it sooner.
+
     stet run --watch    # serves it at http://127.0.0.1:8081, and prints the mail that it would send
     stet test           # runs the tests, and with --scripts tries the built server too
     stet prove          # proves the claims

@@ -38,12 +38,11 @@ fn days_promised(tab: BrowserTab, place: Str) -> Int {
   (before.cut_last('(').1 else "").to_int() else panic("{place} doesn't say how long it's kept")
 }
 
-// Her sign-in will have ended by then.
 fn come_back_after(days: Int, tab: BrowserTab) -> BrowserTab {
   tab.close()
   scenarios.wait(24h * days)
   next = open_tab("/", browser: "Rose")
-  sign_in_by_form(next, "Rose", "a-password")
+  if days > 30 { sign_in_by_form(next, "Rose", "a-password") }
   next
 }
 

@@ -11,6 +11,7 @@ import ../../src/memories { Choices, Opened }
 import ./date_preview { Effect }
 import ./layout { Shell }
 import ./memory_fields { MemoryFields, date_in }
+import ./unfinished { HowLongKept }
 
 view EditScreen(id: Text) at "/book/{id}" in Shell {
   live opened = await Server.memories.open(id)
@@ -51,6 +52,7 @@ view EditForm(opened: Opened, choices: Choices) {
         <Followers opened={opened} date={@date}/>
       }
     </MemoryFields>
+    <HowLongKept/>
     <drafts.Autosave name="changes"/>
     <footer>
       <button class="primary">"Save the changes"</button>

@@ -1,9 +1,9 @@
 // The storyteller's first screen: her prompt, and how her years are filling in.
-import drafts
 import icons { Icon }
 import ../../src/prompts
 import ./life_map { LifeMap }
 import ./prompt_card { PromptCard }
+import ./unfinished { Unfinished }
 
 pub view ThisWeek(week: prompts.Week) {
   var wants_another = false
@@ -26,16 +26,4 @@ pub view ThisWeek(week: prompts.Week) {
     "Is something else on your mind? " <a href="/write">"Write any memory you like."</a>
   </p>
   <LifeMap life={week.life} years={week.years}/>
-}
-
-// The prompt that she began to answer may no longer be the one on show, so this leads back to it.
-view Unfinished() {
-  for draft in drafts.on_other_screens() key draft.id {
-    <p class="alert">
-      <span>
-        "You have some unfinished writing on this device. "
-        <a href={safe_href(draft.path)}>"Go back to it."</a>
-      </span>
-    </p>
-  }
 }

@@ -9,6 +9,7 @@ import ../../src/prompts { Asked }
 import ./layout { Shell }
 import ./memory_fields { MemoryFields }
 import ./prompt_card { InvitationHeading, QuestionHeading }
+import ./unfinished { HowLongKept }
 
 view WriteScreen() at "/write" in Shell {
   live choices = await Server.memories.choices()
@@ -71,6 +72,7 @@ view NewMemoryForm(asked: Asked? = none, choices: Choices) {
         "{question.asker} asked this, but will only see your answer if you tick their name."
       </p>
     }
+    <HowLongKept/>
     <drafts.Autosave name="new memory"/>
     <footer>
       <button class="primary">"Save this memory"</button>
