@@ -68,3 +68,49 @@ test "in any form, her words last as long as she's told, and only typing renews 
     expect come_back_after(2, tab).count(css(".alert")) == 0
   })
 }
+
+// ## Asking before it's erased
+
+test "Discard asks first, and a no keeps her words" with scenarios, test_tabs {
+  play(() => {
+    tab = grandmother("Rose").open_tab("/write")
+    tab.type("Your memory", words)
+    tab.click("Finish later")
+    tab.click("Go back to it.")
+    tab.click("Discard")
+    expect tab.value("Your memory") == words
+    tab.click("Keep it")
+    tab.reload()
+    expect tab.value("Your memory") == words
+
+    tab.click("Discard")
+    tab.click("Discard it")
+    expect tab.value("Your memory") == ""
+    tab.reload()
+    expect tab.value("Your memory") == ""
+  })
+}
+
+test "Cancel asks first if she has changed anything" with scenarios, test_tabs {
+  play(() => {
+    rose = grandmother("Rose")
+    id = remember(rose, "Winter", :in_year(1950))
+    tab = rose.open_tab("/book")
+    tab.click("Change Winter")
+    tab.click("Cancel")
+    expect tab.address() == "/book" and tab.count(css("dialog")) == 0
+
+    tab.click("Change Winter")
+    tab.type("Your memory", words)
+    tab.click("Cancel")
+    expect tab.address() == "/book/{id}"
+    tab.click("Keep them")
+    expect tab.value("Your memory") == words
+
+    tab.click("Cancel")
+    tab.click("Discard them")
+    expect tab.address() == "/book" and tab.texts(css(".story")) == ["All about Winter."]
+    tab.click("Change Winter")
+    expect tab.value("Your memory") == "All about Winter."
+  })
+}
