@@ -114,3 +114,48 @@ test "Cancel asks first if she has changed anything" with scenarios, test_tabs {
     expect tab.value("Your memory") == "All about Winter."
   })
 }
+
+type Situation = reopened | open_in_another_tab | memory_deleted
+
+fn is_on_device(tab: BrowserTab, text: Str) -> Bool {
+  tab.stored_keys(:unsent).any(key => (tab.stored(:unsent, key) else "").contains(text))
+}
+
+test "wherever her writing shows, no one press erases it, and a yes to Discard does"
+    with scenarios, test_tabs {
+  set_time_limit(2m)
+  (form, situation) = each(
+    (Form.free, Situation.reopened),
+    (:answer, :reopened),
+    (:decade, :reopened),
+    (:change, :reopened),
+    (:free, :open_in_another_tab),
+    (:change, :open_in_another_tab),
+    (:change, :memory_deleted),
+  )
+
+  play(() => {
+    rose = grandmother("Rose")
+    path = path_to(form, rose)
+    var tab = rose.open_tab(path)
+    tab.type("Your memory", words)
+    if situation is :open_in_another_tab { tab = rose.open_tab(path) }
+    if situation is :memory_deleted {
+      tab.click("Delete this memory")
+      tab.click("Delete it")
+    }
+
+    tab.visit(path)
+    for button in tab.texts(css("button:not(.shell > header *)")) {
+      if button.starts_with("Save") { continue }
+      tab.click(button)
+      if tab.count(css("dialog")) > 0 { tab.press("escape") }
+      tab.visit(path)
+      expect (button, is_on_device(tab, words)) == (button, true)
+    }
+
+    tab.click("Discard")
+    tab.click("Discard it")
+    expect not is_on_device(tab, words)
+  })
+}
