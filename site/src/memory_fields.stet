@@ -186,13 +186,11 @@ view ReaderFields(
 
   live still_dropped = relatives.filter(it => @dropped.has(it.id) and not @chosen.has(it.id))
 
-  fn note_ticks() {
-    @ticks.set(fresh_ticks.filter(tick => @chosen.has(tick.person_id)))
-  }
-
+  // These have to change in one step, or the task below may take a new tick for an old one. The
+  // readers are sorted as the server's are, so that undoing a tick leaves no change.
   fn choose(ids: List<Text>) {
-    @readers.set(ids)
-    note_ticks()
+    @readers.set(ids.sorted())
+    @ticks.set(fresh_ticks.filter(tick => ids.has(tick.person_id)))
   }
 
   // Someone may also be removed from the family while this is open, and they'd have no box to
@@ -210,7 +208,7 @@ view ReaderFields(
   if relatives.is_empty() {
     <p class="muted">"Only you, for now. Once relatives join, you can choose who else."</p>
   } else {
-    <div class="row reader-boxes">
+    <div class="row reader-boxes" form-part={edit @readers}>
       for person in relatives {
         <label>
           <input
@@ -218,8 +216,11 @@ view ReaderFields(
             aria-label={person.label}
             aria-describedby="address-{person.id}"
             value={person.id}
-            checked={edit @readers}
-            on.change={note_ticks()}
+            checked={@chosen.has(person.id)}
+            on.change={
+              others = @chosen.filter(id => id != person.id)
+              choose(if checked { others + [person.id] } else { others })
+            }
           />
           <span>
             {person.name} <small class="address" id="address-{person.id}">{person.email}</small>
