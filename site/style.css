@@ -70,6 +70,7 @@ fieldset[name=code] { display: contents }
 .relation input { width: 100% }
 .year-meant { overflow-wrap: anywhere }
 .year-meant:empty { position: absolute }
+.draft button + button { margin-inline-start: 0.6rem }
 
 @media (width < 42rem) {
   .relation { grid-template-columns: 6.5rem 1fr }

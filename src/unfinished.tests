@@ -159,3 +159,43 @@ test "wherever her writing shows, no one press erases it, and a yes to Discard d
     expect not is_on_device(tab, words)
   })
 }
+
+test "a yes discards just the writing that she pressed, and Cancel leaves another tab's alone"
+    with scenarios, test_tabs {
+  play(() => {
+    rose = grandmother("Rose")
+    path = path_to(:change, rose)
+    (first, second) = (rose.open_tab(path), rose.open_tab(path))
+    first.type("Your memory", words)
+    second.click("Cancel")
+    expect second.address() == "/book" and is_on_device(second, words)
+
+    second.visit(path)
+    second.type("Your memory", "It snowed.")
+    second.click("Discard")
+    second.click("Discard it")
+    expect second.value("Your memory") == "It snowed." and not is_on_device(second, words)
+  })
+}
+
+test "Cancel asks about a change that she has come back to, but not one that she has undone"
+    with scenarios, test_tabs {
+  play(() => {
+    rose = grandmother("Rose")
+    ids = ["Lena", "Max", "Sam"].map(name => relative_of(rose, name).1)
+    tab = rose.open_tab("/book/{remember(rose, "Winter", :in_year(1950), ids[..2])}")
+    for name in ["Lena", "Lena", "Sam", "Sam"] { tab.click(name) }
+    for text in [words, "All about Winter."] { tab.type("Your memory", text) }
+    tab.click("Cancel")
+    expect tab.address() == "/book"
+    tab.click("This week")
+    expect tab.count(css(".alert")) == 0
+
+    tab.visit("/book")
+    tab.click("Change Winter")
+    tab.click("Sam")
+    tab.reload()
+    tab.click("Cancel")
+    expect tab.has_text(css("dialog"), "Discard your changes?")
+  })
+}

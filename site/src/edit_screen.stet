@@ -2,6 +2,7 @@
 import calls
 import drafts
 import editing { Draft }
+import form_state
 import locale
 import router
 import widgets/dialog
@@ -38,6 +39,7 @@ view EditForm(opened: Opened, choices: Choices) {
   live date = date_in(@draft, choices.anchors)
 
   <form
+    id="changes"
     class="card memory-form"
     edits={edit @draft}
     key={opened.saved.id}
@@ -60,7 +62,11 @@ view EditForm(opened: Opened, choices: Choices) {
         type="button"
         class="ghost"
         on.click={
-          form.reset()
+          if form_state.is_dirty("changes") {
+            if not await ask_to_drop_changes() { return }
+            form.reset()
+          }
+
           router.return_to("/book")
         }
       >
@@ -68,6 +74,16 @@ view EditForm(opened: Opened, choices: Choices) {
       </button>
     </footer>
   </form>
+}
+
+fn ask_to_drop_changes() -> Bool {
+  await dialog.confirm(
+    "Discard your changes?",
+    detail: "They haven't been saved, and can't be brought back. The memory will stay as it was.",
+    accept: "Discard them",
+    decline: "Keep them",
+    is_destructive: true,
+  )
 }
 
 // Shows what a new date would do to the other memories, before she saves it.

@@ -1,5 +1,6 @@
 // What the screens share.
 import avatar { Avatar }
+import browser
 import drafts
 import icons { Icon }
 import router
@@ -11,6 +12,7 @@ import ../../src/books
 import ../../src/family
 import ../../src/memoirs
 import ./sign_in { SignInAgain }
+import ./unfinished { ask_before_discard }
 
 // Goes around every screen.
 pub view Layout(children: view()) {
@@ -18,7 +20,9 @@ pub view Layout(children: view()) {
   if Server.session_ended { <SignInAgain/> }
 
   // An invisible screen keeps its typing and its scroll position.
-  <div class.signed-out={Server.session_ended}>children()</div>
+  <div class.signed-out={Server.session_ended} on.mount={ask_before_discard(element)}>
+    children()
+  </div>
   <dialog.ConfirmDialog/>
   <toasts.ToastList/>
 

@@ -1,5 +1,7 @@
 // Her unfinished writing, which Stet's drafts keep on her device.
+import browser
 import drafts
+import widgets/dialog
 
 // The limit is Stet's, and has no setting. src/unfinished.tests checks that this is true.
 const how_long = "is kept for six months (182 days) after you last type in it, and is then erased. Typing in it again renews that, but just opening it doesn't."
@@ -20,4 +22,37 @@ pub view Unfinished() {
       </span>
     </p>
   }
+}
+
+// ## Asking before it's discarded
+// Stet draws "Discard" beside each draft, and has no way to ask first. So this catches the press on
+// its way to that button, and presses it again after a yes.
+
+var is_confirmed = false
+
+// `area` goes round every screen.
+pub fn ask_before_discard(area: HTMLElement) {
+  area.on_click(press => {
+    button = press.target_element?.closest(".draft button")?.as<HTMLElement>() else return
+    if @is_confirmed or button.text_content != "Discard" { return }
+    press.stop_propagation()
+    press_if_sure(button)
+  }, capture: true)
+}
+
+action press_if_sure(button: HTMLElement) {
+  skip if running
+
+  is_sure = await dialog.confirm(
+    "Discard this unfinished writing?",
+    detail: "It hasn't been saved, and can't be brought back.",
+    accept: "Discard it",
+    decline: "Keep it",
+    is_destructive: true,
+  )
+
+  if not is_sure { return }
+  @is_confirmed = true
+  await button.click()
+  @is_confirmed = false
 }
