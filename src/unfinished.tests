@@ -199,3 +199,15 @@ test "Cancel asks about a change that she has come back to, but not one that she
     expect tab.has_text(css("dialog"), "Discard your changes?")
   })
 }
+
+test "writing from another tab is quoted with just the readers that she ticked"
+    with scenarios, test_tabs {
+  play(() => {
+    rose = grandmother("Rose")
+    _ = (relative_of(rose, "Lena"), relative_of(rose, "Max"))
+    tab = rose.open_tab("/write")
+    tab.type("Your memory", words)
+    tab.click("Lena")
+    expect rose.open_tab("/write").texts(css(".draft dd")) == [words, "Lena"]
+  })
+}

@@ -208,7 +208,7 @@ view ReaderFields(
   if relatives.is_empty() {
     <p class="muted">"Only you, for now. Once relatives join, you can choose who else."</p>
   } else {
-    <div class="row reader-boxes" form-part={edit @readers}>
+    <div class="row reader-boxes">
       for person in relatives {
         <label>
           <input
@@ -216,6 +216,7 @@ view ReaderFields(
             aria-label={person.label}
             aria-describedby="address-{person.id}"
             value={person.id}
+            form-part={edit @readers}
             checked={@chosen.has(person.id)}
             on.change={
               others = @chosen.filter(id => id != person.id)
