@@ -1,9 +1,11 @@
 // Her unfinished writing, which the page keeps on her device.
+import calls { Edit }
 import test_tabs { BrowserTab, css, open_tab }
 import server/scenarios { TestClient }
 import ./account { sign_in_by_form }
 import ./cast { grandmother, relative_of, remember, send_question }
 import ./main { play }
+import ./memories { Details }
 
 const words = "The winter father left."
 
@@ -197,6 +199,26 @@ test "Cancel asks about a change that she has come back to, but not one that she
     tab.reload()
     tab.click("Cancel")
     expect tab.has_text(css("dialog"), "Discard your changes?")
+  })
+}
+
+test "Use theirs asks before it replaces her words with those saved from elsewhere"
+    with scenarios, test_tabs {
+  play(() => {
+    rose = grandmother("Rose")
+    id = remember(rose, "Winter", :in_year(1950))
+    tab = rose.open_tab("/book/{id}")
+    tab.type("Your memory", words)
+    saved = rose.send(Server.memories.open(id)).saved.details
+    _ = rose.send(Server.memories.correct(id, Edit.of(saved, Details { ..saved, text: "Snow." })))
+    tab.reload()
+    tab.click("Save the changes")
+    for (answer, text) in [("Keep it", words), ("Discard it", "Snow.")] {
+      tab.click("Use theirs")
+      expect is_on_device(tab, words)
+      tab.click(answer)
+      expect tab.value("Your memory") == text
+    }
   })
 }
 
