@@ -56,7 +56,7 @@ The *storyteller* is the grandmother, or whoever else starts a memoir. Her *rela
 - A memory has a title of up to 120 characters and a text of up to 50,000. A memoir holds 2,000, with 30 MB of text in all, which is about five million words of English. When it's full she can still make any change that doesn't lengthen it.
 - Her book, and the screen for one relative's memories, name each memory's readers. If the names come to over 1,000 bytes, they give a count, which she can press to see them.
 - Unfinished writing is kept on her device, even after she signs out, and still opens after a new release. Its form and its line on "This week" give the limit that README.md does.
-- "Discard" on unfinished writing asks first, and so does "Cancel" on a change. A no keeps everything. With nothing changed, "Cancel" just leaves.
+- "Discard" on unfinished writing asks first, and so do "Cancel" on a change, and "Use theirs" on her text. A no keeps everything. With nothing changed, "Cancel" just leaves.
 - An unfinished change keeps her words and her ticks. But someone who can't now read the memory loses their tick if she has since unticked them, for that memory or any other, or removed them. The form says whose tick has gone, and she can tick them again. A change that was begun before this rule loses every such tick.
 
 **Dates**

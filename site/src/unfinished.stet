@@ -25,19 +25,25 @@ pub view Unfinished() {
 }
 
 // ## Asking before it's discarded
-// Stet draws "Discard" beside each draft, and has no way to ask first. So this catches the press on
-// its way to that button, and presses it again after a yes.
+// Stet draws "Discard" beside each draft, and "Use theirs" under a text that has also been saved
+// from elsewhere. It has no way to ask first. So this catches the press on its way to such a
+// button, and presses it again after a yes.
 
 var is_confirmed = false
 
 // `area` goes round every screen.
 pub fn ask_before_discard(area: HTMLElement) {
   area.on_click(press => {
-    button = press.target_element?.closest(".draft button")?.as<HTMLElement>() else return
-    if @is_confirmed or button.text_content != "Discard" { return }
+    button = press.target_element?.closest("button") else return
+    if @is_confirmed or not erases_writing(button) { return }
     press.stop_propagation()
     press_if_sure(button)
   }, capture: true)
+}
+
+fn erases_writing(button: HTMLElement) -> Bool {
+  (button.text_content == "Discard" and button.matches(".draft *"))
+    or (button.text_content == "Use theirs" and button.matches("div:has(> label > .story) *"))
 }
 
 action press_if_sure(button: HTMLElement) {
