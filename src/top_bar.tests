@@ -1,0 +1,46 @@
+// The bar along the top of each screen, whose links move to the bottom on a phone.
+import test_tabs { BrowserTab, css }
+import server/scenarios { TestClient }
+import ./cast { asking_from, grandmother, memoir_of }
+import ./family
+import ./main { play }
+
+// She's in Bo's family too, and Anna is asking to join hers.
+fn with_every_link() -> TestClient {
+  (rose, bo) = (grandmother("Rose"), grandmother("Bo"))
+  rose.send(Server.family.ask_to_join(memoir_of(bo)))
+  bo.send(Server.family.let_in(memoir_of(rose)))
+  _ = asking_from("anna@example.com", "Anna", rose)
+  rose
+}
+
+const links = ".shell > header > nav > a"
+const corners = ".brand, .shell > header > .row > button"
+
+// Whether each part of the bar is whole, inside its bar and the window, and clear of the others.
+fn expect_clear(tab: BrowserTab, width: Int) {
+  tab.resize(width, 800)
+  boxes = tab.bounding_boxes(css("{corners}, {links}"))
+  for at, box in boxes {
+    is_clear = boxes[..at].all(other => not box.overlaps(other))
+    expect (width, at, is_clear and 0.0 <= box.x and box.x + box.width <= F64(width))
+      == (width, at, true)
+  }
+
+  bar = tab.bounding_box(css(".shell > header"))
+  for box in tab.bounding_boxes(css(if width > 768 { "{corners}, {links}" } else { corners })) {
+    expect (width, bar.y <= box.y and box.y + box.height <= bar.y + bar.height) == (width, true)
+  }
+
+  expect (width, tab.overflows_horizontally(css("html, {corners}, {links}"))) == (width, false)
+}
+
+test "the app's name, the five links and her account button are clear of each other"
+    with scenarios, test_tabs {
+  set_time_limit(2m)
+  play(() => {
+    tab = with_every_link().open_tab("/")
+    expect tab.count(css("{corners}, {links}")) == 7
+    for width in [360, 390, 768, 780, 810, 834, 900, 1024, 1080, 1280] { expect_clear(tab, width) }
+  })
+}
