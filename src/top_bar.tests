@@ -1,6 +1,8 @@
 // The bar along the top of each screen, whose links move to the bottom on a phone.
+import calls { Edit }
 import test_tabs { BrowserTab, css }
 import server/scenarios { TestClient }
+import ./account
 import ./cast { asking_from, grandmother, memoir_of }
 import ./family
 import ./main { play }
@@ -42,5 +44,21 @@ test "the app's name, the five links and her account button are clear of each ot
     tab = with_every_link().open_tab("/")
     expect tab.count(css("{corners}, {links}")) == 7
     for width in [360, 390, 768, 780, 810, 834, 900, 1024, 1080, 1280] { expect_clear(tab, width) }
+  })
+}
+
+test "the bar is clear at every width, whatever her name and however many are asking"
+    with scenarios, test_tabs {
+  set_time_limit(5m)
+  name = each("Rose", "W".repeat(100))
+  play(() => {
+    rose = with_every_link()
+    _ = rose.send(Server.account.rename(Edit.of("Rose", Text(name))))
+    for number in 2..=10 { _ = asking_from("kin{number}@example.com", "Kin", rose) }
+    tab = rose.open_tab("/family")
+
+    // A layout is tightest just past a breakpoint, and those are whole numbers of rem.
+    for rem in 23..=90 { expect_clear(tab, rem * 16 + 1) }
+    expect_clear(tab, 360)
   })
 }
