@@ -91,3 +91,6 @@ The *storyteller* is the grandmother, or whoever else starts a memoir. Her *rela
 - Anyone can change their name, so she sees a relative's confirmed email address with their question, and wherever she ticks them. Relatives see only the names of those who asked the questions in their book.
 - A sign-in lasts thirty days.
 - She can correct her year of birth, which has to make her 120 or younger. That changes the chapters, and no memory's date.
+
+**The page**
+- At every width from 360 pixels up, the app's name, each link and her account button are whole and clear of each other. On a tablet the links have a row of their own, and a long name on her button is cut short.

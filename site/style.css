@@ -37,6 +37,18 @@ select.part { max-width: 18.25rem }
 .asker, .person strong, .reader-boxes span, .readers, .dedication, .lead, .alert, dialog, .toasts { overflow-wrap: anywhere }
 .own-name { max-width: 10rem; overflow: hidden; text-overflow: ellipsis }
 
+/* The top bar. Only her own name gives way, and on a tablet the links get a row to themselves. */
+@media screen and (width > 48rem) {
+  .shell > header > :is(.brand, nav) { flex: none }
+  .shell > header > .row, .shell > header > .row > button { flex: 0 1 auto; min-width: 0 }
+}
+
+@media screen and (48rem < width <= 75rem) {
+  .shell > header:has(> nav) { flex-wrap: wrap; height: auto; row-gap: 0.25rem; padding-block: 0.5rem }
+  .shell > header > nav { order: 1; width: 100% }
+  :root:has(.shell > header > nav) { scroll-padding-top: 2.5rem }
+}
+
 /* Signing in */
 .welcome { display: grid; grid-template-columns: repeat(auto-fit, minmax(min(20rem, 100%), 1fr)); gap: 3rem; align-items: center; align-content: center; max-width: 62rem; min-height: 100dvh; margin-inline: auto; padding: 2rem 1.25rem }
 .welcome h1 { font-size: 3.2rem; line-height: 1.05 }

@@ -3,7 +3,7 @@ import calls { Edit }
 import test_tabs { BrowserTab, css }
 import server/scenarios { TestClient }
 import ./account
-import ./cast { asking_from, grandmother, memoir_of }
+import ./cast { asking_from, grandmother, memoir_of, remember }
 import ./family
 import ./main { play }
 
@@ -60,5 +60,21 @@ test "the bar is clear at every width, whatever her name and however many are as
     // A layout is tightest just past a breakpoint, and those are whole numbers of rem.
     for rem in 23..=90 { expect_clear(tab, rem * 16 + 1) }
     expect_clear(tab, 360)
+  })
+}
+
+test "on a tablet, a link to a chapter leaves its heading clear of the bar"
+    with scenarios, test_tabs {
+  set_time_limit(2m)
+  play(() => {
+    rose = grandmother("Rose")
+    for year in [1950, 1960, 1970, 1980, 1990] { _ = remember(rose, "In {year}", :in_year(year)) }
+    tab = rose.open_tab("/book")
+    tab.resize(810, 600)
+    tab.click(test_tabs.role(:link, "My teens"))
+    test_tabs.wait(2s)
+    below = tab.bounding_box(css("h2", text: "My teens")).y
+      - tab.bounding_box(css(".shell > header")).height
+    expect 0.0 <= below < 100.0
   })
 }
