@@ -77,6 +77,12 @@ def check(letter, text):
         pages = author.call("books/mine")["pages"]
         assert [len(page["readers"]) for page in pages] == [len(relatives)] * MAX_MEMORIES
         author.call("memories/correct", id=first_id, change={"was": memory, "now": {**memory, "when": {"in_year": 1950}}})
+        last_id = pages[-1]["id"]
+        shared = author.call("memories/open", id=last_id)["saved"]["details"]
+        private = author.call("memories/correct", id=last_id, change={"was": shared, "now": {**shared, "readers": []}})
+        ticks = author.call("memories/open", id=last_id)["fresh_ticks"]
+        assert [tick["unticks"] for tick in ticks] == [1] * len(relatives)
+        author.call("memories/correct", id=last_id, change={"was": private, "now": {**shared, "ticks": ticks}})
         author.call("memories/swap", first=pages[1]["id"], second=pages[2]["id"])
         author.call("sharing/choose", id=first_id, person_id=sam_id, may_read=False)
         rows = author.call("sharing/for_relative", person_id=sam_id)["rows"]
