@@ -16,7 +16,7 @@ It needs Node 22.15 or later. Create an account, enter the code that's printed, 
 
 ## What's proved
 Four things apply to all the rules below:
-- The proofs are about what the server saves and sends. What the page shows, and what it sends when she presses a button, are only tested.
+- All but one of the proofs are about what the server saves and sends. Otherwise, what the page shows, and what it sends when she presses a button, are only tested.
 - That a fair request goes through is only tested. Where a rule says that something isn't refused, it leaves out the checks in the next section, and the server's limits on memory, time and the size of a change.
 - Working out the present year and month is only tested.
 - The proofs trust Stet's store and sign-in, including that a refused call saves nothing and that ids sort in the order they were made. They say nothing of a call that crashes.
@@ -24,6 +24,7 @@ Four things apply to all the rules below:
 **Her words and her readers**
 - **Writing or changing a memory** saves exactly the words, the date and the readers that her form sent. Nobody else can write, change, move or delete her memories.
 - **A change to an out-of-date copy of a memory** is refused. But the page first combines her unfinished edit with any that was saved since, and may do so without asking. That isn't proved.
+- **A change gives a memory to nobody new** unless the form says that she ticked them since she last unticked or removed them. That goes by a count of her unticks, which is checked on every change. That the form only says so of a box that she ticked is only tested.
 - **Writing, changing or deleting one memory** leaves the words and the readers of every other as they were.
 - **Ticking, catching up and removing a relative** change only what that one person may read, and no words or dates. A tick changes just that memory, and her screen's ticks are the saved ones. Catching up, which is the button "Tick what everyone else can read", adds just the memories that she was shown, and never one that she keeps to herself. That they're the ones everyone else can read is only tested.
 - **No other action changes a memory,** its readers or its date. That includes joining, signing in or out, and changing or resetting a password. The proof trusts src/state.stet, which has the code that saves them.
@@ -48,7 +49,7 @@ Four things apply to all the rules below:
 - **A swap** exchanges just those two memories, and is refused unless they're neighbors of one date, in the order that she gave. Telling whether two are neighbors is only tested. A swap changes nothing but the order.
 
 **Prompts and questions**
-- **Her prompt is a question** whenever one is waiting that she hasn't put off in the last seven days, unless she has just answered two in a row. It's in its asker's words, with their address. Whose turn it is, and counting her answers, are only tested.
+- **Her prompt is a question** whenever one is waiting that she hasn't put off in the last seven days, unless she has just answered two in a row. It's in its asker's words, with their address spelled out. The spelling itself is only tested. Whose turn it is, and counting her answers, are only tested.
 - **A question that's declined, or marked as answered,** is never her prompt again. That her answer marks it, and is saved with it, is only tested. Answering, declining, putting off or taking back one question touches no other.
 - **Any other prompt is an invitation** to the thinnest decade that she has lived, going by her saved dates.
 - **A relative's hint** names the thinnest decade of their own book, with its count, and only years from her birth to the present. Everyone in the family gets one, unless their questions are stopped, and nobody else does. Seeing it saves nothing. Which place to start it offers is only tested.
@@ -57,11 +58,12 @@ Four things apply to all the rules below:
 - **Only a relative asks a question,** from their own account. It's saved as they sent it, under the name that they had then, and nobody changes its words or that name. Her prompt and the books give that name, or their present one if the question is from before names were kept. Anyone can take another's name, and the books give no address.
 - **A relative's list** has only their own questions, and says "Answered" just when the answer is in their book.
 - **Only she lets someone into her family.** Letting in, turning away and removing each change just the person she names. The address that's saved for them is the one they sign in with, and it never changes.
+- **The page lets nobody in, and turns nobody away, until she has said yes** in a dialog. That the dialog has their name and address is only tested.
 - **Removing a relative isn't refused.** They're then unticked everywhere, and can't read or ask.
 - **Nobody is let in once her family's count is 200,** and that's the only reason to refuse someone who has asked. That the count is of just those in the family is only tested. Letting in someone who is already in changes nothing.
 
 ## What's checked on every change
-These aren't proved, but a change that broke one wouldn't be saved: a memory's readers are in the family, every memory has a date and no others do, nobody sets someone else's name, and only she turns her reminders on or off. Nobody else can delay them, apart from the job that sends them.
+These aren't proved, but a change that broke one wouldn't be saved: a memory's readers are in the family, each untick and removal is counted, every memory has a date and no others do, nobody sets someone else's name, and only she turns her reminders on or off. Nobody else can delay them, apart from the job that sends them. Each address is also checked to be plain ASCII as it's spelled out for her.
 
 ## What's only tested
 - That the server accepts what it should. src/routes.tests plays generated steps, with restarts, on the server and on a plain model. After each, it compares whether the call was accepted, the books, the prompt and the hints. She counts in years and months, and swaps memories. Its relatives also rename themselves and take questions back, she stops and allows their questions, and everyone signs out and in and changes and resets their password.
@@ -69,14 +71,19 @@ These aren't proved, but a change that broke one wouldn't be saved: a memory's r
 - That a storyteller's screens show nothing from another family. src/access.tests tries each route.
 - The names and addresses of a memory's readers on her screens, the dates and order in her other lists, the preview of what a correction will move, and that a removed relative's questions are set aside.
 - That "Use this question" only fills the form, asks before replacing their words, and leaves the cursor at the end, and that a hint keeps up to date and leaves the form alone. src/hints.tests has those.
+- That no two addresses are spelled alike, that each of her screens spells them out, and that their owners still join, get their code and sign in.
+- That an unfinished change drops an old tick, says so, and keeps her words. src/sharing.tests mixes one with generated ticks, unticks, removals and reloads.
+- That unfinished writing lasts as long as she's told, and that no one press erases it. src/unfinished.tests tries each form. "Discard" and "Use theirs" are Stet's buttons, which the page knows by their English labels, so they won't ask first if a browser translates them.
+- That the top bar fits, which src/top_bar.tests tries from 360 to 1,441 pixels wide, in Chromium with the fonts that it has.
 - The reminders, the limits and the accounts. test/long_memoir.py checks that a full memoir can still be read, shared and taken away from someone. test/full_family.py and test/full_family_escaped.py do that with 200 relatives and the longest names. How a browser copes at that size was tried by hand: her book took about five seconds to open. So was removing someone from an older family of 598.
-- That older data still opens. test/older_memoir.py starts the server on a memoir that was saved before there were months, and src/memories.tests reopens writing that was begun then. Both are in test/older/. test/month_chain.py corrects a chain of 2,000 months.
+- That older data still opens. test/older_memoir.py starts the server on a memoir that was saved before there were months, and src/memories.tests reopens writing that was begun then. src/sharing.tests reopens a change from before unticks were counted. All are in test/older/. test/month_chain.py corrects a chain of 2,000 months.
 - All that the page shows. Its tests read back the books, the prompts and the map, and cover keeping her place on a phone, lost replies, old screens, simultaneous calls and restarts.
 
 ## Finding your way
 - src/state.stet has what's saved, and src/rules.stet what every change must obey. src/access.stet says who may see what, and is the only place where a query can open a memory.
 - src/main.stet lists who may open a memory, and who may change one.
 - src/timeline.stet works out dates and their order, src/turns.stet the next question, and src/coverage.stet the thinnest decade, for her invitations and for the hints in src/hints.stet. Most other files in src/ export what the page calls.
+- src/addresses.stet spells out an address, and site/src/unfinished.stet has what she's told and asked about unfinished writing.
 - Some files are only for proofs. src/timeline_proofs.stet says what a change to the dates should do, src/plain_book.stet says what a book should hold, src/kept.stet what a change leaves alone, and src/hidden.stet, with its lemmas, what a relative can't tell.
 - site/ is the page, which starts in site/src/app.stet. Both sides use share/.
 - The page uses Stet's look, dialogs, menus, toasts, avatars, drafts and searchable select. Readers are checkboxes, and not the combobox's MultiSelect, so that she sees who's left out as well as who's in. Her book is ordered by two buttons, and not by extra/sortable, since a memory only ever passes one neighbor, and may be many screens long to drag.
