@@ -103,6 +103,16 @@ fn names_in(rose: scenarios.TestClient) -> List<List<Text>> {
   [family.asking, family.members, family.turned_away].map(people => people.map(it => it.name))
 }
 
+fn press_twice(tab: test_tabs.BrowserTab, x: F64, y: F64) {
+  html = tab.bounding_box(css("html"))
+  tab.point_at(css("html"), x - html.x, y - html.y)
+  for _ in 0..2 {
+    tab.pointer_down()
+    tab.pointer_up()
+    wait(700ms)
+  }
+}
+
 test "a second press on the same spot doesn't decide about the next person"
     with scenarios, test_tabs {
   set_time_limit(2m)
@@ -111,19 +121,35 @@ test "a second press on the same spot doesn't decide about the next person"
     rose = grandmother("Rose")
     for name in ["Anna", "Ben"] { _ = asking_from("{name}@example.com", name, rose) }
     tab = rose.open_tab("/family")
-    (spot, html) = (tab.bounding_box(button), tab.bounding_box(css("html")))
-    tab.point_at(
-      css("html"),
-      spot.x + spot.width / 2.0 - html.x,
-      spot.y + spot.height / 2.0 - html.y,
-    )
-    for _ in 0..2 {
-      tab.pointer_down()
-      tab.pointer_up()
-      wait(700ms)
-    }
-
+    spot = tab.bounding_box(button)
+    press_twice(tab, spot.x + spot.width / 2.0, spot.y + spot.height / 2.0)
     expect names_in(rose) == [["Anna", "Ben"], [], []]
+  })
+}
+
+test "a second press isn't a yes, even if that button has opened under her finger"
+    with scenarios, test_tabs {
+  set_time_limit(2m)
+  play(() => {
+    rose = grandmother("Rose")
+    _ = asking_from("anna@example.com", "Anna", rose)
+    tab = rose.open_tab("/family")
+    tab.resize(600, 800)
+    spot = tab.bounding_box("Let in Anna")
+    tab.click("Let in Anna")
+    below = tab.bounding_box("Let them in").y - spot.y
+    tab.press("escape")
+
+    // The dialog is in the middle of the window, so this height brings the two buttons together.
+    tab.resize(600, (800.0 - 2.0 * below).to_int_clamped(200, 2000))
+    wait(2s)
+    press_twice(tab, spot.x + spot.width / 2.0, spot.y + spot.height / 2.0)
+    expect names_in(rose) == [["Anna"], [], []] and tab.bounding_box("Let them in").overlaps(spot)
+
+    wait(2s)
+    tab.pointer_down()
+    tab.pointer_up()
+    expect names_in(rose) == [[], ["Anna"], []]
   })
 }
 
