@@ -94,3 +94,4 @@ The *storyteller* is the grandmother, or whoever else starts a memoir. Her *rela
 
 **The page**
 - At every width from 360 pixels up, the app's name, each link and her account button are whole and clear of each other. On a tablet the links have a row of their own, and a long name on her button is cut short.
+- If a dialog opens under her finger, a second press on that spot within a second and a half doesn't answer it.

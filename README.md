@@ -58,7 +58,7 @@ Four things apply to all the rules below:
 - **Only a relative asks a question,** from their own account. It's saved as they sent it, under the name that they had then, and nobody changes its words or that name. Her prompt and the books give that name, or their present one if the question is from before names were kept. Anyone can take another's name, and the books give no address.
 - **A relative's list** has only their own questions, and says "Answered" just when the answer is in their book.
 - **Only she lets someone into her family.** Letting in, turning away and removing each change just the person she names. The address that's saved for them is the one they sign in with, and it never changes.
-- **The page lets nobody in, and turns nobody away, until she has said yes** in a dialog. That the dialog has their name and address is only tested.
+- **The page lets nobody in, and turns nobody away, until she has said yes** in a dialog. That the dialog has their name and address, and that a double press can't answer it, are only tested.
 - **Removing a relative isn't refused.** They're then unticked everywhere, and can't read or ask.
 - **Nobody is let in once her family's count is 200,** and that's the only reason to refuse someone who has asked. That the count is of just those in the family is only tested. Letting in someone who is already in changes nothing.
 

@@ -11,6 +11,7 @@ import ../../src/account
 import ../../src/books
 import ../../src/family
 import ../../src/memoirs
+import ./second_press { ignore_second_presses }
 import ./sign_in { SignInAgain }
 import ./unfinished { ask_before_discard }
 
@@ -20,7 +21,13 @@ pub view Layout(children: view()) {
   if Server.session_ended { <SignInAgain/> }
 
   // An invisible screen keeps its typing and its scroll position.
-  <div class.signed-out={Server.session_ended} on.mount={ask_before_discard(element)}>
+  <div
+    class.signed-out={Server.session_ended}
+    on.mount={
+      ask_before_discard(element)
+      ignore_second_presses()
+    }
+  >
     children()
   </div>
   <dialog.ConfirmDialog/>
