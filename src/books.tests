@@ -7,6 +7,7 @@ import ./cast {
   years_before,
 }
 import ./main { play }
+import ./memoirs
 import ./memories { Details }
 import ./family
 
@@ -39,6 +40,24 @@ test "her book runs in life order, in a chapter for each decade" with scenarios,
     ]
     expect tab.texts(css(".readers"))
       == ["For Lena", "Only you", "For Lena and Sam", "For Sam", "Only you"]
+  })
+}
+
+test "someone who is over a hundred has a chapter and an invitation for her 100s"
+    with scenarios, test_tabs {
+  play(() => {
+    rose = grandmother("Rose")
+    (lena, lena_id) = relative_of(rose, "Lena")
+    _ = rose.send(Server.memoirs.correct_birth_year(Edit.of(1942, 1925)))
+    _ = remember(rose, "The party", :in_year(2026), [lena_id])
+    expect lena.open_tab("/books/{memoir_of(rose)}").texts(css(".chapter h2, .dateline"))
+      == ["My 100s", "2026 · age 101"]
+
+    tab = rose.open_tab("/")
+    expect tab.count(css(".life li")) == 11
+    tab.click(css(".life li:last-child a"))
+    expect tab.texts(css(".asker, h1"))
+      == ["2025 to 2027: 1 memory so far", "Tell us about your 100s."]
   })
 }
 

@@ -100,6 +100,26 @@ test "deleting a memory leaves those dated from it where they were" with scenari
   })
 }
 
+test "deleting says whether others are dated from it, and a no keeps it" with scenarios, test_tabs {
+  play(() => {
+    rose = grandmother("Rose")
+    move = remember(rose, "The move", :in_year(1960))
+    shop = remember(rose, "The shop", years_after(2, move))
+    warning: Text = "It will leave everyone's book, and can't be brought back."
+    for (id, detail) in [
+      (move, "{warning} The memories dated from it will keep their dates."),
+      (shop, warning),
+    ] {
+      tab = rose.open_tab("/book/{id}")
+      tab.click("Delete this memory")
+      expect tab.texts(css("dialog p")).last() == detail
+      tab.click(css("dialog button", text: "Cancel"))
+    }
+
+    expect life_of(rose) == ["1960 The move", "1962 The shop"]
+  })
+}
+
 // ## Counting in months
 
 // Returns the ids of the wedding, the Morris and Anne's birth.

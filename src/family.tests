@@ -200,6 +200,34 @@ test "letting in and turning away each ask first, by name and address" with scen
   })
 }
 
+test "a no to removing, catching up or declining changes nothing" with scenarios, test_tabs {
+  play(() => {
+    rose = grandmother("Rose")
+    ((lena, lena_id), (max, _)) = (relative_of(rose, "Lena"), relative_of(rose, "Max"))
+    _ = remember(rose, "The farm", :in_year(1950), [lena_id])
+    _ = send_question(lena, rose, :food, "Soup?")
+    tab = rose.open_tab("/family")
+    tab.click("Remove Lena")
+    expect tab.has_text(css("dialog"), "Remove Lena from your family?")
+    tab.click("Cancel")
+
+    tab.click("Choose memories for Max")
+    tab.click("Tick what everyone else can read")
+    expect tab.has_text(css("dialog"), "Let Max read 1 more memory?")
+    tab.click("Cancel")
+
+    tab.click("This week")
+    tab.click("Show me the next one")
+    tab.click("I'd rather not")
+    tab.click("Don't ask me this question")
+    expect tab.has_text(css("dialog"), "Leave this question unanswered?")
+    tab.click("Cancel")
+
+    expect cast.titles_for(lena, rose) == ["The farm"] and cast.titles_for(max, rose).is_empty()
+    expect tab.texts(css("h1")) == ["Soup?"] and prompt_for(rose) == "Lena: Soup?"
+  })
+}
+
 // ## Addresses that look alike
 
 test "a stranger whose address has a Cyrillic letter can't pass for Lena"

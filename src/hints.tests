@@ -233,6 +233,20 @@ test "a new hint leaves the form alone, and asks before it replaces their words"
   })
 }
 
+test "spaces alone, or another subject, are replaced without asking" with scenarios, test_tabs {
+  play(() => {
+    (rose, lena, _) = rose_and_lena()
+    tab = ask_screen(lena, rose)
+    first_home = "About your childhood: Walk through the first home you remember. What do you see?"
+    tab.type(field, "   ")
+    for _ in 0..2 {
+      tab.click("Money")
+      tab.click("Use this question")
+      expect tab.count(css("dialog")) == 0 and form_on(tab) == (first_home, "Homes and moving")
+    }
+  })
+}
+
 test "a hint's question counts toward the limit, and a stop takes the hint away"
     with scenarios, test_tabs {
   play(() => {

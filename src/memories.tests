@@ -315,6 +315,19 @@ test "she adds a month to a year, and counting in years doesn't take it on"
   })
 }
 
+test "the form says when a date is the year of her birth, or before it" with scenarios, test_tabs {
+  play(() => {
+    tab = grandmother("Rose").open_tab("/write")
+    tab.type("Year", "1942")
+    expect tab.texts(css(".year-meant")) == ["That's 1942, the year you were born."]
+    tab.type("Year", "1938")
+    tab.type("Month or time of year", "March")
+    expect tab.texts(css(".year-meant")) == ["That's March 1938, before you were born."]
+    tab.type("Month or time of year", "Mid")
+    expect tab.texts(css(".year-meant")) == ["That's mid 1938, before you were born."]
+  })
+}
+
 test "a date that's counted from nothing isn't saved" with scenarios, test_tabs {
   play(() => {
     rose = grandmother("Rose")

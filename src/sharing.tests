@@ -6,6 +6,7 @@ import ./cast { grandmother, memoir_of, relative_of, remember, send_question }
 import ./main { play }
 import ./memories { Details }
 import ./memoirs
+import ./prompts
 
 fn titles(reader: TestClient, author: TestClient) -> List<Text> {
   reader.send(Server.books.read(memoir_of(author))).pages.map(page => page.title)
@@ -213,6 +214,53 @@ test "a tick that she never saved goes if she unticks or removes them later, and
     expect tab.has_text(css(".ticks-gone"), "Your earlier tick for Lena has gone.")
     save_changes(tab)
     expect titles(lena, rose).is_empty() and titles(max, rose) == ["The divorce"]
+  })
+}
+
+test "an untick for another memory drops an unsaved tick, until she ticks them again"
+    with scenarios, test_tabs {
+  play(() => {
+    rose = grandmother("Rose")
+    ((lena, lena_id), (max, max_id)) = (relative_of(rose, "Lena"), relative_of(rose, "Max"))
+    _ = remember(rose, "The farm", :in_year(1950), [max_id])
+    _ = remember(rose, "The fair", :in_year(1951), [lena_id, max_id])
+    tab = rose.open_tab("/book")
+    tab.click("Change The farm")
+    tab.click("Lena")
+    tab.click("Your book")
+    tab.click("Change The fair")
+    tab.click("Keep it to myself")
+    tab.click("Save the changes")
+
+    tab.click("Change The farm")
+    expect (tab.is_checked("Lena"), tab.is_checked("Max")) == (false, true)
+    expect tab.has_text(css(".ticks-gone"), "Your earlier tick for Lena has gone.")
+    tab.click("Lena")
+    expect tab.count(css(".ticks-gone")) == 0
+    tab.click("Save the changes")
+    expect titles(lena, rose) == ["The farm"] and titles(max, rose) == ["The farm"]
+  })
+}
+
+test "a new memory keeps its tick, though she has since unticked them for another"
+    with scenarios, test_tabs {
+  play(() => {
+    rose = grandmother("Rose")
+    ((lena, lena_id), _) = (relative_of(rose, "Lena"), relative_of(rose, "Max"))
+    _ = remember(rose, "The fair", :in_year(1951), [lena_id])
+    tab = rose.open_tab("/write")
+    prompts.fill_in(tab, "Snow", 1947)
+    tab.click("Lena")
+    tab.click("Finish later")
+    tab.click("Family")
+    tab.click("Choose memories for Lena")
+    tab.click("The fair")
+
+    tab.click("This week")
+    tab.click("Go back to it.")
+    expect tab.is_checked("Lena") and tab.count(css(".ticks-gone")) == 0
+    tab.click("Save this memory")
+    expect titles(lena, rose) == ["Snow"]
   })
 }
 
