@@ -7,8 +7,8 @@ import ./account
 import ./addresses { Spelled }
 import ./kept
 import ./prompts
-import ./sharing
 import ./state { Membership, Standing, State }
+import ./ticks
 
 // ## For whoever has the link
 
@@ -130,8 +130,7 @@ export mutation remove(user: User, edit db: State, edit tx: Tx, person_id: Text)
   author = access.storyteller(db, user)
   membership = author.membership(db, person_id)
   db.memberships.put((user.id, person_id), Membership { ..membership, standing: :turned_away })
-  sharing.remove_reader(edit db, author, person_id)
-  sharing.count_untick(edit db, author, person_id)
+  ticks.remove_reader(edit db, author, person_id)
   prompts.settle_all_from(edit db, author, person_id, tx.now)
 }
 

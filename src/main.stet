@@ -19,6 +19,7 @@ import ./memories
 import ./routes
 import ./sharing
 import ./state { database }
+import ./ticks
 
 // Only these can look inside a saved memory or its date. This doesn't cover a copy of one.
 claim never uses private_rows.read_as except [
@@ -38,6 +39,13 @@ claim never uses state.State.put_memory except [
   memories.add_routes,
   sharing.add_routes,
   family.add_routes,
+]
+
+// Each of these counts the unticks that it makes, so no caller has to.
+claim never uses state.State.put_memory except [
+  ticks.replace_memory,
+  ticks.set_reader,
+  ticks.remove_reader,
 ]
 
 fn main() {

@@ -10,15 +10,12 @@ import ./family
 import ./kept
 import ./prompts
 import ./reminders
-import ./sharing
 import ./state { Memory, State }
+import ./ticks { Tick }
 import ./timeline { has_arrivals_last, is_swapped }
 
 pub type Title = state.Title
 pub type Story = state.Story
-
-// Says that she ticked someone when `State.unticks` had this count for them.
-pub data Tick { person_id: Text, unticks: Int }
 
 // All that she fills in. `readers` has the ids of relatives. `ticks` isn't saved, and has one for
 // each reader that a correction adds.
@@ -128,7 +125,7 @@ export mutation write(
   memory = Memory {
     title: details.title,
     text: details.text,
-    readers: sharing.check_readers(db, author, details.readers),
+    readers: ticks.check_readers(db, author, details.readers),
     written_at: tx.now,
     question_id: prompts.note_memory(edit db, author, question_id, tx.now),
   }
@@ -155,18 +152,12 @@ pub data Saved { key id: Text, details: Details }
 // that of the one that it counts from.
 pub data Follower { key id: Text, title: Text, year: Int, part: Part?, given: Given, depth: Int }
 
-// `fresh_ticks` has one for each relative who can't read it, for the form to send if she ticks
-// them.
 pub data Opened {
   saved: Saved,
   year: Int,
   written_at: Moment,
   followers: List<Follower>,
   fresh_ticks: List<Tick>,
-}
-
-fn fresh_tick(db: State, author: Storyteller, person_id: Str) -> Tick {
-  Tick { person_id, unticks: author.unticks(db, person_id) }
 }
 
 fn details_of(dated: DatedMemory) -> Details {
@@ -195,9 +186,7 @@ export query open(user: User, db: State, id: Text) -> Opened {
       given: dates.to_given(it.date.dating),
       depth: it.date.depth,
     }),
-    fresh_ticks: family.people(db, author, :member)
-      .filter(person => not dated.memory.readers.has(person.id))
-      .map(person => fresh_tick(db, author, person.id)),
+    fresh_ticks: ticks.fresh_for(db, author, dated.memory),
   }
 }
 
@@ -217,61 +206,30 @@ export mutation correct(
   // A form that's out of date is refused.
   claim if succeeds { is_saved_as(old db, user.id, id, change.stand_in().was) }
 
-  // However old her edit is, nobody gains the memory unless she has ticked them since she last
-  // unticked or removed them.
-  claim every person_id: Text {
-    if succeeds
-        and access.is_chosen(db, user.id, id, person_id)
-        and not access.is_chosen(old db, user.id, id, person_id) {
-      given.ticks.any(tick => {
-        tick.person_id == person_id
-          and tick.unticks == ((old db).unticks.row((user.id, person_id)) else 0)
-      })
-    }
-  }
-
+  claim if succeeds { ticks.only_gains_by(old db, db, user.id, id, given.ticks) }
   claim if succeeds { keeps_the_rest(old db, db, user.id, id) }
   claim if succeeds { moves_its_followers(old db, db, user.id, id) }
 
   author = access.storyteller(db, user)
-  saved = details_of(author.memory(db, id))
-  details = change.over(saved)
-  check_ticks(db, author, saved.readers, details)
-  save_over(edit db, author, id, details, tx.now)
-  for person_id in saved.readers {
-    if not details.readers.has(person_id) { sharing.count_untick(edit db, author, person_id) }
+  dated = author.memory(db, id)
+  details = change.over(details_of(dated))
+  ticks.check_fresh(db, author, dated.memory, details.readers, details.ticks)
+  check_room(db, author, details.text.size - dated.memory.text.size)
+  readers = ticks.check_readers(db, author, details.readers)
+  memory = Memory { ..dated.memory, title: details.title, text: details.text, readers }
+  ticks.replace_memory(edit db, author, id, dated.memory, memory)
+
+  dating = dates.to_dating(details.given())
+  if dating != dated.date.dating {
+    timeline = author.timeline(db)
+        .with_correction(id, dating, calendar.today(tx.now)) catch refusal {
+      fail dates.explain(refusal, named => author.memory(db, named).memory.title)
+    }
+
+    db.put_timeline(author.id, timeline)
   }
 
   details_of(author.memory(db, id))
-}
-
-// The form drops an old tick itself, so this is for one that hasn't yet heard of the untick.
-fn check_ticks(db: State, author: Storyteller, readers: [Text], details: Details) {
-  if not details.readers.all(
-    id => readers.has(id) or details.ticks.has(fresh_tick(db, author, id))
-  ) {
-    fail calls.invalid("You've unticked someone since you ticked them here. Check who may read it.")
-  }
-}
-
-fn save_over(edit db: State, author: Storyteller, id: Str, details: Details, now: Moment) {
-  claim if succeeds { is_saved_as(db, author.id, id, details) }
-  claim if succeeds { keeps_the_rest(old db, db, author.id, id) }
-  claim if succeeds { moves_its_followers(old db, db, author.id, id) }
-
-  dated = author.memory(db, id)
-  check_room(db, author, details.text.size - dated.memory.text.size)
-  readers = sharing.check_readers(db, author, details.readers)
-  memory = Memory { ..dated.memory, title: details.title, text: details.text, readers }
-  db.put_memory(author.id, id, memory)
-
-  dating = dates.to_dating(details.given())
-  if dating == dated.date.dating { return }
-  timeline = author.timeline(db).with_correction(id, dating, calendar.today(now)) catch refusal {
-    fail dates.explain(refusal, named => author.memory(db, named).memory.title)
-  }
-
-  db.put_timeline(author.id, timeline)
 }
 
 export mutation delete(user: User, edit db: State, seen: Seen<Saved>) {

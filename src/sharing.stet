@@ -9,6 +9,7 @@ import ./books
 import ./family
 import ./kept
 import ./state { Memory, State }
+import ./ticks
 
 // `others` gives its other readers, by their positions in the selection's `relatives`.
 pub data Row {
@@ -91,14 +92,7 @@ export mutation choose(user: User, edit db: State, id: Text, person_id: Text, ma
   claim kept.other_memories(old db, db, user.id, id)
   claim kept.all_but_reader(old db, db, user.id, person_id) and kept.dates(old db, db)
 
-  author = access.storyteller(db, user)
-  set_reader(edit db, author, id, person_id, may_read)
-  if not may_read { count_untick(edit db, author, person_id) }
-}
-
-// After this, no tick for them that's in an unfinished edit will count.
-pub fn count_untick(edit db: State, author: Storyteller, person_id: Str) {
-  db.unticks.put((author.id, person_id), author.unticks(db, person_id) + 1)
+  ticks.set_reader(edit db, access.storyteller(db, user), id, person_id, may_read)
 }
 
 // Gives a relative the memories that they've missed, if those are still the ones that she saw.
@@ -131,50 +125,6 @@ export mutation catch_up(user: User, edit db: State, person_id: Text, missed: Se
         == (is_chosen(old db, author.id, other, person_id) or ids[..done].has(other))
     }
 
-    set_reader(edit db, author, id, person_id, true)
-  }
-}
-
-fn set_reader(edit db: State, author: Storyteller, id: Str, person_id: Str, may_read: Bool) {
-  claim if succeeds { is_chosen(db, author.id, id, person_id) == may_read }
-  claim kept.other_memories(old db, db, author.id, id)
-  claim kept.all_but_reader(old db, db, author.id, person_id)
-
-  memory = author.memory(db, id).memory
-  var chosen = memory.readers.filter(reader => reader != person_id)
-  if may_read { chosen.push(person_id) }
-  readers = check_readers(db, author, chosen)
-  db.put_memory(author.id, id, Memory { ..memory, readers })
-}
-
-// Returns each of them once, in a fixed order.
-pub fn check_readers(db: State, author: Storyteller, chosen: [Text]) -> List<Text> {
-  claim if succeeds {
-    every id: Text { result.has(id) == chosen.has(id) }
-  }
-
-  if not chosen.all(id => author.has_relative(db, id)) {
-    fail calls.invalid("One of the readers you chose is no longer in your family.")
-  }
-
-  Set.of(chosen).keys().sorted()
-}
-
-pub fn remove_reader(edit db: State, author: Storyteller, reader_id: Str) {
-  claim every id: Text { not is_chosen(db, author.id, id, reader_id) }
-  claim kept.all_but_reader(old db, db, author.id, reader_id)
-
-  memories = author.memories(db)
-  for done, dated in memories {
-    invariant kept.all_but_reader(old db, db, author.id, reader_id)
-    invariant every id: Text {
-      if is_chosen(db, author.id, id, reader_id) {
-        is_chosen(old db, author.id, id, reader_id) and not memories[..done].any(it => it.id == id)
-      }
-    }
-
-    if not dated.memory.readers.has(reader_id) { continue }
-    readers = dated.memory.readers.filter(id => id != reader_id)
-    db.put_memory(author.id, dated.id, Memory { ..dated.memory, readers })
+    ticks.set_reader(edit db, author, id, person_id, true)
   }
 }

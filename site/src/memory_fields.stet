@@ -6,7 +6,8 @@ import widgets/combobox { Option }
 import ../../share/months { Date, Part }
 import ../../src/dates { Given, Relation, Unit }
 import ../../src/family { Person }
-import ../../src/memories { Anchor, Choices, Details, Tick }
+import ../../src/memories { Anchor, Choices, Details }
+import ../../src/ticks { Tick }
 import ./date_preview
 import ./layout { Field }
 
