@@ -9,9 +9,10 @@ import widgets/dialog
 import widgets/toasts
 import ../../share/months { Date }
 import ../../src/memories { Choices, Opened }
+import ./date_fields { date_in }
 import ./date_preview { Effect }
 import ./layout { Shell }
-import ./memory_fields { MemoryFields, date_in }
+import ./memory_fields { MemoryFields }
 import ./unfinished { HowLongKept }
 
 view EditScreen(id: Text) at "/book/{id}" in Shell {
