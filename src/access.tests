@@ -6,8 +6,8 @@ import server/two_worlds
 import ../share/subjects { Subject }
 import ./account { joined, reset_password, sign_out }
 import ./cast {
-  answer, details, grandmother, memoir_of, redating, relative_of, remember, send_question,
-  months_after, on, recall, years_after,
+  answer, details, grandmother, in_year, memoir_of, months_after, redating, relative_of, remember,
+  send_question, years_after,
 }
 import ./family
 import ./hints
@@ -48,11 +48,11 @@ fn set_up_family(name: Str) -> Customer {
   ((kin, kin_id), (leaver, leaver_id)) =
     (relative_of(author, "kin-{name}"), relative_of(author, "left-{name}"))
 
-  move = remember(author, "The move of {name}", :in_year(1960), [kin_id, leaver_id])
+  move = remember(author, "The move of {name}", in_year(1960), [kin_id, leaver_id])
   _ = remember(author, "The shop of {name}", years_after(2, move), [leaver_id])
   soup = answer(author, send_question(kin, author, :food, "Did {name} cook?"), "Soup", [kin_id])
   author.send(Server.memories.swap(move, soup))
-  mistake = author.send(Server.memories.open(remember(author, "A slip of {name}", :in_year(1970))))
+  mistake = author.send(Server.memories.open(remember(author, "A slip of {name}", in_year(1970))))
   author.send(Server.memories.delete(Seen.of(mistake.saved)))
   _ = send_question(kin, author, :home, "Why did {name} move?")
 
@@ -76,7 +76,7 @@ fn set_up_for_access(name: Str) -> Customer {
   kin.send(Server.memoirs.start(1970))
   author.send(Server.family.ask_to_join(memoir_of(kin)))
   kin.send(Server.family.let_in(memoir_of(author)))
-  _ = remember(kin, "The bike of {name}", :in_year(1980), [memoir_of(author)])
+  _ = remember(kin, "The bike of {name}", in_year(1980), [memoir_of(author)])
   joined("new-{name}").send(Server.family.ask_to_join(memoir_of(author)))
 
   // Left to itself, the test would reach the limit of ten questions before it had tried each
@@ -94,7 +94,7 @@ fn set_up_for_search(name: Str) -> Customer {
   customer = set_up_family(name)
   author = customer.people[0]
   move = author.send(Server.books.mine()).pages[0].id
-  _ = author.send(redating(author, move, :in_year(1961)))
+  _ = author.send(redating(author, move, in_year(1961)))
   _ = author.send(Server.account.rename(Edit.of(Text(name), "Oma {name}")))
   reset_password(anonymous(), "old-{name}", "another-password")
   customer
@@ -106,7 +106,7 @@ test "neither a relative nor someone she removed can change her memories, even b
   play(() => {
     rose = grandmother("Rose")
     ((lena, lena_id), (sam, sam_id)) = (relative_of(rose, "Lena"), relative_of(rose, "Sam"))
-    move = remember(rose, "The move", :in_year(1960), [lena_id, sam_id])
+    move = remember(rose, "The move", in_year(1960), [lena_id, sam_id])
     _ = remember(rose, "The shop", years_after(2, move), [lena_id])
     rose.send(Server.family.remove(sam_id))
     (saved, before) = (rose.send(Server.memories.open(move)).saved, rose.send(Server.books.mine()))
@@ -140,13 +140,13 @@ test "nobody but its readers can tell that a memory exists" with scenarios {
   two_worlds.run(play, worlds => {
     rose = grandmother("Rose")
     ((lena, lena_id), (max, max_id)) = (relative_of(rose, "Lena"), relative_of(rose, "Max"))
-    _ = remember(rose, "School", :in_year(1949), [lena_id, max_id])
-    secret = Server.memories.write(none, details("The affair", :in_year(1945), [lena_id]))
+    _ = remember(rose, "School", in_year(1949), [lena_id, max_id])
+    secret = Server.memories.write(none, details("The affair", in_year(1945), [lena_id]))
     outsiders: List<TestClient> = [copy max, joined("Eve"), anonymous()]
     _ = worlds.secretly(owner: lena, outsiders: outsiders, () => rose.post_call(secret))
     for at, outsider in outsiders { reset_someone(outsider, "Kim{at}") }
-    paris = remember(rose, "Paris", :in_year(1968), [max_id])
-    rose.send(Server.memories.swap(paris, remember(rose, "Rome", :in_year(1968), [max_id])))
+    paris = remember(rose, "Paris", in_year(1968), [max_id])
+    rose.send(Server.memories.swap(paris, remember(rose, "Rome", in_year(1968), [max_id])))
     _ = send_question(max, rose, :travel, "Why Paris?")
   })
 }
@@ -157,8 +157,8 @@ test "a hint doesn't show that a hidden memory has filled its decade" with scena
   two_worlds.run(play, worlds => {
     rose = grandmother("Rose")
     ((lena, lena_id), (max, max_id)) = (relative_of(rose, "Lena"), relative_of(rose, "Max"))
-    _ = remember(rose, "The dance", :in_year(1958), [lena_id, max_id])
-    secret = Server.memories.write(none, details("The cellar", :in_year(1945), [lena_id]))
+    _ = remember(rose, "The dance", in_year(1958), [lena_id, max_id])
+    secret = Server.memories.write(none, details("The cellar", in_year(1945), [lena_id]))
     _ = worlds.secretly(owner: lena, outsiders: [copy max], () => rose.post_call(secret))
     expect max.send(Server.hints.mine(memoir_of(rose)))?.decade.first_year == 1942
     carry_on(rose, max)
@@ -171,8 +171,8 @@ test "a reset that succeeds has the same reply with a hidden memory and without"
   two_worlds.run(play, worlds => {
     (rose, visitor) = (grandmother("Rose"), anonymous())
     ((lena, lena_id), (_, max_id)) = (relative_of(rose, "Lena"), relative_of(rose, "Max"))
-    _ = remember(rose, "School", :in_year(1949), [lena_id, max_id])
-    secret = Server.memories.write(none, details("The affair", :in_year(1945), [lena_id]))
+    _ = remember(rose, "School", in_year(1949), [lena_id, max_id])
+    secret = Server.memories.write(none, details("The affair", in_year(1945), [lena_id]))
     _ = worlds.secretly(owner: lena, outsiders: [copy visitor], () => rose.post_call(secret))
     reset_password(visitor, name, "another-password")
   })
@@ -184,14 +184,14 @@ test "a date doesn't show that it's counted from a memory that the reader hasn't
   two_worlds.run(play, worlds => {
     rose = grandmother("Rose")
     (max, max_id) = relative_of(rose, "Max")
-    affair = remember(rose, "The affair", :in_year(1966))
+    affair = remember(rose, "The affair", in_year(1966))
     _ = worlds.secretly_either(
       owner: rose,
       outsiders: [copy max],
       () => rose.post_call(Server.memories.write(none, details("Paris", years_after(2, affair), [
         max_id,
       ]))),
-      () => rose.post_call(Server.memories.write(none, details("Paris", :in_year(1968), [max_id]))),
+      () => rose.post_call(Server.memories.write(none, details("Paris", in_year(1968), [max_id]))),
     )
     carry_on(rose, max)
   })
@@ -202,17 +202,19 @@ test "nor does a count of months, or the order that it leaves" with scenarios {
   two_worlds.run(play, worlds => {
     rose = grandmother("Rose")
     (lena, lena_id) = relative_of(rose, "Lena")
-    hospital = recall(rose, "The hospital", on(:november, 1970))
-    home = details("Coming home", :in_year(1971), [lena_id])
+    hospital = remember(rose, "The hospital", in_year(1970, :november))
+    (counted, outright) = (
+      details("Coming home", months_after(3, hospital), [lena_id]),
+      details("Coming home", in_year(1971, :february), [lena_id]),
+    )
+
     _ = worlds.secretly_either(
       owner: rose,
       outsiders: [copy lena],
-      () => rose.post_call(
-        Server.memories.write(none, cast.dated(home, months_after(3, hospital)))
-      ),
-      () => rose.post_call(Server.memories.write(none, cast.dated(home, on(:february, 1971)))),
+      () => rose.post_call(Server.memories.write(none, counted)),
+      () => rose.post_call(Server.memories.write(none, outright)),
     )
-    _ = recall(rose, "The garden", on(:february, 1971), [lena_id])
+    _ = remember(rose, "The garden", in_year(1971, :february), [lena_id])
     carry_on(rose, lena)
   })
 }
@@ -224,13 +226,13 @@ test "nobody can tell of a swap unless they can read both memories" with scenari
     rose = grandmother("Rose")
     ((lena, lena_id), (max, max_id)) = (relative_of(rose, "Lena"), relative_of(rose, "Max"))
     lena.send(Server.memoirs.start(1990))
-    _ = remember(rose, "The farm", :in_year(1950), [lena_id, max_id])
-    quarrel = remember(rose, "The quarrel", :in_year(1950), [max_id])
-    fair = remember(rose, "The fair", :in_year(1950), [lena_id, max_id])
+    _ = remember(rose, "The farm", in_year(1950), [lena_id, max_id])
+    quarrel = remember(rose, "The quarrel", in_year(1950), [max_id])
+    fair = remember(rose, "The fair", in_year(1950), [lena_id, max_id])
     swapping = Server.memories.swap(quarrel, fair)
     _ = worlds.secretly(owner: max, outsiders: [copy lena], () => rose.post_call(swapping))
     _ = lena.post_call(swapping)
-    harvest = remember(rose, "The harvest", :in_year(1950), [lena_id])
+    harvest = remember(rose, "The harvest", in_year(1950), [lena_id])
     rose.send(Server.sharing.catch_up(max_id, Seen.of([harvest])))
     probe(lena, rose, rose.send(Server.memories.open(fair)).saved)
     carry_on(rose, lena)
@@ -248,18 +250,16 @@ test "nobody but its readers can tell that a memory was changed or deleted" with
     rose = grandmother("Rose")
     ((lena, lena_id), (max, max_id)) = (relative_of(rose, "Lena"), relative_of(rose, "Max"))
     max.send(Server.memoirs.start(1990))
-    school = remember(rose, "School", :in_year(1949), [lena_id, max_id])
+    school = remember(rose, "School", in_year(1949), [lena_id, max_id])
     affair = answer(rose, send_question(max, rose, :love, "Who was Pierre?"), "Pierre", [lena_id])
     diary = remember(rose, "The diary", years_after(1, school), [lena_id])
     _ = remember(rose, "Paris", years_after(2, affair), [max_id])
-    _ = remember(rose, "The shop", :in_year(1970), [max_id])
+    _ = remember(rose, "The shop", in_year(1970), [max_id])
 
     saved = rose.send(Server.memories.open(affair)).saved
     reworded = Details { ..saved.details, title: "The affair", text: "It lasted a summer." }
-    (moving, missed) = (
-      redating(rose, diary, :in_year(1980)),
-      rose.send(Server.sharing.for_relative(lena_id)).missed,
-    )
+    (moving, missed) =
+      (redating(rose, diary, in_year(1980)), rose.send(Server.sharing.for_relative(lena_id)).missed)
     _ = worlds.secretly(owner: lena, outsiders: [copy max], () => match change {
       :rewording =>
         rose.post_call(Server.memories.correct(affair, Edit.of(saved.details, reworded)))
@@ -300,9 +300,9 @@ test "a reader can't tell whether their memory was moved by a hidden one" with s
   two_worlds.run(play, worlds => {
     rose = grandmother("Rose")
     (max, max_id) = relative_of(rose, "Max")
-    affair = remember(rose, "The affair", :in_year(1966))
+    affair = remember(rose, "The affair", in_year(1966))
     paris = remember(rose, "Paris", years_after(2, affair), [max_id])
-    (hidden, own) = (redating(rose, affair, :in_year(1970)), redating(rose, paris, :in_year(1972)))
+    (hidden, own) = (redating(rose, affair, in_year(1970)), redating(rose, paris, in_year(1972)))
     _ = worlds.secretly_either(
       owner: rose,
       outsiders: [copy max],
@@ -317,7 +317,7 @@ test "a reader can't tell whether their memory was moved by a hidden one" with s
 fn carry_on(author: TestClient, outsider: TestClient) {
   author.send(Server.prompts.put_off(send_question(outsider, author, :food, "Soup?")))
   author.send(Server.prompts.decline(send_question(outsider, author, :money, "Your will?")))
-  (snow, ice) = (remember(author, "Snow", :in_year(1947)), remember(author, "Ice", :in_year(1947)))
+  (snow, ice) = (remember(author, "Snow", in_year(1947)), remember(author, "Ice", in_year(1947)))
   author.send(Server.memories.swap(snow, ice))
   reset_someone(outsider, "Kim")
 }
@@ -346,7 +346,7 @@ test "an asker can't tell a declined question from one answered for someone else
     _ = worlds.secretly_either(
       owner: rose,
       outsiders: [copy max],
-      () => rose.post_call(Server.memories.write(id, details("Pierre", :in_year(1966), [lena_id]))),
+      () => rose.post_call(Server.memories.write(id, details("Pierre", in_year(1966), [lena_id]))),
       () => rose.post_call(Server.prompts.decline(id)),
     )
     carry_on(rose, max)

@@ -4,7 +4,7 @@ import server/scenarios {
   Checkpoint, Reply, TestClient, anonymous, as_user, becomes_true, checkpoint, last_as_reply,
 }
 import ./books
-import ./cast { grandmother, memoir_of, relative_of, years_after }
+import ./cast { details, grandmother, in_year, memoir_of, relative_of, years_after }
 import ./main { play }
 import ./memories { Details }
 import ./reset
@@ -105,15 +105,9 @@ test "nothing that's done to an account changes a memory, its readers or its dat
     rose = grandmother("Rose")
     (lena, lena_id) = relative_of(rose, "Lena")
     memoir_id = memoir_of(rose)
-    farm = Details { title: "The farm", text: "  Cows. ", when: :in_year(1950), readers: [lena_id] }
+    farm = Details { ..details("The farm", in_year(1950), [lena_id]), text: "  Cows. " }
     farm_id = rose.send(Server.memories.write(none, farm))
-    move = Details {
-      title: "The move",
-      text: " Boxes.  ",
-      when: years_after(2, farm_id),
-      readers: [],
-    }
-
+    move = Details { ..details("The move", years_after(2, farm_id)), text: " Boxes.  " }
     move_id = rose.send(Server.memories.write(none, move))
 
     // Looking takes a sign-in, so each step also compares the stored rows before anyone does that.

@@ -3,7 +3,7 @@ import test_tabs { becomes_true, css }
 import server/scenarios { TestClient, anonymous, kill, start }
 import ./account { joined }
 import ./cast {
-  details, grandmother, memoir_of, months_after, on, recall, relative_of, remember, years_after,
+  details, grandmother, in_year, memoir_of, months_after, relative_of, remember, years_after,
   years_before,
 }
 import ./main { play }
@@ -18,11 +18,11 @@ test "her book runs in life order, in a chapter for each decade" with scenarios,
     expect tab.is_visible("Your own copy, with 0 memories") and tab.count(css(".chapter")) == 0
 
     ((_, sam), (_, lena)) = (relative_of(rose, "Sam"), relative_of(rose, "Lena"))
-    move = remember(rose, "The move", :in_year(1961), [sam, lena, sam])
+    move = remember(rose, "The move", in_year(1961), [sam, lena, sam])
     shop = remember(rose, "The shop", years_after(1, move), [sam])
     _ = remember(rose, "A dog", years_after(0, shop))
     _ = remember(rose, "My parents meet", years_before(23, move), [lena])
-    _ = remember(rose, "Born", :in_year(1942))
+    _ = remember(rose, "Born", in_year(1942))
 
     tab.reload()
     expect tab.texts(css(".chapter h2, .chapter h3")) == [
@@ -49,7 +49,7 @@ test "someone who is over a hundred has a chapter and an invitation for her 100s
     rose = grandmother("Rose")
     (lena, lena_id) = relative_of(rose, "Lena")
     _ = rose.send(Server.memoirs.correct_birth_year(Edit.of(1942, 1925)))
-    _ = remember(rose, "The party", :in_year(2026), [lena_id])
+    _ = remember(rose, "The party", in_year(2026), [lena_id])
     expect lena.open_tab("/books/{memoir_of(rose)}").texts(css(".chapter h2, .dateline"))
       == ["My 100s", "2026 · age 101"]
 
@@ -67,15 +67,15 @@ test "a year runs from early to late, and ends with what has only a year"
     rose = grandmother("Rose")
     (lena, lena_id) = relative_of(rose, "Lena")
     for (title, date) in [
-      ("The flat", on(none, 1963)),
-      ("Our wedding", on(:june, 1963)),
-      ("Good news", on(:late, 1963)),
-      ("Meeting Tom", on(:early, 1963)),
-      ("New job", on(:july, 1963)),
-      ("Blackpool", on(:mid, 1963)),
-      ("Christmas", on(:december, 1962)),
+      ("The flat", in_year(1963)),
+      ("Our wedding", in_year(1963, :june)),
+      ("Good news", in_year(1963, :late)),
+      ("Meeting Tom", in_year(1963, :early)),
+      ("New job", in_year(1963, :july)),
+      ("Blackpool", in_year(1963, :mid)),
+      ("Christmas", in_year(1962, :december)),
     ] {
-      _ = recall(rose, title, date, [lena_id])
+      _ = remember(rose, title, date, [lena_id])
     }
 
     titles: List<Text> = [
@@ -101,10 +101,10 @@ test "each relative's book has just the memories chosen for them" with scenarios
   play(() => {
     rose = grandmother("Rose")
     ((lena, lena_id), (max, max_id)) = (relative_of(rose, "Lena"), relative_of(rose, "Max"))
-    affair = remember(rose, "The affair", :in_year(1966), [lena_id])
+    affair = remember(rose, "The affair", in_year(1966), [lena_id])
     _ = remember(rose, "Paris", years_after(2, affair), [lena_id, max_id])
-    _ = remember(rose, "School", :in_year(1949), [lena_id])
-    _ = remember(rose, "Only mine", :in_year(1950))
+    _ = remember(rose, "School", in_year(1949), [lena_id])
+    _ = remember(rose, "Only mine", in_year(1950))
 
     (lenas, maxs) = (lena.open_tab("/"), max.open_tab("/"))
     expect lenas.texts(css(".volume small")) == ["3 memories for you"]
@@ -127,9 +127,9 @@ test "months that are counted from a hidden memory read as a plain date, and out
   play(() => {
     rose = grandmother("Rose")
     (lena, lena_id) = relative_of(rose, "Lena")
-    hospital = recall(rose, "The hospital", on(:november, 1970))
-    home = recall(rose, "Coming home", months_after(3, hospital), [lena_id])
-    _ = recall(rose, "The garden", on(:february, 1971), [lena_id])
+    hospital = remember(rose, "The hospital", in_year(1970, :november))
+    home = remember(rose, "Coming home", months_after(3, hospital), [lena_id])
+    _ = remember(rose, "The garden", in_year(1971, :february), [lena_id])
     expect lena.open_tab("/books/{memoir_of(rose)}").texts(css(".chapter h3, .dateline"))
       == ["February 1971 · age 29", "Coming home", "February 1971 · age 29", "The garden"]
 
@@ -138,7 +138,7 @@ test "months that are counted from a hidden memory read as a plain date, and out
     lena.send(Server.family.ask_to_join(memoir_of(ida)))
     ida.send(Server.family.let_in(lena_id))
     for title in ["Coming home", "The garden"] {
-      _ = recall(ida, title, on(:february, 1971), [lena_id])
+      _ = remember(ida, title, in_year(1971, :february), [lena_id])
     }
 
     plain = Book { ..lena.send(Server.books.read(memoir_of(ida))), storyteller: "Rose" }
@@ -147,7 +147,7 @@ test "months that are counted from a hidden memory read as a plain date, and out
     rose.send(Server.memories.delete(Seen.of(rose.send(Server.memories.open(hospital)).saved)))
     expect lena.send(Server.books.read(memoir_of(rose))) == plain
     expect rose.send(Server.memories.open(home)).saved.details
-      == Details { ..details("Coming home", :in_year(1971), [lena_id]), part: :february }
+      == details("Coming home", in_year(1971, :february), [lena_id])
   })
 }
 
@@ -185,7 +185,7 @@ test "a memory leaves an open book when she unticks its reader" with scenarios, 
   play(() => {
     rose = grandmother("Rose")
     (lena, lena_id) = relative_of(rose, "Lena")
-    move = remember(rose, "The move", :in_year(1960), [lena_id])
+    move = remember(rose, "The move", in_year(1960), [lena_id])
     theirs = lena.open_tab("/books/{memoir_of(rose)}")
     expect theirs.is_visible("The move")
     hers = rose.open_tab("/book/{move}")
@@ -200,7 +200,7 @@ test "only her family has a book, and someone who comes back starts with an empt
   play(() => {
     rose = grandmother("Rose")
     ((sam, sam_id), asking, stranger) = (relative_of(rose, "Sam"), joined("Max"), joined("Eve"))
-    _ = remember(rose, "The move", :in_year(1960), [sam_id])
+    _ = remember(rose, "The move", in_year(1960), [sam_id])
     asking.send(Server.family.ask_to_join(memoir_of(rose)))
     rose.send(Server.family.remove(sam_id))
 
@@ -224,7 +224,7 @@ test "someone in two families has a separate book from each" with scenarios, tes
     expect lena.open_tab("/").is_visible("You've asked to join Ida's family.")
 
     ida.send(Server.family.let_in(lena_id))
-    _ = remember(ida, "The farm", :in_year(1950), [lena_id])
+    _ = remember(ida, "The farm", in_year(1950), [lena_id])
     expect lena.open_tab("/books").texts(css(".volume strong, .volume small"))
       == ["Ida", "1 memory for you", "Rose", "0 memories for you"]
   })
@@ -235,10 +235,7 @@ test "a book keeps her empty lines, and a long word fits a phone" with scenarios
   play(() => {
     rose = grandmother("Rose")
     for text in ["One two", "One\n\n\ntwo", "o".repeat(300)] {
-      _ = rose.send(Server.memories.write(none, Details {
-        ..details("Poem", :in_year(1950)),
-        text,
-      }))
+      _ = rose.send(Server.memories.write(none, Details { ..details("Poem", in_year(1950)), text }))
     }
 
     tab = rose.open_tab("/book")

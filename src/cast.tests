@@ -6,7 +6,7 @@ import ../share/subjects { Subject }
 import ./account { joined, joined_from }
 import ./books
 import ./family
-import ./dates { Given, Relation, When }
+import ./dates { Direction, Given, Relation, When }
 import ./memoirs
 import ./memories { Details }
 import ./questions
@@ -36,21 +36,47 @@ pub fn relative_of(author: TestClient, name: Str) -> (TestClient, Text) {
   (client, id)
 }
 
-pub fn details(title: Str, when: When, readers: [Text] = []) -> Details {
-  Details { title, text: "All about {title}.", when, readers }
+// ## Dates, as she gives them
+
+pub fn in_year(year: Int, part: Part? = none) -> Given { Given { when: :in_year(year), part } }
+
+pub fn years_after(count: Int, anchor_id: Str, part: Part? = none) -> Given {
+  Given { when: counted(count, :after, anchor_id), part }
+}
+
+pub fn years_before(count: Int, anchor_id: Str) -> Given {
+  Given { when: counted(count, :before, anchor_id) }
+}
+
+pub fn months_after(count: Int, anchor_id: Str) -> Given {
+  Given { when: counted(count, :after, anchor_id), unit: :months }
+}
+
+pub fn months_before(count: Int, anchor_id: Str) -> Given {
+  Given { when: counted(count, :before, anchor_id), unit: :months }
+}
+
+fn counted(count: Int, direction: Direction, anchor_id: Str) -> When {
+  :relative(Relation { years: count, direction, anchor_id: Text(anchor_id) })
+}
+
+// ## Memories
+
+pub fn details(title: Str, date: Given, readers: [Text] = []) -> Details {
+  Given { when, unit, part } = date
+  Details { title, text: "All about {title}.", when, unit, part, readers }
 }
 
 // Returns the memory's id.
-pub fn remember(author: TestClient, title: Str, when: When, readers: [Text] = []) -> Text {
-  author.send(Server.memories.write(none, details(title, when, readers)))
+pub fn remember(author: TestClient, title: Str, date: Given, readers: [Text] = []) -> Text {
+  author.send(Server.memories.write(none, details(title, date, readers)))
 }
 
-pub fn years_after(years: Int, anchor_id: Str) -> When {
-  :relative(Relation { years, direction: :after, anchor_id: Text(anchor_id) })
-}
-
-pub fn years_before(years: Int, anchor_id: Str) -> When {
-  :relative(Relation { years, direction: :before, anchor_id: Text(anchor_id) })
+// Returns the call that would change a memory's date from what it is now.
+pub fn redating(author: TestClient, id: Str, date: Given) -> calls.ExportCall<Details> {
+  saved = author.send(Server.memories.open(id)).saved.details
+  Given { when, unit, part } = date
+  Server.memories.correct(id, Edit.of(saved, Details { ..saved, when, unit, part }))
 }
 
 // Lists each memory's date and title.
@@ -63,6 +89,8 @@ pub fn titles_for(reader: TestClient, author: TestClient) -> List<Text> {
   reader.send(Server.books.read(memoir_of(author))).pages.map(page => page.title)
 }
 
+// ## Questions
+
 // Returns the question's id. The pause keeps questions in the order that a scene sends them.
 pub fn send_question(asker: TestClient, author: TestClient, subject: Subject, text: Str) -> Text {
   scenarios.wait(1s)
@@ -71,36 +99,5 @@ pub fn send_question(asker: TestClient, author: TestClient, subject: Subject, te
 }
 
 pub fn answer(author: TestClient, question_id: Str, title: Str, readers: [Text] = []) -> Text {
-  author.send(Server.memories.write(Text(question_id), details(title, :in_year(1960), readers)))
-}
-
-// Returns the call that would change a memory's date from what it is now.
-pub fn redating(author: TestClient, id: Str, when: When) -> calls.ExportCall<Details> {
-  correcting(author, id, Given { when })
-}
-
-// ## Dates that say more than a year
-
-pub fn on(part: Part?, year: Int) -> Given { Given { when: :in_year(year), part } }
-
-pub fn months_after(count: Int, anchor_id: Str) -> Given {
-  Given { when: years_after(count, anchor_id), unit: :months }
-}
-
-pub fn months_before(count: Int, anchor_id: Str) -> Given {
-  Given { when: years_before(count, anchor_id), unit: :months }
-}
-
-pub fn dated(details: Details, given: Given) -> Details {
-  Details { ..details, when: given.when, unit: given.unit, part: given.part }
-}
-
-// Returns the memory's id.
-pub fn recall(author: TestClient, title: Str, given: Given, readers: [Text] = []) -> Text {
-  author.send(Server.memories.write(none, dated(details(title, given.when, readers), given)))
-}
-
-pub fn correcting(author: TestClient, id: Str, given: Given) -> calls.ExportCall<Details> {
-  saved = author.send(Server.memories.open(id)).saved.details
-  Server.memories.correct(id, Edit.of(saved, dated(saved, given)))
+  author.send(Server.memories.write(Text(question_id), details(title, in_year(1960), readers)))
 }

@@ -4,8 +4,8 @@ import tasks
 import test_tabs { css, role }
 import server/scenarios { TestClient }
 import ./cast {
-  correcting, grandmother, life_of, months_after, months_before, on, recall, redating, remember,
-  years_after, years_before,
+  grandmother, in_year, life_of, months_after, months_before, redating, remember, years_after,
+  years_before,
 }
 import ./main { play }
 import ./memories { Details }
@@ -13,9 +13,9 @@ import ./prompts
 
 // The shop is dated from the move, and the fire from the shop. The dance stands alone.
 fn write_chain(author: TestClient) -> (Text, Text, Text) {
-  move = remember(author, "Move", :in_year(1960))
+  move = remember(author, "Move", in_year(1960))
   shop = remember(author, "Shop", years_after(2, move))
-  _ = remember(author, "Dance", :in_year(1963))
+  _ = remember(author, "Dance", in_year(1963))
   (move, shop, remember(author, "Fire", years_before(1, shop)))
 }
 
@@ -55,7 +55,7 @@ test "a circle isn't offered, and the server refuses one" with scenarios, test_t
 test "two devices can't make a circle between them" with scenarios {
   play(() => {
     rose = grandmother("Rose")
-    (hen, egg) = (remember(rose, "Hen", :in_year(1950)), remember(rose, "Egg", :in_year(1950)))
+    (hen, egg) = (remember(rose, "Hen", in_year(1950)), remember(rose, "Egg", in_year(1950)))
     both = [redating(rose, hen, years_after(1, egg)), redating(rose, egg, years_after(1, hen))]
     statuses = tasks.map(both, call => rose.post_call(call).status())
     expect statuses.sorted() == [200, 400]
@@ -67,7 +67,7 @@ test "a correction that would push another memory into the future names it" with
   play(() => {
     rose = grandmother("Rose")
     (move, _, _) = write_chain(rose)
-    expect rose.send(redating(rose, move, :in_year(2026))) fails e
+    expect rose.send(redating(rose, move, in_year(2026))) fails e
       and e.message == "That would put “Shop” in the future, or before 1800."
     expect life_of(rose) == ["1960 Move", "1961 Fire", "1962 Shop", "1963 Dance"]
   })
@@ -78,8 +78,8 @@ test "a screen that's out of date can't undo a correction or delete it unseen" w
     rose = grandmother("Rose")
     (move, _, _) = write_chain(rose)
     (late, seen) =
-      (redating(rose, move, :in_year(1950)), rose.send(Server.memories.open(move)).saved)
-    _ = rose.send(redating(rose, move, :in_year(1970)))
+      (redating(rose, move, in_year(1950)), rose.send(Server.memories.open(move)).saved)
+    _ = rose.send(redating(rose, move, in_year(1970)))
     expect rose.send(late) fails e and e.code == "changed_elsewhere"
     expect rose.send(Server.memories.delete(Seen.of(seen))) fails e
       and e.code == "changed_elsewhere"
@@ -103,7 +103,7 @@ test "deleting a memory leaves those dated from it where they were" with scenari
 test "deleting says whether others are dated from it, and a no keeps it" with scenarios, test_tabs {
   play(() => {
     rose = grandmother("Rose")
-    move = remember(rose, "The move", :in_year(1960))
+    move = remember(rose, "The move", in_year(1960))
     shop = remember(rose, "The shop", years_after(2, move))
     warning: Text = "It will leave everyone's book, and can't be brought back."
     for (id, detail) in [
@@ -124,15 +124,11 @@ test "deleting says whether others are dated from it, and a no keeps it" with sc
 
 // Returns the ids of the wedding, the Morris and Anne's birth.
 fn write_marriage(author: TestClient) -> (Text, Text, Text) {
-  wedding = recall(author, "Our wedding", on(:june, 1963))
-  flat = recall(author, "The flat", months_after(5, wedding))
-  _ = recall(author, "Meeting Tom", months_before(18, wedding))
+  wedding = remember(author, "Our wedding", in_year(1963, :june))
+  flat = remember(author, "The flat", months_after(5, wedding))
+  _ = remember(author, "Meeting Tom", months_before(18, wedding))
   morris = remember(author, "The Morris", years_after(1, wedding))
-  (
-    wedding,
-    morris,
-    recall(author, "Anne is born", Given { when: years_after(2, flat), part: :march }),
-  )
+  (wedding, morris, remember(author, "Anne is born", years_after(2, flat, :march)))
 }
 
 const marriage: List<Text> = [
@@ -190,25 +186,25 @@ test "months are only counted from a month, for ten years, and never in a circle
   play(() => {
     rose = grandmother("Rose")
     (wedding, morris, anne) = write_marriage(rose)
-    for date in [on(none, 1963), on(:mid, 1963)] {
-      expect rose.send(correcting(rose, wedding, date)) fails e
+    for date in [in_year(1963), in_year(1963, :mid)] {
+      expect rose.send(redating(rose, wedding, date)) fails e
         and e.message == "This needs a month, since “Meeting Tom” is counted from it in months."
     }
 
     for anchor in [anne, morris] {
-      expect rose.send(correcting(rose, wedding, months_before(1, anchor))) fails e
+      expect rose.send(redating(rose, wedding, months_before(1, anchor))) fails e
         and e.message == "A memory can't be dated from itself, or from one that's dated from it."
     }
 
-    expect recall(rose, "Never", months_after(3, morris)) fails e
+    expect remember(rose, "Never", months_after(3, morris)) fails e
       and e.message == "“The Morris” has no month to count from. Give it one, or count in years."
     for date in [months_after(121, wedding), months_before(121, wedding)] {
-      expect recall(rose, "Never", date) fails e
+      expect remember(rose, "Never", date) fails e
         and e.message == "Count up to 120 months, or else count in years."
     }
 
     expect life_of(rose) == marriage
-    _ = recall(rose, "Ten years on", months_after(120, wedding))
+    _ = remember(rose, "Ten years on", months_after(120, wedding))
     expect life_of(rose) == marriage + ["June 1973 Ten years on"]
   })
 }
@@ -216,13 +212,13 @@ test "months are only counted from a month, for ten years, and never in a circle
 test "counting in months can't reach the future, or before 1800" with scenarios {
   play(() => {
     rose = grandmother("Rose")
-    first = recall(rose, "The oldest", on(:january, 1800))
-    expect recall(rose, "Never", months_before(1, first)) fails e
+    first = remember(rose, "The oldest", in_year(1800, :january))
+    expect remember(rose, "Never", months_before(1, first)) fails e
       and e.message == "That would put “Never” in the future, or before 1800."
 
-    fall = recall(rose, "The fall", on(:december, 2026))
-    _ = recall(rose, "Home again", months_after(3, fall))
-    expect rose.send(correcting(rose, fall, on(:january, 2027))) fails e
+    fall = remember(rose, "The fall", in_year(2026, :december))
+    _ = remember(rose, "Home again", months_after(3, fall))
+    expect rose.send(redating(rose, fall, in_year(2027, :january))) fails e
       and e.message == "That would put “Home again” in the future, or before 1800."
     expect life_of(rose)
       == ["January 1800 The oldest", "December 2026 The fall", "March 2027 Home again"]
@@ -233,10 +229,10 @@ test "a dateline counts months, and keeps its month when the other memory goes"
     with scenarios, test_tabs {
   play(() => {
     rose = grandmother("Rose")
-    wedding = recall(rose, "Our wedding", on(:june, 1963))
-    _ = recall(rose, "The party", months_before(0, wedding))
-    _ = recall(rose, "Paris", months_after(1, wedding))
-    _ = recall(rose, "The shop", Given { when: years_after(1, wedding), part: :late })
+    wedding = remember(rose, "Our wedding", in_year(1963, :june))
+    _ = remember(rose, "The party", months_before(0, wedding))
+    _ = remember(rose, "Paris", months_after(1, wedding))
+    _ = remember(rose, "The shop", years_after(1, wedding, :late))
     tab = rose.open_tab("/book")
     expect tab.texts(css(".dateline")) == [
       "June 1963 · age 21",
@@ -301,7 +297,7 @@ test "a correction that's refused leaves her words in the form" with scenarios, 
   play(() => {
     rose = grandmother("Rose")
     (wedding, _, _) = write_marriage(rose)
-    _ = remember(rose, "Retiring", :in_year(2002))
+    _ = remember(rose, "Retiring", in_year(2002))
     tab = rose.open_tab("/book/{wedding}")
     tab.type("Your memory", "It rained.")
     if part == "June" {
@@ -335,7 +331,7 @@ test "the fields for counting months fit a phone, whatever the title" with scena
   play(() => {
     rose = grandmother("Rose")
     title = "w".repeat(120)
-    _ = remember(rose, title, :in_year(1963))
+    _ = remember(rose, title, in_year(1963))
     tab = rose.open_tab("/write")
     tab.resize(360, 740)
     begin_counting(tab, 3, "{title} (1963)")

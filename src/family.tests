@@ -5,7 +5,10 @@ import server/saved_state
 import server/scenarios { anonymous, kill, move_clock, start }
 import ./account { join_by_form, joined }
 import ./books
-import ./cast { answer, asking_from, grandmother, memoir_of, relative_of, remember, send_question }
+import ./cast {
+  answer, asking_from, grandmother, in_year, memoir_of, relative_of, remember, send_question,
+  titles_for,
+}
 import ./main { play }
 import ./memoirs
 import ./prompts { fill_in, prompt_for }
@@ -204,7 +207,7 @@ test "a no to removing, catching up or declining changes nothing" with scenarios
   play(() => {
     rose = grandmother("Rose")
     ((lena, lena_id), (max, _)) = (relative_of(rose, "Lena"), relative_of(rose, "Max"))
-    _ = remember(rose, "The farm", :in_year(1950), [lena_id])
+    _ = remember(rose, "The farm", in_year(1950), [lena_id])
     _ = send_question(lena, rose, :food, "Soup?")
     tab = rose.open_tab("/family")
     tab.click("Remove Lena")
@@ -223,7 +226,7 @@ test "a no to removing, catching up or declining changes nothing" with scenarios
     expect tab.has_text(css("dialog"), "Leave this question unanswered?")
     tab.click("Cancel")
 
-    expect cast.titles_for(lena, rose) == ["The farm"] and cast.titles_for(max, rose).is_empty()
+    expect titles_for(lena, rose) == ["The farm"] and titles_for(max, rose).is_empty()
     expect tab.texts(css("h1")) == ["Soup?"] and prompt_for(rose) == "Lena: Soup?"
   })
 }
@@ -258,7 +261,7 @@ test "a stranger whose address has a Cyrillic letter can't pass for Lena"
     tab.click("Write my answer")
     expect tab.texts(css(".address")) == [spelled, "lena@example.com", spelled]
 
-    _ = remember(rose, "Wedding", :in_year(1965), [stranger_id])
+    _ = remember(rose, "Wedding", in_year(1965), [stranger_id])
     tab.visit("/book")
     expect tab.texts(css(".readers")) == ["For Lena ({spelled})"]
     tab.visit("/family/{stranger_id}")
@@ -356,7 +359,7 @@ test "a form that was already open is refused, but he still gets memories and as
     expect send_question(max, rose, :food, "Soup?") fails e and e.message == not_taking
     expect statuses(max, rose).is_empty()
 
-    _ = remember(rose, "Snow", :in_year(1947), [max_id])
+    _ = remember(rose, "Snow", in_year(1947), [max_id])
     expect max.send(Server.books.read(memoir_of(rose))).pages.map(page => page.title) == ["Snow"]
     _ = send_question(max, ida, :food, "Soup?")
     expect prompt_for(ida) == "Max: Soup?"

@@ -3,7 +3,7 @@ import test_tabs { BrowserTab, css }
 import server/scenarios { TestClient, move_clock }
 import ../share/subjects { Subject }
 import ./account { joined, signed_in }
-import ./cast { grandmother, memoir_of, on, recall, redating, relative_of, remember, send_question }
+import ./cast { grandmother, in_year, memoir_of, redating, relative_of, remember, send_question }
 import ./family
 import ./main { play }
 import ./memoirs
@@ -24,8 +24,8 @@ test "a hint counts only the memories in that relative's book" with scenarios {
   play(() => {
     rose = grandmother("Rose")
     ((lena, lena_id), (max, _)) = (relative_of(rose, "Lena"), relative_of(rose, "Max"))
-    _ = remember(rose, "Snow", :in_year(1947), [lena_id])
-    _ = remember(rose, "The diary", :in_year(1958))
+    _ = remember(rose, "Snow", in_year(1947), [lena_id])
+    _ = remember(rose, "The diary", in_year(1958))
     expect years_for(max, rose) == (1942, 1951, 0) and years_for(lena, rose) == (1952, 1961, 0)
     expect prompt_for(rose) == "1962 to 1971"
     expect hint_for(joined("Eve"), rose) fails e and e.kind is :not_found
@@ -40,7 +40,7 @@ test "someone who reads everything is offered what she is" with scenarios {
       hint = hint_for(lena, rose)
       same = Invitation { decade: hint.decade, idea: hint.idea }
       expect rose.send(Server.prompts.this_week())?.prompt == some(:invitation(same))
-      _ = remember(rose, "Another", :in_year(hint.decade.last_year), [lena_id])
+      _ = remember(rose, "Another", in_year(hint.decade.last_year), [lena_id])
     }
   })
 }
@@ -66,7 +66,7 @@ test "a decade is only named once it has begun, and only up to this year" with s
     expect years_for(lena, rose) == (2027, 2027, 0)
 
     _ = rose.send(Server.memoirs.correct_birth_year(Edit.of(2027, 2018)))
-    _ = remember(rose, "The swing", :in_year(2022), [lena_id])
+    _ = remember(rose, "The swing", in_year(2022), [lena_id])
     expect years_for(lena, rose) == (2018, 2027, 1)
     move_clock(24h * 306)
     expect years_for(signed_in("Lena"), signed_in("Rose")) == (2028, 2028, 0)
@@ -85,9 +85,9 @@ fn rose_and_lena() -> (TestClient, TestClient, Text) {
 
 // Writes memories of 1950, June 1955 and 1963, and returns the id of the second.
 fn write_three(author: TestClient, reader_id: Text) -> Text {
-  _ = remember(author, "The farm", :in_year(1950), [reader_id])
-  _ = remember(author, "The wedding", :in_year(1963), [reader_id])
-  recall(author, "The dance", on(:june, 1955), [reader_id])
+  _ = remember(author, "The farm", in_year(1950), [reader_id])
+  _ = remember(author, "The wedding", in_year(1963), [reader_id])
+  remember(author, "The dance", in_year(1955, :june), [reader_id])
 }
 
 fn ask_screen(asker: TestClient, author: TestClient) -> BrowserTab {
@@ -108,7 +108,7 @@ test "the first hint is her childhood, even after a story from before her birth"
     ]
 
     expect hint_on(tab) == childhood
-    _ = remember(rose, "My mother's village", :in_year(1930), [lena_id])
+    _ = remember(rose, "My mother's village", in_year(1930), [lena_id])
     tab.reload()
     expect hint_on(tab) == childhood
   })
@@ -118,7 +118,7 @@ test "the hint goes by memories for each year, and its place to start takes turn
     with scenarios, test_tabs {
   play(() => {
     (rose, lena, lena_id) = rose_and_lena()
-    for year in 1945..=2025 by 10 { _ = remember(rose, "In {year}", :in_year(year), [lena_id]) }
+    for year in 1945..=2025 by 10 { _ = remember(rose, "In {year}", in_year(year), [lena_id]) }
     tab = ask_screen(lena, rose)
     expect hint_on(tab) == [
       "Ask about Rose's childhood",
@@ -126,7 +126,7 @@ test "the hint goes by memories for each year, and its place to start takes turn
       "One place to start: What did you play, and where?",
     ]
 
-    for year in 1946..=2016 by 10 { _ = remember(rose, "In {year}", :in_year(year), [lena_id]) }
+    for year in 1946..=2016 by 10 { _ = remember(rose, "In {year}", in_year(year), [lena_id]) }
     test_tabs.wait(3s)
     expect hint_on(tab) == [
       "Ask about Rose's eighties",
@@ -134,7 +134,7 @@ test "the hint goes by memories for each year, and its place to start takes turn
       "One place to start: Whose company did you most enjoy?",
     ]
 
-    _ = remember(rose, "In 2026", :in_year(2026), [lena_id])
+    _ = remember(rose, "In 2026", in_year(2026), [lena_id])
     test_tabs.wait(3s)
     expect hint_on(tab)[1] == "1942 to 1951: 2 memories so far"
   })
@@ -214,7 +214,7 @@ test "a new hint leaves the form alone, and asks before it replaces their words"
     tab = ask_screen(lena, rose)
     tab.type(field, "Who was Tom?")
     tab.click("Love and marriage")
-    _ = rose.send(redating(rose, dance, :in_year(1975)))
+    _ = rose.send(redating(rose, dance, in_year(1975)))
     test_tabs.wait(3s)
     expect hint_on(tab)[..2] == ["Ask about Rose's teens", "1952 to 1961: no memories yet"]
     expect form_on(tab) == ("Who was Tom?", "Love and marriage")
@@ -280,7 +280,7 @@ test "she may change things while they decide whether to replace their words"
     tab.type(field, "Who was Tom?")
     tab.click("Use this question")
     match meanwhile {
-      :filling_the_decade => _ = remember(rose, "The shop", :in_year(1975), [lena_id])
+      :filling_the_decade => _ = remember(rose, "The shop", in_year(1975), [lena_id])
       :closing_the_subject => rose.send(Server.memoirs.close_subject(:work))
       :stopping => rose.send(Server.family.stop_questions(lena_id))
     }
@@ -327,7 +327,7 @@ test "their words outlast a reload, though the hint has changed" with scenarios,
     }
 
     as_left = form_on(tab)
-    _ = remember(rose, "The shop", :in_year(1975), [lena_id])
+    _ = remember(rose, "The shop", in_year(1975), [lena_id])
     test_tabs.wait(3s)
     tab.reload()
     expect hint_on(tab)[0] == "Ask about Rose's forties" and form_on(tab) == as_left

@@ -2,8 +2,8 @@ import tasks
 import test_tabs { becomes_true, css, role, wait }
 import server/scenarios { TestClient, kill, start }
 import ./cast {
-  grandmother, life_of, memoir_of, on, recall, relative_of, remember, years_after, years_before,
-  redating, send_question, titles_for,
+  details, grandmother, in_year, life_of, memoir_of, redating, relative_of, remember, send_question,
+  titles_for, years_after, years_before,
 }
 import ./main { play }
 import ./books
@@ -13,7 +13,7 @@ import ./memoirs
 test "she dates memories by year, or before or after another" with scenarios {
   play(() => {
     rose = grandmother("Rose")
-    move = remember(rose, "Move", :in_year(1960))
+    move = remember(rose, "Move", in_year(1960))
     shop = remember(rose, "Shop", years_after(2, move))
     _ = remember(rose, "Dog", years_before(5, shop))
     expect life_of(rose) == ["1957 Dog", "1960 Move", "1962 Shop"]
@@ -23,9 +23,9 @@ test "she dates memories by year, or before or after another" with scenarios {
 test "a date in the future is refused, however it's given" with scenarios {
   play(() => {
     rose = grandmother("Rose")
-    today = remember(rose, "Today", :in_year(2027))
-    for when in [When.in_year(2028), years_after(1, today), years_before(228, today)] {
-      expect remember(rose, "Never", when) fails e
+    today = remember(rose, "Today", in_year(2027))
+    for date in [in_year(2028), years_after(1, today), years_before(228, today)] {
+      expect remember(rose, "Never", date) fails e
         and e.message == "That would put “Never” in the future, or before 1800."
     }
 
@@ -37,9 +37,12 @@ test "in March, she can write of March or early in the year, and not of April or
     with scenarios {
   play(() => {
     rose = grandmother("Rose")
-    _ = (recall(rose, "Crocuses", on(:march, 2027)), recall(rose, "Snow", on(:early, 2027)))
-    for date in [on(:april, 2027), on(:mid, 2027)] {
-      expect recall(rose, "Never", date) fails e
+    _ = (
+      remember(rose, "Crocuses", in_year(2027, :march)),
+      remember(rose, "Snow", in_year(2027, :early)),
+    )
+    for date in [in_year(2027, :april), in_year(2027, :mid)] {
+      expect remember(rose, "Never", date) fails e
         and e.message == "That would put “Never” in the future, or before 1800."
     }
 
@@ -50,9 +53,9 @@ test "in March, she can write of March or early in the year, and not of April or
 test "she can't count from another's memory, or choose a reader outside her family" with scenarios {
   play(() => {
     (rose, eve) = (grandmother("Rose"), grandmother("Eve"))
-    eves = remember(eve, "Eve's", :in_year(1950))
+    eves = remember(eve, "Eve's", in_year(1950))
     expect remember(rose, "Mine", years_after(1, eves)) fails e and e.message.contains("deleted")
-    expect remember(rose, "Mine", :in_year(1950), [memoir_of(eve)]) fails e
+    expect remember(rose, "Mine", in_year(1950), [memoir_of(eve)]) fails e
       and e.message == "One of the readers you chose is no longer in your family."
     expect life_of(rose).is_empty()
   })
@@ -61,7 +64,7 @@ test "she can't count from another's memory, or choose a reader outside her fami
 test "a relative can't write in her memoir" with scenarios {
   play(() => {
     (lena, _) = relative_of(grandmother("Rose"), "Lena")
-    expect remember(lena, "Forged", :in_year(1960)) fails e
+    expect remember(lena, "Forged", in_year(1960)) fails e
       and e.message == "You haven't started a memoir."
   })
 }
@@ -82,12 +85,10 @@ fn write_1950() -> Fifties {
   rose = grandmother("Rose")
   ((lena, lena_id), (max, max_id)) = (relative_of(rose, "Lena"), relative_of(rose, "Max"))
   asked = send_question(lena, rose, :home, "Where did you live?")
-  farm = rose.send(Server.memories.write(asked, cast.details("The farm", :in_year(1950), [
-    lena_id,
-    max_id,
-  ])))
-  quarrel = remember(rose, "The quarrel", :in_year(1950), [max_id])
-  fair = remember(rose, "The fair", :in_year(1950), [lena_id, max_id])
+  farm =
+    rose.send(Server.memories.write(asked, details("The farm", in_year(1950), [lena_id, max_id])))
+  quarrel = remember(rose, "The quarrel", in_year(1950), [max_id])
+  fair = remember(rose, "The fair", in_year(1950), [lena_id, max_id])
   Fifties { rose, lena, max, farm, quarrel, fair }
 }
 
@@ -148,7 +149,7 @@ test "a memory keeps its place until its date comes out different" with scenario
     _ = rose.send(redating(rose, fair, years_after(0, quarrel)))
     expect titles_for(max, rose) == ["The fair", "The farm", "The quarrel"]
 
-    for year in [1951, 1950] { _ = rose.send(redating(rose, fair, :in_year(year))) }
+    for year in [1951, 1950] { _ = rose.send(redating(rose, fair, in_year(year))) }
     expect titles_for(max, rose) == ["The farm", "The quarrel", "The fair"]
 
     (dog, cat) = (
@@ -156,8 +157,8 @@ test "a memory keeps its place until its date comes out different" with scenario
       remember(rose, "The cat", years_after(2, farm)),
     )
     rose.send(Server.memories.swap(dog, cat))
-    _ = remember(rose, "The flood", :in_year(1953))
-    _ = rose.send(redating(rose, farm, :in_year(1951)))
+    _ = remember(rose, "The flood", in_year(1953))
+    _ = rose.send(redating(rose, farm, in_year(1951)))
     expect life_of(rose)[3..] == ["1953 The flood", "1953 The cat", "1953 The dog"]
   })
 }
@@ -178,7 +179,7 @@ test "her book offers Earlier and Later where there's a neighbor of the same dat
     with scenarios, test_tabs {
   play(() => {
     Fifties { rose, max, .. } = write_1950()
-    _ = recall(rose, "Christmas", on(:december, 1950))
+    _ = remember(rose, "Christmas", in_year(1950, :december))
     (hers, his) = (rose.open_tab("/book"), max.open_tab("/books/{memoir_of(rose)}"))
     expect hers.texts(css("article h3, article button")) == [
       "Christmas", "The farm", "Later", "The quarrel", "Earlier", "Later", "The fair", "Earlier",
@@ -233,7 +234,7 @@ test "on a phone, the memory that she moves stays where it is on the screen"
       ("Flood", 1953, 40),
     ] {
       _ = rose.send(Server.memories.write(none, Details {
-        ..cast.details(title, :in_year(year)),
+        ..details(title, in_year(year)),
         text: "So it went.\n".repeat(lines),
       }))
     }
@@ -261,7 +262,7 @@ test "she writes a memory, counts its date from another, and ticks a reader"
   play(() => {
     rose = grandmother("Rose")
     _ = (relative_of(rose, "Lena"), relative_of(rose, "Max"))
-    _ = remember(rose, "The move", :in_year(1960))
+    _ = remember(rose, "The move", in_year(1960))
     tab = rose.open_tab("/write")
     tab.type("Your memory", "We sold buttons.")
     tab.type("A title for it", "The shop")
@@ -331,7 +332,7 @@ test "the form says when a date is the year of her birth, or before it" with sce
 test "a date that's counted from nothing isn't saved" with scenarios, test_tabs {
   play(() => {
     rose = grandmother("Rose")
-    _ = remember(rose, "The move", :in_year(1960))
+    _ = remember(rose, "The move", in_year(1960))
     tab = rose.open_tab("/write")
     tab.type("Your memory", "We sold buttons.")
     tab.type("A title for it", "The shop")
@@ -389,7 +390,7 @@ test "writing that she began before there were months still opens" with scenario
   play(() => {
     rose = grandmother("Rose")
     (_, lena) = relative_of(rose, "Lena")
-    move = remember(rose, "The move", :in_year(1960))
+    move = remember(rose, "The move", in_year(1960))
     tab = rose.open_tab("/")
     for draft in older_drafts.utf8_lossy()
         .replace("MOVE_ID", move)

@@ -2,7 +2,9 @@ import calls { Edit }
 import tasks
 import test_tabs { css, wait }
 import server/scenarios { TestClient, move_clock }
-import ./cast { answer, grandmother, life_of, memoir_of, relative_of, remember, send_question }
+import ./cast {
+  answer, grandmother, in_year, life_of, memoir_of, relative_of, remember, send_question,
+}
 import ./family
 import ./main { play }
 import ./memoirs
@@ -30,7 +32,7 @@ test "an invitation comes after two questions, or when none is waiting" with sce
     expect prompt_for(rose) == "Max: Job?"
     _ = answer(rose, job, "Job")
     expect prompt_for(rose) == "1942 to 1951"
-    _ = remember(rose, "Snow", :in_year(1947))
+    _ = remember(rose, "Snow", in_year(1947))
     expect prompt_for(rose) == "Lena: Bread?"
     _ = answer(rose, bread, "Bread")
     expect prompt_for(rose) == "1962 to 1971"
@@ -177,7 +179,7 @@ test "she can end a relative's questions about a closed subject, and leave them 
   play(() => {
     rose = grandmother("Rose")
     (max, max_id) = relative_of(rose, "Max")
-    _ = remember(rose, "Snow", :in_year(1947), [max_id])
+    _ = remember(rose, "Snow", in_year(1947), [max_id])
     rose.send(Server.memoirs.close_subject(:war))
     war = "What did you see in the war?"
     rose.send(Server.prompts.decline(send_question(max, rose, :food, war)))
@@ -202,7 +204,7 @@ test "she takes up an invitation, or skips it for a question" with scenarios, te
   play(() => {
     rose = grandmother("Rose")
     (lena, _) = relative_of(rose, "Lena")
-    _ = remember(rose, "Snow", :in_year(1947))
+    _ = remember(rose, "Snow", in_year(1947))
     for text in ["One?", "Two?"] {
       _ = answer(rose, send_question(lena, rose, :food, text), text)
     }
@@ -245,9 +247,7 @@ test "the map counts each decade's memories, and follows a corrected birth"
     with scenarios, test_tabs {
   play(() => {
     rose = grandmother("Rose")
-    for year in [1940, 1951, 1952, 1952, 1961, 2027] {
-      _ = remember(rose, "{year}", :in_year(year))
-    }
+    for year in [1940, 1951, 1952, 1952, 1961, 2027] { _ = remember(rose, "{year}", in_year(year)) }
 
     tab = rose.open_tab("/")
     unexplored = List.filled(6, Text("Unexplored"))

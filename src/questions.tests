@@ -3,7 +3,7 @@ import tasks
 import test_tabs { becomes_true, css }
 import server/scenarios { TestClient }
 import ./account { joined }
-import ./cast { answer, grandmother, memoir_of, relative_of, remember, send_question }
+import ./cast { answer, grandmother, in_year, memoir_of, relative_of, remember, send_question }
 import ./main { play }
 import ./memoirs
 import ./family
@@ -129,10 +129,7 @@ test "an answer is linked for an asker who may read it, and set aside for one wh
     (soup, war) =
       (send_question(lena, rose, :food, "Soup?"), send_question(max, rose, :war, "Afraid?"))
     _ = (answer(rose, soup, "Barley", [lena_id]), answer(rose, war, "The cellar", [lena_id]))
-    _ = (
-      remember(rose, "Snow", :in_year(1947), [lena_id]),
-      remember(rose, "Hidden", :in_year(1948)),
-    )
+    _ = (remember(rose, "Snow", in_year(1947), [lena_id]), remember(rose, "Hidden", in_year(1948)))
     expect statuses(max, rose) == [:set_aside]
     expect max.send(Server.questions.take_back(memoir_of(rose), war)) fails e
       and e.message == "That question is no longer waiting, so it can't be taken back."

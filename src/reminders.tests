@@ -1,7 +1,7 @@
 import test_tabs
 import server/scenarios { Checkpoint, checkpoint, kill, last_as_reply, move_clock, start, wait }
 import ./account { signed_in }
-import ./cast { grandmother, relative_of, remember, send_question }
+import ./cast { grandmother, in_year, relative_of, remember, send_question }
 import ./main { play }
 import ./memories
 
@@ -19,7 +19,7 @@ test "a reminder comes a week after her last memory, and doesn't quote the quest
     _ = send_question(relative_of(rose, "Lena").0, rose, :war, "Were you afraid?")
     since = checkpoint()
     let_days_pass(3)
-    _ = remember(rose, "Snow", :in_year(1947))
+    _ = remember(rose, "Snow", in_year(1947))
     let_days_pass(6)
     expect mails_since(since) == 0
 
@@ -37,7 +37,7 @@ test "a reminder comes a week after her last memory, and doesn't quote the quest
 test "a swap doesn't put off her reminder" with scenarios {
   play(() => {
     rose = grandmother("Rose")
-    (snow, rain) = (remember(rose, "Snow", :in_year(1947)), remember(rose, "Rain", :in_year(1947)))
+    (snow, rain) = (remember(rose, "Snow", in_year(1947)), remember(rose, "Rain", in_year(1947)))
     since = checkpoint()
     let_days_pass(6)
     rose.send(Server.memories.swap(snow, rain))
@@ -54,7 +54,7 @@ test "reminders pause after four that she doesn't answer, until she writes" with
     expect mails_since(since) == 4
 
     // Her session has run out by now.
-    _ = remember(signed_in("Rose"), "Snow", :in_year(1947))
+    _ = remember(signed_in("Rose"), "Snow", in_year(1947))
     let_days_pass(7)
     expect mails_since(since) == 5
   })
@@ -66,7 +66,7 @@ test "she turns reminders off, and writing doesn't turn them on" with scenarios,
     (tab, since) = (rose.open_tab("/account"), checkpoint())
     expect tab.is_checked("Email me a reminder each week")
     tab.click("Email me a reminder each week")
-    _ = remember(rose, "Snow", :in_year(1947))
+    _ = remember(rose, "Snow", in_year(1947))
     let_days_pass(8)
     expect mails_since(since) == 0
 

@@ -6,7 +6,7 @@ import server/scenarios { TestClient, kill, move_clock, start, wait }
 import ../share/months { Part }
 import ../share/subjects { Subject }
 import ./account { AccountStep, signed_in }
-import ./cast { grandmother, memoir_of, relative_of, send_question, years_after, years_before }
+import ./cast { grandmother, memoir_of, relative_of, years_after, years_before }
 import ./dates { When }
 import ./main { play }
 import ./memories { Details }
@@ -224,8 +224,8 @@ fn filled_in(model: Model, form: Form, number: Int) -> Note {
 fn Cast.details(self, note: Note) -> Details {
   when: When = match note.anchor {
     none => :in_year(note.distance)
-    some(id) if note.distance < 0 => years_before(-note.distance, id)
-    some(id) => years_after(note.distance, id)
+    some(id) if note.distance < 0 => years_before(-note.distance, id).when
+    some(id) => years_after(note.distance, id).when
   }
 
   Details {

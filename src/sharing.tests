@@ -2,7 +2,7 @@ import calls { Edit }
 import test_tabs { BrowserTab, css, wait }
 import server/scenarios { TestClient }
 import ./books
-import ./cast { grandmother, memoir_of, relative_of, remember, send_question }
+import ./cast { grandmother, in_year, memoir_of, relative_of, remember, send_question }
 import ./main { play }
 import ./memories { Details }
 import ./memoirs
@@ -16,9 +16,9 @@ test "a newcomer has nothing until she ticks memories for them" with scenarios, 
   play(() => {
     rose = grandmother("Rose")
     ((lena, lena_id), (_, sam_id)) = (relative_of(rose, "Lena"), relative_of(rose, "Sam"))
-    _ = remember(rose, "Wedding", :in_year(1965), [lena_id, sam_id])
-    _ = remember(rose, "Quarrel", :in_year(1970), [lena_id])
-    _ = remember(rose, "Secret", :in_year(1960))
+    _ = remember(rose, "Wedding", in_year(1965), [lena_id, sam_id])
+    _ = remember(rose, "Quarrel", in_year(1970), [lena_id])
+    _ = remember(rose, "Secret", in_year(1960))
     (max, _) = relative_of(rose, "Max")
     expect titles(max, rose).is_empty()
 
@@ -53,8 +53,8 @@ test "a long list of readers is counted, until she asks for the names" with scen
     }
 
     _ = (
-      remember(rose, "Snow", :in_year(1947), ids),
-      remember(rose, "Rain", :in_year(1948), ids[1..]),
+      remember(rose, "Snow", in_year(1947), ids),
+      remember(rose, "Rain", in_year(1948), ids[1..]),
     )
     (all, two) = ("{names[0]}, {names[1]}, and {names[2]}", "{names[1]} and {names[2]}")
     tab = rose.open_tab("/book")
@@ -75,7 +75,7 @@ test "catching up never gives away what she keeps to herself" with scenarios {
   play(() => {
     rose = grandmother("Rose")
     (lena, lena_id) = relative_of(rose, "Lena")
-    secret = remember(rose, "Secret", :in_year(1960))
+    secret = remember(rose, "Secret", in_year(1960))
     expect rose.send(Server.sharing.for_relative(lena_id)).missed.is_empty()
     expect rose.send(Server.sharing.catch_up(lena_id, Seen.of([secret]))) fails e
       and e.code == "changed_elsewhere"
@@ -115,7 +115,7 @@ test "a relative can't tick a memory, and she can't tick one for someone removed
     rose = grandmother("Rose")
     (lena, lena_id) = relative_of(rose, "Lena")
     lena.send(Server.memoirs.start(1990))
-    ticking = Server.sharing.choose(remember(rose, "Secret", :in_year(1960)), lena_id, true)
+    ticking = Server.sharing.choose(remember(rose, "Secret", in_year(1960)), lena_id, true)
     expect lena.send(ticking) fails e and e.kind is :not_found
 
     rose.send(Server.family.remove(lena_id))
@@ -128,7 +128,7 @@ test "a form that was opened earlier can't put back a reader she has unticked" w
   play(() => {
     rose = grandmother("Rose")
     (lena, lena_id) = relative_of(rose, "Lena")
-    id = remember(rose, "Quarrel", :in_year(1970), [lena_id])
+    id = remember(rose, "Quarrel", in_year(1970), [lena_id])
     opened = rose.send(Server.memories.open(id)).saved.details
     rose.send(Server.sharing.choose(id, lena_id, false))
     late = Edit.of(opened, Details { ..opened, title: "A quarrel" })
@@ -153,7 +153,7 @@ data Divorce {
 fn begin_edit() -> Divorce {
   rose = grandmother("Rose")
   ((lena, lena_id), (max, max_id)) = (relative_of(rose, "Lena"), relative_of(rose, "Max"))
-  id = remember(rose, "The divorce", :in_year(1970), [max_id])
+  id = remember(rose, "The divorce", in_year(1970), [max_id])
   tab = rose.open_tab("/book/{id}")
   tab.type("Your memory", "All about The divorce. It rained.")
   tab.click("Lena")
@@ -222,8 +222,8 @@ test "an untick for another memory drops an unsaved tick, until she ticks them a
   play(() => {
     rose = grandmother("Rose")
     ((lena, lena_id), (max, max_id)) = (relative_of(rose, "Lena"), relative_of(rose, "Max"))
-    _ = remember(rose, "The farm", :in_year(1950), [max_id])
-    _ = remember(rose, "The fair", :in_year(1951), [lena_id, max_id])
+    _ = remember(rose, "The farm", in_year(1950), [max_id])
+    _ = remember(rose, "The fair", in_year(1951), [lena_id, max_id])
     tab = rose.open_tab("/book")
     tab.click("Change The farm")
     tab.click("Lena")
@@ -247,7 +247,7 @@ test "a new memory keeps its tick, though she has since unticked them for anothe
   play(() => {
     rose = grandmother("Rose")
     ((lena, lena_id), _) = (relative_of(rose, "Lena"), relative_of(rose, "Max"))
-    _ = remember(rose, "The fair", :in_year(1951), [lena_id])
+    _ = remember(rose, "The fair", in_year(1951), [lena_id])
     tab = rose.open_tab("/write")
     prompts.fill_in(tab, "Snow", 1947)
     tab.click("Lena")
@@ -270,7 +270,7 @@ test "the server refuses a tick that's older than an untick, or that the form di
   play(() => {
     rose = grandmother("Rose")
     (lena, lena_id) = relative_of(rose, "Lena")
-    id = remember(rose, "Quarrel", :in_year(1970))
+    id = remember(rose, "Quarrel", in_year(1970))
     opened = rose.send(Server.memories.open(id))
     was = opened.saved.details
     rose.send(Server.sharing.choose(id, lena_id, true))
@@ -300,7 +300,7 @@ test "a form that she hasn't touched follows an untick, and leaves nothing unfin
   play(() => {
     rose = grandmother("Rose")
     (_, max_id) = relative_of(rose, "Max")
-    id = remember(rose, "The divorce", :in_year(1970), [max_id])
+    id = remember(rose, "The divorce", in_year(1970), [max_id])
     tab = rose.open_tab("/book/{id}")
     rose.send(Server.sharing.choose(id, max_id, false))
     wait(5s)
@@ -318,7 +318,7 @@ test "an edit from an earlier release keeps her words, and gives the memory to n
   play(() => {
     rose = grandmother("Rose")
     ((_, lena_id), (_, max_id)) = (relative_of(rose, "Lena"), relative_of(rose, "Max"))
-    id = remember(rose, "The divorce", :in_year(1970))
+    id = remember(rose, "The divorce", in_year(1970))
     tab = rose.open_tab("/")
     draft = older_draft.utf8_lossy()
       .replace("MEMORY_ID", id)
@@ -399,7 +399,7 @@ test "two relatives with one name are told apart by their addresses" with scenar
   play(() => {
     rose = grandmother("Rose")
     (_, (max, max_id)) = (relative_of(rose, "Anna"), relative_of(rose, "Max"))
-    id = remember(rose, "Wedding", :in_year(1965), [max_id])
+    id = remember(rose, "Wedding", in_year(1965), [max_id])
     theirs = max.open_tab("/account")
     theirs.type("What your family calls you", "anna ")
     theirs.click("Save the name")
@@ -451,7 +451,7 @@ test "whatever a relative is called, she sees their address wherever she decides
     tab = rose.open_tab("/")
     expect tab.has_text(css(".asker"), "Max@example.com")
 
-    memory_id = remember(rose, "Wedding", :in_year(1965), [lena_id])
+    memory_id = remember(rose, "Wedding", in_year(1965), [lena_id])
     box: Text = ".reader-boxes label:has([value=\"{max_id}\"])"
     places: List<(Text, Text)> = [
       ("/write/question/{question_id}", ".asker"),

@@ -3,7 +3,7 @@ import calls { Edit }
 import test_tabs { BrowserTab, css }
 import server/scenarios { TestClient }
 import ./account
-import ./cast { asking_from, grandmother, memoir_of, remember }
+import ./cast { asking_from, grandmother, in_year, memoir_of, remember }
 import ./family
 import ./main { play }
 
@@ -68,7 +68,7 @@ test "on a tablet, a link to a chapter leaves its heading clear of the bar"
   set_time_limit(2m)
   play(() => {
     rose = grandmother("Rose")
-    for year in [1950, 1960, 1970, 1980, 1990] { _ = remember(rose, "In {year}", :in_year(year)) }
+    for year in [1950, 1960, 1970, 1980, 1990] { _ = remember(rose, "In {year}", in_year(year)) }
     tab = rose.open_tab("/book")
     tab.resize(810, 600)
     tab.click(test_tabs.role(:link, "My teens"))

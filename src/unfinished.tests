@@ -3,7 +3,7 @@ import calls { Edit }
 import test_tabs { BrowserTab, css, open_tab }
 import server/scenarios { TestClient }
 import ./account { sign_in_by_form }
-import ./cast { grandmother, relative_of, remember, send_question }
+import ./cast { grandmother, in_year, relative_of, remember, send_question }
 import ./main { play }
 import ./memories { Details }
 
@@ -31,7 +31,7 @@ fn path_to(form: Form, rose: TestClient) -> Text {
     :free => "/write"
     :answer => "/write/question/{send_question(relative_of(rose, "Lena").0, rose, :home, "Why?")}"
     :decade => "/write/decade/1"
-    :change => "/book/{remember(rose, "Winter", :in_year(1950))}"
+    :change => "/book/{remember(rose, "Winter", in_year(1950))}"
   }
 }
 
@@ -96,7 +96,7 @@ test "Discard asks first, and a no keeps her words" with scenarios, test_tabs {
 test "Cancel asks first if she has changed anything" with scenarios, test_tabs {
   play(() => {
     rose = grandmother("Rose")
-    id = remember(rose, "Winter", :in_year(1950))
+    id = remember(rose, "Winter", in_year(1950))
     tab = rose.open_tab("/book")
     tab.click("Change Winter")
     tab.click("Cancel")
@@ -185,7 +185,7 @@ test "Cancel asks about a change that she has come back to, but not one that she
   play(() => {
     rose = grandmother("Rose")
     ids = ["Lena", "Max", "Sam"].map(name => relative_of(rose, name).1)
-    tab = rose.open_tab("/book/{remember(rose, "Winter", :in_year(1950), ids[..2])}")
+    tab = rose.open_tab("/book/{remember(rose, "Winter", in_year(1950), ids[..2])}")
     for name in ["Lena", "Lena", "Sam", "Sam"] { tab.click(name) }
     for text in [words, "All about Winter."] { tab.type("Your memory", text) }
     tab.click("Cancel")
@@ -206,7 +206,7 @@ test "Use theirs asks before it replaces her words with those saved from elsewhe
     with scenarios, test_tabs {
   play(() => {
     rose = grandmother("Rose")
-    id = remember(rose, "Winter", :in_year(1950))
+    id = remember(rose, "Winter", in_year(1950))
     tab = rose.open_tab("/book/{id}")
     tab.type("Your memory", words)
     saved = rose.send(Server.memories.open(id)).saved.details
