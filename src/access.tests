@@ -6,8 +6,8 @@ import server/two_worlds
 import ../share/subjects { Subject }
 import ./account { joined, reset_password, sign_out }
 import ./cast {
-  answer, details, grandmother, in_year, memoir_of, months_after, redating, relative_of, remember,
-  send_question, years_after,
+  answer, asking_to_join, details, grandmother, in_year, memoir_of, months_after, redating,
+  relative_of, remember, send_question, years_after,
 }
 import ./family
 import ./hints
@@ -77,7 +77,7 @@ fn set_up_for_access(name: Str) -> Customer {
   author.send(Server.family.ask_to_join(memoir_of(kin)))
   kin.send(Server.family.let_in(memoir_of(author)))
   _ = remember(kin, "The bike of {name}", in_year(1980), [memoir_of(author)])
-  joined("new-{name}").send(Server.family.ask_to_join(memoir_of(author)))
+  _ = asking_to_join(author, "new-{name}")
 
   // Left to itself, the test would reach the limit of ten questions before it had tried each
   // subject.

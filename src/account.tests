@@ -1,7 +1,7 @@
 // Scenes get their users from `joined`, `signed_in` and `join_by_form`.
 import test_tabs { BrowserTab, open_tab }
 import server/scenarios {
-  Checkpoint, Reply, TestClient, anonymous, as_user, becomes_true, checkpoint, last_as_reply,
+  Checkpoint, TestClient, anonymous, as_user, becomes_true, checkpoint, last_as_reply,
 }
 import ./books
 import ./cast { details, grandmother, in_year, memoir_of, relative_of, years_after }
@@ -11,37 +11,29 @@ import ./reset
 
 // `Server.FILE.NAME(…)` makes the call that the page would. A client's `send` sends it and returns
 // the result, or fails as it would on the page. `post_call` returns the whole reply.
-pub fn joined(name: Str) -> TestClient {
-  since = checkpoint()
-  _ = post_join(name, none)
-  as_user(name).with_login(post_join(name, mailed_code(name, since)))
+pub fn joined(name: Str, email: Str? = none) -> TestClient {
+  (address, since) = (email.map(it => Text(it)) else "{name}@example.com", checkpoint())
+  anonymous().send(joining(name, address, none))
+  reply = anonymous().post_call(joining(name, address, mailed_code(address, since)))
+  as_user(email else name).with_login(reply)
 }
 
-// The mail may go to another spelling of the address, so this takes the newest code of all.
-pub fn joined_from(email: Str, name: Str) -> TestClient {
-  since = checkpoint()
-  anonymous().send(Server.account.join(name, email, "a-password", none))
-  expect becomes_true(20s, () => not since.outgoing_calls("MAIL ").is_empty())
-  code = Text(last_as_reply(since.outgoing_calls("MAIL ")).body.lines()[0])
-  as_user(email)
-    .with_login(anonymous().post_call(Server.account.join(name, email, "a-password", code)))
+fn joining(name: Str, address: Str, code: Text?) -> calls.ExportCall<()> {
+  Server.account.join(name, address, "a-password", code)
 }
 
-fn post_join(name: Str, code: Text?) -> Reply {
-  anonymous().post_call(Server.account.join(name, "{name}@example.com", "a-password", code))
-}
-
-// Returns the code in the newest mail to them, which starts with that or with a link that ends in
-// it.
-pub fn mailed_code(name: Str, since: Checkpoint) -> Text {
-  expect becomes_true(20s, () => not mails_to(name, since).is_empty())
-  line = copy last_as_reply(mails_to(name, since)).body.lines()[0]
+// Returns the code in the newest mail to that address, which starts with that or with a link that
+// ends in it.
+pub fn mailed_code(address: Str, since: Checkpoint) -> Text {
+  expect becomes_true(20s, () => not mails_to(address, since).is_empty())
+  line = copy last_as_reply(mails_to(address, since)).body.lines()[0]
   Text(line.cut('#').1 else line)
 }
 
-// A code goes to the address in lower case, and a link to the address as it was typed.
-fn mails_to(name: Str, since: Checkpoint) -> List<scenarios.OutgoingCall> {
-  start = "MAIL {name}@example.com".lower_ascii()
+// A code goes to the address in lower case, and a link to the address as it was typed. One that
+// isn't ASCII may be mailed under another spelling, so any mail counts as its own.
+fn mails_to(address: Str, since: Checkpoint) -> List<scenarios.OutgoingCall> {
+  start = (if address.is_ascii() { "MAIL {address}" } else { "MAIL " }).lower_ascii()
   since.outgoing_calls("MAIL ").filter(mail => mail.text.lower_ascii().starts_with(start))
 }
 
@@ -57,7 +49,7 @@ pub fn sign_out(client: TestClient) { expect client.post("/_calls/sign_out", "")
 pub fn reset_password(visitor: TestClient, name: Str, password: Str) {
   since = checkpoint()
   visitor.send(Server.reset.send_link("{name}@example.com"))
-  visitor.send(Server.reset.set_password(mailed_code(name, since), password))
+  visitor.send(Server.reset.set_password(mailed_code("{name}@example.com", since), password))
 }
 
 pub fn join_by_form(tab: BrowserTab, name: Str) {
@@ -67,7 +59,7 @@ pub fn join_by_form(tab: BrowserTab, name: Str) {
   tab.type("Password", "a-password")
   since = checkpoint()
   tab.click("Join")
-  tab.type("Code", mailed_code(name, since))
+  tab.type("Code", mailed_code("{name}@example.com", since))
   tab.click("Join")
 }
 
@@ -94,8 +86,11 @@ test "signing in takes the right password, which its owner can change" with scen
 test "nobody joins without the code that was mailed to their address" with scenarios {
   play(() => {
     since = checkpoint()
-    _ = post_join("ann", none)
-    expect post_join("bo", mailed_code("ann", since)).contains("That code is wrong")
+    anonymous().send(joining("ann", "ann@example.com", none))
+    code = mailed_code("ann@example.com", since)
+    expect anonymous()
+      .post_call(joining("bo", "bo@example.com", code))
+      .contains("That code is wrong")
     expect anonymous().send(Server.account.sign_in("bo@example.com", "a-password")) fails _
   })
 }

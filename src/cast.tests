@@ -1,14 +1,16 @@
 // The people in the scenes, and the things that they often do.
 import calls { Edit }
+import test_tabs { BrowserTab }
 import server/scenarios { TestClient }
 import ../share/months { Part }
 import ../share/subjects { Subject }
-import ./account { joined, joined_from }
+import ./account { joined }
 import ./books
 import ./family
 import ./dates { Direction, Given, Relation, When }
 import ./memoirs
 import ./memories { Details }
+import ./prompts
 import ./questions
 
 // Scenes take place in 2027, so she's 85.
@@ -20,17 +22,16 @@ pub fn grandmother(name: Str) -> TestClient {
 
 pub fn memoir_of(author: TestClient) -> Text { author.send(Server.family.mine()).memoir_id }
 
-// Returns someone who has that address, and has asked to join her family.
-pub fn asking_from(email: Str, name: Str, author: TestClient) -> TestClient {
-  client = joined_from(email, name)
+// Returns someone new who has asked to join her family.
+pub fn asking_to_join(author: TestClient, name: Str, email: Str? = none) -> TestClient {
+  client = joined(name, email)
   client.send(Server.family.ask_to_join(memoir_of(author)))
   client
 }
 
 // Returns someone whom she has let in, and their id.
 pub fn relative_of(author: TestClient, name: Str) -> (TestClient, Text) {
-  client = joined(name)
-  client.send(Server.family.ask_to_join(memoir_of(author)))
+  client = asking_to_join(author, name)
   id = copy author.send(Server.family.mine()).asking[0].id
   author.send(Server.family.let_in(id))
   (client, id)
@@ -72,6 +73,13 @@ pub fn remember(author: TestClient, title: Str, date: Given, readers: [Text] = [
   author.send(Server.memories.write(none, details(title, date, readers)))
 }
 
+// Fills in the form for a new memory, apart from its readers.
+pub fn fill_in(tab: BrowserTab, title: Str, year: Int) {
+  tab.type("Your memory", "It was a long time ago.")
+  tab.type("A title for it", title)
+  tab.type("Year", "{year}")
+}
+
 // Returns the call that would change a memory's date from what it is now.
 pub fn redating(author: TestClient, id: Str, date: Given) -> calls.ExportCall<Details> {
   saved = author.send(Server.memories.open(id)).saved.details
@@ -100,4 +108,17 @@ pub fn send_question(asker: TestClient, author: TestClient, subject: Subject, te
 
 pub fn answer(author: TestClient, question_id: Str, title: Str, readers: [Text] = []) -> Text {
   author.send(Server.memories.write(Text(question_id), details(title, in_year(1960), readers)))
+}
+
+// Gives the status of each of their questions, newest first.
+pub fn statuses(asker: TestClient, author: TestClient) -> List<questions.Status> {
+  asker.send(Server.questions.mine(memoir_of(author))).sent.map(sent => sent.status)
+}
+
+// Gives a question's words, or the years of an invitation.
+pub fn prompt_for(author: TestClient) -> Text {
+  match (author.send(Server.prompts.this_week()) else panic("she has a memoir")).prompt {
+    :question(it) => "{it.asker}: {it.text}"
+    :invitation(it) => "{it.decade.first_year} to {it.decade.last_year}"
+  }
 }

@@ -6,13 +6,13 @@ import server/scenarios { anonymous, kill, move_clock, start }
 import ./account { join_by_form, joined }
 import ./books
 import ./cast {
-  answer, asking_from, grandmother, in_year, memoir_of, relative_of, remember, send_question,
-  titles_for,
+  answer, asking_to_join, fill_in, grandmother, in_year, memoir_of, prompt_for, relative_of,
+  remember, send_question, statuses, titles_for,
 }
 import ./main { play }
 import ./memoirs
-import ./prompts { fill_in, prompt_for }
-import ./questions { statuses }
+import ./prompts
+import ./questions
 
 test "a relative follows her link and asks, and she lets them in" with scenarios, test_tabs {
   play(() => {
@@ -83,8 +83,8 @@ test "a link has to lead to someone else's memoir" with scenarios {
 test "she turns someone away and changes her mind, and a late refusal doesn't remove them"
     with scenarios, test_tabs {
   play(() => {
-    (rose, max) = (grandmother("Rose"), joined("Max"))
-    max.send(Server.family.ask_to_join(memoir_of(rose)))
+    rose = grandmother("Rose")
+    max = asking_to_join(rose, "Max")
     late = Server.family.turn_away(rose.send(Server.family.mine()).asking[0].id)
     tab = rose.open_tab("/family")
     tab.click("Turn away Max")
@@ -122,7 +122,7 @@ test "a second press on the same spot doesn't decide about the next person"
   button = each("Let in Anna", "Turn away Anna")
   play(() => {
     rose = grandmother("Rose")
-    for name in ["Anna", "Ben"] { _ = asking_from("{name}@example.com", name, rose) }
+    for name in ["Anna", "Ben"] { _ = asking_to_join(rose, name) }
     tab = rose.open_tab("/family")
     spot = tab.bounding_box(button)
     press_twice(tab, spot.x + spot.width / 2.0, spot.y + spot.height / 2.0)
@@ -135,7 +135,7 @@ test "a second press isn't a yes, even if that button has opened under her finge
   set_time_limit(2m)
   play(() => {
     rose = grandmother("Rose")
-    _ = asking_from("anna@example.com", "Anna", rose)
+    _ = asking_to_join(rose, "Anna", email: "anna@example.com")
     tab = rose.open_tab("/family")
     tab.resize(600, 800)
     spot = tab.bounding_box("Let in Anna")
@@ -160,8 +160,8 @@ test "letting in and turning away each ask first, by name and address" with scen
   play(() => {
     rose = grandmother("Rose")
     _ = (
-      asking_from("anna@example.com", "Anna", rose),
-      asking_from("b\u{435}n@example.com", "Ben", rose),
+      asking_to_join(rose, "Anna", email: "anna@example.com"),
+      asking_to_join(rose, "Ben", email: "b\u{435}n@example.com"),
     )
     tab = rose.open_tab("/family")
     steps: List<(Text, Text, Text, Text, List<List<Text>>)> = [
@@ -237,10 +237,10 @@ test "a stranger whose address has a Cyrillic letter can't pass for Lena"
     with scenarios, test_tabs {
   play(() => {
     rose = grandmother("Rose")
-    _ = asking_from("lena@example.com", "Lena", rose)
+    _ = asking_to_join(rose, "Lena", email: "lena@example.com")
     lena_id = copy rose.send(Server.family.mine()).asking[0].id
     rose.send(Server.family.let_in(lena_id))
-    stranger = asking_from("lena@ex\u{430}mple.com", "Lena", rose)
+    stranger = asking_to_join(rose, "Lena", email: "lena@ex\u{430}mple.com")
     stranger_id = copy rose.send(Server.family.mine()).asking[0].id
     spelled: Text = "lena@ex[U+0430]mple.com"
 
@@ -282,7 +282,7 @@ test "whatever their address, people join, sign in and get mail with it" with sc
 
   play(() => {
     rose = grandmother("Rose")
-    _ = asking_from(email, "Oma", rose)
+    _ = asking_to_join(rose, "Oma", email)
     expect rose.open_tab("/family").texts(css(".asking small")) == [shown]
 
     // It's saved as they gave it, just as those from earlier releases are.
@@ -360,7 +360,7 @@ test "a form that was already open is refused, but he still gets memories and as
     expect statuses(max, rose).is_empty()
 
     _ = remember(rose, "Snow", in_year(1947), [max_id])
-    expect max.send(Server.books.read(memoir_of(rose))).pages.map(page => page.title) == ["Snow"]
+    expect titles_for(max, rose) == ["Snow"]
     _ = send_question(max, ida, :food, "Soup?")
     expect prompt_for(ida) == "Max: Soup?"
   })
@@ -473,7 +473,7 @@ test "a family holds 200 relatives, not counting those who are asking or were re
     ((_, lena_id), (_, max_id)) = (relative_of(rose, "Lena"), relative_of(rose, "Max"))
     for number in 3..=200 { _ = relative_of(rose, "Kin{number}") }
     rose.send(Server.family.stop_questions(lena_id))
-    joined("Sam").send(Server.family.ask_to_join(memoir_of(rose)))
+    _ = asking_to_join(rose, "Sam")
     full = rose.send(Server.family.mine())
 
     message = "A family holds 200 relatives, and yours is full. Remove someone to make room."

@@ -3,12 +3,15 @@ import test_tabs { BrowserTab, css }
 import server/scenarios { TestClient, move_clock }
 import ../share/subjects { Subject }
 import ./account { joined, signed_in }
-import ./cast { grandmother, in_year, memoir_of, redating, relative_of, remember, send_question }
+import ./cast {
+  grandmother, in_year, memoir_of, prompt_for, redating, relative_of, remember, send_question,
+  statuses,
+}
 import ./family
 import ./main { play }
 import ./memoirs
-import ./prompts { Invitation, prompt_for }
-import ./questions { statuses }
+import ./prompts { Invitation }
+import ./questions
 
 fn hint_for(reader: TestClient, author: TestClient) -> Hint {
   reader.send(Server.hints.mine(memoir_of(author))) else panic("their questions aren't stopped")

@@ -3,20 +3,12 @@ import tasks
 import test_tabs { css, wait }
 import server/scenarios { TestClient, move_clock }
 import ./cast {
-  answer, grandmother, in_year, life_of, memoir_of, relative_of, remember, send_question,
+  answer, fill_in, grandmother, in_year, life_of, memoir_of, prompt_for, relative_of, remember,
+  send_question, titles_for,
 }
 import ./family
 import ./main { play }
 import ./memoirs
-import ./books
-
-// Gives a question's words, or the years of an invitation.
-pub fn prompt_for(author: TestClient) -> Text {
-  match (author.send(Server.prompts.this_week()) else panic("she has a memoir")).prompt {
-    :question(it) => "{it.asker}: {it.text}"
-    :invitation(it) => "{it.decade.first_year} to {it.decade.last_year}"
-  }
-}
 
 test "an invitation comes after two questions, or when none is waiting" with scenarios {
   play(() => {
@@ -196,7 +188,7 @@ test "she can end a relative's questions about a closed subject, and leave them 
     expect send_question(max, rose, :food, war) fails e
       and e.message == "Rose isn't taking questions from you just now."
     expect tab.texts(css("h1")) == ["Tell us about your teens."]
-    expect max.send(Server.books.read(memoir_of(rose))).pages.map(page => page.title) == ["Snow"]
+    expect titles_for(max, rose) == ["Snow"]
   })
 }
 
@@ -262,10 +254,4 @@ test "the map counts each decade's memories, and follows a corrected birth"
       == ["1 memory", "3 memories", "1 memory", "Unexplored"]
     expect prompt_for(rose) == "1970 to 1979"
   })
-}
-
-pub fn fill_in(tab: test_tabs.BrowserTab, title: Str, year: Int) {
-  tab.type("Your memory", "It was a long time ago.")
-  tab.type("A title for it", title)
-  tab.type("Year", "{year}")
 }

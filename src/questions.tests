@@ -3,14 +3,12 @@ import tasks
 import test_tabs { becomes_true, css }
 import server/scenarios { TestClient }
 import ./account { joined }
-import ./cast { answer, grandmother, in_year, memoir_of, relative_of, remember, send_question }
+import ./cast {
+  answer, grandmother, in_year, memoir_of, relative_of, remember, send_question, statuses,
+}
 import ./main { play }
 import ./memoirs
 import ./family
-
-pub fn statuses(asker: TestClient, author: TestClient) -> List<Status> {
-  asker.send(Server.questions.mine(memoir_of(author))).sent.map(sent => sent.status)
-}
 
 test "closing a subject sets aside its questions, and refuses new ones" with scenarios {
   play(() => {

@@ -2,15 +2,12 @@ import calls { Edit }
 import test_tabs { BrowserTab, css, wait }
 import server/scenarios { TestClient }
 import ./books
-import ./cast { grandmother, in_year, memoir_of, relative_of, remember, send_question }
+import ./cast {
+  fill_in, grandmother, in_year, memoir_of, relative_of, remember, send_question, titles_for,
+}
 import ./main { play }
 import ./memories { Details }
 import ./memoirs
-import ./prompts
-
-fn titles(reader: TestClient, author: TestClient) -> List<Text> {
-  reader.send(Server.books.read(memoir_of(author))).pages.map(page => page.title)
-}
 
 test "a newcomer has nothing until she ticks memories for them" with scenarios, test_tabs {
   play(() => {
@@ -20,7 +17,7 @@ test "a newcomer has nothing until she ticks memories for them" with scenarios, 
     _ = remember(rose, "Quarrel", in_year(1970), [lena_id])
     _ = remember(rose, "Secret", in_year(1960))
     (max, _) = relative_of(rose, "Max")
-    expect titles(max, rose).is_empty()
+    expect titles_for(max, rose).is_empty()
 
     tab = rose.open_tab("/family")
     tab.click("Choose memories for Max")
@@ -32,12 +29,12 @@ test "a newcomer has nothing until she ticks memories for them" with scenarios, 
     tab.click("Tick what everyone else can read")
     expect tab.has_text(css("dialog"), "“Wedding”")
     tab.click("Add to their book")
-    expect titles(max, rose) == ["Wedding"]
+    expect titles_for(max, rose) == ["Wedding"]
 
     tab.click("Quarrel")
     expect tab.is_visible("It has 2 of your 3 memories. Each tick is saved at once.")
     tab.click("Wedding")
-    expect titles(max, rose) == ["Quarrel"] and titles(lena, rose) == ["Wedding", "Quarrel"]
+    expect titles_for(max, rose) == ["Quarrel"] and titles_for(lena, rose) == ["Wedding", "Quarrel"]
   })
 }
 
@@ -79,7 +76,7 @@ test "catching up never gives away what she keeps to herself" with scenarios {
     expect rose.send(Server.sharing.for_relative(lena_id)).missed.is_empty()
     expect rose.send(Server.sharing.catch_up(lena_id, Seen.of([secret]))) fails e
       and e.code == "changed_elsewhere"
-    expect titles(lena, rose).is_empty()
+    expect titles_for(lena, rose).is_empty()
   })
 }
 
@@ -133,7 +130,7 @@ test "a form that was opened earlier can't put back a reader she has unticked" w
     rose.send(Server.sharing.choose(id, lena_id, false))
     late = Edit.of(opened, Details { ..opened, title: "A quarrel" })
     expect rose.send(Server.memories.correct(id, late)) fails e and e.code == "changed_elsewhere"
-    expect titles(lena, rose).is_empty()
+    expect titles_for(lena, rose).is_empty()
   })
 }
 
@@ -186,13 +183,13 @@ test "an old edit doesn't give a memory back to someone she has unticked"
     save_changes(tab)
     expect lena.send(Server.books.read(memoir_of(rose))).pages.map(page => page.text)
       == ["All about The divorce. It rained."]
-    expect titles(max, rose).is_empty()
+    expect titles_for(max, rose).is_empty()
       and tab.stored_keys(:unsent).all(key => not key.contains("draft"))
 
     tab.visit("/book/{id}")
     tab.click("Max")
     tab.click("Save the changes")
-    expect titles(max, rose) == ["The divorce"]
+    expect titles_for(max, rose) == ["The divorce"]
   })
 }
 
@@ -213,7 +210,7 @@ test "a tick that she never saved goes if she unticks or removes them later, and
     expect (tab.is_checked("Lena"), tab.is_checked("Max")) == (false, true)
     expect tab.has_text(css(".ticks-gone"), "Your earlier tick for Lena has gone.")
     save_changes(tab)
-    expect titles(lena, rose).is_empty() and titles(max, rose) == ["The divorce"]
+    expect titles_for(lena, rose).is_empty() and titles_for(max, rose) == ["The divorce"]
   })
 }
 
@@ -238,7 +235,7 @@ test "an untick for another memory drops an unsaved tick, until she ticks them a
     tab.click("Lena")
     expect tab.count(css(".ticks-gone")) == 0
     tab.click("Save the changes")
-    expect titles(lena, rose) == ["The farm"] and titles(max, rose) == ["The farm"]
+    expect titles_for(lena, rose) == ["The farm"] and titles_for(max, rose) == ["The farm"]
   })
 }
 
@@ -249,7 +246,7 @@ test "a new memory keeps its tick, though she has since unticked them for anothe
     ((lena, lena_id), _) = (relative_of(rose, "Lena"), relative_of(rose, "Max"))
     _ = remember(rose, "The fair", in_year(1951), [lena_id])
     tab = rose.open_tab("/write")
-    prompts.fill_in(tab, "Snow", 1947)
+    fill_in(tab, "Snow", 1947)
     tab.click("Lena")
     tab.click("Finish later")
     tab.click("Family")
@@ -260,7 +257,7 @@ test "a new memory keeps its tick, though she has since unticked them for anothe
     tab.click("Go back to it.")
     expect tab.is_checked("Lena") and tab.count(css(".ticks-gone")) == 0
     tab.click("Save this memory")
-    expect titles(lena, rose) == ["Snow"]
+    expect titles_for(lena, rose) == ["Snow"]
   })
 }
 
@@ -280,7 +277,7 @@ test "the server refuses a tick that's older than an untick, or that the form di
     late = Edit.of(was, Details { ..was, readers: [lena_id], ticks })
     expect rose.send(Server.memories.correct(id, late)) fails e
       and e.message == "You've unticked someone since you ticked them here. Check who may read it."
-    expect titles(lena, rose).is_empty()
+    expect titles_for(lena, rose).is_empty()
   })
 }
 
@@ -291,7 +288,7 @@ test "a tick that nothing has overtaken is still there when she comes back"
     tab.reload()
     expect tab.is_checked("Lena") and tab.is_checked("Max") and tab.count(css(".ticks-gone")) == 0
     tab.click("Save the changes")
-    expect titles(lena, rose) == ["The divorce"] and titles(max, rose) == ["The divorce"]
+    expect titles_for(lena, rose) == ["The divorce"] and titles_for(max, rose) == ["The divorce"]
   })
 }
 

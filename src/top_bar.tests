@@ -3,7 +3,7 @@ import calls { Edit }
 import test_tabs { BrowserTab, css }
 import server/scenarios { TestClient }
 import ./account
-import ./cast { asking_from, grandmother, in_year, memoir_of, remember }
+import ./cast { asking_to_join, grandmother, in_year, memoir_of, remember }
 import ./family
 import ./main { play }
 
@@ -12,7 +12,7 @@ fn with_every_link() -> TestClient {
   (rose, bo) = (grandmother("Rose"), grandmother("Bo"))
   rose.send(Server.family.ask_to_join(memoir_of(bo)))
   bo.send(Server.family.let_in(memoir_of(rose)))
-  _ = asking_from("anna@example.com", "Anna", rose)
+  _ = asking_to_join(rose, "Anna", email: "anna@example.com")
   rose
 }
 
@@ -54,7 +54,10 @@ test "the bar is clear at every width, whatever her name and however many are as
   play(() => {
     rose = with_every_link()
     _ = rose.send(Server.account.rename(Edit.of("Rose", Text(name))))
-    for number in 2..=10 { _ = asking_from("kin{number}@example.com", "Kin", rose) }
+    for number in 2..=10 {
+      _ = asking_to_join(rose, "Kin", email: "kin{number}@example.com")
+    }
+
     tab = rose.open_tab("/family")
 
     // A layout is tightest just past a breakpoint, and those are whole numbers of rem.
