@@ -185,6 +185,7 @@ fn Cast.sign_in_again(edit self) {
   for kin in Kin.all { @kin[Int(kin)].0 = signed_in(kin.name, @password(kin.name)) }
 }
 
+fn Cast.client(self, kin: Kin) -> TestClient { @kin[Int(kin)].0 }
 fn Cast.id(self, kin: Kin) -> Text { @kin[Int(kin)].1 }
 
 fn filled_in(model: Model, form: Form, number: Int) -> Note {
@@ -249,161 +250,208 @@ fn accepts<T: Owned>(client: TestClient, call: calls.ExportCall<T>, is_allowed: 
   result
 }
 
-// Returns the model as it is after the step. `number` goes into the words that she writes.
+// Returns the model as it is after the step, as do the methods that it calls. `number` goes into
+// the words that she writes.
 fn Cast.take_step(edit self, model: Model, step: Step, number: Int) -> Model {
-  var next = copy model
-  match step {
-    :write(form) | :answer(_, form) => {
-      at: Int? = if step is :answer(slot, _) { slot % model.queries.size } else { none }
-      var note = filled_in(model, form, number)
-      next.answers_in_a_row = 0
-      if at is some(i) and model.is_waiting(model.queries[i]) {
-        note.answers = i
-        next.queries[i].is_settled = true
-        next.answers_in_a_row = model.answers_in_a_row + 1
-      }
-
-      call = Server.memories.write(at.map(i => model.queries[i].id), @details(note))
-      next.notes.push(note)
-      next.notes[model.notes.size].id = accepts(@rose, call, next.is_sound()) else return model
-    }
-    :correct(_, _) | :delete(_) | :swap(_, _) | :tick(_, _, _) if model.notes.is_empty() => {}
-    :correct(slot, form) => {
-      at = slot % model.notes.size
-      was = model.notes[at]
-      next.notes[at] = Note { ..filled_in(model, form, number), id: was.id, answers: was.answers }
-      ticks = @rose.send(Server.memories.open(was.id)).fresh_ticks
-      change = Edit.of(@details(was), Details { ..@details(next.notes[at]), ticks })
-      _ = accepts(@rose, Server.memories.correct(was.id, change), next.is_sound()) else return model
-    }
-    :delete(slot) => {
-      gone = next.notes.remove(slot % model.notes.size)
-      @rose.send(Server.memories.delete(Seen.of(memories.Saved {
-        id: gone.id,
-        details: @details(gone),
-      })))
-
-      for edit note in next.notes {
-        if note.anchor != gone.id { continue }
-        (year, part) = model.date(note) else panic("the model is sound")
-        note = Note { ..note, anchor: none, distance: year, is_in_months: false, part }
-      }
-    }
-    :swap(slot, other) => {
-      (at, to) =
-        (slot % model.order.size, (other.map(it => Int(it)) else slot + 1) % model.order.size)
-      (first, second) = (model.order[at], model.order[to])
-      is_allowed = to == at + 1 and model.date_of(first) == model.date_of(second)
-      _ = accepts(@rose, Server.memories.swap(first, second), is_allowed) else return model
-      next.order.swap(at, to)
-    }
-    :tick(slot, kin, may_read) => {
-      at = slot % model.notes.size
-      was = model.notes[at]
-      next.notes[at].readers =
-        Kin.all.filter(it => if it == kin { may_read } else { was.readers.has(it) })
-      _ = accepts(@rose, Server.sharing.choose(was.id, @id(kin), may_read), next.is_sound())
-        else return model
-    }
-    :catch_up(kin) => {
-      var missed = List<Text>()
-      for edit note in next.notes {
-        if note.readers.size != 1 or note.readers.has(kin) { continue }
-        note.readers = [:lena, :max]
-        missed.push(note.id)
-      }
-
-      _ = accepts(@rose, Server.sharing.catch_up(@id(kin), Seen.of(missed)), next.is_sound())
-        else return model
-    }
-    :remove(kin) => {
-      @rose.send(Server.family.remove(@id(kin)))
-      next.members.retain(it => it != kin)
-      for edit note in next.notes { note.readers.retain(it => it != kin) }
-      for edit query in next.queries {
-        if query.asker == kin { query.is_settled = true }
-      }
-    }
-    :let_in(kin) => {
-      @rose.send(Server.family.let_in(@id(kin)))
-      if not model.members.has(kin) { next.members.push(kin) }
-    }
-    :stop(kin) => {
-      @rose.send(Server.family.stop_questions(@id(kin)))
-      next.stopped.push(kin)
-      for edit query in next.queries {
-        if query.asker == kin { query.is_settled = true }
-      }
-    }
-    :allow(kin) => {
-      @rose.send(Server.family.allow_questions(@id(kin)))
-      next.stopped.retain(it => it != kin)
-    }
-    :ask(kin, is_on_war) => {
-      subject: Subject = if is_on_war { :war } else { :food }
-      waiting = model.queries.count(query => query.asker == kin and model.is_waiting(query))
-      is_allowed = model.members.has(kin)
-        and not model.stopped.has(kin)
-        and not model.is_closed(subject)
-        and waiting < 10
-      (asker, memoir_id) = (@kin[Int(kin)].0, memoir_of(@rose))
-      wait(1s)
-      text: Text = "Why {model.queries.size}?"
-      _ = accepts(asker, Server.questions.ask(memoir_id, subject, text), is_allowed)
-        else return model
-      id = copy asker.send(Server.questions.mine(memoir_id)).sent[0].id
-      next.queries.push(Query { id, asker: kin, subject, as_sent: (model.names[Int(kin)], text) })
-    }
-    :take_back(kin, slot) => {
-      at = slot % model.queries.size
-      query = model.queries[at]
-      is_allowed = model.members.has(kin) and query.asker == kin and model.is_waiting(query)
-      call = Server.questions.take_back(memoir_of(@rose), query.id)
-      _ = accepts(@kin[Int(kin)].0, call, is_allowed) else return model
-      next.queries[at].is_settled = true
-    }
-    :rename(kin) => {
-      at = Int(kin)
-      next.names[at] = "{kin.name} {number}"
-      _ = @kin[at].0.send(Server.account.rename(Edit.of(model.names[at], next.names[at])))
-    }
+  var next = match step {
+    :write(form) => @write(model, form, number)
+    :answer(slot, form) => @write(model, form, number, query_at: slot % model.queries.size)
+    :correct(_, _) | :delete(_) | :swap(_, _) | :tick(_, _, _) if model.notes.is_empty() => model
+    :correct(slot, form) => @correct(model, slot % model.notes.size, form, number)
+    :delete(slot) => @delete(model, slot % model.notes.size)
+    :swap(slot, other) => @swap(model, slot, other)
+    :tick(slot, kin, may_read) => @tick(model, slot % model.notes.size, kin, may_read)
+    :catch_up(kin) => @catch_up(model, kin)
+    :remove(kin) => @remove(model, kin)
+    :let_in(kin) => @let_in(model, kin)
+    :stop(kin) => @stop(model, kin)
+    :allow(kin) => @allow(model, kin)
+    :ask(kin, is_on_war) => @ask(model, kin, if is_on_war { :war } else { :food })
+    :take_back(kin, slot) => @take_back(model, kin, slot % model.queries.size)
+    :decline(slot) => @decline(model, slot % model.queries.size)
+    :put_off(slot) => @put_off(model, slot % model.queries.size)
+    :rename(kin) => @rename(model, kin, number)
     :use_account(kin, account_step) => {
       name = kin.map(it => Text(it.name)) else "Rose"
       @passwords[name] = account.take_step(account_step, name, @password(name))
       @sign_in_again()
-    }
-    :decline(slot) | :put_off(slot) => {
-      at = slot % model.queries.size
-      query = model.queries[at]
-      call = if step is :decline(_) {
-        Server.prompts.decline(query.id)
-      } else {
-        Server.prompts.put_off(query.id)
-      }
-
-      _ = accepts(@rose, call, model.is_waiting(query)) else return model
-      if step is :decline(_) {
-        next.queries[at].is_settled = true
-      } else {
-        next.queries[at].back_on = model.day + 7
-      }
+      model
     }
     :close_war => {
       @rose.send(Server.memoirs.close_subject(:war))
-      next.is_war_closed = true
+      Model { ..model, is_war_closed: true }
     }
     :pass_four_days => {
       move_clock(96h)
-      next.day += 4
       @sign_in_again()  // A sign-in lasts only thirty days.
+      Model { ..model, day: model.day + 4 }
     }
     :crash => {
       kill()
       start([])
+      model
     }
   }
 
   next.order = next.order_after(model)
+  next
+}
+
+// ## Steps with her memories
+
+// `query_at` is the position of the question that she's answering.
+fn Cast.write(self, model: Model, form: Form, number: Int, query_at: Int? = none) -> Model {
+  var next = Model { ..model, answers_in_a_row: 0 }, note = filled_in(model, form, number)
+  if query_at is some(at) and model.is_waiting(model.queries[at]) {
+    note.answers = at
+    next.queries[at].is_settled = true
+    next.answers_in_a_row = model.answers_in_a_row + 1
+  }
+
+  call = Server.memories.write(query_at.map(at => model.queries[at].id), @details(note))
+  next.notes.push(note)
+  next.notes[model.notes.size].id = accepts(@rose, call, next.is_sound()) else return model
+  next
+}
+
+fn Cast.correct(self, model: Model, at: Int, form: Form, number: Int) -> Model {
+  var next = copy model
+  was = model.notes[at]
+  next.notes[at] = Note { ..filled_in(model, form, number), id: was.id, answers: was.answers }
+  ticks = @rose.send(Server.memories.open(was.id)).fresh_ticks
+  change = Edit.of(@details(was), Details { ..@details(next.notes[at]), ticks })
+  _ = accepts(@rose, Server.memories.correct(was.id, change), next.is_sound()) else return model
+  next
+}
+
+fn Cast.delete(self, model: Model, at: Int) -> Model {
+  var next = copy model
+  gone = next.notes.remove(at)
+  seen = Seen.of(memories.Saved { id: gone.id, details: @details(gone) })
+  @rose.send(Server.memories.delete(seen))
+  for edit note in next.notes {
+    if note.anchor != gone.id { continue }
+    (year, part) = model.date(note) else panic("the model is sound")
+    note = Note { ..note, anchor: none, distance: year, is_in_months: false, part }
+  }
+
+  next
+}
+
+fn Cast.swap(self, model: Model, slot: Slot, other: Slot?) -> Model {
+  (at, to) = (slot % model.order.size, (other.map(it => Int(it)) else slot + 1) % model.order.size)
+  (first, second) = (model.order[at], model.order[to])
+  is_allowed = to == at + 1 and model.date_of(first) == model.date_of(second)
+  _ = accepts(@rose, Server.memories.swap(first, second), is_allowed) else return model
+  var next = copy model
+  next.order.swap(at, to)
+  next
+}
+
+fn Cast.tick(self, model: Model, at: Int, kin: Kin, may_read: Bool) -> Model {
+  var next = copy model
+  was = model.notes[at]
+  next.notes[at].readers =
+    Kin.all.filter(it => if it == kin { may_read } else { was.readers.has(it) })
+  _ = accepts(@rose, Server.sharing.choose(was.id, @id(kin), may_read), next.is_sound())
+    else return model
+  next
+}
+
+fn Cast.catch_up(self, model: Model, kin: Kin) -> Model {
+  var next = copy model, missed = List<Text>()
+  for edit note in next.notes {
+    if note.readers.size != 1 or note.readers.has(kin) { continue }
+    note.readers = [:lena, :max]
+    missed.push(note.id)
+  }
+
+  _ = accepts(@rose, Server.sharing.catch_up(@id(kin), Seen.of(missed)), next.is_sound())
+    else return model
+  next
+}
+
+// ## Steps with her family
+
+fn Model.settle_all_from(edit self, kin: Kin) {
+  for edit query in @queries {
+    if query.asker == kin { query.is_settled = true }
+  }
+}
+
+fn Cast.remove(self, model: Model, kin: Kin) -> Model {
+  @rose.send(Server.family.remove(@id(kin)))
+  var next = Model { ..model, members: model.members.filter(it => it != kin) }
+  for edit note in next.notes { note.readers.retain(it => it != kin) }
+  next.settle_all_from(kin)
+  next
+}
+
+fn Cast.let_in(self, model: Model, kin: Kin) -> Model {
+  @rose.send(Server.family.let_in(@id(kin)))
+  if model.members.has(kin) { model } else { Model { ..model, members: model.members + [kin] } }
+}
+
+fn Cast.stop(self, model: Model, kin: Kin) -> Model {
+  @rose.send(Server.family.stop_questions(@id(kin)))
+  var next = Model { ..model, stopped: model.stopped + [kin] }
+  next.settle_all_from(kin)
+  next
+}
+
+fn Cast.allow(self, model: Model, kin: Kin) -> Model {
+  @rose.send(Server.family.allow_questions(@id(kin)))
+  Model { ..model, stopped: model.stopped.filter(it => it != kin) }
+}
+
+fn Cast.rename(self, model: Model, kin: Kin, number: Int) -> Model {
+  var next = copy model
+  at = Int(kin)
+  next.names[at] = "{kin.name} {number}"
+  _ = @client(kin).send(Server.account.rename(Edit.of(model.names[at], next.names[at])))
+  next
+}
+
+// ## Steps with questions
+
+fn Cast.ask(self, model: Model, kin: Kin, subject: Subject) -> Model {
+  waiting = model.queries.count(query => query.asker == kin and model.is_waiting(query))
+  is_allowed = model.members.has(kin)
+    and not model.stopped.has(kin)
+    and not model.is_closed(subject)
+    and waiting < 10
+  (asker, memoir_id) = (@client(kin), memoir_of(@rose))
+  wait(1s)
+  text: Text = "Why {model.queries.size}?"
+  _ = accepts(asker, Server.questions.ask(memoir_id, subject, text), is_allowed) else return model
+  id = copy asker.send(Server.questions.mine(memoir_id)).sent[0].id
+  query = Query { id, asker: kin, subject, as_sent: (model.names[Int(kin)], text) }
+  Model { ..model, queries: model.queries + [query] }
+}
+
+fn Cast.take_back(self, model: Model, kin: Kin, at: Int) -> Model {
+  query = model.queries[at]
+  is_allowed = model.members.has(kin) and query.asker == kin and model.is_waiting(query)
+  call = Server.questions.take_back(memoir_of(@rose), query.id)
+  _ = accepts(@client(kin), call, is_allowed) else return model
+  var next = copy model
+  next.queries[at].is_settled = true
+  next
+}
+
+fn Cast.decline(self, model: Model, at: Int) -> Model {
+  query = model.queries[at]
+  _ = accepts(@rose, Server.prompts.decline(query.id), model.is_waiting(query)) else return model
+  var next = copy model
+  next.queries[at].is_settled = true
+  next
+}
+
+fn Cast.put_off(self, model: Model, at: Int) -> Model {
+  query = model.queries[at]
+  _ = accepts(@rose, Server.prompts.put_off(query.id), model.is_waiting(query)) else return model
+  var next = copy model
+  next.queries[at].back_on = model.day + 7
   next
 }
 
@@ -425,7 +473,7 @@ fn Cast.expect_books(self, model: Model) {
   }
 
   for kin in Kin.all {
-    reader = @kin[Int(kin)].0
+    reader = @client(kin)
     covers = reader.send(Server.books.shelf()).books
     book = accepts(reader, Server.books.read(memoir_of(@rose)), model.members.has(kin))
     expect covers.map(cover => cover.memory_count)
@@ -451,7 +499,7 @@ fn Cast.expect_prompt(self, model: Model) {
 fn Cast.expect_hints(self, model: Model) {
   for kin in Kin.all {
     call = Server.hints.mine(memoir_of(@rose))
-    hint = accepts(@kin[Int(kin)].0, call, model.members.has(kin)) else continue
+    hint = accepts(@client(kin), call, model.members.has(kin)) else continue
     expect hint.map(it => (it.decade.first_year, Int(it.decade.memory_count)))
       == if model.stopped.has(kin) { none } else { model.thinnest_decade(kin) }
   }
@@ -465,7 +513,7 @@ fn Cast.expect_stops(self, model: Model) {
     listed = if model.members.has(kin) { family.members } else { family.turned_away }
     expect listed.first_where(person => person.id == @id(kin))?.is_stopped == is_stopped
     if not model.members.has(kin) { continue }
-    expect @kin[Int(kin)].0.send(Server.questions.mine(family.memoir_id)).is_stopped == is_stopped
+    expect @client(kin).send(Server.questions.mine(family.memoir_id)).is_stopped == is_stopped
   }
 }
 
