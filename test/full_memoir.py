@@ -3,9 +3,8 @@
 
 Each memory is dated from the one before, which is the costliest timeline to correct.
 """
-from support.built_server import LONGEST_TEXT, details, grandmother, relative_of, running
+from support.built_server import LONGEST_TEXT, MAX_MEMORIES, details, grandmother, relative_of, running, write_chain
 
-MAX_MEMORIES = 2_000
 USUAL_TEXT = "It was a long time ago.\n" * 100
 
 with running():
@@ -13,11 +12,7 @@ with running():
     lena, lena_id = relative_of(rose, "lena")
 
     first = details("0", LONGEST_TEXT, [lena_id])
-    first_id = last_id = rose.call("memories/write", question_id=None, details=first)
-    for number in range(1, MAX_MEMORIES):
-        when = {"relative": {"years": 0, "direction": "after", "anchor_id": last_id}}
-        following = {**first, "title": str(number), "text": USUAL_TEXT, "when": when}
-        last_id = rose.call("memories/write", question_id=None, details=following)
+    first_id = write_chain(rose, first, {"text": USUAL_TEXT}, step=0)
     assert "yours is full" in rose.call("memories/write", 400, question_id=None, details=first)["message"]
 
     assert len(rose.call("memories/open", id=first_id)["followers"]) == MAX_MEMORIES - 1

@@ -4,9 +4,7 @@
 This fills a memoir until it's refused, in each of the costliest ways. It then restarts the server,
 and makes each call whose work grows with the memoir.
 """
-from support.built_server import LONGEST_TEXT, details, grandmother, relative_of, running
-
-MAX_MEMORIES = 2_000
+from support.built_server import LONGEST_TEXT, MAX_MEMORIES, details, grandmother, relative_of, running
 
 
 def is_accepted(author, path, **arguments):

@@ -2,9 +2,7 @@
 """Corrects the first of 2,000 memories, each of which is a month after the one before."""
 import calendar
 
-from support.built_server import details, grandmother, running
-
-MAX_MEMORIES = 2_000
+from support.built_server import MAX_MEMORIES, details, grandmother, running, write_chain
 
 
 def dates_from(month):
@@ -19,11 +17,7 @@ def dates_in_book(author):
 with running():
     rose, _ = grandmother("rose")
     first = {**details("0", "It was a long time ago.", []), "when": {"in_year": 1850}, "part": "january"}
-    first_id = last_id = rose.call("memories/write", question_id=None, details=first)
-    for number in range(1, MAX_MEMORIES):
-        when = {"relative": {"years": 1, "direction": "after", "anchor_id": last_id}}
-        following = {**first, "title": str(number), "when": when, "unit": "months"}
-        last_id = rose.call("memories/write", question_id=None, details=following)
+    first_id = write_chain(rose, first, {"unit": "months"}, step=1)
     assert dates_in_book(rose) == dates_from(1) and dates_from(1)[-1] == (2016, "august")
 
     assert len(rose.call("memories/open", id=first_id)["followers"]) == MAX_MEMORIES - 1

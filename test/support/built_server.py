@@ -8,6 +8,7 @@ import subprocess
 import time
 
 LONGEST_TEXT = "🌹" * 50_000
+MAX_MEMORIES = 2_000
 PASSWORD = "plum dumplings 1950"
 
 
@@ -80,6 +81,22 @@ def relative_of(author, name):
 
 def details(title, text, readers):
     return {"title": title, "text": text, "when": {"in_year": 1960}, "readers": readers}
+
+
+def counted_after(count, anchor_id):
+    return {"relative": {"years": count, "direction": "after", "anchor_id": anchor_id}}
+
+
+def write_chain(author, first, rest, step):
+    """Fills her memoir with memories that are each `step` years or months after the one before.
+
+    `first` has the first one's details, and `rest` what differs in the others. Returns the first one's id.
+    """
+    first_id = last_id = author.call("memories/write", question_id=None, details=first)
+    for number in range(1, MAX_MEMORIES):
+        following = {**first, **rest, "title": str(number), "when": counted_after(step, last_id)}
+        last_id = author.call("memories/write", question_id=None, details=following)
+    return first_id
 
 
 @contextlib.contextmanager

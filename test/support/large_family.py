@@ -6,9 +6,8 @@ is as long as it can be. It then restarts the server, and makes each call whose 
 """
 import itertools
 
-from .built_server import details, grandmother, join, running
+from .built_server import MAX_MEMORIES, counted_after, details, grandmother, join, running
 
-MAX_MEMORIES = 2_000
 MAX_WAITING = 10
 
 
@@ -50,7 +49,7 @@ def check(letter, text):
         question_ids = [it for relative in relatives.values() for it in sent_by(relative, memoir_id)]
         memory = details(letter * 120, text, sorted(relatives))
         first_id = author.call("memories/write", question_id=question_ids[0], details=memory)
-        following = {**memory, "when": {"relative": {"years": 1, "direction": "after", "anchor_id": first_id}}}
+        following = {**memory, "when": counted_after(1, first_id)}
         for question_id in question_ids[1:MAX_MEMORIES]:
             author.call("memories/write", question_id=question_id, details=following)
         ask_all(relatives, memoir_id, letter * 500)
