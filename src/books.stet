@@ -17,11 +17,10 @@ pub data Page {
   year: Int,
   part: Part?,
   counted_from: Text?,
-  asked: Asked?,
+  asked: AnsweredQuestion?,
 }
 
-// The question that a memory answers.
-pub data Asked { asker: Text, subject: Subject, text: Text }
+pub data AnsweredQuestion { asker: Text, subject: Subject, text: Text }
 
 // ## The storyteller's own book
 
@@ -238,11 +237,11 @@ fn page_for(db: State, memoir: Memoir, dated: DatedMemory, book: [DatedMemory]) 
 }
 
 // Once a subject is closed, its questions go from the books too, where she'd come across them.
-fn asked(db: State, memoir: Memoir, dated: DatedMemory) -> Asked? {
+fn asked(db: State, memoir: Memoir, dated: DatedMemory) -> AnsweredQuestion? {
   question = try dated.question
   if memoir.closed.has(question.subject) { return none }
   asker = questions.asker_name(db, question)
-  Asked { asker, subject: question.subject, text: question.text }
+  AnsweredQuestion { asker, subject: question.subject, text: question.text }
 }
 
 // An anchor is only named if it's in the same book, since its title is as private as its text.

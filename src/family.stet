@@ -6,17 +6,17 @@ import ./access
 import ./account
 import ./addresses { Spelled }
 import ./kept
-import ./prompts
+import ./questions
 import ./state { Membership, Standing, State }
 import ./ticks
 
 // ## For whoever has the link
 
 pub type Progress = own_memoir | not_asked | asked | let_in | turned_away
-pub data Invitation { storyteller: Text, progress: Progress }
+pub data JoinLink { storyteller: Text, progress: Progress }
 
-export query invitation(user: User, db: State, memoir_id: Text) -> Invitation {
-  Invitation {
+export query invitation(user: User, db: State, memoir_id: Text) -> JoinLink {
+  JoinLink {
     storyteller: access.invited_by(db, memoir_id),
     progress: match access.own_standing(db, user, memoir_id) {
       none => if memoir_id == user.id { :own_memoir } else { :not_asked }
@@ -123,7 +123,7 @@ export mutation remove(user: User, edit db: State, edit tx: Tx, person_id: Text)
   }
 
   claim kept.all_but_reader(old db, db, user.id, person_id) and kept.dates(old db, db)
-  claim prompts.only_settles(old db, db, user.id)
+  claim kept.only_settles(old db, db, user.id)
     and kept.all_but_asker(old db, db, user.id, person_id)
   claim if access.stops_hold(old db) { access.stops_hold(db) }
 
@@ -131,7 +131,7 @@ export mutation remove(user: User, edit db: State, edit tx: Tx, person_id: Text)
   membership = author.membership(db, person_id)
   db.memberships.put((user.id, person_id), Membership { ..membership, standing: :turned_away })
   ticks.remove_reader(edit db, author, person_id)
-  prompts.settle_all_from(edit db, author, person_id, tx.now)
+  questions.settle_all_from(edit db, author, person_id, tx.now)
 }
 
 // Whether she has a memoir, and that person has ever asked to join her family.
@@ -154,14 +154,14 @@ export mutation stop_questions(user: User, edit db: State, edit tx: Tx, person_i
   claim succeeds == is_known_to(old db, user.id, person_id)
   claim if succeeds { sets_stop(old db, db, (user.id, person_id), true) }
   claim kept.memories(old db, db) and kept.books(old db, db)
-  claim prompts.only_settles(old db, db, user.id)
+  claim kept.only_settles(old db, db, user.id)
     and kept.all_but_asker(old db, db, user.id, person_id)
   claim if access.stops_hold(old db) { access.stops_hold(db) }
 
   author = access.storyteller(db, user)
   membership = author.membership(db, person_id)
   db.memberships.put((user.id, person_id), Membership { ..membership, is_stopped: true })
-  prompts.settle_all_from(edit db, author, person_id, tx.now)
+  questions.settle_all_from(edit db, author, person_id, tx.now)
 }
 
 export mutation allow_questions(user: User, edit db: State, person_id: Text) {

@@ -7,8 +7,8 @@ import ./account
 import ./calendar
 import ./coverage { Decade }
 import ./ideas { Idea }
+import ./invitations
 import ./plain_book { Edition }
-import ./prompts
 import ./state { State }
 
 // `idea` is none once she has closed the subject of each one that suits the decade.
@@ -48,6 +48,6 @@ export query mine(user: User, db: State, now: Now, memoir_id: Text) -> Hint? {
 
   reader = access.relative(db, user, memoir_id)
   if reader.is_stopped(db) { return none }
-  offered = prompts.thinnest_invitation(reader.memoir, reader.years(db), now)
+  offered = invitations.to_thinnest(reader.memoir, reader.years(db), now)
   Hint { storyteller: account.name_of(db, memoir_id), decade: offered.decade, idea: offered.idea }
 }

@@ -10,7 +10,7 @@ import ./cast {
 import ./family
 import ./main { play }
 import ./memoirs
-import ./prompts { Invitation }
+import ./prompts
 import ./questions
 
 fn hint_for(reader: TestClient, author: TestClient) -> Hint {
@@ -41,7 +41,7 @@ test "someone who reads everything is offered what she is" with scenarios {
     (lena, lena_id) = relative_of(rose, "Lena")
     for _ in 0..45 {
       hint = hint_for(lena, rose)
-      same = Invitation { decade: hint.decade, idea: hint.idea }
+      same = invitations.Invitation { decade: hint.decade, idea: hint.idea }
       expect rose.send(Server.prompts.this_week())?.prompt == some(:invitation(same))
       _ = remember(rose, "Another", in_year(hint.decade.last_year), [lena_id])
     }

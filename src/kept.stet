@@ -1,8 +1,9 @@
 // What a change leaves as it was. The mutations' claims use these, which are never run. Each speaks
 // of every memoir, and not just the caller's.
+import server/private_rows { Private }
 import ./access { saved_date, saved_memory, saved_question }
 import ./plain_book { Edition }
-import ./state { Memory, State }
+import ./state { Memory, Question, State }
 
 // Every memory has the words, the readers and the date that it had, and none has come or gone.
 pub spec fn memories(before: State, after: State) -> Bool {
@@ -43,6 +44,28 @@ pub spec fn all_but_asker(before: State, after: State, memoir_id: Text, person_i
     after.questions.row(key) == before.questions.row(key)
       or (key.0 == memoir_id and saved_question(before, memoir_id, key.1)?.asker_id == person_id)
   }
+}
+
+// Whether all that has happened to the questions is that some of hers have been settled.
+pub spec fn only_settles(before: State, after: State, author_id: Str) -> Bool {
+  every key: (Text, Text) {
+    is_same_or_settled(before.questions.row(key), after.questions.row(key), key.0, author_id)
+  }
+}
+
+// Whether a row is as it was, or is one of hers that has been settled and is otherwise the same.
+spec fn is_same_or_settled(
+  was: Private<Question>?,
+  now: Private<Question>?,
+  memoir_id: Str,
+  author_id: Str,
+) -> Bool {
+  now == was
+    or (memoir_id == author_id
+      and was?.read(private_rows.read_as(author_id)) is some(before)
+      and now?.read(private_rows.read_as(author_id)) is some(after)
+      and after.settled_at is not none
+      and after == Question { ..before, settled_at: after.settled_at })
 }
 
 // Every book has the pages that it had, each with the same question above it.

@@ -104,7 +104,7 @@ export mutation write(
   claim if succeeds { kept.other_memories(old db, db, user.id, result) }
   claim if succeeds { kept.other_dates(old db, db, user.id, result) }
   claim if succeeds { kept.other_questions(old db, db, user.id, question_id) }
-  claim if succeeds { prompts.only_settles(old db, db, user.id) }
+  claim if succeeds { kept.only_settles(old db, db, user.id) }
 
   author = access.storyteller(db, user)
   if db.memories.count_under(author.id) >= max_memories {

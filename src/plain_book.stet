@@ -2,7 +2,7 @@
 // this, and it's never run.
 import ../share/years { Year }
 import ./access { has_closed, saved_date, saved_memory, saved_question }
-import ./books { Asked, Book, Page }
+import ./books { AnsweredQuestion, Book, Page }
 import ./state { State }
 
 // One person's copy of a memoir. The storyteller's has no `reader_id`, and has every memory.
@@ -82,12 +82,12 @@ pub spec fn Edition.counted_from(self, db: State, id: Text) -> Text? {
 }
 
 // It has the question that a memory answers, unless that's on a closed subject.
-pub spec fn Edition.asked(self, db: State, id: Text) -> Asked? {
+pub spec fn Edition.asked(self, db: State, id: Text) -> AnsweredQuestion? {
   question_id = try (try saved_memory(db, @memoir_id, id)).question_id
   question = try saved_question(db, @memoir_id, question_id)
   if has_closed(db, @memoir_id, question.subject) { return none }
   asker = question.signed else db.names.row(question.asker_id) else ""
-  Asked { asker, subject: question.subject, text: question.text }
+  AnsweredQuestion { asker, subject: question.subject, text: question.text }
 }
 
 // Whether each of these memories answers the question that's at the same position, or none.

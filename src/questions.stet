@@ -1,10 +1,10 @@
-// The questions that a relative sends.
+// The questions that a relative sends, from when they're asked until they're settled.
 import calls
 import codec
 import server/backend { After, Tx, User }
 import server/private_rows { Private }
 import ../share/subjects { Subject }
-import ./access { Relative }
+import ./access { Relative, saved_question, Storyteller }
 import ./account
 import ./books
 import ./kept
@@ -34,7 +34,7 @@ pub data Asking { storyteller: Text, is_stopped: Bool, closed: List<Subject>, se
 export query mine(user: User, db: State, memoir_id: Text) -> Asking {
   claim if succeeds {
     every sent in result.sent {
-      access.saved_question(db, memoir_id, sent.id) is some(question)
+      saved_question(db, memoir_id, sent.id) is some(question)
         and (question.asker_id, question.subject, question.text)
           == (user.id, sent.subject, sent.text)
     }
@@ -99,7 +99,7 @@ spec fn has_right_status(sent: Sent, db: State, memoir_id: Text, ids: [Text]) ->
   }
 
   not ids.any(id => access.saved_memory(db, memoir_id, id)?.question_id == sent.id)
-    and access.saved_question(db, memoir_id, sent.id) is some(question)
+    and saved_question(db, memoir_id, sent.id) is some(question)
     and (sent.status is :waiting)
       == (question.settled_at is none and not access.has_closed(db, memoir_id, question.subject))
 }
@@ -137,7 +137,7 @@ pub data NewQuestion { id: Text, memoir_id: Text, subject: Subject, text: Questi
 pub NewQuestion is backend.Change {
   fn save(self, user: User, edit db: State, edit tx: Tx) {
     claim if succeeds {
-      access.saved_question(db, @memoir_id, @id) == Question {
+      saved_question(db, @memoir_id, @id) == Question {
         asker_id: user.id,
         signed: db.names.row(user.id),
         subject: @subject,
@@ -185,4 +185,44 @@ export mutation take_back(user: User, edit db: State, memoir_id: Text, id: Text)
   }
 
   db.questions.remove((memoir_id, id))
+}
+
+// ## Settling them, which only the storyteller does
+
+pub fn waiting_question(db: State, author: Storyteller, id: Str) -> Question? {
+  found = try author.question(db, id)
+  if is_waiting(found, author.memoir) { found } else { none }
+}
+
+// Returns false if the question wasn't waiting.
+pub fn settle(edit db: State, author: Storyteller, id: Str, now: Moment) -> Bool {
+  waiting = waiting_question(db, author, id) else return false
+  db.questions.put((author.id, id), Private(author.id, Question { ..waiting, settled_at: now }))
+  true
+}
+
+pub fn settle_all_from(edit db: State, author: Storyteller, asker_id: Str, now: Moment) {
+  claim kept.only_settles(old db, db, author.id)
+    and kept.all_but_asker(old db, db, author.id, asker_id)
+  claim every id: Text {
+    if saved_question(db, author.id, id) is some(question) and question.asker_id == asker_id {
+      not is_waiting(question, author.memoir)
+    }
+  }
+
+  all = author.questions(db)
+  for done, (id, it) in all {
+    invariant kept.all_but_asker(old db, db, author.id, asker_id)
+    invariant every other: Text {
+      if saved_question(db, author.id, other) is some(question)
+          and question.asker_id == asker_id
+          and is_waiting(question, author.memoir) {
+        all[done..].has((other, question))
+      }
+    }
+
+    invariant kept.only_settles(old db, db, author.id)
+
+    if it.asker_id == asker_id { _ = settle(edit db, author, id, now) }
+  }
 }

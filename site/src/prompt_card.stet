@@ -7,7 +7,8 @@ import widgets/toasts
 import ../../share/decades
 import ../../share/subjects { Subject }
 import ../../src/coverage { Decade }
-import ../../src/prompts { Asked, Invitation, Week }
+import ../../src/invitations { Invitation }
+import ../../src/prompts { WaitingQuestion, Week }
 import ./family_screen { ask_to_stop }
 import ./subjects_screen { ask_to_close }
 
@@ -26,7 +27,7 @@ pub view PromptCard(week: Week) {
   </div>
 }
 
-pub view QuestionHeading(asked: Asked) {
+pub view QuestionHeading(asked: WaitingQuestion) {
   <p class="row asker">
     <Avatar name={asked.asker}/>
     <span>
@@ -60,7 +61,7 @@ pub view InvitationHeading(invitation: Invitation) {
   }
 }
 
-view QuestionButtons(asked: Asked) {
+view QuestionButtons(asked: WaitingQuestion) {
   fn put_off() {
     await Server.prompts.put_off(asked.id)
     toasts.show("That question will wait for at least a week.")

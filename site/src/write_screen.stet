@@ -5,7 +5,7 @@ import router
 import widgets/toasts
 import ../../src/dates { When }
 import ../../src/memories { Choices, Details }
-import ../../src/prompts { Asked }
+import ../../src/prompts { WaitingQuestion }
 import ./layout { Shell }
 import ./memory_fields { MemoryFields }
 import ./prompt_card { InvitationHeading, QuestionHeading }
@@ -52,7 +52,7 @@ fn ask_for_year(edit when: Draft<When>) {
   editing.enter(edit when.in_year, "")
 }
 
-view NewMemoryForm(asked: Asked? = none, choices: Choices) {
+view NewMemoryForm(asked: WaitingQuestion? = none, choices: Choices) {
   var draft = Draft<Details>.blank().preset((edit new) => ask_for_year(edit new.when))
 
   <form
