@@ -9,8 +9,8 @@ import ../../share/subjects { Subject }
 import ../../src/hints { Hint }
 import ../../src/ideas { Idea }
 import ../../src/questions { Sent }
+import ./decade_text { years_and_count }
 import ./layout { Shell }
-import ./prompt_card { years_and_count }
 
 view AskScreen(memoir_id: Text) at "/books/{memoir_id}/ask" in Shell {
   live asking = await Server.questions.mine(memoir_id)

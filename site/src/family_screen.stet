@@ -4,6 +4,7 @@ import browser
 import widgets/dialog
 import widgets/toasts
 import ../../src/family { Person }
+import ./confirmations { ask_to_stop }
 import ./layout { Shell }
 
 view FamilyScreen() at "/family" in Shell {
@@ -144,17 +145,6 @@ view Stopped(person: Person) {
       "Allow questions"
     </button>
   </p>
-}
-
-pub fn ask_to_stop(person_id: Text, name: Text, email: Text) {
-  is_sure = await dialog.confirm(
-    "Stop questions from {name} ({email})?",
-    detail: "Their waiting questions will be set aside for good, and they'll see that you aren't taking any from them. They'll keep their book. You can allow their questions again under Family.",
-    accept: "Stop their questions",
-    is_destructive: true,
-  )
-
-  if is_sure { await Server.family.stop_questions(person_id) }
 }
 
 view FamilyLink(memoir_id: Str) {

@@ -2,9 +2,9 @@
 import ../../src/books
 import ../../src/memoirs
 import ../../src/prompts
+import ./bookshelf { Bookshelf }
 import ./layout { Field, Shell }
-import ./shelf_screen { Bookshelf }
-import ./week_screen { ThisWeek }
+import ./this_week { ThisWeek }
 
 view HomeScreen() at "/" in Shell {
   live week = await Server.prompts.this_week()

@@ -6,11 +6,10 @@ import widgets/menus
 import widgets/toasts
 import ../../share/decades
 import ../../share/subjects { Subject }
-import ../../src/coverage { Decade }
 import ../../src/invitations { Invitation }
 import ../../src/prompts { WaitingQuestion, Week }
-import ./family_screen { ask_to_stop }
-import ./subjects_screen { ask_to_close }
+import ./confirmations { ask_to_close, ask_to_stop }
+import ./decade_text { years_and_count }
 
 pub view PromptCard(week: Week) {
   <div class="card stack prompt">
@@ -37,18 +36,6 @@ pub view QuestionHeading(asked: WaitingQuestion) {
     <span class="badge end">{asked.subject.label}</span>
   </p>
   <h1 class="question">{asked.text}</h1>
-}
-
-// As in "1972 to 1981: no memories yet".
-pub fn years_and_count(decade: Decade) -> Text {
-  years = if decade.first_year == decade.last_year {
-    "{decade.first_year}"
-  } else {
-    "{decade.first_year} to {decade.last_year}"
-  }
-
-  if decade.memory_count == 0 { return "{years}: no memories yet" }
-  "{years}: {decade.memory_count.with_noun("memory", "memories")} so far"
 }
 
 pub view InvitationHeading(invitation: Invitation) {

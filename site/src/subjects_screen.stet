@@ -1,8 +1,7 @@
 // Where the storyteller closes a subject, whether or not anyone has asked about it.
-import widgets/dialog
-import widgets/toasts
 import ../../share/subjects { Subject }
 import ../../src/memoirs
+import ./confirmations { ask_to_close }
 import ./layout { Shell }
 
 view SubjectsScreen() at "/subjects" in Shell {
@@ -39,17 +38,4 @@ view SubjectsScreen() at "/subjects" in Shell {
       </ul>
     </details>
   }
-}
-
-pub fn ask_to_close(subject: Subject) {
-  is_sure = await dialog.confirm(
-    "Close “{subject.label}” for good?",
-    detail: "You'll never be asked about it again, and this can't be undone. Your family will see that it's closed. What you've already written stays as it is.",
-    accept: "Close it for good",
-    is_destructive: true,
-  )
-
-  if not is_sure { return }
-  await Server.memoirs.close_subject(subject)
-  toasts.show("That subject won't come up again.", kind: :success)
 }
