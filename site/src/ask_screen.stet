@@ -1,5 +1,4 @@
 // Where a relative sends a question, and sees what has become of their earlier ones.
-import form_state
 import icons { Icon }
 import locale
 import widgets/dialog
@@ -11,6 +10,7 @@ import ../../src/ideas { Idea }
 import ../../src/questions { Sent }
 import ./decade_text { years_and_count }
 import ./layout { Shell }
+import ./question_entry
 
 view AskScreen(memoir_id: Text) at "/books/{memoir_id}/ask" in Shell {
   live asking = await Server.questions.mine(memoir_id)
@@ -70,16 +70,15 @@ view DecadeHint(hint: Hint, on.use: Idea) {
   </aside>
 }
 
-fn is_on_page(selector: Str) -> Bool { not Window.find(selector, "").is_empty() }
-
 view QuestionForm(memoir_id: Text, storyteller: Str, closed: [Subject], hint: Hint?) {
-  var typed = ""
+  var text = ""
+  live is_sending = Server.questions.ask.pending.any(call => call.args.memoir_id == memoir_id)
 
   fn fill_in(idea: Idea) {
     // A form that's being sent is about to be cleared.
-    if is_on_page("#question[aria-busy]") { return }
+    if @is_sending { return }
 
-    if not @typed.is_blank() and @typed != idea.text {
+    if not @text.is_blank() and @text != idea.text {
       is_sure = await dialog.confirm(
         "Replace what you've typed?",
         detail: "The suggested question and its subject will take its place.",
@@ -90,20 +89,15 @@ view QuestionForm(memoir_id: Text, storyteller: Str, closed: [Subject], hint: Hi
       if not is_sure { return }
     }
 
-    // She may have closed the subject while they were deciding. This asks the page, since a handler
-    // keeps the parameters that it began with.
-    chip = "#question [value={idea.subject.name}]"
-    if not is_on_page(chip) {
+    // She may have closed the subject while they were deciding.
+    if not question_entry.offers(idea.subject) {
       toasts.show(
         "{storyteller} has just closed that subject, so your words are still in the form."
       )
       return
     }
 
-    await form_state.enter("question", "text", idea.text)
-    Window.click_match(chip, 0)
-    Window.focus("question-text")
-    Window.place_caret("question-text", idea.text)
+    await question_entry.enter(idea)
   }
 
   if hint is some(shown) { <DecadeHint hint={shown} on.use={await fill_in(value)}/> }
@@ -116,7 +110,7 @@ view QuestionForm(memoir_id: Text, storyteller: Str, closed: [Subject], hint: Hi
     on.submit={
       await Server.questions.ask(memoir_id, form)
       form.reset()
-      @typed = ""
+      @text = ""
       toasts.show("Your question is waiting for {storyteller}.", kind: :success)
     }
   >
@@ -127,8 +121,8 @@ view QuestionForm(memoir_id: Text, storyteller: Str, closed: [Subject], hint: Hi
           id="question-text"
           class="story"
           name="text"
+          value={edit @text}
           required
-          on.input={@typed = value}
         ></textarea>
       </label>
     </div>
