@@ -83,13 +83,13 @@ pub fn month_needed_message(title: Str) -> Text {
 }
 
 // As in "June 1963", "Early 1963" or "1963".
-pub fn label(year: Int, part: Part?) -> Text {
-  if part is some(it) { "{it.label} {year}" } else { "{year}" }
+pub fn Date.label(self) -> Text {
+  if @part is some(it) { "{it.label} {@year}" } else { "{@year}" }
 }
 
 // The same, for the middle of a sentence.
 pub fn Date.phrase(self) -> Text {
-  if month_of(@part) is none { label(@year, @part).lower_ascii() } else { label(@year, @part) }
+  if month_of(@part) is none { @label().lower_ascii() } else { @label() }
 }
 
 expect [none, some(Part.june), some(Part.early)].map(part => Date { year: 1963, part }.phrase())

@@ -2,7 +2,7 @@
 import calls { Edit }
 import test_tabs { BrowserTab }
 import server/scenarios { TestClient }
-import ../share/months { Part }
+import ../share/months { Date, Part }
 import ../share/subjects { Subject }
 import ./account { joined }
 import ./books
@@ -90,7 +90,7 @@ pub fn redating(author: TestClient, id: Str, date: Given) -> calls.ExportCall<De
 // Lists each memory's date and title.
 pub fn life_of(author: TestClient) -> List<Text> {
   author.send(Server.memories.choices()).anchors
-    .map(it => "{months.label(it.year, it.part)} {it.title}")
+    .map(it => "{Date { year: it.year, part: it.part }.label()} {it.title}")
 }
 
 pub fn titles_for(reader: TestClient, author: TestClient) -> List<Text> {

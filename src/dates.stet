@@ -9,7 +9,8 @@ pub type Direction = after | before
 pub data Relation { years: Distance, direction: Direction = :after, anchor_id: Text }
 
 // The page can only reopen unfinished writing if this has just the cases and fields that it had
-// when the writing was begun. So anything new about a date goes beside it, in Given.
+// when the writing was begun. So anything new about a date goes beside it, in Given and in
+// `memories.Details`.
 pub type When = in_year(Year) | relative(Relation)
 
 pub type Unit = years | months

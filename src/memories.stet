@@ -19,6 +19,9 @@ pub type Story = state.Story
 
 // All that she fills in. `readers` has the ids of relatives. `ticks` isn't saved, and has one for
 // each reader that a correction adds.
+//
+// `when`, `unit` and `part` make up a Given. They're kept apart because unfinished writing is
+// stored under these fields' names, and wouldn't reopen if they moved into one.
 pub data Details {
   title: Title,
   text: Story,

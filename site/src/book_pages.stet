@@ -1,8 +1,8 @@
 // How a book is laid out, on the screen and on paper.
 import icons { Icon }
 import ../../share/decades
-import ../../share/months
 import ../../src/books { Page }
+import ./dated { Dated }
 
 // Each memory is drawn from its own Leaf. If it read the whole book, then after any change the
 // whole book would be compared once for each memory. `margin` is what goes below the page.
@@ -26,7 +26,7 @@ fn chapter_title(decade: Int) -> Text {
 }
 
 fn dateline(page: Page, birth_year: Int) -> Text {
-  var parts: List<Text> = [months.label(page.year, page.part)]
+  var parts: List<Text> = [page.date().label()]
   if page.year > birth_year { parts.push("age {page.year - birth_year}") }
   if page.counted_from is some(phrase) { parts.push(phrase) }
   parts.join(" · ")

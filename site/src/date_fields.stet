@@ -6,6 +6,7 @@ import ../../share/months { Date, Part }
 import ../../src/dates { Given, Relation, Unit }
 import ../../src/memories { Anchor, Choices, Details }
 import ./date_preview
+import ./dated { Dated }
 import ./layout { Field }
 
 // This is none until the fields make a date.
@@ -16,10 +17,7 @@ pub fn date_in(draft: Draft<Details>, anchors: [Anchor]) -> Date? {
     part: draft.part.value(),
   }
 
-  date_preview.date_meant(given, id => {
-    anchor = try anchors.first_where(it => it.id == id)
-    Date { year: anchor.year, part: anchor.part }
-  })
+  date_preview.date_meant(given, id => anchors.first_where(it => it.id == id)?.date())
 }
 
 pub view DateFields(edit draft: Draft<Details>, choices: Choices) {
@@ -87,10 +85,8 @@ view PartField(edit part: Draft<Part?>) {
 
 view RelationFields(edit relation: Draft<Relation>, edit unit: Draft<Unit>, anchors: [Anchor]) {
   var search = ""
-  live options = anchors.map(it => Option {
-    value: it.id,
-    label: "{it.title} ({months.label(it.year, it.part)})",
-  })
+  live options =
+    anchors.map(it => Option { value: it.id, label: "{it.title} ({it.date().label()})" })
 
   live chosen = @options.first_where(option => option.value == @relation.anchor_id.text())
 

@@ -2,6 +2,7 @@
 import ../../share/months { Date }
 import ../../src/dates { Given }
 import ../../src/memories { Follower }
+import ./dated { Dated }
 
 // `date_of` finds the memory that it counts from. This is none if that isn't there, or has no month
 // to count from.
@@ -33,12 +34,8 @@ pub fn effect_of(id: Text, date: Date, followers: [Follower]) -> Effect {
     dates[follower.id] = counted else return :needs_month(follower.title)
   }
 
-  moves = followers.map(it => Move {
-    id: it.id,
-    title: it.title,
-    from: Date { year: it.year, part: it.part },
-    to: dates[it.id],
-  })
+  moves =
+    followers.map(it => Move { id: it.id, title: it.title, from: it.date(), to: dates[it.id] })
 
   :moves(moves.filter(move => move.to != move.from))
 }

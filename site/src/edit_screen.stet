@@ -11,6 +11,7 @@ import ../../share/months { Date }
 import ../../src/memories { Choices, Opened }
 import ./date_fields { date_in }
 import ./date_preview { Effect }
+import ./dated { Dated }
 import ./layout { Shell }
 import ./memory_fields { MemoryFields }
 import ./unfinished { HowLongKept }
@@ -101,7 +102,7 @@ view Followers(opened: Opened, date: Date?) {
       :moves(moves) if moves.is_empty() => {
         <strong>"These are dated from this memory:"</strong>
         <ul>
-          for it in opened.followers { <li>"{it.title}, {months.label(it.year, it.part)}"</li> }
+          for it in opened.followers { <li>"{it.title}, {it.date().label()}"</li> }
         </ul>
       }
       :moves(moves) => {

@@ -5,6 +5,7 @@ import widgets/toasts
 import ../../src/books { OwnPage }
 import ../../src/memories
 import ./book_pages { BookPages, Leaf, PrintButton }
+import ./dated { Dated }
 import ./layout { Shell }
 import ./reader_names { ReaderNames }
 
@@ -20,7 +21,7 @@ data Swap { key way: Way, id: Text, title: Text }
 fn swaps_at(pages: [OwnPage], position: Int) -> List<Swap> {
   Way.all.filter_map(way => {
     (own, other) = (try pages.get(position), try pages.get(position + way.step))
-    if (other.page.year, other.page.part) != (own.page.year, own.page.part) { return none }
+    if other.page.date() != own.page.date() { return none }
     Swap { way, id: other.id, title: other.page.title }
   })
 }

@@ -2,8 +2,8 @@
 import calls
 import locale
 import widgets/dialog
-import ../../share/months
 import ../../src/sharing { Row, Selection }
+import ./dated { Dated }
 import ./layout { Shell }
 import ./reader_names { ReaderNames }
 
@@ -46,9 +46,9 @@ view MemoryRow(row: Row, person_id: Text, relatives: [Text]) {
         <strong>{row.title}</strong>
         <small>
           if row.others.is_empty() {
-            "{months.label(row.year, row.part)} · No other relative can read it"
+            "{row.date().label()} · No other relative can read it"
           } else {
-            "{months.label(row.year, row.part)} · "
+            "{row.date().label()} · "
             <ReaderNames relatives={relatives} positions={row.others}/>
             " can read it"
           }
