@@ -69,30 +69,15 @@ export query read(user: User, db: State, memoir_id: Text) -> Book {
     db.memberships.row((memoir_id, user.id))?.standing == :member
   }
 
-  // Each page is a memory that was chosen for this reader, and none of those is left out.
-  claim if succeeds {
-    every page in result.pages {
-      any id: Text {
-        is_chosen(db, memoir_id, id, user.id) and is_copy(page, db, memoir_id, id)
-      }
-    }
-  }
+  // It has each memory that was chosen for this reader, once, and no others. Nothing on a page
+  // comes from anywhere else.
+  spec edition = Edition { memoir_id, reader_id: user.id }
+  claim if succeeds { edition.is_printed_as(db, result) }
 
-  claim if succeeds {
-    every id: Text {
-      if is_chosen(db, memoir_id, id, user.id) {
-        any page in result.pages { is_copy(page, db, memoir_id, id) }
-      }
-    }
-  }
-
+  // No date comes after a later one. Unlike the claim above, this doesn't rest on `Entry.order`.
   claim if succeeds {
     every i in 1..result.pages.size { not is_later(result.pages[i - 1], result.pages[i]) }
   }
-
-  // It has each of those once, and nothing on a page comes from anywhere else.
-  spec edition = Edition { memoir_id, reader_id: user.id }
-  claim if succeeds { edition.is_printed_as(db, result) }
 
   claim if succeeds {
     every page in result.pages {
@@ -132,14 +117,6 @@ export query read(user: User, db: State, memoir_id: Text) -> Book {
 
 spec fn is_later(page: Page, other: Page) -> Bool {
   (page.year, months.place_in_year(page.part)) > (other.year, months.place_in_year(other.part))
-}
-
-spec fn is_copy(page: Page, db: State, memoir_id: Str, id: Str) -> Bool {
-  access.saved_memory(db, memoir_id, id) is some(memory)
-    and page.title == memory.title
-    and page.text == memory.text
-    and access.saved_date(db, memoir_id, id) is some(date)
-    and (page.year, page.part) == (Int(date.year), date.part)
 }
 
 // Ids sort in the order that the memories were written.

@@ -22,6 +22,7 @@ export query mine(user: User, db: State, now: Now, memoir_id: Text) -> Hint? {
   }
 
   // It names the thinnest decade of their book, with the idea that she'd be offered for that.
+  // `is_thinnest` also keeps it to years that she has lived.
   spec edition = Edition { memoir_id, reader_id: user.id }
   claim if succeeds and result is some(hint) and db.memoirs.row(memoir_id) is some(memoir) {
     hint.idea == ideas.for_decade(hint.decade.number, hint.decade.memory_count, memoir.closed)
@@ -36,12 +37,7 @@ export query mine(user: User, db: State, now: Now, memoir_id: Text) -> Hint? {
       }
   }
 
-  // Nobody is led to ask about years that she hasn't lived, or a subject that she has closed.
-  claim if succeeds and result is some(hint) and db.memoirs.row(memoir_id) is some(memoir) {
-    memoir.birth_year <= hint.decade.first_year <= hint.decade.last_year
-      and hint.decade.last_year <= max(memoir.birth_year, calendar.this_year(now))
-  }
-
+  // Nobody is led to ask about a subject that she has closed.
   claim if succeeds and result?.idea is some(idea) {
     not access.has_closed(db, memoir_id, idea.subject)
   }
