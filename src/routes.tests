@@ -1,5 +1,5 @@
-// Plays generated steps on the real server and on a plain model of NOTES.md, and compares what each
-// person is shown. The proofs are about calls that succeed, so this also checks which ones do.
+// Plays generated steps on the real server and on a plain model of its rules, and compares what
+// each person is shown. The proofs are about calls that succeed, so this also checks which ones do.
 import calls { Edit, Seen }
 import time
 import server/scenarios { TestClient, kill, move_clock, start, wait }
